@@ -1,0 +1,36 @@
+# Notes
+
+## Open questions
+The brief leaves these open. Each says what the app does until the owner decides otherwise.
+
+- **May a postponement push another week over the limit?** It may, once the head has been shown that. Otherwise a department couldn't withdraw a phrase that others had come to lean on. The week is flagged, and can't be marked as taught until it fits. The same goes for a week that overflows because the tutor links more words or lowers the limit.
+- **Whose is a phrase?** Its department's, and not its author's. A deputy or a successor who is made a head of that department can move it. The tutor and the admin can't, unless they head it too.
+- **Can a week that was marked as taught by mistake be reopened?** No, so the tutor is asked to confirm.
+- **Do all staff attend every week?** The app takes it that they do, so a word that any department's phrase has introduced is known to everyone.
+
+## Who may see and do what
+| Who | May |
+|-|-|
+| A visitor | Sign in, or ask for a new password. Nobody joins without an invitation |
+| A member of staff | Read the whole course, print a week and practice it |
+| A department head | Also add, reword, place, postpone and delete their department's phrases |
+| The tutor | Also link phrases to words, correct the vocabulary, set the limit and the calendar, and mark weeks as taught |
+| An admin | Do what the tutor does, invite people, give roles, add departments and name their heads. Only admins see email addresses |
+
+## Rules that always hold
+1. A word is new only in the first week that uses it, however many phrases contain it.
+2. A waiting phrase is called free from a week only if all its words have been introduced by then.
+3. Only a department's heads add, reword, move or delete its phrases.
+4. A taught week never changes. No phrase enters it or leaves it, its phrases and their words stay as they were, and it stays taught.
+5. Weeks are taught in order, so no later change can alter which words a taught week introduced.
+6. Only the tutor links phrases to words, edits the vocabulary, changes the course's settings and marks a week as taught.
+7. No move takes the week that the phrase goes to over the limit, or further over it.
+8. No week is marked as taught while it has more new words than the limit.
+9. A phrase is in a week only once it has been linked to its words, so no week's count leaves a phrase out.
+10. Nothing that a phrase depends on disappears: its department, its words and its week.
+11. Nobody's move has an effect on other weeks that they weren't shown.
+12. Only an admin changes the departments and their heads.
+
+## Other rules
+- A person heads at most one department, and a department may have several heads.
+- Spellings that differ only in case, in stress marks or in ё and е are one word. To keep two such words apart, add a hint, as in "замок (дверной)".
