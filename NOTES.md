@@ -34,3 +34,4 @@ The brief leaves these open. Each says what the app does until the owner decides
 ## Other rules
 - A person heads at most one department, and a department may have several heads.
 - Spellings that differ only in case, in stress marks or in ё and е are one word. To keep two such words apart, add a hint, as in "замок (дверной)".
+- Disabling a head's account ends their headship. The phrases stay with the department.

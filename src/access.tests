@@ -40,7 +40,10 @@ fn set_up_users(name: Str) -> Customer {
   Customer {
     people: [user],
     staff: [admin],
-    staff_only: ["/_calls/people/*", "/_calls/departments/add"],
+    staff_only: [
+      "/_calls/people/*", "/_calls/departments/add", "/_calls/departments/rename",
+      "/_calls/departments/remove",
+    ],
     refused: [(signed_out, not_for_visitors)],
   }
 }

@@ -1,20 +1,33 @@
 // The hotel's departments. Only an admin can call an export that takes `Staff`.
-import calls
+import calls { Edit, Seen }
 import text_search
 import unicode
 import server/backend { Staff, Tx, User }
+import ./account
 import ./state { State }
 
 pub type DepartmentName = state.DepartmentName
 
-pub data Department { key id: Text, name: DepartmentName, color: Int }
+// `heads` has their names.
+pub data Department { key id: Text, name: DepartmentName, color: Int, heads: List<Text> }
 
-export query list(_: User, db: State) -> List<Department> {
-  db.departments.all().map(row => shown(row.key(), row.value()))
+export query list(_: User, db: State) -> List<Department> { all(db) }
+
+pub fn all(db: State) -> List<Department> {
+  db.departments.all().map(row => shown(db, row.key(), row.value()))
 }
 
-fn shown(id: Str, saved: state.Department) -> Department {
-  Department { id, name: saved.name, color: saved.color }
+fn shown(db: State, id: Str, saved: state.Department) -> Department {
+  heads = head_ids(db, id).map(user_id => account.name_of(db, user_id))
+  Department { id, name: saved.name, color: saved.color, heads }
+}
+
+fn head_ids(db: State, id: Str) -> List<Text> {
+  db.heads.all().keys().filter(user_id => db.heads.get(user_id) == id)
+}
+
+pub fn find(db: State, id: Str) -> state.Department {
+  db.departments.get(id) else fail calls.not_found("That department has been removed.")
 }
 
 export mutation add(_: Staff, edit db: State, edit tx: Tx, name: DepartmentName) -> Text {
@@ -23,6 +36,26 @@ export mutation add(_: Staff, edit db: State, edit tx: Tx, name: DepartmentName)
   color = least_used_color(db)
   db.departments.insert(id, state.Department { name, color })
   id
+}
+
+export mutation rename(
+  _: Staff,
+  edit db: State,
+  id: Text,
+  change: Edit<DepartmentName>,
+) -> DepartmentName {
+  saved = find(db, id)
+  name = change.over(saved.name)
+  check_name_is_free(db, id, name)
+  db.departments.put(id, state.Department { ..saved, name })
+  name
+}
+
+export mutation remove(_: Staff, edit db: State, seen: Seen<Department>) {
+  id = seen.value.id
+  seen.check_unchanged(shown(db, id, find(db, id)))
+  for user_id in head_ids(db, id) { db.heads.remove(user_id) }
+  db.departments.remove(id)
 }
 
 fn check_name_is_free(db: State, id: Str, name: Str) {

@@ -1,7 +1,8 @@
-import test_tabs { css }
+import test_tabs { css, role }
 import server/scenarios
 import ./account { joined, signed_in }
 import ./main { play }
+import ./people { invited }
 
 with scenarios
 
@@ -25,5 +26,48 @@ test "nobody else can add a department" with test_tabs {
     ann = joined("ann")
     expect not ann.open_tab("/").is_visible("Add department")
     expect ann.send(Server.departments.add("Spa")) fails e and e.kind is :forbidden
+  })
+}
+
+test "a department shows its heads until they step down or leave" with test_tabs {
+  play(() => {
+    admin = signed_in("admin")
+    _ = admin.send(Server.departments.add("Spa"))
+    _ = admin.send(Server.departments.add("Bar"))
+    for name in ["ann", "bo"] { _ = joined(name) }
+    (people, cards) = (admin.open_tab("/people"), admin.open_tab("/"))
+    for name in ["ann", "bo"] {
+      people.click("Department that {name} heads")
+      people.click(role(:option, "Spa"))
+    }
+
+    cards.reload()
+    expect cards.texts(css(".heads")) == ["Headed by ann and bo", "No head yet"]
+
+    people.click("Disable ann")
+    people.click("Department that bo heads")
+    people.click(role(:option, "None"))
+    cards.reload()
+    expect cards.texts(css(".heads")) == ["No head yet", "No head yet"]
+  })
+}
+
+test "an admin renames a department, and removes it along with its headship" with test_tabs {
+  play(() => {
+    (admin, (_, ann_id)) = (signed_in("admin"), invited("ann"))
+    spa = admin.send(Server.departments.add("Spa"))
+    admin.send(Server.people.set_department(ann_id, spa))
+    tab = admin.open_tab("/")
+    tab.click("Change Spa")
+    tab.click("Rename")
+    tab.type("New name", "Hamam")
+    tab.click("Save")
+    tab.click("Change Hamam")
+    tab.click("Remove")
+    tab.click("Remove it")
+    expect tab.count(css(".department")) == 0
+    expect admin.send(Server.people.list()).all(person => person.department_id is none)
+    expect admin.send(Server.people.set_department(ann_id, spa)) fails e
+      and e.message == "That department has been removed."
   })
 }

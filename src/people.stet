@@ -3,12 +3,15 @@
 //
 // Nothing here sets a password or an address, since whoever can do that can sign in as anyone, and
 // read what's private to them. People choose their own passwords, by a link that's mailed to them.
+import calls
+import fields
 import server/backend { After, Staff, Tx }
 import server/members
 import server/password_reset
 import ./account
 import ./account { UserName }
 import ./account_mail
+import ./departments
 import ./roles
 import ./roles { Role }
 import ./state { database, State }
@@ -30,10 +33,13 @@ pub data Person {
   name: Text,
   email: Text,
   role: Role,
+  department_id: Text?,  // the one that they head
   is_invited: Bool,
   is_disabled: Bool,
   may_change: Bool,
 }
+
+pub Person is fields.Fields
 
 export query list(staff: Staff) -> List<Person> {
   database.members().list().items.map(member => Person {
@@ -41,6 +47,7 @@ export query list(staff: Staff) -> List<Person> {
     name: account.name_of(database.state(), member.id),
     email: member.name,
     role: roles.with_rank(member.role),
+    department_id: database.state().heads.get(member.id),
     is_invited: member.invited,
     is_disabled: member.disabled,
     may_change: member.id != staff.id,
@@ -69,22 +76,43 @@ Invitation is backend.Change {
 export mutation withdraw(staff: Staff, edit db: State, edit tx: Tx, id: Text) {
   members.withdraw_invitation(edit tx, id, members.as_staff(staff), database)
   db.names.remove(id)
+  db.heads.remove(id)
 }
 
 export mutation set_role(staff: Staff, edit _db: State, edit tx: Tx, id: Text, role: Role) {
   members.set_role(edit tx, id, role.rank, members.as_staff(staff), database)
 }
 
-// For someone who has left. They're signed out and can't sign in, and their rows stay.
+// Makes someone a head of this department, or of none.
+export mutation set_department(
+  _: Staff,
+  edit db: State,
+  edit tx: Tx,
+  id: Text,
+  department_id: Text?,
+) {
+  member = tx.members.get(id) else fail calls.not_found("That person's account has been removed.")
+  headed_id = department_id else return db.heads.remove(id)
+  if member.disabled {
+    fail calls.invalid("Enable their account before you make them a head.")
+  }
+
+  _ = departments.find(db, headed_id)
+  db.heads.put(id, headed_id)
+}
+
+// For someone who has left. They're signed out and can't sign in. If they were a head they no
+// longer are, and the phrases stay with the department.
 export mutation set_disabled(
   staff: Staff,
-  edit _db: State,
+  edit db: State,
   edit tx: Tx,
   id: Text,
   is_disabled: Bool,
 ) {
   if is_disabled {
     members.disable(edit tx, id, members.as_staff(staff), database)
+    db.heads.remove(id)
   } else {
     members.enable(edit tx, id, members.as_staff(staff), database)
   }

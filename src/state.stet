@@ -24,6 +24,7 @@ pub type State {
   // By user id. Show these to others, and not email addresses.
   pub names: store.Table<Text, UserName> = store.Table(),
   pub departments: store.Table<Text, Department> = store.Table(),  // by id
+  pub heads: store.Table<Text, Text> = store.Table(),  // each head's department, by user id
 }
 
 pub State is store.Tables
@@ -48,15 +49,18 @@ pub State is saved_state.Stored {
   // This runs after every change, whichever mutation made it. If a rule is broken, nothing is
   // saved.
   fn rules(before: State, after: State, edit tx: saved_state.Tx) {
-    State { names, departments } = after
+    State { names, departments, heads } = after
     is_admin = tx.role >= Role.admin.rank
 
     only_own_name = names.all_changes(before.names, (user_id, _, _) => user_id == tx.user_id)
     tx.guard_rule("only an admin sets someone else's name", is_admin or only_own_name)
 
     same_departments = departments.all_changes(before.departments, (_, _, _) => false)
-    kept_departments =
-      tx.keeps_rule("only an admin changes the departments", is_admin or same_departments)
+      and heads.all_changes(before.heads, (_, _, _) => false)
+    kept_departments = tx.keeps_rule(
+      "only an admin changes the departments and their heads",
+      is_admin or same_departments,
+    )
     proved require kept_departments
   }
 }

@@ -28,9 +28,11 @@ test "only an admin sets someone else's name" {
     == "only an admin sets someone else's name"
 }
 
-test "only an admin changes the departments" {
+test "only an admin changes the departments and their heads" {
   bar = Department { name: "Bar", color: 2 }
   expect broken_rule("admin", db => db.departments.put("bar", bar)) is none
   expect broken_rule(each("ann", "tutor"), db => db.departments.put("bar", bar))
-    == "only an admin changes the departments"
+    == "only an admin changes the departments and their heads"
+  expect broken_rule(each("ann", "tutor"), db => db.heads.put("cy", "spa"))
+    == "only an admin changes the departments and their heads"
 }

@@ -1,7 +1,13 @@
 // The hotel's departments, which an admin sets up.
+import calls
+import editing { Draft }
+import icons { Icon }
+import locale
+import widgets/dialog
+import widgets/menus
 import ../../src/account
 import ../../src/departments { Department }
-import ./layout { Shell }
+import ./layout { Field, FormButtons, Shell }
 
 view DepartmentsScreen() at "/" in Shell {
   live all = await Server.departments.list()
@@ -16,7 +22,9 @@ view DepartmentsScreen() at "/" in Shell {
     <p class="empty">"There are no departments yet. An admin adds them here."</p>
   }
   <div class="cards">
-    for department in @all { <DepartmentCard department={department}/> }
+    for department in @all {
+      <DepartmentCard department={department} may_edit={@is_admin}/>
+    }
   </div>
 }
 
@@ -33,8 +41,61 @@ view NewDepartmentForm() {
   </form>
 }
 
-view DepartmentCard(department: Department) {
+view DepartmentCard(department: Department, may_edit: Bool) {
+  live decision = calls.deciding_on(department)
+  var is_renaming = false
+
+  action remove() {
+    skip if running
+
+    if await dialog.confirm(
+      "Remove {department.name}?",
+      accept: "Remove it",
+      is_destructive: true,
+    ) {
+      await Server.departments.remove(@decision.seen)
+    }
+  }
+
   <article class="card stack department color-{department.color}">
-    <h2>{department.name}</h2>
+    <div class="row">
+      <hgroup>
+        <h2>{department.name}</h2>
+        <p class="heads">
+          if department.heads.is_empty() {
+            "No head yet"
+          } else {
+            "Headed by {locale.list(department.heads)}"
+          }
+        </p>
+      </hgroup>
+      if may_edit {
+        <menus.Menu class="ghost icon end" aria-label="Change {department.name}">
+          view label() { <Icon name={icons.ellipsis}/> }
+          <menus.MenuLink href="/people">"Choose its heads"</menus.MenuLink>
+          <menus.MenuItem on.click={@is_renaming = true}>"Rename"</menus.MenuItem>
+          <menus.MenuItem on.click={remove()}>"Remove"</menus.MenuItem>
+        </menus.Menu>
+      }
+    </div>
+    if @is_renaming {
+      <RenameForm department={department} on.close={@is_renaming = false}/>
+    }
   </article>
+}
+
+view RenameForm(department: Department, on.close) {
+  var draft = Draft.of(department.name)
+
+  <form
+    edits={edit @draft}
+    key={department.id}
+    on.submit={
+      await Server.departments.rename(department.id, form)
+      on.close()
+    }
+  >
+    <Field label="New name" value={edit @draft} required autofocus/>
+    <FormButtons label="Save" on.cancel={on.close()}/>
+  </form>
 }

@@ -75,3 +75,11 @@ view NavLink(sections: [Str], children: view(), ...a) {
 // An input and its label. If what's typed is refused, Stet puts the reason after the label, inside
 // the div.
 pub view Field(label: Str, ...input) {<div><label>{label} <input .../></label></div>}
+
+// The end of a form that can be closed. `label` is on the button that sends it.
+pub view FormButtons(label: Str, on.cancel) {
+  <footer>
+    <button class="primary">{label}</button>
+    <button type="button" on.click={on.cancel()}>"Cancel"</button>
+  </footer>
+}
