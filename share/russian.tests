@@ -1,0 +1,28 @@
+expect forms("Да, да! Вы говорите по-русски?") == ["да", "вы", "говорите", "по-русски"]
+expect forms("Завтрак - с 7 до ___.") == ["завтрак", "с", "7", "до"]
+expect forms("Спаси\u{301}бо") == ["спаси\u{301}бо"]
+expect forms("?!").is_empty()
+
+test "a phrase's pieces join up to it again" (phrase: Text) {
+  expect pieces(phrase).map(piece => copy piece.text).join("") == phrase
+}
+
+test "case, spacing, stress marks and the dots on ё don't make another word" {
+  expect key(each("счёт", "СЧЕТ", " Сче\u{308}т\u{a0}", "сче\u{301}т", "сч\u{ad}ет")) == "счет"
+  expect key("до  свидания") == "до свидания"
+}
+
+test "й is a letter of its own" {
+  expect key("мой") != key("мои")
+  expect key("мои\u{306}") == key("мой")
+}
+
+expect phrase_key("Ваш счёт, пожалуйста.") == phrase_key("ваш счет пожалуйста!")
+expect phrase_key("Ваш счёт") != phrase_key("Ваш ключ")
+
+expect has_cyrillic("Пароль Wi-Fi") and not has_cyrillic("Günaydın")
+expect has_latin("cчёт") and not has_latin("счёт")
+
+expect in_turkish_letters("Добрый день!") == "dobrıy den!"
+expect in_turkish_letters("Ещё чаю, пожалуйста") == "yeşçyo çayu, pojaluysta"
+expect in_turkish_letters("Приятного отъезда, 12") == "priyatnogo otyezda, 12"
