@@ -1,0 +1,117 @@
+// Works out which week introduces each word. The server's limit and the page's figures both come
+// from here. None of it is saved, so it can't fall out of step with the phrases.
+
+// A phrase that's in a week. Words go by their ids.
+pub data Placement { week: Int, words: List<Text> }
+
+// The week that introduces each word. A word that no week uses isn't in it.
+pub type FirstWeeks = Map<Text, Int>
+
+pub fn first_weeks(placements: [Placement]) -> FirstWeeks {
+  claim every word, week in result {
+    any placed in placements { placed.week == week and placed.words.has(word) }
+  }
+
+  claim every placed in placements {
+    every word in placed.words { result.get(word) is some(first) and first <= placed.week }
+  }
+
+  var firsts = Map<Text, Int>()
+  for placed in placements {
+    for word in placed.words {
+      firsts[word] = min(placed.week, firsts.get(word) else placed.week)
+    }
+  }
+
+  firsts
+}
+
+pub fn new_words(firsts: FirstWeeks, week: Int) -> List<Text> {
+  claim every word: Text { result.has(word) == (firsts.get(word) == week) }
+
+  // No word is counted twice in a week.
+  claim every i in 0..result.size {
+    every j in 0..i { result[i] != result[j] }
+  }
+
+  firsts.keys().filter(word => firsts.get(word) == week)
+}
+
+// Those of a phrase's words that no week teaches.
+pub fn unplanned(firsts: FirstWeeks, words: [Text]) -> List<Text> {
+  words.filter(word => not firsts.has(word))
+}
+
+// The first week, from `earliest` on, in which a phrase with these words would add no new one.
+pub fn free_from(firsts: FirstWeeks, words: [Text], earliest: Int) -> Int? {
+  claim every week: Int {
+    (result is some(free) and free <= week)
+      == (week >= earliest
+        and every word in words { firsts.get(word) is some(first) and first <= week })
+  }
+
+  var latest = earliest
+  for word in words { latest = max(latest, try firsts.get(word)) }
+  latest
+}
+
+// A word whose first week changes. None means that no week teaches it.
+pub data Shift { word: Text, from: Int?, to: Int? }
+
+// How a move changes the first weeks of the moved phrase's words.
+pub fn shifts(before: FirstWeeks, after: FirstWeeks, words: [Text]) -> List<Shift> {
+  claim every shift in result {
+    shift.from == before.get(shift.word)
+      and shift.to == after.get(shift.word)
+      and shift.from != shift.to
+  }
+
+  claim every word in words {
+    before.get(word) == after.get(word) or any shift in result { shift.word == word }
+  }
+
+  words
+    .map(word => Shift { word, from: before.get(word), to: after.get(word) })
+    .filter(shift => shift.from != shift.to)
+}
+
+// ## What the brief asks for
+
+spec fn is_used_in(placements: [Placement], word: Text, week: Int) -> Bool {
+  any placed in placements { placed.week == week and placed.words.has(word) }
+}
+
+spec fn is_used_before(placements: [Placement], word: Text, week: Int) -> Bool {
+  any placed in placements { placed.week < week and placed.words.has(word) }
+}
+
+pub proof fn a_word_is_new_only_in_its_first_week(placements: [Placement], word: Text, week: Int) {
+  claim new_words(first_weeks(placements), week).has(word)
+    == (is_used_in(placements, word, week) and not is_used_before(placements, word, week))
+}
+
+// Whatever happens in later weeks, a week keeps its new words. That's why it's enough to teach the
+// weeks in order and lock their phrases.
+pub proof fn later_weeks_never_change_an_earlier_one(
+  before: [Placement],
+  after: [Placement],
+  word: Text,
+  week: Int,
+) {
+  require every placed in before { placed.week > week or after.has(placed) }
+  require every placed in after { placed.week > week or before.has(placed) }
+  claim (first_weeks(before).get(word) == week) == (first_weeks(after).get(word) == week)
+}
+
+// Nobody is told that a phrase is free, and then finds that placing it has cost some week a word.
+pub proof fn a_free_phrase_changes_no_week(
+  before: [Placement],
+  added: Placement,
+  after: [Placement],
+  earliest: Int,
+  word: Text,
+) {
+  require after == before + [added]
+  require free_from(first_weeks(before), added.words, earliest) is some(free) and free <= added.week
+  claim first_weeks(after).get(word) == first_weeks(before).get(word)
+}

@@ -1,0 +1,29 @@
+// These are out of order on purpose, and two phrases in week 1 share a word.
+const placements: List<Placement> = [
+  Placement { week: 4, words: ["your", "towel"] },
+  Placement { week: 1, words: ["your", "key"] },
+  Placement { week: 2, words: ["clean", "towel"] },
+  Placement { week: 1, words: ["your", "bill"] },
+]
+
+test "a word is new once, in the first week that uses it" {
+  firsts = first_weeks(placements)
+  expect new_words(firsts, 1).sorted() == ["bill", "key", "your"]
+  expect new_words(firsts, 2).sorted() == ["clean", "towel"]
+  expect new_words(firsts, each(3, 4)).is_empty()
+  expect first_weeks([]).size == 0
+}
+
+test "a phrase is free from the week of its last word, but not in a week that's over" {
+  firsts = first_weeks(placements)
+  expect free_from(firsts, ["clean", "key"], 1) == 2
+  expect free_from(firsts, ["clean", "key"], 3) == 3
+  expect free_from(firsts, ["clean", "room"], 1) is none
+  expect unplanned(firsts, ["clean", "room"]) == ["room"]
+}
+
+test "a postponed phrase hands each word to the next week that uses it, if there is one" {
+  without = first_weeks(placements.filter(placed => placed.week != 2))
+  expect shifts(first_weeks(placements), without, ["clean", "towel", "your"])
+    == [Shift { word: "clean", from: 2, to: none }, Shift { word: "towel", from: 2, to: 4 }]
+}
