@@ -4,9 +4,10 @@ import text_search
 import unicode
 import server/backend { Staff, Tx, User }
 import ./account
+import ./rows
 import ./state { State }
 
-pub type DepartmentName = state.DepartmentName
+pub type DepartmentName = rows.DepartmentName
 
 // `heads` has their names.
 pub data Department { key id: Text, name: DepartmentName, color: Int, heads: List<Text> }
@@ -17,7 +18,7 @@ pub fn all(db: State) -> List<Department> {
   db.departments.all().map(row => shown(db, row.key(), row.value()))
 }
 
-fn shown(db: State, id: Str, saved: state.Department) -> Department {
+fn shown(db: State, id: Str, saved: rows.Department) -> Department {
   heads = head_ids(db, id).map(user_id => account.name_of(db, user_id))
   Department { id, name: saved.name, color: saved.color, heads }
 }
@@ -26,7 +27,7 @@ fn head_ids(db: State, id: Str) -> List<Text> {
   db.heads.all().keys().filter(user_id => db.heads.get(user_id) == id)
 }
 
-pub fn find(db: State, id: Str) -> state.Department {
+pub fn find(db: State, id: Str) -> rows.Department {
   db.departments.get(id) else fail calls.not_found("That department has been removed.")
 }
 
@@ -34,7 +35,7 @@ export mutation add(_: Staff, edit db: State, edit tx: Tx, name: DepartmentName)
   id = tx.new_id()
   check_name_is_free(db, id, name)
   color = least_used_color(db)
-  db.departments.insert(id, state.Department { name, color })
+  db.departments.insert(id, rows.Department { name, color })
   id
 }
 
@@ -47,13 +48,17 @@ export mutation rename(
   saved = find(db, id)
   name = change.over(saved.name)
   check_name_is_free(db, id, name)
-  db.departments.put(id, state.Department { ..saved, name })
+  db.departments.put(id, rows.Department { ..saved, name })
   name
 }
 
 export mutation remove(_: Staff, edit db: State, seen: Seen<Department>) {
   id = seen.value.id
   seen.check_unchanged(shown(db, id, find(db, id)))
+  if db.phrases.count_by(it => it.department, id) > 0 {
+    fail calls.invalid("A department that has phrases can't be removed.")
+  }
+
   for user_id in head_ids(db, id) { db.heads.remove(user_id) }
   db.departments.remove(id)
 }
@@ -68,10 +73,10 @@ fn check_name_is_free(db: State, id: Str, name: Str) {
 
 fn name_key(name: Str) -> Text { text_search.fold(unicode.trim(name)) }
 
-fn least_used_color(db: State) -> state.Color {
+fn least_used_color(db: State) -> rows.Color {
   used = db.departments.all().map(row => row.value().color)
-  var best: state.Color = 1
-  for color in 2..=state.color_count {
+  var best: rows.Color = 1
+  for color in 2..=rows.color_count {
     if used.count(it => it == color) < used.count(it => it == best) { best = color }
   }
 

@@ -1,33 +1,52 @@
-// What the server saves, and the rules that it follows. Rows are held in memory, and each change is
-// synced to a log on disk before the reply is sent.
+// What the server saves. rows.stet has the rows' types, and rules.stet what every change must obey.
+part rules
+
 import server/members
 import server/saved_state
 import server/store
+import ../share/russian
+import ../share/syllabus { Placement }
 import ./roles { Role }
+import ./rows { Department, Lesson, Phrase, Settings, UserName, Word }
 
-// A form shows the message that follows each `where`.
-pub type UserName = Text
-  where not it.is_blank() and it.char_count() <= 100, "Enter a name of up to 100 characters."
-
-pub type DepartmentName = Text
-  where not it.is_blank() and it.char_count() <= 40, "Enter a name of up to 40 characters."
-
-// The page has this many colors to tell departments apart by.
-pub const color_count = 8
-
-pub type Color = Int where 1 <= it <= color_count
-
-pub data Department { name: DepartmentName, color: Color }
+pub type Phrases = store.Table<Text, Phrase, store.InMemory, PhraseIndexes>
 
 // The course is shared, so everyone who is signed in may see all of these rows.
 pub type State {
   // By user id. Show these to others, and not email addresses.
   pub names: store.Table<Text, UserName> = store.Table(),
-  pub departments: store.Table<Text, Department> = store.Table(),  // by id
+  pub departments: store.Table<Text, Department> = store.Table(),
   pub heads: store.Table<Text, Text> = store.Table(),  // each head's department, by user id
+  pub phrases: Phrases = store.Table(),
+  pub words: store.Table<Text, Word, store.InMemory, WordIndexes> = store.Table(),
+  pub settings: Settings = Settings {},
+
+  // The taught weeks, from week 1 on. A list can't have a gap, so weeks are taught in order.
+  pub lessons: List<Lesson> = [],
 }
 
 pub State is store.Tables
+
+pub data PhraseIndexes {
+  department: store.Index<Text>,
+  word: store.Index<Text>,
+  week: store.Index<Int>,
+}
+
+pub PhraseIndexes is store.Indexes<Text, Phrase> {
+  fn add_keys(edit self, _id: Text, phrase: Phrase) {
+    @department.add(phrase.department_id)
+    for word_id in phrase.word_ids() { @word.add(word_id) }
+    if phrase.week is some(number) { @week.add(number) }
+  }
+}
+
+pub data WordIndexes { spelling: store.Index<Text> }
+
+pub WordIndexes is store.Indexes<Text, Word> {
+  // A word that was in the vocabulary twice would be new twice.
+  fn add_keys(edit self, _id: Text, word: Word) { @spelling.add_unique(russian.key(word.spelling)) }
+}
 
 pub const database = saved_state.Database<State>.new()
 
@@ -41,26 +60,35 @@ pub const store_options: saved_state.Options = saved_state.Options {
   },
 }
 
-pub State is saved_state.Stored {
-  keeps_members = true
-  keeps_jobs = true
-  staff_role = Role.admin.rank  // The lowest rank for an export that takes `Staff`.
-
-  // This runs after every change, whichever mutation made it. If a rule is broken, nothing is
-  // saved.
-  fn rules(before: State, after: State, edit tx: saved_state.Tx) {
-    State { names, departments, heads } = after
-    is_admin = tx.role >= Role.admin.rank
-
-    only_own_name = names.all_changes(before.names, (user_id, _, _) => user_id == tx.user_id)
-    tx.guard_rule("only an admin sets someone else's name", is_admin or only_own_name)
-
-    same_departments = departments.all_changes(before.departments, (_, _, _) => false)
-      and heads.all_changes(before.heads, (_, _, _) => false)
-    kept_departments = tx.keeps_rule(
-      "only an admin changes the departments and their heads",
-      is_admin or same_departments,
-    )
-    proved require kept_departments
+// `week` is none for a phrase that's waiting.
+pub fn State.is_taught(self, week: Int?) -> Bool {
+  // The rules and the mutations both call this, so only this claim would notice a slip in it.
+  claim if week is some(number) {
+    number < 1 or result == (@lessons.get(number - 1) is not none)
+  } else {
+    not result
   }
+
+  week is some(number) and number <= @lessons.size
+}
+
+pub fn State.has_taught_word(self, id: Str) -> Bool {
+  first_weeks(@phrases).get(id) is some(week) and @is_taught(week)
+}
+
+pub fn State.new_word_count(self, week: Int) -> Int {
+  syllabus.new_words(first_weeks(@phrases), week).size
+}
+
+// The last week that has a phrase, or 0 if none does.
+pub fn State.last_used_week(self) -> Int {
+  @phrases.all_by(it => it.week).reversed().limit(1).values().first()?.week else 0
+}
+
+pub fn first_weeks(phrases: Phrases) -> syllabus.FirstWeeks {
+  syllabus.first_weeks(phrases.all().values().filter_map(placement))
+}
+
+fn placement(phrase: Phrase) -> Placement? {
+  Placement { week: try phrase.week, words: phrase.word_ids() }
 }

@@ -1,10 +1,35 @@
-// These tests break each rule in `State.rules` on purpose. The mutations never do, so nothing else
+// These tests break each rule in rules.stet on purpose. The mutations never do, so nothing else
 // would notice if a rule were weakened or removed.
+import ./rows { Link, WeekNumber, Wording }
 
+// Ann heads the spa, and Bo the bar. The limit is 2. Week 1 is taught, and week 2 is full.
 fn sample_state() -> State {
-  var sample = State {}
-  sample.departments.insert("spa", Department { name: "Spa", color: 1 })
+  var sample = State { settings: Settings { limit: 2 }, lessons: [lesson()] }
+  for (id, head) in [("spa", "ann"), ("bar", "bo")] {
+    sample.departments.insert(id, Department { name: "Some name", color: 1 })
+    sample.heads.insert(head, id)
+  }
+
+  for spelling in ["да", "нет", "чай", "сок"] {
+    sample.words.insert(spelling, Word { spelling, meaning: "Some meaning" })
+  }
+
+  sample.phrases.insert("taught", spa_phrase(["да"], 1))
+  sample.phrases.insert("planned", spa_phrase(["нет", "чай"], 2))
+  sample.phrases.insert("free", spa_phrase(["да", "чай"], none))
+  sample.phrases.insert("costly", spa_phrase(["сок"], none))
   sample
+}
+
+fn lesson() -> Lesson { Lesson { marked_at: Moment.epoch(), limit: 2 } }
+
+fn spa_phrase(words: [Str], week: WeekNumber?) -> Phrase {
+  links = words.map(word => Link { form: word, word_id: word })
+  Phrase { department_id: "spa", wording: Wording { russian: "Да", meaning: "Yes" }, links, week }
+}
+
+fn change(edit db: State, id: Str, make_edit: fn(edit Phrase)) {
+  expect db.phrases.update(id, make_edit)
 }
 
 table role_of(user_id: Str) -> Role {
@@ -29,10 +54,94 @@ test "only an admin sets someone else's name" {
 }
 
 test "only an admin changes the departments and their heads" {
-  bar = Department { name: "Bar", color: 2 }
-  expect broken_rule("admin", db => db.departments.put("bar", bar)) is none
-  expect broken_rule(each("ann", "tutor"), db => db.departments.put("bar", bar))
+  pool = Department { name: "Pool", color: 2 }
+  expect broken_rule("admin", db => db.departments.put("pool", pool)) is none
+  expect broken_rule(each("ann", "tutor"), db => db.departments.put("pool", pool))
     == "only an admin changes the departments and their heads"
   expect broken_rule(each("ann", "tutor"), db => db.heads.put("cy", "spa"))
     == "only an admin changes the departments and their heads"
+}
+
+test "only a department's heads change its phrases" {
+  (user, step) = (each("ann", "bo", "cy", "tutor", "admin"), each(0..4))
+  broken = broken_rule(user, db => match step {
+    0 => db.phrases.put("new", spa_phrase([], none))
+    1 => change(edit db, "planned", it => { it.week = 3 })
+    2 => change(edit db, "planned", it => { it.wording.meaning = "No" })
+    else => db.phrases.remove("planned")
+  })
+
+  if user == "ann" {
+    expect broken is none
+  } else {
+    expect broken == "only a department's heads change its phrases"
+  }
+}
+
+test "a phrase can't be given to another department, or taken from one" {
+  expect broken_rule(each("ann", "bo", "admin"), db => change(edit db, "free", it => {
+    it.department_id = "bar"
+  })) == "only a department's heads change its phrases"
+}
+
+test "only the tutor does the tutor's work" {
+  (user, step) = (each("ann", "tutor", "admin"), each(0..4))
+  broken = broken_rule(user, db => match step {
+    0 => db.phrases.put("free", spa_phrase(["да"], none))
+    1 => db.words.put("сок", Word { spelling: "сок", meaning: "juice" })
+    2 => db.settings.limit = 20
+    else => db.lessons.push(lesson())
+  })
+
+  if user == "ann" {
+    expect broken == "only the tutor does the tutor's work"
+  } else {
+    expect broken is none
+  }
+}
+
+test "a taught week stays taught" {
+  expect broken_rule("admin", db => db.lessons.clear()) == "a taught week stays taught"
+  expect broken_rule("admin", db => { db.lessons[0].limit = 9 }) == "a taught week stays taught"
+}
+
+test "a taught week's phrases never change" {
+  rule = "a taught week's phrases never change"
+  expect broken_rule("ann", db => change(edit db, "free", it => { it.week = 1 })) == rule
+  expect broken_rule("ann", db => change(edit db, "taught", it => { it.week = 3 })) == rule
+  expect broken_rule("ann", db => change(edit db, "taught", it => { it.wording.note = "!" }))
+    == rule
+  expect broken_rule("ann", db => db.phrases.remove("taught")) == rule
+  expect broken_rule("tutor", db => db.phrases.put("taught", spa_phrase(["сок"], 1))) == rule
+}
+
+test "a taught word never changes" {
+  expect broken_rule("tutor", db => db.words.put("да", Word { spelling: "да", meaning: "no" }))
+    == "a taught word never changes"
+}
+
+test "a full week takes a free phrase, but no other" {
+  expect broken_rule("ann", db => change(edit db, "free", it => { it.week = 2 })) is none
+  expect broken_rule("ann", db => change(edit db, "costly", it => { it.week = 2 }))
+    == "a phrase isn't moved to a week that it overfills"
+}
+
+test "weeks are taught one by one, and within the limit" {
+  rule = "weeks are taught one by one, and within the limit"
+  expect broken_rule("tutor", db => db.lessons.extend([lesson(), lesson()])) == rule
+  expect rule == broken_rule("tutor", db => {
+    db.settings.limit = 1
+    db.lessons.push(lesson())
+  })
+}
+
+test "nothing that a phrase depends on disappears" {
+  expect broken_rule("admin", db => db.departments.remove("spa")) == "a phrase's department exists"
+  expect broken_rule("tutor", db => db.words.remove("сок")) == "a phrase's words exist"
+  expect broken_rule("tutor", db => db.phrases.put("free", spa_phrase(["кофе"], none)))
+    == "a phrase's words exist"
+
+  rule = "every week that's used or taught is in the course"
+  expect broken_rule("tutor", db => { db.settings.week_count = 1 }) == rule
+  expect broken_rule("ann", db => change(edit db, "free", it => { it.week = 9 })) == rule
 }

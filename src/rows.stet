@@ -1,0 +1,72 @@
+// The rows that the server saves. A form shows the message that follows each `where`.
+import time
+import ../share/russian
+
+pub type UserName = Text
+  where not it.is_blank() and it.char_count() <= 100, "Enter a name of up to 100 characters."
+
+// ## Departments
+
+pub type DepartmentName = Text
+  where not it.is_blank() and it.char_count() <= 40, "Enter a name of up to 40 characters."
+
+// The page has this many colors to tell departments apart by.
+pub const color_count = 8
+
+pub type Color = Int where 1 <= it <= color_count
+
+pub data Department { name: DepartmentName, color: Color }
+
+// ## Words and phrases
+
+pub type Spelling = Text
+  where russian.has_cyrillic(it) and not russian.has_latin(it) and it.char_count() <= 60,
+    "Use only Cyrillic letters, up to 60 of them."
+
+pub type RussianText = Text
+  where russian.has_cyrillic(it) and it.char_count() <= 200,
+    "Write the phrase in Cyrillic, in up to 200 characters."
+
+pub type Meaning = Text
+  where not it.is_blank() and it.char_count() <= 200, "Say what it means, in up to 200 characters."
+
+pub type Note = Text where it.char_count() <= 300, "Keep the note to 300 characters."
+
+// A word as a dictionary lists it.
+pub data Word { spelling: Spelling, meaning: Meaning }
+
+// What a department head writes.
+pub data Wording { russian: RussianText, meaning: Meaning, note: Note = "" }
+
+// The tutor's finding that a form in a phrase, such as полотенца, is a word, such as полотенце.
+pub data Link { form: Text, word_id: Text }
+
+// `week` is none while the phrase is waiting. It can't be in a week until it has been linked, since
+// the week's count would leave it out.
+pub data Phrase {
+  department_id: Text,
+  wording: Wording,
+  links: List<Link> = [],
+  week: WeekNumber? = none,
+} where week is none or not links.is_empty()
+
+// Each word is listed once, even if the phrase has several forms of it.
+pub fn Phrase.word_ids(self) -> List<Text> {
+  var ids = List<Text>()
+  for link in @links {
+    if not ids.has(link.word_id) { ids.push(link.word_id) }
+  }
+
+  ids
+}
+
+// ## The calendar
+
+pub type WeekNumber = Int where 1 <= it <= 104, "A course has from 1 to 104 weeks."
+pub type Limit = Int where 1 <= it <= 100, "Choose a limit from 1 to 100."
+
+// `starts_on` is the day of the first lesson.
+pub data Settings { limit: Limit = 10, week_count: WeekNumber = 8, starts_on: time.Date? = none }
+
+// A week that has been taught, with the limit as it was then.
+pub data Lesson { marked_at: Moment, limit: Limit }

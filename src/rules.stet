@@ -1,0 +1,128 @@
+// The rules in NOTES.md that are about saved data. They run after every change, whichever mutation
+// made it, and if one is broken nothing is saved. Those that say `keeps_rule` are also proved for
+// every mutation.
+part of state
+
+pub State is saved_state.Stored {
+  keeps_members = true
+  keeps_jobs = true
+  staff_role = Role.admin.rank  // The lowest rank for an export that takes `Staff`.
+
+  fn rules(before: State, after: State, edit tx: saved_state.Tx) {
+    State { names, departments, heads, phrases, words, settings, lessons } = after
+    (is_admin, is_tutor) = (tx.role >= Role.admin.rank, tx.role >= Role.tutor.rank)
+    headed = before.heads.get(tx.user_id)
+
+    // ## Who may change what
+
+    only_own_name = names.all_changes(before.names, (user_id, _, _) => user_id == tx.user_id)
+    tx.guard_rule("only an admin sets someone else's name", is_admin or only_own_name)
+
+    same_departments = departments.all_changes(before.departments, (_, _, _) => false)
+      and heads.all_changes(before.heads, (_, _, _) => false)
+    kept_departments = tx.keeps_rule(
+      "only an admin changes the departments and their heads",
+      is_admin or same_departments,
+    )
+    proved require kept_departments
+
+    only_own = phrases.all_changes(before.phrases, (_, was, now) => {
+      (belongs_to(was, headed) and belongs_to(now, headed)) or (is_tutor and is_relinked(was, now))
+    })
+
+    kept_only_own = tx.keeps_rule("only a department's heads change its phrases", only_own)
+    proved require kept_only_own
+
+    leaves_tutors_work = settings == before.settings
+      and lessons == before.lessons
+      and words.all_changes(before.words, (_, _, _) => false)
+      and phrases.all_new_values(before.phrases, phrase => phrase.links, links => links.is_empty())
+    kept_tutors_work =
+      tx.keeps_rule("only the tutor does the tutor's work", is_tutor or leaves_tutors_work)
+    proved require kept_tutors_work
+
+    // ## Taught weeks
+
+    stays_taught =
+      lessons.size >= before.lessons.size and lessons[..before.lessons.size] == before.lessons
+    kept_taught = tx.keeps_rule("a taught week stays taught", stays_taught)
+    proved require kept_taught
+
+    same_phrases = phrases.all_changes(before.phrases, (_, was, now) => {
+      not before.is_taught(was?.week) and not before.is_taught(now?.week)
+    })
+
+    kept_phrases = tx.keeps_rule("a taught week's phrases never change", same_phrases)
+    proved require kept_phrases
+
+    same_words =
+      words.all_changes(before.words, (id, was, _) => was is none or not before.has_taught_word(id))
+    kept_words = tx.keeps_rule("a taught word never changes", same_words)
+    proved require kept_words
+
+    // ## The limit
+
+    moves_fit = phrases.all_new_values(
+      before.phrases,
+      phrase => phrase.week,
+      to => {
+        week = to else return true
+        after.new_word_count(week) <= max(settings.limit, before.new_word_count(week))
+      },
+    )
+    kept_moves_fit = tx.keeps_rule("a phrase isn't moved to a week that it overfills", moves_fit)
+    proved require kept_moves_fit
+
+    lesson_fits = lessons.size <= before.lessons.size
+      or (lessons.size == before.lessons.size + 1
+        and after.new_word_count(lessons.size) <= settings.limit)
+    kept_lesson_fits =
+      tx.keeps_rule("weeks are taught one by one, and within the limit", lesson_fits)
+    proved require kept_lesson_fits
+  }
+
+  // Each reference takes two tests, since it can be broken from either end.
+  fn invariants(before: State, after: State, edit checks: saved_state.Checks) {
+    State { departments, phrases, words, settings, lessons, .. } = after
+
+    has_departments = phrases.all_new_values(
+      before.phrases,
+      phrase => phrase.department_id,
+      id => departments.has(id),
+    )
+      and departments.all_changes(before.departments, (id, _, now) => {
+        now is not none or phrases.count_by(it => it.department, id) == 0
+      })
+
+    checks.guard_rule("a phrase's department exists", has_departments)
+
+    has_words = phrases.all_new_values(
+      before.phrases,
+      phrase => phrase.links,
+      links => links.all(link => words.has(link.word_id)),
+    )
+      and words.all_changes(before.words, (id, _, now) => {
+        now is not none or phrases.count_by(it => it.word, id) == 0
+      })
+
+    checks.guard_rule("a phrase's words exist", has_words)
+
+    has_weeks =
+      lessons.size <= settings.week_count and after.last_used_week() <= settings.week_count
+    checks.guard_rule("every week that's used or taught is in the course", has_weeks)
+  }
+}
+
+// A phrase is none before it's added, and after it's deleted.
+fn belongs_to(phrase: Phrase?, department_id: Text?) -> Bool {
+  phrase is none or phrase?.department_id == department_id
+}
+
+// Whether nothing but the phrase's links has changed.
+fn is_relinked(was: Phrase?, now: Phrase?) -> Bool {
+  was is some(first)
+    and now is some(second)
+    and first.department_id == second.department_id
+    and first.wording == second.wording
+    and first.week == second.week
+}
