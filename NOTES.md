@@ -35,3 +35,6 @@ The brief leaves these open. Each says what the app does until the owner decides
 - A person heads at most one department, and a department may have several heads.
 - Spellings that differ only in case, in stress marks or in ё and е are one word. To keep two such words apart, add a hint, as in "замок (дверной)".
 - Disabling a head's account ends their headship. The phrases stay with the department.
+- A department can't have the same phrase twice. Two departments may each have it.
+- A phrase has to be waiting before it's deleted, or its Russian words are changed. Changing them sends it back to the tutor. Its meaning, note, case and punctuation can be changed until it's taught.
+- A department can be removed only while it has no phrases. Renaming one renames it in taught weeks too.

@@ -1,4 +1,5 @@
 // The rows that the server saves. A form shows the message that follows each `where`.
+import json { Json }
 import time
 import ../share/russian
 
@@ -70,3 +71,11 @@ pub data Settings { limit: Limit = 10, week_count: WeekNumber = 8, starts_on: ti
 
 // A week that has been taught, with the limit as it was then.
 pub data Lesson { marked_at: Moment, limit: Limit }
+
+// ## What the page is sent whole
+// None of these has an owner or a secret in it.
+
+pub Wording is Json
+pub Link is Json
+pub Settings is Json
+pub Lesson is Json

@@ -1,0 +1,59 @@
+// Who may do what. Everyone who is signed in may read the whole course, so these are about changes.
+// The page is sent the same answers, so it offers only what the server would allow.
+import calls
+import server/backend { User }
+import ./roles { Role }
+import ./rows { Phrase }
+import ./state { State }
+
+// `department_id` is the one that they head. An admin can stand in for the tutor.
+pub data Rights { department_id: Text?, is_tutor: Bool, is_admin: Bool }
+
+pub fn rights(db: State, user: User) -> Rights {
+  Rights {
+    department_id: db.heads.get(user.id),
+    is_tutor: is_tutor(user),
+    is_admin: user.role >= Role.admin.rank,
+  }
+}
+
+fn is_tutor(user: User) -> Bool { user.role >= Role.tutor.rank }
+
+pub fn check_heads(db: State, user: User, department_id: Str) {
+  if db.heads.get(user.id) != department_id {
+    fail calls.forbidden("Only a department's heads can add its phrases.")
+  }
+}
+
+// To change a phrase is to reword, move or delete it.
+pub type PhraseAction = change | link
+
+// Returns why `user` may not do this to the phrase, or none if they may.
+pub fn phrase_refusal(db: State, user: User, saved: Phrase, action: PhraseAction) -> Text? {
+  // The store's rules would hold even if everyone were refused, so this says who is let through.
+  claim if action is :change {
+    (result is none)
+      == (db.heads.row(user.id) == saved.department_id and not db.is_taught(saved.week))
+  }
+
+  if action is :change and db.heads.get(user.id) != saved.department_id {
+    return "Only a department's heads can change its phrases."
+  }
+
+  if action is :link and not is_tutor(user) {
+    return "Only the tutor can link a phrase to its words."
+  }
+
+  if db.is_taught(saved.week) {
+    return "That phrase's week has been taught, so it can't be changed."
+  }
+
+  none
+}
+
+// Returns the phrase if `user` may do this to it. Otherwise the page shows why they may not.
+pub fn phrase(db: State, user: User, id: Str, action: PhraseAction) -> Phrase {
+  saved = db.phrases.get(id) else fail calls.not_found("That phrase has been deleted.")
+  if phrase_refusal(db, user, saved, action) is some(reason) { fail calls.forbidden(reason) }
+  saved
+}

@@ -1,0 +1,57 @@
+// The whole course in one reply. The page works out its figures from that, with the same functions
+// as the server, so that it can show what a move would do before anyone makes it.
+import server/backend { User }
+import ./access { Rights }
+import ./departments { Department }
+import ./rows { Lesson, Link, Meaning, Settings, Spelling, Wording }
+import ./state { State }
+
+pub data Course {
+  settings: Settings,
+  lessons: List<Lesson>,
+  departments: List<Department>,
+  phrases: List<Phrase>,
+  words: List<Word>,
+  rights: Rights,
+}
+
+pub data Phrase {
+  key id: Text,
+  department_id: Text,
+  wording: Wording,
+  links: List<Link>,
+  word_ids: List<Text>,
+  week: Int?,
+  may_change: Bool,
+  may_link: Bool,
+}
+
+pub data Word { key id: Text, spelling: Spelling, meaning: Meaning }
+
+export query get(user: User, db: State) -> Course {
+  Course {
+    settings: db.settings,
+    lessons: db.lessons,
+    departments: departments.all(db),
+    phrases: db.phrases.all().map(row => shown_phrase(db, user, row.key(), row.value())),
+    words: db.words.all().map(row => shown_word(row.key(), row.value())),
+    rights: access.rights(db, user),
+  }
+}
+
+pub fn shown_phrase(db: State, user: User, id: Str, saved: rows.Phrase) -> Phrase {
+  Phrase {
+    id,
+    department_id: saved.department_id,
+    wording: saved.wording,
+    links: saved.links,
+    word_ids: saved.word_ids(),
+    week: saved.week,
+    may_change: access.phrase_refusal(db, user, saved, :change) is none,
+    may_link: access.phrase_refusal(db, user, saved, :link) is none,
+  }
+}
+
+pub fn shown_word(id: Str, saved: rows.Word) -> Word {
+  Word { id, spelling: saved.spelling, meaning: saved.meaning }
+}

@@ -1,0 +1,56 @@
+import server/scenarios
+import ./account { joined }
+import ./hotel { Hotel, seen_by }
+import ./main { play }
+import ./people
+import ./departments
+
+with scenarios
+
+test "nobody but its heads adds, rewords or deletes a department's phrases" {
+  play(() => {
+    Hotel { admin, tutor, ann, bo } = Hotel()
+    id = ann.add("Ваш ключ")
+    wording = Wording { russian: "Ваш счёт", meaning: "Your bill" }
+    for other in [bo.client, tutor, admin, joined("cy")] {
+      phrase = seen_by(other, id)
+      expect not phrase.may_change
+      expect other.send(Server.phrases.add(ann.department_id, wording)) fails e
+        and e.message == "Only a department's heads can add its phrases."
+      expect other.send(Server.phrases.reword(id, Edit.of(phrase.wording, wording))) fails e
+        and e.message == "Only a department's heads can change its phrases."
+      expect other.send(Server.phrases.delete(Seen.of(phrase))) fails e and e.kind is :forbidden
+    }
+  })
+}
+
+test "phrases stay with their department when its head changes" {
+  play(() => {
+    Hotel { admin, ann, bo, .. } = Hotel()
+    id = ann.add("Ваш ключ")
+    admin.send(Server.people.set_department(ann.user_id, none))
+    admin.send(Server.people.set_department(bo.user_id, ann.department_id))
+    expect ann.client.send(Server.phrases.delete(Seen.of(seen_by(ann.client, id)))) fails e
+      and e.kind is :forbidden
+    bo.client.send(Server.phrases.delete(Seen.of(seen_by(bo.client, id))))
+  })
+}
+
+test "a department that has phrases can't be removed" {
+  play(() => {
+    team = Hotel()
+    _ = team.ann.add("Ваш ключ")
+    expect team.admin.send(Server.departments.remove(Seen.of(team.saved().departments[0]))) fails e
+      and e.message == "A department that has phrases can't be removed."
+  })
+}
+
+test "a department can't have a phrase twice, but two departments can share one" {
+  play(() => {
+    Hotel { ann, bo, .. } = Hotel()
+    _ = ann.add("Ваш счёт, пожалуйста.")
+    expect ann.add("ваш счет пожалуйста") fails e
+      and e.message == "Your department already has that phrase."
+    _ = bo.add("Ваш счёт, пожалуйста.")
+  })
+}
