@@ -33,6 +33,15 @@
 .cards { display: grid; gap: 1rem; grid-template-columns: repeat(auto-fill, minmax(min(20rem, 100%), 1fr)) }
 .department { border-top: 4px solid var(--mark) }
 
+/* Russian, and what goes with it */
+[lang=ru] { font-family: var(--font-russian) }
+:is(a, span, input, dt, td)[lang=ru] { font-size: 1.125rem }
+.sound { color: var(--muted-foreground); font-style: italic }
+.tinted { background: var(--tint); color: var(--ink) }
+.headline { --gap: 0.35rem; min-width: 0; overflow-wrap: anywhere }
+.headline h1 { font-size: 2.25rem; font-weight: 400; letter-spacing: 0 }
+.headline .meaning { font-size: 1.125rem }
+
 /* Signing in */
 .sign-in { width: 100%; max-width: 24rem; margin-inline: auto }
 .signed-out { visibility: hidden }

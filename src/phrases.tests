@@ -1,3 +1,4 @@
+import test_tabs { css }
 import server/scenarios
 import ./account { joined }
 import ./hotel { Hotel, seen_by }
@@ -52,5 +53,55 @@ test "a department can't have a phrase twice, but two departments can share one"
     expect ann.add("ваш счет пожалуйста") fails e
       and e.message == "Your department already has that phrase."
     _ = bo.add("Ваш счёт, пожалуйста.")
+  })
+}
+
+// ## Through the page
+
+test "a head adds phrases one after another, and everyone sees them" with test_tabs {
+  play(() => {
+    Hotel { ann, bo, .. } = Hotel()
+    tab = ann.client.open_tab("/phrases")
+    expect tab.is_visible("There are no phrases yet. Department heads add them.")
+    tab.click("Add a phrase")
+    for (text, meaning) in [("Ваш ключ", "Your key"), ("Ваш счёт", "Your bill"), ("Privet", "Hi")] {
+      tab.type("In Russian", text)
+      tab.type("What it means", meaning)
+      tab.click("Add")
+    }
+
+    expect tab.is_visible("Write the phrase in Cyrillic, in up to 200 characters.")
+    expect tab.value("In Russian") == "Privet"
+
+    _ = bo.add("Уборка", "Cleaning")
+    staff = joined("cy").open_tab("/phrases")
+    expect not staff.is_visible("Add a phrase")
+    expect staff.texts(css("tbody tr")) == [
+      "Уборка Cleaning Housekeeping With the tutor",
+      "Ваш счёт Your bill Front Office With the tutor",
+      "Ваш ключ Your key Front Office With the tutor",
+    ]
+  })
+}
+
+test "a head rewords a phrase and deletes it, and another head is offered neither" with test_tabs {
+  play(() => {
+    Hotel { ann, bo, .. } = Hotel()
+    address = "/phrases/{ann.add("Ваш ключ")}"
+    other = bo.client.open_tab(address)
+    expect other.is_visible("vaş klyuç")
+      and not other.is_visible("Reword")
+      and not other.is_visible("Delete")
+
+    tab = ann.client.open_tab(address)
+    tab.click("Reword")
+    tab.type("In Russian", "Вот ключ")
+    tab.click("Save")
+    expect tab.texts(css("h1")) == ["Вот ключ"]
+    tab.click("Delete")
+    tab.click("Delete it")
+    expect tab.address() == "/phrases"
+    other.reload()
+    expect other.is_visible("That phrase has been deleted.")
   })
 }

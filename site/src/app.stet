@@ -6,6 +6,8 @@ import ./layout { Layout }
 import ./account_screen
 import ./departments_screen
 import ./people_screen
+import ./phrase_screen
+import ./phrases_screen
 import ./reset_screens
 import ./sign_in { SignInForm }
 

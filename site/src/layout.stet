@@ -40,6 +40,9 @@ pub view Shell(children: view()) in Layout {
         <span class="logo" aria-hidden="true">"10"</span>"New Words a Week"
       </a>
       <nav>
+        <NavLink href="/phrases" sections={["phrases"]}>
+          <Icon name={icons.messages_square}/>"Phrases"
+        </NavLink>
         <NavLink href="/" sections={[""]}><Icon name={icons.concierge_bell}/>"Departments"</NavLink>
         if @is_admin {
           <NavLink href="/people" sections={["people"]}><Icon name={icons.users}/>"People"</NavLink>

@@ -1,0 +1,45 @@
+// The course as the server sent it, and what the screens work out from that.
+import ../../share/syllabus { FirstWeeks, Placement }
+import ../../src/course { Course, Phrase, Word }
+import ../../src/departments { Department }
+
+pub data Plan { course: Course, firsts: FirstWeeks, words: Map<Text, Word> }
+
+pub fn Plan.new(sent: Course) -> Plan {
+  Plan {
+    course: sent,
+    firsts: syllabus.first_weeks(sent.phrases.filter_map(phrase => placement(phrase, phrase.week))),
+    words: Map.of(sent.words, word => (word.id, word)),
+  }
+}
+
+fn placement(phrase: Phrase, week: Int?) -> Placement? {
+  Placement { week: try week, words: phrase.word_ids }
+}
+
+pub fn Plan.word(self, id: Str) -> Word { @words.get(id) else panic("a phrase's words exist") }
+
+pub fn Plan.department(self, id: Str) -> Department {
+  @course.departments.first_where(it => it.id == id) else panic("a phrase's department exists")
+}
+
+// The first week that hasn't been taught.
+pub fn Plan.next_week(self) -> Int { @course.lessons.size + 1 }
+
+// Where a phrase has got to. The first three are waiting for a week.
+pub type Standing =
+  | unlinked
+  | costs(word_count: Int)  // It has words that no week teaches.
+  | free(from_week: Int)
+  | planned(week: Int)
+  | taught(week: Int)
+
+pub fn Plan.standing(self, phrase: Phrase) -> Standing {
+  if phrase.week is some(week) {
+    return if week < @next_week() { :taught(week) } else { :planned(week) }
+  }
+
+  if phrase.word_ids.is_empty() { return :unlinked }
+  if syllabus.free_from(@firsts, phrase.word_ids, @next_week()) is some(week) { return :free(week) }
+  :costs(syllabus.unplanned(@firsts, phrase.word_ids).size)
+}
