@@ -38,3 +38,4 @@ The brief leaves these open. Each says what the app does until the owner decides
 - A department can't have the same phrase twice. Two departments may each have it.
 - A phrase has to be waiting before it's deleted, or its Russian words are changed. Changing them sends it back to the tutor. Its meaning, note, case and punctuation can be changed until it's taught.
 - A department can be removed only while it has no phrases. Renaming one renames it in taught weeks too.
+- The tutor may leave a phrase's names and numbers uncounted, but has to link at least one of its words.

@@ -42,6 +42,18 @@
 .headline h1 { font-size: 2.25rem; font-weight: 400; letter-spacing: 0 }
 .headline .meaning { font-size: 1.125rem }
 
+/* Linking */
+h2[lang=ru] { font-size: 1.5rem; font-weight: 400; letter-spacing: 0 }
+.link-form { gap: 0.5rem; max-width: none }
+.choice { display: grid; grid-template-columns: 10rem 15rem 1fr; gap: 0.25rem 1rem; align-items: baseline }
+.captions { font-size: 0.8125rem; color: var(--muted-foreground) }
+.choice input { width: 100%; max-width: 22rem }
+.verdict { display: flex; flex-wrap: wrap; align-items: baseline; gap: 0.25rem 1rem }
+@media (width < 48rem) {
+  .choice { grid-template-columns: 1fr 1.4fr; padding-bottom: 0.6rem; border-bottom: 1px solid var(--border) }
+  .verdict { grid-column: 1 / -1 }
+}
+
 /* Signing in */
 .sign-in { width: 100%; max-width: 24rem; margin-inline: auto }
 .signed-out { visibility: hidden }

@@ -1,8 +1,11 @@
 // The people in the scenes, and shortcuts for what they do.
+import calls { ExportCall, Seen }
 import server/scenarios { TestClient }
+import ../share/russian
 import ./account { signed_in }
 import ./course { Course, Phrase }
 import ./departments
+import ./linking { Choice, Subject }
 import ./people { invited }
 import ./phrases
 import ./rows { Wording }
@@ -33,6 +36,25 @@ pub fn seen_by(client: TestClient, id: Str) -> Phrase {
   all.first_where(phrase => phrase.id == id) else panic("there's no such phrase")
 }
 
-pub fn Head.add(self, russian: Str, meaning: Str = "Some meaning") -> Text {
-  @client.send(Server.phrases.add(@department_id, Wording { russian, meaning }))
+pub fn Head.add(self, text: Str, meaning: Str = "Some meaning") -> Text {
+  @client.send(Server.phrases.add(@department_id, Wording { russian: text, meaning }))
+}
+
+// Links each of a phrase's forms to the word that's spelled like it. A new word's meaning is its
+// sound.
+pub fn link_call(phrase: Phrase) -> ExportCall<()> {
+  text = phrase.wording.russian
+  choices = russian.forms(text)
+    .map(form => Choice { form, spelling: form, meaning: russian.in_turkish_letters(form) })
+  Server.linking.link(
+    Seen.of(Subject { id: phrase.id, russian: text, links: phrase.links }),
+    choices,
+  )
+}
+
+// Has a head add a phrase and the tutor link it, and returns its id.
+pub fn Hotel.linked(self, head: Head, text: Str) -> Text {
+  id = head.add(text)
+  @tutor.send(link_call(seen_by(@tutor, id)))
+  id
 }

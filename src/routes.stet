@@ -5,6 +5,7 @@ import ./account
 import ./account_mail
 import ./course
 import ./departments
+import ./linking
 import ./people
 import ./phrases
 import ./reset
@@ -22,6 +23,7 @@ pub fn add(edit router: backend.Router) {
   account.add_routes(edit router)
   course.add_routes(edit router)
   departments.add_routes(edit router)
+  linking.add_routes(edit router)
   people.add_routes(edit router)
   phrases.add_routes(edit router)
   reset.add_routes(edit router)

@@ -40,6 +40,7 @@ pub data Word { spelling: Spelling, meaning: Meaning }
 pub data Wording { russian: RussianText, meaning: Meaning, note: Note = "" }
 
 // The tutor's finding that a form in a phrase, such as полотенца, is a word, such as полотенце.
+// `form` is saved as its `russian.key`.
 pub data Link { form: Text, word_id: Text }
 
 // `week` is none while the phrase is waiting. It can't be in a week until it has been linked, since

@@ -10,6 +10,7 @@ import ./roles { Role }
 import ./rows { Department, Lesson, Phrase, Settings, UserName, Word }
 
 pub type Phrases = store.Table<Text, Phrase, store.InMemory, PhraseIndexes>
+pub type Words = store.Table<Text, Word, store.InMemory, WordIndexes>
 
 // The course is shared, so everyone who is signed in may see all of these rows.
 pub type State {
@@ -18,7 +19,7 @@ pub type State {
   pub departments: store.Table<Text, Department> = store.Table(),
   pub heads: store.Table<Text, Text> = store.Table(),  // each head's department, by user id
   pub phrases: Phrases = store.Table(),
-  pub words: store.Table<Text, Word, store.InMemory, WordIndexes> = store.Table(),
+  pub words: Words = store.Table(),
   pub settings: Settings = Settings {},
 
   // The taught weeks, from week 1 on. A list can't have a gap, so weeks are taught in order.

@@ -5,6 +5,7 @@ import site
 import ./layout { Layout }
 import ./account_screen
 import ./departments_screen
+import ./linking_screen
 import ./people_screen
 import ./phrase_screen
 import ./phrases_screen

@@ -5,24 +5,24 @@ import icons { Icon }
 import locale
 import widgets/dialog
 import widgets/menus
-import ../../src/account
+import ../../src/course
 import ../../src/departments { Department }
 import ./layout { Field, FormButtons, Shell }
 
 view DepartmentsScreen() at "/" in Shell {
-  live all = await Server.departments.list()
-  live is_admin = await Server.account.is_admin()
+  live sent = await Server.course.get()
+  live is_admin = @sent.rights.is_admin
 
   <title>"Departments"</title>
   <header>
     <h1>"Departments"</h1>
     if @is_admin { <NewDepartmentForm/> }
   </header>
-  if @all.is_empty() {
+  if @sent.departments.is_empty() {
     <p class="empty">"There are no departments yet. An admin adds them here."</p>
   }
   <div class="cards">
-    for department in @all {
+    for department in @sent.departments {
       <DepartmentCard department={department} may_edit={@is_admin}/>
     }
   </div>

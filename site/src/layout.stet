@@ -6,6 +6,7 @@ import widgets/dialog
 import widgets/toasts
 import ../../src/account
 import ./sign_in { SignInAgain }
+import ../../src/course
 
 pub const app_name = "Ten New Words a Week"
 
@@ -29,7 +30,8 @@ pub view Lobby(children: view()) in Layout { <main class="flow narrow">children(
 // Goes around the screens that need an account.
 pub view Shell(children: view()) in Layout {
   live name = await Server.account.my_name()
-  live is_admin = await Server.account.is_admin()
+  live sent = await Server.course.get()
+  live unlinked = @sent.phrases.count(phrase => phrase.links.is_empty())
 
   // Shows what everyone else has done meanwhile.
   task live { await Server.follow_changes() }
@@ -43,8 +45,14 @@ pub view Shell(children: view()) in Layout {
         <NavLink href="/phrases" sections={["phrases"]}>
           <Icon name={icons.messages_square}/>"Phrases"
         </NavLink>
+        if @sent.rights.is_tutor {
+          <NavLink href="/linking" sections={["linking"]}>
+            <Icon name={icons.link}/>"To link"
+            if @unlinked > 0 { <span class="badge warning count">"{@unlinked}"</span> }
+          </NavLink>
+        }
         <NavLink href="/" sections={[""]}><Icon name={icons.concierge_bell}/>"Departments"</NavLink>
-        if @is_admin {
+        if @sent.rights.is_admin {
           <NavLink href="/people" sections={["people"]}><Icon name={icons.users}/>"People"</NavLink>
         }
       </nav>

@@ -2,6 +2,7 @@
 import ../../share/syllabus { FirstWeeks, Placement }
 import ../../src/course { Course, Phrase, Word }
 import ../../src/departments { Department }
+import ./dictionary { Dictionary }
 
 pub data Plan { course: Course, firsts: FirstWeeks, words: Map<Text, Word> }
 
@@ -21,6 +22,10 @@ pub fn Plan.word(self, id: Str) -> Word { @words.get(id) else panic("a phrase's 
 
 pub fn Plan.department(self, id: Str) -> Department {
   @course.departments.first_where(it => it.id == id) else panic("a phrase's department exists")
+}
+
+pub fn Plan.dictionary(self) -> Dictionary {
+  Dictionary(@course.words, @course.phrases.flat_map(phrase => phrase.links))
 }
 
 // The first week that hasn't been taught.

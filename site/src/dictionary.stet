@@ -1,0 +1,63 @@
+// Helps the tutor to find the vocabulary word that a form belongs to. It only suggests, and knows
+// no grammar, but learns from the links that have been made.
+import text_search
+import unicode
+import ../../share/russian
+import ../../src/course { Word }
+import ../../src/rows { Link }
+
+// Both go by `russian.key`.
+pub type Dictionary { by_spelling: Map<Text, Word>, by_form: Map<Text, Word> }
+
+pub fn Dictionary.new(words: [Word], links: [Link]) -> Dictionary {
+  by_id = Map.of(words, word => (word.id, word))
+  var by_form = Map<Text, Word>()
+  for link in links {
+    if by_id.get(link.word_id) is some(word) { by_form[link.form] = word }
+  }
+
+  Dictionary { by_spelling: Map.of(words, word => (russian.key(word.spelling), word)), by_form }
+}
+
+pub fn Dictionary.find(self, spelling: Str) -> Word? { @by_spelling.get(russian.key(spelling)) }
+
+// The word that this form was linked to before, or else the form itself. It's "" for a number or a
+// foreign name.
+pub fn Dictionary.guess(self, form: Str) -> Text {
+  if (@by_form.get(russian.key(form)) else @find(form)) is some(word) { return word.spelling }
+  if russian.has_cyrillic(form) and not russian.has_latin(form) { form } else { "" }
+}
+
+// The words that this may be a form of, because they differ from it only in their endings.
+pub fn Dictionary.similar(self, form: Str) -> List<Word> {
+  key = russian.key(form)
+  @matching((spelling, _) => share_a_stem(spelling, key))
+}
+
+// The words whose spelling begins with what was typed, or whose meaning has it.
+pub fn Dictionary.search(self, typed: Str) -> List<Word> {
+  key = russian.key(typed)
+  if key.is_empty() { return [] }
+  @matching(
+    (spelling, word) => spelling.starts_with(key) or text_search.contains(word.meaning, typed)
+  )
+}
+
+const max_suggestions = 6
+
+fn Dictionary.matching(self, is_match: fn(Text, Word) -> Bool) -> List<Word> {
+  var found = List<Word>()
+  for spelling, word in @by_spelling {
+    if found.size < max_suggestions and is_match(spelling, word) { found.push(word) }
+  }
+
+  found
+}
+
+const min_stem = 3
+const max_ending = 3
+
+fn share_a_stem(first: Str, second: Str) -> Bool {
+  stem = max(min_stem, max(first.char_count(), second.char_count()) - max_ending)
+  unicode.first_graphemes(first, stem) == unicode.first_graphemes(second, stem)
+}

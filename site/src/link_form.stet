@@ -1,0 +1,96 @@
+// The form in which the tutor links a phrase, with a row for each of its words.
+import calls
+import widgets/combobox
+import ../../share/russian
+import ../../src/course { Phrase }
+import ../../src/linking { Subject }
+import ./dictionary { Dictionary }
+import ./plan { Plan }
+
+// `children` go beside the button that saves.
+pub view LinkForm(plan: Plan, known: Dictionary, phrase: Phrase, on.save, children: view()) {
+  live decision = calls.deciding_on(Subject {
+    id: phrase.id,
+    russian: phrase.wording.russian,
+    links: phrase.links,
+  })
+
+  <form
+    class="link-form"
+    on.submit={
+      await Server.linking.link(@decision.seen, form)
+      await on.save()
+    }
+  >
+    <div class="choice captions wide-only" aria-hidden="true">
+      <span>"In the phrase"</span><span>"Vocabulary word"</span><span>"Meaning"</span>
+    </div>
+    for row, word_form in russian.forms(phrase.wording.russian) key word_form {
+      <ChoiceRow
+        known={known}
+        row={row}
+        word_form={word_form}
+        initial={initial_spelling(plan, known, phrase, word_form)}
+      />
+    }
+    <footer>
+      <button class="primary" aria-label="Save the links of {phrase.wording.russian}">
+        "Save links"
+      </button>
+      children()
+    </footer>
+  </form>
+}
+
+// Once a phrase is linked, a form without a link is one that the tutor chose to leave out.
+fn initial_spelling(plan: Plan, known: Dictionary, phrase: Phrase, word_form: Str) -> Text {
+  if phrase.links.is_empty() { return known.guess(word_form) }
+  link = phrase.links.first_where(it => it.form == russian.key(word_form)) else return ""
+  plan.word(link.word_id).spelling
+}
+
+view ChoiceRow(known: Dictionary, row: Int, word_form: Str, initial: Text) {
+  // Until the tutor types, the row follows what their other links have taught the dictionary.
+  var typed: Text? = none
+  live spelling = @typed else initial
+
+  <div class="choice">
+    <span lang="ru">{word_form}</span>
+    <input type="hidden" name="choices[{row}].form" value={word_form}/>
+    <div>
+      <combobox.Combobox
+        name="choices[{row}].spelling"
+        aria-label="Word for {word_form}"
+        lang="ru"
+        text={@spelling}
+        options={known.search(@spelling)}
+        no_options=""
+        on.input={@typed = value}
+        on.pick={@typed = value.spelling}
+      >
+        view row(word) {
+          <span lang="ru">{word.spelling}</span> <small class="muted">" {word.meaning}"</small>
+        }
+      </combobox.Combobox>
+    </div>
+    <div class="verdict">
+      if @spelling.is_blank() {
+        <p class="muted">"Not counted"</p>
+      } else if known.find(@spelling) is some(word) {
+        <p>"{word.meaning} " <span class="badge success">"In the vocabulary"</span></p>
+      } else {
+        <input
+          name="choices[{row}].meaning"
+          aria-label="Meaning of {word_form}"
+          placeholder="What does this new word mean?"
+          autocomplete="off"
+        />
+        for word in known.similar(@spelling) {
+          <button type="button" class="link small" on.click={@typed = word.spelling}>
+            "A form of {word.spelling}?"
+          </button>
+        }
+      }
+    </div>
+  </div>
+}

@@ -1,0 +1,53 @@
+// The tutor links each phrase to its vocabulary words.
+import calls { Seen }
+import server/backend { Tx, User }
+import ../share/russian
+import ./access
+import ./rows { Link, Meaning, Phrase, Spelling, Word }
+import ./state { State }
+
+// What the tutor's choices depend on. If the phrase has been reworded or linked since, they're
+// refused.
+pub data Subject { id: Text, russian: Text, links: List<Link> }
+
+// The word that one of the phrase's forms belongs to. `spelling` is none for a form that isn't to
+// be counted, such as a name, and only a word that's new to the vocabulary needs a `meaning`.
+pub data Choice { form: Text, spelling: Spelling?, meaning: Meaning? }
+
+export mutation link(
+  user: User,
+  edit db: State,
+  edit tx: Tx,
+  seen: Seen<Subject>,
+  choices: List<Choice>,
+) {
+  id = seen.value.id
+  saved = access.phrase(db, user, id, :link)
+  seen.check_unchanged(Subject { id, russian: saved.wording.russian, links: saved.links })
+  if choices.map(choice => copy choice.form) != russian.forms(saved.wording.russian) {
+    fail calls.invalid("Those aren't the words in this phrase.")
+  }
+
+  var links = List<Link>()
+  for row, choice in choices {
+    spelling = choice.spelling else continue
+    word_id = find_or_add(edit db.words, tx.new_id(), spelling, choice.meaning)
+      else fail calls.invalid("Say what this new word means.", field: "choices[{row}].meaning")
+    links.push(Link { form: russian.key(choice.form), word_id })
+  }
+
+  if links.is_empty() { fail calls.invalid("Link at least one word.") }
+  db.phrases.put(id, Phrase { ..saved, links })
+}
+
+// Returns the word's id, or none if it's new and has no meaning to be added with.
+fn find_or_add(
+  edit words: state.Words,
+  new_id: Str,
+  spelling: Spelling,
+  meaning: Meaning?,
+) -> Text? {
+  if words.find(it => it.spelling, russian.key(spelling)) is some((id, _)) { return id }
+  words.insert(new_id, Word { spelling, meaning: try meaning })
+  new_id
+}

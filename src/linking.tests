@@ -1,0 +1,94 @@
+import calls { Edit }
+import test_tabs { css }
+import server/scenarios
+import ./account { joined }
+import ./hotel { Hotel, link_call, seen_by }
+import ./main { play }
+import ./rows { Wording }
+import ./phrases
+
+with scenarios
+
+test "only the tutor, or an admin standing in, links a phrase" with test_tabs {
+  play(() => {
+    Hotel { admin, tutor, ann, .. } = Hotel()
+    id = ann.add("Ваш ключ")
+    for other in [ann.client, joined("cy")] {
+      expect other.open_tab("/linking").count(css("form")) == 0
+      expect other.send(link_call(seen_by(other, id))) fails e
+        and e.message == "Only the tutor can link a phrase to its words."
+    }
+
+    for linker in [tutor, admin] { linker.send(link_call(seen_by(linker, id))) }
+  })
+}
+
+test "a word is in the vocabulary once, however it's written" {
+  play(() => {
+    team = Hotel()
+    _ = team.linked(team.ann, "Ваш счёт")
+    _ = team.linked(team.bo, "Вот сче\u{301}т")
+    expect team.saved().words.map(word => copy word.spelling) == ["ваш", "счёт", "вот"]
+  })
+}
+
+test "links are refused unless they fit the phrase, and then add no words" {
+  play(() => {
+    team = Hotel()
+    seen = Seen.of(Subject { id: team.ann.add("Ваш ключ"), russian: "Ваш ключ", links: [] })
+    your = Choice { form: "ваш", spelling: "ваш", meaning: "your" }
+    key = Choice { form: "ключ", spelling: "ключ", meaning: none }
+    expect team.tutor.send(Server.linking.link(seen, [your])) fails e
+      and e.message == "Those aren't the words in this phrase."
+    expect team.tutor.send(Server.linking.link(seen, [your, key])) fails e
+      and e.message == "Say what this new word means."
+    blanks = [your, key].map(choice => Choice { ..choice, spelling: none })
+    expect team.tutor.send(Server.linking.link(seen, blanks)) fails e
+      and e.message == "Link at least one word."
+    expect team.saved().words.is_empty()
+  })
+}
+
+test "changing a phrase's words sends it back to the tutor, whose old screen is then refused" {
+  play(() => {
+    team = Hotel()
+    id = team.linked(team.ann, "Ваш ключ")
+    stale = seen_by(team.tutor, id)
+    for (text, link_count) in [("Ваш ключ!", 2), ("Ваш счёт", 0)] {
+      change = Edit.of(seen_by(team.tutor, id).wording, Wording { russian: text, meaning: "Yours" })
+      _ = team.ann.client.send(Server.phrases.reword(id, change))
+      expect seen_by(team.tutor, id).links.size == link_count
+    }
+
+    expect team.tutor.send(link_call(stale)) fails e and e.code == "changed_elsewhere"
+  })
+}
+
+test "the tutor links forms to words, and the next phrase learns from that" with test_tabs {
+  play(() => {
+    team = Hotel()
+    _ = team.bo.add("Вот 2 полотенца")
+    tab = team.tutor.open_tab("/linking")
+    expect tab.texts(css("nav .count")) == ["1"] and tab.value("Word for 2") == ""
+    tab.type("Word for полотенца", "полотенце")
+    tab.type("Meaning of полотенца", "towel")
+    tab.click("Save the links of Вот 2 полотенца")
+    expect tab.is_visible("Say what this new word means.")
+    tab.type("Meaning of вот", "here is")
+    tab.click("Save the links of Вот 2 полотенца")
+    expect tab.is_visible("There's nothing to link. New phrases will appear here.")
+
+    id = team.ann.add("Полотенца? Нет полотенец")
+    tab.reload()
+    expect tab.value("Word for полотенца") == "полотенце"
+    tab.click("A form of полотенце?")
+    tab.type("Word for нет", "")
+    expect tab.texts(css(".verdict"))
+      == ["towel In the vocabulary", "Not counted", "towel In the vocabulary"]
+    tab.click("Save the links of Полотенца? Нет полотенец")
+    words = team.saved().words
+    expect words.map(word => "{word.spelling}: {word.meaning}")
+      == ["вот: here is", "полотенце: towel"]
+    expect seen_by(team.tutor, id).word_ids == [words[1].id]
+  })
+}
