@@ -59,7 +59,7 @@ pub fn free_from(firsts: FirstWeeks, words: [Text], earliest: Int) -> Int? {
 pub data Shift { word: Text, from: Int?, to: Int? }
 
 // How a move changes the first weeks of the moved phrase's words.
-pub fn shifts(before: FirstWeeks, after: FirstWeeks, words: [Text]) -> List<Shift> {
+fn shifts(before: FirstWeeks, after: FirstWeeks, words: [Text]) -> List<Shift> {
   claim every shift in result {
     shift.from == before.get(shift.word)
       and shift.to == after.get(shift.word)
@@ -73,6 +73,24 @@ pub fn shifts(before: FirstWeeks, after: FirstWeeks, words: [Text]) -> List<Shif
   words
     .map(word => Shift { word, from: before.get(word), to: after.get(word) })
     .filter(shift => shift.from != shift.to)
+}
+
+// A week that a move takes over the limit, or further over it.
+pub data Overflow { week: Int, word_count: Int }
+
+// What someone agrees to when they move a phrase. It leaves out the totals of weeks that still fit,
+// so that two departments can plan at the same time.
+pub data Effects { shifts: List<Shift>, overflows: List<Overflow> }
+
+pub fn effects(before: FirstWeeks, after: FirstWeeks, words: [Text], limit: Int) -> Effects {
+  shifted = shifts(before, after, words)
+  var overflows = List<Overflow>()
+  for week in Set.of(shifted.filter_map(shift => shift.to)) {
+    word_count = new_words(after, week).size
+    if word_count > limit { overflows.push(Overflow { week, word_count }) }
+  }
+
+  Effects { shifts: shifted, overflows }
 }
 
 // ## What the brief asks for

@@ -2,10 +2,12 @@
 import calls { ExportCall, Seen }
 import server/scenarios { TestClient }
 import ../share/russian
+import ../share/syllabus { Placement }
 import ./account { signed_in }
 import ./course { Course, Phrase }
 import ./departments
 import ./linking { Choice, Subject }
+import ./moves { Move }
 import ./people { invited }
 import ./phrases
 import ./rows { Wording }
@@ -56,5 +58,31 @@ pub fn link_call(phrase: Phrase) -> ExportCall<()> {
 pub fn Hotel.linked(self, head: Head, text: Str) -> Text {
   id = head.add(text)
   @tutor.send(link_call(seen_by(@tutor, id)))
+  id
+}
+
+// The move that a page would send if it were showing this course.
+pub fn move_call(shown: Course, id: Str, to: Int?) -> ExportCall<()> {
+  moved = shown.phrases.first_where(phrase => phrase.id == id) else panic("there's no such phrase")
+  before = first_weeks(shown, phrase => phrase.week)
+  after = first_weeks(shown, phrase => if phrase.id == id { to } else { phrase.week })
+  effects = syllabus.effects(before, after, moved.word_ids, shown.settings.limit)
+  Server.moves.make(Seen.of(Move { phrase_id: id, from: moved.week, to, effects }))
+}
+
+fn first_weeks(shown: Course, week_of: fn(Phrase) -> Int?) -> syllabus.FirstWeeks {
+  syllabus.first_weeks(shown.phrases.filter_map(it => Placement {
+    week: try week_of(it),
+    words: it.word_ids,
+  }))
+}
+
+pub fn Head.move(self, id: Str, to: Int?) {
+  @client.send(move_call(@client.send(Server.course.get()), id, to))
+}
+
+pub fn Hotel.placed(self, head: Head, text: Str, week: Int) -> Text {
+  id = @linked(head, text)
+  head.move(id, week)
   id
 }

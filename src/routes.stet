@@ -6,6 +6,7 @@ import ./account_mail
 import ./course
 import ./departments
 import ./linking
+import ./moves
 import ./people
 import ./phrases
 import ./reset
@@ -24,6 +25,7 @@ pub fn add(edit router: backend.Router) {
   course.add_routes(edit router)
   departments.add_routes(edit router)
   linking.add_routes(edit router)
+  moves.add_routes(edit router)
   people.add_routes(edit router)
   phrases.add_routes(edit router)
   reset.add_routes(edit router)

@@ -1,0 +1,55 @@
+// Department heads place their phrases in weeks, postpone them, and take them out again.
+import calls { Seen }
+import server/backend { User }
+import ../share/syllabus { Effects }
+import ./access
+import ./rows { Phrase, WeekNumber }
+import ./state { State }
+
+// A move as the head was shown it. `from` or `to` is none for the waiting list.
+pub data Move { phrase_id: Text, from: Int?, to: Int?, effects: Effects }
+
+export mutation make(user: User, edit db: State, seen: Seen<Move>) {
+  Move { phrase_id, to, .. } = seen.value
+  saved = access.phrase(db, user, phrase_id, :change)
+  before = state.first_weeks(db.phrases)
+  if to is some(week) {
+    place(edit db, phrase_id, saved, open_week(db, week))
+  } else {
+    db.phrases.put(phrase_id, Phrase { ..saved, week: none })
+  }
+
+  // A refusal here undoes the move.
+  effects =
+    syllabus.effects(before, state.first_weeks(db.phrases), saved.word_ids(), db.settings.limit)
+  seen.check_unchanged(
+    Move { phrase_id, from: saved.week, to, effects },
+    "The course has just changed. Look at what this move would do now, and then try again.",
+  )
+}
+
+fn open_week(db: State, week: Int) -> WeekNumber {
+  if week < 1 or week > db.settings.week_count {
+    fail calls.invalid("The course has no week {week}.")
+  }
+
+  if db.is_taught(week) {
+    fail calls.forbidden("Week {week} has been taught, so it can't be changed.")
+  }
+
+  week
+}
+
+// A phrase that adds no words always fits, even in a week that's over the limit.
+fn place(edit db: State, id: Str, saved: Phrase, week: WeekNumber) {
+  if saved.links.is_empty() {
+    fail calls.invalid("The tutor has to link this phrase before it can go in a week.")
+  }
+
+  count_before = db.new_word_count(week)
+  db.phrases.put(id, Phrase { ..saved, week })
+  (count, limit) = (db.new_word_count(week), db.settings.limit)
+  if count > max(limit, count_before) {
+    fail calls.invalid("Week {week} would have {count} new words, and the limit is {limit}.")
+  }
+}
