@@ -19,6 +19,11 @@ pub fn rights(db: State, user: User) -> Rights {
 
 fn is_tutor(user: User) -> Bool { user.role >= Role.tutor.rank }
 
+// `task` completes the sentence "Only the tutor can …".
+pub fn check_tutor(user: User, task: Str) {
+  if not is_tutor(user) { fail calls.forbidden("Only the tutor can {task}.") }
+}
+
 pub fn check_heads(db: State, user: User, department_id: Str) {
   if db.heads.get(user.id) != department_id {
     fail calls.forbidden("Only a department's heads can add its phrases.")

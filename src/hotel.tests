@@ -1,5 +1,5 @@
 // The people in the scenes, and shortcuts for what they do.
-import calls { ExportCall, Seen }
+import calls { Edit, ExportCall, Seen }
 import server/scenarios { TestClient }
 import ../share/russian
 import ../share/syllabus { Placement }
@@ -10,7 +10,8 @@ import ./linking { Choice, Subject }
 import ./moves { Move }
 import ./people { invited }
 import ./phrases
-import ./rows { Wording }
+import ./rows { Settings, Wording }
+import ./teaching { Sheet }
 
 pub data Head { client: TestClient, user_id: Text, department_id: Text }
 
@@ -85,4 +86,17 @@ pub fn Hotel.placed(self, head: Head, text: Str, week: Int) -> Text {
   id = @linked(head, text)
   head.move(id, week)
   id
+}
+
+pub fn mark_call(shown: Course, week: Int) -> ExportCall<()> {
+  Server.teaching.mark_taught(Seen.of(Sheet {
+    week,
+    phrases: shown.phrases.filter(it => it.week == week),
+  }))
+}
+
+pub fn Hotel.teach(self, week: Int) { @tutor.send(mark_call(@saved(), week)) }
+
+pub fn Hotel.set(self, settings: Settings) {
+  _ = @tutor.send(Server.teaching.change_settings(Edit.of(@saved().settings, settings)))
 }

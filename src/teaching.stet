@@ -1,0 +1,59 @@
+// The tutor sets the limit and the calendar, and marks weeks as taught.
+import calls { Edit, Seen }
+import server/backend { Tx, User }
+import ./access
+import ./course
+import ./rows { Lesson, Settings }
+import ./state { State }
+
+// A lower limit may leave weeks over it. They're flagged, and their heads choose what to postpone.
+// allow(mass-assignment): The tutor is meant to set all of the settings.
+export mutation change_settings(user: User, edit db: State, change: Edit<Settings>) -> Settings {
+  access.check_tutor(user, "change the course's settings")
+  settings = change.over(db.settings)
+  needed = max(db.lessons.size, db.last_used_week())
+  if settings.week_count < needed {
+    fail calls.invalid(
+      "Week {needed} is in use, so the course can't end before it.",
+      field: "week_count",
+    )
+  }
+
+  db.settings = settings
+  settings
+}
+
+// A week as the tutor saw it. Marking is final, so it mustn't lock in a phrase that has just
+// arrived.
+pub data Sheet { week: Int, phrases: List<course.Phrase> }
+
+export mutation mark_taught(user: User, edit db: State, edit tx: Tx, seen: Seen<Sheet>) {
+  access.check_tutor(user, "mark a week as taught")
+  (week, next) = (seen.value.week, db.lessons.size + 1)
+  if week < 1 or week > db.settings.week_count {
+    fail calls.invalid("The course has no week {week}.")
+  }
+
+  if week < next {
+    fail calls.invalid("Week {week} has already been marked as taught.")
+  }
+
+  if week > next {
+    fail calls.invalid("Weeks are taught in order, so mark week {next} first.")
+  }
+
+  phrases = db.phrases
+    .all_with_key(it => it.week, week)
+    .map(row => course.shown_phrase(db, user, row.key(), row.value()))
+  seen.check_unchanged(
+    Sheet { week, phrases },
+    "Week {week} has just changed. Look at it again before you mark it.",
+  )
+
+  (count, limit) = (db.new_word_count(week), db.settings.limit)
+  if count > limit {
+    fail calls.invalid("Week {week} has {count} new words, and the limit is {limit}.")
+  }
+
+  db.lessons.push(Lesson { marked_at: tx.now, limit })
+}
