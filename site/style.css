@@ -42,6 +42,44 @@
 .headline h1 { font-size: 2.25rem; font-weight: 400; letter-spacing: 0 }
 .headline .meaning { font-size: 1.125rem }
 
+.phrase { flex: 1 1 12rem; min-width: 0; overflow-wrap: anywhere }
+.phrase a { color: inherit; text-decoration: none }
+.phrase a:hover { color: var(--primary-text) }
+.phrase small { display: block; color: var(--muted-foreground) }
+mark { padding: 0; border-radius: 0; background: none; color: var(--ink); font-weight: 700; box-shadow: 0 2px var(--mark) }
+.words, .phrases, .overview ol { list-style: none; margin: 0; padding: 0 }
+.words { display: flex; flex-wrap: wrap; gap: 0.35rem }
+.words li { margin: 0; padding: 0.1rem 0.6rem; border-radius: 6px; font-size: 1.0625rem }
+.phrases > li {
+  display: flex; flex-wrap: wrap; align-items: center; gap: 0.25rem 0.75rem;
+  margin: 0; padding-block: 0.55rem; border-top: 1px solid var(--border);
+}
+.phrases > li:last-child { padding-bottom: 0 }
+
+/* The course */
+.board { display: grid; grid-template-columns: minmax(0, 1fr) 22rem; gap: 1.5rem; align-items: start }
+@media (width < 60rem) { .board { grid-template-columns: minmax(0, 1fr) } }
+.week h2 a { color: inherit; text-decoration: none }
+.week h2 a:hover { text-decoration: underline }
+.week.is-next { border-color: var(--primary) }
+.week.is-over { border-color: var(--destructive) }
+.slot { flex: 1; border-radius: 3px; background: var(--secondary) }
+.slot.filled { background: var(--mark) }
+.slot.over { background: repeating-linear-gradient(135deg, var(--destructive) 0 3px, var(--destructive-soft) 3px 5px) }
+.meter { display: flex; align-items: center; gap: 0.6rem }
+.slots { display: flex; gap: 1px; width: 8rem; height: 0.75rem }
+.tally { font-variant-numeric: tabular-nums; white-space: nowrap }
+.overview { display: grid; grid-template-columns: minmax(0, 1fr); gap: 0.6rem; margin-inline: 0 }
+.overview ol { display: flex; gap: 0.25rem; overflow-x: auto }
+.overview li { flex: 1 0 4rem; margin: 0 }
+.overview a { display: grid; gap: 0.25rem; padding: 0.4rem; border-radius: var(--radius); color: inherit; text-align: center; text-decoration: none }
+.overview a:hover { background: var(--muted) }
+.overview .is-next a { box-shadow: inset 0 0 0 1px var(--primary) }
+.overview .is-taught small::before { content: "✓ "; color: var(--success) }
+.overview small { white-space: nowrap }
+.tower { display: grid; align-items: end; height: 6.5rem }
+.tower > span { display: flex; flex-direction: column-reverse; gap: 1px }
+
 /* Linking */
 h2[lang=ru] { font-size: 1.5rem; font-weight: 400; letter-spacing: 0 }
 .link-form { gap: 0.5rem; max-width: none }

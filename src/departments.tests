@@ -9,7 +9,7 @@ with scenarios
 test "an admin adds departments, each with its own name and color" with test_tabs {
   play(() => {
     admin = signed_in("admin")
-    tab = admin.open_tab("/")
+    tab = admin.open_tab("/departments")
     for name in ["Spa", "Front Office", " SPA "] {
       tab.type("New department", name)
       tab.click("Add department")
@@ -24,7 +24,7 @@ test "an admin adds departments, each with its own name and color" with test_tab
 test "nobody else can add a department" with test_tabs {
   play(() => {
     ann = joined("ann")
-    expect not ann.open_tab("/").is_visible("Add department")
+    expect not ann.open_tab("/departments").is_visible("Add department")
     expect ann.send(Server.departments.add("Spa")) fails e and e.kind is :forbidden
   })
 }
@@ -35,7 +35,7 @@ test "a department shows its heads until they step down or leave" with test_tabs
     _ = admin.send(Server.departments.add("Spa"))
     _ = admin.send(Server.departments.add("Bar"))
     for name in ["ann", "bo"] { _ = joined(name) }
-    (people, cards) = (admin.open_tab("/people"), admin.open_tab("/"))
+    (people, cards) = (admin.open_tab("/people"), admin.open_tab("/departments"))
     for name in ["ann", "bo"] {
       people.click("Department that {name} heads")
       people.click(role(:option, "Spa"))
@@ -57,7 +57,7 @@ test "an admin renames a department, and removes it along with its headship" wit
     (admin, (_, ann_id)) = (signed_in("admin"), invited("ann"))
     spa = admin.send(Server.departments.add("Spa"))
     admin.send(Server.people.set_department(ann_id, spa))
-    tab = admin.open_tab("/")
+    tab = admin.open_tab("/departments")
     tab.click("Change Spa")
     tab.click("Rename")
     tab.type("New name", "Hamam")

@@ -100,3 +100,26 @@ pub fn Hotel.teach(self, week: Int) { @tutor.send(mark_call(@saved(), week)) }
 pub fn Hotel.set(self, settings: Settings) {
   _ = @tutor.send(Server.teaching.change_settings(Edit.of(@saved().settings, settings)))
 }
+
+// A course of four weeks with a limit of four. A star marks each word in the week where it's new.
+//
+//     Week 1   Ann: Вот* ваш* ключ*   Bo: Ваш* номер*
+//     Week 2   Bo: Вот ваш халат*     Bo: Номер готов*
+//     Week 3   Ann: Ключ готов
+//     Waiting  Bo: Ваш ключ           Ann: Халат готов     Ann: Ваш счёт, спасибо
+//     Unlinked Bo: Уборка
+pub fn Hotel.with_plan() -> Hotel {
+  team = Hotel()
+  Hotel { ann, bo, .. } = team
+  team.set(Settings { limit: 4, week_count: 4 })
+  _ = team.placed(ann, "Вот ваш ключ", 1)
+  _ = team.placed(bo, "Ваш номер", 1)
+  _ = team.placed(bo, "Вот ваш халат", 2)
+  _ = team.placed(bo, "Номер готов", 2)
+  _ = team.placed(ann, "Ключ готов", 3)
+  _ = team.linked(ann, "Ваш счёт, спасибо")
+  _ = team.linked(ann, "Халат готов")
+  _ = team.linked(bo, "Ваш ключ")
+  _ = bo.add("Уборка")
+  team
+}

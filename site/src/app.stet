@@ -4,6 +4,7 @@ import calls { CallError }
 import site
 import ./layout { Layout }
 import ./account_screen
+import ./course_screen
 import ./departments_screen
 import ./linking_screen
 import ./people_screen

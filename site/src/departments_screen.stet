@@ -9,7 +9,7 @@ import ../../src/course
 import ../../src/departments { Department }
 import ./layout { Field, FormButtons, Shell }
 
-view DepartmentsScreen() at "/" in Shell {
+view DepartmentsScreen() at "/departments" in Shell {
   live sent = await Server.course.get()
   live is_admin = @sent.rights.is_admin
 

@@ -1,6 +1,30 @@
 // The small pieces that every screen shows phrases with.
+import ../../share/russian
+import ../../src/course { Phrase }
 import ../../src/departments { Department }
-import ./plan { Standing }
+import ./plan { Plan, Standing }
+
+// A phrase with its new words marked, over its meaning.
+pub view PhraseLink(plan: Plan, phrase: Phrase) {
+  <div class="phrase">
+    <a lang="ru" href="/phrases/{phrase.id}"><MarkedRussian plan={plan} phrase={phrase}/></a>
+    <small>{phrase.wording.meaning}</small>
+  </div>
+}
+
+pub view MarkedRussian(plan: Plan, phrase: Phrase) {
+  live new_ids = plan.new_word_ids(phrase)
+  live new_forms = phrase.links.filter(link => @new_ids.has(link.word_id)).map(link => link.form)
+  live color = plan.department(phrase.department_id).color
+
+  for index, piece in russian.pieces(phrase.wording.russian) key index {
+    if piece.is_word and @new_forms.has(russian.key(piece.text)) {
+      <mark class="color-{@color}">{piece.text}</mark>
+    } else {
+      {piece.text}
+    }
+  }
+}
 
 pub view DepartmentBadge(department: Department) {
   <span class="badge tinted color-{department.color}">{department.name}</span>

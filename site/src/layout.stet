@@ -4,6 +4,7 @@ import icons { Icon }
 import router
 import widgets/dialog
 import widgets/toasts
+import widgets/tooltips
 import ../../src/account
 import ./sign_in { SignInAgain }
 import ../../src/course
@@ -19,6 +20,7 @@ pub view Layout(children: view()) {
   <div class.signed-out={Server.session_ended}>children()</div>
   <dialog.ConfirmDialog/>
   <toasts.ToastList/>
+  <tooltips.Tooltips/>
 
   // The last title wins, and the screen's may be private.
   if Server.session_ended { <title>"Sign in again"</title> }
@@ -42,6 +44,9 @@ pub view Shell(children: view()) in Layout {
         <span class="logo" aria-hidden="true">"10"</span>"New Words a Week"
       </a>
       <nav>
+        <NavLink href="/" sections={["", "weeks"]}>
+          <Icon name={icons.calendar_days}/>"Course"
+        </NavLink>
         <NavLink href="/phrases" sections={["phrases"]}>
           <Icon name={icons.messages_square}/>"Phrases"
         </NavLink>
@@ -51,7 +56,9 @@ pub view Shell(children: view()) in Layout {
             if @unlinked > 0 { <span class="badge warning count">"{@unlinked}"</span> }
           </NavLink>
         }
-        <NavLink href="/" sections={[""]}><Icon name={icons.concierge_bell}/>"Departments"</NavLink>
+        <NavLink href="/departments" sections={["departments"]}>
+          <Icon name={icons.concierge_bell}/>"Departments"
+        </NavLink>
         if @sent.rights.is_admin {
           <NavLink href="/people" sections={["people"]}><Icon name={icons.users}/>"People"</NavLink>
         }

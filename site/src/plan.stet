@@ -31,6 +31,12 @@ pub fn Plan.dictionary(self) -> Dictionary {
 // The first week that hasn't been taught.
 pub fn Plan.next_week(self) -> Int { @course.lessons.size + 1 }
 
+// Those of a phrase's words that are new in its week. For one that's waiting, they're the words
+// that no week teaches.
+pub fn Plan.new_word_ids(self, phrase: Phrase) -> List<Text> {
+  phrase.word_ids.filter(id => @firsts.get(id) == phrase.week)
+}
+
 // Where a phrase has got to. The first three are waiting for a week.
 pub type Standing =
   | unlinked

@@ -1,0 +1,74 @@
+// These read back what the course's screen shows, against answers that were worked out by hand from
+// `Hotel.with_plan`.
+import test_tabs { css }
+import time
+import server/scenarios
+import ./account { signed_in }
+import ./hotel { Hotel }
+import ./main { play }
+
+with scenarios
+
+test "each week shows only the words that no earlier week has used" with test_tabs {
+  play(() => {
+    tab = Hotel.with_plan().bo.client.open_tab("/")
+    expect tab.texts(css(".summary")) == ["5 phrases from 6 words, with up to 4 new words a week."]
+    expect tab.texts(css(".week .tally"))
+      == ["4 of 4 new words", "2 of 4 new words", "0 of 4 new words", "0 of 4 new words"]
+    expect tab.texts(css("#week-1 .words li")) == ["вот", "ваш", "ключ", "номер"]
+    expect tab.texts(css("#week-2 .words li")) == ["халат", "готов"]
+    expect tab.texts(css("#week-2 mark")) == ["халат", "готов"]
+    expect tab.texts(css("#week-3 .phrases li")) == ["Ключ готов Some meaning Free Front Office"]
+
+    expect tab.texts(css(".overview b")) == ["4", "2", "0", "0"]
+    expect tab.count(css(".overview .slot")) == 16
+    expect tab.count(css(".overview .slot.color-1")) == 3
+    expect tab.count(css(".overview .slot.color-2")) == 3
+    expect not tab.is_visible("Settings")
+  })
+}
+
+test "a lower limit flags the weeks that are over it, but not a taught one" with test_tabs {
+  play(() => {
+    team = Hotel.with_plan()
+    team.teach(1)
+    tab = team.tutor.open_tab("/")
+    tab.click("Settings")
+    tab.type("New words a week", "0")
+    tab.click("Save")
+    expect tab.is_visible("Choose a limit from 1 to 100.")
+    tab.type("New words a week", "1")
+    tab.type("Weeks in the course", "2")
+    tab.click("Save")
+    expect tab.is_visible("Week 3 is in use, so the course can't end before it.")
+    tab.type("Weeks in the course", "3")
+    tab.click("Save")
+
+    tab.click("1 taught week")
+    expect tab.texts(css(".week > .row")) == [
+      "Week 1 Marked as taught on Mar 1 4 of 4 new words",
+      "Week 2 Next lesson 1 over the limit 2 of 1 new word",
+      "Week 3 0 of 1 new word",
+    ]
+    expect tab.count(css(".overview .slot.over")) == 1
+  })
+}
+
+test "a week whose date has passed stays open until it's marked" with test_tabs {
+  play(() => {
+    team = Hotel()
+    team.set(Settings { week_count: 2, starts_on: time.Date.of(2027, 1, 28) })
+    _ = team.placed(team.ann, "Ключ", 1)
+    expect team.tutor.open_tab("/").texts(css(".week > .row"))
+      == ["Week 1 Jan 28 Next lesson 1 of 10 new words", "Week 2 Feb 4 0 of 10 new words"]
+  })
+}
+
+test "a new course tells the admin how to begin" with test_tabs {
+  play(() => {
+    tab = signed_in("admin").open_tab("/")
+    expect tab.count(css(".week")) == 8
+    tab.click("add the hotel's departments")
+    expect tab.is_visible("There are no departments yet. An admin adds them here.")
+  })
+}
