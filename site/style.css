@@ -79,6 +79,12 @@ mark { padding: 0; border-radius: 0; background: none; color: var(--ink); font-w
 .overview small { white-space: nowrap }
 .tower { display: grid; align-items: end; height: 6.5rem }
 .tower > span { display: flex; flex-direction: column-reverse; gap: 1px }
+.waiting .details { flex-basis: 100% }
+.waiting > .phrases { padding-inline: 1rem }
+.waiting > .phrases > li:first-child { border-top: 0 }
+.free-phrases { padding: 1rem; border-radius: var(--radius); background: color-mix(in oklch, var(--success-soft) 55%, transparent) }
+.free-phrases h3 { color: var(--success) }
+.free-phrases > p { margin-bottom: 0.6rem }
 
 /* Linking */
 h2[lang=ru] { font-size: 1.5rem; font-weight: 400; letter-spacing: 0 }

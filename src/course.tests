@@ -2,7 +2,7 @@
 // `Hotel.with_plan`.
 import test_tabs { css }
 import time
-import server/scenarios
+import server/scenarios { becomes_true }
 import ./account { signed_in }
 import ./hotel { Hotel }
 import ./main { play }
@@ -70,5 +70,39 @@ test "a new course tells the admin how to begin" with test_tabs {
     expect tab.count(css(".week")) == 8
     tab.click("add the hotel's departments")
     expect tab.is_visible("There are no departments yet. An admin adds them here.")
+  })
+}
+
+test "the waiting list says which phrases come free, and what the others cost" with test_tabs {
+  play(() => {
+    team = Hotel.with_plan()
+    tab = team.bo.client.open_tab("/")
+    expect tab.texts(css(".waiting .phrase a"))
+      == ["Ваш ключ", "Халат готов", "Ваш счёт, спасибо", "Уборка"]
+    expect tab.texts(css(".waiting .status"))
+      == ["Free from week 1", "Free from week 2", "Needs 2 new words", "With the tutor"]
+    expect tab.count(css(".free-phrases li")) == 2
+    expect tab.texts(css(".waiting mark")) == ["счёт", "спасибо"]
+
+    // A taught week is no use to a free phrase, and the page hears of that by itself.
+    tab.click("Only mine")
+    team.teach(1)
+    expect becomes_true(
+      15s,
+      () => tab.texts(css(".waiting .status")) == ["Free from week 2", "With the tutor"],
+    )
+  })
+}
+
+test "the list of phrases says where each has got to, and can be filtered by that" with test_tabs {
+  play(() => {
+    team = Hotel.with_plan()
+    team.teach(1)
+    tab = team.tutor.open_tab("/phrases")
+    expect tab.texts(css("tbody .status"))[4..]
+      == ["In week 3", "In week 2", "In week 2", "Taught in week 1", "Taught in week 1"]
+    tab.click(css("button:not(th button)", showing: "Status"))
+    tab.click(css("label", showing: "Free"))
+    expect tab.texts(css("tbody a")) == ["Ваш ключ", "Халат готов"]
   })
 }

@@ -5,6 +5,7 @@ import ./layout { Shell }
 import ./phrase_forms { AddPhraseButton }
 import ./plan { Plan }
 import ./settings_dialog { SettingsButton }
+import ./waiting_list { WaitingList }
 import ./week_parts { Meter, Slots, WeekStatus }
 import ./weeks { Week }
 
@@ -17,6 +18,7 @@ view CourseScreen() at "/" in Shell {
   <header>
     <hgroup><h1>"The course"</h1><p class="summary">{summary(@plan)}</p></hgroup>
     <div class="row">
+      <a class="button narrow-only" href="#waiting">"Waiting"</a>
       if @sent.rights.is_tutor { <SettingsButton settings={@sent.settings}/> }
       <AddPhraseButton plan={@plan}/>
     </div>
@@ -38,6 +40,7 @@ view CourseScreen() at "/" in Shell {
         <p class="empty">"Every week has been taught. The tutor can add more in the settings."</p>
       }
     </div>
+    <WaitingList plan={@plan}/>
   </div>
 }
 
