@@ -47,7 +47,7 @@
 .phrase a:hover { color: var(--primary-text) }
 .phrase small { display: block; color: var(--muted-foreground) }
 mark { padding: 0; border-radius: 0; background: none; color: var(--ink); font-weight: 700; box-shadow: 0 2px var(--mark) }
-.words, .phrases, .overview ol { list-style: none; margin: 0; padding: 0 }
+.words, .phrases, .consequences, .overview ol { list-style: none; margin: 0; padding: 0 }
 .words { display: flex; flex-wrap: wrap; gap: 0.35rem }
 .words li { margin: 0; padding: 0.1rem 0.6rem; border-radius: 6px; font-size: 1.0625rem }
 .phrases > li {
@@ -85,6 +85,23 @@ mark { padding: 0; border-radius: 0; background: none; color: var(--ink); font-w
 .free-phrases { padding: 1rem; border-radius: var(--radius); background: color-mix(in oklch, var(--success-soft) 55%, transparent) }
 .free-phrases h3 { color: var(--success) }
 .free-phrases > p { margin-bottom: 0.6rem }
+
+/* Moving a phrase */
+dialog.move { width: 42rem; margin-top: 6vh; max-height: 88vh }
+.destinations { display: grid; grid-template-columns: repeat(auto-fill, minmax(5.75rem, 1fr)); gap: 0.4rem }
+.destinations button { display: grid; gap: 0; justify-content: center; padding: 0.45rem 0.25rem; border: 1px solid var(--border); border-radius: var(--radius); text-align: center }
+.destinations small { color: var(--muted-foreground) }
+.destinations .is-free small { color: var(--success); font-weight: 600 }
+.destinations .is-over { background: var(--destructive-soft) }
+.destinations .is-over small { color: var(--destructive) }
+.destinations :disabled { border-style: dashed }
+.destinations [aria-pressed=true] { border-color: var(--primary); box-shadow: 0 0 0 1px var(--primary); background: var(--selected) }
+.consequences, .consequences > li { display: grid; gap: 0.5rem }
+.consequences > li { margin: 0; padding: 0.75rem 1rem; border-radius: var(--radius); background: var(--muted) }
+.consequences > .no-change { background: var(--success-soft) }
+.consequences > .knock-on { background: var(--warning-soft) }
+.consequences > .is-over { background: var(--destructive-soft) }
+.consequences .words li { background: var(--card); border: 1px solid var(--border) }
 
 /* Linking */
 h2[lang=ru] { font-size: 1.5rem; font-weight: 400; letter-spacing: 0 }

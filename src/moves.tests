@@ -1,6 +1,7 @@
 import calls { Edit }
 import tasks
-import server/scenarios
+import test_tabs { css }
+import server/scenarios { becomes_true, wait }
 import ./account { joined }
 import ./hotel { Hotel, move_call, seen_by }
 import ./main { play }
@@ -108,5 +109,110 @@ test "of two heads who race for a week's last word, exactly one gets it" {
     )
     expect replies.count(reply => reply.status() == 200) == 1
     expect replies.count(reply => reply.contains("would have 11 new words")) == 1
+  })
+}
+
+// ## Through the page
+// The answers were worked out by hand from `Hotel.with_plan`.
+
+fn week_button(name: Str) -> Text { css(".destinations button", showing: name) }
+
+test "postponing a phrase reveals the later weeks that would have to teach its words"
+    with test_tabs {
+  play(() => {
+    tab = Hotel.with_plan().ann.client.open_tab("/")
+    expect not tab.is_visible("Move Ваш номер") and not tab.is_visible("Place Ваш ключ")
+    tab.click("Move Вот ваш ключ")
+    tab.click(week_button("Week 4"))
+    expect tab.texts(css(".consequences > li")) == [
+      "Week 1 would no longer teach 4 → 2 new words вот ключ",
+      "Week 2 would have to teach 2 → 3 new words вот for Вот ваш халат Housekeeping",
+      "Week 3 would have to teach 0 → 1 new word ключ for Ключ готов Front Office",
+    ]
+
+    tab.click("Postpone to week 4")
+    expect tab.texts(css(".overview b")) == ["2", "3", "1", "0"] and tab.count(css("dialog")) == 0
+    expect tab.texts(css(".free-phrases .status")) == ["Free from week 2", "Free from week 3"]
+  })
+}
+
+test "a head is shown what each week would cost, and can't choose a full one" with test_tabs {
+  play(() => {
+    tab = Hotel.with_plan().ann.client.open_tab("/")
+    tab.click("Place Халат готов")
+    expect tab.texts(css(".destinations small")) == ["+2 makes 6", "Free", "Free", "Free"]
+    expect tab.is_visible("No week's new words would change.") and tab.is_enabled("Place in week 2")
+    tab.click(week_button("Week 1"))
+    expect tab.is_visible("2 over the limit") and tab.is_disabled("Place in week 1")
+    tab.click("Cancel")
+
+    tab.click("Place Ваш счёт, спасибо")
+    tab.click("Place in week 2")
+    expect tab.texts(css(".overview b")) == ["4", "4", "0", "0"]
+  })
+}
+
+test "taking a phrase out shows the words that go, and the week that it overfills" with test_tabs {
+  play(() => {
+    team = Hotel.with_plan()
+    _ = team.placed(team.ann, "Один, два, три, четыре", 3)
+    tab = team.bo.client.open_tab("/")
+    expect not tab.is_visible("Place Уборка")
+    tab.click("Move Вот ваш халат")
+    tab.click(week_button("Later"))
+    expect tab.texts(css(".consequences > li")).last() == "No week would teach халат"
+    tab.click("Cancel")
+
+    tab.click("Move Номер готов")
+    tab.click(week_button("Later"))
+    expect tab.texts(css(".consequences > .is-over")) == [
+      "Week 3 would have to teach 4 → 5 new words 1 over the limit готов for Ключ готов Front Office",
+    ]
+    tab.click("Postpone until later")
+    expect tab.has_text(css("#week-3"), "1 over the limit")
+  })
+}
+
+test "if a move's effects change while a head is reading them, the first press is stopped"
+    with test_tabs {
+  play(() => {
+    team = Hotel.with_plan()
+    tab = team.bo.client.open_tab("/")
+    tab.click("Move Вот ваш халат")
+    tab.click(week_button("Later"))
+    _ = team.placed(team.ann, "Ваш халат", 4)
+    expect becomes_true(15s, () => tab.is_visible("Week 4 would have to teach"))
+    tab.click("Postpone until later")
+    expect tab.has_text(css("dialog"), "changed") and tab.is_visible("Postpone until later")
+    tab.click("Postpone until later")
+    expect tab.texts(css(".overview b")) == ["4", "1", "0", "1"]
+  })
+}
+
+test "a head whose move is overtaken by the tutor is told that the week has been taught"
+    with test_tabs {
+  play(() => {
+    team = Hotel.with_plan()
+    tab = team.bo.client.open_tab("/")
+    tab.click("Place Ваш ключ")
+    tab.set_network(:late_request(2s))
+    tab.click("Place in week 1")
+    team.teach(1)
+    expect becomes_true(
+      15s,
+      () => tab.is_visible("Week 1 has been taught, so it can't be changed."),
+    )
+  })
+}
+
+test "a move goes through without a complaint, whatever the network does" with test_tabs {
+  play(() => {
+    tab = Hotel.with_plan().ann.client.open_tab("/")
+    tab.click("Move Вот ваш ключ")
+    tab.set_network(each(:lost_request(1), :lost_reply(1), :repeat(5s)))
+    tab.click("Postpone to week 2")
+    wait(45s)
+    expect tab.count(css("dialog")) == 0 and not tab.has_text(css("body"), "changed")
+    expect tab.texts(css(".overview b")) == ["2", "4", "0", "0"]
   })
 }

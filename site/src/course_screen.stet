@@ -2,6 +2,7 @@
 import ../../src/course
 import ./labels { DepartmentBadge, PhraseLink }
 import ./layout { Shell }
+import ./move_dialog { MoveButton, MoveDialog }
 import ./phrase_forms { AddPhraseButton }
 import ./plan { Plan }
 import ./settings_dialog { SettingsButton }
@@ -14,6 +15,7 @@ view CourseScreen() at "/" in Shell {
   live plan = Plan(@sent)
   live all_weeks = weeks.all(@plan)
   live taught = @all_weeks.filter(week => week.is_taught())
+  var moving_id: Text? = none
 
   <header>
     <hgroup><h1>"The course"</h1><p class="summary">{summary(@plan)}</p></hgroup>
@@ -31,17 +33,24 @@ view CourseScreen() at "/" in Shell {
         <details class="taught-weeks">
           <summary>{@taught.size.with_noun("taught week", "taught weeks")}</summary>
           <div class="stack">
-            for week in @taught { <WeekCard plan={@plan} week={week}/> }
+            for week in @taught {
+              <WeekCard plan={@plan} week={week} on.move={@moving_id = value}/>
+            }
           </div>
         </details>
       }
-      for week in @all_weeks if not week.is_taught() { <WeekCard plan={@plan} week={week}/> }
+      for week in @all_weeks if not week.is_taught() {
+        <WeekCard plan={@plan} week={week} on.move={@moving_id = value}/>
+      }
       if @taught.size == @all_weeks.size {
         <p class="empty">"Every week has been taught. The tutor can add more in the settings."</p>
       }
     </div>
-    <WaitingList plan={@plan}/>
+    <WaitingList plan={@plan} on.move={@moving_id = value}/>
   </div>
+  if @sent.phrases.first_where(it => it.id == @moving_id) is some(phrase) {
+    <MoveDialog key={phrase.id} plan={@plan} phrase={phrase} on.close={@moving_id = none}/>
+  }
 }
 
 fn summary(plan: Plan) -> Text {
@@ -88,7 +97,7 @@ view Overview(plan: Plan, all_weeks: [Week]) {
   </figure>
 }
 
-view WeekCard(plan: Plan, week: Week) {
+view WeekCard(plan: Plan, week: Week, on.move: Text) {
   <article
     id="week-{week.number}"
     class="card stack week"
@@ -116,6 +125,7 @@ view WeekCard(plan: Plan, week: Week) {
             <PhraseLink plan={plan} phrase={phrase}/>
             if plan.new_word_ids(phrase).is_empty() { <span class="status success">"Free"</span> }
             <DepartmentBadge department={plan.department(phrase.department_id)}/>
+            <MoveButton phrase={phrase} on.open={on.move(value)}/>
           </li>
         }
       </ul>

@@ -18,6 +18,12 @@ fn placement(phrase: Phrase, week: Int?) -> Placement? {
   Placement { week: try week, words: phrase.word_ids }
 }
 
+pub fn Plan.firsts_if_moved(self, phrase_id: Str, to: Int?) -> FirstWeeks {
+  syllabus.first_weeks(
+    @course.phrases.filter_map(it => placement(it, if it.id == phrase_id { to } else { it.week }))
+  )
+}
+
 pub fn Plan.word(self, id: Str) -> Word { @words.get(id) else panic("a phrase's words exist") }
 
 pub fn Plan.department(self, id: Str) -> Department {

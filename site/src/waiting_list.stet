@@ -1,9 +1,10 @@
 // The phrases that aren't in a week yet, cheapest first.
 import ../../src/course { Phrase }
 import ./labels { DepartmentBadge, PhraseLink, StandingBadge }
+import ./move_dialog { MoveButton }
 import ./plan { Plan, Standing }
 
-pub view WaitingList(plan: Plan) {
+pub view WaitingList(plan: Plan, on.move: Text) {
   var only_mine = false
   live waiting = plan.course.phrases
     .filter(phrase => phrase.week is none and (phrase.may_change or not @only_mine))
@@ -25,10 +26,12 @@ pub view WaitingList(plan: Plan) {
       <div class="free-phrases">
         <h3>"These come free"</h3>
         <p class="muted">"The course already has all their words."</p>
-        <WaitingRows plan={plan} phrases={@free}/>
+        <WaitingRows plan={plan} phrases={@free} on.move={on.move(value)}/>
       </div>
     }
-    if not @others.is_empty() { <WaitingRows plan={plan} phrases={@others}/> }
+    if not @others.is_empty() {
+      <WaitingRows plan={plan} phrases={@others} on.move={on.move(value)}/>
+    }
   </aside>
 }
 
@@ -40,7 +43,7 @@ fn order(standing: Standing) -> (Int, Int) {
   }
 }
 
-view WaitingRows(plan: Plan, phrases: [Phrase]) {
+view WaitingRows(plan: Plan, phrases: [Phrase], on.move: Text) {
   <ul class="phrases">
     for phrase in phrases {
       <li>
@@ -48,6 +51,7 @@ view WaitingRows(plan: Plan, phrases: [Phrase]) {
         <div class="row details">
           <DepartmentBadge department={plan.department(phrase.department_id)}/>
           <StandingBadge standing={plan.standing(phrase)}/>
+          <MoveButton phrase={phrase} on.open={on.move(value)}/>
         </div>
       </li>
     }
