@@ -50,6 +50,7 @@ mark { padding: 0; border-radius: 0; background: none; color: var(--ink); font-w
 .words, .phrases, .consequences, .overview ol { list-style: none; margin: 0; padding: 0 }
 .words { display: flex; flex-wrap: wrap; gap: 0.35rem }
 .words li { margin: 0; padding: 0.1rem 0.6rem; border-radius: 6px; font-size: 1.0625rem }
+.words.outlined li { background: var(--card); border: 1px solid var(--border) }
 .phrases > li {
   display: flex; flex-wrap: wrap; align-items: center; gap: 0.25rem 0.75rem;
   margin: 0; padding-block: 0.55rem; border-top: 1px solid var(--border);
@@ -57,7 +58,7 @@ mark { padding: 0; border-radius: 0; background: none; color: var(--ink); font-w
 .phrases > li:last-child { padding-bottom: 0 }
 
 /* The course */
-.board { display: grid; grid-template-columns: minmax(0, 1fr) 22rem; gap: 1.5rem; align-items: start }
+.board { display: grid; grid-template-columns: minmax(0, 1fr) 22rem; gap: 2rem; align-items: start; margin-top: 1rem }
 @media (width < 60rem) { .board { grid-template-columns: minmax(0, 1fr) } }
 .week h2 a { color: inherit; text-decoration: none }
 .week h2 a:hover { text-decoration: underline }
@@ -86,6 +87,23 @@ mark { padding: 0; border-radius: 0; background: none; color: var(--ink); font-w
 .free-phrases h3 { color: var(--success) }
 .free-phrases > p { margin-bottom: 0.6rem }
 
+/* A week's sheet */
+.word-cards { display: grid; gap: 0.5rem; grid-template-columns: repeat(5, 1fr); list-style: none; padding: 0 }
+.word-cards li { margin: 0; padding: 0.75rem 1rem; border-radius: var(--radius); overflow-wrap: anywhere }
+.word-cards [lang=ru] { font-size: 1.5rem; line-height: 1.25 }
+.word-cards p:last-child { color: var(--foreground) }
+.sheet-phrases a[lang=ru] { font-size: 1.25rem }
+.sheet-phrases .owner { flex: 0 0 7rem; text-align: end }
+.met { display: grid; grid-template-columns: 5rem 1fr; align-items: baseline }
+@media screen and (width < 60rem) { .word-cards { grid-template-columns: repeat(2, 1fr) } }
+@media print {
+  .screen-only { display: none }
+  .board { grid-template-columns: minmax(0, 1fr) }
+  .word-cards li { padding: 0.5rem; border: 1px solid var(--border) }
+  .word-cards [lang=ru] { font-size: 1.125rem }
+  .word-cards li, .phrases > li { break-inside: avoid }
+}
+
 /* Moving a phrase */
 dialog.move { width: 42rem; margin-top: 6vh; max-height: 88vh }
 .destinations { display: grid; grid-template-columns: repeat(auto-fill, minmax(5.75rem, 1fr)); gap: 0.4rem }
@@ -101,7 +119,6 @@ dialog.move { width: 42rem; margin-top: 6vh; max-height: 88vh }
 .consequences > .no-change { background: var(--success-soft) }
 .consequences > .knock-on { background: var(--warning-soft) }
 .consequences > .is-over { background: var(--destructive-soft) }
-.consequences .words li { background: var(--card); border: 1px solid var(--border) }
 
 /* Linking */
 h2[lang=ru] { font-size: 1.5rem; font-weight: 400; letter-spacing: 0 }

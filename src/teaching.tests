@@ -1,5 +1,6 @@
 import tasks
-import server/scenarios
+import test_tabs { css }
+import server/scenarios { becomes_true }
 import ./account { joined }
 import ./hotel { Hotel, link_call, mark_call, move_call, seen_by }
 import ./main { play }
@@ -98,5 +99,60 @@ test "the tutor can't mark a week from a screen that lacks one of its phrases" {
     stale = mark_call(team.saved(), 1)
     _ = team.placed(team.ann, "Ваш ключ", 1)
     expect team.tutor.send(stale) fails e and e.message.starts_with("Week 1 has just changed.")
+  })
+}
+
+// ## Through the page
+// The answers were worked out by hand from `Hotel.with_plan`.
+
+test "a week's sheet has its new words, those already met, and what would come free"
+    with test_tabs {
+  play(() => {
+    tab = Hotel.with_plan().ann.client.open_tab("/weeks/1")
+    expect not tab.is_visible("Mark as taught") and not tab.is_visible("Already met")
+    expect tab.texts(css(".free-phrases a")) == ["Ваш ключ"]
+
+    tab.click("Next week")
+    expect tab.texts(css(".word-cards [lang=ru]")) == ["халат", "готов"]
+    expect tab.texts(css(".sheet-phrases .sound")) == ["vot vaş halat", "nomer gotov"]
+    expect tab.texts(css(".met li")) == ["вот", "ваш", "номер"]
+    expect tab.texts(css(".free-phrases a")) == ["Халат готов", "Ваш ключ"]
+
+    tab.click("Next week")
+    expect tab.is_visible("This week introduces no words.")
+    expect tab.texts(css(".met")) == ["In week 1 ключ", "In week 2 готов"]
+    tab.visit("/weeks/5")
+    expect tab.is_visible("The course has no week 5.")
+  })
+}
+
+test "the tutor marks the next week as taught, and its heads lose their buttons" with test_tabs {
+  play(() => {
+    team = Hotel.with_plan()
+    (tab, head) = (team.tutor.open_tab("/weeks/2"), team.ann.client.open_tab("/phrases"))
+    head.click("Вот ваш ключ")
+    expect head.is_visible("Reword") and not tab.is_visible("Mark as taught")
+    tab.click("Previous week")
+    tab.click("Mark as taught")
+    tab.set_network(:lost_reply(1), only: "/_calls/teaching/mark_taught")
+    tab.click("Mark it")
+    expect becomes_true(45s, () => tab.is_visible("Marked as taught on Mar 1"))
+    expect becomes_true(15s, () => not head.is_visible("Reword"))
+    expect team.saved().lessons.size == 1 and tab.count(css(".free-phrases")) == 0
+  })
+}
+
+test "a phrase that arrives while the tutor is confirming isn't locked in unseen" with test_tabs {
+  play(() => {
+    team = Hotel.with_plan()
+    tab = team.tutor.open_tab("/weeks/1")
+    tab.click("Mark as taught")
+    _ = team.placed(team.bo, "Вот номер", 1)
+    expect becomes_true(15s, () => tab.count(css(".sheet-phrases li")) == 3)
+    tab.click("Mark it")
+    expect team.saved().lessons.is_empty() and tab.has_text(css("body"), "changed")
+
+    team.set(Settings { limit: 3 })
+    expect becomes_true(15s, () => tab.is_disabled("Mark as taught"))
   })
 }

@@ -12,6 +12,7 @@ import ./phrase_screen
 import ./phrases_screen
 import ./reset_screens
 import ./sign_in { SignInForm }
+import ./week_screen
 
 // The page's settings, which an ordinary app leaves as they are.
 const config = site.Config {}

@@ -1,6 +1,5 @@
 // Says what a move would do to each week.
-import ../../src/course { Word }
-import ./labels { DepartmentBadge }
+import ./labels { DepartmentBadge, WordChips }
 import ./plan { Plan }
 import ./preview { Preview, WeekChange }
 
@@ -46,10 +45,4 @@ table verb(gains: Bool, is_destination: Bool) -> Str {
   false | _     => "would no longer teach"
   true  | true  => "would teach"
   true  | false => "would have to teach"
-}
-
-view WordChips(words: [Word]) {
-  <ul class="words">
-    for word in words { <li lang="ru" title={word.meaning}>{word.spelling}</li> }
-  </ul>
 }

@@ -1,6 +1,6 @@
 // The small pieces that every screen shows phrases with.
 import ../../share/russian
-import ../../src/course { Phrase }
+import ../../src/course { Phrase, Word }
 import ../../src/departments { Department }
 import ./plan { Plan, Standing }
 
@@ -24,6 +24,14 @@ pub view MarkedRussian(plan: Plan, phrase: Phrase) {
       {piece.text}
     }
   }
+}
+
+pub view WordChips(words: [Word]) {
+  <ul class="words outlined">
+    for word in words {
+      <li lang="ru" data-tip={word.meaning}>{word.spelling}</li>
+    }
+  </ul>
 }
 
 pub view DepartmentBadge(department: Department) {
