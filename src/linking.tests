@@ -92,3 +92,17 @@ test "the tutor links forms to words, and the next phrase learns from that" with
     expect seen_by(team.tutor, id).word_ids == [words[1].id]
   })
 }
+
+test "relinking a placed phrase changes its week's count" with test_tabs {
+  play(() => {
+    tab = Hotel.with_plan().tutor.open_tab("/phrases")
+    tab.click("Вот ваш ключ")
+    tab.click("Change the links")
+    tab.type("Word for вот", "")
+    tab.click("Save the links of Вот ваш ключ")
+    tab.click("Change the links")
+    expect tab.value("Word for вот") == "" and tab.value("Word for ключ") == "ключ"
+    tab.click("Course")
+    expect tab.texts(css(".overview b")) == ["3", "3", "0", "0"]
+  })
+}

@@ -105,3 +105,20 @@ test "a head rewords a phrase and deletes it, and another head is offered neithe
     expect other.is_visible("That phrase has been deleted.")
   })
 }
+
+test "a phrase shows who brings each of its words, and where they'd go without it" with test_tabs {
+  play(() => {
+    tab = Hotel.with_plan().ann.client.open_tab("/phrases")
+    tab.click("Вот ваш ключ")
+    expect tab.texts(css("tbody tr")) == [
+      "вот vot Front Office Week 1 Week 2",
+      "ваш vaş Front Office Housekeeping Week 1 Week 1",
+      "ключ klyuç Front Office Week 1 Week 3",
+    ]
+    expect not tab.is_visible("Change the links")
+
+    tab.click("Move or postpone")
+    tab.click("Postpone to week 2")
+    expect tab.is_visible("In week 2")
+  })
+}

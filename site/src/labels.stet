@@ -38,6 +38,27 @@ pub view DepartmentBadge(department: Department) {
   <span class="badge tinted color-{department.color}">{department.name}</span>
 }
 
+// The departments whose phrases use a word in its first week.
+pub view Introducers(plan: Plan, word_id: Str) {
+  week = plan.firsts.get(word_id) else return
+  using = plan.course.phrases.filter(phrase => phrase.week == week and phrase.word_ids.has(word_id))
+
+  <span class="row">
+    for department in plan.course.departments
+        if using.any(it => it.department_id == department.id) {
+      <DepartmentBadge department={department}/>
+    }
+  </span>
+}
+
+pub view FirstWeek(week: Int?) {
+  if week is some(number) {
+    <a href="/weeks/{number}">"Week {number}"</a>
+  } else {
+    <span class="muted">"In no week"</span>
+  }
+}
+
 pub view StandingBadge(standing: Standing) {
   match standing {
     :unlinked => <span class="status warning">"With the tutor"</span>

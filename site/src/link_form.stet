@@ -28,7 +28,7 @@ pub view LinkForm(plan: Plan, known: Dictionary, phrase: Phrase, on.save, childr
     for row, word_form in russian.forms(phrase.wording.russian) key word_form {
       <ChoiceRow
         known={known}
-        row={row}
+        field="choices[{row}]"
         word_form={word_form}
         initial={initial_spelling(plan, known, phrase, word_form)}
       />
@@ -49,17 +49,17 @@ fn initial_spelling(plan: Plan, known: Dictionary, phrase: Phrase, word_form: St
   plan.word(link.word_id).spelling
 }
 
-view ChoiceRow(known: Dictionary, row: Int, word_form: Str, initial: Text) {
+view ChoiceRow(known: Dictionary, field: HtmlName, word_form: Str, initial: Text) {
   // Until the tutor types, the row follows what their other links have taught the dictionary.
   var typed: Text? = none
   live spelling = @typed else initial
 
   <div class="choice">
     <span lang="ru">{word_form}</span>
-    <input type="hidden" name="choices[{row}].form" value={word_form}/>
+    <input type="hidden" name="{field}.form" value={word_form}/>
     <div>
       <combobox.Combobox
-        name="choices[{row}].spelling"
+        name="{field}.spelling"
         aria-label="Word for {word_form}"
         lang="ru"
         text={@spelling}
@@ -80,7 +80,7 @@ view ChoiceRow(known: Dictionary, row: Int, word_form: Str, initial: Text) {
         <p>"{word.meaning} " <span class="badge success">"In the vocabulary"</span></p>
       } else {
         <input
-          name="choices[{row}].meaning"
+          name="{field}.meaning"
           aria-label="Meaning of {word_form}"
           placeholder="What does this new word mean?"
           autocomplete="off"

@@ -8,7 +8,9 @@ import ../../src/course { Phrase }
 import ../../src/phrases
 import ./labels { DepartmentBadge, StandingBadge }
 import ./layout { Shell }
+import ./move_dialog { MoveDialog }
 import ./phrase_forms { RewordDialog }
+import ./phrase_words { PhraseWords }
 import ./plan { Plan }
 
 view PhraseScreen(id: Text) at "/phrases/{id}" in Shell {
@@ -18,6 +20,7 @@ view PhraseScreen(id: Text) at "/phrases/{id}" in Shell {
   if @sent.phrases.first_where(it => it.id == id) is some(phrase) {
     <title>{phrase.wording.russian}</title>
     <PhraseHeader plan={@plan} phrase={phrase}/>
+    <PhraseWords plan={@plan} phrase={phrase}/>
   } else {
     <h1>"That phrase has been deleted."</h1>
     <a href="/phrases">"See all the phrases"</a>
@@ -36,13 +39,14 @@ view PhraseHeader(plan: Plan, phrase: Phrase) {
       <p class="meaning">{phrase.wording.meaning}</p>
       if not phrase.wording.note.is_blank() { <p class="muted">{phrase.wording.note}</p> }
     </div>
-    if phrase.may_change { <HeadButtons phrase={phrase}/> }
+    if phrase.may_change { <HeadButtons plan={plan} phrase={phrase}/> }
   </header>
 }
 
-view HeadButtons(phrase: Phrase) {
+view HeadButtons(plan: Plan, phrase: Phrase) {
   live decision = calls.deciding_on(phrase)
   var is_rewording = false
+  var is_moving = false
 
   <div class="row">
     if phrase.week is none {
@@ -63,7 +67,15 @@ view HeadButtons(phrase: Phrase) {
       </button>
     }
     <button on.click={@is_rewording = true}><Icon name={icons.pencil}/>"Reword"</button>
+    if not phrase.links.is_empty() {
+      <button class="primary" on.click={@is_moving = true}>
+        if phrase.week is none { "Place it in a week" } else { "Move or postpone" }
+      </button>
+    }
   </div>
+  if @is_moving {
+    <MoveDialog key={phrase.id} plan={plan} phrase={phrase} on.close={@is_moving = false}/>
+  }
   if @is_rewording {
     <RewordDialog phrase={phrase} on.close={@is_rewording = false}/>
   }
