@@ -3,7 +3,7 @@
 import calls
 import server/backend { User }
 import ./roles { Role }
-import ./rows { Phrase }
+import ./rows { Phrase, Word }
 import ./state { State }
 
 // `department_id` is the one that they head. An admin can stand in for the tutor.
@@ -61,4 +61,13 @@ pub fn phrase(db: State, user: User, id: Str, action: PhraseAction) -> Phrase {
   saved = db.phrases.get(id) else fail calls.not_found("That phrase has been deleted.")
   if phrase_refusal(db, user, saved, action) is some(reason) { fail calls.forbidden(reason) }
   saved
+}
+
+pub fn word_to_change(db: State, user: User, id: Str) -> Word {
+  check_tutor(user, "change the vocabulary")
+  if db.has_taught_word(id) {
+    fail calls.forbidden("That word has been taught, so it can't be changed.")
+  }
+
+  db.words.get(id) else fail calls.not_found("That word has been deleted.")
 }

@@ -13,6 +13,7 @@ import ./phrases_screen
 import ./reset_screens
 import ./sign_in { SignInForm }
 import ./week_screen
+import ./words_screen
 
 // The page's settings, which an ordinary app leaves as they are.
 const config = site.Config {}

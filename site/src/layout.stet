@@ -50,6 +50,7 @@ pub view Shell(children: view()) in Layout {
         <NavLink href="/phrases" sections={["phrases"]}>
           <Icon name={icons.messages_square}/>"Phrases"
         </NavLink>
+        <NavLink href="/words" sections={["words"]}><Icon name={icons.book_a}/>"Words"</NavLink>
         if @sent.rights.is_tutor {
           <NavLink href="/linking" sections={["linking"]}>
             <Icon name={icons.link}/>"To link"

@@ -58,7 +58,7 @@ view WordTable(plan: Plan, phrase: Phrase) {
       hidden: plan.standing(phrase) is not :planned(_),
     ),
   ]
-  live table = data_table.table(rows_for(plan, phrase), row => row.id, @columns, is_paged: false)
+  live table = data_table.table(rows_for(plan, phrase), row => row.id, @columns)
 
   <data_table.Table table={@table} label="The phrase's words">
     view cell(row, field) {
@@ -71,6 +71,7 @@ view WordTable(plan: Plan, phrase: Phrase) {
       }
     }
   </data_table.Table>
+  if @table.page_count > 1 { <data_table.Footer table={@table}/> }
 }
 
 fn rows_for(plan: Plan, phrase: Phrase) -> List<Row> {

@@ -37,6 +37,8 @@ pub fn Plan.dictionary(self) -> Dictionary {
 // The first week that hasn't been taught.
 pub fn Plan.next_week(self) -> Int { @course.lessons.size + 1 }
 
+pub fn Plan.is_taught(self, week: Int?) -> Bool { week is some(number) and number < @next_week() }
+
 // Those of a phrase's words that are new in its week. For one that's waiting, they're the words
 // that no week teaches.
 pub fn Plan.new_word_ids(self, phrase: Phrase) -> List<Text> {
@@ -53,7 +55,7 @@ pub type Standing =
 
 pub fn Plan.standing(self, phrase: Phrase) -> Standing {
   if phrase.week is some(week) {
-    return if week < @next_week() { :taught(week) } else { :planned(week) }
+    return if @is_taught(week) { :taught(week) } else { :planned(week) }
   }
 
   if phrase.word_ids.is_empty() { return :unlinked }

@@ -1,0 +1,33 @@
+// The tutor corrects the vocabulary. Words are added to it as phrases are linked.
+import calls { Edit, Seen }
+import server/backend { User }
+import ../share/russian
+import ./access
+import ./course { Word }
+import ./rows
+import ./state { State }
+
+export mutation correct(user: User, edit db: State, id: Text, change: Edit<Word>) -> Word {
+  saved = access.word_to_change(db, user, id)
+  Word { spelling, meaning, .. } = change.over(course.shown_word(id, saved))
+  if db.words.find(it => it.spelling, russian.key(spelling)) is some((other_id, _))
+      and other_id != id {
+    fail calls.invalid(
+      "That word is already in the vocabulary. Link this one's phrases to it instead.",
+      field: "spelling",
+    )
+  }
+
+  db.words.put(id, rows.Word { spelling, meaning })
+  Word { id, spelling, meaning }
+}
+
+export mutation delete(user: User, edit db: State, seen: Seen<Word>) {
+  id = seen.value.id
+  seen.check_unchanged(course.shown_word(id, access.word_to_change(db, user, id)))
+  if db.phrases.count_by(it => it.word, id) > 0 {
+    fail calls.invalid("A phrase is linked to that word, so it can't be deleted.")
+  }
+
+  db.words.remove(id)
+}

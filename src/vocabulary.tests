@@ -1,0 +1,79 @@
+import test_tabs { css }
+import server/scenarios
+import ./hotel { Hotel }
+import ./main { play }
+import ./phrases
+
+with scenarios
+
+fn find_word(team: Hotel, spelling: Str) -> Word {
+  team.saved().words.first_where(word => word.spelling == spelling)
+    else panic("there's no such word")
+}
+
+test "only the tutor changes a word, and not once it has been taught" {
+  play(() => {
+    team = Hotel.with_plan()
+    team.teach(1)
+    attempts = [
+      (team.bo.client, "халат", "Only the tutor can change the vocabulary."),
+      (team.tutor, "ключ", "That word has been taught, so it can't be changed."),
+    ]
+
+    for (client, spelling, refusal) in attempts {
+      word = find_word(team, spelling)
+      change = Edit.of(word, Word { ..word, meaning: "Something else" })
+      expect client.send(Server.vocabulary.correct(word.id, change)) fails e
+        and e.message == refusal
+      expect client.send(Server.vocabulary.delete(Seen.of(word))) fails e and e.message == refusal
+    }
+  })
+}
+
+test "a word that a phrase uses can't be deleted" {
+  play(() => {
+    team = Hotel.with_plan()
+    expect team.tutor.send(Server.vocabulary.delete(Seen.of(find_word(team, "счёт")))) fails e
+      and e.message == "A phrase is linked to that word, so it can't be deleted."
+  })
+}
+
+test "the vocabulary shows each word's first week, who brings it and how many phrases have it"
+    with test_tabs {
+  play(() => {
+    tab = Hotel.with_plan().ann.client.open_tab("/words")
+    expect not tab.is_visible("Correct халат")
+    expect tab.texts(css("tbody tr")) == [
+      "вот vot vot Front Office Week 1 2",
+      "ваш vaş vaş Front Office Housekeeping Week 1 5",
+      "ключ klyuç klyuç Front Office Week 1 3",
+      "номер nomer nomer Housekeeping Week 1 2",
+      "халат halat halat Housekeeping Week 2 2",
+      "готов gotov gotov Housekeeping Week 2 3",
+      "счёт sçyot sçyot In no week 1",
+      "спасибо spasibo spasibo In no week 1",
+    ]
+  })
+}
+
+test "the tutor corrects a word, but not into another, and deletes it once it's unused"
+    with test_tabs {
+  play(() => {
+    team = Hotel()
+    id = team.linked(team.ann, "Ваш щёт")
+    tab = team.tutor.open_tab("/words")
+    tab.click("Correct щёт")
+    tab.type("Spelling", "ВАШ")
+    tab.click("Save")
+    expect tab.has_text(css("dialog"), "That word is already in the vocabulary.")
+      and not tab.is_visible("Delete")
+    tab.type("Spelling", "счёт")
+    tab.click("Save")
+
+    team.ann.client.send(Server.phrases.delete(Seen.of(hotel.seen_by(team.ann.client, id))))
+    tab.reload()
+    tab.click("Correct счёт")
+    tab.click("Delete")
+    expect tab.texts(css("tbody [lang=ru]")) == ["ваш"]
+  })
+}
