@@ -32,6 +32,10 @@
 .me { display: flex; align-items: center; gap: 0.5rem; color: inherit; text-decoration: none }
 .cards { display: grid; gap: 1rem; grid-template-columns: repeat(auto-fill, minmax(min(20rem, 100%), 1fr)) }
 .department { border-top: 4px solid var(--mark) }
+.figures { display: grid; grid-template-columns: 1fr 1fr; gap: 0.75rem }
+.figures > div { display: block }
+.figures dt { color: var(--muted-foreground); font-weight: 400 }
+.figures dd { margin: 0; color: var(--ink); font-size: 1.5rem; font-weight: 600 }
 
 /* Russian, and what goes with it */
 [lang=ru] { font-family: var(--font-russian) }

@@ -1,6 +1,7 @@
 import test_tabs { css, role }
 import server/scenarios
 import ./account { joined, signed_in }
+import ./hotel { Hotel }
 import ./main { play }
 import ./people { invited }
 
@@ -69,5 +70,16 @@ test "an admin renames a department, and removes it along with its headship" wit
     expect admin.send(Server.people.list()).all(person => person.department_id is none)
     expect admin.send(Server.people.set_department(ann_id, spa)) fails e
       and e.message == "That department has been removed."
+  })
+}
+
+test "each department shows the words that it brings, and those that it gets free" with test_tabs {
+  play(() => {
+    tab = Hotel.with_plan().tutor.open_tab("/departments")
+
+    // The Front Office gets готов free, and Housekeeping gets вот. Both bring ваш, in the same
+    // week.
+    expect tab.texts(css(".color-1 dd")) == ["2", "2", "3", "1"]
+    expect tab.texts(css(".color-2 dd")) == ["3", "2", "4", "1"]
   })
 }

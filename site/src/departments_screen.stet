@@ -1,4 +1,4 @@
-// The hotel's departments, which an admin sets up.
+// The hotel's departments, and how much each gains from the others. An admin sets them up here.
 import calls
 import editing { Draft }
 import icons { Icon }
@@ -8,14 +8,18 @@ import widgets/menus
 import ../../src/course
 import ../../src/departments { Department }
 import ./layout { Field, FormButtons, Shell }
+import ./plan { Plan }
 
 view DepartmentsScreen() at "/departments" in Shell {
   live sent = await Server.course.get()
+  live plan = Plan(@sent)
   live is_admin = @sent.rights.is_admin
 
   <title>"Departments"</title>
   <header>
-    <h1>"Departments"</h1>
+    <hgroup>
+      <h1>"Departments"</h1><p>"A word that one department brings is free for all the others."</p>
+    </hgroup>
     if @is_admin { <NewDepartmentForm/> }
   </header>
   if @sent.departments.is_empty() {
@@ -23,7 +27,7 @@ view DepartmentsScreen() at "/departments" in Shell {
   }
   <div class="cards">
     for department in @sent.departments {
-      <DepartmentCard department={department} may_edit={@is_admin}/>
+      <DepartmentCard plan={@plan} department={department} may_edit={@is_admin}/>
     }
   </div>
 }
@@ -41,7 +45,7 @@ view NewDepartmentForm() {
   </form>
 }
 
-view DepartmentCard(department: Department, may_edit: Bool) {
+view DepartmentCard(plan: Plan, department: Department, may_edit: Bool) {
   live decision = calls.deciding_on(department)
   var is_renaming = false
 
@@ -81,7 +85,23 @@ view DepartmentCard(department: Department, may_edit: Bool) {
     if @is_renaming {
       <RenameForm department={department} on.close={@is_renaming = false}/>
     }
+    <Figures plan={plan} department_id={department.id}/>
   </article>
+}
+
+// A word is borrowed if staff meet it in an earlier week than the department's own first use of it.
+view Figures(plan: Plan, department_id: Text) {
+  live own = plan.course.phrases.filter(phrase => phrase.department_id == department_id)
+  live placed = @own.filter(phrase => phrase.week is not none)
+  live used = Set.of(@placed.flat_map(phrase => phrase.word_ids)).size
+  live brought = Set.of(@placed.flat_map(phrase => plan.new_word_ids(phrase))).size
+
+  <dl class="figures">
+    <div><dt>"Phrases in weeks"</dt><dd>"{@placed.size}"</dd></div>
+    <div><dt>"Phrases waiting"</dt><dd>"{@own.size - @placed.size}"</dd></div>
+    <div><dt>"Words that it brings"</dt><dd>"{@brought}"</dd></div>
+    <div><dt>"Words free from others"</dt><dd>"{@used - @brought}"</dd></div>
+  </dl>
 }
 
 view RenameForm(department: Department, on.close) {
