@@ -108,6 +108,13 @@ mark { padding: 0; border-radius: 0; background: none; color: var(--ink); font-w
   .word-cards li, .phrases > li { break-inside: avoid }
 }
 
+/* Practice */
+.flash-card { width: 100%; max-width: 34rem; margin-inline: auto; text-align: center; overflow-wrap: anywhere }
+.flash-card h2 { font-size: 1.5rem }
+.flash-card .answer { display: grid; align-content: center; min-height: 8rem }
+.flash-card [lang=ru] { color: var(--primary-text); font-size: 2rem; line-height: 1.25 }
+.flash-card .row { justify-content: center }
+
 /* Moving a phrase */
 dialog.move { width: 42rem; margin-top: 6vh; max-height: 88vh }
 .destinations { display: grid; grid-template-columns: repeat(auto-fill, minmax(5.75rem, 1fr)); gap: 0.4rem }

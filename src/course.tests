@@ -3,7 +3,7 @@
 import test_tabs { css }
 import time
 import server/scenarios { becomes_true }
-import ./account { signed_in }
+import ./account { joined, signed_in }
 import ./hotel { Hotel }
 import ./main { play }
 
@@ -104,5 +104,24 @@ test "the list of phrases says where each has got to, and can be filtered by tha
     tab.click(css("button:not(th button)", showing: "Status"))
     tab.click(css("label", showing: "Free"))
     expect tab.texts(css("tbody a")) == ["Ваш ключ", "Халат готов"]
+  })
+}
+
+test "staff practice a week's new words and phrases, and a missed card comes back" with test_tabs {
+  play(() => {
+    _ = Hotel.with_plan()
+    tab = joined("cy").open_tab("/weeks/2")
+    tab.click("Practice")
+    for turn, text in ["халат", "готов", "Вот ваш халат", "Номер готов", "халат"] {
+      expect not tab.is_visible(text)
+      tab.click("Show the Russian")
+      expect tab.is_visible(text)
+      tab.click(if turn == 0 { "Ask me again" } else { "I knew it" })
+    }
+
+    tab.click("Shuffle and start again")
+    expect tab.is_visible("4 cards to go")
+    tab.visit("/weeks/4/practice")
+    expect tab.is_visible("There's nothing to practice in that week.")
   })
 }

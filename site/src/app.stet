@@ -10,6 +10,7 @@ import ./linking_screen
 import ./people_screen
 import ./phrase_screen
 import ./phrases_screen
+import ./practice_screen
 import ./reset_screens
 import ./sign_in { SignInForm }
 import ./week_screen

@@ -46,6 +46,11 @@ view WeekHeader(plan: Plan, week: Week) {
           <Icon name={icons.chevron_right}/>
         </a>
       }
+      if not week.phrases.is_empty() {
+        <a class="button" href="/weeks/{week.number}/practice">
+          <Icon name={icons.layers}/>"Practice"
+        </a>
+      }
       <button class="wide-only" on.click={Window.print()}>
         <Icon name={icons.printer}/>"Print"
       </button>
