@@ -133,6 +133,11 @@ test "postponing a phrase reveals the later weeks that would have to teach its w
     tab.click("Postpone to week 4")
     expect tab.texts(css(".overview b")) == ["2", "3", "1", "0"] and tab.count(css("dialog")) == 0
     expect tab.texts(css(".free-phrases .status")) == ["Free from week 2", "Free from week 3"]
+    expect tab.texts(css(".recent-moves p"))[..3] == [
+      "Ann moved «Вот ваш ключ» from week 1 to week 4.",
+      "Some of its words fell to week 2 and week 3.",
+      "Ann moved «Ключ готов» to week 3.",
+    ]
   })
 }
 

@@ -73,6 +73,16 @@ pub data Settings { limit: Limit = 10, week_count: WeekNumber = 8, starts_on: ti
 // A week that has been taught, with the limit as it was then.
 pub data Lesson { marked_at: Moment, limit: Limit }
 
+// A move that was made. `handed_to` has the other weeks that it left to teach some of the words.
+pub data PastMove {
+  at: Moment,
+  user_id: Text,
+  russian: Text,
+  from: Int?,
+  to: Int?,
+  handed_to: List<Int>,
+}
+
 // ## What the page is sent whole
 // None of these has an owner or a secret in it.
 

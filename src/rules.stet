@@ -9,7 +9,7 @@ pub State is saved_state.Stored {
   staff_role = Role.admin.rank  // The lowest rank for an export that takes `Staff`.
 
   fn rules(before: State, after: State, edit tx: saved_state.Tx) {
-    State { names, departments, heads, phrases, words, settings, lessons } = after
+    State { names, departments, heads, phrases, words, history, settings, lessons } = after
     (is_admin, is_tutor) = (tx.role >= Role.admin.rank, tx.role >= Role.tutor.rank)
     headed = before.heads.get(tx.user_id)
 
@@ -40,6 +40,12 @@ pub State is saved_state.Stored {
     kept_tutors_work =
       tx.keeps_rule("only the tutor does the tutor's work", is_tutor or leaves_tutors_work)
     proved require kept_tutors_work
+
+    is_honest = history.all_changes(
+      before.history,
+      (_, was, now) => was is none and now?.user_id == tx.user_id,
+    )
+    tx.guard_rule("the history is only added to, and in the mover's own name", is_honest)
 
     // ## Taught weeks
 

@@ -7,7 +7,7 @@ import server/store
 import ../share/russian
 import ../share/syllabus { Placement }
 import ./roles { Role }
-import ./rows { Department, Lesson, Phrase, Settings, UserName, Word }
+import ./rows { Department, Lesson, PastMove, Phrase, Settings, UserName, Word }
 
 pub type Phrases = store.Table<Text, Phrase, store.InMemory, PhraseIndexes>
 pub type Words = store.Table<Text, Word, store.InMemory, WordIndexes>
@@ -20,6 +20,7 @@ pub type State {
   pub heads: store.Table<Text, Text> = store.Table(),  // each head's department, by user id
   pub phrases: Phrases = store.Table(),
   pub words: Words = store.Table(),
+  pub history: store.Table<Text, PastMove> = store.Table(),
   pub settings: Settings = Settings {},
 
   // The taught weeks, from week 1 on. A list can't have a gap, so weeks are taught in order.

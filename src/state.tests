@@ -145,3 +145,18 @@ test "nothing that a phrase depends on disappears" {
   expect broken_rule("tutor", db => { db.settings.week_count = 1 }) == rule
   expect broken_rule("ann", db => change(edit db, "free", it => { it.week = 9 })) == rule
 }
+
+test "the history is only added to, and in the mover's own name" {
+  past = PastMove {
+    at: Moment.epoch(),
+    user_id: "ann",
+    russian: "Да",
+    from: 2,
+    to: 3,
+    handed_to: [],
+  }
+
+  expect broken_rule("ann", db => db.history.put("1", past)) is none
+  expect broken_rule("bo", db => db.history.put("1", past))
+    == "the history is only added to, and in the mover's own name"
+}

@@ -1,10 +1,12 @@
 // The first screen: every week of the course, beside the phrases that are waiting for one.
 import ../../src/course
+import ../../src/moves
 import ./labels { DepartmentBadge, PhraseLink }
 import ./layout { Shell }
 import ./move_dialog { MoveButton, MoveDialog }
 import ./phrase_forms { AddPhraseButton }
 import ./plan { Plan }
+import ./recent_moves { RecentMoves }
 import ./settings_dialog { SettingsButton }
 import ./waiting_list { WaitingList }
 import ./week_parts { Meter, Slots, WeekStatus }
@@ -12,6 +14,7 @@ import ./weeks { Week }
 
 view CourseScreen() at "/" in Shell {
   live sent = await Server.course.get()
+  live latest = await Server.moves.recent()
   live plan = Plan(@sent)
   live all_weeks = weeks.all(@plan)
   live taught = @all_weeks.filter(week => week.is_taught())
@@ -46,7 +49,10 @@ view CourseScreen() at "/" in Shell {
         <p class="empty">"Every week has been taught. The tutor can add more in the settings."</p>
       }
     </div>
-    <WaitingList plan={@plan} on.move={@moving_id = value}/>
+    <div class="stack">
+      <WaitingList plan={@plan} on.move={@moving_id = value}/>
+      <RecentMoves latest={@latest}/>
+    </div>
   </div>
   if @sent.phrases.first_where(it => it.id == @moving_id) is some(phrase) {
     <MoveDialog key={phrase.id} plan={@plan} phrase={phrase} on.close={@moving_id = none}/>
