@@ -25,15 +25,19 @@
 
 /* The frame */
 .logo {
-  display: inline-grid; place-items: center; width: 1.9em; height: 1.9em;
+  display: inline-grid; flex: none; place-items: center; width: 1.9em; height: 1.9em;
   border-radius: 50% 50% 50% 0.2em; font-weight: 700;
   background: var(--primary); color: var(--primary-foreground);
 }
 .me { display: flex; align-items: center; gap: 0.5rem; color: inherit; text-decoration: none }
-.cards { display: grid; gap: 1rem; grid-template-columns: repeat(auto-fill, minmax(min(20rem, 100%), 1fr)) }
+main > header { justify-content: space-between }
+@media (48rem <= width < 66rem) { .brand .name, .me .wide-only { display: none } }
+
+/* Departments */
+.cards { display: grid; gap: 1rem; grid-template-columns: repeat(auto-fill, minmax(min(17rem, 100%), 1fr)) }
 .department { border-top: 4px solid var(--mark) }
-.figures { display: grid; grid-template-columns: 1fr 1fr; gap: 0.75rem }
-.figures > div { display: block }
+.figures { display: grid; grid-template-columns: 1fr 1fr; gap: 0.75rem; margin: 0 }
+.figures > div { display: grid; align-content: space-between }
 .figures dt { color: var(--muted-foreground); font-weight: 400 }
 .figures dd { margin: 0; color: var(--ink); font-size: 1.5rem; font-weight: 600 }
 
@@ -62,7 +66,8 @@ mark { padding: 0; border-radius: 0; background: none; color: var(--ink); font-w
 .phrases > li:last-child { padding-bottom: 0 }
 
 /* The course */
-.board { display: grid; grid-template-columns: minmax(0, 1fr) 22rem; gap: 2rem; align-items: start; margin-top: 1rem }
+.board { display: grid; grid-template-columns: minmax(0, 1fr) 22rem; gap: 2rem; align-items: start; margin-top: 1.75rem }
+@media (width >= 60rem) { .to-waiting { display: none } }
 @media (width < 60rem) { .board { grid-template-columns: minmax(0, 1fr) } }
 .week h2 a { color: inherit; text-decoration: none }
 .week h2 a:hover { text-decoration: underline }
@@ -84,6 +89,7 @@ mark { padding: 0; border-radius: 0; background: none; color: var(--ink); font-w
 .overview small { white-space: nowrap }
 .tower { display: grid; align-items: end; height: 6.5rem }
 .tower > span { display: flex; flex-direction: column-reverse; gap: 1px }
+.waiting { margin-bottom: 1.5rem }
 .waiting .details { flex-basis: 100% }
 .waiting > .phrases { padding-inline: 1rem }
 .waiting > .phrases > li:first-child { border-top: 0 }
@@ -94,8 +100,9 @@ mark { padding: 0; border-radius: 0; background: none; color: var(--ink); font-w
 /* A week's sheet */
 .word-cards { display: grid; gap: 0.5rem; grid-template-columns: repeat(5, 1fr); list-style: none; padding: 0 }
 .word-cards li { margin: 0; padding: 0.75rem 1rem; border-radius: var(--radius); overflow-wrap: anywhere }
+.word-cards p, .flash-card p, .recent-moves p { margin: 0 }
 .word-cards [lang=ru] { font-size: 1.5rem; line-height: 1.25 }
-.word-cards p:last-child { color: var(--foreground) }
+.word-cards p:last-child { margin-top: 0.4rem; color: var(--foreground) }
 .sheet-phrases a[lang=ru] { font-size: 1.25rem }
 .sheet-phrases .owner { flex: 0 0 7rem; text-align: end }
 .met { display: grid; grid-template-columns: 5rem 1fr; align-items: baseline }
@@ -117,6 +124,7 @@ mark { padding: 0; border-radius: 0; background: none; color: var(--ink); font-w
 
 /* Moving a phrase */
 dialog.move { width: 42rem; margin-top: 6vh; max-height: 88vh }
+.move footer { position: sticky; bottom: -1.5rem; margin-bottom: -1.5rem; padding-bottom: 1rem; background: var(--popover) }
 .destinations { display: grid; grid-template-columns: repeat(auto-fill, minmax(5.75rem, 1fr)); gap: 0.4rem }
 .destinations button { display: grid; gap: 0; justify-content: center; padding: 0.45rem 0.25rem; border: 1px solid var(--border); border-radius: var(--radius); text-align: center }
 .destinations small { color: var(--muted-foreground) }
@@ -140,10 +148,16 @@ h2[lang=ru] { font-size: 1.5rem; font-weight: 400; letter-spacing: 0 }
 .verdict { display: flex; flex-wrap: wrap; align-items: baseline; gap: 0.25rem 1rem }
 @media (width < 48rem) {
   .choice { grid-template-columns: 1fr 1.4fr; padding-bottom: 0.6rem; border-bottom: 1px solid var(--border) }
+  .captions { display: none }
+  .link-form footer { border-top: 0 }
   .verdict { grid-column: 1 / -1 }
 }
 
 /* Signing in */
+.welcome { display: grid; justify-items: center; gap: 0.75rem; margin-block: 6vh 1.5rem; text-align: center }
+.welcome > * { margin: 0 }
+.welcome .logo { font-size: 1.75rem }
+.welcome [lang=ru] { font-size: 1.5rem; color: var(--primary-text) }
 .sign-in { width: 100%; max-width: 24rem; margin-inline: auto }
 .signed-out { visibility: hidden }
 .sign-in-again { width: 26rem; border: 0; background: none; box-shadow: none }

@@ -125,3 +125,13 @@ test "staff practice a week's new words and phrases, and a missed card comes bac
     expect tab.is_visible("There's nothing to practice in that week.")
   })
 }
+
+test "a long course's chart begins just before the next lesson" with test_tabs {
+  play(() => {
+    team = Hotel()
+    team.set(Settings { week_count: 20 })
+    for week in 1..=4 { team.teach(week) }
+    columns = team.tutor.open_tab("/").texts(css(".overview small"))
+    expect columns.first() == "Week 4" and columns.size == 17
+  })
+}

@@ -145,13 +145,14 @@ test "a head is shown what each week would cost, and can't choose a full one" wi
   play(() => {
     tab = Hotel.with_plan().ann.client.open_tab("/")
     tab.click("Place Халат готов")
-    expect tab.texts(css(".destinations small")) == ["+2 makes 6", "Free", "Free", "Free"]
+    expect tab.texts(css(".destinations small")) == ["No room", "Free", "Free", "Free"]
     expect tab.is_visible("No week's new words would change.") and tab.is_enabled("Place in week 2")
     tab.click(week_button("Week 1"))
     expect tab.is_visible("2 over the limit") and tab.is_disabled("Place in week 1")
     tab.click("Cancel")
 
     tab.click("Place Ваш счёт, спасибо")
+    expect tab.texts(css(".destinations small")) == ["No room", "+2 words", "+2 words", "+2 words"]
     tab.click("Place in week 2")
     expect tab.texts(css(".overview b")) == ["4", "4", "0", "0"]
   })

@@ -16,7 +16,7 @@ import ./sign_in { SignInForm }
 import ./week_screen
 import ./words_screen
 
-// The page's settings, which an ordinary app leaves as they are.
+// The page's settings.
 const config = site.Config {}
 
 // This takes a screen's place if there's no such address, or if a query that the screen awaits is
@@ -25,6 +25,14 @@ view ErrorPage(error: CallError) at else in Layout {
   <main class="flow narrow">
     // If a session has just ended, the layout is already offering a sign-in.
     if error.kind is :signed_out and not Server.session_ended {
+      <div class="welcome">
+        <span class="logo" aria-hidden="true">"10"</span>
+        <h1>{layout.app_name}</h1>
+        <p lang="ru">"Добро пожаловать!"</p>
+        <p class="muted">
+          "The hotel's Russian course, built from the phrases that each department needs."
+        </p>
+      </div>
       <SignInForm/>
     } else {
       <h1>{error.message}</h1>

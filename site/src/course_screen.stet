@@ -23,7 +23,7 @@ view CourseScreen() at "/" in Shell {
   <header>
     <hgroup><h1>"The course"</h1><p class="summary">{summary(@plan)}</p></hgroup>
     <div class="row">
-      <a class="button narrow-only" href="#waiting">"Waiting"</a>
+      <a class="button to-waiting" href="#waiting">"Waiting phrases"</a>
       if @sent.rights.is_tutor { <SettingsButton settings={@sent.settings}/> }
       <AddPhraseButton plan={@plan}/>
     </div>
@@ -74,13 +74,17 @@ view FirstSteps() {
   </p>
 }
 
-// A column of blocks for each week, all on one scale.
+const columns_in_view = 12
+
+// A column of blocks for each week, all on one scale. A long course leaves off its oldest taught
+// weeks, so that the next lesson stays in view.
 view Overview(plan: Plan, all_weeks: [Week]) {
   live tallest = all_weeks.map(week => week.limit + week.excess()).max() else 1
+  live first = min(plan.next_week() - 1, all_weeks.size - columns_in_view + 1)
 
   <figure class="overview">
     <ol>
-      for week in all_weeks {
+      for week in all_weeks if week.number >= @first {
         <li class.is-taught={week.is_taught()} class.is-next={week.is_next}>
           <a href="/weeks/{week.number}" aria-label="Week {week.number}: {week.tally()}">
             <b class.danger={week.excess() > 0}>"{week.new_words.size}"</b>

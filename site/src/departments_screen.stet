@@ -40,7 +40,9 @@ view NewDepartmentForm() {
       form.reset()
     }
   >
-    <div><input name="name" aria-label="New department" placeholder="Housekeeping" required/></div>
+    <div>
+      <input name="name" aria-label="New department" placeholder="New department" required/>
+    </div>
     <button class="primary">"Add department"</button>
   </form>
 }
@@ -89,7 +91,7 @@ view DepartmentCard(plan: Plan, department: Department, may_edit: Bool) {
   </article>
 }
 
-// A word is borrowed if staff meet it in an earlier week than the department's own first use of it.
+// A word is free if staff meet it in an earlier week than the department's own first use of it.
 view Figures(plan: Plan, department_id: Text) {
   live own = plan.course.phrases.filter(phrase => phrase.department_id == department_id)
   live placed = @own.filter(phrase => phrase.week is not none)

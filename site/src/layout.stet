@@ -40,8 +40,9 @@ pub view Shell(children: view()) in Layout {
 
   <div class="shell">
     <header>
-      <a class="brand" href="/">
-        <span class="logo" aria-hidden="true">"10"</span>"New Words a Week"
+      <a class="brand" href="/" aria-label={app_name}>
+        <span class="logo" aria-hidden="true">"10"</span>
+        <span class="name">"New Words a Week"</span>
       </a>
       <nav>
         <NavLink href="/" sections={["", "weeks"]}>
@@ -54,7 +55,7 @@ pub view Shell(children: view()) in Layout {
         if @sent.rights.is_tutor {
           <NavLink href="/linking" sections={["linking"]}>
             <Icon name={icons.link}/>"To link"
-            if @unlinked > 0 { <span class="badge warning count">"{@unlinked}"</span> }
+            if @unlinked > 0 { <span class="badge count">"{@unlinked}"</span> }
           </NavLink>
         }
         <NavLink href="/departments" sections={["departments"]}>
@@ -64,7 +65,7 @@ pub view Shell(children: view()) in Layout {
           <NavLink href="/people" sections={["people"]}><Icon name={icons.users}/>"People"</NavLink>
         }
       </nav>
-      <div class="row">
+      <div class="row screen-only">
         <a class="me" href="/account" aria-label="Your account">
           <Avatar name={@name}/><span class="wide-only">{@name}</span>
         </a>

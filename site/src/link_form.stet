@@ -22,7 +22,7 @@ pub view LinkForm(plan: Plan, known: Dictionary, phrase: Phrase, on.save, childr
       await on.save()
     }
   >
-    <div class="choice captions wide-only" aria-hidden="true">
+    <div class="choice captions" aria-hidden="true">
       <span>"In the phrase"</span><span>"Vocabulary word"</span><span>"Meaning"</span>
     </div>
     for row, word_form in russian.forms(phrase.wording.russian) key word_form {

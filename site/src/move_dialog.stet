@@ -77,7 +77,8 @@ fn suggested_week(plan: Plan, phrase: Phrase, choices: [Destination]) -> Int? {
 }
 
 fn cost(choice: Destination) -> Text {
-  if choice.added == 0 { "Free" } else { "+{choice.added} makes {choice.word_count}" }
+  if not choice.fits { return "No room" }
+  if choice.added == 0 { "Free" } else { "+{choice.added.with_noun("word", "words")}" }
 }
 
 fn advice(phrase: Phrase, choices: [Destination]) -> Text {

@@ -4,8 +4,8 @@ import ../../src/course { Phrase, Word }
 import ../../src/moves { Move }
 import ./plan { Plan }
 
-// An open week that a phrase might go to, with the number of new words that it would then have.
-pub data Destination { key week: Int, word_count: Int, added: Int, fits: Bool }
+// An open week that a phrase might go to, and how many new words that would add to it.
+pub data Destination { key week: Int, added: Int, fits: Bool }
 
 pub fn destinations(plan: Plan, phrase: Phrase) -> List<Destination> {
   var found = List<Destination>()
@@ -14,7 +14,6 @@ pub fn destinations(plan: Plan, phrase: Phrase) -> List<Destination> {
     added = word_count - count_in(plan.firsts, week)
     found.push(Destination {
       week,
-      word_count,
       added,
       fits: added <= 0 or word_count <= plan.course.settings.limit,
     })
