@@ -1,9 +1,17 @@
+import calls { Edit, Seen }
+import time
 import server/access_test { Customer }
-import server/scenarios { anonymous }
+import server/scenarios { TestClient, anonymous }
 import server/two_worlds
 import ./account { joined, signed_in }
+import ./course
+import ./hotel { Head, link_call, mark_call, new_head, seen_by }
 import ./main { play }
 import ./people { invited }
+import ./phrases
+import ./rows { Settings, Wording }
+import ./teaching
+import ./vocabulary
 
 // Everyone works on the one course, so all of it is shared. This finds each export by itself, and
 // fails if someone can use one that their role may not.
@@ -17,13 +25,16 @@ test "each route refuses those who may not use it" with scenarios {
 test "only an admin can tell what someone's email address is" with scenarios {
   set_time_limit(5m)
   two_worlds.run(play, worlds => {
-    (admin, (bo, _)) = (signed_in("admin"), invited("bo", :tutor))
+    admin = signed_in("admin")
+    bo = head_and_tutor(admin, "bo")
     _ = worlds.secretly_either(
       owner: admin,
-      outsiders: [bo, anonymous()],
+      outsiders: [bo.client, anonymous()],
       () => admin.post_call(Server.people.invite("Ann", "ann@example.com", :member)),
       () => admin.post_call(Server.people.invite("Ann", "amy@example.com", :member)),
     )
+
+    do_everything(bo, "Ваш ключ")
   })
 }
 
@@ -33,10 +44,20 @@ const not_for_visitors = """
   /_calls/sign_out
   """
 
+const not_for_staff = """
+  /_calls/* except /_calls/account/* /_calls/reset/* /_calls/session /_calls/sign_out /_calls/live
+  /_calls/course/get /_calls/departments/list /_calls/moves/recent
+  """
+
+const not_for_heads = "/_calls/linking/* /_calls/teaching/* /_calls/vocabulary/*"
+
 // This is called for each of two users, on one server.
 fn set_up_users(name: Str) -> Customer {
   (user, signed_out, admin) = (joined(name), joined("old-{name}"), signed_in("admin"))
   expect signed_out.post("/_calls/sign_out", "").status() == 204
+  head = new_head(admin, "head-{name}", "Bar {name}")
+  own_phrase = if name == access_test.names[0] { "Ваш ключ" } else { "Вот номер" }
+  do_everything(head_and_tutor(admin, "tutor-{name}"), own_phrase)
   Customer {
     people: [user],
     staff: [admin],
@@ -44,6 +65,40 @@ fn set_up_users(name: Str) -> Customer {
       "/_calls/people/*", "/_calls/departments/add", "/_calls/departments/rename",
       "/_calls/departments/remove",
     ],
-    refused: [(signed_out, not_for_visitors)],
+    refused: [(signed_out, not_for_visitors), (user, not_for_staff), (head.client, not_for_heads)],
   }
+}
+
+// This is the most that someone can be without being an admin.
+fn head_and_tutor(admin: TestClient, name: Str) -> Head {
+  head = new_head(admin, name, "Spa {name}")
+  admin.send(Server.people.set_role(head.user_id, :tutor))
+  head
+}
+
+// Sends each call whose arguments have to agree with one another, which the tests can't make up.
+fn do_everything(head: Head, text: Str) {
+  client = head.client
+  (kept, deleted) = (head.add(text), head.add("Счёт"))
+  for id in [kept, deleted] { client.send(link_call(seen_by(client, id))) }
+  wording = seen_by(client, kept).wording
+  _ = client.send(Server.phrases.reword(kept, Edit.of(wording, Wording {
+    ..wording,
+    note: "At the desk",
+  })))
+
+  client.send(Server.phrases.delete(Seen.of(seen_by(client, deleted))))
+  head.move(kept, 5)
+
+  shown = client.send(Server.course.get())
+  word = shown.words.last() else panic("linking adds words")
+  corrected = client.send(Server.vocabulary.correct(word.id, Edit.of(word, course.Word {
+    ..word,
+    meaning: "bill",
+  })))
+
+  client.send(Server.vocabulary.delete(Seen.of(corrected)))
+  dated = Settings { starts_on: time.Date.of(2027, 3, 1) }
+  _ = client.send(Server.teaching.change_settings(Edit.of(shown.settings, dated)))
+  client.send(mark_call(shown, shown.lessons.size + 1))
 }
