@@ -1,0 +1,86 @@
+#!/usr/bin/env python3
+"""Fills the built server with the longest course it allows, kills it, and reads that back."""
+import http.client
+import json
+import os
+import subprocess
+import time
+
+WEEKS = 104
+LIMIT = 10
+PORT = int(os.environ["PORT"])
+ADMIN = {"email": "admin@example.com", "password": "a-password"}
+
+
+class Server:
+    def __enter__(self):
+        settings = {"DATA": "data", "ADMIN_EMAIL": ADMIN["email"], "ADMIN_PASSWORD": ADMIN["password"]}
+        self.process = subprocess.Popen(
+            [os.environ["PROGRAM"]], env=os.environ | settings, stderr=open("server.log", "a")
+        )
+        self.headers = {"Content-Type": "application/json", "Origin": os.environ["URL"]}
+        return self
+
+    def __exit__(self, *_):
+        self.process.kill()
+        self.process.wait()
+
+    def sign_in(self):
+        for _ in range(300):
+            try:
+                return self.call("account/sign_in", **ADMIN)
+            except ConnectionRefusedError:
+                time.sleep(0.1)
+        raise SystemExit("the server didn't start")
+
+    def call(self, route, **arguments):
+        connection = http.client.HTTPConnection("127.0.0.1", PORT, timeout=30)
+        connection.request("POST", f"/_calls/{route}", json.dumps(arguments), self.headers)
+        reply = connection.getresponse()
+        body = reply.read().decode()
+        assert reply.status < 300, f"{route}: {reply.status} {body}"
+        if cookies := reply.headers.get_all("Set-Cookie"):
+            self.headers["Cookie"] = "; ".join(cookie.split(";")[0] for cookie in cookies)
+        return json.loads(body or "null")
+
+
+def word(number):
+    return "слово" + "".join("абвгдежзик"[int(digit)] for digit in str(number))
+
+
+def add_phrase(server, department_id, number):
+    """Each phrase has one word of its own, and a few from earlier phrases."""
+    words = [word(n) for n in dict.fromkeys([number, number // 2, number // 3, number // 7])]
+    russian = " ".join(words)
+    wording = {"russian": russian, "meaning": f"Phrase {number}", "note": ""}
+    phrase_id = server.call("phrases/add", department_id=department_id, wording=wording)
+    server.call(
+        "linking/link",
+        seen={"id": phrase_id, "russian": russian, "links": []},
+        choices=[{"form": form, "spelling": form, "meaning": "a word"} for form in words],
+    )
+
+
+def place(server, phrase, week):
+    effects = {"shifts": [{"word": phrase["word_ids"][0], "from": None, "to": week}], "overflows": []}
+    move = {"phrase_id": phrase["id"], "from": None, "to": week, "effects": effects}
+    server.call("moves/make", seen=move)
+
+
+with Server() as server:
+    server.sign_in()
+    department_id = server.call("departments/add", name="Front Office")
+    admin_id = server.call("people/list")[0]["id"]
+    server.call("people/set_department", id=admin_id, department_id=department_id)
+    usual = server.call("course/get")["settings"]
+    server.call("teaching/change_settings", change={"was": usual, "now": usual | {"week_count": WEEKS}})
+    for number in range(WEEKS * LIMIT):
+        add_phrase(server, department_id, number)
+    for number, phrase in enumerate(server.call("course/get")["phrases"]):
+        place(server, phrase, number // LIMIT + 1)
+    saved = server.call("course/get")
+
+with Server() as server:
+    server.sign_in()
+    assert server.call("course/get") == saved
+    assert len(saved["words"]) == WEEKS * LIMIT and saved["phrases"][-1]["week"] == WEEKS
