@@ -68,7 +68,13 @@ pub fn move_call(shown: Course, id: Str, to: Int?) -> ExportCall<()> {
   before = first_weeks(shown, phrase => phrase.week)
   after = first_weeks(shown, phrase => if phrase.id == id { to } else { phrase.week })
   effects = syllabus.effects(before, after, moved.word_ids, shown.settings.limit)
-  Server.moves.make(Seen.of(Move { phrase_id: id, from: moved.week, to, effects }))
+  Server.moves.make(Seen.of(Move {
+    phrase_id: id,
+    russian: moved.wording.russian,
+    from: moved.week,
+    to,
+    effects,
+  }))
 }
 
 fn first_weeks(shown: Course, week_of: fn(Phrase) -> Int?) -> syllabus.FirstWeeks {

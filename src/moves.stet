@@ -8,7 +8,7 @@ import ./rows { PastMove, Phrase, WeekNumber }
 import ./state { State }
 
 // A move as the head was shown it. `from` or `to` is none for the waiting list.
-pub data Move { phrase_id: Text, from: Int?, to: Int?, effects: Effects }
+pub data Move { phrase_id: Text, russian: Text, from: Int?, to: Int?, effects: Effects }
 
 export mutation make(user: User, edit db: State, edit tx: Tx, seen: Seen<Move>) {
   Move { phrase_id, to, .. } = seen.value
@@ -24,7 +24,7 @@ export mutation make(user: User, edit db: State, edit tx: Tx, seen: Seen<Move>) 
   effects =
     syllabus.effects(before, state.first_weeks(db.phrases), saved.word_ids(), db.settings.limit)
   seen.check_unchanged(
-    Move { phrase_id, from: saved.week, to, effects },
+    Move { phrase_id, russian: saved.wording.russian, from: saved.week, to, effects },
     "The course has just changed. Look at what this move would do now, and then try again.",
   )
 
@@ -37,7 +37,7 @@ export mutation make(user: User, edit db: State, edit tx: Tx, seen: Seen<Move>) 
     handed_to: other_weeks(effects, to),
   }
 
-  db.history.insert(tx.new_id(), past)
+  if to != saved.week { db.history.insert(tx.new_id(), past) }
 }
 
 fn other_weeks(effects: Effects, destination: Int?) -> List<Int> {

@@ -25,6 +25,10 @@ test "only its own department's heads move a phrase" {
 
     team.ann.move(id, 2)
     expect seen_by(team.admin, id).week == 2
+
+    // Moving it to where it is doesn't count as a third move.
+    team.ann.move(id, 2)
+    expect team.admin.send(Server.moves.recent()).size == 2
   })
 }
 
@@ -80,6 +84,19 @@ test "a move is refused if someone has since come to lean on the phrase, but not
     _ = team.placed(team.bo, "Ваш ключ", 2)
     expect team.ann.client.send(move_call(shown, key, 5)) fails e and e.code == "changed_elsewhere"
     team.ann.client.send(move_call(shown, bill, 5))
+  })
+}
+
+test "an old screen can't place a phrase that has become another, even if both are free" {
+  play(() => {
+    team = Hotel()
+    _ = team.placed(team.bo, "Вот ваш ключ", 1)
+    (ann, id) = (team.ann.client, team.linked(team.ann, "Ваш ключ"))
+    stale = move_call(team.saved(), id, 2)
+    change = Edit.of(seen_by(ann, id).wording, Wording { russian: "Вот ключ", meaning: "The key" })
+    _ = ann.send(Server.phrases.reword(id, change))
+    team.tutor.send(hotel.link_call(seen_by(team.tutor, id)))
+    expect ann.send(stale) fails e and e.code == "changed_elsewhere"
   })
 }
 

@@ -58,7 +58,17 @@ pub fn Preview.new(plan: Plan, phrase: Phrase, to: Int?) -> Preview {
   }
 
   dropped = words_of(plan, effects.shifts.filter(shift => shift.to is none))
-  Preview { move: Move { phrase_id: phrase.id, from: phrase.week, to, effects }, changes, dropped }
+  Preview {
+    move: Move {
+      phrase_id: phrase.id,
+      russian: phrase.wording.russian,
+      from: phrase.week,
+      to,
+      effects,
+    },
+    changes,
+    dropped,
+  }
 }
 
 fn words_of(plan: Plan, shifts: [Shift]) -> List<Word> {
