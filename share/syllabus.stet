@@ -133,3 +133,15 @@ pub proof fn a_free_phrase_changes_no_week(
   require free_from(first_weeks(before), added.words, earliest) is some(free) and free <= added.week
   claim first_weeks(after).get(word) == first_weeks(before).get(word)
 }
+
+// A move's effects list only the moved phrase's words, and that leaves nothing out.
+pub proof fn a_phrase_only_affects_its_own_words(
+  without: [Placement],
+  phrase: Placement,
+  all: [Placement],
+  word: Text,
+) {
+  require every placed in all { placed == phrase or without.has(placed) }
+  require every placed in without { all.has(placed) }
+  claim phrase.words.has(word) or first_weeks(all).get(word) == first_weeks(without).get(word)
+}

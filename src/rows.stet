@@ -54,6 +54,10 @@ pub data Phrase {
 
 // Each word is listed once, even if the phrase has several forms of it.
 pub fn Phrase.word_ids(self) -> List<Text> {
+  claim every id: Text {
+    result.has(id) == (any link in @links { link.word_id == id })
+  }
+
   var ids = List<Text>()
   for link in @links {
     if not ids.has(link.word_id) { ids.push(link.word_id) }

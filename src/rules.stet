@@ -68,14 +68,8 @@ pub State is saved_state.Stored {
 
     // ## The limit
 
-    moves_fit = phrases.all_new_values(
-      before.phrases,
-      phrase => phrase.week,
-      to => {
-        week = to else return true
-        after.new_word_count(week) <= max(settings.limit, before.new_word_count(week))
-      },
-    )
+    moves_fit =
+      phrases.all_new_values(before.phrases, it => it.week, week => has_room(before, after, week))
     kept_moves_fit = tx.keeps_rule("a phrase isn't moved to a week that it overfills", moves_fit)
     proved require kept_moves_fit
 
@@ -87,34 +81,11 @@ pub State is saved_state.Stored {
     proved require kept_lesson_fits
   }
 
-  // Each reference takes two tests, since it can be broken from either end.
   fn invariants(before: State, after: State, edit checks: saved_state.Checks) {
-    State { departments, phrases, words, settings, lessons, .. } = after
+    checks.guard_rule("a phrase's department exists", departments_exist(before, after))
+    checks.guard_rule("a phrase's words exist", words_exist(before, after))
 
-    has_departments = phrases.all_new_values(
-      before.phrases,
-      phrase => phrase.department_id,
-      id => departments.has(id),
-    )
-      and departments.all_changes(before.departments, (id, _, now) => {
-        now is not none or phrases.count_by(it => it.department, id) == 0
-      })
-
-    checks.guard_rule("a phrase's department exists", has_departments)
-
-    has_words = phrases.all_new_values(
-      before.phrases,
-      phrase => phrase.links,
-      links => links.all(link => words.has(link.word_id)),
-    )
-      and words.all_changes(before.words, (id, _, now) => {
-        now is not none or phrases.count_by(it => it.word, id) == 0
-      })
-
-    checks.guard_rule("a phrase's words exist", has_words)
-
-    has_weeks =
-      lessons.size <= settings.week_count and after.last_used_week() <= settings.week_count
+    has_weeks = max(after.lessons.size, after.last_used_week()) <= after.settings.week_count
     checks.guard_rule("every week that's used or taught is in the course", has_weeks)
   }
 }
@@ -131,4 +102,36 @@ fn is_relinked(was: Phrase?, now: Phrase?) -> Bool {
     and first.department_id == second.department_id
     and first.wording == second.wording
     and first.week == second.week
+}
+
+// The week that a phrase went to is within the limit, or at least no fuller than it was.
+fn has_room(before: State, after: State, destination: Int?) -> Bool {
+  week = destination else return true
+  after.new_word_count(week) <= max(after.settings.limit, before.new_word_count(week))
+}
+
+// A reference takes two tests, since it can be broken from either end.
+fn departments_exist(before: State, after: State) -> Bool {
+  State { departments, phrases, .. } = after
+  are_found =
+    phrases.all_new_values(before.phrases, it => it.department_id, id => departments.has(id))
+  are_kept = departments.all_changes(before.departments, (id, _, now) => {
+    now is not none or phrases.count_by(it => it.department, id) == 0
+  })
+
+  are_found and are_kept
+}
+
+fn words_exist(before: State, after: State) -> Bool {
+  State { words, phrases, .. } = after
+  are_found = phrases.all_new_values(
+    before.phrases,
+    it => it.links,
+    links => links.all(link => words.has(link.word_id)),
+  )
+  are_kept = words.all_changes(before.words, (id, _, now) => {
+    now is not none or phrases.count_by(it => it.word, id) == 0
+  })
+
+  are_found and are_kept
 }
