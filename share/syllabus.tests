@@ -27,3 +27,10 @@ test "a postponed phrase hands each word to the next week that uses it, if there
   expect shifts(first_weeks(placements), without, ["clean", "towel", "your"])
     == [Shift { word: "clean", from: 2, to: none }, Shift { word: "towel", from: 2, to: 4 }]
 }
+
+test "a week overflows only once it's past the limit" {
+  before = first_weeks(placements)
+  after = first_weeks(placements + [Placement { week: 2, words: ["room"] }])
+  expect effects(before, after, ["room"], 3).overflows.is_empty()
+  expect effects(before, after, ["room"], 2).overflows == [Overflow { week: 2, word_count: 3 }]
+}

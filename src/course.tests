@@ -51,6 +51,10 @@ test "a lower limit flags the weeks that are over it, but not a taught one" with
       "Week 3 0 of 1 new word",
     ]
     expect tab.count(css(".overview .slot.over")) == 1
+    for index, height in ["100%", "50%", "25%"] {
+      tower = css(".overview li:nth-child({index + 1}) .tower > span")
+      expect tab.attribute(tower, "style") is some(style) and style.contains(height)
+    }
   })
 }
 

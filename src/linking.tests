@@ -93,6 +93,16 @@ test "the tutor links forms to words, and the next phrase learns from that" with
   })
 }
 
+test "the tutor finds a word by how it begins, or by what it means" with test_tabs {
+  play(() => {
+    tab = Hotel.with_plan().tutor.open_tab("/linking")
+    tab.type("Word for уборка", each("СЧЕ", "sçyot"))
+    expect tab.texts(css("[role=option] [lang=ru]")) == ["счёт"]
+    tab.click(css("[role=option]"))
+    expect tab.value("Word for уборка") == "счёт"
+  })
+}
+
 test "relinking a placed phrase changes its week's count" with test_tabs {
   play(() => {
     tab = Hotel.with_plan().tutor.open_tab("/phrases")

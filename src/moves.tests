@@ -175,6 +175,23 @@ test "a head is shown what each week would cost, and can't choose a full one" wi
   })
 }
 
+test "bringing a phrase forward takes its words from the later weeks" with test_tabs {
+  play(() => {
+    team = Hotel.with_plan()
+    _ = team.placed(team.ann, "Вот счёт", 4)
+    tab = team.ann.client.open_tab("/")
+    tab.click("Move Вот счёт")
+    tab.click(week_button("Week 2"))
+    expect tab.texts(css(".consequences > li")) == [
+      "Week 2 would teach 2 → 3 new words счёт",
+      "Week 4 would no longer teach 1 → 0 new words счёт",
+    ]
+    tab.click("Bring forward to week 2")
+    expect tab.texts(css(".overview b")) == ["4", "3", "0", "0"]
+    expect tab.count(css(".recent-moves .warning")) == 0
+  })
+}
+
 test "taking a phrase out shows the words that go, and the week that it overfills" with test_tabs {
   play(() => {
     team = Hotel.with_plan()
@@ -193,6 +210,11 @@ test "taking a phrase out shows the words that go, and the week that it overfill
     ]
     tab.click("Postpone until later")
     expect tab.has_text(css("#week-3"), "1 over the limit")
+
+    // The week still takes a phrase that adds nothing to it.
+    tab.click("Place Ваш ключ")
+    tab.click(week_button("Week 3"))
+    expect tab.is_enabled("Place in week 3")
   })
 }
 
