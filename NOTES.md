@@ -5,7 +5,7 @@ The brief leaves these open. Each says what the app does until the owner decides
 
 - **May a postponement push another week over the limit?** It may, once the head has been shown that. Otherwise a department couldn't withdraw a phrase that others had come to lean on. The week is flagged, and can't be marked as taught until it fits. The same goes for a week that overflows because the tutor links more words or lowers the limit.
 - **Whose is a phrase?** Its department's, and not its author's. A deputy or a successor who is made a head of that department can move it. The tutor and the admin can't, unless they head it too.
-- **Can a week that was marked as taught by mistake be reopened?** No, so the tutor is asked to confirm.
+- **Can a week that was marked as taught by mistake be reopened?** No, so the tutor is asked to confirm. Nor can a slip in a taught phrase or word be corrected.
 - **Do all staff attend every week?** The app takes it that they do, so a word that any department's phrase has introduced is known to everyone.
 
 ## Who may see and do what
@@ -32,6 +32,8 @@ The brief leaves these open. Each says what the app does until the owner decides
 12. Only an admin changes the departments and their heads.
 
 ## Other rules
+- A phrase's Russian has to have Cyrillic in it, and a vocabulary word can't have Latin letters.
+- When two departments bring a word in the same week, both are credited with it, and the week counts it once, in the color of the older phrase.
 - A person heads at most one department, and a department may have several heads.
 - Spellings that differ only in case, in stress marks or in ё and е are one word. To keep two such words apart, add a hint, as in "замок (дверной)".
 - Disabling a head's account ends their headship. The phrases stay with the department.
