@@ -63,7 +63,8 @@ def add_phrase(server, department_id, number):
 
 def place(server, phrase, week):
     effects = {"shifts": [{"word": phrase["word_ids"][0], "from": None, "to": week}], "overflows": []}
-    move = {"phrase_id": phrase["id"], "from": None, "to": week, "effects": effects}
+    russian = phrase["wording"]["russian"]
+    move = {"phrase_id": phrase["id"], "russian": russian, "from": None, "to": week, "effects": effects}
     server.call("moves/make", seen=move)
 
 
