@@ -1,5 +1,8 @@
 // Who may do what. Everyone who is signed in may read the whole course, so these are about changes.
 // The page is sent the same answers, so it offers only what the server would allow.
+//
+// The store's rules would hold even if everyone were refused, so the claims here also say who is
+// let through.
 import calls
 import server/backend { User }
 import ./roles { Role }
@@ -10,6 +13,10 @@ import ./state { State }
 pub data Rights { department_id: Text?, is_tutor: Bool, is_admin: Bool }
 
 pub fn rights(db: State, user: User) -> Rights {
+  claim result.department_id == db.heads.row(user.id)
+  claim result.is_tutor == (user.role >= Role.tutor.rank)
+  claim result.is_admin == (user.role >= Role.admin.rank)
+
   Rights {
     department_id: db.heads.get(user.id),
     is_tutor: is_tutor(user),
@@ -21,10 +28,14 @@ fn is_tutor(user: User) -> Bool { user.role >= Role.tutor.rank }
 
 // `task` completes the sentence "Only the tutor can …".
 pub fn check_tutor(user: User, task: Str) {
+  claim succeeds == (user.role >= Role.tutor.rank)
+
   if not is_tutor(user) { fail calls.forbidden("Only the tutor can {task}.") }
 }
 
 pub fn check_heads(db: State, user: User, department_id: Str) {
+  claim succeeds == (db.heads.row(user.id) == department_id)
+
   if db.heads.get(user.id) != department_id {
     fail calls.forbidden("Only a department's heads can add its phrases.")
   }
@@ -33,13 +44,18 @@ pub fn check_heads(db: State, user: User, department_id: Str) {
 // To change a phrase is to reword, move or delete it.
 pub type PhraseAction = change | link
 
+pub spec fn may(db: State, user: User, saved: Phrase, action: PhraseAction) -> Bool {
+  is_their_job = match action {
+    :change => db.heads.row(user.id) == saved.department_id
+    :link => user.role >= Role.tutor.rank
+  }
+
+  is_their_job and not db.is_taught(saved.week)
+}
+
 // Returns why `user` may not do this to the phrase, or none if they may.
 pub fn phrase_refusal(db: State, user: User, saved: Phrase, action: PhraseAction) -> Text? {
-  // The store's rules would hold even if everyone were refused, so this says who is let through.
-  claim if action is :change {
-    (result is none)
-      == (db.heads.row(user.id) == saved.department_id and not db.is_taught(saved.week))
-  }
+  claim (result is none) == may(db, user, saved, action)
 
   if action is :change and db.heads.get(user.id) != saved.department_id {
     return "Only a department's heads can change its phrases."
@@ -58,12 +74,20 @@ pub fn phrase_refusal(db: State, user: User, saved: Phrase, action: PhraseAction
 
 // Returns the phrase if `user` may do this to it. Otherwise the page shows why they may not.
 pub fn phrase(db: State, user: User, id: Str, action: PhraseAction) -> Phrase {
+  claim succeeds == (db.phrases.row(id) is some(found) and may(db, user, found, action))
+  claim if succeeds { db.phrases.row(id) == result }
+
   saved = db.phrases.get(id) else fail calls.not_found("That phrase has been deleted.")
   if phrase_refusal(db, user, saved, action) is some(reason) { fail calls.forbidden(reason) }
   saved
 }
 
 pub fn word_to_change(db: State, user: User, id: Str) -> Word {
+  claim succeeds
+    == (user.role >= Role.tutor.rank
+      and db.words.row(id) is not none
+      and not db.has_taught_word(id))
+
   check_tutor(user, "change the vocabulary")
   if db.has_taught_word(id) {
     fail calls.forbidden("That word has been taught, so it can't be changed.")
