@@ -7,6 +7,10 @@ pub data Placement { week: Int, words: List<Text> }
 // The week that introduces each word. A word that no week uses isn't in it.
 pub type FirstWeeks = Map<Text, Int>
 
+pub spec fn is_known_by(firsts: FirstWeeks, word: Text, week: Int) -> Bool {
+  firsts.get(word) is some(first) and first <= week
+}
+
 pub fn first_weeks(placements: [Placement]) -> FirstWeeks {
   claim every word, week in result {
     any placed in placements { placed.week == week and placed.words.has(word) }
@@ -144,4 +148,13 @@ pub proof fn a_phrase_only_affects_its_own_words(
   require every placed in all { placed == phrase or without.has(placed) }
   require every placed in without { all.has(placed) }
   claim phrase.words.has(word) or first_weeks(all).get(word) == first_weeks(without).get(word)
+}
+
+pub proof fn lists_a_set(listed: [Text], words: SpecSet<Text>) {
+  require listed.all_distinct(word => word)
+  require every word: Text { listed.has(word) == words.has(word) }
+  claim listed.size == words.size()
+
+  pigeonhole(listed, word => word, words.keys())
+  pigeonhole(words.keys(), word => word, listed)
 }

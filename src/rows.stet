@@ -52,11 +52,14 @@ pub data Phrase {
   week: WeekNumber? = none,
 } where week is none or not links.is_empty()
 
+pub spec fn Phrase.has_word(self, id: Text) -> Bool {
+  any link in @links { link.word_id == id }
+}
+
 // Each word is listed once, even if the phrase has several forms of it.
 pub fn Phrase.word_ids(self) -> List<Text> {
-  claim every id: Text {
-    result.has(id) == (any link in @links { link.word_id == id })
-  }
+  claim every id: Text { result.has(id) == @has_word(id) }
+  claim result.all_distinct(id => id)
 
   var ids = List<Text>()
   for link in @links {

@@ -75,11 +75,17 @@ pub fn State.is_taught(self, week: Int?) -> Bool {
 }
 
 pub fn State.has_taught_word(self, id: Str) -> Bool {
+  claim result == is_met_by(@phrases, id, @lessons.size)
+
   first_weeks(@phrases).get(id) is some(week) and @is_taught(week)
 }
 
 pub fn State.new_word_count(self, week: Int) -> Int {
-  syllabus.new_words(first_weeks(@phrases), week).size
+  claim result == introduced(@phrases, week).size()
+
+  words = syllabus.new_words(first_weeks(@phrases), week)
+  proof syllabus.lists_a_set(words, introduced(@phrases, week))
+  words.size
 }
 
 // The last week that has a phrase, or 0 if none does.
@@ -88,9 +94,69 @@ pub fn State.last_used_week(self) -> Int {
 }
 
 pub fn first_weeks(phrases: Phrases) -> syllabus.FirstWeeks {
-  syllabus.first_weeks(phrases.all().values().filter_map(placement))
+  claim every word: Text {
+    every week: Int {
+      syllabus.is_known_by(result, word, week) == is_met_by(phrases, word, week)
+    }
+  }
+
+  claim every word: Text {
+    every week: Int { (result.get(word) == week) == is_new_in(phrases, word, week) }
+  }
+
+  syllabus.first_weeks(placements(phrases))
+}
+
+fn placements(phrases: Phrases) -> List<Placement> {
+  claim every placed in result {
+    any id: Text {
+      phrases.row(id) is some(phrase) and is_placed_as(phrase, placed)
+    }
+  }
+
+  claim every id: Text {
+    if phrases.row(id) is some(phrase) and phrase.week is not none {
+      any placed in result { is_placed_as(phrase, placed) }
+    }
+  }
+
+  phrases.all().values().filter_map(placement)
+}
+
+spec fn is_placed_as(phrase: Phrase, placed: Placement) -> Bool {
+  phrase.week == placed.week
+    and every word: Text { placed.words.has(word) == phrase.has_word(word) }
 }
 
 fn placement(phrase: Phrase) -> Placement? {
+  claim result?.week == phrase.week
+  claim if result is some(placed) {
+    every word: Text { placed.words.has(word) == phrase.has_word(word) }
+  }
+
   Placement { week: try phrase.week, words: phrase.word_ids() }
+}
+
+// ## What the saved phrases teach
+// The rules and the mutations share the functions above, so their claims are in these terms, which
+// read nothing but the rows.
+
+pub spec fn is_met_by(phrases: Phrases, word: Text, week: Int) -> Bool {
+  any id: Text {
+    phrases.row(id) is some(phrase)
+      and phrase.has_word(word)
+      and phrase.week is some(placed)
+      and placed <= week
+  }
+}
+
+pub spec fn is_new_in(phrases: Phrases, word: Text, week: Int) -> Bool {
+  is_met_by(phrases, word, week) and not is_met_by(phrases, word, week - 1)
+}
+
+pub spec fn introduced(phrases: Phrases, week: Int) -> SpecSet<Text> {
+  claim every word: Text { result.has(word) == is_new_in(phrases, word, week) }
+
+  linked = phrases.entries().flat_map(((_, phrase)) => phrase.links.map(link => link.word_id))
+  SpecSet.of(linked).filter(word => is_new_in(phrases, word, week))
 }
