@@ -66,6 +66,11 @@ pub State is saved_state.Stored {
     kept_words = tx.keeps_rule("a taught word never changes", same_words)
     proved require kept_words
 
+    // This is what the rules above are for. It follows from them, so it needn't be run too.
+    if not tx.skips_proof {
+      proved require teaches_the_same(before.phrases, after.phrases, before.lessons.size)
+    }
+
     // ## The limit
 
     moves_fit =
@@ -102,6 +107,14 @@ fn is_relinked(was: Phrase?, now: Phrase?) -> Bool {
     and first.department_id == second.department_id
     and first.wording == second.wording
     and first.week == second.week
+}
+
+spec fn teaches_the_same(before: Phrases, after: Phrases, last_week: Int) -> Bool {
+  every word: Text {
+    every week in 1..=last_week {
+      is_new_in(after, word, week) == is_new_in(before, word, week)
+    }
+  }
 }
 
 // The week that a phrase went to is within the limit, or at least no fuller than it was.
