@@ -1,5 +1,6 @@
 // Works out which week introduces each word. The server's limit and the page's figures both come
 // from here. None of it is saved, so it can't fall out of step with the phrases.
+import ./sets
 
 // A phrase that's in a week. Words go by their ids.
 pub data Placement { week: Int, words: List<Text> }
@@ -41,8 +42,28 @@ pub fn new_words(firsts: FirstWeeks, week: Int) -> List<Text> {
   firsts.keys().filter(word => firsts.get(word) == week)
 }
 
+pub fn count_in(firsts: FirstWeeks, week: Int) -> Int {
+  claim result == new_in(firsts, week).size()
+
+  words = new_words(firsts, week)
+  proof sets.size_from_list(words, new_in(firsts, week))
+  words.size
+}
+
+pub spec fn new_in(firsts: FirstWeeks, week: Int) -> SpecSet<Text> {
+  claim every word: Text { result.has(word) == (firsts.get(word) == week) }
+
+  SpecSet.of(firsts.keys()).filter(word => firsts.get(word) == week)
+}
+
 // Those of a phrase's words that no week teaches.
 pub fn unplanned(firsts: FirstWeeks, words: [Text]) -> List<Text> {
+  claim every word: Text {
+    result.has(word) == (words.has(word) and firsts.get(word) is none)
+  }
+
+  claim result.size == words.count(word => firsts.get(word) is none)
+
   words.filter(word => not firsts.has(word))
 }
 
@@ -87,14 +108,67 @@ pub data Overflow { week: Int, word_count: Int }
 pub data Effects { shifts: List<Shift>, overflows: List<Overflow> }
 
 pub fn effects(before: FirstWeeks, after: FirstWeeks, words: [Text], limit: Int) -> Effects {
+  claim if is_one_move(before, after, words) { tells_all(result, before, after, limit) }
+
   shifted = shifts(before, after, words)
-  var overflows = List<Overflow>()
-  for week in Set.of(shifted.filter_map(shift => shift.to)) {
-    word_count = new_words(after, week).size
-    if word_count > limit { overflows.push(Overflow { week, word_count }) }
+  gaining = Set.of(shifted.filter_map(shift => shift.to)).keys()
+  prove if is_one_move(before, after, words) {
+    every week: Int { gaining.has(week) == gains_a_word(before, after, week) }
   }
 
-  Effects { shifts: shifted, overflows }
+  prove every week: Int {
+    if is_one_move(before, after, words) {
+      gaining.has(week) == (new_in(after, week).size() > new_in(before, week).size())
+    }
+  } by {
+    a_week_grows_if_it_gains(before, after, week)
+  }
+
+  Effects { shifts: shifted, overflows: overflows(after, gaining, limit) }
+}
+
+fn overflows(firsts: FirstWeeks, weeks: [Int], limit: Int) -> List<Overflow> {
+  claim every over: Overflow {
+    result.has(over)
+      == (weeks.has(over.week)
+        and over.word_count == new_in(firsts, over.week).size()
+        and over.word_count > limit)
+  }
+
+  weeks
+    .map(week => Overflow { week, word_count: count_in(firsts, week) })
+    .filter(over => over.word_count > limit)
+}
+
+// The shifts are just the words whose first week changes, and the overflows are just the weeks that
+// end up over the limit and fuller than they were.
+pub spec fn tells_all(shown: Effects, before: FirstWeeks, after: FirstWeeks, limit: Int) -> Bool {
+  has_the_shifts = every shift: Shift {
+    shown.shifts.has(shift)
+      == (shift.from == before.get(shift.word)
+        and shift.to == after.get(shift.word)
+        and shift.from != shift.to)
+  }
+
+  has_the_overflows = every over: Overflow {
+    shown.overflows.has(over)
+      == (over.word_count == new_in(after, over.week).size()
+        and over.word_count > max(limit, new_in(before, over.week).size()))
+  }
+
+  has_the_shifts and has_the_overflows
+}
+
+// Moving a phrase shifts only its own words, and no week both gains and loses some.
+pub spec fn is_one_move(before: FirstWeeks, after: FirstWeeks, words: [Text]) -> Bool {
+  (every word: Text { words.has(word) or before.get(word) == after.get(word) })
+    and every week: Int {
+      not (gains_a_word(before, after, week) and gains_a_word(after, before, week))
+    }
+}
+
+pub spec fn gains_a_word(before: FirstWeeks, after: FirstWeeks, week: Int) -> Bool {
+  any word: Text { after.get(word) == week and before.get(word) != week }
 }
 
 // ## What the brief asks for
@@ -150,11 +224,14 @@ pub proof fn a_phrase_only_affects_its_own_words(
   claim phrase.words.has(word) or first_weeks(all).get(word) == first_weeks(without).get(word)
 }
 
-pub proof fn lists_a_set(listed: [Text], words: SpecSet<Text>) {
-  require listed.all_distinct(word => word)
-  require every word: Text { listed.has(word) == words.has(word) }
-  claim listed.size == words.size()
+proof fn a_week_grows_if_it_gains(before: FirstWeeks, after: FirstWeeks, week: Int) {
+  require not (gains_a_word(before, after, week) and gains_a_word(after, before, week))
+  claim gains_a_word(before, after, week)
+    == (new_in(after, week).size() > new_in(before, week).size())
 
-  pigeonhole(listed, word => word, words.keys())
-  pigeonhole(words.keys(), word => word, listed)
+  if gains_a_word(before, after, week) {
+    sets.compare_sizes(new_in(before, week), new_in(after, week))
+  } else {
+    sets.compare_sizes(new_in(after, week), new_in(before, week))
+  }
 }

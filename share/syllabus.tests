@@ -34,3 +34,13 @@ test "a week overflows only once it's past the limit" {
   expect effects(before, after, ["room"], 3).overflows.is_empty()
   expect effects(before, after, ["room"], 2).overflows == [Overflow { week: 2, word_count: 3 }]
 }
+
+test "a postponement overflows the week that gains words, and not the full one that it leaves" {
+  staying = [
+    Placement { week: 1, words: ["your", "bill"] },
+    Placement { week: 3, words: ["key", "room"] },
+  ]
+  before = first_weeks(staying + [Placement { week: 1, words: ["key"] }])
+  expect effects(before, first_weeks(staying), ["key"], 1).overflows
+    == [Overflow { week: 3, word_count: 2 }]
+}

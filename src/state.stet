@@ -5,6 +5,7 @@ import server/members
 import server/saved_state
 import server/store
 import ../share/russian
+import ../share/sets
 import ../share/syllabus { Placement }
 import ./roles { Role }
 import ./rows { Department, Lesson, PastMove, Phrase, Settings, UserName, Word }
@@ -83,9 +84,9 @@ pub fn State.has_taught_word(self, id: Str) -> Bool {
 pub fn State.new_word_count(self, week: Int) -> Int {
   claim result == introduced(@phrases, week).size()
 
-  words = syllabus.new_words(first_weeks(@phrases), week)
-  proof syllabus.lists_a_set(words, introduced(@phrases, week))
-  words.size
+  firsts = first_weeks(@phrases)
+  proof sets.compare_sizes(syllabus.new_in(firsts, week), introduced(@phrases, week))
+  syllabus.count_in(firsts, week)
 }
 
 // The last week that has a phrase, or 0 if none does.

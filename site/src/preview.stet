@@ -1,5 +1,5 @@
 // What a move would do, worked out before anyone makes it.
-import ../../share/syllabus { FirstWeeks, Shift }
+import ../../share/syllabus { Shift, count_in }
 import ../../src/course { Phrase, Word }
 import ../../src/moves { Move }
 import ./plan { Plan }
@@ -21,8 +21,6 @@ pub fn destinations(plan: Plan, phrase: Phrase) -> List<Destination> {
 
   found
 }
-
-fn count_in(firsts: FirstWeeks, week: Int) -> Int { syllabus.new_words(firsts, week).size }
 
 // A week that would gain these words, or lose them. One move never makes a week do both.
 // `needed_by` has the week's other phrases that use the words it gains.
