@@ -224,6 +224,41 @@ pub proof fn a_phrase_only_affects_its_own_words(
   claim phrase.words.has(word) or first_weeks(all).get(word) == first_weeks(without).get(word)
 }
 
+// ## What one move can do
+// The server moves a row and the page moves an item in a list. Each shows that this is a `Passage`.
+
+// A phrase with these words changes weeks. None is the waiting list, which comes after every week.
+pub data Passage { words: List<Text>, from: Int?, to: Int? }
+
+pub spec fn is_by(placed: Int?, week: Int) -> Bool { placed is some(number) and number <= week }
+
+// Between the move's two ends, the phrase's words are known on the side where it comes earlier.
+// Nothing else that's known changes.
+pub spec fn Passage.explains(
+  self,
+  before: FirstWeeks,
+  after: FirstWeeks,
+  word: Text,
+  week: Int,
+) -> Bool {
+  (was_known, is_known) = (is_known_by(before, word, week), is_known_by(after, word, week))
+  if not @words.has(word) or is_by(@from, week) == is_by(@to, week) { return was_known == is_known }
+  if is_by(@from, week) { was_known } else { is_known }
+}
+
+pub proof fn a_passage_is_one_move(before: FirstWeeks, after: FirstWeeks, passage: Passage) {
+  require every word: Text {
+    every week: Int { passage.explains(before, after, word, week) }
+  }
+
+  claim is_one_move(before, after, passage.words)
+
+  prove every word, week in before { passage.explains(before, after, word, week) }
+  prove every word, week in after { passage.explains(before, after, word, week) }
+  prove every word: Text { passage.explains(before, after, word, passage.from else 0) }
+  prove every word: Text { passage.explains(before, after, word, passage.to else 0) }
+}
+
 proof fn a_week_grows_if_it_gains(before: FirstWeeks, after: FirstWeeks, week: Int) {
   require not (gains_a_word(before, after, week) and gains_a_word(after, before, week))
   claim gains_a_word(before, after, week)

@@ -5,12 +5,28 @@ import ../share/syllabus { Effects }
 import ./access
 import ./account
 import ./rows { PastMove, Phrase, WeekNumber }
-import ./state { State }
+import ./state { Phrases, State }
 
 // A move as the head was shown it. `from` or `to` is none for the waiting list.
 pub data Move { phrase_id: Text, russian: Text, from: Int?, to: Int?, effects: Effects }
 
 export mutation make(user: User, edit db: State, edit tx: Tx, seen: Seen<Move>) {
+  // The phrase goes from where it was shown to where it was sent, and no other phrase changes.
+  claim if succeeds {
+    (old db).phrases.row(seen.value.phrase_id)?.week == seen.value.from
+      and is_moved((old db).phrases, db.phrases, seen.value.phrase_id, seen.value.to)
+  }
+
+  // It does nothing to any week that the head wasn't shown.
+  claim if succeeds {
+    syllabus.tells_all(
+      seen.value.effects,
+      state.first_weeks((old db).phrases),
+      state.first_weeks(db.phrases),
+      db.settings.limit,
+    )
+  }
+
   Move { phrase_id, to, .. } = seen.value
   saved = access.phrase(db, user, phrase_id, :change)
   before = state.first_weeks(db.phrases)
@@ -21,8 +37,10 @@ export mutation make(user: User, edit db: State, edit tx: Tx, seen: Seen<Move>) 
   }
 
   // A refusal here undoes the move.
-  effects =
-    syllabus.effects(before, state.first_weeks(db.phrases), saved.word_ids(), db.settings.limit)
+  (after, words) = (state.first_weeks(db.phrases), saved.word_ids())
+  prove is_moved((old db).phrases, db.phrases, phrase_id, to)
+  proof one_row_is_one_move((old db).phrases, db.phrases, phrase_id, saved, to)
+  effects = syllabus.effects(before, after, words, db.settings.limit)
   seen.check_unchanged(
     Move { phrase_id, russian: saved.wording.russian, from: saved.week, to, effects },
     "The course has just changed. Look at what this move would do now, and then try again.",
@@ -40,7 +58,37 @@ export mutation make(user: User, edit db: State, edit tx: Tx, seen: Seen<Move>) 
   if to != saved.week { db.history.insert(tx.new_id(), past) }
 }
 
+spec fn is_moved(before: Phrases, after: Phrases, id: Text, to: Int?) -> Bool {
+  after.differs_only_at(before, id)
+    and before.row(id) is some(was)
+    and after.row(id) is some(now)
+    and now.week == to
+    and now.links == was.links
+    and now.wording == was.wording
+    and now.department_id == was.department_id
+}
+
+proof fn one_row_is_one_move(before: Phrases, after: Phrases, id: Text, saved: Phrase, to: Int?) {
+  require before.row(id) == saved and is_moved(before, after, id, to)
+  claim syllabus.is_one_move(state.first_weeks(before), state.first_weeks(after), saved.word_ids())
+
+  passage = syllabus.Passage { words: saved.word_ids(), from: saved.week, to }
+  (was, now) = (state.first_weeks(before), state.first_weeks(after))
+  prove every word: Text {
+    every week: Int { passage.explains(was, now, word, week) }
+  } by {
+    prove syllabus.is_known_by(was, word, week) == state.is_met_by(before, word, week)
+    prove syllabus.is_known_by(now, word, week) == state.is_met_by(after, word, week)
+  }
+
+  syllabus.a_passage_is_one_move(was, now, passage)
+}
+
 fn other_weeks(effects: Effects, destination: Int?) -> List<Int> {
+  claim every week: Int {
+    result.has(week) == (week != destination and any shift in effects.shifts { shift.to == week })
+  }
+
   var weeks = List<Int>()
   for shift in effects.shifts {
     if shift.to is some(week) and week != destination and not weeks.has(week) { weeks.push(week) }
@@ -50,6 +98,9 @@ fn other_weeks(effects: Effects, destination: Int?) -> List<Int> {
 }
 
 fn open_week(db: State, week: Int) -> WeekNumber {
+  claim succeeds == (db.lessons.size < week <= db.settings.week_count)
+  claim if succeeds { result == week }
+
   if week < 1 or week > db.settings.week_count {
     fail calls.invalid("The course has no week {week}.")
   }
@@ -63,6 +114,12 @@ fn open_week(db: State, week: Int) -> WeekNumber {
 
 // A phrase that adds no words always fits, even in a week that's over the limit.
 fn place(edit db: State, id: Str, saved: Phrase, week: WeekNumber) {
+  // The store's rule would hold if every move were refused, so this says which are let through.
+  claim succeeds
+    == (not saved.links.is_empty()
+      and state.introduced(db.phrases, week).size()
+        <= max(db.settings.limit, state.introduced((old db).phrases, week).size()))
+
   if saved.links.is_empty() {
     fail calls.invalid("The tutor has to link this phrase before it can go in a week.")
   }
