@@ -29,17 +29,43 @@ pub data Phrase {
 pub data Word { key id: Text, spelling: Spelling, meaning: Meaning }
 
 export query get(user: User, db: State) -> Course {
+  // The page's figures are right only if it's sent each saved phrase once, and no other.
+  claim if succeeds { lists_the_rows(result.phrases, db.phrases) }
+  claim if succeeds {
+    result.settings == db.settings and result.lessons == db.lessons
+  }
+
   Course {
     settings: db.settings,
     lessons: db.lessons,
     departments: departments.all(db),
-    phrases: db.phrases.all().map(row => shown_phrase(db, user, row.key(), row.value())),
+    phrases: db.phrases.all().to_list().map(((id, saved)) => shown_phrase(db, user, id, saved)),
     words: db.words.all().map(row => shown_word(row.key(), row.value())),
     rights: access.rights(db, user),
   }
 }
 
+spec fn lists_the_rows(listed: [Phrase], phrases: state.Phrases) -> Bool {
+  are_saved = every sent in listed {
+    phrases.row(sent.id) is some(saved) and stands_for(sent, saved)
+  }
+
+  are_all = every id: Text {
+    phrases.row(id) is none or any sent in listed { sent.id == id }
+  }
+
+  are_saved and are_all and listed.all_distinct(sent => sent.id)
+}
+
+spec fn stands_for(sent: Phrase, saved: rows.Phrase) -> Bool {
+  sent.week == saved.week
+    and sent.word_ids.all_distinct(id => id)
+    and every id: Text { sent.word_ids.has(id) == saved.has_word(id) }
+}
+
 pub fn shown_phrase(db: State, user: User, id: Str, saved: rows.Phrase) -> Phrase {
+  claim result.id == id and stands_for(result, saved)
+
   Phrase {
     id,
     department_id: saved.department_id,

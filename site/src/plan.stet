@@ -1,12 +1,32 @@
 // The course as the server sent it, and what the screens work out from that.
-import ../../share/syllabus { FirstWeeks, Placement }
+import ../../share/syllabus { FirstWeeks, Placement, is_by, is_known_by }
 import ../../src/course { Course, Phrase, Word }
 import ../../src/departments { Department }
 import ./dictionary { Dictionary }
 
-pub data Plan { course: Course, firsts: FirstWeeks, words: Map<Text, Word> }
+pub type Plan {
+  pub readonly course: Course,
+  pub readonly firsts: FirstWeeks,
+  words: Map<Text, Word>,
+}
+  claim every word: Text {
+    every week: Int {
+      is_known_by(@firsts, word, week) == is_met_by(@course, word, week)
+    }
+  }
+
+// The page's claims are in these terms, which read nothing but the phrases that it was sent.
+pub spec fn is_met_by(sent: Course, word: Text, week: Int) -> Bool {
+  any phrase in sent.phrases { phrase.word_ids.has(word) and is_by(phrase.week, week) }
+}
+
+pub spec fn is_new_in(sent: Course, word: Text, week: Int) -> Bool {
+  is_met_by(sent, word, week) and not is_met_by(sent, word, week - 1)
+}
 
 pub fn Plan.new(sent: Course) -> Plan {
+  claim result.course == sent
+
   Plan {
     course: sent,
     firsts: syllabus.first_weeks(sent.phrases.filter_map(phrase => placement(phrase, phrase.week))),
@@ -19,6 +39,14 @@ fn placement(phrase: Phrase, week: Int?) -> Placement? {
 }
 
 pub fn Plan.firsts_if_moved(self, phrase_id: Str, to: Int?) -> FirstWeeks {
+  claim every word: Text {
+    every week: Int {
+      is_known_by(result, word, week) == any it in @course.phrases {
+        it.word_ids.has(word) and is_by(if it.id == phrase_id { to } else { it.week }, week)
+      }
+    }
+  }
+
   syllabus.first_weeks(
     @course.phrases.filter_map(it => placement(it, if it.id == phrase_id { to } else { it.week }))
   )
@@ -42,6 +70,10 @@ pub fn Plan.is_taught(self, week: Int?) -> Bool { week is some(number) and numbe
 // Those of a phrase's words that are new in its week. For one that's waiting, they're the words
 // that no week teaches.
 pub fn Plan.new_word_ids(self, phrase: Phrase) -> List<Text> {
+  claim every id: Text {
+    result.has(id) == (phrase.word_ids.has(id) and @firsts.get(id) == phrase.week)
+  }
+
   phrase.word_ids.filter(id => @firsts.get(id) == phrase.week)
 }
 
@@ -54,6 +86,25 @@ pub type Standing =
   | taught(week: Int)
 
 pub fn Plan.standing(self, phrase: Phrase) -> Standing {
+  // It's called free in just the open weeks by which staff have met all its words.
+  claim every week: Int {
+    (result is :free(from) and from <= week)
+      == (phrase.week is none
+        and not phrase.word_ids.is_empty()
+        and week > @course.lessons.size
+        and every word in phrase.word_ids { is_met_by(@course, word, week) })
+  }
+
+  claim match result {
+    :unlinked => phrase.week is none and phrase.word_ids.is_empty()
+    :costs(count) => phrase.week is none
+      and count > 0
+      and count == phrase.word_ids.count(word => @firsts.get(word) is none)
+    :free(_) => true
+    :planned(week) => phrase.week == week and week > @course.lessons.size
+    :taught(week) => phrase.week == week and week <= @course.lessons.size
+  }
+
   if phrase.week is some(week) {
     return if @is_taught(week) { :taught(week) } else { :planned(week) }
   }
