@@ -14,6 +14,7 @@ pub type Plan {
       is_known_by(@firsts, word, week) == is_met_by(@course, word, week)
     }
   }
+  claim every id, word in @words { word.id == id }
 
 // The page's claims are in these terms, which read nothing but the phrases that it was sent.
 pub spec fn is_met_by(sent: Course, word: Text, week: Int) -> Bool {
@@ -52,7 +53,11 @@ pub fn Plan.firsts_if_moved(self, phrase_id: Str, to: Int?) -> FirstWeeks {
   )
 }
 
-pub fn Plan.word(self, id: Str) -> Word { @words.get(id) else panic("a phrase's words exist") }
+pub fn Plan.word(self, id: Str) -> Word {
+  claim result.id == id
+
+  @words.get(id) else panic("a phrase's words exist")
+}
 
 pub fn Plan.department(self, id: Str) -> Department {
   @course.departments.first_where(it => it.id == id) else panic("a phrase's department exists")
