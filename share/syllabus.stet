@@ -121,7 +121,7 @@ pub fn effects(before: FirstWeeks, after: FirstWeeks, words: [Text], limit: Int)
       gaining.has(week) == (new_in(after, week).size() > new_in(before, week).size())
     }
   } by {
-    a_week_grows_if_it_gains(before, after, week)
+    a_week_grows_if_it_gains(before, after, words, week)
   }
 
   Effects { shifts: shifted, overflows: overflows(after, gaining, limit) }
@@ -143,20 +143,24 @@ fn overflows(firsts: FirstWeeks, weeks: [Int], limit: Int) -> List<Overflow> {
 // The shifts are just the words whose first week changes, and the overflows are just the weeks that
 // end up over the limit and fuller than they were.
 pub spec fn tells_all(shown: Effects, before: FirstWeeks, after: FirstWeeks, limit: Int) -> Bool {
-  has_the_shifts = every shift: Shift {
-    shown.shifts.has(shift)
-      == (shift.from == before.get(shift.word)
-        and shift.to == after.get(shift.word)
-        and shift.from != shift.to)
-  }
-
   has_the_overflows = every over: Overflow {
     shown.overflows.has(over)
       == (over.word_count == new_in(after, over.week).size()
         and over.word_count > max(limit, new_in(before, over.week).size()))
   }
 
-  has_the_shifts and has_the_overflows
+  has_the_overflows and are_the_shifts(shown.shifts, before, after)
+}
+
+pub spec fn are_the_shifts(listed: [Shift], before: FirstWeeks, after: FirstWeeks) -> Bool {
+  (every shift in listed {
+    shift.from == before.get(shift.word)
+      and shift.to == after.get(shift.word)
+      and shift.from != shift.to
+  })
+    and every word: Text {
+      before.get(word) == after.get(word) or any shift in listed { shift.word == word }
+    }
 }
 
 // Moving a phrase shifts only its own words, and no week both gains and loses some.
@@ -259,14 +263,17 @@ pub proof fn a_passage_is_one_move(before: FirstWeeks, after: FirstWeeks, passag
   prove every word: Text { passage.explains(before, after, word, passage.to else 0) }
 }
 
-proof fn a_week_grows_if_it_gains(before: FirstWeeks, after: FirstWeeks, week: Int) {
-  require not (gains_a_word(before, after, week) and gains_a_word(after, before, week))
-  claim gains_a_word(before, after, week)
-    == (new_in(after, week).size() > new_in(before, week).size())
-
-  if gains_a_word(before, after, week) {
-    sets.compare_sizes(new_in(before, week), new_in(after, week))
-  } else {
-    sets.compare_sizes(new_in(after, week), new_in(before, week))
+pub proof fn a_week_grows_if_it_gains(
+  before: FirstWeeks,
+  after: FirstWeeks,
+  words: [Text],
+  week: Int,
+) {
+  spec (was, now) = (new_in(before, week), new_in(after, week))
+  claim if is_one_move(before, after, words) {
+    gains_a_word(before, after, week) == (now.size() > was.size())
   }
+
+  if not gains_a_word(after, before, week) { sets.compare_sizes(was, now) }
+  if not gains_a_word(before, after, week) { sets.compare_sizes(now, was) }
 }

@@ -25,6 +25,11 @@ pub spec fn is_new_in(sent: Course, word: Text, week: Int) -> Bool {
   is_met_by(sent, word, week) and not is_met_by(sent, word, week - 1)
 }
 
+// This is true of each phrase that the server sends, as `course.get` claims.
+pub spec fn Plan.has_once(self, phrase: Phrase) -> Bool {
+  @course.phrases.has(phrase) and every it in @course.phrases { it.id != phrase.id or it == phrase }
+}
+
 pub fn Plan.new(sent: Course) -> Plan {
   claim result.course == sent
 
