@@ -30,6 +30,12 @@ export mutation link(
 
   var links = List<Link>()
   for row, choice in choices {
+    invariant every link in links { db.words.row(link.word_id) is not none }
+
+    invariant every it: Text {
+      (old db).words.row(it) is none or db.words.row(it) == (old db).words.row(it)
+    }
+
     spelling = choice.spelling else continue
     word_id = find_or_add(edit db.words, tx.new_id(), spelling, choice.meaning)
       else fail calls.invalid("Say what this new word means.", field: "choices[{row}].meaning")
@@ -47,6 +53,11 @@ fn find_or_add(
   spelling: Spelling,
   meaning: Meaning?,
 ) -> Text? {
+  claim if result is some(id) { words.row(id) is not none }
+  claim every id: Text {
+    (old words).row(id) is none or words.row(id) == (old words).row(id)
+  }
+
   if words.find(it => it.spelling, russian.key(spelling)) is some((id, _)) { return id }
   words.insert(new_id, Word { spelling, meaning: try meaning })
   new_id

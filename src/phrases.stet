@@ -4,6 +4,7 @@ import server/backend { Tx, User }
 import ../share/russian
 import ./access
 import ./course
+import ./departments
 import ./rows { Phrase, Wording }
 import ./state { State }
 
@@ -16,6 +17,7 @@ export mutation add(
   wording: Wording,
 ) -> Text {
   access.check_heads(db, user, department_id)
+  _ = departments.find(db, department_id)
   check_not_repeated(db, department_id, wording)
   id = tx.new_id()
   db.phrases.insert(id, Phrase { department_id, wording })

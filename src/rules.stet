@@ -87,11 +87,18 @@ pub State is saved_state.Stored {
   }
 
   fn invariants(before: State, after: State, edit checks: saved_state.Checks) {
-    checks.guard_rule("a phrase's department exists", departments_exist(before, after))
-    checks.guard_rule("a phrase's words exist", words_exist(before, after))
+    kept_departments =
+      checks.keeps_rule("a phrase's department exists", departments_exist(before, after))
+    proved require kept_departments
 
-    has_weeks = max(after.lessons.size, after.last_used_week()) <= after.settings.week_count
-    checks.guard_rule("every week that's used or taught is in the course", has_weeks)
+    kept_words = checks.keeps_rule("a phrase's words exist", words_exist(before, after))
+    proved require kept_words
+
+    kept_weeks = checks.keeps_rule(
+      "every week that's used or taught is in the course",
+      weeks_exist(before, after),
+    )
+    proved require kept_weeks
   }
 }
 
@@ -146,5 +153,13 @@ fn words_exist(before: State, after: State) -> Bool {
     now is not none or phrases.count_by(it => it.word, id) == 0
   })
 
+  are_found and are_kept
+}
+
+fn weeks_exist(before: State, after: State) -> Bool {
+  (last, taught) = (after.settings.week_count, after.lessons.size)
+  are_found = (taught == before.lessons.size or taught <= last)
+    and after.phrases.all_new_values(before.phrases, it => it.week, week => (week else 1) <= last)
+  are_kept = last >= before.settings.week_count or max(taught, after.last_used_week()) <= last
   are_found and are_kept
 }

@@ -38,6 +38,19 @@ pub data PhraseIndexes {
 
 pub PhraseIndexes is store.Indexes<Text, Phrase> {
   fn add_keys(edit self, _id: Text, phrase: Phrase) {
+    // The rules and the mutations both trust these to find what a phrase depends on.
+    claim every id: Text {
+      @department.has(id) == ((old @department).has(id) or id == phrase.department_id)
+    }
+
+    claim every id: Text {
+      @word.has(id) == ((old @word).has(id) or phrase.has_word(id))
+    }
+
+    claim every number: Int {
+      @week.has(number) == ((old @week).has(number) or phrase.week == number)
+    }
+
     @department.add(phrase.department_id)
     for word_id in phrase.word_ids() { @word.add(word_id) }
     if phrase.week is some(number) { @week.add(number) }
@@ -91,7 +104,10 @@ pub fn State.new_word_count(self, week: Int) -> Int {
 
 // The last week that has a phrase, or 0 if none does.
 pub fn State.last_used_week(self) -> Int {
-  @phrases.all_by(it => it.week).reversed().limit(1).values().first()?.week else 0
+  claim every id: Text { (@phrases.row(id)?.week else 0) <= result }
+  claim result == 0 or any id: Text { @phrases.row(id)?.week == result }
+
+  placements(@phrases).map(placed => placed.week).max() else 0
 }
 
 pub fn first_weeks(phrases: Phrases) -> syllabus.FirstWeeks {

@@ -40,7 +40,10 @@ table role_of(user_id: Str) -> Role {
 
 // Returns the name of the rule that stops `user_id` from making this edit, or none if none does.
 fn broken_rule(user_id: Str, make_edit: fn(edit State)) -> Text? {
-  before = sample_state()
+  broken_from(sample_state(), user_id, make_edit)
+}
+
+fn broken_from(before: State, user_id: Str, make_edit: fn(edit State)) -> Text? {
   var after = copy before, tx = saved_state.fake_tx(user_id, Moment.epoch(), role_of(user_id).rank)
   make_edit(edit after)
   saved_state.run_rules(before, after, edit tx)
@@ -144,6 +147,14 @@ test "nothing that a phrase depends on disappears" {
   rule = "every week that's used or taught is in the course"
   expect broken_rule("tutor", db => { db.settings.week_count = 1 }) == rule
   expect broken_rule("ann", db => change(edit db, "free", it => { it.week = 9 })) == rule
+}
+
+test "a taught week is in the course, even if it has no phrases" {
+  rule = "every week that's used or taught is in the course"
+  finished = State { settings: Settings { limit: 2, week_count: 2 }, lessons: [lesson(), lesson()] }
+  expect broken_from(finished, "tutor", db => db.lessons.push(lesson())) == rule
+  expect broken_from(finished, "tutor", db => { db.settings.week_count = 1 }) == rule
+  expect broken_from(finished, "tutor", db => { db.settings.week_count = 3 }) is none
 }
 
 test "the history is only added to, and in the mover's own name" {
