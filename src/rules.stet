@@ -73,6 +73,11 @@ pub State is saved_state.Stored {
 
     // ## The limit
 
+    // Otherwise a week would be counted by the words that a phrase used to have.
+    links_fit = phrases.all_changes(before.phrases, (_, was, now) => not has_stale_links(was, now))
+    kept_links_fit = tx.keeps_rule("a phrase loses its links when its words change", links_fit)
+    proved require kept_links_fit
+
     moves_fit =
       phrases.all_new_values(before.phrases, it => it.week, week => has_room(before, after, week))
     kept_moves_fit = tx.keeps_rule("a phrase isn't moved to a week that it overfills", moves_fit)
@@ -80,6 +85,7 @@ pub State is saved_state.Stored {
 
     lesson_fits = lessons.size <= before.lessons.size
       or (lessons.size == before.lessons.size + 1
+        and lessons.last()?.limit == settings.limit
         and after.new_word_count(lessons.size) <= settings.limit)
     kept_lesson_fits =
       tx.keeps_rule("weeks are taught one by one, and within the limit", lesson_fits)
@@ -114,6 +120,14 @@ fn is_relinked(was: Phrase?, now: Phrase?) -> Bool {
     and first.department_id == second.department_id
     and first.wording == second.wording
     and first.week == second.week
+}
+
+fn has_stale_links(was: Phrase?, now: Phrase?) -> Bool {
+  was is some(first)
+    and now is some(second)
+    and not second.links.is_empty()
+    and first.wording.russian != second.wording.russian
+    and russian.phrase_key(first.wording.russian) != russian.phrase_key(second.wording.russian)
 }
 
 spec fn teaches_the_same(before: Phrases, after: Phrases, last_week: Int) -> Bool {

@@ -123,6 +123,17 @@ test "a taught word never changes" {
     == "a taught word never changes"
 }
 
+test "a phrase loses its links when its words change" {
+  expect broken_rule("ann", db => change(edit db, "planned", it => { it.wording.russian = "ДА!" }))
+    is none
+  expect broken_rule("ann", db => change(edit db, "planned", it => {
+    it.wording.russian = "Да, чай"
+  })) == "a phrase loses its links when its words change"
+
+  unlinked = Phrase { department_id: "spa", wording: Wording { russian: "Нет", meaning: "No" } }
+  expect broken_rule("ann", db => db.phrases.put("free", unlinked)) is none
+}
+
 test "a full week takes a free phrase, but no other" {
   expect broken_rule("ann", db => change(edit db, "free", it => { it.week = 2 })) is none
   expect broken_rule("ann", db => change(edit db, "costly", it => { it.week = 2 }))
@@ -134,8 +145,11 @@ test "weeks are taught one by one, and within the limit" {
   expect broken_rule("tutor", db => db.lessons.extend([lesson(), lesson()])) == rule
   expect rule == broken_rule("tutor", db => {
     db.settings.limit = 1
-    db.lessons.push(lesson())
+    db.lessons.push(Lesson { ..lesson(), limit: 1 })
   })
+
+  // The page goes on showing a taught week against the limit that's saved with it.
+  expect broken_rule("tutor", db => db.lessons.push(Lesson { ..lesson(), limit: 1 })) == rule
 }
 
 test "nothing that a phrase depends on disappears" {
@@ -158,6 +172,7 @@ test "a taught week is in the course, even if it has no phrases" {
 }
 
 test "the history is only added to, and in the mover's own name" {
+  rule = "the history is only added to, and in the mover's own name"
   past = PastMove {
     at: Moment.epoch(),
     user_id: "ann",
@@ -168,6 +183,10 @@ test "the history is only added to, and in the mover's own name" {
   }
 
   expect broken_rule("ann", db => db.history.put("1", past)) is none
-  expect broken_rule("bo", db => db.history.put("1", past))
-    == "the history is only added to, and in the mover's own name"
+  expect broken_rule("bo", db => db.history.put("1", past)) == rule
+
+  var recorded = sample_state()
+  recorded.history.put("1", past)
+  expect broken_from(recorded, "ann", db => db.history.put("1", PastMove { ..past, to: 4 })) == rule
+  expect broken_from(recorded, "ann", db => db.history.remove("1")) == rule
 }
