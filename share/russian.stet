@@ -61,8 +61,16 @@ pub fn has_cyrillic(text: Str) -> Bool {
 }
 
 // A Latin c or o looks like the Cyrillic one, and would make a second word that nobody could tell
-// from the first.
-pub fn has_latin(text: Str) -> Bool { text.bytes.any(byte => byte is 'a'..='z' | 'A'..='Z') }
+// from the first. So would the ë that people paste for ё, or the ó that they use to show stress.
+pub fn has_latin(text: Str) -> Bool {
+  for letter in text.chars {
+    if unicode.script(letter) is :latin { return true }
+  }
+
+  false
+}
+
+pub fn has_a_to_z(text: Str) -> Bool { text.bytes.any(byte => byte is 'a'..='z' | 'A'..='Z') }
 
 // Spells Russian in the Turkish alphabet, for staff who can't read Cyrillic yet. It goes letter by
 // letter, so it doesn't show how stress changes a vowel.

@@ -22,6 +22,7 @@ expect phrase_key("Ваш счёт") != phrase_key("Ваш ключ")
 
 expect has_cyrillic("Пароль Wi-Fi") and not has_cyrillic("Günaydın")
 expect has_latin("cчёт") and not has_latin("счёт")
+expect has_latin("сч\u{eb}т") and has_latin("н\u{f3}мер") and not has_latin("но\u{301}мер (2)")
 
 expect in_turkish_letters("Добрый день!") == "dobrıy den!"
 expect in_turkish_letters("Ещё чаю, пожалуйста") == "yeşçyo çayu, pojaluysta"

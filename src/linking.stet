@@ -5,6 +5,7 @@ import ../share/russian
 import ./access
 import ./rows { Link, Meaning, Phrase, Spelling, Word }
 import ./state { State }
+import ./vocabulary
 
 // What the tutor's choices depend on. If the phrase has been reworded or linked since, they're
 // refused.
@@ -37,8 +38,7 @@ export mutation link(
     }
 
     spelling = choice.spelling else continue
-    word_id = find_or_add(edit db.words, tx.new_id(), spelling, choice.meaning)
-      else fail calls.invalid("Say what this new word means.", field: "choices[{row}].meaning")
+    word_id = find_or_add(edit db.words, tx.new_id(), spelling, choice.meaning, "choices[{row}]")
     links.push(Link { form: russian.key(choice.form), word_id })
   }
 
@@ -46,19 +46,22 @@ export mutation link(
   db.phrases.put(id, Phrase { ..saved, links })
 }
 
-// Returns the word's id, or none if it's new and has no meaning to be added with.
+// Returns the word's id. `field` is where the form shows why a new word can't be added.
 fn find_or_add(
   edit words: state.Words,
   new_id: Str,
   spelling: Spelling,
   meaning: Meaning?,
-) -> Text? {
-  claim if result is some(id) { words.row(id) is not none }
+  field: Str,
+) -> Text {
+  claim if succeeds { words.row(result) is not none }
   claim every id: Text {
     (old words).row(id) is none or words.row(id) == (old words).row(id)
   }
 
   if words.find(it => it.spelling, russian.key(spelling)) is some((id, _)) { return id }
-  words.insert(new_id, Word { spelling, meaning: try meaning })
+  vocabulary.check_letters(spelling, "{field}.spelling")
+  given = meaning else fail calls.invalid("Say what this new word means.", field: "{field}.meaning")
+  words.insert(new_id, Word { spelling, meaning: given })
   new_id
 }

@@ -78,6 +78,12 @@ pub State is saved_state.Stored {
     kept_links_fit = tx.keeps_rule("a phrase loses its links when its words change", links_fit)
     proved require kept_links_fit
 
+    // Otherwise a word could be new twice, under two spellings that look the same.
+    no_latin =
+      words.all_new_values(before.words, it => it.spelling, it => not russian.has_latin(it))
+    kept_no_latin = tx.keeps_rule("no word is given Latin letters", no_latin)
+    proved require kept_no_latin
+
     moves_fit =
       phrases.all_new_values(before.phrases, it => it.week, week => has_room(before, after, week))
     kept_moves_fit = tx.keeps_rule("a phrase isn't moved to a week that it overfills", moves_fit)

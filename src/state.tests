@@ -134,6 +134,13 @@ test "a phrase loses its links when its words change" {
   expect broken_rule("ann", db => db.phrases.put("free", unlinked)) is none
 }
 
+test "no word is given Latin letters" {
+  expect broken_rule("tutor", db => db.words.put(each("сок", "new"), Word {
+    spelling: "с\u{f3}к",
+    meaning: "juice",
+  })) == "no word is given Latin letters"
+}
+
 test "a full week takes a free phrase, but no other" {
   expect broken_rule("ann", db => change(edit db, "free", it => { it.week = 2 })) is none
   expect broken_rule("ann", db => change(edit db, "costly", it => { it.week = 2 }))

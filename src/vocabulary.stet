@@ -10,6 +10,7 @@ import ./state { State }
 export mutation correct(user: User, edit db: State, id: Text, change: Edit<Word>) -> Word {
   saved = access.word_to_change(db, user, id)
   Word { spelling, meaning, .. } = change.over(course.shown_word(id, saved))
+  if spelling != saved.spelling { check_letters(spelling, "spelling") }
   if db.words.find(it => it.spelling, russian.key(spelling)) is some((other_id, _))
       and other_id != id {
     fail calls.invalid(
@@ -30,4 +31,10 @@ export mutation delete(user: User, edit db: State, seen: Seen<Word>) {
   }
 
   db.words.remove(id)
+}
+
+pub fn check_letters(spelling: Str, field: Str) {
+  if russian.has_latin(spelling) {
+    fail calls.invalid("That has a Latin letter in it. Type it again in Cyrillic.", field: field)
+  }
 }

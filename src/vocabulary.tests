@@ -30,6 +30,23 @@ test "only the tutor changes a word, and not once it has been taught" {
   })
 }
 
+test "an accented Latin letter can't put a word in the vocabulary twice" {
+  play(() => {
+    team = Hotel()
+    _ = team.linked(team.ann, "Ваш счёт, ваш номер")
+    (your, refusal) =
+      (find_word(team, "ваш"), "That has a Latin letter in it. Type it again in Cyrillic.")
+    for spelling in ["сч\u{eb}т", "н\u{f3}мер"] {
+      expect team.linked(team.bo, spelling) fails e and e.message == refusal
+      change = Edit.of(your, Word { ..your, spelling })
+      expect team.tutor.send(Server.vocabulary.correct(your.id, change)) fails e
+        and e.message == refusal
+    }
+
+    expect team.saved().words.size == 3
+  })
+}
+
 test "a word that a phrase uses can't be deleted" {
   play(() => {
     team = Hotel.with_plan()
