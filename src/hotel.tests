@@ -45,10 +45,11 @@ pub fn Head.add(self, text: Str, meaning: Str = "Some meaning") -> Text {
 
 // Links each of a phrase's forms to the word that's spelled like it. A new word's meaning is its
 // sound.
-pub fn link_call(phrase: Phrase) -> ExportCall<()> {
+pub fn link_call(phrase: Phrase, skips_first: Bool = false) -> ExportCall<()> {
   text = phrase.wording.russian
-  choices = russian.forms(text)
+  var choices = russian.forms(text)
     .map(form => Choice { form, spelling: form, meaning: russian.in_turkish_letters(form) })
+  if skips_first { choices[0].spelling = none }
   Server.linking.link(
     Seen.of(Subject { id: phrase.id, russian: text, links: phrase.links }),
     choices,

@@ -1,7 +1,7 @@
 // Scenes run the real main on a simulated network, disk and clock. hotel.tests has their cast.
 import test_tabs { css }
 import server/scenarios { kill, start }
-import ./hotel { Hotel, move_call, seen_by }
+import ./hotel { Hotel, link_call, move_call, seen_by }
 import ./moves
 import ./rows { Settings }
 
@@ -48,61 +48,138 @@ test "a move is made once, even if the server crashes or its disk fails" with sc
 }
 
 // ## Against a plain model
-// The model shares no code with the app. It has a limit of three, and four weeks.
+// The model shares no code with the app. It has four weeks, and begins with a limit of three.
 
 // Ann has the first phrase, the third and the fifth, and Bo has the rest.
 const texts: [Str] = ["ваш ключ", "ваш номер", "номер готов", "вот ваш халат", "ключ", "вот счёт"]
 
 type Position = Int where 0 <= it <= 5
 type ModelWeek = Int where 0 <= it <= 4  // 0 is the waiting list.
-type Step = move(Position, ModelWeek) | move_anothers(Position, ModelWeek) | teach
+type ModelLimit = Int where 1 <= it <= 4
 
-data Model { weeks: List<Int> = [0, 0, 0, 0, 0, 0], taught: Int = 0 }
+type Step =
+  | move(Position, ModelWeek)
+  | move_anothers(Position, ModelWeek)
+  | relink(Position)  // The tutor stops counting the phrase's first word, or counts it again.
+  | set_limit(ModelLimit)
+  | teach
 
-fn Model.known_by(self, week: Int) -> Int {
-  var known = Set<Text>()
-  for at, text in texts {
-    if not (1 <= @weeks[at] <= week) { continue }
-    for word in text.words() { _ = known.add(word) }
-  }
-
-  known.size
+data Model {
+  weeks: List<Int> = [0, 0, 0, 0, 0, 0],
+  uncounted: List<Int> = [0, 0, 0, 0, 0, 0],
+  limit: Int = 3,
+  taught: Int = 0,
 }
 
-fn Model.new_in(self, week: Int) -> Int { @known_by(week) - @known_by(week - 1) }
+fn Model.words(self, at: Int) -> List<Text> {
+  texts[at].words().list()[@uncounted[at]..].map(word => Text(word))
+}
+
+fn Model.known_by(self, week: Int) -> Set<Text> {
+  var known = Set<Text>()
+  for at in 0..texts.size {
+    if not (1 <= @weeks[at] <= week) { continue }
+    for word in @words(at) { _ = known.add(word) }
+  }
+
+  known
+}
+
+fn Model.new_words(self, week: Int) -> List<Text> {
+  @known_by(week).keys().filter(word => not @known_by(week - 1).has(word)).sorted()
+}
+
+fn Model.new_in(self, week: Int) -> Int { @known_by(week).size - @known_by(week - 1).size }
+
+fn Model.moved(self, at: Int, week: Int) -> Model {
+  var moved = copy self
+  moved.weeks[at] = week
+  moved
+}
+
+fn Model.fits(self, at: Int, week: Int) -> Bool {
+  @moved(at, week).new_in(week) <= max(@limit, @new_in(week))
+}
 
 // Returns whether the step is allowed.
 fn Model.apply(edit self, step: Step) -> Bool {
   match step {
     :move_anothers(_, _) => return false
+    :set_limit(limit) => @limit = limit
     :teach => {
-      if @taught == 4 or @new_in(@taught + 1) > 3 { return false }
+      if @taught == 4 or @new_in(@taught + 1) > @limit { return false }
       @taught += 1
     }
     :move(at, week) => {
-      if 1 <= @weeks[at] <= @taught or 1 <= week <= @taught { return false }
-      var moved = copy self
-      moved.weeks[at] = week
-      if moved.new_in(week) > 3 and moved.new_in(week) > @new_in(week) { return false }
+      if 1 <= @weeks[at] <= @taught or 1 <= week <= @taught or not @fits(at, week) { return false }
       @weeks[at] = week
+    }
+    :relink(at) => {
+      if 1 <= @weeks[at] <= @taught or not texts[at].has(' ') { return false }
+      @uncounted[at] = 1 - @uncounted[at]
     }
   }
 
   true
 }
 
+// What the waiting list should say of a phrase.
+fn Model.status(self, at: Int) -> Text {
+  missing = @words(at).count(word => not @known_by(4).has(word))
+  if missing > 0 { return "Needs {missing.with_noun("new word", "new words")}" }
+  var week = @taught + 1
+  while not @words(at).all(word => @known_by(week).has(word)) { week += 1 }
+  "Free from week {week}"
+}
+
+// What a phrase's dialog should say of a week.
+fn Model.offer(self, at: Int, week: Int) -> Text {
+  if week == @weeks[at] { return "It's here now" }
+  if not @fits(at, week) { return "No room" }
+  added = @moved(at, week).new_in(week) - @new_in(week)
+  if added == 0 { "Free" } else { "+{added.with_noun("word", "words")}" }
+}
+
 fn perform(team: Hotel, ids: [Text], step: Step) {
   heads = [team.ann, team.bo]
   match step {
     :teach => team.teach(team.saved().lessons.size + 1)
+    :set_limit(limit) => team.set(Settings { limit, week_count: 4 })
     :move(at, week) => heads[at % 2].move(ids[at], if week > 0 { week } else { none })
     :move_anothers(at, week) => heads[1 - at % 2].move(ids[at], if week > 0 { week } else { none })
+    :relink(at) => {
+      phrase = seen_by(team.tutor, ids[at])
+      counts_all = phrase.links.size == texts[at].words().list().size
+      team.tutor.send(link_call(phrase, skips_first: counts_all))
+    }
   }
 }
 
-test "whatever people do, the server allows what the model does, and the page shows its counts" (
+// Reads the course as the head of phrase `opened` sees it, and then that phrase's dialog.
+fn expect_page(team: Hotel, model: Model, opened: Position) {
+  tab = [team.ann, team.bo][opened % 2].client.open_tab("/")
+  expect tab.texts(css(".overview b")) == [1, 2, 3, 4].map(week => "{model.new_in(week)}")
+  if model.taught > 0 { tab.click(css(".taught-weeks summary")) }
+  for week in 1..=4 {
+    expect tab.texts(css("#week-{week} .words li")).sorted() == model.new_words(week)
+  }
+
+  (waiting, statuses) = (tab.texts(css(".waiting .phrase a")), tab.texts(css(".waiting .status")))
+  for at, text in texts {
+    expected = if model.weeks[at] == 0 { some(model.status(at)) } else { none }
+    expect waiting.find(text).map(row => statuses[row]) == expected
+  }
+
+  if 1 <= model.weeks[opened] <= model.taught { return }
+  tab.click("{if model.weeks[opened] == 0 { "Place" } else { "Move" }} {texts[opened]}")
+  expect tab.texts(css(".destinations small")).filter(label => label != "Waiting list")
+    == [1, 2, 3, 4][model.taught..].map(week => model.offer(opened, week))
+}
+
+test "whatever people do, the server allows what the model does, and the page shows its figures" (
   opening: [ModelWeek; 6],
   steps: List<Step>,
+  opened: Position,
 ) with scenarios, test_tabs {
   set_time_limit(10m)
   play(() => {
@@ -116,7 +193,6 @@ test "whatever people do, the server allows what the model does, and the page sh
     }
 
     expect team.saved().phrases.map(phrase => phrase.week else 0) == model.weeks
-    expect team.tutor.open_tab("/").texts(css(".overview b"))
-      == [1, 2, 3, 4].map(week => "{model.new_in(week)}")
+    expect_page(team, model, opened)
   })
 }
