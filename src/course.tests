@@ -19,12 +19,28 @@ test "each week shows only the words that no earlier week has used" with test_ta
     expect tab.texts(css("#week-2 .words li")) == ["халат", "готов"]
     expect tab.texts(css("#week-2 mark")) == ["халат", "готов"]
     expect tab.texts(css("#week-3 .phrases li")) == ["Ключ готов Some meaning Free Front Office"]
+    expect tab.count(css(".week .status")) == 1
 
     expect tab.texts(css(".overview b")) == ["4", "2", "0", "0"]
     expect tab.count(css(".overview .slot")) == 16
     expect tab.count(css(".overview .slot.color-1")) == 3
     expect tab.count(css(".overview .slot.color-2")) == 3
     expect not tab.is_visible("Settings")
+  })
+}
+
+test "a word that two departments bring counts once, in the older phrase's color" with test_tabs {
+  play(() => {
+    team = Hotel()
+    _ = team.placed(team.bo, "Ключ", 1)
+    for text in ["Ваш ключ", "Вот ключ"] { _ = team.placed(team.ann, text, 1) }
+    tab = team.tutor.open_tab("/")
+    expect tab.texts(css("#week-1 .tally")) == ["3 of 10 new words"]
+    expect tab.texts(css("#week-1 .words .color-2")) == ["ключ"]
+
+    // Each of them is credited with it, and the Front Office only once.
+    tab.visit("/departments")
+    expect tab.texts(css(".figures div:nth-child(3) dd")) == ["3", "1"]
   })
 }
 

@@ -64,6 +64,16 @@ test "changing a phrase's words sends it back to the tutor, whose old screen is 
   })
 }
 
+test "an admin's old screen can't undo the links that the tutor has made since" {
+  play(() => {
+    team = Hotel()
+    shown = seen_by(team.admin, team.ann.add("Ваш ключ"))
+    team.tutor.send(link_call(shown, skips_first: true))
+    expect team.admin.send(link_call(shown)) fails e and e.code == "changed_elsewhere"
+    expect seen_by(team.admin, shown.id).links.size == 1
+  })
+}
+
 test "the tutor links forms to words, and the next phrase learns from that" with test_tabs {
   play(() => {
     team = Hotel()

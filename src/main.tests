@@ -174,6 +174,16 @@ fn expect_page(team: Hotel, model: Model, opened: Position) {
   tab.click("{if model.weeks[opened] == 0 { "Place" } else { "Move" }} {texts[opened]}")
   expect tab.texts(css(".destinations small")).filter(label => label != "Waiting list")
     == [1, 2, 3, 4][model.taught..].map(week => model.offer(opened, week))
+
+  for to in model.taught + 1..=4 {
+    if to == model.weeks[opened] { continue }
+    tab.click(css(".destinations button", showing: "Week {to}"))
+    moved = model.moved(opened, to)
+    changed = [1, 2, 3, 4].filter(week => moved.new_words(week) != model.new_words(week))
+    expect tab.texts(css(".consequences .tally")) == changed.map(week => {
+      "{model.new_in(week)} → {moved.new_in(week).with_noun("new word", "new words")}"
+    })
+  }
 }
 
 test "whatever people do, the server allows what the model does, and the page shows its figures" (

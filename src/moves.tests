@@ -170,6 +170,9 @@ test "a head is shown what each week would cost, and can't choose a full one" wi
 
     tab.click("Place Ваш счёт, спасибо")
     expect tab.texts(css(".destinations small")) == ["No room", "+2 words", "+2 words", "+2 words"]
+    expect tab.texts(css(".consequences > li"))
+      == ["Week 2 would teach 2 → 4 new words счёт спасибо"]
+    expect tab.count(css("dialog .danger")) == 0
     tab.click("Place in week 2")
     expect tab.texts(css(".overview b")) == ["4", "4", "0", "0"]
   })
@@ -208,6 +211,7 @@ test "taking a phrase out shows the words that go, and the week that it overfill
     expect tab.texts(css(".consequences > .is-over")) == [
       "Week 3 would have to teach 4 → 5 new words 1 over the limit готов for Ключ готов Front Office",
     ]
+    expect tab.has_text(css("dialog"), "You can still move it")
     tab.click("Postpone until later")
     expect tab.has_text(css("#week-3"), "1 over the limit")
 

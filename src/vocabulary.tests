@@ -73,6 +73,15 @@ test "the vocabulary shows each word's first week, who brings it and how many ph
   })
 }
 
+test "the tutor isn't offered a taught word to correct" with test_tabs {
+  play(() => {
+    team = Hotel.with_plan()
+    team.teach(1)
+    tab = team.tutor.open_tab("/words")
+    expect tab.is_visible("Correct халат") and not tab.is_visible("Correct ключ")
+  })
+}
+
 test "the tutor corrects a word, but not into another, and deletes it once it's unused"
     with test_tabs {
   play(() => {
