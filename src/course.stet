@@ -65,6 +65,8 @@ spec fn stands_for(sent: Phrase, saved: rows.Phrase) -> Bool {
 
 pub fn shown_phrase(db: State, user: User, id: Str, saved: rows.Phrase) -> Phrase {
   claim result.id == id and stands_for(result, saved)
+  claim result.may_change == access.may(db, user, saved, :change)
+  claim result.may_link == access.may(db, user, saved, :link)
 
   Phrase {
     id,

@@ -71,6 +71,11 @@ pub fn Phrase.word_ids(self) -> List<Text> {
   ids
 }
 
+// Nothing else would notice if Phrase lost its `where`, since `moves.place` tests for links too.
+pub proof fn a_placed_phrase_is_linked(phrase: Phrase) {
+  claim phrase.week is none or phrase.links.size > 0
+}
+
 // ## The calendar
 
 pub type WeekNumber = Int where 1 <= it <= 104, "A course has from 1 to 104 weeks."
