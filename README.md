@@ -11,25 +11,47 @@ Sign in at http://127.0.0.1:8081 and add the departments. Then, under People, in
 `stet prove` and `stet test --scripts` check it. The tests and `--watch` need Node 22.15 or later.
 
 ## What's proved
-Of the counting, in share/syllabus.stet:
-- A word is new in the first week that uses it, once, and in no other week.
-- A phrase is found free from just those weeks by which all its words have been introduced, and placing it there changes no word's first week.
-- A phrase affects only its own words, and later weeks never change which words an earlier one introduces.
+The proofs cover calls that return, and trust Stet's store, its sign-in and its delivery of replies to the page.
 
-Of every mutation, in src/rules.stet. These are also checked on every change:
+Of the counting, in share/syllabus.stet and src/state.stet:
+- A word is new in the first week that uses it, once, and in no other week.
+- The server's count for a week, and its test of whether a word has been taught, are right for the saved phrases and their links.
+- A phrase is found free from just those weeks by which all its words have been introduced, and placing it there changes no word's first week.
+- The effects that are worked out for a move have just the words whose first week changes, and just the weeks that it takes over the limit or further over it.
+
+Of every mutation, in src/rules.stet. All but the third are also checked on every change:
 - Only a department's heads add, reword, move or delete its phrases.
 - A taught week stays taught, no phrase enters or leaves it, and its phrases and their words don't change.
+- Nothing alters which words a taught week introduced.
 - Only the tutor or an admin links words, edits the vocabulary, changes the settings or marks a week. Only an admin changes the departments and their heads.
+- A phrase's department, words and week never disappear, and it's never given one that doesn't exist.
+- A phrase loses its links when its words are found to have changed, and no word is given a spelling in which a Latin letter was found. Finding those is only tested.
+
+Of who is let through, in src/access.stet and src/moves.stet:
+- Until a phrase is taught, its department's heads pass the check to change it, and the tutor and the admins pass the check to link it. The page is sent the same answers.
+- Every untaught week of the course is open, and a linked phrase that fits in one isn't refused for lack of room. That the whole call then succeeds is only tested.
+
+Of the figures that the page works out, in site/src/plan.stet, weeks.stet and preview.stet. These proofs stop before the views that draw them:
+- The server sends each saved phrase once, with its week and its words (src/course.stet).
+- A week lists just the words that are new in it, each once.
+- A waiting phrase is called free from the first untaught week by which all its words have been met. Otherwise it costs as many words as no week teaches.
+- A move's dialog has every open week, with how many words the phrase would add to it. A phrase fits there by the same test as on the server.
+- A move's preview has just the weeks whose new words would change, with those words and the counts before and after, and just the words that no week would teach any more.
 
 ## What's checked on every call
-- A move doesn't overfill the week that it goes to, and a week that's over the limit isn't marked as taught.
-- A move has just the effects that the head was shown.
-- A phrase's department, words and week exist, and it's in a week only if it has been linked.
+The counts and the effects that these compare are the proved ones.
+- A move doesn't overfill the week that it goes to. A week that's over the limit isn't marked as taught, and one that is marked keeps the limit of that day.
+- A move has just the effects that the head's page sent with it.
+- A phrase is in a week only if it has been linked.
+- No two words in the vocabulary have spellings that were found to be the same.
+- The history of moves is only added to, in the mover's own name, and only an admin sets someone else's name.
 
 ## What's only tested
-- Handing the saved phrases to the proved counting, which is how the limit and the taught words are found. Random moves are compared with a plain model.
-- Everything on the page, whose figures are compared with answers that were worked out by hand.
-- Splitting Russian into words, and telling when two spellings are one word.
+- That valid calls succeed. Random moves, relinkings, limits and lessons are compared with a plain model.
+- That each rule in src/rules.stet that runs refuses a bad change, and that a phrase can't leave its week unseen by being deleted or reworded.
+- What the screens draw, and that a move is sent with the effects that were drawn. The weeks' words, the waiting list and a move's dialog are compared with the model, and the rest with answers that were worked out by hand.
+- The other figures: each department's totals, the words' colors, the words already met, how far a week is over its limit, and which phrases need a postponed word.
+- Splitting Russian into words, telling when two spellings are one word, and saving the links that the tutor chose.
 - That visitors see nothing, and only admins see email addresses. No table is private, since the rest is meant for everyone who is signed in.
 - Old screens, people acting at once, lost replies, crashes, and a course of 104 weeks and 1,040 phrases.
 
