@@ -32,6 +32,29 @@ test "a word is in the vocabulary once, however it's written" {
   })
 }
 
+test "a pasted word that has a soft hyphen or a non-breaking one is still that word"
+    with test_tabs {
+  play(() => {
+    team = Hotel()
+    _ = team.placed(team.ann, "Полотенце по-русски", 1)
+    text = "Поло\u{ad}тенце по\u{2011}русски ❤\u{fe0f}"
+    _ = team.bo.add(text)
+    tab = team.tutor.open_tab("/linking")
+    expect tab.texts(css(".verdict"))
+      == ["polotentse In the vocabulary", "po-russki In the vocabulary"]
+    tab.click("Save the links of {text}")
+    expect team.bo.client.open_tab("/").texts(css(".waiting .status")) == ["Free from week 1"]
+  })
+}
+
+test "such a word is marked where it's new" with test_tabs {
+  play(() => {
+    team = Hotel()
+    _ = team.placed(team.ann, "Говорите по\u{2011}русски", 1)
+    expect team.tutor.open_tab("/").texts(css("mark")) == ["Говорите", "по\u{2011}русски"]
+  })
+}
+
 test "links are refused unless they fit the phrase, and then add no words" {
   play(() => {
     team = Hotel()
