@@ -7,6 +7,28 @@ test "a phrase's pieces join up to it again" (phrase: Text) {
   expect pieces(phrase).map(piece => copy piece.text).join("") == phrase
 }
 
+// Every character that Unicode calls invisible, apart from the long run of tags at its end.
+fn invisibles() -> List<Char> {
+  var found = List<Char>()
+  for code in 0..0xe0002 {
+    if Char.of(code) is some(it) and unicode.is_default_ignorable(it) { found.push(it) }
+  }
+
+  found
+}
+
+test "a phrase has the words that a reader sees, whatever is hidden in it" {
+  hyphen = each("-", "\u{2010}", "\u{2011}")
+  letters = ["Я", " ", "п", "о", hyphen, "р", "у", "\u{301}", "с", " ", hyphen, " ", "❤", "7"]
+  for hidden in invisibles() {
+    for at in 0..=letters.size {
+      phrase = "{letters[..at].join("")}{hidden}{letters[at..].join("")}"
+      expect forms(phrase).map(key) == ["я", "по-рус", "7"]
+      expect phrase_key(phrase) == "я по-рус 7"
+    }
+  }
+}
+
 test "case, spacing, stress marks and the dots on ё don't make another word" {
   expect key(each("счёт", "СЧЕТ", " Сче\u{308}т\u{a0}", "сче\u{301}т", "сч\u{ad}ет")) == "счет"
   expect key("до  свидания") == "до свидания"
