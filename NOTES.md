@@ -36,6 +36,7 @@ The brief leaves these open. Each says what the app does until the owner decides
 - When two departments bring a word in the same week, both are credited with it, and the week counts it once, in the color of the older phrase.
 - A person heads at most one department, and a department may have several heads.
 - Spellings that differ only in case, in stress marks or in ё and е are one word. To keep two such words apart, add a hint, as in "замок (дверной)".
+- Invisible characters in a pasted phrase, such as soft hyphens, are ignored, and a non-breaking hyphen counts as a plain one.
 - Disabling a head's account ends their headship. The phrases stay with the department.
 - A department can't have the same phrase twice. Two departments may each have it.
 - A phrase has to be waiting before it's deleted, or its Russian words are changed. Changing them sends it back to the tutor. Its meaning, note, case and punctuation can be changed until it's taught.

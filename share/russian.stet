@@ -10,11 +10,15 @@ pub fn pieces(phrase: Str) -> List<Piece> {
   var letters = List<Char>(), found = List<Piece>()
   for letter in phrase.chars { letters.push(letter) }
   for at, letter in letters {
-    is_inner_hyphen = letter == '-'
-      and 0 < at < letters.size - 1
-      and is_in_word(letters[at - 1])
-      and is_in_word(letters[at + 1])
-    is_word = is_in_word(letter) or is_inner_hyphen
+    follows_word = found.last()?.is_word == true
+    is_word = if takes_no_space(letter) {
+      follows_word
+    } else if is_hyphen(letter) {
+      follows_word and begins_a_word(letters[at + 1..])
+    } else {
+      unicode.is_word_char(letter)
+    }
+
     if found.last()?.is_word != is_word { found.push(Piece { text: "", is_word }) }
     found[found.size - 1].text.push_char(letter)
   }
@@ -22,20 +26,41 @@ pub fn pieces(phrase: Str) -> List<Piece> {
   found
 }
 
-fn is_in_word(letter: Char) -> Bool { unicode.is_word_char(letter) and letter != '_' }
+// A stress mark, or something invisible such as a soft hyphen, neither begins a word nor ends one.
+fn takes_no_space(letter: Char) -> Bool {
+  unicode.mark_category(letter) is not none or unicode.is_default_ignorable(letter)
+}
+
+// Pasted text may have the typographer's hyphen or the non-breaking one, which look the same.
+fn is_hyphen(letter: Char) -> Bool { letter is '-' | '\u{2010}' | '\u{2011}' }
+
+fn begins_a_word(letters: [Char]) -> Bool {
+  letters.first_where(it => not takes_no_space(it)) is some(first) and unicode.is_word_char(first)
+}
+
+// A word in lower case, with the keyboard's hyphen.
+pub fn Piece.form(self) -> Text {
+  var form = ""
+  for letter in unicode.lower(@text).chars {
+    form.push_char(if is_hyphen(letter) { '-' } else { letter })
+  }
+
+  form
+}
 
 // The words of a phrase in lower case, each once.
 pub fn forms(phrase: Str) -> List<Text> {
   var seen = Set<Text>(), found = List<Text>()
   for piece in pieces(phrase) {
-    if piece.is_word and seen.add(key(piece.text)) { found.push(unicode.lower(piece.text)) }
+    if piece.is_word and seen.add(key(piece.form())) { found.push(piece.form()) }
   }
 
   found
 }
 
 // Two spellings have the same key if they differ only in case, spacing, stress marks or the dots on
-// ё, all of which Russians write or leave out as they please.
+// ё, all of which Russians write or leave out as they please. The vocabulary's unique index goes by
+// this, so a course won't open if a change here gives two of its saved words the same key.
 pub fn key(spelling: Str) -> Text {
   var plain = ""
   for letter in unicode.nfd(unicode.lower(spelling)).chars {
@@ -49,7 +74,7 @@ pub fn key(spelling: Str) -> Text {
 
 // Two phrases have the same key if they have the same words in the same order.
 pub fn phrase_key(phrase: Str) -> Text {
-  pieces(phrase).filter(piece => piece.is_word).map(piece => key(piece.text)).join(" ")
+  pieces(phrase).filter(piece => piece.is_word).map(piece => key(piece.form())).join(" ")
 }
 
 pub fn has_cyrillic(text: Str) -> Bool {
