@@ -1,6 +1,7 @@
 import test_tabs { css }
 import server/scenarios
 import ./hotel { Hotel }
+import ./linking { Choice, Subject }
 import ./main { play }
 import ./phrases
 
@@ -44,6 +45,24 @@ test "an accented Latin letter can't put a word in the vocabulary twice" {
     }
 
     expect team.saved().words.size == 3
+  })
+}
+
+test "nor can a Greek letter, another language's Cyrillic or a dash" {
+  play(() => {
+    team = Hotel()
+    _ = team.linked(team.ann, "Ваш номер по-русски")
+    (words, id) = (team.saved().words, team.bo.add("Да"))
+    seen = Seen.of(Subject { id, russian: "Да", links: [] })
+    for spelling in ["н\u{3cc}мер", "но\u{4cd}ер", "по\u{2011}русски", "по\u{2013}русски"] {
+      linking = Server.linking.link(seen, [Choice { form: "да", spelling, meaning: "Again" }])
+      expect team.tutor.send(linking) fails e and e.field == "choices[0].spelling"
+      change = Edit.of(words[0], Word { ..words[0], spelling })
+      expect team.tutor.send(Server.vocabulary.correct(words[0].id, change)) fails e
+        and e.field == "spelling"
+    }
+
+    expect team.saved().words == words
   })
 }
 
