@@ -66,6 +66,22 @@ test "nor can a Greek letter, another language's Cyrillic or a dash" {
   })
 }
 
+const keyboard = "абвгдеёжзийклмнопрстуфхцчшщъыьэюя 0123456789!\"#№$%&'()*+,-./:;<=>?@[\\]^_`\{|}~"
+
+// Then two words of the vocabulary differ by something that the tutor can see, and type.
+test "whatever character a new spelling has, it's a word that a Russian keyboard can type" {
+  var typeable = Set.of([russian.key("номер")])
+  for letter in keyboard.chars {
+    expect check_letters("но{letter}мер", "spelling") succeeds
+    _ = typeable.add(russian.key("но{letter}мер"))
+  }
+
+  for code in 0..=0x10ffff {
+    spelling = "но{Char.of(code) else continue}мер"
+    if check_letters(spelling, "spelling") succeeds { expect typeable.has(russian.key(spelling)) }
+  }
+}
+
 test "a word that a phrase uses can't be deleted" {
   play(() => {
     team = Hotel.with_plan()
