@@ -32,7 +32,7 @@ The brief leaves these open. Each says what the app does until the owner decides
 12. Only an admin changes the departments and their heads.
 
 ## Other rules
-- A phrase's Russian has to have Cyrillic in it, and a vocabulary word can't be given Latin letters, even accented ones such as ë and ó. A word that already has an accented one stays until the tutor corrects it.
+- A phrase's Russian has to have Cyrillic in it, and a vocabulary word can be given only Russian letters, stress marks, digits and a keyboard's punctuation. So a Latin ë or a Greek ό is refused. A word that already has one stays until the tutor corrects it.
 - When two departments bring a word in the same week, both are credited with it, and the week counts it once, in the color of the older phrase.
 - A person heads at most one department, and a department may have several heads.
 - Spellings that differ only in case, in stress marks or in ё and е are one word. To keep two such words apart, add a hint, as in "замок (дверной)".

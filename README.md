@@ -25,7 +25,7 @@ Of every mutation, in src/rules.stet. All but the third are also checked on ever
 - Nothing alters which words a taught week introduced.
 - Only the tutor or an admin links words, edits the vocabulary, changes the settings or marks a week. Only an admin changes the departments and their heads.
 - A phrase's department, words and week never disappear, and it's never given one that doesn't exist.
-- A phrase loses its links when its words are found to have changed, and no word is given a spelling in which a Latin letter was found. Finding those is only tested.
+- A phrase loses its links when its words are found to have changed, and no word is given a spelling in which a foreign letter was found. Finding those is only tested.
 
 Of who is let through, in src/access.stet and src/moves.stet:
 - Until a phrase is taught, its department's heads pass the check to change it, and the tutor and the admins pass the check to link it. The page is sent the same answers.

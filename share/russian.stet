@@ -85,8 +85,17 @@ pub fn has_cyrillic(text: Str) -> Bool {
   false
 }
 
-// A Latin c or o looks like the Cyrillic one, and would make a second word that nobody could tell
-// from the first. So would the ë that people paste for ё, or the ó that they use to show stress.
+// Whether a Russian keyboard could type this, apart from what `key` ignores. Anything else may look
+// like a Russian letter, and make a second word that nobody could tell from the first. People paste
+// a Latin ë for ё, for instance, and a Greek ό to show stress.
+pub fn is_typeable(spelling: Str) -> Bool {
+  for letter in key(spelling).chars {
+    if letter is not 'а'..='я' | '№' | ' '..='@' | '['..='`' | '{'..='~' { return false }
+  }
+
+  true
+}
+
 pub fn has_latin(text: Str) -> Bool {
   for letter in text.chars {
     if unicode.script(letter) is :latin { return true }

@@ -20,8 +20,8 @@ pub data Department { name: DepartmentName, color: Color }
 
 // ## Words and phrases
 
-// No new spelling may have other Latin letters either, such as ë. That's left to rules.stet, so
-// that a word that was saved with one can still be read.
+// No new spelling may have other foreign letters either, such as a Latin ë. That's left to
+// rules.stet, so that a word that was saved with one can still be read.
 pub type Spelling = Text
   where russian.has_cyrillic(it) and not russian.has_a_to_z(it) and it.char_count() <= 60,
     "Use only Cyrillic letters, up to 60 of them."

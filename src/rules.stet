@@ -79,10 +79,10 @@ pub State is saved_state.Stored {
     proved require kept_links_fit
 
     // Otherwise a word could be new twice, under two spellings that look the same.
-    no_latin =
-      words.all_new_values(before.words, it => it.spelling, it => not russian.has_latin(it))
-    kept_no_latin = tx.keeps_rule("no word is given Latin letters", no_latin)
-    proved require kept_no_latin
+    are_russian =
+      words.all_new_values(before.words, it => it.spelling, it => russian.is_typeable(it))
+    kept_russian = tx.keeps_rule("no word is given foreign letters", are_russian)
+    proved require kept_russian
 
     moves_fit =
       phrases.all_new_values(before.phrases, it => it.week, week => has_room(before, after, week))

@@ -134,11 +134,11 @@ test "a phrase loses its links when its words change" {
   expect broken_rule("ann", db => db.phrases.put("free", unlinked)) is none
 }
 
-test "no word is given Latin letters" {
+test "no word is given foreign letters" {
   expect broken_rule("tutor", db => db.words.put(each("сок", "new"), Word {
-    spelling: "с\u{f3}к",
+    spelling: each("с\u{f3}к", "с\u{3cc}к"),
     meaning: "juice",
-  })) == "no word is given Latin letters"
+  })) == "no word is given foreign letters"
 }
 
 test "a full week takes a free phrase, but no other" {

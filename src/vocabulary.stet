@@ -34,7 +34,10 @@ export mutation delete(user: User, edit db: State, seen: Seen<Word>) {
 }
 
 pub fn check_letters(spelling: Str, field: Str) {
-  if russian.has_latin(spelling) {
-    fail calls.invalid("That has a Latin letter in it. Type it again in Cyrillic.", field: field)
+  if not russian.is_typeable(spelling) {
+    fail calls.invalid(
+      "That has a foreign letter or sign in it. Type it again in Russian.",
+      field: field,
+    )
   }
 }

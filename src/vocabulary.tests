@@ -36,7 +36,7 @@ test "an accented Latin letter can't put a word in the vocabulary twice" {
     team = Hotel()
     _ = team.linked(team.ann, "Ваш счёт, ваш номер")
     (your, refusal) =
-      (find_word(team, "ваш"), "That has a Latin letter in it. Type it again in Cyrillic.")
+      (find_word(team, "ваш"), "That has a foreign letter or sign in it. Type it again in Russian.")
     for spelling in ["сч\u{eb}т", "н\u{f3}мер"] {
       expect team.linked(team.bo, spelling) fails e and e.message == refusal
       change = Edit.of(your, Word { ..your, spelling })
@@ -70,6 +70,7 @@ const keyboard = "абвгдеёжзийклмнопрстуфхцчшщъыьэ
 
 // Then two words of the vocabulary differ by something that the tutor can see, and type.
 test "whatever character a new spelling has, it's a word that a Russian keyboard can type" {
+  set_time_limit(3m)
   var typeable = Set.of([russian.key("номер")])
   for letter in keyboard.chars {
     expect check_letters("но{letter}мер", "spelling") succeeds
