@@ -126,6 +126,25 @@ test "the tutor links forms to words, and the next phrase learns from that" with
   })
 }
 
+test "a Russian word with a Latin letter in it isn't left uncounted unless the tutor clears it"
+    with test_tabs {
+  play(() => {
+    team = Hotel()
+    _ = team.placed(team.ann, "Ваш ключ", 1)
+    text = "Ваш {each("cчёт", "сч\u{eb}т", "SPA-центр")}"
+    id = team.bo.add(text)
+    tab = team.tutor.open_tab("/linking")
+    tab.click("Save the links of {text}")
+    expect team.bo.client.open_tab("/").texts(css(".waiting .status")) == ["With the tutor"]
+
+    form = russian.forms(text)[1]
+    tab.type("Word for {form}", "слово")
+    tab.type("Meaning of {form}", "word")
+    tab.click("Save the links of {text}")
+    expect seen_by(team.tutor, id).word_ids.size == 2
+  })
+}
+
 test "the tutor finds a word by how it begins, or by what it means" with test_tabs {
   play(() => {
     tab = Hotel.with_plan().tutor.open_tab("/linking")
