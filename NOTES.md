@@ -41,7 +41,7 @@ The brief leaves these open. Each says what the app does until the owner decides
 - A department can't have the same phrase twice. Two departments may each have it.
 - A phrase has to be waiting before it's deleted, or its Russian words are changed. Changing them sends it back to the tutor. Its meaning, note, case and punctuation can be changed until it's taught.
 - A department can be removed only while it has no phrases. Renaming one renames it in taught weeks too.
-- The tutor may leave a phrase's names and numbers uncounted, but has to link at least one of its words.
+- The tutor may leave a phrase's names and numbers uncounted, but has to link at least one of its words. A word that's only partly in Cyrillic, such as SPA-центр, has to be retyped or cleared.
 - A new course has eight weeks and a limit of ten. It can have up to 104 weeks and a limit of up to 100.
 - A taught week keeps the limit that it was taught under. A week with no phrases can be marked too, as for a holiday.
 - Dates are only labels. A week whose date has passed stays open until the tutor marks it.

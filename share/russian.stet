@@ -96,14 +96,6 @@ pub fn is_typeable(spelling: Str) -> Bool {
   true
 }
 
-pub fn has_latin(text: Str) -> Bool {
-  for letter in text.chars {
-    if unicode.script(letter) is :latin { return true }
-  }
-
-  false
-}
-
 pub fn has_a_to_z(text: Str) -> Bool { text.bytes.any(byte => byte is 'a'..='z' | 'A'..='Z') }
 
 // Spells Russian in the Turkish alphabet, for staff who can't read Cyrillic yet. It goes letter by

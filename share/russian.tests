@@ -43,8 +43,8 @@ expect phrase_key("Ваш счёт, пожалуйста.") == phrase_key("ва�
 expect phrase_key("Ваш счёт") != phrase_key("Ваш ключ")
 
 expect has_cyrillic("Пароль Wi-Fi") and not has_cyrillic("Günaydın")
-expect has_latin("cчёт") and not has_latin("счёт")
-expect has_latin("сч\u{eb}т") and has_latin("н\u{f3}мер") and not has_latin("но\u{301}мер (2)")
+expect not is_typeable("cчёт") and is_typeable("счёт")
+expect not is_typeable(each("сч\u{eb}т", "н\u{f3}мер")) and is_typeable("но\u{301}мер (2)")
 
 expect in_turkish_letters("Добрый день!") == "dobrıy den!"
 expect in_turkish_letters("Ещё чаю, пожалуйста") == "yeşçyo çayu, pojaluysta"

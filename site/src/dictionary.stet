@@ -22,10 +22,11 @@ pub fn Dictionary.new(words: [Word], links: [Link]) -> Dictionary {
 pub fn Dictionary.find(self, spelling: Str) -> Word? { @by_spelling.get(russian.key(spelling)) }
 
 // The word that this form was linked to before, or else the form itself. It's "" for a number or a
-// foreign name.
+// foreign name. A form that's only partly Russian is offered too, and can't be saved as it is, so
+// the tutor has to decide whether it counts.
 pub fn Dictionary.guess(self, form: Str) -> Text {
   if (@by_form.get(russian.key(form)) else @find(form)) is some(word) { return word.spelling }
-  if russian.has_cyrillic(form) and not russian.has_latin(form) { form } else { "" }
+  if russian.has_cyrillic(form) { form } else { "" }
 }
 
 // The words that this may be a form of, because they differ from it only in their endings.
