@@ -6,6 +6,7 @@ import ./hotel { Hotel, link_call, mark_call, move_call, seen_by }
 import ./main { play }
 import ./phrases
 import ./rows { Wording }
+import ./vocabulary
 
 with scenarios
 
@@ -154,5 +155,28 @@ test "a phrase that arrives while the tutor is confirming isn't locked in unseen
 
     team.set(Settings { limit: 3 })
     expect becomes_true(15s, () => tab.is_disabled("Mark as taught"))
+  })
+}
+
+fn correct(team: Hotel, spelling: Str, make_edit: fn(edit course.Word)) {
+  word = team.saved().words.first_where(it => it.spelling == spelling) else panic("no such word")
+  var corrected = copy word
+  make_edit(edit corrected)
+  _ = team.admin.send(Server.vocabulary.correct(word.id, Edit.of(word, corrected)))
+}
+
+test "nor is a word that an admin changes meanwhile" with test_tabs {
+  play(() => {
+    team = Hotel.with_plan()
+    tab = team.tutor.open_tab("/weeks/1")
+    tab.click("Mark as taught")
+    correct(team, "ключ", word => { word.spelling = "клюв" })
+    expect becomes_true(15s, () => tab.has_text(css(".word-cards"), "клюв"))
+    tab.click("Mark it")
+    expect team.saved().lessons.is_empty() and tab.has_text(css("body"), "changed")
+
+    tab.click("Mark as taught")
+    tab.click("Mark it")
+    expect team.saved().lessons.size == 1
   })
 }
