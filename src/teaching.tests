@@ -180,3 +180,48 @@ test "nor is a word that an admin changes meanwhile" with test_tabs {
     expect team.saved().lessons.size == 1
   })
 }
+
+type Meanwhile =
+  | add_phrase
+  | postpone
+  | add_note
+  | relink
+  | respell
+  | redefine
+  | raise_limit
+  | add_weeks
+
+// Makes a change to one of the first two weeks, or to the whole course.
+fn happen(team: Hotel, meanwhile: Meanwhile, week: Int) {
+  (id, word) = (team.saved().phrases[week].id, if week == 1 { "номер" } else { "халат" })
+  phrase = seen_by(team.bo.client, id)
+  match meanwhile {
+    :add_phrase => _ = team.placed(team.bo, "Вот номер", week)
+    :postpone => team.bo.move(id, 3)
+    :add_note => {
+      change = Edit.of(phrase.wording, Wording { ..phrase.wording, note: "At the door" })
+      _ = team.bo.client.send(Server.phrases.reword(id, change))
+    }
+    :relink => team.admin.send(link_call(seen_by(team.admin, id), skips_first: true))
+    :respell => correct(team, word, it => { it.spelling = "другое" })
+    :redefine => correct(team, word, it => { it.meaning = "Something else" })
+    :raise_limit => team.set(Settings { limit: 5, week_count: 4 })
+    :add_weeks => team.set(Settings { limit: 4, week_count: 5 })
+  }
+}
+
+fn first_sheet(team: Hotel) -> List<Text> {
+  team.tutor.open_tab("/weeks/1")
+    .texts(css(".tally, .word-cards li, .sheet-phrases li, .sheet-phrases mark"))
+}
+
+test "an old screen marks a week just if that week's sheet still reads the same" with test_tabs {
+  set_time_limit(2m)
+  play(() => {
+    team = Hotel.with_plan()
+    (seen, marking) = (first_sheet(team), mark_call(team.saved(), 1))
+    happen(team, Meanwhile.all[each(0..Meanwhile.all.size)], each(1, 2))
+    is_unchanged = first_sheet(team) == seen
+    expect (team.tutor.send(marking) succeeds) == is_unchanged
+  })
+}
