@@ -43,5 +43,6 @@ The brief leaves these open. Each says what the app does until the owner decides
 - A department can be removed only while it has no phrases. Renaming one renames it in taught weeks too.
 - The tutor may leave a phrase's names and numbers uncounted, but has to link at least one of its words. A word that's only partly in Cyrillic, such as SPA-центр, has to be retyped or cleared.
 - A new course has eight weeks and a limit of ten. It can have up to 104 weeks and a limit of up to 100.
+- A week isn't marked as taught if its phrases, their words or the limit have changed since the tutor's screen showed them.
 - A taught week keeps the limit that it was taught under. A week with no phrases can be marked too, as for a holiday.
 - Dates are only labels. A week whose date has passed stays open until the tutor marks it.

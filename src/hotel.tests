@@ -96,9 +96,13 @@ pub fn Hotel.placed(self, head: Head, text: Str, week: Int) -> Text {
 }
 
 pub fn mark_call(shown: Course, week: Int) -> ExportCall<()> {
+  placed = shown.phrases.filter(it => it.week == week)
+  words = placed.flat_map(it => it.word_ids).flat_map(id => shown.words.filter(it => it.id == id))
   Server.teaching.mark_taught(Seen.of(Sheet {
     week,
-    phrases: shown.phrases.filter(it => it.week == week),
+    limit: shown.settings.limit,
+    phrases: placed,
+    words,
   }))
 }
 

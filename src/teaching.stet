@@ -23,9 +23,19 @@ export mutation change_settings(user: User, edit db: State, change: Edit<Setting
   settings
 }
 
-// A week as the tutor saw it. Marking is final, so it mustn't lock in a phrase that has just
-// arrived.
-pub data Sheet { week: Int, phrases: List<course.Phrase> }
+// A week as the tutor saw it. Marking is final, so this has all that it locks in. `words` has each
+// phrase's words in turn.
+pub data Sheet { week: Int, limit: Int, phrases: List<course.Phrase>, words: List<course.Word> }
+
+fn sheet(db: State, user: User, week: Int) -> Sheet {
+  phrases = db.phrases
+    .all_with_key(it => it.week, week)
+    .map(row => course.shown_phrase(db, user, row.key(), row.value()))
+  words = phrases
+    .flat_map(phrase => phrase.word_ids)
+    .map(id => course.shown_word(id, db.words.get(id) else panic("a phrase's words exist")))
+  Sheet { week, limit: db.settings.limit, phrases, words }
+}
 
 export mutation mark_taught(user: User, edit db: State, edit tx: Tx, seen: Seen<Sheet>) {
   access.check_tutor(user, "mark a week as taught")
@@ -42,11 +52,8 @@ export mutation mark_taught(user: User, edit db: State, edit tx: Tx, seen: Seen<
     fail calls.invalid("Weeks are taught in order, so mark week {next} first.")
   }
 
-  phrases = db.phrases
-    .all_with_key(it => it.week, week)
-    .map(row => course.shown_phrase(db, user, row.key(), row.value()))
   seen.check_unchanged(
-    Sheet { week, phrases },
+    sheet(db, user, week),
     "Week {week} has just changed. Look at it again before you mark it.",
   )
 

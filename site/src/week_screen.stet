@@ -54,7 +54,7 @@ view WeekHeader(plan: Plan, week: Week) {
       <button class="wide-only" on.click={Window.print()}>
         <Icon name={icons.printer}/>"Print"
       </button>
-      if week.is_next and plan.course.rights.is_tutor { <MarkButton week={week}/> }
+      if week.is_next and plan.course.rights.is_tutor { <MarkButton plan={plan} week={week}/> }
     </div>
   </header>
   if week.excess() > 0 {
@@ -64,8 +64,13 @@ view WeekHeader(plan: Plan, week: Week) {
   }
 }
 
-view MarkButton(week: Week) {
-  live decision = calls.deciding_on(Sheet { week: week.number, phrases: week.phrases })
+view MarkButton(plan: Plan, week: Week) {
+  live decision = calls.deciding_on(Sheet {
+    week: week.number,
+    limit: week.limit,
+    phrases: week.phrases,
+    words: week.phrases.flat_map(phrase => phrase.word_ids).map(id => plan.word(id)),
+  })
 
   <button
     class="primary"
