@@ -56,6 +56,14 @@ test "a department can't have a phrase twice, but two departments can share one"
   })
 }
 
+test "a question isn't the same phrase as its answer" {
+  play(() => {
+    team = Hotel()
+    for text in ["Всё в порядке?", "Всё в порядке."] { _ = team.ann.add(text) }
+    expect team.saved().phrases.size == 2
+  })
+}
+
 // ## Through the page
 
 test "a head adds phrases one after another, and everyone sees them" with test_tabs {
