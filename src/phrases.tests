@@ -64,6 +64,44 @@ test "a question isn't the same phrase as its answer" {
   })
 }
 
+// Staff would say the same thing for two of these just if they have the same number.
+const sayings: [(Int, Str)] = [
+  (1, "С вас 10."),
+  (1, "«с вас — 10!»"),
+  (2, "С вас 10?"),
+  (2, "С вас... 10 ?!"),
+  (3, "С вас 10 €"),
+  (3, "С вас: 10€."),
+  (4, "С вас 10 $"),
+  (5, "С вас 10%"),
+  (6, "С вас? 10."),
+]
+
+test "a phrase is refused as a repeat just if it says the same, whether it's added or reworded" {
+  play(() => {
+    ann = Hotel().ann
+    (number, text) = sayings[each(0..sayings.size)]
+    _ = ann.add(text)
+    id = ann.add("С вас 10 ₺")
+    for (other_number, other) in sayings {
+      wording = Wording { russian: other, meaning: "Ten, please" }
+      rewording = Server.phrases.reword(id, Edit.of(seen_by(ann.client, id).wording, wording))
+      if other_number == number {
+        expect ann.add(other) fails e and e.message == "Your department already has that phrase."
+        expect ann.client.send(rewording) fails e
+          and e.message == "Your department already has that phrase."
+      } else {
+        ann.client.send(Server.phrases.delete(Seen.of(seen_by(ann.client, ann.add(other)))))
+        _ = ann.client.send(rewording)
+        _ = ann.client.send(Server.phrases.reword(id, Edit.of(wording, Wording {
+          ..wording,
+          russian: "С вас 10 ₺",
+        })))
+      }
+    }
+  })
+}
+
 // ## Through the page
 
 test "a head adds phrases one after another, and everyone sees them" with test_tabs {
