@@ -38,7 +38,7 @@ The brief leaves these open. Each says what the app does until the owner decides
 - Spellings that differ only in case, in stress marks or in ё and е are one word. To keep two such words apart, add a hint, as in "замок (дверной)".
 - Invisible characters in a pasted phrase, such as soft hyphens, are ignored, and a non-breaking hyphen counts as a plain one.
 - Disabling a head's account ends their headship. The phrases stay with the department.
-- A department can't have the same phrase twice. Two departments may each have it.
+- A department can't have the same phrase twice. Two departments may each have it. A question mark or a sign such as € or % makes it another phrase, and other punctuation doesn't.
 - A phrase has to be waiting before it's deleted, or its Russian words are changed. Changing them sends it back to the tutor. Its meaning, note, case and punctuation can be changed until it's taught.
 - A department can be removed only while it has no phrases. Renaming one renames it in taught weeks too.
 - The tutor may leave a phrase's names and numbers uncounted, but has to link at least one of its words. A word that's only partly in Cyrillic, such as SPA-центр, has to be retyped or cleared.

@@ -77,6 +77,27 @@ pub fn phrase_key(phrase: Str) -> Text {
   pieces(phrase).filter(piece => piece.is_word).map(piece => key(piece.form())).join(" ")
 }
 
+// What's said in a phrase: its words, and the signs that change what they mean. A question often
+// differs from its answer only by the question mark.
+pub fn saying(phrase: Str) -> List<Text> {
+  var said = List<Text>()
+  for piece in pieces(phrase) {
+    if piece.is_word {
+      said.push(key(piece.form()))
+    } else {
+      for sign in piece.text.chars {
+        if is_said(sign) { said.push("{sign}") }
+      }
+    }
+  }
+
+  said
+}
+
+fn is_said(sign: Char) -> Bool {
+  sign is '?' | '%' or unicode.category(sign) is :currency_symbol | :math_symbol | :other_symbol
+}
+
 pub fn has_cyrillic(text: Str) -> Bool {
   for letter in text.chars {
     if letter is 'А'..='я' | 'Ё' | 'ё' { return true }

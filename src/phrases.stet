@@ -28,6 +28,10 @@ export mutation add(
 export mutation reword(user: User, edit db: State, id: Text, change: Edit<Wording>) -> Wording {
   saved = access.phrase(db, user, id, :change)
   wording = change.over(saved.wording)
+  if not say_the_same(wording, saved.wording) {
+    check_not_repeated(db, saved.department_id, wording)
+  }
+
   if have_same_words(wording, saved.wording) {
     db.phrases.put(id, Phrase { ..saved, wording })
     return wording
@@ -40,7 +44,6 @@ export mutation reword(user: User, edit db: State, id: Text, change: Edit<Wordin
     )
   }
 
-  check_not_repeated(db, saved.department_id, wording)
   db.phrases.put(id, Phrase { department_id: saved.department_id, wording })
   wording
 }
@@ -60,9 +63,13 @@ export mutation delete(user: User, edit db: State, seen: Seen<course.Phrase>) {
 // Two departments may need the same phrase, and the second then gets it free.
 fn check_not_repeated(db: State, department_id: Str, wording: Wording) {
   others = db.phrases.all_with_key(it => it.department, department_id).values()
-  if others.any(other => have_same_words(other.wording, wording)) {
+  if others.any(other => say_the_same(other.wording, wording)) {
     fail calls.invalid("Your department already has that phrase.", field: "russian")
   }
+}
+
+fn say_the_same(first: Wording, second: Wording) -> Bool {
+  russian.saying(first.russian) == russian.saying(second.russian)
 }
 
 fn have_same_words(first: Wording, second: Wording) -> Bool {
