@@ -11,7 +11,7 @@ Sign in at http://127.0.0.1:8081 and add the departments. Then, under People, in
 `stet prove` and `stet test --scripts` check it. The tests and `--watch` need Node 22.15 or later.
 
 ## What's proved
-The proofs cover calls that return, and trust Stet's store, its sign-in and its delivery of replies to the page.
+The proofs cover calls that return, and trust Stet's store, its sign-in and its delivery of replies to the page. A word here is an entry in the vocabulary, and a phrase's words are those that the tutor linked it to. So a word that's entered under two spellings is new twice, and one that isn't linked is never counted.
 
 Of the counting, in share/syllabus.stet and src/state.stet:
 - A word is new in the first week that uses it, once, and in no other week.
@@ -34,7 +34,7 @@ Of who is let through, in src/access.stet and src/moves.stet:
 Of the figures that the page works out, in site/src/plan.stet, weeks.stet and preview.stet. These proofs stop before the views that draw them:
 - The server sends each saved phrase once, with its week and its words (src/course.stet).
 - A week lists just the words that are new in it, each once.
-- A waiting phrase is called free from the first untaught week by which all its words have been met. Otherwise it costs as many words as no week teaches.
+- A linked phrase that's waiting is called free from the first untaught week by which all its words have been met. Once every week is taught, that's a week that the tutor has yet to add. Otherwise it costs as many words as no week teaches.
 - A move's dialog has every open week, with how many words the phrase would add to it. A phrase fits there by the same test as on the server.
 - A move's preview has just the weeks whose new words would change, with those words and the counts before and after, and just the words that no week would teach any more.
 
@@ -42,6 +42,7 @@ Of the figures that the page works out, in site/src/plan.stet, weeks.stet and pr
 The counts and the effects that these compare are the proved ones.
 - A move doesn't overfill the week that it goes to. A week that's over the limit isn't marked as taught, and one that is marked keeps the limit of that day.
 - A move has just the effects that the head's page sent with it.
+- A week is marked with just the phrases, words and limit that the tutor's page sent.
 - A phrase is in a week only if it has been linked.
 - No two words in the vocabulary have spellings that were found to be the same.
 - The history of moves is only added to, in the mover's own name, and only an admin sets someone else's name.
@@ -51,11 +52,11 @@ The counts and the effects that these compare are the proved ones.
 - That each rule in src/rules.stet that runs refuses a bad change, and that a phrase can't leave its week unseen by being deleted or reworded.
 - What the screens draw, and that a move is sent with the effects that were drawn. The weeks' words, the waiting list and a move's dialog are compared with the model, and the rest with answers that were worked out by hand.
 - The other figures: each department's totals, the words' colors, the words already met, how far a week is over its limit, and which phrases need a postponed word.
-- Splitting Russian into words, telling when two spellings are one word, and saving the links that the tutor chose.
+- Splitting Russian into words, telling when two spellings are one word or a phrase is a repeat, and saving the links that the tutor chose.
 - That visitors see nothing, and only admins see email addresses. No table is private, since the rest is meant for everyone who is signed in.
 - Old screens, people acting at once, lost replies, crashes, and a course of 104 weeks and 1,040 phrases.
 
-The spelling in Turkish letters goes letter by letter. It's a reading aid, and doesn't show stress.
+The spelling in Turkish letters goes letter by letter. It's a reading aid, and shows stress only where the Russian has a stress mark.
 
 ## Reading the code
 Start with share/syllabus.stet, and then src/rows.stet, src/rules.stet and src/access.stet. The other files in src/ export what the screens in site/src/ call, and src/hotel.tests has the scenes' cast.
