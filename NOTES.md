@@ -3,10 +3,6 @@
 ## Open questions
 The brief leaves these open. Each says what the app does until the owner decides otherwise.
 
-- **May a postponement push another week over the limit?** It may, once the head has been shown that. Otherwise a department couldn't withdraw a phrase that others had come to lean on. The week is flagged, and can't be marked as taught until it fits. The same goes for a week that overflows because the tutor changes a placed phrase's links or lowers the limit, though the tutor is shown nothing beforehand.
-- **Whose is a phrase?** Its department's, and not its author's. A deputy or a successor who is made a head of that department can move it. The tutor and the admin can't, unless they head it too.
-- **Can a week that was marked as taught by mistake be reopened?** No, so the tutor is asked to confirm. Nor can a slip in a taught phrase or word be corrected.
-- **Do all staff attend every week?** The app takes it that they do, so a word that any department's phrase has introduced is known to everyone.
 - **Should все and всё be told apart within a phrase?** They aren't, and nor are words that differ only in stress. "Все знают, что всё включено" gives the tutor one row for both, so one of them goes uncounted. A head can also change one into the other, and the phrase keeps its links and its week. Telling them apart would give the tutor a row for every word of a phrase, even a repeated one.
 - **What comes free once every week has been taught?** A phrase whose words have all been met is called free from the week after the last, though it can't be placed until the tutor adds that week.
 
@@ -34,6 +30,10 @@ The brief leaves these open. Each says what the app does until the owner decides
 12. Only an admin changes the departments and their heads.
 
 ## Other rules
+- A postponement may take another week over the limit, once the head has been shown that. The week is flagged, and can't be marked as taught until it fits. Lowering the limit may do the same, and needs no warning.
+- A phrase is its department's, and not its author's. A deputy or a successor who is made a head of that department can move it. The tutor and the admin can't, unless they head it too.
+- Marking a week is final, so the tutor is asked to confirm. A slip in a taught phrase or word can't be corrected.
+- The count takes all staff to attend every week, so a word that any department's phrase has introduced is known to everyone.
 - A phrase's Russian has to have Cyrillic in it, and a vocabulary word can be given only Russian letters, stress marks, digits and a keyboard's punctuation. So a Latin ë or a Greek ό is refused. A word that already has one stays until the tutor corrects it.
 - When two departments bring a word in the same week, both are credited with it, and the week counts it once, in the color of the older phrase.
 - A person heads at most one department, and a department may have several heads.
