@@ -1,12 +1,17 @@
 // Scenes run the real main on a simulated network, disk and clock. hotel.tests has their cast.
 import test_tabs { css }
-import server/scenarios { kill, start }
+import server/scenarios { TestClient, anonymous, checkpoint, kill, start }
+import ./account { mailed_code, signed_in }
 import ./hotel { Hotel, link_call, move_call, seen_by }
 import ./moves
+import ./reset
 import ./rows { Settings }
 
 // Starts the server and runs a scene.
-pub fn play(scene: fn()) {
+pub fn play(scene: fn()) { play_from([], scene) }
+
+// The same, with these files already in the data folder.
+fn play_from(data_files: [(Str, [u8])], scene: fn()) {
   settings: [Str] = [
     "ADMIN_EMAIL=admin@example.com",
     "ADMIN_PASSWORD=a-password",
@@ -15,7 +20,11 @@ pub fn play(scene: fn()) {
     "SITE_URL=https://app.example",
   ]
 
-  scenarios.run(main, settings: settings, scene)
+  scenarios.run(main, autostart: false, settings: settings, () => {
+    for (name, bytes) in data_files { scenarios.write_file("data/{name}", bytes) }
+    start([])
+    scene()
+  })
 }
 
 test "the course outlasts a restart, and a taught week is still locked" with scenarios {
@@ -44,6 +53,46 @@ test "a move is made once, even if the server crashes or its disk fails" with sc
     _ = simulate(() => ann.post_call(call))
     ann.send(call)
     expect seen_by(team.admin, id).week == 2 and team.admin.send(Server.moves.recent()).size == 1
+  })
+}
+
+// ## A course that an older build saved
+// Its phrases are at version 1, so don't make these files again. The admin heads its one
+// department, and it has these phrases.
+//
+//     Week 1   Вот ваш счёт.   Все знают, что всё включено.
+//     Waiting  Пожа´луйста
+
+const old_course = embed "old_course/"
+
+// A scene can't match a real password's hash, so the admin has to choose theirs again.
+pub fn play_old_course(scene: fn(TestClient)) {
+  play_from(old_course, () => {
+    since = checkpoint()
+    anonymous().send(Server.reset.send_link("admin@example.com"))
+    anonymous().send(Server.reset.set_password(mailed_code("admin", since), "a-password"))
+    scene(signed_in("admin"))
+  })
+}
+
+test "an old course keeps its words, even if its forms are opened and saved untouched"
+    with scenarios, test_tabs {
+  play_old_course(admin => {
+    tab = admin.open_tab("/")
+    expect tab.texts(css("#week-1 .tally")) == ["7 of 10 new words"]
+    expect tab.texts(css("#week-1 mark"))
+      == ["Вот", "ваш", "счёт", "Все", "знают", "что", "всё", "включено"]
+
+    phrases = [("Вот ваш счёт.", "счёт", "счёт"), ("Все знают, что всё включено.", "все", "все")]
+    for (text, form, word) in phrases {
+      tab.click(text)
+      tab.click("Change the links")
+      expect tab.value("Word for {form}") == word
+      tab.click("Save the links of {text}")
+      expect tab.is_visible("Change the links")
+      tab.click("Course")
+      expect tab.texts(css("#week-1 .tally")) == ["7 of 10 new words"]
+    }
   })
 }
 

@@ -1,0 +1,2 @@
+
+3259014215 9318 18 2 5022

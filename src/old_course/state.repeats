@@ -1,0 +1,2 @@
+ґд|=гZ« gc{цpн}афќИ|џС
+E—УЃ‚П;
