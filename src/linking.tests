@@ -168,3 +168,23 @@ test "relinking a placed phrase changes its week's count" with test_tabs {
     expect tab.texts(css(".overview b")) == ["3", "3", "0", "0"]
   })
 }
+
+const all_inclusive = "Все знают, что всё включено."
+
+test "все and всё get a row each, and can be two words" with test_tabs {
+  play(() => {
+    team = Hotel()
+    id = team.ann.add(all_inclusive)
+    tab = team.tutor.open_tab("/linking")
+    forms: List<Text> = ["все", "знают", "что", "всё", "включено"]
+    expect tab.texts(css(".choice > [lang=ru]")) == forms
+    tab.type("Word for всё", "всё (целиком)")
+    for at, meaning in ["everyone", "know", "that", "everything", "included"] {
+      tab.type("Meaning of {forms[at]}", meaning)
+    }
+
+    tab.click("Save the links of {all_inclusive}")
+    team.ann.move(id, 1)
+    expect team.tutor.open_tab("/").texts(css("#week-1 .tally")) == ["5 of 10 new words"]
+  })
+}

@@ -1,7 +1,7 @@
 import test_tabs { css }
 import server/scenarios
 import ./account { joined }
-import ./hotel { Hotel, seen_by }
+import ./hotel { Head, Hotel, seen_by }
 import ./main { play }
 import ./people
 import ./departments
@@ -98,6 +98,31 @@ test "a phrase is refused as a repeat just if it says the same, whether it's add
           russian: "С вас 10 ₺",
         })))
       }
+    }
+  })
+}
+
+fn reword_to(head: Head, id: Str, text: Str) {
+  wording = seen_by(head.client, id).wording
+  change = Edit.of(wording, Wording { ..wording, russian: text })
+  _ = head.client.send(Server.phrases.reword(id, change))
+}
+
+test "changing ё to е changes a phrase's words, and adding a stress mark doesn't" {
+  play(() => {
+    team = Hotel()
+    id = team.placed(team.ann, "Всё включено.", 1)
+    links = seen_by(team.tutor, id).links
+    reword_to(team.ann, id, "Всё включено\u{301}!")
+    expect seen_by(team.tutor, id).links == links and seen_by(team.tutor, id).week == 1
+
+    expect reword_to(team.ann, id, "Все включено.") fails e
+      and e.message == "Move this phrase out of week 1 before you change its words."
+    team.ann.move(id, none)
+    for text in ["Все включено.", "Всё включено."] {
+      reword_to(team.ann, id, text)
+      expect seen_by(team.tutor, id).links.is_empty()
+      team.tutor.send(hotel.link_call(seen_by(team.tutor, id)))
     }
   })
 }
