@@ -29,6 +29,44 @@ test "a phrase has the words that a reader sees, whatever is hidden in it" {
   }
 }
 
+// Each of these differs from another by just a mark on one letter.
+const near_words: [Str] = ["все", "всё", "еще", "ещё", "ёще", "мои", "мой"]
+
+type Style = plain | capitals | decomposed | stressed
+data Written { word: Int where 0 <= it <= 6, style: Style }
+
+fn Written.text(self) -> Text {
+  word = near_words[@word]
+  match @style {
+    :plain => word
+    :capitals => unicode.upper(word)
+    :decomposed => unicode.nfd(word)
+    :stressed => "{word}\u{301}"
+  }
+}
+
+fn phrase_of(words: [Written]) -> Text { words.map(it => it.text()).join(", ") }
+
+test "a phrase has a form for each of its words, whatever their case and stress" (
+  words: List<Written>,
+) {
+  var seen = Set<Int>(), expected = List<Text>()
+  for it in words {
+    if seen.add(it.word) { expected.push(unicode.lower(it.text())) }
+  }
+
+  expect forms(phrase_of(words)) == expected
+}
+
+test "a phrase's words change just if one becomes another word" (
+  before: List<Written>,
+  was: Written,
+  now: Written,
+) {
+  expect (phrase_key(phrase_of(before + [was])) == phrase_key(phrase_of(before + [now])))
+    == (was.word == now.word)
+}
+
 test "case, spacing, stress marks and the dots on ё don't make another word" {
   expect key(each("счёт", "СЧЕТ", " Сче\u{308}т\u{a0}", "сче\u{301}т", "сч\u{ad}ет")) == "счет"
   expect key("до  свидания") == "до свидания"
