@@ -3,7 +3,6 @@
 ## Open questions
 The brief leaves these open. Each says what the app does until the owner decides otherwise.
 
-- **Should все and всё be told apart within a phrase?** They aren't, and nor are words that differ only in stress. "Все знают, что всё включено" gives the tutor one row for both, so one of them goes uncounted. A head can also change one into the other, and the phrase keeps its links and its week. Telling them apart would give the tutor a row for every word of a phrase, even a repeated one.
 - **What comes free once every week has been taught?** A phrase whose words have all been met is called free from the week after the last, though it can't be placed until the tutor adds that week.
 
 ## Who may see and do what
@@ -37,7 +36,8 @@ The brief leaves these open. Each says what the app does until the owner decides
 - A phrase's Russian has to have Cyrillic in it, and a vocabulary word can be given only Russian letters, stress marks, digits and a keyboard's punctuation. So a Latin ë or a Greek ό is refused. A word that already has one stays until the tutor corrects it.
 - When two departments bring a word in the same week, both are credited with it, and the week counts it once, in the color of the older phrase.
 - A person heads at most one department, and a department may have several heads.
-- Spellings that differ only in case, in stress marks or in ё and е are one word. To keep two such words apart, add a hint, as in "замок (дверной)".
+- A phrase's forms that differ in е and ё get a row each in the tutor's form, and changing one letter into the other changes the phrase's words. It doesn't make it another phrase, when looking for a repeat.
+- In the vocabulary, spellings that differ only in case, in stress marks or in ё and е are one word. To keep two such words apart, add a hint, as in "замок (дверной)".
 - Invisible characters in a pasted phrase, such as soft hyphens, are ignored, and a non-breaking hyphen counts as a plain one.
 - Disabling a head's account ends their headship. The phrases stay with the department.
 - A department can't have the same phrase twice. Two departments may each have it. A question mark or a sign such as € or % makes it another phrase, and other punctuation doesn't.

@@ -56,6 +56,8 @@ The counts and the effects that these compare are the proved ones.
 - That visitors see nothing, and only admins see email addresses. No table is private, since the rest is meant for everyone who is signed in.
 - Old screens, people acting at once, lost replies, crashes, and a course of 104 weeks and 1,040 phrases.
 
+Forms in one phrase that differ only in case or stress, such as за́мок and замо́к, share a row in the tutor's form. They're linked to one word, so the other goes uncounted.
+
 The spelling in Turkish letters goes letter by letter. It's a reading aid, and shows stress only where the Russian has a stress mark.
 
 ## Reading the code

@@ -52,7 +52,7 @@ pub fn Piece.form(self) -> Text {
 pub fn forms(phrase: Str) -> List<Text> {
   var seen = Set<Text>(), found = List<Text>()
   for piece in pieces(phrase) {
-    if piece.is_word and seen.add(key(piece.form())) { found.push(piece.form()) }
+    if piece.is_word and seen.add(form_key(piece.form())) { found.push(piece.form()) }
   }
 
   found
@@ -61,11 +61,20 @@ pub fn forms(phrase: Str) -> List<Text> {
 // Two spellings have the same key if they differ only in case, spacing, stress marks or the dots on
 // ё, all of which Russians write or leave out as they please. The vocabulary's unique index goes by
 // this, so a course won't open if a change here gives two of its saved words the same key.
-pub fn key(spelling: Str) -> Text {
+pub fn key(spelling: Str) -> Text { simplified(spelling, false) }
+
+// The same, but it keeps the dots on ё, since a phrase may have both все and всё.
+pub fn form_key(form: Str) -> Text { simplified(form, true) }
+
+fn simplified(spelling: Str, keeps_yo: Bool) -> Text {
   var plain = ""
   for letter in unicode.nfd(unicode.lower(spelling)).chars {
-    is_optional =
-      letter is '\u{300}' | '\u{301}' | '\u{308}' or unicode.is_default_ignorable(letter)
+    is_optional = match letter {
+      '\u{300}' | '\u{301}' => true
+      '\u{308}' => not (keeps_yo and plain.ends_with("е"))
+      else => unicode.is_default_ignorable(letter)
+    }
+
     if not is_optional { plain.push_char(letter) }
   }
 
@@ -74,7 +83,7 @@ pub fn key(spelling: Str) -> Text {
 
 // Two phrases have the same key if they have the same words in the same order.
 pub fn phrase_key(phrase: Str) -> Text {
-  pieces(phrase).filter(piece => piece.is_word).map(piece => key(piece.form())).join(" ")
+  pieces(phrase).filter(piece => piece.is_word).map(piece => form_key(piece.form())).join(" ")
 }
 
 // What's said in a phrase: its words, and the signs that change what they mean. A question often

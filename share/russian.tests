@@ -77,7 +77,10 @@ test "й is a letter of its own" {
   expect key("мои\u{306}") == key("мой")
 }
 
-expect phrase_key("Ваш счёт, пожалуйста.") == phrase_key("ваш счет пожалуйста!")
+expect form_key(each("ВСЁ", "всё\u{301}", "все\u{301}\u{308}")) == "всё"
+expect form_key("günaydın") == key("günaydın")
+
+expect phrase_key("Ваш счёт, пожалуйста.") == phrase_key("ваш счёт пожалуйста!")
 expect phrase_key("Ваш счёт") != phrase_key("Ваш ключ")
 
 expect has_cyrillic("Пароль Wi-Fi") and not has_cyrillic("Günaydın")

@@ -39,7 +39,7 @@ export mutation link(
 
     spelling = choice.spelling else continue
     word_id = find_or_add(edit db.words, tx.new_id(), spelling, choice.meaning, "choices[{row}]")
-    links.push(Link { form: russian.key(choice.form), word_id })
+    links.push(Link { form: russian.form_key(choice.form), word_id })
   }
 
   if links.is_empty() { fail calls.invalid("Link at least one word.") }

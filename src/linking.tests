@@ -188,3 +188,16 @@ test "все and всё get a row each, and can be two words" with test_tabs {
     expect team.tutor.open_tab("/").texts(css("#week-1 .tally")) == ["5 of 10 new words"]
   })
 }
+
+test "the tutor can leave out всё and count все" with test_tabs {
+  play(() => {
+    team = Hotel()
+    id = team.ann.add("Всё, все")
+    team.tutor.send(link_call(seen_by(team.tutor, id), skips_first: true))
+    tab = team.tutor.open_tab("/phrases/{id}")
+    tab.click("Change the links")
+    expect tab.value("Word for всё") == "" and tab.value("Word for все") == "все"
+    tab.click("Course")
+    expect tab.texts(css("mark")) == ["все"]
+  })
+}

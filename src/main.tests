@@ -83,8 +83,9 @@ test "an old course keeps its words, even if its forms are opened and saved unto
     expect tab.texts(css("#week-1 mark"))
       == ["Вот", "ваш", "счёт", "Все", "знают", "что", "всё", "включено"]
 
-    phrases = [("Вот ваш счёт.", "счёт", "счёт"), ("Все знают, что всё включено.", "все", "все")]
-    for (text, form, word) in phrases {
+    both = "Все знают, что всё включено."
+    rows = [("Вот ваш счёт.", "счёт", "счёт"), (both, "всё", "все"), (both, "все", "все")]
+    for (text, form, word) in rows {
       tab.click(text)
       tab.click("Change the links")
       expect tab.value("Word for {form}") == word

@@ -1,6 +1,7 @@
 // The rows that the server saves. A form shows the message that follows each `where`.
 import json { Json }
 import time
+import server/store
 import ../share/russian
 
 pub type UserName = Text
@@ -42,7 +43,7 @@ pub data Word { spelling: Spelling, meaning: Meaning }
 pub data Wording { russian: RussianText, meaning: Meaning, note: Note = "" }
 
 // The tutor's finding that a form in a phrase, such as полотенца, is a word, such as полотенце.
-// `form` is saved as its `russian.key`.
+// `form` is saved as its `russian.form_key`.
 pub data Link { form: Text, word_id: Text }
 
 // `week` is none while the phrase is waiting. It can't be in a week until it has been linked, since
@@ -74,6 +75,41 @@ pub fn Phrase.word_ids(self) -> List<Text> {
 // Nothing else would notice if Phrase lost its `where`, since `moves.place` tests for links too.
 pub proof fn a_placed_phrase_is_linked(phrase: Phrase) {
   claim phrase.week is none or phrase.links.size > 0
+}
+
+// At version 1 a link's `form` was a `russian.key`, so one link stood for both все and всё.
+data PhraseV1 {
+  department_id: Text,
+  wording: Wording,
+  links: List<Link> = [],
+  week: WeekNumber? = none,
+} where week is none or not links.is_empty()
+
+pub PhraseV1 is store.Row
+
+pub Phrase is store.Row {
+  version = 2
+
+  fn upgrade(take old: PhraseV1) -> Phrase {
+    // So every week keeps its count.
+    claim result.week == old.week
+    claim every id: Text {
+      result.has_word(id) == any link in old.links { link.word_id == id }
+    }
+
+    forms = russian.forms(old.wording.russian)
+    links = old.links.flat_map(link => links_for_each_form(link, forms))
+    Phrase { department_id: old.department_id, wording: old.wording, links, week: old.week }
+  }
+}
+
+// A link that fits none of the forms still counts, so it's kept.
+fn links_for_each_form(link: Link, forms: [Text]) -> List<Link> {
+  claim not result.is_empty() and every it in result { it.word_id == link.word_id }
+
+  covered = forms.filter(form => russian.key(form) == link.form)
+  if covered.is_empty() { return [link] }
+  covered.map(form => Link { form: russian.form_key(form), word_id: link.word_id })
 }
 
 // ## The calendar

@@ -6,8 +6,12 @@ import ../../share/russian
 import ../../src/course { Word }
 import ../../src/rows { Link }
 
-// Both go by `russian.key`.
-pub type Dictionary { by_spelling: Map<Text, Word>, by_form: Map<Text, Word> }
+// `by_form` goes by `russian.form_key`, and the others by `russian.key`.
+pub type Dictionary {
+  by_spelling: Map<Text, Word>,
+  by_form: Map<Text, Word>,
+  by_dotless_form: Map<Text, Word>,
+}
 
 pub fn Dictionary.new(words: [Word], links: [Link]) -> Dictionary {
   by_id = Map.of(words, word => (word.id, word))
@@ -16,7 +20,10 @@ pub fn Dictionary.new(words: [Word], links: [Link]) -> Dictionary {
     if by_id.get(link.word_id) is some(word) { by_form[link.form] = word }
   }
 
-  Dictionary { by_spelling: Map.of(words, word => (russian.key(word.spelling), word)), by_form }
+  var by_dotless_form = Map<Text, Word>()
+  for form, word in by_form { by_dotless_form[russian.key(form)] = word }
+  by_spelling = Map.of(words, word => (russian.key(word.spelling), word))
+  Dictionary { by_spelling, by_form, by_dotless_form }
 }
 
 pub fn Dictionary.find(self, spelling: Str) -> Word? { @by_spelling.get(russian.key(spelling)) }
@@ -25,7 +32,8 @@ pub fn Dictionary.find(self, spelling: Str) -> Word? { @by_spelling.get(russian.
 // foreign name. A form that's only partly Russian is offered too, and can't be saved as it is, so
 // the tutor has to decide whether it counts.
 pub fn Dictionary.guess(self, form: Str) -> Text {
-  if (@by_form.get(russian.key(form)) else @find(form)) is some(word) { return word.spelling }
+  linked = @by_form.get(russian.form_key(form)) else @by_dotless_form.get(russian.key(form))
+  if (linked else @find(form)) is some(word) { return word.spelling }
   if russian.has_cyrillic(form) { form } else { "" }
 }
 

@@ -7,3 +7,11 @@ test "the tutor's form begins by counting whatever has a Russian letter, and not
   expect known.guess(form) == form
   expect known.guess(each("12", "wi-fi", "günaydın")) == ""
 }
+
+test "a form is guessed from a link with the same е or ё, or else from one with the other" {
+  words = ["все", "всё (целиком)", "зелёный"].map(it => Word { id: it, spelling: it, meaning: "?" })
+  links = [("все", "все"), ("всё", "всё (целиком)"), ("зелёного", "зелёный")]
+  known = Dictionary(words, links.map(((form, word_id)) => Link { form, word_id }))
+  expect known.guess("все") == "все" and known.guess("всё") == "всё (целиком)"
+  expect known.guess("зеленого") == "зелёный"
+}

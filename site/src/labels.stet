@@ -18,7 +18,7 @@ pub view MarkedRussian(plan: Plan, phrase: Phrase) {
   live color = plan.department(phrase.department_id).color
 
   for index, piece in russian.pieces(phrase.wording.russian) key index {
-    if piece.is_word and @new_forms.has(russian.key(piece.form())) {
+    if piece.is_word and @new_forms.has(russian.form_key(piece.form())) {
       <mark class="color-{@color}">{piece.text}</mark>
     } else {
       {piece.text}

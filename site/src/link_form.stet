@@ -45,7 +45,7 @@ pub view LinkForm(plan: Plan, known: Dictionary, phrase: Phrase, on.save, childr
 // Once a phrase is linked, a form without a link is one that the tutor chose to leave out.
 fn initial_spelling(plan: Plan, known: Dictionary, phrase: Phrase, word_form: Str) -> Text {
   if phrase.links.is_empty() { return known.guess(word_form) }
-  link = phrase.links.first_where(it => it.form == russian.key(word_form)) else return ""
+  link = phrase.links.first_where(it => it.form == russian.form_key(word_form)) else return ""
   plan.word(link.word_id).spelling
 }
 
