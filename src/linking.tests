@@ -171,19 +171,30 @@ test "relinking a placed phrase changes its week's count" with test_tabs {
 
 const all_inclusive = "Все знают, что всё включено."
 
-test "все and всё get a row each, and can be two words" with test_tabs {
+test "все and всё get a row each, and need a hint to have two meanings" with test_tabs {
   play(() => {
     team = Hotel()
     id = team.ann.add(all_inclusive)
     tab = team.tutor.open_tab("/linking")
     forms: List<Text> = ["все", "знают", "что", "всё", "включено"]
     expect tab.texts(css(".choice > [lang=ru]")) == forms
-    tab.type("Word for всё", "всё (целиком)")
     for at, meaning in ["everyone", "know", "that", "everything", "included"] {
       tab.type("Meaning of {forms[at]}", meaning)
     }
 
     tab.click("Save the links of {all_inclusive}")
+    expect team.saved().words.is_empty()
+    expect tab.has_text(css(".choice:has([value=всё]) .field-error"), "add a hint")
+
+    tab.type("Word for всё", "всё (целиком)")
+    tab.click("Save the links of {all_inclusive}")
+    expect team.saved().words.map(word => "{word.spelling}: {word.meaning}") == [
+      "все: everyone",
+      "знают: know",
+      "что: that",
+      "всё (целиком): everything",
+      "включено: included",
+    ]
     team.ann.move(id, 1)
     expect team.tutor.open_tab("/").texts(css("#week-1 .tally")) == ["5 of 10 new words"]
   })
