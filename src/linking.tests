@@ -212,3 +212,56 @@ test "the tutor can leave out всё and count все" with test_tabs {
     expect tab.texts(css("mark")) == ["все"]
   })
 }
+
+// The first two are one spelling, as the vocabulary sees it.
+const spellings: [Str] = ["замок", "ЗА\u{301}МОК", "замок (дверной)"]
+const meanings: [Str?] = ["castle", " castle ", "lock", none]
+
+data Entry { spelling: Int where 0 <= it <= 2, meaning: Int where 0 <= it <= 3 }
+
+// The first field that the form should be refused at.
+fn first_fault(entries: [Entry]) -> Text? {
+  for row, entry in entries {
+    earlier = entries[..row].first_where(it => (it.spelling == 2) == (entry.spelling == 2))
+    meaning = meanings[entry.meaning]?.trim()
+    if earlier is some(first) {
+      if meaning is not none and meaning != meanings[first.meaning]?.trim() {
+        return "choices[{row}].spelling"
+      }
+    } else if meaning is none {
+      return "choices[{row}].meaning"
+    }
+  }
+
+  none
+}
+
+test "every meaning that the tutor gives a new word is saved, or else nothing is" (
+  entries: [Entry; 3],
+) {
+  set_time_limit(2m)
+  play(() => {
+    team = Hotel()
+    (text, forms) = ("Раз, два, три", ["раз", "два", "три"])
+    seen = Seen.of(Subject { id: team.ann.add(text), russian: text, links: [] })
+    choices = List.filled_by(3, row => Choice {
+      form: forms[row],
+      spelling: spellings[entries[row].spelling],
+      meaning: meanings[entries[row].meaning].map(it => Text(it)),
+    })
+
+    if first_fault(entries) is some(field) {
+      expect team.tutor.send(Server.linking.link(seen, choices)) fails e and e.field == field
+      expect team.saved().words.is_empty() and team.saved().phrases[0].links.is_empty()
+      return
+    }
+
+    team.tutor.send(Server.linking.link(seen, choices))
+    saved = team.saved()
+    expect saved.words.size == Set.of(entries.map(it => it.spelling == 2)).size
+    for row, link in saved.phrases[0].links {
+      given = choices[row].meaning else continue
+      expect saved.words.any(it => it.id == link.word_id and it.meaning.trim() == given.trim())
+    }
+  })
+}
