@@ -38,6 +38,7 @@ The brief leaves these open. Each says what the app does until the owner decides
 - A person heads at most one department, and a department may have several heads.
 - A phrase's forms that differ in е and ё get a row each in the tutor's form, and changing one letter into the other changes the phrase's words. It doesn't make it another phrase, when looking for a repeat.
 - In the vocabulary, spellings that differ only in case, in stress marks or in ё and е are one word. To keep two such words apart, add a hint, as in "замок (дверной)".
+- A form that gives one new spelling two meanings is refused at the later row. The same meaning again, apart from spaces at its ends, or a blank one, makes one word.
 - Invisible characters in a pasted phrase, such as soft hyphens, are ignored, and a non-breaking hyphen counts as a plain one.
 - Disabling a head's account ends their headship. The phrases stay with the department.
 - A department can't have the same phrase twice. Two departments may each have it. A question mark or a sign such as € or % makes it another phrase, and other punctuation doesn't.

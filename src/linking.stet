@@ -1,5 +1,6 @@
 // The tutor links each phrase to its vocabulary words.
 import calls { Seen }
+import unicode
 import server/backend { Tx, User }
 import ../share/russian
 import ./access
@@ -29,7 +30,7 @@ export mutation link(
     fail calls.invalid("Those aren't the words in this phrase.")
   }
 
-  var links = List<Link>()
+  var links = List<Link>(), added = Set<Text>()
   for row, choice in choices {
     invariant every link in links { db.words.row(link.word_id) is not none }
 
@@ -38,7 +39,8 @@ export mutation link(
     }
 
     spelling = choice.spelling else continue
-    word_id = find_or_add(edit db.words, tx.new_id(), spelling, choice.meaning, "choices[{row}]")
+    field = "choices[{row}]"
+    word_id = find_or_add(edit db.words, edit added, tx.new_id(), spelling, choice.meaning, field)
     links.push(Link { form: russian.form_key(choice.form), word_id })
   }
 
@@ -46,9 +48,11 @@ export mutation link(
   db.phrases.put(id, Phrase { ..saved, links })
 }
 
-// Returns the word's id. `field` is where the form shows why a new word can't be added.
+// Returns the word's id. `added` has the ids of those that this form has added, and `field` is
+// where it shows why one can't be.
 fn find_or_add(
   edit words: state.Words,
+  edit added: Set<Text>,
   new_id: Str,
   spelling: Spelling,
   meaning: Meaning?,
@@ -59,9 +63,22 @@ fn find_or_add(
     (old words).row(id) is none or words.row(id) == (old words).row(id)
   }
 
-  if words.find(it => it.spelling, russian.key(spelling)) is some((id, _)) { return id }
+  if words.find(it => it.spelling, russian.key(spelling)) is some((id, word)) {
+    if added.has(id)
+        and meaning is some(second)
+        and unicode.trim(second) != unicode.trim(word.meaning) {
+      fail calls.invalid(
+        "A row above gives this word another meaning. To keep two words apart, add a hint in brackets.",
+        field: "{field}.spelling",
+      )
+    }
+
+    return id
+  }
+
   vocabulary.check_letters(spelling, "{field}.spelling")
   given = meaning else fail calls.invalid("Say what this new word means.", field: "{field}.meaning")
   words.insert(new_id, Word { spelling, meaning: given })
+  _ = added.add(new_id)
   new_id
 }
