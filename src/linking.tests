@@ -1,10 +1,10 @@
 import calls { Edit }
-import test_tabs { css }
+import test_tabs { BrowserTab, css }
 import server/scenarios
 import ./account { joined }
 import ./hotel { Hotel, link_call, seen_by }
 import ./main { play }
-import ./rows { Wording }
+import ./rows { Settings, Wording }
 import ./phrases
 
 with scenarios
@@ -263,5 +263,75 @@ test "every meaning that the tutor gives a new word is saved, or else nothing is
       given = choices[row].meaning else continue
       expect saved.words.any(it => it.id == link.word_id and it.meaning.trim() == given.trim())
     }
+  })
+}
+
+// ## Links that would overfill a week
+
+// Weeks 1 and 2 are both full, and week 2 has its ваш from week 1.
+fn two_full_weeks() -> Hotel {
+  team = Hotel()
+  team.set(Settings { limit: 3, week_count: 4 })
+  _ = team.placed(team.ann, "Вот ваш ключ", 1)
+  _ = team.placed(team.bo, "Ваш стол уже готов", 2)
+  team
+}
+
+// Opens the form of week 1's phrase, and clears one of its words.
+fn clear(team: Hotel, form: Str) -> BrowserTab {
+  tab = team.tutor.open_tab("/phrases/{team.saved().phrases[0].id}")
+  tab.click("Change the links")
+  tab.type("Word for {form}", "")
+  tab
+}
+
+fn counts(team: Hotel) -> List<Text> { team.admin.open_tab("/").texts(css(".overview b"))[..3] }
+
+const save = "Save the links of Вот ваш ключ"
+
+test "the tutor is shown the week that new links would overfill, and may cancel or go ahead"
+    with test_tabs {
+  play(() => {
+    team = two_full_weeks()
+    (before, tab) = (team.saved(), clear(team, "ваш"))
+    tab.type("Word for ключ", "ключик")
+    tab.type("Meaning of ключ", "little key")
+    tab.click(save)
+    expect team.saved() == before
+    expect tab.has_text(css("dialog"), "Week 2 would go from 3 to 4 new words.")
+
+    tab.click(css("dialog button", text: "Cancel"))
+    expect team.saved() == before and counts(team) == ["3", "3", "0"]
+    expect tab.value("Word for ваш") == "" and tab.value("Word for ключ") == "ключик"
+    expect tab.value("Meaning of ключ") == "little key"
+
+    tab.click(save)
+    tab.click("Save anyway")
+    expect counts(team) == ["2", "4", "0"] and tab.has_text(css("tbody"), "little key")
+  })
+}
+
+test "links that overfill nothing are saved at once" with test_tabs {
+  play(() => {
+    team = two_full_weeks()
+    clear(team, "вот").click(save)
+    expect counts(team) == ["2", "3", "0"]
+  })
+}
+
+test "if the overfilled week changes while the tutor is asked, they're asked again" with test_tabs {
+  play(() => {
+    team = two_full_weeks()
+    tab = clear(team, "ваш")
+    tab.click(save)
+    expect tab.has_text(css("dialog"), "Week 2 would go from 3 to 4 new words.")
+    team.bo.move(team.saved().phrases[1].id, 3)
+    scenarios.wait(each(0s, 15s))  // The page may or may not have heard of that.
+
+    tab.click("Save anyway")
+    expect counts(team) == ["3", "0", "3"] and not tab.has_text(css("dialog"), "Week 2")
+    expect tab.has_text(css("dialog"), "Week 3 would go from 3 to 4 new words.")
+    tab.click("Save anyway")
+    expect counts(team) == ["2", "0", "4"]
   })
 }
