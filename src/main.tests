@@ -151,6 +151,11 @@ fn Model.fits(self, at: Int, week: Int) -> Bool {
   @moved(at, week).new_in(week) <= max(@limit, @new_in(week))
 }
 
+// The weeks that a change takes over the limit, or further over it.
+fn Model.overfilled_in(self, after: Model) -> List<Int> {
+  [1, 2, 3, 4].filter(week => after.new_in(week) > @limit and after.new_in(week) > @new_in(week))
+}
+
 // Returns whether the step is allowed.
 fn Model.apply(edit self, step: Step) -> Bool {
   match step {
@@ -236,6 +241,20 @@ fn expect_page(team: Hotel, model: Model, opened: Position) {
   }
 }
 
+// Takes the steps on both the server and the model, after placing each phrase as `opening` says.
+fn follow(team: Hotel, opening: [ModelWeek; 6], steps: [Step]) -> Model {
+  team.set(Settings { limit: 3, week_count: 4 })
+  ids = List.filled_by(texts.size, at => team.linked([team.ann, team.bo][at % 2], texts[at]))
+  var model = Model {}
+  for step in List.filled_by(texts.size, at => Step.move(at, opening[at])) + steps {
+    is_allowed = model.apply(step)
+    expect is_allowed != (perform(team, ids, step) fails _)
+  }
+
+  expect team.saved().phrases.map(phrase => phrase.week else 0) == model.weeks
+  model
+}
+
 test "whatever people do, the server allows what the model does, and the page shows its figures" (
   opening: [ModelWeek; 6],
   steps: List<Step>,
@@ -244,15 +263,43 @@ test "whatever people do, the server allows what the model does, and the page sh
   set_time_limit(10m)
   play(() => {
     team = Hotel()
-    team.set(Settings { limit: 3, week_count: 4 })
-    ids = List.filled_by(texts.size, at => team.linked([team.ann, team.bo][at % 2], texts[at]))
-    var model = Model {}
-    for step in List.filled_by(texts.size, at => Step.move(at, opening[at])) + steps {
-      is_allowed = model.apply(step)
-      expect is_allowed != (perform(team, ids, step) fails _)
-    }
+    expect_page(team, follow(team, opening, steps), opened)
+  })
+}
 
-    expect team.saved().phrases.map(phrase => phrase.week else 0) == model.weeks
-    expect_page(team, model, opened)
+test "links overfill a week only once the tutor has agreed to just that, and others take one step" (
+  opening: [ModelWeek; 6],
+  limit: ModelLimit,
+) with scenarios, test_tabs {
+  set_time_limit(10m)
+  play(() => {
+    team = Hotel()
+    var model = follow(team, opening, [:set_limit(limit)])
+    tab = team.tutor.open_tab("/")
+
+    // Each phrase of several words loses its first, and then gets it back.
+    for at in [0, 1, 2, 3, 5, 0, 1, 2, 3, 5] {
+      (was, saved, first) = (copy model, team.saved(), texts[at].cut(' ').0)
+      expect model.apply(:relink(at))
+      tab.click(texts[at])
+      tab.click("Change the links")
+      tab.type("Word for {first}", if model.uncounted[at] == 1 { "" } else { first })
+      tab.press("tab")  // This closes the field's suggestions.
+      tab.click("Save the links of {texts[at]}")
+
+      warnings = was.overfilled_in(model).map(week => {
+        "Week {week} would go from {was.new_in(week)} to {model.new_in(week)} new words."
+      })
+
+      if not warnings.is_empty() {
+        expect team.saved() == saved
+        expect tab.texts(css("dialog p")) == [warnings.join(" ")]
+        tab.click("Save anyway")
+      }
+
+      expect tab.is_visible("Change the links")
+      tab.click("Course")
+      expect tab.texts(css(".overview b")) == [1, 2, 3, 4].map(week => "{model.new_in(week)}")
+    }
   })
 }
