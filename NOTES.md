@@ -27,6 +27,8 @@ The brief leaves these open. Each says what the app does until the owner decides
 10. Nothing that a phrase depends on disappears: its department, its words and its week.
 11. Nobody's move has an effect on other weeks that they weren't shown.
 12. Only an admin changes the departments and their heads.
+13. A week goes over the limit, or further over it, through a change of links only if the tutor was shown just that, and agreed.
+14. A course that an older build saved opens with the same links and counts, and a phrase with ё keeps its words when its form is saved untouched.
 
 ## Other rules
 - A postponement may take another week over the limit, once the head has been shown that. The week is flagged, and can't be marked as taught until it fits. Lowering the limit may do the same, and needs no warning.
@@ -35,6 +37,7 @@ The brief leaves these open. Each says what the app does until the owner decides
 - The count takes all staff to attend every week, so a word that any department's phrase has introduced is known to everyone.
 - A phrase's Russian has to have Cyrillic in it, and a vocabulary word can be given only Russian letters, stress marks, digits and a keyboard's punctuation. So a Latin ë or a Greek ό is refused. A word that already has one stays until the tutor corrects it.
 - When two departments bring a word in the same week, both are credited with it, and the week counts it once, in the color of the older phrase.
+- Before saving links that would overfill weeks, the tutor is shown each week's counts, and may go ahead or cancel. Cancelling keeps what they typed. If the weeks or counts have changed by then, they're asked again, even if no week would be overfilled any more.
 - A person heads at most one department, and a department may have several heads.
 - A phrase's forms that differ in е and ё get a row each in the tutor's form, and changing one letter into the other changes the phrase's words. It doesn't make it another phrase, when looking for a repeat.
 - In the vocabulary, spellings that differ only in case, in stress marks or in ё and е are one word. To keep two such words apart, add a hint, as in "замок (дверной)".

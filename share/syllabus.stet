@@ -175,6 +175,38 @@ pub spec fn gains_a_word(before: FirstWeeks, after: FirstWeeks, week: Int) -> Bo
   any word: Text { after.get(word) == week and before.get(word) != week }
 }
 
+// A week that a change takes over the limit, or further over it, with its counts.
+pub data Overfill { week: Int, count_before: Int, count_after: Int }
+
+// Unlike `effects`, this suits any change. New links can give a week some words and take others.
+pub fn overfills(before: FirstWeeks, after: FirstWeeks, limit: Int) -> List<Overfill> {
+  claim every it: Overfill {
+    result.has(it)
+      == (it.count_before == new_in(before, it.week).size()
+        and it.count_after == new_in(after, it.week).size()
+        and it.count_after > limit
+        and it.count_after > it.count_before)
+  }
+
+  shifted = after.keys().filter(word => after.get(word) != before.get(word))
+  gaining = Set.of(shifted.filter_map(word => after.get(word))).keys().sorted()
+  prove every week: Int {
+    gaining.has(week) or new_in(after, week).size() <= new_in(before, week).size()
+  } by {
+    if not gaining.has(week) {
+      sets.compare_sizes(new_in(after, week), new_in(before, week))
+    }
+  }
+
+  gaining
+    .map(week => Overfill {
+      week,
+      count_before: count_in(before, week),
+      count_after: count_in(after, week),
+    })
+    .filter(it => it.count_after > max(limit, it.count_before))
+}
+
 // ## What the brief asks for
 
 spec fn is_used_in(placements: [Placement], word: Text, week: Int) -> Bool {

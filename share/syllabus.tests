@@ -44,3 +44,17 @@ test "a postponement overflows the week that gains words, and not the full one t
   expect effects(before, first_weeks(staying), ["key"], 1).overflows
     == [Overflow { week: 3, word_count: 2 }]
 }
+
+test "a week is overfilled if it ends up over the limit and fuller, and those come in order" {
+  before = first_weeks(placements)
+  after = first_weeks([
+    Placement { week: 4, words: ["room", "soap", "bed"] },
+    Placement { week: 1, words: ["your", "key", "tea"] },  // It has swapped one word for another.
+    Placement { week: 2, words: ["clean", "towel", "bill"] },
+  ])
+  expect overfills(before, after, 3).is_empty()
+  expect overfills(before, after, 2) == [
+    Overfill { week: 2, count_before: 2, count_after: 3 },
+    Overfill { week: 4, count_before: 0, count_after: 3 },
+  ]
+}

@@ -80,7 +80,7 @@ fn head_and_tutor(admin: TestClient, name: Str) -> Head {
 fn do_everything(head: Head, text: Str) {
   client = head.client
   (kept, deleted) = (head.add(text), head.add("Счёт"))
-  for id in [kept, deleted] { client.send(link_call(seen_by(client, id))) }
+  for id in [kept, deleted] { expect client.send(link_call(seen_by(client, id))) is :saved }
   wording = seen_by(client, kept).wording
   _ = client.send(Server.phrases.reword(kept, Edit.of(wording, Wording {
     ..wording,

@@ -2,11 +2,11 @@
 import calls { Edit, ExportCall, Seen }
 import server/scenarios { TestClient }
 import ../share/russian
-import ../share/syllabus { Placement }
+import ../share/syllabus { Overfill, Placement }
 import ./account { signed_in }
 import ./course { Course, Phrase }
 import ./departments
-import ./linking { Choice, Subject }
+import ./linking { Choice, Outcome, Subject }
 import ./moves { Move }
 import ./people { invited }
 import ./phrases
@@ -45,7 +45,11 @@ pub fn Head.add(self, text: Str, meaning: Str = "Some meaning") -> Text {
 
 // Links each of a phrase's forms to the word that's spelled like it. A new word's meaning is its
 // sound.
-pub fn link_call(phrase: Phrase, skips_first: Bool = false) -> ExportCall<()> {
+pub fn link_call(
+  phrase: Phrase,
+  skips_first: Bool = false,
+  agreed: [Overfill] = [],
+) -> ExportCall<Outcome> {
   text = phrase.wording.russian
   var choices = russian.forms(text)
     .map(form => Choice { form, spelling: form, meaning: russian.in_turkish_letters(form) })
@@ -53,13 +57,15 @@ pub fn link_call(phrase: Phrase, skips_first: Bool = false) -> ExportCall<()> {
   Server.linking.link(
     Seen.of(Subject { id: phrase.id, russian: text, links: phrase.links }),
     choices,
+    agreed,
   )
 }
 
 // Has a head add a phrase and the tutor link it, and returns its id.
 pub fn Hotel.linked(self, head: Head, text: Str) -> Text {
   id = head.add(text)
-  @tutor.send(link_call(seen_by(@tutor, id)))
+  outcome = @tutor.send(link_call(seen_by(@tutor, id)))
+  expect outcome is :saved
   id
 }
 

@@ -3,9 +3,11 @@ import calls { Seen }
 import unicode
 import server/backend { Tx, User }
 import ../share/russian
+import ../share/sets
+import ../share/syllabus { Overfill, new_in }
 import ./access
 import ./rows { Link, Meaning, Phrase, Spelling, Word }
-import ./state { State }
+import ./state { State, first_weeks, introduced }
 import ./vocabulary
 
 // What the tutor's choices depend on. If the phrase has been reworded or linked since, they're
@@ -16,13 +18,25 @@ pub data Subject { id: Text, russian: Text, links: List<Link> }
 // be counted, such as a name, and only a word that's new to the vocabulary needs a `meaning`.
 pub data Choice { form: Text, spelling: Spelling?, meaning: Meaning? }
 
+// Links aren't saved until the tutor has agreed to just the weeks that they would overfill.
+pub type Outcome = saved | unsaved(overfills: List<Overfill>)
+
 export mutation link(
   user: User,
   edit db: State,
   edit tx: Tx,
   seen: Seen<Subject>,
   choices: List<Choice>,
-) {
+  agreed: List<Overfill> = [],
+) -> Outcome {
+  // Whatever is saved overfills just the weeks that were agreed to, by just that much.
+  claim if succeeds and not tx.saves_nothing() { tells_all(agreed, old db, db) }
+
+  // Otherwise the page is told what saving would do.
+  claim if succeeds and result is :unsaved(listed) {
+    tx.saves_nothing() and listed != agreed and tells_all(listed, old db, db)
+  }
+
   id = seen.value.id
   saved = access.phrase(db, user, id, :link)
   seen.check_unchanged(Subject { id, russian: saved.wording.russian, links: saved.links })
@@ -45,7 +59,49 @@ export mutation link(
   }
 
   if links.is_empty() { fail calls.invalid("Link at least one word.") }
+  overfills = put_links(edit db, id, saved, links)
+  if overfills == agreed { return :saved }
+  tx.dry_run()  // This discards the links and the new words.
+  :unsaved(overfills)
+}
+
+spec fn tells_all(listed: [Overfill], before: State, after: State) -> Bool {
+  every it: Overfill {
+    listed.has(it)
+      == (it.count_before == introduced(before.phrases, it.week).size()
+        and it.count_after == introduced(after.phrases, it.week).size()
+        and it.count_after > max(after.settings.limit, it.count_before))
+  }
+}
+
+fn put_links(edit db: State, id: Str, saved: Phrase, links: List<Link>) -> List<Overfill> {
+  proved require db.phrases.row(id) == saved
+  claim tells_all(result, old db, db)
+
+  // Most linking is of waiting phrases, which no week counts.
+  if saved.week is none {
+    db.phrases.put(id, Phrase { ..saved, links })
+    prove every week: Int {
+      introduced(db.phrases, week).size() <= introduced((old db).phrases, week).size()
+    } by {
+      sets.compare_sizes(introduced(db.phrases, week), introduced((old db).phrases, week))
+    }
+
+    return []
+  }
+
+  before = first_weeks(db.phrases)
   db.phrases.put(id, Phrase { ..saved, links })
+  after = first_weeks(db.phrases)
+  prove every week: Int {
+    new_in(before, week).size() == introduced((old db).phrases, week).size()
+      and new_in(after, week).size() == introduced(db.phrases, week).size()
+  } by {
+    sets.compare_sizes(new_in(before, week), introduced((old db).phrases, week))
+    sets.compare_sizes(new_in(after, week), introduced(db.phrases, week))
+  }
+
+  syllabus.overfills(before, after, db.settings.limit)
 }
 
 // Returns the word's id. `added` has the ids of those that this form has added, and `field` is

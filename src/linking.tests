@@ -1,4 +1,5 @@
 import calls { Edit }
+import tasks
 import test_tabs { BrowserTab, css }
 import server/scenarios
 import ./account { joined }
@@ -19,7 +20,7 @@ test "only the tutor, or an admin standing in, links a phrase" with test_tabs {
         and e.message == "Only the tutor can link a phrase to its words."
     }
 
-    for linker in [tutor, admin] { linker.send(link_call(seen_by(linker, id))) }
+    for linker in [tutor, admin] { expect linker.send(link_call(seen_by(linker, id))) is :saved }
   })
 }
 
@@ -91,7 +92,7 @@ test "an admin's old screen can't undo the links that the tutor has made since" 
   play(() => {
     team = Hotel()
     shown = seen_by(team.admin, team.ann.add("Ваш ключ"))
-    team.tutor.send(link_call(shown, skips_first: true))
+    expect team.tutor.send(link_call(shown, skips_first: true)) is :saved
     expect team.admin.send(link_call(shown)) fails e and e.code == "changed_elsewhere"
     expect seen_by(team.admin, shown.id).links.size == 1
   })
@@ -204,7 +205,7 @@ test "the tutor can leave out всё and count все" with test_tabs {
   play(() => {
     team = Hotel()
     id = team.ann.add("Всё, все")
-    team.tutor.send(link_call(seen_by(team.tutor, id), skips_first: true))
+    expect team.tutor.send(link_call(seen_by(team.tutor, id), skips_first: true)) is :saved
     tab = team.tutor.open_tab("/phrases/{id}")
     tab.click("Change the links")
     expect tab.value("Word for всё") == "" and tab.value("Word for все") == "все"
@@ -256,7 +257,7 @@ test "every meaning that the tutor gives a new word is saved, or else nothing is
       return
     }
 
-    team.tutor.send(Server.linking.link(seen, choices))
+    expect team.tutor.send(Server.linking.link(seen, choices)) is :saved
     saved = team.saved()
     expect saved.words.size == Set.of(entries.map(it => it.spelling == 2)).size
     for row, link in saved.phrases[0].links {
@@ -333,5 +334,87 @@ test "if the overfilled week changes while the tutor is asked, they're asked aga
     expect tab.has_text(css("dialog"), "Week 3 would go from 3 to 4 new words.")
     tab.click("Save anyway")
     expect counts(team) == ["2", "0", "4"]
+  })
+}
+
+test "and so they are if its count has changed, or it no longer overfills" with test_tabs {
+  play(() => {
+    team = two_full_weeks()
+    tab = clear(team, "ваш")
+    tab.click(save)
+    team.set(Settings { limit: 4, week_count: 4 })
+    _ = team.placed(team.bo, "Ваш халат", 2)
+    tab.click("Save anyway")
+    expect tab.has_text(css("dialog"), "Week 2 would go from 4 to 5 new words.")
+
+    team.set(Settings { limit: 5, week_count: 4 })
+    tab.click("Save anyway")
+    expect counts(team) == ["3", "4", "0"] and tab.has_text(css("dialog"), "overfill no week")
+    tab.click("Save")
+    expect counts(team) == ["2", "5", "0"]
+  })
+}
+
+test "the tutor is shown every such week, and going ahead can't undo an admin's links meanwhile"
+    with test_tabs {
+  play(() => {
+    team = two_full_weeks()
+    _ = team.placed(team.bo, "Вот один, два, три", 3)
+    tab = clear(team, "вот")
+    tab.type("Word for ваш", "")
+    tab.click(save)
+    expect tab.texts(css("dialog p"))
+      == ["Week 2 would go from 3 to 4 new words. Week 3 would go from 3 to 4 new words."]
+
+    shown = team.saved().phrases[0]
+    choices = [("вот", "вот"), ("ваш", "ваш"), ("ключ", "стол")].map(((form, spelling)) => Choice {
+      form,
+      spelling,
+      meaning: none,
+    })
+
+    seen = Seen.of(Subject { id: shown.id, russian: shown.wording.russian, links: shown.links })
+    expect team.admin.send(Server.linking.link(seen, choices)) is :saved
+    admins = team.saved()
+    scenarios.wait(each(0s, 15s))
+    tab.click("Save anyway")
+    expect team.saved() == admins and tab.has_text(css(".form-error"), "changed")
+  })
+}
+
+test "the tutor is asked once, and the links are saved, whatever the network does" with test_tabs {
+  play(() => {
+    team = two_full_weeks()
+    (tab, trouble) = (clear(team, "ваш"), each(0..3))
+    for (button, expected) in [(save, "3 3 0"), ("Save anyway", "2 4 0")] {
+      tab.set_network(match trouble {
+        0 => :lost_request(1)
+        1 => :lost_reply(1)
+        else => :repeat(5s)
+      })
+
+      tab.click(button)
+      scenarios.wait(45s)
+      expect counts(team).join(" ") == expected
+    }
+
+    expect tab.count(css("dialog")) == 0 and tab.is_visible("Change the links")
+  })
+}
+
+test "if the tutor goes ahead just as a head moves a phrase, one of them has to look again" {
+  play(() => {
+    team = two_full_weeks()
+    id = team.placed(team.ann, "Вот один, два, три", 3)
+    shown = team.saved()
+    agreed = [Overfill { week: 3, count_before: 3, count_after: 4 }]
+    linking = link_call(shown.phrases[0], skips_first: true, agreed: agreed)
+    moving = hotel.move_call(shown, id, 4)
+    _ = simulate(only: [], () => tasks.map_index(2, i => {
+      if i == 0 { team.tutor.post_call(linking) } else { team.ann.client.post_call(moving) }
+    }))
+
+    phrases = team.saved().phrases
+    expect (phrases[0].links.size, phrases[2].week else 0) is (2, 3) | (3, 4)
   })
 }

@@ -205,7 +205,8 @@ fn perform(team: Hotel, ids: [Text], step: Step) {
     :relink(at) => {
       phrase = seen_by(team.tutor, ids[at])
       counts_all = phrase.links.size == texts[at].words().list().size
-      team.tutor.send(link_call(phrase, skips_first: counts_all))
+      :unsaved(agreed) = team.tutor.send(link_call(phrase, skips_first: counts_all)) else return
+      expect team.tutor.send(link_call(phrase, skips_first: counts_all, agreed: agreed)) is :saved
     }
   }
 }

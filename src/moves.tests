@@ -95,7 +95,7 @@ test "an old screen can't place a phrase that has become another, even if both a
     stale = move_call(team.saved(), id, 2)
     change = Edit.of(seen_by(ann, id).wording, Wording { russian: "Вот ключ", meaning: "The key" })
     _ = ann.send(Server.phrases.reword(id, change))
-    team.tutor.send(hotel.link_call(seen_by(team.tutor, id)))
+    expect team.tutor.send(hotel.link_call(seen_by(team.tutor, id))) is :saved
     expect ann.send(stale) fails e and e.code == "changed_elsewhere"
   })
 }

@@ -122,7 +122,7 @@ test "changing ё to е changes a phrase's words, and adding a stress mark doesn
     for text in ["Все включено.", "Всё включено."] {
       reword_to(team.ann, id, text)
       expect seen_by(team.tutor, id).links.is_empty()
-      team.tutor.send(hotel.link_call(seen_by(team.tutor, id)))
+      expect team.tutor.send(hotel.link_call(seen_by(team.tutor, id))) is :saved
     }
   })
 }

@@ -202,7 +202,8 @@ fn happen(team: Hotel, meanwhile: Meanwhile, week: Int) {
       change = Edit.of(phrase.wording, Wording { ..phrase.wording, note: "At the door" })
       _ = team.bo.client.send(Server.phrases.reword(id, change))
     }
-    :relink => team.admin.send(link_call(seen_by(team.admin, id), skips_first: true))
+    :relink =>
+      expect team.admin.send(link_call(seen_by(team.admin, id), skips_first: true)) is :saved
     :respell => correct(team, word, it => { it.spelling = "другое" })
     :redefine => correct(team, word, it => { it.meaning = "Something else" })
     :raise_limit => team.set(Settings { limit: 5, week_count: 4 })

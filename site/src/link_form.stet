@@ -1,9 +1,11 @@
 // The form in which the tutor links a phrase, with a row for each of its words.
-import calls
+import calls { Seen }
 import widgets/combobox
+import widgets/dialog
 import ../../share/russian
+import ../../share/syllabus { Overfill }
 import ../../src/course { Phrase }
-import ../../src/linking { Subject }
+import ../../src/linking { Choice, Subject }
 import ./dictionary { Dictionary }
 import ./plan { Plan }
 
@@ -15,13 +17,7 @@ pub view LinkForm(plan: Plan, known: Dictionary, phrase: Phrase, on.save, childr
     links: phrase.links,
   })
 
-  <form
-    class="link-form"
-    on.submit={
-      await Server.linking.link(@decision.seen, form)
-      await on.save()
-    }
-  >
+  <form class="link-form" on.submit={if await save_links(@decision.seen, form) { await on.save() }}>
     <div class="choice captions" aria-hidden="true">
       <span>"In the phrase"</span><span>"Vocabulary word"</span><span>"Meaning"</span>
     </div>
@@ -40,6 +36,33 @@ pub view LinkForm(plan: Plan, known: Dictionary, phrase: Phrase, on.save, childr
       children()
     </footer>
   </form>
+}
+
+// Returns false if the tutor cancels, on seeing the weeks that the links would overfill.
+fn save_links(seen: Seen<Subject>, choices: List<Choice>) -> Bool {
+  var agreed = List<Overfill>()
+  loop {
+    :unsaved(overfills) = await Server.linking.link(seen, choices, agreed) else return true
+    if not await agrees_to(overfills, not agreed.is_empty()) { return false }
+    agreed = overfills
+  }
+}
+
+fn agrees_to(overfills: [Overfill], has_changed: Bool) -> Bool {
+  news = if has_changed { "The course has just changed. " } else { "" }
+  if overfills.is_empty() {
+    return await dialog.confirm("{news}These links would now overfill no week.", accept: "Save")
+  }
+
+  weeks = overfills.map(
+    it => "Week {it.week} would go from {it.count_before} to {it.count_after} new words."
+  )
+  await dialog.confirm(
+    "{news}These links would take {overfills.size.with_noun("week", "weeks")} over the limit.",
+    detail: weeks.join(" "),
+    accept: "Save anyway",
+    is_destructive: true,
+  )
 }
 
 // Once a phrase is linked, a form without a link is one that the tutor chose to leave out.
