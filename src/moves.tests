@@ -1,12 +1,12 @@
 import calls { Edit }
 import tasks
-import test_tabs { css }
+import test_tabs { BrowserTab, css }
 import server/scenarios { becomes_true, wait }
 import ./account { joined }
 import ./hotel { Hotel, move_call, seen_by }
 import ./main { play }
 import ./phrases
-import ./rows { Wording }
+import ./rows { Settings, Wording }
 
 with scenarios
 
@@ -219,6 +219,43 @@ test "taking a phrase out shows the words that go, and the week that it overfill
     tab.click("Place Ваш ключ")
     tab.click(week_button("Week 3"))
     expect tab.is_enabled("Place in week 3")
+  })
+}
+
+// Opens the dialog of a phrase whose two words week 2 leans on.
+fn leaned_on(limit: rows.Limit) -> BrowserTab {
+  team = Hotel()
+  team.set(Settings { limit, week_count: 4 })
+  _ = team.placed(team.ann, "Вот ключ", 1)
+  _ = team.placed(team.bo, "Вот ваш новый ключ", 2)
+  tab = team.ann.client.open_tab("/")
+  tab.click("Move Вот ключ")
+  tab
+}
+
+test "a postponement that overfills another week warns of that, and isn't suggested"
+    with test_tabs {
+  play(() => {
+    tab = leaned_on(3)
+    expect tab.texts(css(".destinations button")) == [
+      "Week 1 It's here now", "Week 2 No room", "Week 3 Overfills week 2",
+      "Week 4 Overfills week 2", "Later Waiting list Overfills week 2",
+    ]
+    expect tab.count(css(".destinations :is(.is-free, [aria-pressed=true])")) == 0
+    expect tab.texts(css("dialog .alert")) == ["Choose a week, or Later."]
+
+    tab.click(week_button("Week 3"))
+    tab.click("Postpone to week 3")
+    expect tab.texts(css(".overview b")) == ["0", "4", "0", "0"]
+  })
+}
+
+test "with a higher limit, the same postponement is free" with test_tabs {
+  play(() => {
+    tab = leaned_on(4)
+    expect tab.texts(css(".destinations [aria-pressed=true]")) == ["Week 2 +2 words"]
+    expect tab.texts(css(".destinations .is-free")) == ["Week 3 Free", "Week 4 Free"]
+    expect tab.count(css(".destinations .warning")) == 0
   })
 }
 
