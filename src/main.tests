@@ -1,5 +1,5 @@
 // Scenes run the real main on a simulated network, disk and clock. hotel.tests has their cast.
-import test_tabs { css }
+import test_tabs { BrowserTab, css }
 import server/scenarios { TestClient, anonymous, checkpoint, kill, start }
 import ./account { mailed_code, signed_in }
 import ./hotel { Hotel, link_call, move_call, seen_by }
@@ -187,12 +187,21 @@ fn Model.status(self, at: Int) -> Text {
   "Free from week {week}"
 }
 
-// What a phrase's dialog should say of a week.
+// What a phrase's dialog should say on a week's button.
 fn Model.offer(self, at: Int, week: Int) -> Text {
-  if week == @weeks[at] { return "It's here now" }
-  if not @fits(at, week) { return "No room" }
-  added = @moved(at, week).new_in(week) - @new_in(week)
-  if added == 0 { "Free" } else { "+{added.with_noun("word", "words")}" }
+  (moved, name) = (@moved(at, week), if week == 0 { "Later Waiting list" } else { "Week {week}" })
+  if week == @weeks[at] { return "{name} It's here now" }
+  if not @fits(at, week) { return "{name} No room" }
+  (added, harmed) = (moved.new_in(week) - @new_in(week), @overfilled_in(moved))
+  var parts: List<Text> = [name]
+  if added > 0 { parts.push("+{added.with_noun("word", "words")}") }
+  if added == 0 and week > 0 and harmed.is_empty() { parts.push("Free") }
+  if not harmed.is_empty() {
+    noun = if harmed.size == 1 { "week" } else { "weeks" }
+    parts.push("Overfills {noun} {harmed.map(it => "{it}").join(", ")}")
+  }
+
+  parts.join(" ")
 }
 
 fn perform(team: Hotel, ids: [Text], step: Step) {
@@ -211,6 +220,25 @@ fn perform(team: Hotel, ids: [Text], step: Step) {
   }
 }
 
+// Opens a phrase's dialog, and reads its buttons.
+fn expect_offers(tab: BrowserTab, model: Model, at: Int) {
+  from = model.weeks[at]
+  tab.click("{if from == 0 { "Place" } else { "Move" }} {texts[at]}")
+  var weeks = List.filled_by(4 - model.taught, index => model.taught + 1 + index)
+  if from > 0 { weeks.push(0) }
+  offers = weeks.map(week => model.offer(at, week))
+  expect tab.texts(css(".destinations button")) == offers
+  expect tab.texts(css(".destinations .is-free")) == offers.filter(it => it.ends_with("Free"))
+  expect tab.texts(css(".destinations button:has(.warning)"))
+    == offers.filter(it => it.contains("Overfills"))
+
+  if from == 0 { return }
+  harmless =
+    weeks.first_where(week => week > from and model.overfilled_in(model.moved(at, week)).is_empty())
+  expect tab.texts(css(".destinations [aria-pressed=true]")).first()
+    == harmless.map(week => model.offer(at, week))
+}
+
 // Reads the course as the head of phrase `opened` sees it, and then that phrase's dialog.
 fn expect_page(team: Hotel, model: Model, opened: Position) {
   tab = [team.ann, team.bo][opened % 2].client.open_tab("/")
@@ -227,10 +255,7 @@ fn expect_page(team: Hotel, model: Model, opened: Position) {
   }
 
   if 1 <= model.weeks[opened] <= model.taught { return }
-  tab.click("{if model.weeks[opened] == 0 { "Place" } else { "Move" }} {texts[opened]}")
-  expect tab.texts(css(".destinations small")).filter(label => label != "Waiting list")
-    == [1, 2, 3, 4][model.taught..].map(week => model.offer(opened, week))
-
+  expect_offers(tab, model, opened)
   for to in model.taught + 1..=4 {
     if to == model.weeks[opened] { continue }
     tab.click(css(".destinations button", showing: "Week {to}"))
@@ -301,6 +326,22 @@ test "links overfill a week only once the tutor has agreed to just that, and oth
       expect tab.is_visible("Change the links")
       tab.click("Course")
       expect tab.texts(css(".overview b")) == [1, 2, 3, 4].map(week => "{model.new_in(week)}")
+    }
+  })
+}
+
+test "a move's dialog warns of just the choices that overfill a week, and opens on none of them" (
+  opening: [ModelWeek; 6],
+  limit: ModelLimit,
+) with scenarios, test_tabs {
+  set_time_limit(10m)
+  play(() => {
+    team = Hotel()
+    model = follow(team, opening, [:set_limit(limit)])
+    tabs = [team.ann, team.bo].map(head => head.client.open_tab("/"))
+    for at in 0..texts.size {
+      expect_offers(tabs[at % 2], model, at)
+      tabs[at % 2].press("escape")
     }
   })
 }
