@@ -129,10 +129,12 @@ dialog.move { width: 42rem; margin-top: 6vh; max-height: 88vh }
 .destinations button { display: grid; gap: 0; justify-content: center; padding: 0.45rem 0.25rem; border: 1px solid var(--border); border-radius: var(--radius); text-align: center }
 .destinations small { color: var(--muted-foreground) }
 .destinations .is-free small { color: var(--success); font-weight: 600 }
+.destinations button:has(.warning) { background: var(--warning-soft) }
+.destinations small.warning { color: var(--warning); font-weight: 600; white-space: normal }
 .destinations .is-over { background: var(--destructive-soft) }
 .destinations .is-over small { color: var(--destructive) }
 .destinations :disabled { border-style: dashed }
-.destinations [aria-pressed=true] { border-color: var(--primary); box-shadow: 0 0 0 1px var(--primary); background: var(--selected) }
+.destinations button[aria-pressed=true] { border-color: var(--primary); box-shadow: 0 0 0 1px var(--primary); background: var(--selected) }
 .consequences, .consequences > li { display: grid; gap: 0.5rem }
 .consequences > li { margin: 0; padding: 0.75rem 1rem; border-radius: var(--radius); background: var(--muted) }
 .consequences > .no-change { background: var(--success-soft) }

@@ -26,6 +26,12 @@ pub view MoveButton(phrase: Phrase, on.open: Text) {
 pub view MoveDialog(plan: Plan, phrase: Phrase, on.close) {
   live choices = preview.destinations(plan, phrase)
   var to = suggested_week(plan, phrase, @choices)
+  var is_chosen = @to is not none  // Once it is, a `to` of none is the waiting list.
+
+  fn choose(week: Int?) {
+    @to = week
+    @is_chosen = true
+  }
 
   <dialog.Dialog class="move" aria-label="Choose a week" on.close={on.close()}>
     <div class="stack">
@@ -35,27 +41,26 @@ pub view MoveDialog(plan: Plan, phrase: Phrase, on.close) {
           is_current = choice.week == phrase.week
           <button
             class="plain"
-            class.is-free={choice.added == 0 and not is_current}
+            class.is-free={choice.is_free() and not is_current}
             class.is-over={not choice.fits}
             disabled={is_current}
             aria-pressed={@to == choice.week}
             autofocus={@to == choice.week}
-            on.click={@to = choice.week}
+            on.click={choose(choice.week)}
           >
             <b>"Week {choice.week}"</b>
-            <small>
-              if is_current { "It's here now" } else { {cost(choice)} }
-            </small>
+            if is_current { <small>"It's here now"</small> } else { <Cost choice={choice}/> }
           </button>
         }
         if phrase.week is not none {
-          <button class="plain" aria-pressed={@to is none} on.click={@to = none}>
+          <button class="plain" aria-pressed={@is_chosen and @to is none} on.click={choose(none)}>
             <b>"Later"</b><small>"Waiting list"</small>
+            <OverfillWarning weeks={preview.overfilled_without(plan, phrase)}/>
           </button>
         }
       </div>
-      if @to == phrase.week {
-        <p class="alert">{advice(phrase, @choices)}</p>
+      if not @is_chosen or @to == phrase.week {
+        <p class="alert">{advice(phrase, @choices, @is_chosen)}</p>
         <button on.click={on.close()}>"Close"</button>
       } else {
         <Decision
@@ -70,19 +75,36 @@ pub view MoveDialog(plan: Plan, phrase: Phrase, on.close) {
   </dialog.Dialog>
 }
 
-// The week where a waiting phrase comes free, or else the next one that has room for it.
+// The week where a waiting phrase comes free, or else the next one that has room for it and
+// overfills no other.
 fn suggested_week(plan: Plan, phrase: Phrase, choices: [Destination]) -> Int? {
   earliest = if plan.standing(phrase) is :free(week) { week } else { (phrase.week else 0) + 1 }
-  choices.first_where(choice => choice.fits and choice.week >= earliest)?.week
+  choices.first_where(it => it.fits and it.overfilled.is_empty() and it.week >= earliest)?.week
 }
 
-fn cost(choice: Destination) -> Text {
-  if not choice.fits { return "No room" }
-  if choice.added == 0 { "Free" } else { "+{choice.added.with_noun("word", "words")}" }
+view Cost(choice: Destination) {
+  if not choice.fits {
+    <small>"No room"</small>
+  } else if choice.is_free() {
+    <small>"Free"</small>
+  } else {
+    if choice.added > 0 { <small>"+{choice.added.with_noun("word", "words")}"</small> }
+    <OverfillWarning weeks={choice.overfilled}/>
+  }
 }
 
-fn advice(phrase: Phrase, choices: [Destination]) -> Text {
-  if phrase.week is some(week) { return "This phrase is now in week {week}." }
+view OverfillWarning(weeks: [Int]) {
+  if not weeks.is_empty() {
+    noun = if weeks.size == 1 { "week" } else { "weeks" }
+    <small class="warning">"Overfills {noun} {weeks.map(week => "{week}").join(", ")}"</small>
+  }
+}
+
+fn advice(phrase: Phrase, choices: [Destination], is_chosen: Bool) -> Text {
+  if phrase.week is some(week) {
+    return if is_chosen { "This phrase is now in week {week}." } else { "Choose a week, or Later." }
+  }
+
   if choices.any(choice => choice.fits) { return "Choose a week." }
   "No week has room for this phrase. The tutor can add weeks, or raise the limit."
 }

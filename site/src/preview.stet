@@ -5,7 +5,10 @@ import ../../src/moves { Move }
 import ./plan { Plan }
 
 // An open week that a phrase might go to, and how many new words that would add to it.
-pub data Destination { key week: Int, added: Int, fits: Bool }
+// `overfilled` has the weeks that the move would take over the limit, or further over it.
+pub data Destination { key week: Int, added: Int, fits: Bool, overfilled: List<Int> }
+
+pub fn Destination.is_free(self) -> Bool { @added == 0 and @overfilled.is_empty() }
 
 pub fn destinations(plan: Plan, phrase: Phrase) -> List<Destination> {
   claim every week: Int {
@@ -27,6 +30,22 @@ pub fn destinations(plan: Plan, phrase: Phrase) -> List<Destination> {
     }
   }
 
+  claim every it in result {
+    if plan.has_once(phrase) {
+      are_overfilled(it.overfilled, plan, plan.firsts_if_moved(phrase.id, it.week))
+    }
+  }
+
+  // Nobody takes a free week, and then finds that it has put some week over the limit.
+  claim every it in result {
+    if plan.has_once(phrase) and it.is_free() {
+      every week: Int {
+        new_in(plan.firsts_if_moved(phrase.id, it.week), week).size()
+          <= max(plan.course.settings.limit, new_in(plan.firsts, week).size())
+      }
+    }
+  }
+
   var found = List<Destination>()
   for week in plan.next_week()..=plan.course.settings.week_count {
     after = plan.firsts_if_moved(phrase.id, week)
@@ -38,10 +57,37 @@ pub fn destinations(plan: Plan, phrase: Phrase) -> List<Destination> {
       week,
       added,
       fits: added <= 0 or word_count <= plan.course.settings.limit,
+      overfilled: overfilled_weeks(plan, phrase, after),
     })
   }
 
   found
+}
+
+// The weeks that would be overfilled if the phrase went back to the waiting list.
+pub fn overfilled_without(plan: Plan, phrase: Phrase) -> List<Int> {
+  claim if plan.has_once(phrase) {
+    are_overfilled(result, plan, plan.firsts_if_moved(phrase.id, none))
+  }
+
+  proof one_item_is_one_move(plan, phrase, none)
+  overfilled_weeks(plan, phrase, plan.firsts_if_moved(phrase.id, none))
+}
+
+fn overfilled_weeks(plan: Plan, phrase: Phrase, after: FirstWeeks) -> List<Int> {
+  claim if syllabus.is_one_move(plan.firsts, after, phrase.word_ids) {
+    are_overfilled(result, plan, after)
+  }
+
+  effects = syllabus.effects(plan.firsts, after, phrase.word_ids, plan.course.settings.limit)
+  weeks = effects.overflows.map(over => over.week).sorted()
+  prove every week: Int {
+    if effects.overflows.has(syllabus.Overflow { week, word_count: count_in(after, week) }) {
+      weeks.has(week)
+    }
+  }
+
+  weeks
 }
 
 // A week that would gain these words, or lose them. One move never makes a week do both.
@@ -154,6 +200,14 @@ spec fn lists(words: [Word], id: Text) -> Bool {
 
 spec fn has_week(changes: [WeekChange], week: Int) -> Bool {
   any change in changes { change.week == week }
+}
+
+spec fn are_overfilled(listed: [Int], plan: Plan, after: FirstWeeks) -> Bool {
+  every week: Int {
+    listed.has(week)
+      == (new_in(after, week).size()
+        > max(plan.course.settings.limit, new_in(plan.firsts, week).size()))
+  }
 }
 
 spec fn touches(shifts: [Shift], week: Int) -> Bool {
