@@ -114,6 +114,27 @@ test "the waiting list says which phrases come free, and what the others cost" w
   })
 }
 
+test "once every week is taught, a phrase is free only when a week is added" with test_tabs {
+  play(() => {
+    team = Hotel()
+    team.set(Settings { week_count: 4 })
+    _ = team.placed(team.ann, "Вот ваш ключ", 1)
+    id = team.linked(team.ann, "Ваш ключ")
+    for week in 1..=4 { team.teach(week) }
+    for (week_count, status) in [(4, "Free once a week is added"), (5, "Free from week 5")] {
+      team.set(Settings { week_count })
+      tab = team.ann.client.open_tab("/")
+      expect tab.texts(css(".free-phrases .status")) == [status]
+      tab.visit("/phrases/{id}")
+      expect tab.texts(css(".status")) == [status]
+      tab.visit("/phrases")
+      tab.click(css("button:not(th button)", showing: "Status"))
+      tab.click(css("label", showing: "Free"))
+      expect tab.texts(css("tbody .status")) == [status]
+    }
+  })
+}
+
 test "the list of phrases says where each has got to, and can be filtered by that" with test_tabs {
   play(() => {
     team = Hotel.with_plan()
