@@ -184,7 +184,7 @@ fn Model.status(self, at: Int) -> Text {
   if missing > 0 { return "Needs {missing.with_noun("new word", "new words")}" }
   var week = @taught + 1
   while not @words(at).all(word => @known_by(week).has(word)) { week += 1 }
-  "Free from week {week}"
+  if week > 4 { "Free once a week is added" } else { "Free from week {week}" }
 }
 
 // What a phrase's dialog should say on a week's button.

@@ -110,7 +110,7 @@ pub fn Plan.standing(self, phrase: Phrase) -> Standing {
     :costs(count) => phrase.week is none
       and count > 0
       and count == phrase.word_ids.count(word => @firsts.get(word) is none)
-    :free(_) => true
+    :free(from) => from <= @course.settings.week_count
     :planned(week) => phrase.week == week and week > @course.lessons.size
     :taught(week) => phrase.week == week and week <= @course.lessons.size
   }
