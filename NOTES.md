@@ -1,9 +1,7 @@
 # Notes
 
 ## Open questions
-The brief leaves these open. Each says what the app does until the owner decides otherwise.
-
-- **What comes free once every week has been taught?** A phrase whose words have all been met is called free from the week after the last, though it can't be placed until the tutor adds that week.
+None.
 
 ## Who may see and do what
 | Who | May |
@@ -52,4 +50,5 @@ The brief leaves these open. Each says what the app does until the owner decides
 - A new course has eight weeks and a limit of ten. It can have up to 104 weeks and a limit of up to 100.
 - A week isn't marked as taught if its phrases, their words or the limit have changed since the tutor's screen showed them.
 - A taught week keeps the limit that it was taught under. A week with no phrases can be marked too, as for a holiday.
+- Once every week is taught, a waiting phrase whose words have all been met is "Free once a week is added".
 - Dates are only labels. A week whose date has passed stays open until the tutor marks it.

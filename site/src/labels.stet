@@ -63,7 +63,8 @@ pub view StandingBadge(standing: Standing) {
   match standing {
     :unlinked => <span class="status warning">"With the tutor"</span>
     :costs(count) => <span class="status">"Needs {new_word_count(count)}"</span>
-    :free(week) => <span class="status success">"Free from week {week}"</span>
+    :free(some(week)) => <span class="status success">"Free from week {week}"</span>
+    :free(none) => <span class="status success">"Free once a week is added"</span>
     :planned(week) => <span class="status primary">"In week {week}"</span>
     :taught(week) => <span class="status muted">"Taught in week {week}"</span>
   }

@@ -78,7 +78,12 @@ pub view MoveDialog(plan: Plan, phrase: Phrase, on.close) {
 // The week where a waiting phrase comes free, or else the next one that has room for it and
 // overfills no other.
 fn suggested_week(plan: Plan, phrase: Phrase, choices: [Destination]) -> Int? {
-  earliest = if plan.standing(phrase) is :free(week) { week } else { (phrase.week else 0) + 1 }
+  earliest = if plan.standing(phrase) is :free(some(week)) {
+    week
+  } else {
+    (phrase.week else 0) + 1
+  }
+
   choices.first_where(it => it.fits and it.overfilled.is_empty() and it.week >= earliest)?.week
 }
 

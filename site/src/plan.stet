@@ -91,17 +91,17 @@ pub fn Plan.new_word_ids(self, phrase: Phrase) -> List<Text> {
 pub type Standing =
   | unlinked
   | costs(word_count: Int)  // It has words that no week teaches.
-  | free(from_week: Int)
+  | free(from_week: Int?)   // This is none if no week is left for it, until one is added.
   | planned(week: Int)
   | taught(week: Int)
 
 pub fn Plan.standing(self, phrase: Phrase) -> Standing {
   // It's called free in just the open weeks by which staff have met all its words.
   claim every week: Int {
-    (result is :free(from) and from <= week)
+    (result is :free(some(from)) and from <= week <= @course.settings.week_count)
       == (phrase.week is none
         and not phrase.word_ids.is_empty()
-        and week > @course.lessons.size
+        and @course.lessons.size < week <= @course.settings.week_count
         and every word in phrase.word_ids { is_met_by(@course, word, week) })
   }
 
@@ -110,7 +110,10 @@ pub fn Plan.standing(self, phrase: Phrase) -> Standing {
     :costs(count) => phrase.week is none
       and count > 0
       and count == phrase.word_ids.count(word => @firsts.get(word) is none)
-    :free(from) => from <= @course.settings.week_count
+    :free(some(from)) => from <= @course.settings.week_count
+    :free(none) => phrase.week is none
+      and not phrase.word_ids.is_empty()
+      and every word in phrase.word_ids { @firsts.has(word) }
     :planned(week) => phrase.week == week and week > @course.lessons.size
     :taught(week) => phrase.week == week and week <= @course.lessons.size
   }
@@ -120,6 +123,9 @@ pub fn Plan.standing(self, phrase: Phrase) -> Standing {
   }
 
   if phrase.word_ids.is_empty() { return :unlinked }
-  if syllabus.free_from(@firsts, phrase.word_ids, @next_week()) is some(week) { return :free(week) }
+  if syllabus.free_from(@firsts, phrase.word_ids, @next_week()) is some(week) {
+    return :free(if week <= @course.settings.week_count { week } else { none })
+  }
+
   :costs(syllabus.unplanned(@firsts, phrase.word_ids).size)
 }

@@ -37,7 +37,7 @@ pub view WaitingList(plan: Plan, on.move: Text) {
 
 fn order(standing: Standing) -> (Int, Int) {
   match standing {
-    :free(week) => (0, week)
+    :free(week) => (0, week else 0)
     :costs(word_count) => (1, word_count)
     else => (2, 0)
   }

@@ -148,7 +148,7 @@ view MetWords(plan: Plan, week: Week) {
 
 view FreeHere(plan: Plan, week: Week) {
   live free = plan.course.phrases.filter(
-    phrase => plan.standing(phrase) is :free(from) and from <= week.number
+    phrase => plan.standing(phrase) is :free(some(from)) and from <= week.number
   )
 
   if not @free.is_empty() {
