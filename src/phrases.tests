@@ -2,7 +2,7 @@ import test_tabs { css }
 import server/scenarios
 import ./account { joined }
 import ./hotel { Head, Hotel, seen_by }
-import ./main { play }
+import ./main { play, play_old_course }
 import ./people
 import ./departments
 
@@ -127,7 +127,42 @@ test "changing ё to е changes a phrase's words, and adding a stress mark doesn
   })
 }
 
+test "a stress that's typed as a separate sign is refused, and a real stress mark isn't" {
+  play(() => {
+    ann = Hotel().ann
+    expect ann.add("Пожа\u{b4}луйста") fails e
+      and e.field == "russian"
+      and e.message.starts_with("Take out the \u{b4}")
+    id = ann.add("Пожа\u{301}луйста")
+    expect russian.forms(seen_by(ann.client, id).wording.russian).size == 1
+    for text in ["Пожа\u{b4}луйста", "Пожалуйста\u{b4}"] {
+      expect reword_to(ann, id, text) fails e
+        and e.field == "russian"
+        and e.message.starts_with("Take out the \u{b4}")
+    }
+  })
+}
+
 // ## Through the page
+
+test "a phrase that was saved with that sign opens, and its meaning can be changed" with test_tabs {
+  play_old_course(admin => {
+    tab = admin.open_tab("/")
+    tab.click("Пожа\u{b4}луйста")
+    tab.click("Reword")
+    tab.type("What it means", "You're welcome")
+    tab.click("Save")
+    expect tab.texts(css(".meaning")) == ["You're welcome"] and tab.is_visible("Needs 1 new word")
+
+    tab.click("Reword")
+    tab.type("In Russian", "Да, пожа\u{b4}луйста")
+    tab.click("Save")
+    expect tab.has_text(css("dialog"), "Take out the \u{b4}")
+    tab.type("In Russian", "Пожалуйста")
+    tab.click("Save")
+    expect tab.texts(css("h1")) == ["Пожалуйста"] and tab.is_visible("With the tutor")
+  })
+}
 
 test "a head adds phrases one after another, and everyone sees them" with test_tabs {
   play(() => {
