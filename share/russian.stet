@@ -126,6 +126,9 @@ pub fn is_typeable(spelling: Str) -> Bool {
   true
 }
 
+// A ´ that's typed to show stress stands between two letters, and so cuts the word in two.
+pub fn has_separate_stress(text: Str) -> Bool { text.contains("\u{b4}") }
+
 pub fn has_a_to_z(text: Str) -> Bool { text.bytes.any(byte => byte is 'a'..='z' | 'A'..='Z') }
 
 // Spells Russian in the Turkish alphabet, for staff who can't read Cyrillic yet. It goes letter by

@@ -84,6 +84,15 @@ pub State is saved_state.Stored {
     kept_russian = tx.keeps_rule("no word is given foreign letters", are_russian)
     proved require kept_russian
 
+    // Otherwise a word would be counted as its two halves.
+    are_whole = phrases.all_new_values(
+      before.phrases,
+      it => it.wording.russian,
+      it => not russian.has_separate_stress(it),
+    )
+    kept_whole = tx.keeps_rule("no phrase is given a separate stress sign", are_whole)
+    proved require kept_whole
+
     moves_fit =
       phrases.all_new_values(before.phrases, it => it.week, week => has_room(before, after, week))
     kept_moves_fit = tx.keeps_rule("a phrase isn't moved to a week that it overfills", moves_fit)

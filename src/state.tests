@@ -141,6 +141,18 @@ test "no word is given foreign letters" {
   })) == "no word is given foreign letters"
 }
 
+test "no phrase is given a separate stress sign, but one that has it may keep it" {
+  wording = Wording { russian: "Да\u{b4}", meaning: "Yes" }
+  phrase = Phrase { department_id: "spa", wording }
+  expect broken_rule("ann", db => db.phrases.put(each("free", "new"), phrase))
+    == "no phrase is given a separate stress sign"
+
+  var older = sample_state()
+  older.phrases.put("old", phrase)
+  expect broken_from(older, "ann", db => change(edit db, "old", it => { it.wording.note = "!" }))
+    is none
+}
+
 test "a full week takes a free phrase, but no other" {
   expect broken_rule("ann", db => change(edit db, "free", it => { it.week = 2 })) is none
   expect broken_rule("ann", db => change(edit db, "costly", it => { it.week = 2 }))
