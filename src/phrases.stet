@@ -18,6 +18,7 @@ export mutation add(
 ) -> Text {
   access.check_heads(db, user, department_id)
   _ = departments.find(db, department_id)
+  check_stress(wording)
   check_not_repeated(db, department_id, wording)
   id = tx.new_id()
   db.phrases.insert(id, Phrase { department_id, wording })
@@ -28,6 +29,7 @@ export mutation add(
 export mutation reword(user: User, edit db: State, id: Text, change: Edit<Wording>) -> Wording {
   saved = access.phrase(db, user, id, :change)
   wording = change.over(saved.wording)
+  if wording.russian != saved.wording.russian { check_stress(wording) }
   if not say_the_same(wording, saved.wording) {
     check_not_repeated(db, saved.department_id, wording)
   }
@@ -58,6 +60,15 @@ export mutation delete(user: User, edit db: State, seen: Seen<course.Phrase>) {
   }
 
   db.phrases.remove(id)
+}
+
+fn check_stress(wording: Wording) {
+  if russian.has_separate_stress(wording.russian) {
+    fail calls.invalid(
+      "Take out the \u{b4} sign, which would cut its word in two.",
+      field: "russian",
+    )
+  }
 }
 
 // Two departments may need the same phrase, and the second then gets it free.
