@@ -30,7 +30,7 @@ None.
 
 ## Other rules
 - A postponement may take another week over the limit, once the head has been shown that. The week is flagged, and can't be marked as taught until it fits. Lowering the limit may do the same, and needs no warning.
-- In the move dialog, a choice that would overfill other weeks names them on its button, beside any words that it adds, and is never called free. "No room" comes first. A placed phrase's dialog opens on the first later week that has room and overfills nothing, or else with nothing chosen.
+- In the move dialog, a choice that would overfill other weeks names them on its button, or counts them if there are over three, beside any words that it adds, and is never called free. "No room" comes first. A placed phrase's dialog opens on the first later week that has room and overfills nothing, or else with nothing chosen.
 - A phrase is its department's, and not its author's. A deputy or a successor who is made a head of that department can move it. The tutor and the admin can't, unless they head it too.
 - Marking a week is final, so the tutor is asked to confirm. A slip in a taught phrase or word can't be corrected.
 - The count takes all staff to attend every week, so a word that any department's phrase has introduced is known to everyone.

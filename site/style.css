@@ -126,7 +126,7 @@ mark { padding: 0; border-radius: 0; background: none; color: var(--ink); font-w
 dialog.move { width: 42rem; margin-top: 6vh; max-height: 88vh }
 .move footer { position: sticky; bottom: -1.5rem; margin-bottom: -1.5rem; padding-bottom: 1rem; background: var(--popover) }
 .destinations { display: grid; grid-template-columns: repeat(auto-fill, minmax(5.75rem, 1fr)); gap: 0.4rem }
-.destinations button { display: grid; gap: 0; justify-content: center; padding: 0.45rem 0.25rem; border: 1px solid var(--border); border-radius: var(--radius); text-align: center }
+.destinations button { display: grid; gap: 0; place-content: start center; padding: 0.45rem 0.25rem; border: 1px solid var(--border); border-radius: var(--radius); text-align: center }
 .destinations small { color: var(--muted-foreground) }
 .destinations .is-free small { color: var(--success); font-weight: 600 }
 .destinations button:has(.warning) { background: var(--warning-soft) }
@@ -145,6 +145,7 @@ dialog.move { width: 42rem; margin-top: 6vh; max-height: 88vh }
 h2[lang=ru] { font-size: 1.5rem; font-weight: 400; letter-spacing: 0 }
 .link-form { gap: 0.5rem; max-width: none }
 .choice { display: grid; grid-template-columns: 10rem 15rem 1fr; gap: 0.25rem 1rem; align-items: baseline }
+dialog.confirm p { white-space: pre-line }
 .captions { font-size: 0.8125rem; color: var(--muted-foreground) }
 .choice input { width: 100%; max-width: 22rem }
 .verdict { display: flex; flex-wrap: wrap; align-items: baseline; gap: 0.25rem 1rem }

@@ -259,6 +259,23 @@ test "with a higher limit, the same postponement is free" with test_tabs {
   })
 }
 
+test "a button names up to three weeks that it would overfill, and counts any more" with test_tabs {
+  play(() => {
+    team = Hotel()
+    _ = team.placed(team.ann, "Четыре, три, два, один", 1)
+    for at, text in ["Один ключ", "Два халата", "Три номера", "Четыре стола"] {
+      _ = team.placed(team.bo, text, at + 2)
+    }
+
+    team.set(Settings { limit: 1, week_count: 6 })
+    tab = team.ann.client.open_tab("/")
+    tab.click("Move Четыре, три, два, один")
+    expect tab.texts(css(".destinations .warning")) == ["Overfills 4 weeks", "Overfills 4 weeks"]
+    team.bo.move(team.saved().phrases[2].id, none)
+    expect becomes_true(15s, () => tab.has_text(week_button("Later"), "Overfills weeks 2, 4, 5"))
+  })
+}
+
 test "if a move's effects change while a head is reading them, the first press is stopped"
     with test_tabs {
   play(() => {

@@ -59,7 +59,7 @@ fn agrees_to(overfills: [Overfill], has_changed: Bool) -> Bool {
   )
   await dialog.confirm(
     "{news}These links would take {overfills.size.with_noun("week", "weeks")} over the limit.",
-    detail: weeks.join(" "),
+    detail: weeks.join("\n"),
     accept: "Save anyway",
     is_destructive: true,
   )

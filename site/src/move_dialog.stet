@@ -98,8 +98,13 @@ view Cost(choice: Destination) {
   }
 }
 
+// A button has room for this many. Choosing it shows them all.
+const max_named_weeks = 3
+
 view OverfillWarning(weeks: [Int]) {
-  if not weeks.is_empty() {
+  if weeks.size > max_named_weeks {
+    <small class="warning">"Overfills {weeks.size} weeks"</small>
+  } else if not weeks.is_empty() {
     noun = if weeks.size == 1 { "week" } else { "weeks" }
     <small class="warning">"Overfills {noun} {weeks.map(week => "{week}").join(", ")}"</small>
   }
