@@ -54,11 +54,12 @@ def add_phrase(server, department_id, number):
     russian = " ".join(words)
     wording = {"russian": russian, "meaning": f"Phrase {number}", "note": ""}
     phrase_id = server.call("phrases/add", department_id=department_id, wording=wording)
-    server.call(
+    outcome = server.call(
         "linking/link",
         seen={"id": phrase_id, "russian": russian, "links": []},
         choices=[{"form": form, "spelling": form, "meaning": "a word"} for form in words],
     )
+    assert outcome == "saved", outcome
 
 
 def place(server, phrase, week):
@@ -66,6 +67,20 @@ def place(server, phrase, week):
     russian = phrase["wording"]["russian"]
     move = {"phrase_id": phrase["id"], "russian": russian, "from": None, "to": week, "effects": effects}
     server.call("moves/make", seen=move)
+
+
+def relink(server, phrase):
+    """Gives a phrase of the first week a new word in place of its own, which week 2 also has."""
+    russian = phrase["wording"]["russian"]
+    seen = {"id": phrase["id"], "russian": russian, "links": phrase["links"]}
+    choices = [{"form": form, "spelling": form} for form in russian.split()]
+    choices[0] |= {"spelling": "новое", "meaning": "new"}
+    before = server.call("course/get")
+    overfills = [{"week": 2, "count_before": LIMIT, "count_after": LIMIT + 1}]
+    outcome = server.call("linking/link", seen=seen, choices=choices)
+    assert outcome == {"unsaved": overfills}, outcome
+    assert server.call("course/get") == before
+    assert server.call("linking/link", seen=seen, choices=choices, agreed=overfills) == "saved"
 
 
 with Server() as server:
@@ -85,3 +100,4 @@ with Server() as server:
     server.sign_in()
     assert server.call("course/get") == saved
     assert len(saved["words"]) == WEEKS * LIMIT and saved["phrases"][-1]["week"] == WEEKS
+    relink(server, saved["phrases"][LIMIT - 1])
