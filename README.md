@@ -1,6 +1,6 @@
 # Ten New Words a Week
 
-A Russian phrase course that a hotel's departments build together. Heads enter the phrases their staff need and place them in weeks. The tutor links each phrase to its words, sets a weekly limit on new ones, and marks weeks as taught. The app shows what each week really introduces, which waiting phrases would come free, and which later weeks a postponement would burden. Staff get a sheet to print and flash cards for each week. NOTES.md has the rules, and the open questions.
+A Russian phrase course that a hotel's departments build together. Heads enter the phrases their staff need and place them in weeks. The tutor links each phrase to its words, sets a weekly limit on new ones, and marks weeks as taught. The app shows what each week really introduces, which waiting phrases would come free, and which weeks a postponement or a change of links would overfill. Staff get a sheet to print and flash cards for each week. NOTES.md has the rules, and the open questions.
 
 ## Starting it
 
@@ -25,7 +25,11 @@ Of every mutation, in src/rules.stet. All but the third are also checked on ever
 - Nothing alters which words a taught week introduced.
 - Only the tutor or an admin links words, edits the vocabulary, changes the settings or marks a week. Only an admin changes the departments and their heads.
 - A phrase's department, words and week never disappear, and it's never given one that doesn't exist.
-- A phrase loses its links when its words are found to have changed, and no word is given a spelling in which a foreign letter was found. Finding those is only tested.
+- A phrase loses its links when its words are found to have changed, no word is given a spelling in which a foreign letter was found, and no phrase is given Russian in which a separate ´ was found. Finding those is only tested.
+
+Of links, in src/linking.stet and src/rows.stet:
+- The weeks that new links would overfill are worked out from the saved phrases, and are just those that would go over the limit or further over it, with their counts before and after.
+- A phrase that an older build saved keeps its week and its words when it's upgraded. That each link goes to the right forms is only tested.
 
 Of who is let through, in src/access.stet and src/moves.stet:
 - Until a phrase is taught, its department's heads pass the check to change it, and the tutor and the admins pass the check to link it. The page is sent the same answers.
@@ -34,14 +38,16 @@ Of who is let through, in src/access.stet and src/moves.stet:
 Of the figures that the page works out, in site/src/plan.stet, weeks.stet and preview.stet. These proofs stop before the views that draw them:
 - The server sends each saved phrase once, with its week and its words (src/course.stet).
 - A week lists just the words that are new in it, each once.
-- A linked phrase that's waiting is called free from the first untaught week by which all its words have been met. Once every week is taught, that's a week that the tutor has yet to add. Otherwise it costs as many words as no week teaches.
+- A linked phrase that's waiting is called free from the first untaught week by which all its words have been met. If the course has no such week left, it's free once one is added. One with words that no week teaches costs that many.
 - A move's dialog has every open week, with how many words the phrase would add to it. A phrase fits there by the same test as on the server.
+- Each of that dialog's choices, including Later, has just the weeks that it would take over the limit or further over it. A week that's found free overfills none.
 - A move's preview has just the weeks whose new words would change, with those words and the counts before and after, and just the words that no week would teach any more.
 
 ## What's checked on every call
 The counts and the effects that these compare are the proved ones.
 - A move doesn't overfill the week that it goes to. A week that's over the limit isn't marked as taught, and one that is marked keeps the limit of that day.
 - A move has just the effects that the head's page sent with it.
+- Links are saved only if the tutor's page sent just the weeks that they overfill, with those counts.
 - A week is marked with just the phrases, words and limit that the tutor's page sent.
 - A phrase is in a week only if it has been linked.
 - No two words in the vocabulary have spellings that were found to be the same.
@@ -50,11 +56,11 @@ The counts and the effects that these compare are the proved ones.
 ## What's only tested
 - That valid calls succeed. Random moves, relinkings, limits and lessons are compared with a plain model.
 - That each rule in src/rules.stet that runs refuses a bad change, and that a phrase can't leave its week unseen by being deleted or reworded.
-- What the screens draw, and that a move is sent with the effects that were drawn. The weeks' words, the waiting list and a move's dialog are compared with the model, and the rest with answers that were worked out by hand.
+- What the screens draw, that a move is sent with the effects that were drawn, and that links are sent with the weeks that the tutor agreed to. The weeks' words, the waiting list, a move's dialog, the choice that it opens on and the tutor's warning are compared with the model, and the rest with answers that were worked out by hand.
 - The other figures: each department's totals, the words' colors, the words already met, how far a week is over its limit, and which phrases need a postponed word.
-- Splitting Russian into words, telling when two spellings are one word or a phrase is a repeat, and saving the links that the tutor chose.
+- Splitting Russian into words, telling when two spellings are one word or a phrase is a repeat, saving the links that the tutor chose, and refusing two meanings for one new word.
 - That visitors see nothing, and only admins see email addresses. No table is private, since the rest is meant for everyone who is signed in.
-- Old screens, people acting at once, lost replies, crashes, and a course of 104 weeks and 1,040 phrases.
+- Old screens, people acting at once, lost replies, crashes, a course that an older build saved (src/old_course/), and a course of 104 weeks and 1,040 phrases.
 
 Forms in one phrase that differ only in case or stress, such as за́мок and замо́к, share a row in the tutor's form. They're linked to one word, so the other goes uncounted.
 
@@ -68,7 +74,7 @@ The page uses Stet's look, data tables, dialogs, menus, combobox, toasts and too
 ## Putting it online
 Stet's pages are experimental, and `stet doc KNOWN.pages` lists their known bugs.
 
-For a hosting service, run `stet release --verify --target x86_64-linux-gnu` and then `stet deploy docker`, which adds a Dockerfile and out/backup. Ship everything in out/, and give it these settings. `stet doc DEPLOY BACKUPS` has the rest.
+For a hosting service, run `stet release --verify --target x86_64-linux-gnu` and then `stet deploy docker`, which adds a Dockerfile and out/backup. Ship everything in out/, and give it these settings. `stet doc DEPLOY BACKUPS` has the rest. Back up before an upgrade, since an older build may not open what a newer one has saved.
 - HOST=0.0.0.0 serves other machines, and PORT is 8080 by default. HOSTS lists the names that people call it by, separated by commas, such as notes.example.com or a router's nas.lan or nas.fritz.box. The server refuses any other, apart from an address or a local name such as localhost.
 - STET_BEHIND_PROXY=https says that a proxy in front of it handles TLS. With no proxy, as on a local network, set it to `none`. Passwords and cookies then travel unencrypted.
 - DATA is the folder that it saves in, which has to be on a disk that lasts. After the first start, set DATA_THERE=1, so that it won't start empty if that disk is missing. Back it up with `out/backup --from FOLDER --to NEW_FOLDER`, and never with cp.
