@@ -320,6 +320,20 @@ test "links that overfill nothing are saved at once" with test_tabs {
   })
 }
 
+test "the phrase's own week is shown too, if it would go further over the limit" with test_tabs {
+  play(() => {
+    team = two_full_weeks()
+    team.set(Settings { limit: 1, week_count: 4 })
+    tab = clear(team, "вот")
+    tab.click(save)
+    tab.click("Change the links")
+    tab.type("Word for вот", "вот")
+    tab.press("tab")
+    tab.click(save)
+    expect tab.texts(css("dialog p")) == ["Week 1 would go from 2 to 3 new words."]
+  })
+}
+
 test "if the overfilled week changes while the tutor is asked, they're asked again" with test_tabs {
   play(() => {
     team = two_full_weeks()

@@ -1,6 +1,7 @@
 // Scenes run the real main on a simulated network, disk and clock. hotel.tests has their cast.
 import test_tabs { BrowserTab, css }
 import server/scenarios { TestClient, anonymous, checkpoint, kill, start }
+import ../share/syllabus { Overfill }
 import ./account { mailed_code, signed_in }
 import ./hotel { Hotel, link_call, move_call, seen_by }
 import ./moves
@@ -204,7 +205,8 @@ fn Model.offer(self, at: Int, week: Int) -> Text {
   parts.join(" ")
 }
 
-fn perform(team: Hotel, ids: [Text], step: Step) {
+// `overfills` has the weeks that the model says the step would overfill.
+fn perform(team: Hotel, ids: [Text], step: Step, overfills: [Overfill]) {
   heads = [team.ann, team.bo]
   match step {
     :teach => team.teach(team.saved().lessons.size + 1)
@@ -214,8 +216,11 @@ fn perform(team: Hotel, ids: [Text], step: Step) {
     :relink(at) => {
       phrase = seen_by(team.tutor, ids[at])
       counts_all = phrase.links.size == texts[at].words().list().size
-      :unsaved(agreed) = team.tutor.send(link_call(phrase, skips_first: counts_all)) else return
-      expect team.tutor.send(link_call(phrase, skips_first: counts_all, agreed: agreed)) is :saved
+      outcome = team.tutor.send(link_call(phrase, skips_first: counts_all))
+      expect outcome == if overfills.is_empty() { :saved } else { :unsaved(overfills) }
+      if outcome is :saved { return }
+      expect team.tutor.send(link_call(phrase, skips_first: counts_all, agreed: overfills))
+        is :saved
     }
   }
 }
@@ -273,8 +278,15 @@ fn follow(team: Hotel, opening: [ModelWeek; 6], steps: [Step]) -> Model {
   ids = List.filled_by(texts.size, at => team.linked([team.ann, team.bo][at % 2], texts[at]))
   var model = Model {}
   for step in List.filled_by(texts.size, at => Step.move(at, opening[at])) + steps {
+    was = copy model
     is_allowed = model.apply(step)
-    expect is_allowed != (perform(team, ids, step) fails _)
+    overfills = was.overfilled_in(model).map(week => Overfill {
+      week,
+      count_before: was.new_in(week),
+      count_after: model.new_in(week),
+    })
+
+    expect is_allowed != (perform(team, ids, step, overfills) fails _)
   }
 
   expect team.saved().phrases.map(phrase => phrase.week else 0) == model.weeks
@@ -296,15 +308,18 @@ test "whatever people do, the server allows what the model does, and the page sh
 test "links overfill a week only once the tutor has agreed to just that, and others take one step" (
   opening: [ModelWeek; 6],
   limit: ModelLimit,
+  at: Position,
 ) with scenarios, test_tabs {
   set_time_limit(10m)
   play(() => {
     team = Hotel()
-    var model = follow(team, opening, [:set_limit(limit)])
-    tab = team.tutor.open_tab("/")
 
-    // Each phrase of several words loses its first, and then gets it back.
-    for at in [0, 1, 2, 3, 5, 0, 1, 2, 3, 5] {
+    // Each phrase loses its first word and gets it back, and one then does so through the page.
+    relinkings = List.filled_by(2 * texts.size, turn => Step.relink(turn % texts.size))
+    var model = follow(team, opening, [Step.set_limit(limit)] + relinkings)
+    if not texts[at].has(' ') { return }
+    tab = team.tutor.open_tab("/")
+    for _ in 0..2 {
       (was, saved, first) = (copy model, team.saved(), texts[at].cut(' ').0)
       expect model.apply(:relink(at))
       tab.click(texts[at])
