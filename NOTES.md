@@ -3,21 +3,21 @@
 ## Open questions
 Each says what the app does until the owner decides otherwise.
 
-- **Should other signs that are typed for stress be refused, as ´ is?** They aren't. A ` or a ' inside a word still cuts it in two, and the tutor sees both halves.
+- **If a proposal's changes of words go back to those that a head agreed to, does that agreement count again?** It does, unless the department has agreed to others since. One that ended with a headship never does.
 
 ## Who may see and do what
 | Who | May |
 |-|-|
 | A visitor | Sign in, or ask for a new password. Nobody joins without an invitation |
-| A member of staff | Read the whole course, print a week and practice it |
-| A department head | Also add, reword, place, postpone and delete their department's phrases |
-| The tutor | Also link phrases to words, correct the vocabulary, set the limit and the calendar, and mark weeks as taught |
+| A member of staff | Read the whole course and the proposals, print a week and practice it |
+| A department head | Also add, reword, place, postpone and delete their department's phrases, send proposals, and agree to or decline those that would move its phrases |
+| The tutor | Also link phrases to words, correct the vocabulary, set the limit and the calendar, mark weeks as taught, and send proposals |
 | An admin | Do what the tutor does, invite people, give roles, add departments and name their heads. Only admins see email addresses |
 
 ## Rules that always hold
 1. A word is new only in the first week that uses it, however many phrases contain it.
 2. A waiting phrase is called free from a week only if all its words have been introduced by then.
-3. Only a department's heads add, reword, move or delete its phrases.
+3. Only a department's heads add, reword or delete its phrases. A phrase moves only when one of them moves it, or has an agreement to that move that still counts.
 4. A taught week never changes. No phrase enters it or leaves it, its phrases and their words stay as they were, and it stays taught.
 5. Weeks are taught in order, so no later change can alter which words a taught week introduced.
 6. Only the tutor links phrases to words, edits the vocabulary, changes the course's settings and marks a week as taught.
@@ -29,11 +29,14 @@ Each says what the app does until the owner decides otherwise.
 12. Only an admin changes the departments and their heads.
 13. A week goes over the limit, or further over it, through a change of links only if the tutor was shown just that, and agreed.
 14. A course that an older build saved opens with the same links and counts, and a phrase with ё keeps its words when its form is saved untouched.
+15. A proposal's moves are made all together or not at all, with just the changes of words that each department agreed to, and overfill no week.
+16. No proposal changes a taught week.
+17. An open proposal can't be edited, reserves no room, changes no count and blocks nothing. A closed one never reopens.
 
 ## Other rules
 - A postponement may take another week over the limit, once the head has been shown that. The week is flagged, and can't be marked as taught until it fits. Lowering the limit may do the same, and needs no warning.
 - In the move dialog, a choice that would overfill other weeks names them on its button, or counts them if there are over three, beside any words that it adds, and is never called free. "No room" comes first. A placed phrase's dialog opens on the first later week that has room and overfills nothing, or else with nothing chosen.
-- A phrase is its department's, and not its author's. A deputy or a successor who is made a head of that department can move it. The tutor and the admin can't, unless they head it too.
+- A phrase is its department's, and not its author's. A deputy or a successor who is made a head of that department can move it. The tutor and the admin can't move it or agree for it, unless they head it too.
 - Marking a week is final, so the tutor is asked to confirm. A slip in a taught phrase or word can't be corrected.
 - The count takes all staff to attend every week, so a word that any department's phrase has introduced is known to everyone.
 - A phrase's Russian has to have Cyrillic in it, and a vocabulary word can be given only Russian letters, stress marks, digits and a keyboard's punctuation. So a Latin ë or a Greek ό is refused. A word that already has one stays until the tutor corrects it.
@@ -56,3 +59,16 @@ Each says what the app does until the owner decides otherwise.
 - A taught week keeps the limit that it was taught under. A week with no phrases can be marked too, as for a holiday.
 - Once every week is taught, a waiting phrase whose words have all been met is "Free once a week is added".
 - Dates are only labels. A week whose date has passed stays open until the tutor marks it.
+
+### Proposals
+- A proposal has one to eight moves, and may have a reason of up to 300 characters. Each move takes a different linked, untaught phrase, of any department, to another untaught week or to the waiting list.
+- A draft shows each word whose first week its moves change together, and those weeks' counts before and after. It fits if it takes no week over the limit, or further over it, and can be sent only then.
+- Each department whose phrase would move has to agree, through any one of its heads, and a second head can't agree while the first's agreement counts. Sending counts for the sender's department. The last agreement makes all the moves.
+- An agreement counts only while the same words would change between the same weeks as that head was shown, and ends if they stop heading the department. Either way, the department is asked again. A change in a week's count or in the limit leaves it standing.
+- Sending or agreeing from a screen that shows other changes of words is refused.
+- A proposal that has stopped fitting says where and stays open, but nobody can agree until it fits again.
+- Its sender may withdraw it, whatever their role is by then. A head of any of its departments may decline it, even after agreeing.
+- It closes by itself when one of its phrases is moved, even by another proposal, or is deleted, or has its Russian changed, if only in case or punctuation. It also closes when a week that it names, to or from, is taught or removed. New links, meanings and notes leave it open.
+- "Make room" is offered to heads and the tutor on an overfilled week, and in the move dialog once a week with "No room" is chosen. It lists each phrase in that week whose move, along with any wanted move, would fit and leave the week within the limit. Each comes once, with the earliest week that works, or else the waiting list. The viewer's department comes first, and then older phrases. A draft is offered even if there's none.
+- Proposals lists the open ones, newest first, and then the closed ones, latest to close first. A head's link counts the open ones that their department has still to agree to, whether or not they fit.
+- Recent moves names, for each of a proposal's moves, the head who agreed for its department. It has the last six moves, and the rest of any proposal that those are part of.

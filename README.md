@@ -64,6 +64,8 @@ The counts and the effects that these compare are the proved ones.
 
 Forms in one phrase that differ only in case or stress, such as за́мок and замо́к, share a row in the tutor's form. They're linked to one word, so the other goes uncounted.
 
+A ` or a ' that's typed for stress isn't refused, as ´ is. It cuts its word in two, and the tutor sees both halves.
+
 The spelling in Turkish letters goes letter by letter. It's a reading aid, and shows stress only where the Russian has a stress mark.
 
 ## Reading the code
