@@ -1,5 +1,6 @@
 // Works out which week introduces each word. The server's limit and the page's figures both come
 // from here. None of it is saved, so it can't fall out of step with the phrases.
+import json { Json }
 import ./sets
 
 // A phrase that's in a week. Words go by their ids.
@@ -82,6 +83,8 @@ pub fn free_from(firsts: FirstWeeks, words: [Text], earliest: Int) -> Int? {
 
 // A word whose first week changes. None means that no week teaches it.
 pub data Shift { word: Text, from: Int?, to: Int? }
+
+pub Shift is Json
 
 // How a move changes the first weeks of the moved phrase's words.
 fn shifts(before: FirstWeeks, after: FirstWeeks, words: [Text]) -> List<Shift> {

@@ -6,21 +6,23 @@
 import calls
 import server/backend { User }
 import ./roles { Role }
-import ./rows { Phrase, Word }
+import ./rows { Phrase, Proposal, Word }
 import ./state { State }
 
 // `department_id` is the one that they head. An admin can stand in for the tutor.
-pub data Rights { department_id: Text?, is_tutor: Bool, is_admin: Bool }
+pub data Rights { department_id: Text?, is_tutor: Bool, is_admin: Bool, may_propose: Bool }
 
 pub fn rights(db: State, user: User) -> Rights {
   claim result.department_id == db.heads.row(user.id)
   claim result.is_tutor == (user.role >= Role.tutor.rank)
   claim result.is_admin == (user.role >= Role.admin.rank)
+  claim result.may_propose == (result.is_tutor or result.department_id is not none)
 
   Rights {
     department_id: db.heads.get(user.id),
     is_tutor: is_tutor(user),
     is_admin: user.role >= Role.admin.rank,
+    may_propose: is_tutor(user) or db.heads.has(user.id),
   }
 }
 
@@ -94,4 +96,25 @@ pub fn word_to_change(db: State, user: User, id: Str) -> Word {
   }
 
   db.words.get(id) else fail calls.not_found("That word has been deleted.")
+}
+
+// ## Proposals
+
+pub fn check_may_propose(db: State, user: User) {
+  claim succeeds == (user.role >= Role.tutor.rank or db.heads.row(user.id) is not none)
+
+  if not rights(db, user).may_propose {
+    fail calls.forbidden("Only a head or the tutor can send a proposal.")
+  }
+}
+
+// The department that `user` heads, if the proposal would move one of its phrases.
+pub fn department_in(db: State, user: User, proposal: Proposal) -> Text? {
+  claim every id: Text {
+    (result == id)
+      == (db.heads.row(user.id) == id and any move in proposal.moves { move.department_id == id })
+  }
+
+  headed = try db.heads.get(user.id)
+  if proposal.department_ids().has(headed) { headed } else { none }
 }

@@ -5,7 +5,7 @@ import server/scenarios { TestClient, anonymous }
 import server/two_worlds
 import ./account { joined, signed_in }
 import ./course
-import ./hotel { Head, link_call, mark_call, new_head, seen_by }
+import ./hotel { Head, link_call, mark_call, new_head, seen_by, send_call }
 import ./main { play }
 import ./people { invited }
 import ./phrases
@@ -46,7 +46,7 @@ const not_for_visitors = """
 
 const not_for_staff = """
   /_calls/* except /_calls/account/* /_calls/reset/* /_calls/session /_calls/sign_out /_calls/live
-  /_calls/course/get /_calls/departments/list /_calls/moves/recent
+  /_calls/course/get /_calls/departments/list /_calls/moves/recent /_calls/proposal_list/*
   """
 
 const not_for_heads = "/_calls/linking/* /_calls/teaching/* /_calls/vocabulary/*"
@@ -89,6 +89,7 @@ fn do_everything(head: Head, text: Str) {
 
   client.send(Server.phrases.delete(Seen.of(seen_by(client, deleted))))
   head.move(kept, 5)
+  _ = client.send(send_call(client.send(Server.course.get()), [(kept, 6)]))
 
   shown = client.send(Server.course.get())
   word = shown.words.last() else panic("linking adds words")

@@ -1,6 +1,7 @@
 // The people in the scenes, and shortcuts for what they do.
 import calls { Edit, ExportCall, Seen }
 import server/scenarios { TestClient }
+import ../share/outlook
 import ../share/russian
 import ../share/syllabus { Overfill, Placement }
 import ./account { signed_in }
@@ -10,7 +11,8 @@ import ./linking { Choice, Outcome, Subject }
 import ./moves { Move }
 import ./people { invited }
 import ./phrases
-import ./rows { Settings, Wording }
+import ./proposals { Offer }
+import ./rows { ProposedMove, Settings, Wording }
 import ./teaching { Sheet }
 
 pub data Head { client: TestClient, user_id: Text, department_id: Text }
@@ -99,6 +101,32 @@ pub fn Hotel.placed(self, head: Head, text: Str, week: Int) -> Text {
   id = @linked(head, text)
   head.move(id, week)
   id
+}
+
+// The proposal that a page would send if it were showing this course. Each move is a phrase's id
+// and where it would go.
+pub fn send_call(shown: Course, moves: [(Str, Int?)], reason: Str = "") -> ExportCall<Text> {
+  proposed = moves.map(((id, to)) => {
+    moved = shown.phrases.first_where(it => it.id == id) else panic("there's no such phrase")
+    ProposedMove {
+      phrase_id: id,
+      department_id: moved.department_id,
+      russian: moved.wording.russian,
+      from: moved.week,
+      to,
+    }
+  })
+
+  after = first_weeks(shown, phrase => {
+    if proposed.first_where(it => it.phrase_id == phrase.id) is some(move) {
+      move.to
+    } else {
+      phrase.week
+    }
+  })
+
+  shifts = outlook.all_shifts(first_weeks(shown, phrase => phrase.week), after)
+  Server.proposals.send(Seen.of(Offer { moves: proposed, shifts }), reason)
 }
 
 pub fn mark_call(shown: Course, week: Int) -> ExportCall<()> {

@@ -9,6 +9,8 @@ import ./linking
 import ./moves
 import ./people
 import ./phrases
+import ./proposal_list
+import ./proposals
 import ./reset
 import ./state { database }
 import ./teaching
@@ -30,6 +32,8 @@ pub fn add(edit router: backend.Router) {
   moves.add_routes(edit router)
   people.add_routes(edit router)
   phrases.add_routes(edit router)
+  proposal_list.add_routes(edit router)
+  proposals.add_routes(edit router)
   reset.add_routes(edit router)
   teaching.add_routes(edit router)
   vocabulary.add_routes(edit router)

@@ -3,6 +3,7 @@ import json { Json }
 import time
 import server/store
 import ../share/russian
+import ../share/syllabus { Shift }
 
 pub type UserName = Text
   where not it.is_blank() and it.char_count() <= 100, "Enter a name of up to 100 characters."
@@ -133,6 +134,41 @@ pub data PastMove {
   handed_to: List<Int>,
 }
 
+// ## Proposals
+
+pub type Reason = Text where it.char_count() <= 300, "Keep the reason to 300 characters."
+
+// It keeps the phrase's Russian, which may be changed or deleted later. `from` or `to` is none for
+// the waiting list.
+pub data ProposedMove {
+  key phrase_id: Text,
+  department_id: Text,
+  russian: Text,
+  from: Int?,
+  to: Int?,
+}
+
+// `shifts` has the changes of words that the head was shown.
+pub data Agreement { department_id: Text, user_id: Text, shifts: List<Shift> }
+
+// `agreements` has each department's latest, which may not count now.
+pub data Proposal {
+  sender_id: Text,
+  sent_at: Moment,
+  reason: Reason,
+  moves: List<ProposedMove>,
+  agreements: List<Agreement> = [],
+}
+
+// The departments that have to agree, each once.
+pub fn Proposal.department_ids(self) -> List<Text> {
+  claim every id: Text {
+    result.has(id) == any move in @moves { move.department_id == id }
+  }
+
+  Set.of(@moves.map(move => move.department_id)).keys()
+}
+
 // ## What the page is sent whole
 // None of these has an owner or a secret in it.
 
@@ -140,3 +176,4 @@ pub Wording is Json
 pub Link is Json
 pub Settings is Json
 pub Lesson is Json
+pub ProposedMove is Json

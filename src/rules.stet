@@ -9,7 +9,8 @@ pub State is saved_state.Stored {
   staff_role = Role.admin.rank  // The lowest rank for an export that takes `Staff`.
 
   fn rules(before: State, after: State, edit tx: saved_state.Tx) {
-    State { names, departments, heads, phrases, words, history, settings, lessons } = after
+    State { names, departments, heads, phrases, words, history, proposals, settings, lessons } =
+      after
     (is_admin, is_tutor) = (tx.role >= Role.admin.rank, tx.role >= Role.tutor.rank)
     headed = before.heads.get(tx.user_id)
 
@@ -46,6 +47,21 @@ pub State is saved_state.Stored {
       (_, was, now) => was is none and now?.user_id == tx.user_id,
     )
     tx.guard_rule("the history is only added to, and in the mover's own name", is_honest)
+
+    // ## Proposals
+
+    stand_as_sent = proposals.all_changes(before.proposals, (_, was, now) => is_as_sent(was, now))
+    kept_as_sent = tx.keeps_rule("a proposal stays as it was sent", stand_as_sent)
+    proved require kept_as_sent
+
+    are_own_acts = proposals.all_changes(before.proposals, (_, was, now) => {
+      is_own_act(was, now, tx.user_id, headed)
+        and (was is not none or is_tutor or headed is not none)
+    })
+
+    kept_own_acts =
+      tx.keeps_rule("nobody sends or answers a proposal for someone else", are_own_acts)
+    proved require kept_own_acts
 
     // ## Taught weeks
 
@@ -135,6 +151,25 @@ fn is_relinked(was: Phrase?, now: Phrase?) -> Bool {
     and first.department_id == second.department_id
     and first.wording == second.wording
     and first.week == second.week
+}
+
+// A proposal is none before it's sent.
+fn is_as_sent(was: Proposal?, now: Proposal?) -> Bool {
+  second = now else return false
+  first = was else return true
+  first.sender_id == second.sender_id
+    and first.sent_at == second.sent_at
+    and first.reason == second.reason
+    and first.moves == second.moves
+}
+
+// Whether all that's new in a proposal is in the name of this user, and the department they head.
+fn is_own_act(was: Proposal?, now: Proposal?, user_id: Str, headed: Text?) -> Bool {
+  proposal = now else return true
+  (was is not none or proposal.sender_id == user_id) and proposal.agreements.all(it => {
+    (was is some(first) and first.agreements.has(it))
+      or (it.user_id == user_id and it.department_id == headed)
+  })
 }
 
 fn has_stale_links(was: Phrase?, now: Phrase?) -> Bool {

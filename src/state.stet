@@ -4,11 +4,12 @@ part rules
 import server/members
 import server/saved_state
 import server/store
+import ../share/outlook
 import ../share/russian
 import ../share/sets
-import ../share/syllabus { Placement }
+import ../share/syllabus { Placement, Shift }
 import ./roles { Role }
-import ./rows { Department, Lesson, PastMove, Phrase, Settings, UserName, Word }
+import ./rows { Department, Lesson, PastMove, Phrase, Proposal, Settings, UserName, Word }
 
 pub type Phrases = store.Table<Text, Phrase, store.InMemory, PhraseIndexes>
 pub type Words = store.Table<Text, Word, store.InMemory, WordIndexes>
@@ -22,6 +23,7 @@ pub type State {
   pub phrases: Phrases = store.Table(),
   pub words: Words = store.Table(),
   pub history: store.Table<Text, PastMove> = store.Table(),
+  pub proposals: store.Table<Text, Proposal> = store.Table(),
   pub settings: Settings = Settings {},
 
   // The taught weeks, from week 1 on. A list can't have a gap, so weeks are taught in order.
@@ -108,6 +110,18 @@ pub fn State.last_used_week(self) -> Int {
   claim result == 0 or any id: Text { @phrases.row(id)?.week == result }
 
   placements(@phrases).map(placed => placed.week).max() else 0
+}
+
+// Oldest first, with their ids.
+pub fn State.open_proposals(self) -> List<(Text, Proposal)> { @proposals.all().to_list() }
+
+// The head whose agreement counts for a department, while the proposal's moves would make `shifts`.
+pub fn State.agreeing_head(self, proposal: Proposal, department_id: Str, shifts: [Shift]) -> Text? {
+  proposal.agreements.first_where(it => {
+    it.department_id == department_id
+      and @heads.get(it.user_id) == department_id
+      and outlook.are_same(it.shifts, shifts)
+  })?.user_id
 }
 
 pub fn first_weeks(phrases: Phrases) -> syllabus.FirstWeeks {

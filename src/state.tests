@@ -1,6 +1,6 @@
 // These tests break each rule in rules.stet on purpose. The mutations never do, so nothing else
 // would notice if a rule were weakened or removed.
-import ./rows { Link, WeekNumber, Wording }
+import ./rows { Agreement, Link, ProposedMove, WeekNumber, Wording }
 
 // Ann heads the spa, and Bo the bar. The limit is 2. Week 1 is taught, and week 2 is full.
 fn sample_state() -> State {
@@ -208,4 +208,76 @@ test "the history is only added to, and in the mover's own name" {
   recorded.history.put("1", past)
   expect broken_from(recorded, "ann", db => db.history.put("1", PastMove { ..past, to: 4 })) == rule
   expect broken_from(recorded, "ann", db => db.history.remove("1")) == rule
+}
+
+// ## Proposals
+// Bo has asked the spa to give up week 2, for a phrase of his own.
+
+fn proposed(phrase_id: Str, department_id: Str, from: Int?, to: Int?) -> ProposedMove {
+  ProposedMove { phrase_id, department_id, russian: "Да", from, to }
+}
+
+fn agreement(user_id: Str, department_id: Str) -> Agreement {
+  shifts = [Shift { word: "нет", from: 2, to: 3 }, Shift { word: "сок", from: none, to: 2 }]
+  Agreement { department_id, user_id, shifts }
+}
+
+fn swap() -> Proposal {
+  Proposal {
+    sender_id: "bo",
+    sent_at: Moment.epoch(),
+    reason: "",
+    moves: [proposed("planned", "spa", 2, 3), proposed("drinks", "bar", none, 2)],
+    agreements: [agreement("bo", "bar")],
+  }
+}
+
+// Like `broken_rule`, while that proposal is open.
+fn broken_with_swap(user_id: Str, make_edit: fn(edit State)) -> Text? {
+  var before = sample_state()
+  before.phrases.insert("drinks", Phrase {
+    ..spa_phrase(["чай", "сок"], none),
+    department_id: "bar",
+  })
+
+  before.proposals.insert("swap", swap())
+  broken_from(before, user_id, make_edit)
+}
+
+fn amend(edit db: State, make_edit: fn(edit Proposal)) {
+  expect db.proposals.update("swap", make_edit)
+}
+
+fn unless(is_allowed: Bool, rule: Str) -> Text? {
+  if is_allowed { none } else { rule }
+}
+
+test "a proposal stays as it was sent" {
+  step = each(0..6)
+  expect "a proposal stays as it was sent" == broken_with_swap("bo", db => match step {
+    0 => amend(edit db, it => { it.reason = "Please" })
+    1 => amend(edit db, it => { it.moves[0].to = 4 })
+    2 => amend(edit db, it => it.moves.truncate(1))
+    3 => amend(edit db, it => { it.sender_id = "ann" })
+    4 => amend(edit db, it => { it.sent_at += 1h })
+    else => db.proposals.remove("swap")
+  })
+}
+
+test "nobody sends or answers a proposal for someone else" {
+  rule = "nobody sends or answers a proposal for someone else"
+  user = each("ann", "bo", "cy", "tutor", "admin")
+  expect broken_with_swap(user, db => db.proposals.put("again", swap()))
+    == unless(user == "bo", rule)
+  expect broken_with_swap(
+    user,
+    db => amend(edit db, it => it.agreements.push(agreement("ann", "spa"))),
+  ) == unless(user == "ann", rule)
+  expect broken_with_swap(
+    user,
+    db => amend(edit db, it => it.agreements.push(agreement(user, "spa"))),
+  ) == unless(user == "ann", rule)
+
+  own = Proposal { ..swap(), sender_id: user, agreements: [] }
+  expect broken_with_swap(user, db => db.proposals.put("again", own)) == unless(user != "cy", rule)
 }

@@ -1,0 +1,94 @@
+// Heads and the tutor propose several moves, which are made as one once each department has agreed.
+import calls { Seen }
+import server/backend { Tx, User }
+import ../share/outlook { Outlook }
+import ../share/proposing { OpenWeeks, max_moves }
+import ../share/syllabus { FirstWeeks, Shift }
+import ./access
+import ./rows { Agreement, Phrase, Proposal, ProposedMove, Reason }
+import ./state { Phrases, State, first_weeks }
+
+// A draft as its sender was shown it. It leaves out the weeks' counts, as an agreement does.
+pub data Offer { moves: List<ProposedMove>, shifts: List<Shift> }
+
+// Returns the proposal's id.
+export mutation send(
+  user: User,
+  edit db: State,
+  edit tx: Tx,
+  seen: Seen<Offer>,
+  reason: Reason = "",
+) -> Text {
+  access.check_may_propose(db, user)
+  moves = as_saved(db, seen.value.moves)
+  forecast = outlook_of(db, first_weeks(db.phrases), moves)
+  seen.check_unchanged(Offer { moves, shifts: forecast.shifts }, has_changed)
+  check_fits(forecast, db.settings.limit)
+
+  var proposal = Proposal { sender_id: user.id, sent_at: tx.now, reason, moves }
+  if access.department_in(db, user, proposal) is some(department_id) {
+    proposal.agreements = [Agreement { department_id, user_id: user.id, shifts: forecast.shifts }]
+  }
+
+  id = tx.new_id()
+  db.proposals.insert(id, proposal)
+  id
+}
+
+const has_changed =
+  "The course has just changed. Look at what these moves would do now, and then try again."
+
+// Returns the same moves, with their phrases as they're now saved. It fails unless they can all be
+// in one proposal.
+fn as_saved(db: State, moves: [ProposedMove]) -> List<ProposedMove> {
+  if moves.is_empty() or moves.size > max_moves {
+    fail calls.invalid("A proposal has from 1 to {max_moves} moves.")
+  }
+
+  open = OpenWeeks { taught: db.lessons.size, last: db.settings.week_count }
+  var found = List<ProposedMove>()
+  for move in moves {
+    ProposedMove { phrase_id, to, .. } = move
+    saved = db.phrases.get(phrase_id) else fail calls.not_found("That phrase has been deleted.")
+    if proposing.fault(not saved.links.is_empty(), saved.week, to, open) is some(why) {
+      fail calls.invalid(why)
+    }
+
+    if found.any(earlier => earlier.phrase_id == phrase_id) {
+      fail calls.invalid("A proposal can move each phrase only once.")
+    }
+
+    found.push(ProposedMove {
+      phrase_id,
+      department_id: saved.department_id,
+      russian: saved.wording.russian,
+      from: saved.week,
+      to,
+    })
+  }
+
+  found
+}
+
+// `before` has the saved phrases' first weeks.
+pub fn outlook_of(db: State, before: FirstWeeks, moves: [ProposedMove]) -> Outlook {
+  var moved = copy db.phrases
+
+  // allow(lost-edit): The moves are only tried, on a copy.
+  apply(edit moved, moves)
+  Outlook(before, first_weeks(moved), db.settings.limit)
+}
+
+fn apply(edit phrases: Phrases, moves: [ProposedMove]) {
+  for move in moves {
+    saved = phrases.get(move.phrase_id) else panic("an open proposal's phrases exist")
+    phrases.put(move.phrase_id, Phrase { ..saved, week: move.to })
+  }
+}
+
+fn check_fits(forecast: Outlook, limit: Int) {
+  over = forecast.overfills.first() else return
+  fail calls.invalid(
+    "Week {over.week} would have {over.count_after} new words, and the limit is {limit}."
+  )
+}
