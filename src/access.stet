@@ -118,3 +118,41 @@ pub fn department_in(db: State, user: User, proposal: Proposal) -> Text? {
   headed = try db.heads.get(user.id)
   if proposal.department_ids().has(headed) { headed } else { none }
 }
+
+// To answer a proposal is to agree to it or decline it.
+pub type ProposalAction = answer | withdraw
+
+pub spec fn has_a_say(db: State, user: User, saved: Proposal, action: ProposalAction) -> Bool {
+  is_theirs = match action {
+    :answer => any move in saved.moves { db.heads.row(user.id) == move.department_id }
+    :withdraw => saved.sender_id == user.id
+  }
+
+  is_theirs and saved.closing is none
+}
+
+// Returns why `user` may not do this to the proposal, or none if they may.
+pub fn proposal_refusal(db: State, user: User, saved: Proposal, action: ProposalAction) -> Text? {
+  claim (result is none) == has_a_say(db, user, saved, action)
+
+  if action is :answer and department_in(db, user, saved) is none {
+    return "Only the heads of the departments whose phrases would move can answer a proposal."
+  }
+
+  if action is :withdraw and saved.sender_id != user.id {
+    return "Only its sender can withdraw a proposal."
+  }
+
+  if saved.closing is not none { return "That proposal has closed." }
+  none
+}
+
+// Returns the proposal if `user` may do this to it. Otherwise the page shows why they may not.
+pub fn proposal(db: State, user: User, id: Str, action: ProposalAction) -> Proposal {
+  claim succeeds == (db.proposals.row(id) is some(found) and has_a_say(db, user, found, action))
+  claim if succeeds { db.proposals.row(id) == result }
+
+  saved = db.proposals.get(id) else fail calls.not_found("There's no such proposal.")
+  if proposal_refusal(db, user, saved, action) is some(reason) { fail calls.forbidden(reason) }
+  saved
+}

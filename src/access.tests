@@ -12,6 +12,7 @@ import ./phrases
 import ./rows { Settings, Wording }
 import ./teaching
 import ./vocabulary
+import ./proposals
 
 // Everyone works on the one course, so all of it is shared. This finds each export by itself, and
 // fails if someone can use one that their role may not.
@@ -89,7 +90,9 @@ fn do_everything(head: Head, text: Str) {
 
   client.send(Server.phrases.delete(Seen.of(seen_by(client, deleted))))
   head.move(kept, 5)
-  _ = client.send(send_call(client.send(Server.course.get()), [(kept, 6)]))
+  proposal = send_call(client.send(Server.course.get()), [(kept, 6)])
+  client.send(Server.proposals.withdraw(client.send(proposal)))
+  client.send(Server.proposals.decline(client.send(proposal)))
 
   shown = client.send(Server.course.get())
   word = shown.words.last() else panic("linking adds words")

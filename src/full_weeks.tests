@@ -59,6 +59,11 @@ pub fn FullWeeks.open(self, id: Str) -> OpenProposal {
   @listed().open.first_where(it => it.id == id) else panic("that proposal isn't open")
 }
 
+// How it ended, or none if it's open.
+pub fn FullWeeks.ending(self, id: Str) -> Text? {
+  @listed().closed.first_where(it => it.id == id)?.ending
+}
+
 // The names of the departments that have still to agree.
 pub fn FullWeeks.awaited(self, id: Str) -> List<Text> {
   ids = @open(id).answers.filter(it => it.head is none).map(it => it.department_id)

@@ -2,10 +2,11 @@
 import server/backend { User }
 import ../share/outlook { Outlook }
 import ../share/syllabus { FirstWeeks }
+import ./access
 import ./account
 import ./course { Word }
 import ./proposals
-import ./rows { Proposal, ProposedMove }
+import ./rows { Ending, Proposal, ProposedMove }
 import ./state { State, first_weeks }
 
 pub data Request { sender: Text, sent_at: Moment, reason: Text, moves: List<ProposedMove> }
@@ -21,18 +22,24 @@ pub data OpenProposal {
   outlook: Outlook,
   words: List<Word>,
   answers: List<Answer>,
+  may_decline: Bool,
+  may_withdraw: Bool,
 }
 
-pub data Proposals { open: List<OpenProposal> }
+// `ending` is a sentence that says how it ended.
+pub data ClosedProposal { key id: Text, request: Request, closed_at: Moment, ending: Text }
 
-export query get(_: User, db: State) -> Proposals {
+// Each list has the latest first.
+pub data Proposals { open: List<OpenProposal>, closed: List<ClosedProposal> }
+
+export query get(user: User, db: State) -> Proposals {
   firsts = first_weeks(db.phrases)
-  Proposals {
-    open: db.open_proposals().reversed().map(((id, saved)) => shown_open(db, firsts, id, saved)),
-  }
+  open = db.open_proposals().map(((id, saved)) => shown_open(db, user, firsts, id, saved))
+  closed = db.proposals.all().to_list().filter_map(((id, saved)) => shown_closed(db, id, saved))
+  Proposals { open: open.reversed(), closed: closed.sorted_by(it => it.closed_at).reversed() }
 }
 
-fn shown_open(db: State, firsts: FirstWeeks, id: Str, saved: Proposal) -> OpenProposal {
+fn shown_open(db: State, user: User, firsts: FirstWeeks, id: Str, saved: Proposal) -> OpenProposal {
   forecast = proposals.outlook_of(db, firsts, saved.moves)
   OpenProposal {
     id,
@@ -46,6 +53,33 @@ fn shown_open(db: State, firsts: FirstWeeks, id: Str, saved: Proposal) -> OpenPr
       head: db.agreeing_head(saved, department_id, forecast.shifts)
         .map(user_id => account.name_of(db, user_id)),
     }),
+    may_decline: access.proposal_refusal(db, user, saved, :answer) is none,
+    may_withdraw: access.proposal_refusal(db, user, saved, :withdraw) is none,
+  }
+}
+
+fn shown_closed(db: State, id: Str, saved: Proposal) -> ClosedProposal? {
+  closing = try saved.closing
+  ClosedProposal {
+    id,
+    request: shown_request(db, saved),
+    closed_at: closing.at,
+    ending: in_words(db, saved, closing.ending),
+  }
+}
+
+fn in_words(db: State, saved: Proposal, ending: Ending) -> Text {
+  match ending {
+    :withdrawn => "{account.name_of(db, saved.sender_id)} withdrew it."
+    :declined(user_id, department_id) => {
+      department = db.departments.get(department_id)?.name else "a former department"
+      "{account.name_of(db, user_id)} declined it for {department}."
+    }
+    :phrase_moved(russian) => "It closed when «{russian}» was moved."
+    :phrase_deleted(russian) => "It closed when «{russian}» was deleted."
+    :russian_changed(russian) => "It closed when the Russian of «{russian}» was changed."
+    :week_taught(week) => "It closed when week {week} was taught."
+    :week_removed(week) => "It closed when week {week} was removed from the course."
   }
 }
 

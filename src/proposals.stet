@@ -35,6 +35,18 @@ export mutation send(
   id
 }
 
+// A proposal's moves can't be edited, so its id says just what's being turned down.
+export mutation decline(user: User, edit db: State, edit tx: Tx, id: Text) {
+  saved = access.proposal(db, user, id, :answer)
+  department_id = access.department_in(db, user, saved) else panic("only its heads may answer")
+  db.proposals.put(id, saved.closed(tx.now, :declined(user.id, department_id)))
+}
+
+export mutation withdraw(user: User, edit db: State, edit tx: Tx, id: Text) {
+  saved = access.proposal(db, user, id, :withdraw)
+  db.proposals.put(id, saved.closed(tx.now, :withdrawn))
+}
+
 const has_changed =
   "The course has just changed. Look at what these moves would do now, and then try again."
 

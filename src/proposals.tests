@@ -1,9 +1,13 @@
+import calls { Edit }
 import server/scenarios
 import ./account { joined }
 import ./full_weeks { FullWeeks }
-import ./hotel { send_call }
+import ./hotel { Head, link_call, seen_by, send_call }
+import ./phrases
 import ./main { play }
 import ./proposal_list { OpenProposal }
+import ./rows { Settings, Wording }
+import ./people
 
 with scenarios
 
@@ -128,5 +132,109 @@ test "sending is refused if a phrase has moved since the screen showed it, even 
     call = send_call(course.team.saved(), [(free, 4)])
     course.spa.move(free, 3)
     expect course.team.tutor.send(call) fails e and e.code == "changed_elsewhere"
+  })
+}
+
+// ## Closing
+
+fn reword(head: Head, id: Str, russian: Str) {
+  change =
+    Edit.of(seen_by(head.client, id).wording, Wording { russian, meaning: "Another meaning" })
+  _ = head.client.send(Server.phrases.reword(id, change))
+}
+
+type Event = decline | withdraw | delete | move | change_words | add_a_mark | teach | shorten
+
+table ending_after(event: Event) -> Str {
+  :decline      => "Sema declined it for Spa."
+  :withdraw     => "Ann withdrew it."
+  :delete       => "It closed when «Ваш паспорт» was deleted."
+  :move         => "It closed when «Вот халат» was moved."
+  :change_words => "It closed when the Russian of «Ваш паспорт» was changed."
+  :add_a_mark   => "It closed when the Russian of «Вот халат» was changed."
+  :teach        => "It closed when week 1 was taught."
+  :shorten      => "It closed when week 3 was removed from the course."
+}
+
+test "a proposal blocks nothing, closes when it's overtaken or turned down, and never reopens" {
+  play(() => {
+    course = FullWeeks()
+    FullWeeks { team, desk, spa, robe, passport, .. } = course
+    (id, event) = (course.ask_spa(), each(Event.all))
+    match event {
+      :decline => spa.client.send(Server.proposals.decline(id))
+      :withdraw => desk.client.send(Server.proposals.withdraw(id))
+      :delete => desk.client.send(Server.phrases.delete(Seen.of(seen_by(desk.client, passport))))
+      :move => spa.move(robe, 4)
+      :change_words => reword(desk, passport, "Ваша виза")
+      :add_a_mark => reword(spa, robe, "Вот халат!")
+      :teach => team.teach(1)
+      :shorten => team.set(Settings { limit: 4, week_count: 2 })
+    }
+
+    expect course.ending(id) == ending_after(event) and course.listed().open.is_empty()
+    expect seen_by(team.admin, robe).week == if event is :move { 4 } else { 1 }
+    expect team.saved().phrases.all(it => it.id != passport or it.week is none)
+
+    team.set(Settings { limit: 4, week_count: 4 })
+    if event is :move { spa.move(robe, 1) }
+    if event is :add_a_mark { reword(spa, robe, "Вот халат") }
+    expect spa.client.send(Server.proposals.decline(id)) fails e
+      and e.message == "That proposal has closed."
+    expect desk.client.send(Server.proposals.withdraw(id)) fails e
+      and e.message == "That proposal has closed."
+    expect course.ending(id) == ending_after(event) and course.listed().open.is_empty()
+  })
+}
+
+test "a proposal closes when the week that it names is taught, whether that's to or from" {
+  play(() => {
+    course = FullWeeks()
+    (tutor, free) = (course.team.tutor, course.team.linked(course.spa, "Ваш халат"))
+    (leaving, entering) =
+      (course.propose(tutor, [(course.coffee, 3)]), course.propose(tutor, [(free, 2)]))
+    course.team.teach(1)
+    expect course.listed().open.size == 2
+    course.team.teach(2)
+    for id in [leaving, entering] {
+      expect course.ending(id) == "It closed when week 2 was taught."
+    }
+  })
+}
+
+test "a proposal stays open through new links, a new meaning, a move to nowhere and a shorter course" {
+  play(() => {
+    course = FullWeeks()
+    FullWeeks { team, spa, robe, .. } = course
+    id = course.ask_spa()
+    expect team.tutor.send(link_call(seen_by(team.tutor, robe), skips_first: true)) is :saved
+    reword(spa, robe, "Вот халат")
+    spa.move(robe, 1)
+    team.set(Settings { limit: 1, week_count: 3 })
+    expect course.ending(id) is none
+  })
+}
+
+test "only its sender withdraws a proposal, and only its departments' heads decline it" {
+  play(() => {
+    course = FullWeeks()
+    FullWeeks { team, desk, spa, restaurant, .. } = course
+    (id, staff) = (course.ask_spa(), joined("cy"))
+    for other in [restaurant.client, team.tutor, team.admin, staff] {
+      expect other.send(Server.proposals.decline(id)) fails e and e.kind is :forbidden
+    }
+
+    for other in [spa.client, team.tutor, team.admin, staff] {
+      expect other.send(Server.proposals.withdraw(id)) fails e and e.kind is :forbidden
+    }
+
+    // Sending it was the Front Office's agreement.
+    desk.client.send(Server.proposals.decline(id))
+    expect course.ending(id) == "Ann declined it for Front Office."
+
+    again = course.ask_spa()
+    team.admin.send(Server.people.set_department(desk.user_id, none))
+    desk.client.send(Server.proposals.withdraw(again))
+    expect course.listed().closed.map(it => it.id) == [again, id]
   })
 }

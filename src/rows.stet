@@ -151,13 +151,31 @@ pub data ProposedMove {
 // `shifts` has the changes of words that the head was shown.
 pub data Agreement { department_id: Text, user_id: Text, shifts: List<Shift> }
 
-// `agreements` has each department's latest, which may not count now.
+// How a proposal closed. The last five happen by themselves.
+pub type Ending =
+  | withdrawn
+  | declined(user_id: Text, department_id: Text)
+  | phrase_moved(russian: Text)
+  | phrase_deleted(russian: Text)
+  | russian_changed(russian: Text)
+  | week_taught(week: Int)
+  | week_removed(week: Int)
+
+pub data Closing { at: Moment, ending: Ending }
+
+// `agreements` has each department's latest, which may not count now. `closing` is none while it's
+// open.
 pub data Proposal {
   sender_id: Text,
   sent_at: Moment,
   reason: Reason,
   moves: List<ProposedMove>,
   agreements: List<Agreement> = [],
+  closing: Closing? = none,
+}
+
+pub fn Proposal.closed(self, at: Moment, ending: Ending) -> Proposal {
+  Proposal { ..self, closing: Closing { at, ending } }
 }
 
 // The departments that have to agree, each once.

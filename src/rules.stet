@@ -8,6 +8,10 @@ pub State is saved_state.Stored {
   keeps_jobs = true
   staff_role = Role.admin.rank  // The lowest rank for an export that takes `Staff`.
 
+  fn add_to_change(_before: State, edit after: State, edit tx: saved_state.Tx) {
+    after.close_lapsed(tx.now)
+  }
+
   fn rules(before: State, after: State, edit tx: saved_state.Tx) {
     State { names, departments, heads, phrases, words, history, proposals, settings, lessons } =
       after
@@ -53,6 +57,10 @@ pub State is saved_state.Stored {
     stand_as_sent = proposals.all_changes(before.proposals, (_, was, now) => is_as_sent(was, now))
     kept_as_sent = tx.keeps_rule("a proposal stays as it was sent", stand_as_sent)
     proved require kept_as_sent
+
+    stay_closed = proposals.all_old_rows(before.proposals, proposal => proposal.closing is none)
+    kept_closed = tx.keeps_rule("a closed proposal never changes", stay_closed)
+    proved require kept_closed
 
     are_own_acts = proposals.all_changes(before.proposals, (_, was, now) => {
       is_own_act(was, now, tx.user_id, headed)
@@ -166,10 +174,20 @@ fn is_as_sent(was: Proposal?, now: Proposal?) -> Bool {
 // Whether all that's new in a proposal is in the name of this user, and the department they head.
 fn is_own_act(was: Proposal?, now: Proposal?, user_id: Str, headed: Text?) -> Bool {
   proposal = now else return true
-  (was is not none or proposal.sender_id == user_id) and proposal.agreements.all(it => {
-    (was is some(first) and first.agreements.has(it))
-      or (it.user_id == user_id and it.department_id == headed)
-  })
+  is_own_ending = match proposal.closing?.ending {
+    some(:withdrawn) => proposal.sender_id == user_id
+    some(:declined(head_id, department_id)) => head_id == user_id
+      and department_id == headed
+      and proposal.department_ids().has(department_id)
+    else => true
+  }
+
+  is_own_ending
+    and (was is not none or proposal.sender_id == user_id)
+    and proposal.agreements.all(it => {
+      (was is some(first) and first.agreements.has(it))
+        or (it.user_id == user_id and it.department_id == headed)
+    })
 }
 
 fn has_stale_links(was: Phrase?, now: Phrase?) -> Bool {

@@ -1,4 +1,5 @@
 // What the server saves. rows.stet has the rows' types, and rules.stet what every change must obey.
+part lapsing
 part rules
 
 import server/members
@@ -9,10 +10,13 @@ import ../share/russian
 import ../share/sets
 import ../share/syllabus { Placement, Shift }
 import ./roles { Role }
-import ./rows { Department, Lesson, PastMove, Phrase, Proposal, Settings, UserName, Word }
+import ./rows {
+  Department, Ending, Lesson, PastMove, Phrase, Proposal, ProposedMove, Settings, UserName, Word,
+}
 
 pub type Phrases = store.Table<Text, Phrase, store.InMemory, PhraseIndexes>
 pub type Words = store.Table<Text, Word, store.InMemory, WordIndexes>
+pub type Proposals = store.Table<Text, Proposal, store.InMemory, ProposalIndexes>
 
 // The course is shared, so everyone who is signed in may see all of these rows.
 pub type State {
@@ -23,7 +27,7 @@ pub type State {
   pub phrases: Phrases = store.Table(),
   pub words: Words = store.Table(),
   pub history: store.Table<Text, PastMove> = store.Table(),
-  pub proposals: store.Table<Text, Proposal> = store.Table(),
+  pub proposals: Proposals = store.Table(),
   pub settings: Settings = Settings {},
 
   // The taught weeks, from week 1 on. A list can't have a gap, so weeks are taught in order.
@@ -64,6 +68,14 @@ pub data WordIndexes { spelling: store.Index<Text> }
 pub WordIndexes is store.Indexes<Text, Word> {
   // A word that was in the vocabulary twice would be new twice.
   fn add_keys(edit self, _id: Text, word: Word) { @spelling.add_unique(russian.key(word.spelling)) }
+}
+
+pub data ProposalIndexes { open: store.Index<Moment> }
+
+pub ProposalIndexes is store.Indexes<Text, Proposal> {
+  fn add_keys(edit self, _id: Text, proposal: Proposal) {
+    if proposal.closing is none { @open.add(proposal.sent_at) }
+  }
 }
 
 pub const database = saved_state.Database<State>.new()
@@ -113,7 +125,9 @@ pub fn State.last_used_week(self) -> Int {
 }
 
 // Oldest first, with their ids.
-pub fn State.open_proposals(self) -> List<(Text, Proposal)> { @proposals.all().to_list() }
+pub fn State.open_proposals(self) -> List<(Text, Proposal)> {
+  @proposals.all_by(it => it.open).to_list()
+}
 
 // The head whose agreement counts for a department, while the proposal's moves would make `shifts`.
 pub fn State.agreeing_head(self, proposal: Proposal, department_id: Str, shifts: [Shift]) -> Text? {

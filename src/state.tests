@@ -1,6 +1,6 @@
 // These tests break each rule in rules.stet on purpose. The mutations never do, so nothing else
 // would notice if a rule were weakened or removed.
-import ./rows { Agreement, Link, ProposedMove, WeekNumber, Wording }
+import ./rows { Agreement, Closing, Link, ProposedMove, WeekNumber, Wording }
 
 // Ann heads the spa, and Bo the bar. The limit is 2. Week 1 is taught, and week 2 is full.
 fn sample_state() -> State {
@@ -280,4 +280,30 @@ test "nobody sends or answers a proposal for someone else" {
 
   own = Proposal { ..swap(), sender_id: user, agreements: [] }
   expect broken_with_swap(user, db => db.proposals.put("again", own)) == unless(user != "cy", rule)
+}
+
+fn close(edit db: State, ending: Ending) {
+  amend(edit db, it => { it.closing = Closing { at: Moment.epoch(), ending } })
+}
+
+test "only its sender withdraws a proposal, and only a head of one of its departments declines it" {
+  rule = "nobody sends or answers a proposal for someone else"
+  user = each("ann", "bo", "cy", "tutor", "admin")
+  expect broken_with_swap(user, db => close(edit db, :withdrawn)) == unless(user == "bo", rule)
+  expect broken_with_swap(user, db => close(edit db, :declined(user, "spa")))
+    == unless(user == "ann", rule)
+  expect broken_with_swap(user, db => close(edit db, :declined("bo", "bar")))
+    == unless(user == "bo", rule)
+
+  var spa_only = sample_state()
+  spa_only.proposals.insert("swap", Proposal { ..swap(), moves: swap().moves[..1] })
+  expect broken_from(spa_only, "bo", db => close(edit db, :declined("bo", "bar"))) == rule
+}
+
+test "a closed proposal never changes" {
+  var before = sample_state()
+  before.proposals.insert("swap", swap().closed(Moment.epoch(), :week_removed(3)))
+  rule = "a closed proposal never changes"
+  expect broken_from(before, "bo", db => db.proposals.put("swap", swap())) == rule
+  expect broken_from(before, "bo", db => close(edit db, :withdrawn)) == rule
 }
