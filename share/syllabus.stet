@@ -103,6 +103,20 @@ fn shifts(before: FirstWeeks, after: FirstWeeks, words: [Text]) -> List<Shift> {
     .filter(shift => shift.from != shift.to)
 }
 
+// The weeks that these words go to, apart from the one that their phrase does.
+pub fn other_weeks(shifted: [Shift], destination: Int?) -> List<Int> {
+  claim every week: Int {
+    result.has(week) == (week != destination and any shift in shifted { shift.to == week })
+  }
+
+  var weeks = List<Int>()
+  for shift in shifted {
+    if shift.to is some(week) and week != destination and not weeks.has(week) { weeks.push(week) }
+  }
+
+  weeks.sorted()
+}
+
 // A week that a move takes over the limit, or further over it.
 pub data Overflow { week: Int, word_count: Int }
 

@@ -5,13 +5,14 @@ import server/scenarios { TestClient, anonymous }
 import server/two_worlds
 import ./account { joined, signed_in }
 import ./course
-import ./hotel { Head, link_call, mark_call, new_head, seen_by, send_call }
+import ./hotel { Head, agree_call, link_call, mark_call, new_head, seen_by, send_call }
 import ./main { play }
 import ./people { invited }
 import ./phrases
 import ./rows { Settings, Wording }
 import ./teaching
 import ./vocabulary
+import ./proposal_list
 import ./proposals
 
 // Everyone works on the one course, so all of it is shared. This finds each export by itself, and
@@ -27,7 +28,7 @@ test "only an admin can tell what someone's email address is" with scenarios {
   set_time_limit(5m)
   two_worlds.run(play, worlds => {
     admin = signed_in("admin")
-    bo = head_and_tutor(admin, "bo")
+    (bo, cy) = (head_and_tutor(admin, "bo"), new_head(admin, "cy", "Bar"))
     _ = worlds.secretly_either(
       owner: admin,
       outsiders: [bo.client, anonymous()],
@@ -35,7 +36,7 @@ test "only an admin can tell what someone's email address is" with scenarios {
       () => admin.post_call(Server.people.invite("Ann", "amy@example.com", :member)),
     )
 
-    do_everything(bo, "Ваш ключ")
+    do_everything(bo, cy, "Ваш ключ")
   })
 }
 
@@ -58,7 +59,7 @@ fn set_up_users(name: Str) -> Customer {
   expect signed_out.post("/_calls/sign_out", "").status() == 204
   head = new_head(admin, "head-{name}", "Bar {name}")
   own_phrase = if name == access_test.names[0] { "Ваш ключ" } else { "Вот номер" }
-  do_everything(head_and_tutor(admin, "tutor-{name}"), own_phrase)
+  do_everything(head_and_tutor(admin, "tutor-{name}"), head, own_phrase)
   Customer {
     people: [user],
     staff: [admin],
@@ -78,7 +79,7 @@ fn head_and_tutor(admin: TestClient, name: Str) -> Head {
 }
 
 // Sends each call whose arguments have to agree with one another, which the tests can't make up.
-fn do_everything(head: Head, text: Str) {
+fn do_everything(head: Head, others: Head, text: Str) {
   client = head.client
   (kept, deleted) = (head.add(text), head.add("Счёт"))
   for id in [kept, deleted] { expect client.send(link_call(seen_by(client, id))) is :saved }
@@ -90,9 +91,13 @@ fn do_everything(head: Head, text: Str) {
 
   client.send(Server.phrases.delete(Seen.of(seen_by(client, deleted))))
   head.move(kept, 5)
-  proposal = send_call(client.send(Server.course.get()), [(kept, 6)])
-  client.send(Server.proposals.withdraw(client.send(proposal)))
-  client.send(Server.proposals.decline(client.send(proposal)))
+  theirs = others.add(text)
+  expect client.send(link_call(seen_by(client, theirs))) is :saved
+  proposal = send_call(client.send(Server.course.get()), [(kept, 6), (theirs, 6)])
+  client.send(Server.proposals.withdraw(client.send(proposal).proposal_id))
+  client.send(Server.proposals.decline(client.send(proposal).proposal_id))
+  _ = others.client.send(proposal)
+  expect client.send(agree_call(client.send(Server.proposal_list.get()).open[0])).is_made
 
   shown = client.send(Server.course.get())
   word = shown.words.last() else panic("linking adds words")

@@ -8,7 +8,7 @@
 // Ann heads the Front Office, Sema the Spa and Remzi the Restaurant. Bo's department has no
 // phrases.
 import server/scenarios { TestClient }
-import ./hotel { Head, Hotel, new_head, send_call }
+import ./hotel { Head, Hotel, agree_call, new_head, send_call }
 import ./proposal_list { OpenProposal, Proposals }
 import ./rows { Settings }
 
@@ -40,7 +40,7 @@ pub fn FullWeeks.new() -> FullWeeks {
 
 // Returns the proposal's id.
 pub fn FullWeeks.propose(self, sender: TestClient, moves: [(Str, Int?)], reason: Str = "") -> Text {
-  sender.send(send_call(@team.saved(), moves, reason))
+  sender.send(send_call(@team.saved(), moves, reason)).proposal_id
 }
 
 // The Front Office asks the Spa to make room in week 1.
@@ -51,6 +51,11 @@ pub fn FullWeeks.ask_spa(self) -> Text {
 // The tutor proposes two moves, of which neither has room alone.
 pub fn FullWeeks.propose_swap(self) -> Text {
   @propose(@team.tutor, [(@room_key, 2), (@coffee, 1)])
+}
+
+// Returns whether that made the moves.
+pub fn FullWeeks.agree(self, head: Head, id: Str) -> Bool {
+  head.client.send(agree_call(@open(id))).is_made
 }
 
 pub fn FullWeeks.listed(self) -> Proposals { @team.admin.send(Server.proposal_list.get()) }

@@ -11,7 +11,8 @@ import ./linking { Choice, Outcome, Subject }
 import ./moves { Move }
 import ./people { invited }
 import ./phrases
-import ./proposals { Offer }
+import ./proposal_list { OpenProposal }
+import ./proposals { Offer, Receipt, Terms }
 import ./rows { ProposedMove, Settings, Wording }
 import ./teaching { Sheet }
 
@@ -105,7 +106,7 @@ pub fn Hotel.placed(self, head: Head, text: Str, week: Int) -> Text {
 
 // The proposal that a page would send if it were showing this course. Each move is a phrase's id
 // and where it would go.
-pub fn send_call(shown: Course, moves: [(Str, Int?)], reason: Str = "") -> ExportCall<Text> {
+pub fn send_call(shown: Course, moves: [(Str, Int?)], reason: Str = "") -> ExportCall<Receipt> {
   proposed = moves.map(((id, to)) => {
     moved = shown.phrases.first_where(it => it.id == id) else panic("there's no such phrase")
     ProposedMove {
@@ -127,6 +128,11 @@ pub fn send_call(shown: Course, moves: [(Str, Int?)], reason: Str = "") -> Expor
 
   shifts = outlook.all_shifts(first_weeks(shown, phrase => phrase.week), after)
   Server.proposals.send(Seen.of(Offer { moves: proposed, shifts }), reason)
+}
+
+// The agreement that a page would send if it were showing this proposal.
+pub fn agree_call(shown: OpenProposal) -> ExportCall<Receipt> {
+  Server.proposals.agree(Seen.of(Terms { proposal_id: shown.id, shifts: shown.outlook.shifts }))
 }
 
 pub fn mark_call(shown: Course, week: Int) -> ExportCall<()> {

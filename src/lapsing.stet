@@ -1,12 +1,20 @@
-// Closes the proposals that a change has overtaken. It's part of every change, so no mutation has
-// to remember it.
+// Closes the proposals that a change has overtaken, and ends the agreements of those who have
+// stopped heading their department. It's part of every change, so no mutation has to remember it.
 part of state
 
-fn State.close_lapsed(edit self, now: Moment) {
+fn State.end_lapsed(edit self, now: Moment) {
   for (id, proposal) in @open_proposals() {
-    ending = proposal.moves.filter_map(move => @lapse(move)).first() else continue
-    @proposals.put(id, proposal.closed(now, ending))
+    if proposal.moves.filter_map(move => @lapse(move)).first() is some(ending) {
+      @proposals.put(id, proposal.closed(now, ending))
+    } else if not proposal.agreements.all(it => @is_by_a_head(it)) {
+      agreements = proposal.agreements.filter(it => @is_by_a_head(it))
+      @proposals.put(id, Proposal { ..proposal, agreements })
+    }
   }
+}
+
+fn State.is_by_a_head(self, agreement: Agreement) -> Bool {
+  @heads.get(agreement.user_id) == agreement.department_id
 }
 
 // Returns what has overtaken a move, or none if nothing has.

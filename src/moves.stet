@@ -1,6 +1,7 @@
 // Department heads place their phrases in weeks, postpone them, and take them out again.
 import calls { Seen }
 import server/backend { Tx, User }
+import ../share/proposing { max_moves }
 import ../share/syllabus { Effects }
 import ./access
 import ./account
@@ -52,7 +53,7 @@ export mutation make(user: User, edit db: State, edit tx: Tx, seen: Seen<Move>) 
     russian: saved.wording.russian,
     from: saved.week,
     to,
-    handed_to: other_weeks(effects, to),
+    handed_to: syllabus.other_weeks(effects.shifts, to),
   }
 
   if to != saved.week { db.history.insert(tx.new_id(), past) }
@@ -82,19 +83,6 @@ proof fn one_row_is_one_move(before: Phrases, after: Phrases, id: Text, saved: P
   }
 
   syllabus.a_passage_is_one_move(was, now, passage)
-}
-
-fn other_weeks(effects: Effects, destination: Int?) -> List<Int> {
-  claim every week: Int {
-    result.has(week) == (week != destination and any shift in effects.shifts { shift.to == week })
-  }
-
-  var weeks = List<Int>()
-  for shift in effects.shifts {
-    if shift.to is some(week) and week != destination and not weeks.has(week) { weeks.push(week) }
-  }
-
-  weeks.sorted()
 }
 
 fn open_week(db: State, week: Int) -> WeekNumber {
@@ -140,21 +128,30 @@ pub data RecentMove {
   from: Int?,
   to: Int?,
   handed_to: List<Int>,
+  is_proposed: Bool,
 }
 
 const recent_count = 6
 
+// A proposal's moves are shown all together, even if that makes the list longer.
 export query recent(_: User, db: State) -> List<RecentMove> {
-  db.history.all().reversed().limit(recent_count).map(row => {
-    PastMove { at, user_id, russian, from, to, handed_to } = row.value()
-    RecentMove {
-      id: row.key(),
+  latest = db.history.all().reversed().limit(recent_count + max_moves).to_list()
+  cut_id = latest.get(recent_count - 1)?.1.proposal_id
+  var shown = List<RecentMove>()
+  for (id, past) in latest {
+    PastMove { at, user_id, russian, from, to, handed_to, proposal_id } = past
+    if shown.size >= recent_count and (proposal_id is none or proposal_id != cut_id) { break }
+    shown.push(RecentMove {
+      id,
       at,
       mover: account.name_of(db, user_id),
       russian,
       from,
       to,
       handed_to,
-    }
-  })
+      is_proposed: proposal_id is not none,
+    })
+  }
+
+  shown
 }

@@ -1,7 +1,7 @@
 // The proposals, as everyone who is signed in may read them.
 import server/backend { User }
 import ../share/outlook { Outlook }
-import ../share/syllabus { FirstWeeks }
+import ../share/syllabus { FirstWeeks, Shift }
 import ./access
 import ./account
 import ./course { Word }
@@ -22,6 +22,7 @@ pub data OpenProposal {
   outlook: Outlook,
   words: List<Word>,
   answers: List<Answer>,
+  may_agree: Bool,
   may_decline: Bool,
   may_withdraw: Bool,
 }
@@ -53,9 +54,15 @@ fn shown_open(db: State, user: User, firsts: FirstWeeks, id: Str, saved: Proposa
       head: db.agreeing_head(saved, department_id, forecast.shifts)
         .map(user_id => account.name_of(db, user_id)),
     }),
+    may_agree: is_awaited(db, user, saved, forecast.shifts) and forecast.fits(),
     may_decline: access.proposal_refusal(db, user, saved, :answer) is none,
     may_withdraw: access.proposal_refusal(db, user, saved, :withdraw) is none,
   }
+}
+
+// Whether `user` heads a department that has still to agree.
+fn is_awaited(db: State, user: User, saved: Proposal, shifts: [Shift]) -> Bool {
+  access.department_in(db, user, saved) is some(id) and db.agreeing_head(saved, id, shifts) is none
 }
 
 fn shown_closed(db: State, id: Str, saved: Proposal) -> ClosedProposal? {
@@ -70,6 +77,10 @@ fn shown_closed(db: State, id: Str, saved: Proposal) -> ClosedProposal? {
 
 fn in_words(db: State, saved: Proposal, ending: Ending) -> Text {
   match ending {
+    :made => {
+      heads = saved.agreements.map(it => account.name_of(db, it.user_id))
+      "Its moves were made, as agreed by {heads.join(", ")}."
+    }
     :withdrawn => "{account.name_of(db, saved.sender_id)} withdrew it."
     :declined(user_id, department_id) => {
       department = db.departments.get(department_id)?.name else "a former department"

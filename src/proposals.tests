@@ -1,13 +1,16 @@
 import calls { Edit }
 import server/scenarios
+import ../share/russian
 import ./account { joined }
 import ./full_weeks { FullWeeks }
-import ./hotel { Head, link_call, seen_by, send_call }
+import ./hotel { Head, agree_call, link_call, seen_by, send_call }
 import ./phrases
+import ./linking { Choice, Subject }
 import ./main { play }
 import ./proposal_list { OpenProposal }
 import ./rows { Settings, Wording }
-import ./people
+import ./moves
+import ./people { invited }
 
 with scenarios
 
@@ -132,6 +135,175 @@ test "sending is refused if a phrase has moved since the screen showed it, even 
     call = send_call(course.team.saved(), [(free, 4)])
     course.spa.move(free, 3)
     expect course.team.tutor.send(call) fails e and e.code == "changed_elsewhere"
+  })
+}
+
+// ## Agreeing
+
+// The latest moves, as in "Ann: Ваш паспорт".
+fn movers(course: FullWeeks) -> List<Text> {
+  course.team.admin.send(Server.moves.recent()).map(it => "{it.mover}: {it.russian}")
+}
+
+test "a proposal of only the sender's phrases is made on sending" {
+  play(() => {
+    course = FullWeeks()
+    id = course.propose(course.desk.client, [(course.passport, 1), (course.room_key, 3)])
+    expect course.counts() == [4, 4, 1, 0] and course.places() == [1, 3, 2, 2, 1]
+    expect course.ending(id) == "Its moves were made, as agreed by Ann."
+  })
+}
+
+test "only a head of the department can agree, and the last agreement makes all the moves" {
+  play(() => {
+    course = FullWeeks()
+    FullWeeks { team, desk, spa, restaurant, .. } = course
+    id = course.ask_spa()
+    call = agree_call(course.open(id))
+    for other in [team.tutor, team.admin, joined("cy"), restaurant.client] {
+      expect other.send(call) fails e and e.kind is :forbidden
+    }
+
+    expect desk.client.send(call) fails e and e.message == "Your department has already agreed."
+    expect course.places() == [1, 1, 2, 2, 0]
+    expect course.agree(spa, id)
+    expect course.counts() == [4, 4, 1, 0] and course.places() == [3, 1, 2, 2, 1]
+    expect movers(course)[..2] == ["Sema: Вот халат", "Ann: Ваш паспорт"]
+    expect course.ending(id) == "Its moves were made, as agreed by Ann, Sema."
+    expect spa.client.send(call) fails e and e.message == "That proposal has closed."
+  })
+}
+
+test "an agreement outlasts a move that leaves the same words changing" {
+  play(() => {
+    course = FullWeeks()
+    id = course.propose_swap()
+    expect not course.agree(course.desk, id) and course.places() == [1, 1, 2, 2, 0]
+    course.desk.move(course.passport, 3)
+    expect course.awaited(id) == ["Restaurant"]
+    expect course.agree(course.restaurant, id) and course.counts() == [4, 4, 1, 0]
+  })
+}
+
+// The tutor links «Вот ваш ключ» again, with its last word or without.
+fn count_key(course: FullWeeks, is_counted: Bool) {
+  phrase = seen_by(course.team.tutor, course.room_key)
+  subject = Subject { id: phrase.id, russian: phrase.wording.russian, links: phrase.links }
+  var choices = russian.forms(phrase.wording.russian)
+    .map(form => Choice { form, spelling: form, meaning: none })
+
+  if not is_counted { choices[2].spelling = none }
+  expect course.team.tutor.send(Server.linking.link(Seen.of(subject), choices, [])) is :saved
+}
+
+test "a department is asked again once other words would change, and an old screen is refused" {
+  play(() => {
+    course = FullWeeks()
+    id = course.propose_swap()
+    expect not course.agree(course.desk, id)
+    stale = agree_call(course.open(id))
+    count_key(course, false)
+    expect course.awaited(id) == ["Front Office", "Restaurant"]
+    expect course.restaurant.client.send(stale) fails e and e.code == "changed_elsewhere"
+    expect not course.agree(course.restaurant, id) and course.places() == [1, 1, 2, 2, 0]
+    expect course.agree(course.desk, id) and course.counts() == [4, 3, 0, 0]
+  })
+}
+
+test "an agreement counts again if the words go back to those that it was given for" {
+  play(() => {
+    course = FullWeeks()
+    id = course.propose_swap()
+    expect not course.agree(course.desk, id)
+    count_key(course, false)
+    expect not course.agree(course.restaurant, id)
+    count_key(course, true)
+    expect course.awaited(id) == ["Restaurant"] and course.places() == [1, 1, 2, 2, 0]
+    expect course.agree(course.restaurant, id)
+  })
+}
+
+fn deputy(course: FullWeeks, name: Str, department_id: Str) -> Head {
+  (client, user_id) = invited(name)
+  course.team.admin.send(Server.people.set_department(user_id, department_id))
+  Head { client, user_id, department_id }
+}
+
+test "an agreement ends when its head stops heading the department, even if they come back" {
+  play(() => {
+    course = FullWeeks()
+    FullWeeks { team, desk, restaurant, .. } = course
+    id = course.propose_swap()
+    expect not course.agree(desk, id)
+    successor = deputy(course, "Deniz", desk.department_id)
+    team.admin.send(Server.people.set_department(desk.user_id, desk.department_id))
+    expect course.agree(successor, id) fails e
+      and e.message == "Your department has already agreed."
+
+    team.admin.send(match each(0..3) {
+      0 => Server.people.set_department(desk.user_id, none)
+      1 => Server.people.set_department(desk.user_id, restaurant.department_id)
+      else => Server.people.set_disabled(desk.user_id, true)
+    })
+
+    expect course.awaited(id) == ["Front Office", "Restaurant"]
+    expect not course.agree(restaurant, id)
+    if each(true, false) {
+      team.admin.send(Server.people.set_disabled(desk.user_id, false))
+      team.admin.send(Server.people.set_department(desk.user_id, desk.department_id))
+    }
+
+    expect course.awaited(id) == ["Front Office"] and course.places() == [1, 1, 2, 2, 0]
+    expect course.agree(successor, id) and course.places() == [1, 2, 2, 1, 0]
+    expect movers(course)[..2] == ["Remzi: Ещё кофе", "Deniz: Вот ваш ключ"]
+  })
+}
+
+test "a proposal reserves no room, and nobody can agree while it doesn't fit" {
+  play(() => {
+    course = FullWeeks()
+    id = course.ask_spa()
+    _ = course.team.placed(course.restaurant, "Чай с лимоном, пожалуйста", 3)
+    expect course.agree(course.spa, id) fails e
+      and e.message == "Week 3 would have 5 new words, and the limit is 4."
+    expect course.awaited(id) == ["Spa"]
+    course.team.set(Settings { limit: 5, week_count: 4 })
+    expect course.agree(course.spa, id) and course.counts() == [4, 4, 5, 0]
+  })
+}
+
+test "making a proposal closes the others that would move one of its phrases" {
+  play(() => {
+    course = FullWeeks()
+    (rival, other) = (course.propose(course.team.tutor, [(course.robe, 3)]), course.propose_swap())
+    expect course.agree(course.spa, course.ask_spa())
+    expect course.ending(rival) == "It closed when «Вот халат» was moved."
+    expect course.ending(other) is none
+  })
+}
+
+test "the recent moves have all eight of a proposal, for as long as they have any" {
+  play(() => {
+    course = FullWeeks()
+    ids = List.filled_by(8, at => course.team.linked(course.spa, "Вот ".repeat(at + 1)))
+    _ = course.propose(course.spa.client, ids.map(id => (id[..], some(4))))
+    for turn in 0..6 {
+      expect movers(course).size == 8 + turn
+      course.desk.move(course.passport, 3 + turn % 2)
+    }
+
+    expect movers(course) == List.filled(6, Text("Ann: Ваш паспорт"))
+  })
+}
+
+test "a proposal's move names the later weeks that its own words fell to" {
+  play(() => {
+    course = FullWeeks()
+    FullWeeks { room_key, coffee, passport, .. } = course
+    id = course.propose(course.desk.client, [(room_key, 4), (coffee, 1), (passport, 3)])
+    expect course.agree(course.restaurant, id)
+    expect course.team.admin.send(Server.moves.recent())[..3].map(it => it.handed_to)
+      == [[], [], [2]]
   })
 }
 

@@ -124,7 +124,8 @@ pub data Settings { limit: Limit = 10, week_count: WeekNumber = 8, starts_on: ti
 // A week that has been taught, with the limit as it was then.
 pub data Lesson { marked_at: Moment, limit: Limit }
 
-// A move that was made. `handed_to` has the other weeks that it left to teach some of the words.
+// A move that was made. `handed_to` has the other weeks that it left to teach some of the words. If
+// it was part of a proposal, `user_id` is the head who agreed for the phrase's department.
 pub data PastMove {
   at: Moment,
   user_id: Text,
@@ -132,6 +133,7 @@ pub data PastMove {
   from: Int?,
   to: Int?,
   handed_to: List<Int>,
+  proposal_id: Text? = none,
 }
 
 // ## Proposals
@@ -153,6 +155,7 @@ pub data Agreement { department_id: Text, user_id: Text, shifts: List<Shift> }
 
 // How a proposal closed. The last five happen by themselves.
 pub type Ending =
+  | made
   | withdrawn
   | declined(user_id: Text, department_id: Text)
   | phrase_moved(russian: Text)
@@ -177,6 +180,8 @@ pub data Proposal {
 pub fn Proposal.closed(self, at: Moment, ending: Ending) -> Proposal {
   Proposal { ..self, closing: Closing { at, ending } }
 }
+
+pub fn Proposal.is_made(self) -> Bool { @closing?.ending == :made }
 
 // The departments that have to agree, each once.
 pub fn Proposal.department_ids(self) -> List<Text> {

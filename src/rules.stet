@@ -9,7 +9,7 @@ pub State is saved_state.Stored {
   staff_role = Role.admin.rank  // The lowest rank for an export that takes `Staff`.
 
   fn add_to_change(_before: State, edit after: State, edit tx: saved_state.Tx) {
-    after.close_lapsed(tx.now)
+    after.end_lapsed(tx.now)
   }
 
   fn rules(before: State, after: State, edit tx: saved_state.Tx) {
@@ -31,8 +31,11 @@ pub State is saved_state.Stored {
     )
     proved require kept_departments
 
-    only_own = phrases.all_changes(before.phrases, (_, was, now) => {
-      (belongs_to(was, headed) and belongs_to(now, headed)) or (is_tutor and is_relinked(was, now))
+    // A rule below sees to it that a proposal is made only with its heads' agreement.
+    only_own = phrases.all_changes(before.phrases, (id, was, now) => {
+      (belongs_to(was, headed) and belongs_to(now, headed))
+        or (is_tutor and is_relinked(was, now))
+        or any_made(before, after, proposal => is_moved_by(proposal, id, was, now))
     })
 
     kept_only_own = tx.keeps_rule("only a department's heads change its phrases", only_own)
@@ -46,10 +49,13 @@ pub State is saved_state.Stored {
       tx.keeps_rule("only the tutor does the tutor's work", is_tutor or leaves_tutors_work)
     proved require kept_tutors_work
 
-    is_honest = history.all_changes(
-      before.history,
-      (_, was, now) => was is none and now?.user_id == tx.user_id,
-    )
+    // The mover of a proposal's phrase is the head who agreed for its department.
+    is_honest = history.all_changes(before.history, (_, was, now) => {
+      was is none
+        and now is some(past)
+        and (past.user_id == tx.user_id or any_made(before, after, it => is_agreed_in(it, past)))
+    })
+
     tx.guard_rule("the history is only added to, and in the mover's own name", is_honest)
 
     // ## Proposals
@@ -70,6 +76,11 @@ pub State is saved_state.Stored {
     kept_own_acts =
       tx.keeps_rule("nobody sends or answers a proposal for someone else", are_own_acts)
     proved require kept_own_acts
+
+    are_as_agreed = not any_made(before, after, it => not is_made_as_agreed(it, before, after))
+    kept_as_agreed =
+      tx.keeps_rule("a proposal is made whole, as agreed, and overfills no week", are_as_agreed)
+    proved require kept_as_agreed
 
     // ## Taught weeks
 
@@ -188,6 +199,45 @@ fn is_own_act(was: Proposal?, now: Proposal?, user_id: Str, headed: Text?) -> Bo
       (was is some(first) and first.agreements.has(it))
         or (it.user_id == user_id and it.department_id == headed)
     })
+}
+
+// Whether this change makes a proposal that passes the test.
+fn any_made(before: State, after: State, passes: fn(Proposal) -> Bool) -> Bool {
+  not after.proposals.all_changes(before.proposals, (_, _, now) => {
+    not (now is some(proposal) and proposal.is_made() and passes(proposal))
+  })
+}
+
+// Whether nothing but the phrase's week has changed, by one of the proposal's moves.
+fn is_moved_by(proposal: Proposal, id: Str, was: Phrase?, now: Phrase?) -> Bool {
+  was is some(first)
+    and now is some(second)
+    and first.department_id == second.department_id
+    and first.wording == second.wording
+    and first.links == second.links
+    and proposal.moves.any(move => move.phrase_id == id and move.to == second.week)
+}
+
+fn is_agreed_in(proposal: Proposal, past: PastMove) -> Bool {
+  proposal.moves.any(move => {
+    (move.russian, move.from, move.to) == (past.russian, past.from, past.to)
+      and proposal.agreements.any(
+        it => it.department_id == move.department_id and it.user_id == past.user_id
+      )
+  })
+}
+
+// This goes by what the change has really done to the weeks, and not by what was forecast.
+fn is_made_as_agreed(proposal: Proposal, before: State, after: State) -> Bool {
+  done =
+    outlook.Outlook(first_weeks(before.phrases), first_weeks(after.phrases), after.settings.limit)
+  done.fits() and proposal.moves.all(move => {
+    before.phrases.get(move.phrase_id) is some(was)
+      and after.phrases.get(move.phrase_id) is some(now)
+      and was.week == move.from
+      and now.week == move.to
+      and before.agreeing_head(proposal, was.department_id, done.shifts) is not none
+  })
 }
 
 fn has_stale_links(was: Phrase?, now: Phrase?) -> Bool {

@@ -11,7 +11,8 @@ import ../share/sets
 import ../share/syllabus { Placement, Shift }
 import ./roles { Role }
 import ./rows {
-  Department, Ending, Lesson, PastMove, Phrase, Proposal, ProposedMove, Settings, UserName, Word,
+  Agreement, Department, Ending, Lesson, PastMove, Phrase, Proposal, ProposedMove, Settings,
+  UserName, Word,
 }
 
 pub type Phrases = store.Table<Text, Phrase, store.InMemory, PhraseIndexes>
@@ -132,9 +133,7 @@ pub fn State.open_proposals(self) -> List<(Text, Proposal)> {
 // The head whose agreement counts for a department, while the proposal's moves would make `shifts`.
 pub fn State.agreeing_head(self, proposal: Proposal, department_id: Str, shifts: [Shift]) -> Text? {
   proposal.agreements.first_where(it => {
-    it.department_id == department_id
-      and @heads.get(it.user_id) == department_id
-      and outlook.are_same(it.shifts, shifts)
+    it.department_id == department_id and @is_by_a_head(it) and outlook.are_same(it.shifts, shifts)
   })?.user_id
 }
 

@@ -232,8 +232,7 @@ fn swap() -> Proposal {
   }
 }
 
-// Like `broken_rule`, while that proposal is open.
-fn broken_with_swap(user_id: Str, make_edit: fn(edit State)) -> Text? {
+fn with_swap() -> State {
   var before = sample_state()
   before.phrases.insert("drinks", Phrase {
     ..spa_phrase(["чай", "сок"], none),
@@ -241,7 +240,11 @@ fn broken_with_swap(user_id: Str, make_edit: fn(edit State)) -> Text? {
   })
 
   before.proposals.insert("swap", swap())
-  broken_from(before, user_id, make_edit)
+  before
+}
+
+fn broken_with_swap(user_id: Str, make_edit: fn(edit State)) -> Text? {
+  broken_from(with_swap(), user_id, make_edit)
 }
 
 fn amend(edit db: State, make_edit: fn(edit Proposal)) {
@@ -273,10 +276,12 @@ test "nobody sends or answers a proposal for someone else" {
     user,
     db => amend(edit db, it => it.agreements.push(agreement("ann", "spa"))),
   ) == unless(user == "ann", rule)
-  expect broken_with_swap(
-    user,
-    db => amend(edit db, it => it.agreements.push(agreement(user, "spa"))),
-  ) == unless(user == "ann", rule)
+
+  // While it stayed open, the agreement of someone who isn't a head would be ended at once.
+  expect unless(user == "ann", rule) == broken_with_swap(user, db => {
+    make_swap(edit db)
+    amend(edit db, it => { it.agreements[1].user_id = user })
+  })
 
   own = Proposal { ..swap(), sender_id: user, agreements: [] }
   expect broken_with_swap(user, db => db.proposals.put("again", own)) == unless(user != "cy", rule)
@@ -306,4 +311,74 @@ test "a closed proposal never changes" {
   rule = "a closed proposal never changes"
   expect broken_from(before, "bo", db => db.proposals.put("swap", swap())) == rule
   expect broken_from(before, "bo", db => close(edit db, :withdrawn)) == rule
+}
+
+// Ann agrees, and both moves are made.
+fn make_swap(edit db: State) {
+  amend(edit db, it => it.agreements.push(agreement("ann", "spa")))
+  close(edit db, :made)
+  change(edit db, "planned", it => { it.week = 3 })
+  change(edit db, "drinks", it => { it.week = 2 })
+}
+
+test "a proposal is made whole, as agreed, and overfills no week" {
+  expect broken_with_swap("ann", db => make_swap(edit db)) is none
+  step = each(0..5)
+  expect "a proposal is made whole, as agreed, and overfills no week"
+    == broken_with_swap("ann", db => {
+      make_swap(edit db)
+      match step {
+        0 => change(edit db, "drinks", it => { it.week = none })
+        1 => amend(edit db, it => it.agreements.truncate(1))
+        2 => amend(edit db, it => { _ = it.agreements.remove(0) })
+        3 => amend(edit db, it => it.agreements[1].shifts.truncate(1))
+        else => change(edit db, "planned", it => { it.week = 4 })
+      }
+    })
+}
+
+test "a proposal isn't made with a former head's agreement, or if it no longer fits" {
+  var before = with_swap()
+  if each(true, false) {
+    before.heads.remove("bo")
+  } else {
+    before.words.insert("кофе", Word { spelling: "кофе", meaning: "coffee" })
+    before.words.insert("суп", Word { spelling: "суп", meaning: "soup" })
+    before.phrases.insert("soup", spa_phrase(["кофе", "суп"], 3))
+  }
+
+  expect broken_from(before, "ann", db => make_swap(edit db))
+    == "a proposal is made whole, as agreed, and overfills no week"
+}
+
+test "a proposal lets nobody do more to another department's phrase than its move, once it's made" {
+  step = each(0..4)
+  expect "only a department's heads change its phrases" == broken_with_swap("ann", db => {
+    make_swap(edit db)
+    match step {
+      0 => amend(edit db, it => { it.closing = none })
+      1 => change(edit db, "drinks", it => { it.week = 4 })
+      2 => change(edit db, "drinks", it => { it.wording.note = "!" })
+      else => db.phrases.remove("drinks")
+    }
+  })
+}
+
+test "the history of a proposal's move is in the name of the head who agreed to it" {
+  (mover, to) = (each("bo", "cy"), each(2, 3))
+  past = PastMove {
+    at: Moment.epoch(),
+    user_id: mover,
+    russian: "Да",
+    from: none,
+    to,
+    handed_to: [],
+  }
+
+  rule = "the history is only added to, and in the mover's own name"
+  expect broken_with_swap("ann", db => db.history.put("1", past)) == rule
+  expect unless(mover == "bo" and to == 2, rule) == broken_with_swap("ann", db => {
+    make_swap(edit db)
+    db.history.put("1", past)
+  })
 }

@@ -16,7 +16,10 @@ pub view RecentMoves(latest: [RecentMove]) {
               "Some of its words fell to {locale.list(move.handed_to.map(week => "week {week}"))}."
             </p>
           }
-          <small><RelativeTime at={move.at} is_past={true}/></small>
+          <small>
+            <RelativeTime at={move.at} is_past={true}/>
+            if move.is_proposed { ", as part of a proposal" }
+          </small>
         </div>
       </li>
     }
