@@ -141,6 +141,18 @@ dialog.move { width: 42rem; margin-top: 6vh; max-height: 88vh }
 .consequences > .knock-on { background: var(--warning-soft) }
 .consequences > .is-over { background: var(--destructive-soft) }
 
+/* Proposals */
+.proposals { max-width: 46rem; overflow-wrap: anywhere }
+.proposals > h2 { margin-top: 1.5rem }
+.proposal p { margin: 0 }
+.proposal.is-closed { --gap: 0.5rem; background: none }
+.reason { font-style: italic; white-space: pre-line }
+.route { white-space: nowrap }
+.shifts, .tallies, .answers { display: grid; gap: 0.5rem; list-style: none; margin: 0; padding: 0 }
+:is(.shifts, .tallies, .answers) > li { display: flex; flex-wrap: wrap; align-items: baseline; gap: 0.25rem 0.75rem; margin: 0 }
+.joint-effects { display: grid; gap: 0.75rem; padding: 0.75rem 1rem; border-radius: var(--radius); background: var(--muted) }
+.tallies { grid-template-columns: repeat(auto-fill, minmax(min(12.5rem, 100%), 1fr)); padding-top: 0.75rem; border-top: 1px solid var(--border) }
+
 /* Linking */
 h2[lang=ru] { font-size: 1.5rem; font-weight: 400; letter-spacing: 0 }
 .link-form { gap: 0.5rem; max-width: none }

@@ -22,7 +22,7 @@ pub data OpenProposal {
   outlook: Outlook,
   words: List<Word>,
   answers: List<Answer>,
-  may_agree: Bool,
+  is_awaited: Bool,  // whether the viewer heads a department that has still to agree
   may_decline: Bool,
   may_withdraw: Bool,
 }
@@ -40,6 +40,18 @@ export query get(user: User, db: State) -> Proposals {
   Proposals { open: open.reversed(), closed: closed.sorted_by(it => it.closed_at).reversed() }
 }
 
+// How many open proposals the user's department has still to agree to. Every screen asks, so this
+// works out the words only of those that the department has once agreed to.
+export query awaited_count(user: User, db: State) -> Int {
+  theirs = db.open_proposals().filter(((_, it)) => access.department_in(db, user, it) is not none)
+  if theirs.is_empty() { return 0 }
+  (firsts, headed) = (first_weeks(db.phrases), db.heads.get(user.id))
+  theirs.count(((_, saved)) => {
+    saved.agreements.all(it => it.department_id != headed)
+      or is_awaited(db, user, saved, proposals.outlook_of(db, firsts, saved.moves).shifts)
+  })
+}
+
 fn shown_open(db: State, user: User, firsts: FirstWeeks, id: Str, saved: Proposal) -> OpenProposal {
   forecast = proposals.outlook_of(db, firsts, saved.moves)
   OpenProposal {
@@ -54,7 +66,7 @@ fn shown_open(db: State, user: User, firsts: FirstWeeks, id: Str, saved: Proposa
       head: db.agreeing_head(saved, department_id, forecast.shifts)
         .map(user_id => account.name_of(db, user_id)),
     }),
-    may_agree: is_awaited(db, user, saved, forecast.shifts) and forecast.fits(),
+    is_awaited: is_awaited(db, user, saved, forecast.shifts),
     may_decline: access.proposal_refusal(db, user, saved, :answer) is none,
     may_withdraw: access.proposal_refusal(db, user, saved, :withdraw) is none,
   }

@@ -11,6 +11,7 @@ import ./people_screen
 import ./phrase_screen
 import ./phrases_screen
 import ./practice_screen
+import ./proposals_screen
 import ./reset_screens
 import ./sign_in { SignInForm }
 import ./week_screen

@@ -8,6 +8,7 @@ import widgets/tooltips
 import ../../src/account
 import ./sign_in { SignInAgain }
 import ../../src/course
+import ../../src/proposal_list
 
 pub const app_name = "Ten New Words a Week"
 
@@ -33,6 +34,7 @@ pub view Lobby(children: view()) in Layout { <main class="flow narrow">children(
 pub view Shell(children: view()) in Layout {
   live name = await Server.account.my_name()
   live sent = await Server.course.get()
+  live awaited = await Server.proposal_list.awaited_count()
   live unlinked = @sent.phrases.count(phrase => phrase.links.is_empty())
 
   // Shows what everyone else has done meanwhile.
@@ -47,6 +49,10 @@ pub view Shell(children: view()) in Layout {
       <nav>
         <NavLink href="/" sections={["", "weeks"]}>
           <Icon name={icons.calendar_days}/>"Course"
+        </NavLink>
+        <NavLink href="/proposals" sections={["proposals"]}>
+          <Icon name={icons.handshake}/>"Proposals"
+          if @awaited > 0 { <span class="badge count">"{@awaited}"</span> }
         </NavLink>
         <NavLink href="/phrases" sections={["phrases"]}>
           <Icon name={icons.messages_square}/>"Phrases"
