@@ -146,6 +146,9 @@ dialog.move { width: 42rem; margin-top: 6vh; max-height: 88vh }
 .proposals > h2 { margin-top: 1.5rem }
 .proposal p { margin: 0 }
 .proposal.is-closed { --gap: 0.5rem; background: none }
+.proposals > form { max-width: none }
+.steps select { width: auto }
+.steps .fault { flex-basis: 100% }
 .reason { font-style: italic; white-space: pre-line }
 .route { white-space: nowrap }
 .shifts, .tallies, .answers { display: grid; gap: 0.5rem; list-style: none; margin: 0; padding: 0 }

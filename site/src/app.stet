@@ -6,6 +6,7 @@ import ./layout { Layout }
 import ./account_screen
 import ./course_screen
 import ./departments_screen
+import ./draft_screen
 import ./linking_screen
 import ./people_screen
 import ./phrase_screen

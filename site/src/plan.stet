@@ -58,6 +58,35 @@ pub fn Plan.firsts_if_moved(self, phrase_id: Str, to: Int?) -> FirstWeeks {
   )
 }
 
+// One of several moves. `to` is none for the waiting list.
+pub data Step { key phrase_id: Text, to: Int? }
+
+pub fn Plan.firsts_after(self, steps: [Step]) -> FirstWeeks {
+  claim every word: Text {
+    every week: Int {
+      is_known_by(result, word, week) == any it in @course.phrases {
+        it.word_ids.has(word) and is_by(week_after(it, steps), week)
+      }
+    }
+  }
+
+  syllabus.first_weeks(@course.phrases.filter_map(it => placement(it, week_after(it, steps))))
+}
+
+fn week_after(phrase: Phrase, steps: [Step]) -> Int? {
+  claim if steps.all(it => it.phrase_id != phrase.id) {
+    result == phrase.week
+  } else {
+    any it in steps { it.phrase_id == phrase.id and it.to == result }
+  }
+
+  step = steps.first_where(it => it.phrase_id == phrase.id) else return phrase.week
+  step.to
+}
+
+// This is none once the phrase has been deleted.
+pub fn Plan.phrase(self, id: Str) -> Phrase? { @course.phrases.first_where(it => it.id == id) }
+
 pub fn Plan.word(self, id: Str) -> Word {
   claim result.id == id
 

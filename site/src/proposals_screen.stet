@@ -1,5 +1,6 @@
 // The open proposals, for their departments to answer, and then the closed ones.
 import calls
+import icons { Icon }
 import widgets/dialog
 import widgets/relative_time { RelativeTime }
 import widgets/toasts
@@ -20,6 +21,9 @@ view ProposalsScreen() at "/proposals" in Shell {
       <h1>"Proposals"</h1>
       <p>"Moves that are made together, once each of their departments has agreed."</p>
     </hgroup>
+    if @sent.rights.may_propose {
+      <a class="button" href="/proposals/new"><Icon name={icons.plus}/>"New proposal"</a>
+    }
   </header>
   <div class="stack proposals">
     if @listed.open.is_empty() { <p class="empty">"No proposal is open."</p> }
