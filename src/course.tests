@@ -63,7 +63,7 @@ test "a lower limit flags the weeks that are over it, but not a taught one" with
     tab.click("1 taught week")
     expect tab.texts(css(".week > .row")) == [
       "Week 1 Marked as taught on Mar 1 4 of 4 new words",
-      "Week 2 Next lesson 1 over the limit 2 of 1 new word",
+      "Week 2 Next lesson 1 over the limit Make room 2 of 1 new word",
       "Week 3 0 of 1 new word",
     ]
     expect tab.count(css(".overview .slot.over")) == 1

@@ -14,6 +14,7 @@ import ./phrases_screen
 import ./practice_screen
 import ./proposals_screen
 import ./reset_screens
+import ./room_screen
 import ./sign_in { SignInForm }
 import ./week_screen
 import ./words_screen

@@ -9,7 +9,7 @@ import ./plan { Plan }
 import ./recent_moves { RecentMoves }
 import ./settings_dialog { SettingsButton }
 import ./waiting_list { WaitingList }
-import ./week_parts { Meter, Slots, WeekStatus }
+import ./week_parts { MakeRoomLink, Meter, Slots, WeekStatus }
 import ./weeks { Week }
 
 view CourseScreen() at "/" in Shell {
@@ -117,6 +117,7 @@ view WeekCard(plan: Plan, week: Week, on.move: Text) {
     <div class="row">
       <h2><a href="/weeks/{week.number}">"Week {week.number}"</a></h2>
       <WeekStatus week={week}/>
+      <MakeRoomLink plan={plan} week={week}/>
       <Meter week={week}/>
     </div>
     if not week.new_words.is_empty() {

@@ -27,6 +27,7 @@ pub view MoveDialog(plan: Plan, phrase: Phrase, on.close) {
   live choices = preview.destinations(plan, phrase)
   var to = suggested_week(plan, phrase, @choices)
   var is_chosen = @to is not none  // Once it is, a `to` of none is the waiting list.
+  live fits = @choices.all(it => it.fits or it.week != @to)
 
   fn choose(week: Int?) {
     @to = week
@@ -59,6 +60,9 @@ pub view MoveDialog(plan: Plan, phrase: Phrase, on.close) {
           </button>
         }
       </div>
+      if @choices.any(it => not it.fits) and @fits {
+        <small class="muted">"To make room in a week that has none, choose it."</small>
+      }
       if not @is_chosen or @to == phrase.week {
         <p class="alert">{advice(phrase, @choices, @is_chosen)}</p>
         <button on.click={on.close()}>"Close"</button>
@@ -67,7 +71,7 @@ pub view MoveDialog(plan: Plan, phrase: Phrase, on.close) {
           key={@to else 0}
           plan={plan}
           outcome={Preview(plan, phrase, @to)}
-          fits={@choices.all(it => it.fits or it.week != @to)}
+          fits={@fits}
           on.close={on.close()}
         />
       }
@@ -136,7 +140,7 @@ view Decision(plan: Plan, outcome: Preview, fits: Bool, on.close) {
   >
     <Consequences plan={plan} outcome={outcome}/>
     if not fits {
-      <p class="danger">"That week hasn't room for this phrase. Choose another."</p>
+      <p class="danger">"That week hasn't room for this phrase. Choose another, or make room."</p>
     } else if not outcome.move.effects.overflows.is_empty() {
       <p class="danger">
         "You can still move it, but a week can't be marked as taught while it's over the limit."
@@ -146,6 +150,11 @@ view Decision(plan: Plan, outcome: Preview, fits: Bool, on.close) {
       <button class="primary" disabled={not fits}>
         {button_label(outcome.move.from, outcome.move.to)}
       </button>
+      if not fits and outcome.move.to is some(week) {
+        <a class="button" href="/weeks/{week}/room?for_phrase={outcome.move.phrase_id}">
+          "Make room"
+        </a>
+      }
       <button type="button" on.click={on.close()}>"Cancel"</button>
     </footer>
   </form>

@@ -1,6 +1,7 @@
 // The parts of a week that both the course and the week's own screen show.
 import icons { Icon }
 import locale
+import ./plan { Plan }
 import ./weeks { Week }
 
 pub view WeekStatus(week: Week) {
@@ -16,6 +17,19 @@ pub view WeekStatus(week: Week) {
     if week.excess() > 0 {
       <span class="badge danger">"{week.excess()} over the limit"</span>
     }
+  }
+}
+
+// This draws nothing unless the week is overfilled, and the viewer may propose moves.
+pub view MakeRoomLink(plan: Plan, week: Week) {
+  if week.excess() > 0 and plan.course.rights.may_propose {
+    <a
+      class="button small screen-only"
+      href="/weeks/{week.number}/room"
+      aria-label="Make room in week {week.number}"
+    >
+      "Make room"
+    </a>
   }
 }
 

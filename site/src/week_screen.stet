@@ -8,7 +8,7 @@ import ../../src/teaching { Sheet }
 import ./labels { DepartmentBadge, MarkedRussian, PhraseLink, WordChips }
 import ./layout { Shell }
 import ./plan { Plan }
-import ./week_parts { Meter, WeekStatus }
+import ./week_parts { MakeRoomLink, Meter, WeekStatus }
 import ./weeks { Week }
 
 view WeekScreen(number: Int) at "/weeks/{number}" in Shell {
@@ -34,7 +34,9 @@ view WeekScreen(number: Int) at "/weeks/{number}" in Shell {
 
 view WeekHeader(plan: Plan, week: Week) {
   <header>
-    <div class="row"><h1>"Week {week.number}"</h1><WeekStatus week={week}/></div>
+    <div class="row">
+      <h1>"Week {week.number}"</h1><WeekStatus week={week}/><MakeRoomLink plan={plan} week={week}/>
+    </div>
     <div class="row screen-only">
       if week.number > 1 {
         <a class="button ghost icon" href="/weeks/{week.number - 1}" aria-label="Previous week">
