@@ -31,7 +31,8 @@
 }
 .me { display: flex; align-items: center; gap: 0.5rem; color: inherit; text-decoration: none }
 main > header { justify-content: space-between }
-@media (48rem <= width < 66rem) { .brand .name, .me .wide-only { display: none } }
+@media (48rem <= width < 76rem) { .brand .name, .me .wide-only { display: none } }
+@media (48rem < width < 62rem) { .shell nav svg { display: none } }
 
 /* Departments */
 .cards { display: grid; gap: 1rem; grid-template-columns: repeat(auto-fill, minmax(min(17rem, 100%), 1fr)) }
@@ -143,10 +144,12 @@ dialog.move { width: 42rem; margin-top: 6vh; max-height: 88vh }
 
 /* Proposals */
 .proposals { max-width: 46rem; overflow-wrap: anywhere }
-.proposals > h2 { margin-top: 1.5rem }
+.proposals > .proposal + h2 { margin-top: 1.5rem }
 .proposal p { margin: 0 }
 .proposal.is-closed { --gap: 0.5rem; background: none }
 .proposals > form { max-width: none }
+.ways .phrase { flex-basis: 7rem }
+[role=option] > .phrase { padding-block: 0.3rem }
 .steps select { width: auto }
 .steps .fault { flex-basis: 100% }
 .reason { font-style: italic; white-space: pre-line }
