@@ -102,20 +102,22 @@ test "an old course keeps its words, even if its forms are opened and saved unto
 // The model shares no code with the app. It has four weeks, and begins with a limit of three.
 
 // Ann has the first phrase, the third and the fifth, and Bo has the rest.
-const texts: [Str] = ["ваш ключ", "ваш номер", "номер готов", "вот ваш халат", "ключ", "вот счёт"]
+pub const texts: [Str] = [
+  "ваш ключ", "ваш номер", "номер готов", "вот ваш халат", "ключ", "вот счёт",
+]
 
-type Position = Int where 0 <= it <= 5
-type ModelWeek = Int where 0 <= it <= 4  // 0 is the waiting list.
-type ModelLimit = Int where 1 <= it <= 4
+pub type Position = Int where 0 <= it <= 5
+pub type ModelWeek = Int where 0 <= it <= 4  // 0 is the waiting list.
+pub type ModelLimit = Int where 1 <= it <= 4
 
-type Step =
+pub type Step =
   | move(Position, ModelWeek)
   | move_anothers(Position, ModelWeek)
   | relink(Position)  // The tutor stops counting the phrase's first word, or counts it again.
   | set_limit(ModelLimit)
   | teach
 
-data Model {
+pub data Model {
   weeks: List<Int> = [0, 0, 0, 0, 0, 0],
   uncounted: List<Int> = [0, 0, 0, 0, 0, 0],
   limit: Int = 3,
@@ -136,29 +138,29 @@ fn Model.known_by(self, week: Int) -> Set<Text> {
   known
 }
 
-fn Model.new_words(self, week: Int) -> List<Text> {
+pub fn Model.new_words(self, week: Int) -> List<Text> {
   @known_by(week).keys().filter(word => not @known_by(week - 1).has(word)).sorted()
 }
 
-fn Model.new_in(self, week: Int) -> Int { @known_by(week).size - @known_by(week - 1).size }
+pub fn Model.new_in(self, week: Int) -> Int { @known_by(week).size - @known_by(week - 1).size }
 
-fn Model.moved(self, at: Int, week: Int) -> Model {
+pub fn Model.moved(self, at: Int, week: Int) -> Model {
   var moved = copy self
   moved.weeks[at] = week
   moved
 }
 
-fn Model.fits(self, at: Int, week: Int) -> Bool {
+pub fn Model.fits(self, at: Int, week: Int) -> Bool {
   @moved(at, week).new_in(week) <= max(@limit, @new_in(week))
 }
 
 // The weeks that a change takes over the limit, or further over it.
-fn Model.overfilled_in(self, after: Model) -> List<Int> {
+pub fn Model.overfilled_in(self, after: Model) -> List<Int> {
   [1, 2, 3, 4].filter(week => after.new_in(week) > @limit and after.new_in(week) > @new_in(week))
 }
 
 // Returns whether the step is allowed.
-fn Model.apply(edit self, step: Step) -> Bool {
+pub fn Model.apply(edit self, step: Step) -> Bool {
   match step {
     :move_anothers(_, _) => return false
     :set_limit(limit) => @limit = limit
@@ -272,21 +274,22 @@ fn expect_page(team: Hotel, model: Model, opened: Position) {
   }
 }
 
+pub fn take_step(team: Hotel, ids: [Text], edit model: Model, step: Step) {
+  was = copy model
+  is_allowed = model.apply(step)
+  overfills = was.overfilled_in(model)
+    .map(week => Overfill { week, count_before: was.new_in(week), count_after: model.new_in(week) })
+
+  expect is_allowed != (perform(team, ids, step, overfills) fails _)
+}
+
 // Takes the steps on both the server and the model, after placing each phrase as `opening` says.
-fn follow(team: Hotel, opening: [ModelWeek; 6], steps: [Step]) -> Model {
+pub fn follow(team: Hotel, opening: [ModelWeek; 6], steps: [Step]) -> Model {
   team.set(Settings { limit: 3, week_count: 4 })
   ids = List.filled_by(texts.size, at => team.linked([team.ann, team.bo][at % 2], texts[at]))
   var model = Model {}
   for step in List.filled_by(texts.size, at => Step.move(at, opening[at])) + steps {
-    was = copy model
-    is_allowed = model.apply(step)
-    overfills = was.overfilled_in(model).map(week => Overfill {
-      week,
-      count_before: was.new_in(week),
-      count_after: model.new_in(week),
-    })
-
-    expect is_allowed != (perform(team, ids, step, overfills) fails _)
+    take_step(team, ids, edit model, step)
   }
 
   expect team.saved().phrases.map(phrase => phrase.week else 0) == model.weeks

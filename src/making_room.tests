@@ -3,13 +3,14 @@ import test_tabs { BrowserTab, css }
 import server/scenarios { becomes_true }
 import ./account { joined }
 import ./full_weeks { FullWeeks }
-import ./main { play }
+import ./hotel { Hotel }
+import ./main { Model, ModelLimit, ModelWeek, Step, follow, play, texts }
 import ./rows { Settings }
 
 with scenarios, test_tabs
 
 // As in "Вот халат: To week 3".
-pub fn listed_ways(tab: BrowserTab) -> List<Text> {
+fn listed_ways(tab: BrowserTab) -> List<Text> {
   (phrases, places) = (tab.texts(css(".ways .phrase a")), tab.texts(css(".ways .button")))
   List.filled_by(phrases.size, at => "{phrases[at]}: {places[at]}")
 }
@@ -113,5 +114,49 @@ test "a screen that has been overtaken says why it has nothing to offer" {
     expect tab.is_visible("The course has no week 5.")
     tab.visit("/weeks/2/room?for_phrase=gone")
     expect tab.is_visible("That phrase has been deleted.")
+  })
+}
+
+// ## Against the model in main.tests
+
+// Tries every move of every phrase in the week. `wanted` has the move that it's to make room for.
+fn expected_ways(model: Model, wanted: Model, week: Int, viewer: Int) -> List<Text> {
+  places = [1, 2, 3, 4].filter(it => it > model.taught and it != week) + [0]
+  own_first = [0, 1, 2, 3, 4, 5].sorted_by(at => at % 2 != viewer)
+  own_first.filter(at => model.weeks[at] == week).filter_map(at => {
+    to = try places.first_where(place => {
+      after = wanted.moved(at, place)
+      after.new_in(week) <= model.limit and model.overfilled_in(after).is_empty()
+    })
+
+    "{texts[at]}: To {if to == 0 { "the waiting list" } else { "week {to}" }}"
+  })
+}
+
+test "the ways to make room are just those that trying every move finds" (
+  opening: [ModelWeek; 6],
+  limit: ModelLimit,
+  is_one_taught: Bool,
+  is_bo_viewing: Bool,
+) {
+  set_time_limit(10m)
+  play(() => {
+    team = Hotel()
+    lessons: List<Step> = if is_one_taught { [:teach] } else { [] }
+    model = follow(team, opening, lessons + [Step.set_limit(limit)])
+    (ids, viewer) = (team.saved().phrases.map(it => it.id), if is_bo_viewing { 1 } else { 0 })
+    tab = [team.ann, team.bo][viewer].client.open_tab("/")
+    for week in model.taught + 1..=4 {
+      if model.new_in(week) > limit {
+        tab.visit("/weeks/{week}/room")
+        expect listed_ways(tab) == expected_ways(model, model, week, viewer)
+      }
+
+      for at in 0..texts.size {
+        if 1 <= model.weeks[at] <= model.taught or model.fits(at, week) { continue }
+        tab.visit("/weeks/{week}/room?for_phrase={ids[at]}")
+        expect listed_ways(tab) == expected_ways(model, model.moved(at, week), week, viewer)
+      }
+    }
   })
 }
