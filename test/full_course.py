@@ -83,6 +83,48 @@ def relink(server, phrase):
     assert server.call("linking/link", seen=seen, choices=choices, agreed=overfills) == "saved"
 
 
+def offer_of(course, places):
+    """What a draft sends, for moves that are given as each phrase's new week by its id."""
+    def first_weeks(week_of):
+        placed = sorted((it for it in course["phrases"] if week_of(it)), key=week_of, reverse=True)
+        return {word_id: week_of(it) for it in placed for word_id in it["word_ids"]}
+
+    before = first_weeks(lambda it: it.get("week"))
+    after = first_weeks(lambda it: places.get(it["id"], it.get("week")))
+    changed = sorted(it for it in before | after if before.get(it) != after.get(it))
+    moves = [
+        {
+            "phrase_id": it["id"],
+            "department_id": it["department_id"],
+            "russian": it["wording"]["russian"],
+            "from": it.get("week"),
+            "to": places[it["id"]],
+        }
+        for it in course["phrases"]
+        if it["id"] in places
+    ]
+    return {"moves": moves, "shifts": [{"word": it, "from": before.get(it), "to": after.get(it)} for it in changed]}
+
+
+def swap(server, admin_id, department_id):
+    """Proposes eight moves between full weeks as the tutor, and then agrees to them as the head."""
+    course = server.call("course/get")
+    phrases = course["phrases"][-8 * LIMIT :: LIMIT]
+    places = {it["id"]: other["week"] for it, other in zip(phrases, reversed(phrases))}
+    offer = offer_of(course, places)
+    server.call("people/set_department", id=admin_id, department_id=None)
+    receipt = server.call("proposals/send", seen=offer, reason="я" * 300)
+    server.call("people/set_department", id=admin_id, department_id=department_id)
+    assert not receipt["is_made"] and server.call("course/get") == course
+    assert server.call("proposal_list/awaited_count") == 1
+    [shown] = server.call("proposal_list/get")["open"]
+    assert [it["count_after"] for it in shown["outlook"]["tallies"]] == [LIMIT] * 8
+    assert server.call("proposals/agree", seen={"proposal_id": shown["id"], "shifts": offer["shifts"]})["is_made"]
+    weeks = [it["week"] for it in server.call("course/get")["phrases"]]
+    assert weeks == [places.get(it["id"], it["week"]) for it in course["phrases"]]
+    assert len(server.call("moves/recent")) == 8
+
+
 with Server() as server:
     server.sign_in()
     department_id = server.call("departments/add", name="Front Office")
@@ -101,3 +143,4 @@ with Server() as server:
     assert server.call("course/get") == saved
     assert len(saved["words"]) == WEEKS * LIMIT and saved["phrases"][-1]["week"] == WEEKS
     relink(server, saved["phrases"][LIMIT - 1])
+    swap(server, admin_id, department_id)
