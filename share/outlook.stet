@@ -11,15 +11,29 @@ pub fn Outlook.new(before: FirstWeeks, after: FirstWeeks, limit: Int) -> Outlook
   claim result.describes(before, after, limit)
 
   shifts = all_shifts(before, after)
-  Outlook {
-    shifts,
-    tallies: weeks_of(shifts).map(week => Tally {
-      week,
-      count_before: count_in(before, week),
-      count_after: count_in(after, week),
-    }),
-    overfills: syllabus.overfills(before, after, limit),
+  overfills = syllabus.overfills(before, after, limit)
+  prove every week: Int {
+    (was, now) = (count_in(before, week), count_in(after, week))
+    overfills.has(Overfill { week, count_before: was, count_after: now }) == (now > max(limit, was))
   }
+
+  prove overfills.is_empty() or overfills.has(overfills[0])
+  Outlook { shifts, tallies: tallies(before, after, weeks_of(shifts)), overfills }
+}
+
+fn tallies(before: FirstWeeks, after: FirstWeeks, weeks: [Int]) -> List<Tally> {
+  claim every it: Tally {
+    result.has(it)
+      == (weeks.has(it.week)
+        and it.count_before == new_in(before, it.week).size()
+        and it.count_after == new_in(after, it.week).size())
+  }
+
+  weeks.map(week => Tally {
+    week,
+    count_before: count_in(before, week),
+    count_after: count_in(after, week),
+  })
 }
 
 pub fn Outlook.fits(self) -> Bool { @overfills.is_empty() }

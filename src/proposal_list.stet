@@ -5,7 +5,7 @@ import ../share/syllabus { FirstWeeks, Shift }
 import ./access
 import ./account
 import ./course { Word }
-import ./proposals
+import ./joint_moves
 import ./rows { Ending, Proposal, ProposedMove }
 import ./state { State, first_weeks }
 
@@ -48,12 +48,14 @@ export query awaited_count(user: User, db: State) -> Int {
   (firsts, headed) = (first_weeks(db.phrases), db.heads.get(user.id))
   theirs.count(((_, saved)) => {
     saved.agreements.all(it => it.department_id != headed)
-      or is_awaited(db, user, saved, proposals.outlook_of(db, firsts, saved.moves).shifts)
+      or is_awaited(db, user, saved, joint_moves.try_out(db, firsts, saved.moves).outlook.shifts)
   })
 }
 
 fn shown_open(db: State, user: User, firsts: FirstWeeks, id: Str, saved: Proposal) -> OpenProposal {
-  forecast = proposals.outlook_of(db, firsts, saved.moves)
+  proved require state.are_the_first_weeks(firsts, db.phrases)
+
+  forecast = joint_moves.try_out(db, firsts, saved.moves).outlook
   OpenProposal {
     id,
     request: shown_request(db, saved),

@@ -9,6 +9,7 @@ import ./hotel { Hotel, seen_by }
 import ./main { play }
 import ./phrases
 import ./rows { Settings }
+import ./proposals
 
 with scenarios, test_tabs
 

@@ -2,10 +2,10 @@
 import calls { Seen }
 import server/backend { Tx, User }
 import ../share/outlook { Outlook }
-import ../share/proposing { OpenWeeks, max_moves }
-import ../share/syllabus { FirstWeeks, Shift }
+import ../share/syllabus { Shift }
 import ./access
-import ./rows { Agreement, PastMove, Phrase, Proposal, ProposedMove, Reason }
+import ./joint_moves { Trial, as_saved, try_out }
+import ./rows { Agreement, PastMove, Proposal, ProposedMove, Reason }
 import ./state { Phrases, State, first_weeks }
 
 // A draft as its sender was shown it. It leaves out the weeks' counts, as an agreement does.
@@ -20,40 +20,73 @@ export mutation send(
   seen: Seen<Offer>,
   reason: Reason = "",
 ) -> Receipt {
+  // What's saved has the moves that the sender's page showed, and any agreement has its words.
+  claim if succeeds {
+    db.proposals.row(result.proposal_id) is some(sent)
+      and sent.moves == seen.value.moves
+      and joint_moves.are_possible(old db, sent.moves)
+      and every it in sent.agreements { it.shifts == seen.value.shifts }
+  }
+
+  claim if succeeds and not result.is_made { identical(db.phrases, (old db).phrases) }
+
   access.check_may_propose(db, user)
   moves = as_saved(db, seen.value.moves)
-  forecast = outlook_of(db, first_weeks(db.phrases), moves)
-  seen.check_unchanged(Offer { moves, shifts: forecast.shifts }, has_changed)
-  check_fits(forecast, db.settings.limit)
+  trial = try_out(db, first_weeks(db.phrases), moves)
+  seen.check_unchanged(Offer { moves, shifts: trial.outlook.shifts }, has_changed)
+  check_fits(trial.outlook, db.settings.limit)
 
   var proposal = Proposal { sender_id: user.id, sent_at: tx.now, reason, moves }
   if access.department_in(db, user, proposal) is some(department_id) {
-    proposal.agreements = [Agreement { department_id, user_id: user.id, shifts: forecast.shifts }]
+    proposal.agreements = [
+      Agreement { department_id, user_id: user.id, shifts: trial.outlook.shifts },
+    ]
   }
 
   id = tx.new_id()
   if db.proposals.has(id) { panic("an id is never given out twice") }
-  save(edit db, edit tx, id, proposal, forecast.shifts)
+  save(edit db, edit tx, id, proposal, trial)
 }
 
 // What a head agrees to. The proposal's moves can't be edited, so its id stands for them.
 pub data Terms { proposal_id: Text, shifts: List<Shift> }
 
 export mutation agree(user: User, edit db: State, edit tx: Tx, seen: Seen<Terms>) -> Receipt {
+  // The head's agreement is to just the changes of words that their page showed.
+  claim if succeeds {
+    db.proposals.row(seen.value.proposal_id) is some(now) and every it in now.agreements {
+      it.department_id != db.heads.row(user.id) or it.shifts == seen.value.shifts
+    }
+  }
+
+  claim if succeeds and not result.is_made { identical(db.phrases, (old db).phrases) }
+
   id = seen.value.proposal_id
   saved = access.proposal(db, user, id, :answer)
   department_id = access.department_in(db, user, saved) else panic("only its heads may answer")
   if as_saved(db, saved.moves) != saved.moves { panic("an overtaken proposal is closed") }
-  forecast = outlook_of(db, first_weeks(db.phrases), saved.moves)
-  seen.check_unchanged(Terms { proposal_id: id, shifts: forecast.shifts }, has_changed)
-  check_fits(forecast, db.settings.limit)
-  if db.agreeing_head(saved, department_id, forecast.shifts) is not none {
+  trial = try_out(db, first_weeks(db.phrases), saved.moves)
+  seen.check_unchanged(Terms { proposal_id: id, shifts: trial.outlook.shifts }, has_changed)
+  check_fits(trial.outlook, db.settings.limit)
+  if db.agreeing_head(saved, department_id, trial.outlook.shifts) is not none {
     fail calls.invalid("Your department has already agreed.")
   }
 
-  var agreements = saved.agreements.filter(it => it.department_id != department_id)
-  agreements.push(Agreement { department_id, user_id: user.id, shifts: forecast.shifts })
-  save(edit db, edit tx, id, Proposal { ..saved, agreements }, forecast.shifts)
+  given = Agreement { department_id, user_id: user.id, shifts: trial.outlook.shifts }
+  receipt = save(edit db, edit tx, id, saved.with_agreement(given), trial)
+  prove db.proposals.row(id) is some(now)
+    and now.moves == saved.moves
+    and now.is_made() == receipt.is_made
+  prove db.proposals.row(id) is some(now) and (now.closing is none or now.is_made())
+  prove db.proposals.row(id) is some(now)
+    and every it in now.agreements { it == given or saved.agreements.has(it) }
+  prove db.proposals.row(id) is some(now)
+    and state.is_own_act((old db).proposals.row(id), now, user.id, (old db).heads.row(user.id))
+  prove if receipt.is_made {
+    joint_moves.are_made((old db).phrases, db.phrases, saved.moves)
+  }
+
+  receipt
 }
 
 export mutation decline(user: User, edit db: State, edit tx: Tx, id: Text) {
@@ -70,8 +103,34 @@ export mutation withdraw(user: User, edit db: State, edit tx: Tx, id: Text) {
 const has_changed =
   "The course has just changed. Look at what these moves would do now, and then try again."
 
-// Saves a proposal whose moves would make `shifts`, and makes them if every department has agreed.
-fn save(edit db: State, edit tx: Tx, id: Str, proposal: Proposal, shifts: [Shift]) -> Receipt {
+// Saves a proposal, and makes its moves if every department has agreed to what they would do.
+fn save(edit db: State, edit tx: Tx, id: Str, proposal: Proposal, trial: Trial) -> Receipt {
+  proved require joint_moves.are_possible(db, proposal.moves)
+  proved require joint_moves.are_made(db.phrases, trial.phrases, proposal.moves)
+  proved require state.tells_all(trial.outlook, db.phrases, trial.phrases, db.settings.limit)
+  proved require trial.outlook.fits()
+  claim tx.user_id == (old tx).user_id and tx.role == (old tx).role
+  claim identical(db, State {
+    ..old db,
+    phrases: db.phrases,
+    history: db.history,
+    proposals: db.proposals,
+  })
+
+  claim result.proposal_id == id and db.proposals.differs_only_at((old db).proposals, id)
+  claim result.is_made == every move in proposal.moves {
+    (old db).agreeing_head(proposal, move.department_id, trial.outlook.shifts) is not none
+  }
+
+  claim if result.is_made {
+    db.proposals.row(id) == proposal.closed((old tx).now, :made)
+      and joint_moves.are_made((old db).phrases, db.phrases, proposal.moves)
+      and state.is_as_agreed(proposal, old db, db)
+  } else {
+    db.proposals.row(id) == proposal and identical(db.phrases, (old db).phrases)
+  }
+
+  shifts = trial.outlook.shifts
   if proposal.moves.any(move => db.agreeing_head(proposal, move.department_id, shifts) is none) {
     db.proposals.put(id, proposal)
     return Receipt { proposal_id: id, is_made: false }
@@ -88,7 +147,14 @@ fn save(edit db: State, edit tx: Tx, id: Str, proposal: Proposal, shifts: [Shift
   })
 
   for past in past_moves { db.history.insert(tx.new_id(), past) }
-  apply(edit db.phrases, proposal.moves)
+  joint_moves.apply(edit db.phrases, proposal.moves)
+  proof joint_moves.the_trial_comes_true(
+    (old db).phrases,
+    db.phrases,
+    proposal.moves,
+    trial,
+    db.settings.limit,
+  )
   db.proposals.put(id, proposal.closed(tx.now, :made))
   Receipt { proposal_id: id, is_made: true }
 }
@@ -98,54 +164,6 @@ fn left_behind(phrases: Phrases, move: ProposedMove, shifts: [Shift]) -> List<Sh
   left = move.from else return []
   words = phrases.get(move.phrase_id)?.word_ids() else panic("an open proposal's phrases exist")
   shifts.filter(it => words.has(it.word) and it.from == left and it.to is some(to) and to > left)
-}
-
-// Returns the same moves, with their phrases as they're now saved. It fails unless they can all be
-// in one proposal.
-fn as_saved(db: State, moves: [ProposedMove]) -> List<ProposedMove> {
-  if moves.is_empty() or moves.size > max_moves {
-    fail calls.invalid("A proposal has from 1 to {max_moves} moves.")
-  }
-
-  open = OpenWeeks { taught: db.lessons.size, last: db.settings.week_count }
-  var found = List<ProposedMove>()
-  for move in moves {
-    ProposedMove { phrase_id, to, .. } = move
-    saved = db.phrases.get(phrase_id) else fail calls.not_found("That phrase has been deleted.")
-    if proposing.fault(not saved.links.is_empty(), saved.week, to, open) is some(why) {
-      fail calls.invalid(why)
-    }
-
-    if found.any(earlier => earlier.phrase_id == phrase_id) {
-      fail calls.invalid("A proposal can move each phrase only once.")
-    }
-
-    found.push(ProposedMove {
-      phrase_id,
-      department_id: saved.department_id,
-      russian: saved.wording.russian,
-      from: saved.week,
-      to,
-    })
-  }
-
-  found
-}
-
-// `before` has the saved phrases' first weeks.
-pub fn outlook_of(db: State, before: FirstWeeks, moves: [ProposedMove]) -> Outlook {
-  var moved = copy db.phrases
-
-  // allow(lost-edit): The moves are only tried, on a copy.
-  apply(edit moved, moves)
-  Outlook(before, first_weeks(moved), db.settings.limit)
-}
-
-fn apply(edit phrases: Phrases, moves: [ProposedMove]) {
-  for move in moves {
-    saved = phrases.get(move.phrase_id) else panic("an open proposal's phrases exist")
-    phrases.put(move.phrase_id, Phrase { ..saved, week: move.to })
-  }
 }
 
 fn check_fits(forecast: Outlook, limit: Int) {

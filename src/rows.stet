@@ -177,6 +177,19 @@ pub data Proposal {
   closing: Closing? = none,
 }
 
+// It takes the place of any that the department gave earlier.
+pub fn Proposal.with_agreement(self, given: Agreement) -> Proposal {
+  claim result == Proposal { ..self, agreements: result.agreements }
+  claim every it: Agreement {
+    result.agreements.has(it)
+      == (it == given or (@agreements.has(it) and it.department_id != given.department_id))
+  }
+
+  var agreements = @agreements.filter(it => it.department_id != given.department_id)
+  agreements.push(given)
+  Proposal { ..self, agreements }
+}
+
 pub fn Proposal.closed(self, at: Moment, ending: Ending) -> Proposal {
   Proposal { ..self, closing: Closing { at, ending } }
 }

@@ -9,7 +9,8 @@ pub State is saved_state.Stored {
   staff_role = Role.admin.rank  // The lowest rank for an export that takes `Staff`.
 
   fn add_to_change(_before: State, edit after: State, edit tx: saved_state.Tx) {
-    after.end_lapsed(tx.now)
+    changed = copy after
+    end_lapsed(edit after.proposals, changed, tx.now)
   }
 
   fn rules(before: State, after: State, edit tx: saved_state.Tx) {
@@ -35,7 +36,7 @@ pub State is saved_state.Stored {
     only_own = phrases.all_changes(before.phrases, (id, was, now) => {
       (belongs_to(was, headed) and belongs_to(now, headed))
         or (is_tutor and is_relinked(was, now))
-        or any_made(before, after, proposal => is_moved_by(proposal, id, was, now))
+        or is_a_proposals_move(before, after, id)
     })
 
     kept_only_own = tx.keeps_rule("only a department's heads change its phrases", only_own)
@@ -53,7 +54,7 @@ pub State is saved_state.Stored {
     is_honest = history.all_changes(before.history, (_, was, now) => {
       was is none
         and now is some(past)
-        and (past.user_id == tx.user_id or any_made(before, after, it => is_agreed_in(it, past)))
+        and (past.user_id == tx.user_id or is_agreed_to(before, after, past))
     })
 
     tx.guard_rule("the history is only added to, and in the mover's own name", is_honest)
@@ -77,10 +78,18 @@ pub State is saved_state.Stored {
       tx.keeps_rule("nobody sends or answers a proposal for someone else", are_own_acts)
     proved require kept_own_acts
 
-    are_as_agreed = not any_made(before, after, it => not is_made_as_agreed(it, before, after))
+    are_as_agreed = proposals.all_changes(before.proposals, (_, _, now) => {
+      if now is some(it) and it.is_made() { is_made_as_agreed(it, before, after) } else { true }
+    })
+
     kept_as_agreed =
       tx.keeps_rule("a proposal is made whole, as agreed, and overfills no week", are_as_agreed)
     proved require kept_as_agreed
+
+    // This follows from the rules above, so it needn't be run too.
+    if not tx.skips_proof {
+      proved require moves_only_by_consent(before, after, tx.user_id)
+    }
 
     // ## Taught weeks
 
@@ -103,6 +112,7 @@ pub State is saved_state.Stored {
 
     // This is what the rules above are for. It follows from them, so it needn't be run too.
     if not tx.skips_proof {
+      proof later_changes_teach_the_same(before.phrases, after.phrases, before.lessons.size)
       proved require teaches_the_same(before.phrases, after.phrases, before.lessons.size)
     }
 
@@ -183,7 +193,7 @@ fn is_as_sent(was: Proposal?, now: Proposal?) -> Bool {
 }
 
 // Whether all that's new in a proposal is in the name of this user, and the department they head.
-fn is_own_act(was: Proposal?, now: Proposal?, user_id: Str, headed: Text?) -> Bool {
+pub fn is_own_act(was: Proposal?, now: Proposal?, user_id: Str, headed: Text?) -> Bool {
   proposal = now else return true
   is_own_ending = match proposal.closing?.ending {
     some(:withdrawn) => proposal.sender_id == user_id
@@ -201,36 +211,71 @@ fn is_own_act(was: Proposal?, now: Proposal?, user_id: Str, headed: Text?) -> Bo
     })
 }
 
-// Whether this change makes a proposal that passes the test.
-fn any_made(before: State, after: State, passes: fn(Proposal) -> Bool) -> Bool {
-  not after.proposals.all_changes(before.proposals, (_, _, now) => {
-    not (now is some(proposal) and proposal.is_made() and passes(proposal))
+// The proposal with this id, if it's this change that makes it.
+fn just_made(before: State, after: State, id: Str) -> Proposal? {
+  proposal = try after.proposals.get(id)
+  if proposal.is_made() and before.proposals.get(id)?.closing is none { proposal } else { none }
+}
+
+// Whether nothing but the phrase's week has changed, by a move of a proposal that's being made.
+fn is_a_proposals_move(before: State, after: State, phrase_id: Str) -> Bool {
+  before.phrases.get(phrase_id) is some(was)
+    and after.phrases.get(phrase_id) is some(now)
+    and was.department_id == now.department_id
+    and was.wording == now.wording
+    and was.links == now.links
+    and is_being_sent_to(before, after, phrase_id, now.week)
+}
+
+fn is_being_sent_to(before: State, after: State, phrase_id: Str, to: Int?) -> Bool {
+  claim result == any id: Text { makes_the_move(before, after, id, phrase_id, to) }
+
+  after.proposals.all().keys().any(id => {
+    just_made(before, after, id) is some(proposal)
+      and proposal.moves.any(move => move.phrase_id == phrase_id and move.to == to)
   })
 }
 
-// Whether nothing but the phrase's week has changed, by one of the proposal's moves.
-fn is_moved_by(proposal: Proposal, id: Str, was: Phrase?, now: Phrase?) -> Bool {
-  was is some(first)
-    and now is some(second)
-    and first.department_id == second.department_id
-    and first.wording == second.wording
-    and first.links == second.links
-    and proposal.moves.any(move => move.phrase_id == id and move.to == second.week)
+spec fn makes_the_move(before: State, after: State, id: Text, phrase_id: Text, to: Int?) -> Bool {
+  before.proposals.row(id)?.closing is none
+    and after.proposals.row(id) is some(proposal)
+    and proposal.closing?.ending == :made
+    and any move in proposal.moves { move.phrase_id == phrase_id and move.to == to }
 }
 
-fn is_agreed_in(proposal: Proposal, past: PastMove) -> Bool {
-  proposal.moves.any(move => {
-    (move.russian, move.from, move.to) == (past.russian, past.from, past.to)
-      and proposal.agreements.any(
-        it => it.department_id == move.department_id and it.user_id == past.user_id
-      )
-  })
+// Each phrase that changes weeks is moved by one of its heads, or with an agreement that counts.
+spec fn moves_only_by_consent(before: State, after: State, user_id: Text) -> Bool {
+  every phrase_id: Text {
+    if before.phrases.row(phrase_id) is some(was)
+        and after.phrases.row(phrase_id) is some(now)
+        and was.week != now.week {
+      before.heads.row(user_id) == was.department_id or any id: Text {
+        makes_the_move(before, after, id, phrase_id, now.week)
+          and after.proposals.row(id) is some(proposal)
+          and is_as_agreed(proposal, before, after)
+      }
+    }
+  }
+}
+
+// Whether it's a move of a proposal that's being made, in the name of its department's head.
+fn is_agreed_to(before: State, after: State, past: PastMove) -> Bool {
+  past.proposal_id is some(id)
+    and just_made(before, after, id) is some(proposal)
+    and proposal.moves.any(move => {
+      (move.russian, move.from, move.to) == (past.russian, past.from, past.to)
+        and proposal.agreements.any(
+          it => it.department_id == move.department_id and it.user_id == past.user_id
+        )
+    })
 }
 
 // This goes by what the change has really done to the weeks, and not by what was forecast.
 fn is_made_as_agreed(proposal: Proposal, before: State, after: State) -> Bool {
-  done =
-    outlook.Outlook(first_weeks(before.phrases), first_weeks(after.phrases), after.settings.limit)
+  claim result == is_as_agreed(proposal, before, after)
+
+  firsts = first_weeks(before.phrases)
+  done = outlook_between(firsts, before.phrases, after.phrases, after.settings.limit)
   done.fits() and proposal.moves.all(move => {
     before.phrases.get(move.phrase_id) is some(was)
       and after.phrases.get(move.phrase_id) is some(now)
@@ -238,6 +283,23 @@ fn is_made_as_agreed(proposal: Proposal, before: State, after: State) -> Bool {
       and now.week == move.to
       and before.agreeing_head(proposal, was.department_id, done.shifts) is not none
   })
+}
+
+// Every move was made, no week was overfilled, and a head of each phrase's department had agreed to
+// just the words whose first week changed.
+pub spec fn is_as_agreed(proposal: Proposal, before: State, after: State) -> Bool {
+  fits = overfills_no_week(before.phrases, after.phrases, after.settings.limit)
+  fits and every move in proposal.moves {
+    before.phrases.row(move.phrase_id) is some(was)
+      and after.phrases.row(move.phrase_id) is some(now)
+      and was.week == move.from
+      and now.week == move.to
+      and any it in proposal.agreements {
+        it.department_id == was.department_id
+          and before.heads.row(it.user_id) == was.department_id
+          and are_the_changes(it.shifts, before.phrases, after.phrases)
+      }
+  }
 }
 
 fn has_stale_links(was: Phrase?, now: Phrase?) -> Bool {
@@ -252,6 +314,24 @@ spec fn teaches_the_same(before: Phrases, after: Phrases, last_week: Int) -> Boo
   every word: Text {
     every week in 1..=last_week {
       is_new_in(after, word, week) == is_new_in(before, word, week)
+    }
+  }
+}
+
+proof fn later_changes_teach_the_same(before: Phrases, after: Phrases, last_week: Int) {
+  spec are_later = every id: Text {
+    before.row(id) == after.row(id)
+      or not (syllabus.is_by(before.row(id)?.week, last_week)
+        or syllabus.is_by(after.row(id)?.week, last_week))
+  }
+
+  claim if are_later { teaches_the_same(before, after, last_week) }
+
+  prove every word: Text {
+    every week in 0..=last_week {
+      if are_later {
+        is_met_by(after, word, week) == is_met_by(before, word, week)
+      }
     }
   }
 }

@@ -5,14 +5,14 @@ part rules
 import server/members
 import server/saved_state
 import server/store
-import ../share/outlook
+import ../share/outlook { Outlook }
 import ../share/russian
 import ../share/sets
 import ../share/syllabus { Placement, Shift }
 import ./roles { Role }
 import ./rows {
-  Agreement, Department, Ending, Lesson, PastMove, Phrase, Proposal, ProposedMove, Settings,
-  UserName, Word,
+  Agreement, Closing, Department, Ending, Lesson, PastMove, Phrase, Proposal, ProposedMove,
+  Settings, UserName, Word,
 }
 
 pub type Phrases = store.Table<Text, Phrase, store.InMemory, PhraseIndexes>
@@ -127,14 +127,40 @@ pub fn State.last_used_week(self) -> Int {
 
 // Oldest first, with their ids.
 pub fn State.open_proposals(self) -> List<(Text, Proposal)> {
+  claim every (id, proposal) in result {
+    @proposals.row(id) == proposal and proposal.closing is none
+  }
+
+  claim every id: Text {
+    if @proposals.row(id) is some(proposal) and proposal.closing is none {
+      any it in result { it.0 == id }
+    }
+  }
+
   @proposals.all_by(it => it.open).to_list()
 }
 
 // The head whose agreement counts for a department, while the proposal's moves would make `shifts`.
 pub fn State.agreeing_head(self, proposal: Proposal, department_id: Str, shifts: [Shift]) -> Text? {
+  claim (result is not none)
+    == any it in proposal.agreements { counts(self, it, department_id, shifts) }
+  claim if result is some(user_id) {
+    any it in proposal.agreements {
+      it.user_id == user_id and counts(self, it, department_id, shifts)
+    }
+  }
+
   proposal.agreements.first_where(it => {
-    it.department_id == department_id and @is_by_a_head(it) and outlook.are_same(it.shifts, shifts)
+    it.department_id == department_id
+      and @heads.get(it.user_id) == department_id
+      and outlook.are_same(it.shifts, shifts)
   })?.user_id
+}
+
+spec fn counts(db: State, agreement: Agreement, department_id: Str, shifts: [Shift]) -> Bool {
+  agreement.department_id == department_id
+    and db.heads.row(agreement.user_id) == department_id
+    and every shift: Shift { agreement.shifts.has(shift) == shifts.has(shift) }
 }
 
 pub fn first_weeks(phrases: Phrases) -> syllabus.FirstWeeks {
@@ -149,6 +175,35 @@ pub fn first_weeks(phrases: Phrases) -> syllabus.FirstWeeks {
   }
 
   syllabus.first_weeks(placements(phrases))
+}
+
+// What a change from one set of phrases to another does. `firsts` has the first weeks in `before`.
+pub fn outlook_between(
+  firsts: syllabus.FirstWeeks,
+  before: Phrases,
+  after: Phrases,
+  limit: Int,
+) -> Outlook {
+  proved require are_the_first_weeks(firsts, before)
+  claim tells_all(result, before, after, limit)
+
+  moved = first_weeks(after)
+  prove every week: Int {
+    syllabus.new_in(firsts, week).size() == introduced(before, week).size()
+      and syllabus.new_in(moved, week).size() == introduced(after, week).size()
+  } by {
+    sets.compare_sizes(syllabus.new_in(firsts, week), introduced(before, week))
+    sets.compare_sizes(syllabus.new_in(moved, week), introduced(after, week))
+  }
+
+  prove every word: Text {
+    every week: Int? {
+      is_first_week(before, word, week) == (firsts.get(word) == week)
+        and is_first_week(after, word, week) == (moved.get(word) == week)
+    }
+  }
+
+  Outlook(firsts, moved, limit)
 }
 
 fn placements(phrases: Phrases) -> List<Placement> {
@@ -203,4 +258,40 @@ pub spec fn introduced(phrases: Phrases, week: Int) -> SpecSet<Text> {
 
   linked = phrases.entries().flat_map(((_, phrase)) => phrase.links.map(link => link.word_id))
   SpecSet.of(linked).filter(word => is_new_in(phrases, word, week))
+}
+
+pub spec fn are_the_first_weeks(firsts: syllabus.FirstWeeks, phrases: Phrases) -> Bool {
+  every word: Text {
+    every week: Int { (firsts.get(word) == week) == is_new_in(phrases, word, week) }
+  }
+}
+
+// None means that no week teaches the word.
+spec fn is_first_week(phrases: Phrases, word: Text, first: Int?) -> Bool {
+  if first is some(week) {
+    is_new_in(phrases, word, week)
+  } else {
+    every week: Int { not is_new_in(phrases, word, week) }
+  }
+}
+
+// Whether these are just the words whose first week changes.
+pub spec fn are_the_changes(listed: [Shift], before: Phrases, after: Phrases) -> Bool {
+  every it: Shift {
+    listed.has(it)
+      == (it.from != it.to
+        and is_first_week(before, it.word, it.from)
+        and is_first_week(after, it.word, it.to))
+  }
+}
+
+pub spec fn overfills_no_week(before: Phrases, after: Phrases, limit: Int) -> Bool {
+  every week: Int {
+    introduced(after, week).size() <= max(limit, introduced(before, week).size())
+  }
+}
+
+pub spec fn tells_all(shown: Outlook, before: Phrases, after: Phrases, limit: Int) -> Bool {
+  are_the_changes(shown.shifts, before, after)
+    and shown.fits() == overfills_no_week(before, after, limit)
 }

@@ -373,6 +373,7 @@ test "the history of a proposal's move is in the name of the head who agreed to 
     from: none,
     to,
     handed_to: [],
+    proposal_id: "swap",
   }
 
   rule = "the history is only added to, and in the mover's own name"
