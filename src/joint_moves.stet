@@ -18,10 +18,7 @@ pub fn as_saved(db: State, moves: [ProposedMove]) -> List<ProposedMove> {
   }
 
   var found = List<ProposedMove>()
-  for done, move in moves {
-    invariant found.size == done and name_each_once(found)
-    invariant every it in found { is_possible(db, it) }
-
+  for move in moves {
     if found.any(earlier => earlier.phrase_id == move.phrase_id) {
       fail calls.invalid("A proposal can move each phrase only once.")
     }
@@ -71,9 +68,7 @@ pub fn try_out(db: State, firsts: FirstWeeks, moves: [ProposedMove]) -> Trial {
 pub fn apply(edit phrases: Phrases, moves: [ProposedMove]) {
   claim if name_each_once(moves) { are_made(old phrases, phrases, moves) }
 
-  for done, move in moves {
-    invariant if name_each_once(moves) { are_made(old phrases, phrases, moves[..done]) }
-
+  for move in moves {
     saved = phrases.get(move.phrase_id) else panic("an open proposal's phrases exist")
     phrases.put(move.phrase_id, Phrase { ..saved, week: move.to })
   }

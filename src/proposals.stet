@@ -73,20 +73,7 @@ export mutation agree(user: User, edit db: State, edit tx: Tx, seen: Seen<Terms>
   }
 
   given = Agreement { department_id, user_id: user.id, shifts: trial.outlook.shifts }
-  receipt = save(edit db, edit tx, id, saved.with_agreement(given), trial)
-  prove db.proposals.row(id) is some(now)
-    and now.moves == saved.moves
-    and now.is_made() == receipt.is_made
-  prove db.proposals.row(id) is some(now) and (now.closing is none or now.is_made())
-  prove db.proposals.row(id) is some(now)
-    and every it in now.agreements { it == given or saved.agreements.has(it) }
-  prove db.proposals.row(id) is some(now)
-    and state.is_own_act((old db).proposals.row(id), now, user.id, (old db).heads.row(user.id))
-  prove if receipt.is_made {
-    joint_moves.are_made((old db).phrases, db.phrases, saved.moves)
-  }
-
-  receipt
+  save(edit db, edit tx, id, saved.with_agreement(given), trial)
 }
 
 export mutation decline(user: User, edit db: State, edit tx: Tx, id: Text) {

@@ -1,5 +1,6 @@
 // What the server saves. rows.stet has the rows' types, and rules.stet what every change must obey.
 part lapsing
+part proposal_rules
 part rules
 
 import server/members
