@@ -5,11 +5,12 @@ import server/scenarios { TestClient, becomes_true, wait }
 import ./account { joined }
 import ./departments
 import ./full_weeks { FullWeeks }
-import ./hotel { Hotel, seen_by }
-import ./main { play }
+import ./hotel { Hotel, seen_by, send_call }
+import ./main { play, play_old_course }
 import ./phrases
 import ./rows { Settings }
 import ./proposals
+import ./moves
 
 with scenarios, test_tabs
 
@@ -73,6 +74,7 @@ test "the link counts for the head who has still to agree, and their agreement m
     expect tab.texts(css(".overview b")) == ["4", "4", "1", "0"]
     expect tab.texts(css(".recent-moves p"))[..2]
       == ["Sema moved «Вот халат» from week 1 to week 3.", "Ann moved «Ваш паспорт» to week 1."]
+    expect tab.count(css(".recent-moves small"), showing: "as part of a proposal") == 2
   })
 }
 
@@ -154,5 +156,20 @@ test "an agreement goes through once and without a complaint, whatever the netwo
     tab.click("Agree")
     wait(45s)
     expect not tab.has_text(css("body"), "has closed") and course.counts() == [4, 4, 1, 0]
+  })
+}
+
+test "a course that an older build saved keeps its recent moves, and takes a proposal" {
+  play_old_course(admin => {
+    tab = admin.open_tab("/proposals")
+    expect tab.is_visible("No proposal is open.")
+    shown = admin.send(Server.course.get())
+    expect admin.send(send_call(shown, [
+      (shown.phrases[0].id, 2),
+      (shown.phrases[1].id, 3),
+    ])).is_made
+    tab.click("Course")
+    expect becomes_true(15s, () => tab.texts(css(".overview b"))[..3] == ["0", "3", "4"])
+    expect admin.send(Server.moves.recent()).map(it => it.is_proposed) == [true, true, false, false]
   })
 }

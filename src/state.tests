@@ -383,3 +383,11 @@ test "the history of a proposal's move is in the name of the head who agreed to 
     db.history.put("1", past)
   })
 }
+
+test "a proposal that was made earlier lets nobody make its moves again" {
+  var before = with_swap()
+  amend(edit before, it => it.agreements.push(agreement("ann", "spa")))
+  close(edit before, :made)
+  expect broken_from(before, "ann", db => change(edit db, "drinks", it => { it.week = 2 }))
+    == "only a department's heads change its phrases"
+}
