@@ -1,6 +1,6 @@
 # Ten New Words a Week
 
-A Russian phrase course that a hotel's departments build together. Heads enter the phrases their staff need and place them in weeks. The tutor links each phrase to its words, sets a weekly limit on new ones, and marks weeks as taught. The app shows what each week really introduces, which waiting phrases would come free, and which weeks a postponement or a change of links would overfill. Staff get a sheet to print and flash cards for each week. NOTES.md has the rules, and the open questions.
+A Russian phrase course that a hotel's departments build together. Heads enter the phrases their staff need and place them in weeks. The tutor links each phrase to its words, sets a weekly limit on new ones, and marks weeks as taught. The app shows what each week really introduces, which waiting phrases would come free, and which weeks a postponement or a change of links would overfill. To make room in a full week, a head or the tutor proposes several moves, which are made as one once each department has agreed. Staff get a sheet to print and flash cards for each week. NOTES.md has the rules, and the open questions.
 
 ## Starting it
 
@@ -20,12 +20,20 @@ Of the counting, in share/syllabus.stet and src/state.stet:
 - The effects that are worked out for a move have just the words whose first week changes, and just the weeks that it takes over the limit or further over it.
 
 Of every mutation, in src/rules.stet. All but the third are also checked on every change:
-- Only a department's heads add, reword, move or delete its phrases.
-- A taught week stays taught, no phrase enters or leaves it, and its phrases and their words don't change.
+- Only a department's heads add, reword or delete its phrases. A phrase moves only when one of them moves it, or by a proposal that one of them has agreed to.
+- A taught week stays taught, no phrase enters or leaves it, even by a proposal, and its phrases and their words don't change.
 - Nothing alters which words a taught week introduced.
 - Only the tutor or an admin links words, edits the vocabulary, changes the settings or marks a week. Only an admin changes the departments and their heads.
 - A phrase's department, words and week never disappear, and it's never given one that doesn't exist.
 - A phrase loses its links when its words are found to have changed, no word is given a spelling in which a foreign letter was found, and no phrase is given Russian in which a separate ´ was found. Finding those is only tested.
+
+Of proposals, in src/proposal_rules.stet, proposals.stet, joint_moves.stet and lapsing.stet. The first three are also checked on every change:
+- When a proposal is made, all its moves are, and no week goes over the limit or further over it. Each phrase's department has an agreement from someone who still heads it, to just the words whose first week changes, between just those weeks.
+- A proposal's moves and reason never change, and a closed one never changes at all.
+- Only a head, the tutor or an admin sends one, and in their own name. Only its sender withdraws it. A head agrees or declines only for their own department.
+- One is sent only with one to eight moves, each of a different linked, untaught phrase to another untaught week or the waiting list.
+- Sending and agreeing are refused while it doesn't fit. They save the changes of words that the page sent. They make the moves once every department's agreement counts, and until then change no phrase.
+- After each change, a proposal that was left open stays so just if its phrases are where they were, with the same Russian, and the weeks that it names are untaught and in the course. It keeps just the agreements of those who still head their department. The reason that it gives for closing is only tested.
 
 Of links, in src/linking.stet and src/rows.stet:
 - The weeks that new links would overfill are worked out from the saved phrases, and are just those that would go over the limit or further over it, with their counts before and after.
@@ -33,15 +41,17 @@ Of links, in src/linking.stet and src/rows.stet:
 
 Of who is let through, in src/access.stet and src/moves.stet:
 - Until a phrase is taught, its department's heads pass the check to change it, and the tutor and the admins pass the check to link it. The page is sent the same answers.
+- Heads, the tutor and the admins pass the check to send a proposal. While it's open, its sender passes the check to withdraw it, and its departments' heads the check to answer it.
 - Every untaught week of the course is open, and a linked phrase that fits in one isn't refused for lack of room. That the whole call then succeeds is only tested.
 
-Of the figures that the page works out, in site/src/plan.stet, weeks.stet and preview.stet. These proofs stop before the views that draw them:
+Of the figures that the page works out, in site/src/plan.stet, weeks.stet, preview.stet and drafting.stet. These proofs stop before the views that draw them:
 - The server sends each saved phrase once, with its week and its words (src/course.stet).
 - A week lists just the words that are new in it, each once.
 - A linked phrase that's waiting is called free from the first untaught week by which all its words have been met. If the course has no such week left, it's free once one is added. One with words that no week teaches costs that many.
 - A move's dialog has every open week, with how many words the phrase would add to it. A phrase fits there by the same test as on the server.
 - Each of that dialog's choices, including Later, has just the weeks that it would take over the limit or further over it. A week that's found free overfills none.
 - A move's preview has just the weeks whose new words would change, with those words and the counts before and after, and just the words that no week would teach any more.
+- A draft has just the words whose first week its moves change together, just those weeks with their counts before and after, and just the weeks that it would overfill.
 
 ## What's checked on every call
 The counts and the effects that these compare are the proved ones.
@@ -51,12 +61,14 @@ The counts and the effects that these compare are the proved ones.
 - A week is marked with just the phrases, words and limit that the tutor's page sent.
 - A phrase is in a week only if it has been linked.
 - No two words in the vocabulary have spellings that were found to be the same.
-- The history of moves is only added to, in the mover's own name, and only an admin sets someone else's name.
+- The history of moves is only added to, in the name of the mover or of the head who agreed to the move, and only an admin sets someone else's name.
 
 ## What's only tested
-- That valid calls succeed. Random moves, relinkings, limits and lessons are compared with a plain model.
+- That valid calls succeed. Random moves, relinkings, limits, lessons, proposals and answers are compared with a plain model.
 - That each rule in src/rules.stet that runs refuses a bad change, and that a phrase can't leave its week unseen by being deleted or reworded.
 - What the screens draw, that a move is sent with the effects that were drawn, and that links are sent with the weeks that the tutor agreed to. The weeks' words, the waiting list, a move's dialog, the choice that it opens on and the tutor's warning are compared with the model, and the rest with answers that were worked out by hand.
+- The search for ways to make room, which is compared with trying every move. The draft that one opens is worked out afresh.
+- The list of proposals and the count on its link, which are compared with the model. That a proposal is sent or agreed to with the changes of words that were drawn.
 - The other figures: each department's totals, the words' colors, the words already met, how far a week is over its limit, and which phrases need a postponed word.
 - Splitting Russian into words, telling when two spellings are one word or a phrase is a repeat, saving the links that the tutor chose, and refusing two meanings for one new word.
 - That visitors see nothing, and only admins see email addresses. No table is private, since the rest is meant for everyone who is signed in.
@@ -71,7 +83,7 @@ The spelling in Turkish letters goes letter by letter. It's a reading aid, and s
 ## Reading the code
 Start with share/syllabus.stet, and then src/rows.stet, src/rules.stet and src/access.stet. The other files in src/ export what the screens in site/src/ call, and src/hotel.tests has the scenes' cast.
 
-The page uses Stet's look, data tables, dialogs, menus, combobox, toasts and tooltips. It leaves out extra/sortable, since a week's phrases have no order, most aren't the viewer's to drag, and a move's effects should be read before it's made. It leaves out MultiSelect, since the tutor links each form in a phrase to one word, which takes a combobox for each.
+The page uses Stet's look, data tables, dialogs, menus, combobox, toasts and tooltips. It leaves out extra/sortable, since a week's phrases have no order, most aren't the viewer's to drag, and a move's effects should be read before it's made. It leaves out MultiSelect, since the tutor links each form in a phrase to one word, which takes a combobox for each, and each phrase in a proposal needs a row with its week.
 
 ## Putting it online
 Stet's pages are experimental, and `stet doc KNOWN.pages` lists their known bugs.
