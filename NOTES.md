@@ -3,7 +3,7 @@
 ## Open questions
 Each says what the app does until the owner decides otherwise.
 
-- **If a proposal's changes of words go back to those that a head agreed to, does that agreement count again?** It does, unless the department has agreed to others since. One that ended with a headship never does.
+- **May a merge take a taught word out of the vocabulary?** It may not, since that would change a taught week (rule 4). If one of the two has been taught, it has to be the one that's kept. If both have, they can't be merged.
 
 ## Who may see and do what
 | Who | May |
@@ -11,7 +11,7 @@ Each says what the app does until the owner decides otherwise.
 | A visitor | Sign in, or ask for a new password. Nobody joins without an invitation |
 | A member of staff | Read the whole course and the proposals, print a week and practice it |
 | A department head | Also add, reword, place, postpone and delete their department's phrases, send proposals, and agree to or decline those that would move its phrases |
-| The tutor | Also link phrases to words, correct the vocabulary, set the limit and the calendar, mark weeks as taught, and send proposals |
+| The tutor | Also link phrases to words, correct the vocabulary, merge two words, set the limit and the calendar, mark weeks as taught, and send proposals |
 | An admin | Do what the tutor does, invite people, give roles, add departments and name their heads. Only admins see email addresses |
 
 ## Rules that always hold
@@ -32,6 +32,8 @@ Each says what the app does until the owner decides otherwise.
 15. A proposal's moves are made all together or not at all, with just the changes of words that each department agreed to, and overfill no week.
 16. No proposal changes a taught week.
 17. An open proposal can't be edited, reserves no room, changes no count and blocks nothing. A closed one never reopens.
+18. A merge is made whole or not at all. After it, the two are one word, which is new in one week at most.
+19. A merge moves no phrase, changes no phrase's wording, and leaves the links to all other words as they were.
 
 ## Other rules
 - A postponement may take another week over the limit, once the head has been shown that. The week is flagged, and can't be marked as taught until it fits. Lowering the limit may do the same, and needs no warning.
@@ -60,11 +62,21 @@ Each says what the app does until the owner decides otherwise.
 - Once every week is taught, a waiting phrase whose words have all been met is "Free once a week is added".
 - Dates are only labels. A week whose date has passed stays open until the tutor marks it.
 
+### Merging
+- On Words, the tutor picks two different words, each by how its spelling begins or by its meaning, and chooses which to keep. Neither is chosen for them.
+- Before confirming, they're shown each phrase that's linked to the other word, with its department and week, and each week whose count would change, before and after, or else that none would. They're told that there's no undo.
+- The forms that were linked to the other word are then linked to the kept one, which has its own spelling and meaning, and the other leaves the vocabulary. A phrase that had both counts the word once.
+- A merge is refused, with the reason, if either word, the listed phrases or the listed counts have changed since they were shown. The tutor then sees what it would do now. A change to something that wasn't shown, such as a phrase's note, doesn't stop it.
+- Correcting a spelling to one that's in the vocabulary is refused, with a message that the two can be merged.
+- A merge leaves proposals open. Like any new links, it may change the words that one would move, and its departments are then asked again. That's so even if the kept word only takes the other's place.
+- A deck of flash cards that's already open keeps its cards until it's started again.
+
 ### Proposals
 - A proposal has one to eight moves, and may have a reason of up to 300 characters. Each move takes a different linked, untaught phrase, of any department, to another untaught week or to the waiting list.
 - A draft shows each word whose first week its moves change together, and those weeks' counts before and after. It fits if it takes no week over the limit, or further over it, and can be sent only then.
 - Each department whose phrase would move has to agree, through any one of its heads, and a second head can't agree while the first's agreement counts. Sending counts for the sender's department. The last agreement makes all the moves.
 - An agreement counts only while the same words would change between the same weeks as that head was shown, and ends if they stop heading the department. Either way, the department is asked again. A change in a week's count or in the limit leaves it standing.
+- If the changes of words go back to those that a head agreed to, that agreement counts again, unless the department has agreed to others since. One that ended with a headship never does.
 - Sending or agreeing from a screen that shows other changes of words is refused.
 - A proposal that has stopped fitting says where and stays open, but nobody can agree until it fits again.
 - Its sender may withdraw it, whatever their role is by then. A head of any of its departments may decline it, even after agreeing.
