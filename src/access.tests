@@ -7,6 +7,7 @@ import ./account { joined, signed_in }
 import ./course
 import ./hotel { Head, agree_call, link_call, mark_call, new_head, seen_by, send_call }
 import ./main { play }
+import ./merging
 import ./people { invited }
 import ./phrases
 import ./rows { Settings, Wording }
@@ -25,7 +26,7 @@ test "each route refuses those who may not use it" with scenarios {
 // This plays a scene twice, changing only the secret, and fails if any route then sends an outsider
 // something different.
 test "only an admin can tell what someone's email address is" with scenarios {
-  set_time_limit(5m)
+  set_time_limit(20m)
   two_worlds.run(play, worlds => {
     admin = signed_in("admin")
     (bo, cy) = (head_and_tutor(admin, "bo"), new_head(admin, "cy", "Bar"))
@@ -51,7 +52,7 @@ const not_for_staff = """
   /_calls/course/get /_calls/departments/list /_calls/moves/recent /_calls/proposal_list/*
   """
 
-const not_for_heads = "/_calls/linking/* /_calls/teaching/* /_calls/vocabulary/*"
+const not_for_heads = "/_calls/linking/* /_calls/merging/* /_calls/teaching/* /_calls/vocabulary/*"
 
 // This is called for each of two users, on one server.
 fn set_up_users(name: Str) -> Customer {
@@ -99,8 +100,13 @@ fn do_everything(head: Head, others: Head, text: Str) {
   _ = others.client.send(proposal)
   expect client.send(agree_call(client.send(Server.proposal_list.get()).open[0])).is_made
 
+  spare = head.add("Чай, чаю")
+  expect client.send(link_call(seen_by(client, spare))) is :saved
+  ids = seen_by(client, spare).word_ids
+  client.send(Server.merging.confirm(Seen.of(client.send(Server.merging.preview(ids[0], ids[1])))))
+
   shown = client.send(Server.course.get())
-  word = shown.words.last() else panic("linking adds words")
+  word = shown.words.first_where(it => it.spelling == "счёт") else panic("linking adds words")
   corrected = client.send(Server.vocabulary.correct(word.id, Edit.of(word, course.Word {
     ..word,
     meaning: "bill",

@@ -78,18 +78,4 @@ pub fn FullWeeks.awaited(self, id: Str) -> List<Text> {
 // Each phrase's week, oldest first, with 0 for the waiting list.
 pub fn FullWeeks.places(self) -> List<Int> { @team.saved().phrases.map(it => it.week else 0) }
 
-// How many new words each week has.
-pub fn FullWeeks.counts(self) -> List<Int> {
-  saved = @team.saved()
-  var known = Set<Text>(), counts = List<Int>()
-  for week in 1..=saved.settings.week_count {
-    size_before = known.size
-    for id in saved.phrases.filter(it => it.week == week).flat_map(it => it.word_ids) {
-      _ = known.add(id)
-    }
-
-    counts.push(known.size - size_before)
-  }
-
-  counts
-}
+pub fn FullWeeks.counts(self) -> List<Int> { @team.counts() }

@@ -36,6 +36,22 @@ pub fn new_head(admin: TestClient, name: Str, department: Str) -> Head {
 
 pub fn Hotel.saved(self) -> Course { @admin.send(Server.course.get()) }
 
+// How many new words each week has.
+pub fn Hotel.counts(self) -> List<Int> {
+  saved = @saved()
+  var known = Set<Text>(), counts = List<Int>()
+  for week in 1..=saved.settings.week_count {
+    size_before = known.size
+    for id in saved.phrases.filter(it => it.week == week).flat_map(it => it.word_ids) {
+      _ = known.add(id)
+    }
+
+    counts.push(known.size - size_before)
+  }
+
+  counts
+}
+
 // A phrase as this person's page has it now.
 pub fn seen_by(client: TestClient, id: Str) -> Phrase {
   all = client.send(Server.course.get()).phrases

@@ -6,6 +6,7 @@ import ./account_mail
 import ./course
 import ./departments
 import ./linking
+import ./merging
 import ./moves
 import ./people
 import ./phrases
@@ -29,6 +30,7 @@ pub fn add(edit router: backend.Router) {
   course.add_routes(edit router)
   departments.add_routes(edit router)
   linking.add_routes(edit router)
+  merging.add_routes(edit router)
   moves.add_routes(edit router)
   people.add_routes(edit router)
   phrases.add_routes(edit router)

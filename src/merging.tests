@@ -1,0 +1,165 @@
+import calls { Edit }
+import server/scenarios
+import ./account { joined }
+import ./hotel { seen_by }
+import ./main { play }
+import ./phrases
+import ./rows { Wording }
+import ./two_towels { TwoTowels, confirm_call }
+import ./vocabulary
+
+with scenarios
+
+fn counts_in(shown: Merge) -> List<(Int, Int, Int)> {
+  shown.tallies.map(it => (it.week, it.count_before, it.count_after))
+}
+
+test "a preview changes nothing, and confirming it changes just the other word and its links" {
+  play(() => {
+    hotel = TwoTowels()
+    before = hotel.team.saved()
+    shown = hotel.preview("полотенце", "полотенца")
+    expect shown.phrases.map(it => (it.russian[..], it.week else 0))
+      == [("Вам нужны полотенца", 2), ("Вот полотенца", 0)]
+    expect counts_in(shown) == [(2, 3, 2)]
+    expect hotel.team.saved() == before and hotel.team.counts() == [4, 3, 2, 0]
+
+    hotel.team.tutor.send(confirm_call(shown))
+    var expected = copy before
+    expected.words.retain(it => it != shown.other)
+    for (at, link) in [(2, 2), (4, 1)] {
+      expected.phrases[at].links[link].word_id = shown.kept.id
+      expected.phrases[at].word_ids[link] = shown.kept.id
+    }
+
+    expect hotel.team.saved() == expected and hotel.team.counts() == [4, 2, 2, 0]
+  })
+}
+
+test "a phrase that had both words keeps both forms, and counts the word once" {
+  play(() => {
+    hotel = TwoTowels()
+    id = hotel.team.placed(hotel.spa, "Чай, чаю", 4)
+    expect counts_in(hotel.preview("чай", "чаю")) == [(4, 2, 1)]
+    hotel.merge("чай", "чаю")
+    (phrase, tea) = (seen_by(hotel.team.tutor, id), hotel.word("чай").id)
+    expect phrase.links == [Link { form: "чай", word_id: tea }, Link { form: "чаю", word_id: tea }]
+    expect phrase.word_ids == [tea] and hotel.team.counts() == [4, 3, 2, 1]
+  })
+}
+
+test "a word that no phrase has can be merged away, or be the one that's kept" {
+  play(() => {
+    hotel = TwoTowels()
+    for text in ["Воды", "Водой"] {
+      id = hotel.team.linked(hotel.spa, text)
+      hotel.spa.client.send(Server.phrases.delete(Seen.of(seen_by(hotel.spa.client, id))))
+    }
+
+    expect hotel.preview("вода", "воды").phrases.is_empty()
+    hotel.merge("вода", "воды")
+    expect hotel.preview("водой", "вода").tallies.is_empty()
+    hotel.merge("водой", "вода")
+    expect hotel.team.saved().words.filter(it => it.spelling.starts_with("вод")).size == 1
+    expect hotel.team.counts() == [4, 3, 2, 0]
+  })
+}
+
+test "heads and staff can't merge, and nobody can merge a word with itself" {
+  play(() => {
+    hotel = TwoTowels()
+    (before, shown) = (hotel.team.saved(), hotel.preview("полотенце", "полотенца"))
+    for client in [hotel.team.bo.client, joined("cy")] {
+      refusal = "Only the tutor can merge words."
+      expect client.send(confirm_call(shown)) fails e and e.message == refusal
+      expect client.send(Server.merging.preview(shown.kept.id, shown.other.id)) fails e
+        and e.message == refusal
+    }
+
+    word = hotel.word("ключ")
+    call = confirm_call(Merge { ..hotel.preview("ваш", "ключ"), kept: word })
+    expect hotel.team.tutor.send(call) fails e
+      and e.message == "A word can't be merged with itself."
+    expect hotel.team.saved() == before
+  })
+}
+
+test "an admin's old screen can't make a merge again, or the other way round" {
+  play(() => {
+    hotel = TwoTowels()
+    shown = [hotel.preview("полотенце", "полотенца"), hotel.preview("полотенца", "полотенце")]
+    hotel.merge("полотенце", "полотенца")
+    before = hotel.team.saved()
+    for stale in shown {
+      expect hotel.team.admin.send(confirm_call(stale)) fails e
+        and e.message == "One of these words has since been merged or deleted."
+    }
+
+    expect hotel.team.saved() == before
+  })
+}
+
+test "a taught word can be kept, but it can't leave" {
+  play(() => {
+    hotel = TwoTowels()
+    (team, stale) = (hotel.team, hotel.preview("полотенца", "полотенце"))
+    team.teach(1)
+    before = team.saved()
+    expect team.tutor.send(confirm_call(stale)) fails e
+      and e.message == "«полотенце» has been taught, so it has to be the one that's kept."
+    expect hotel.merge("ваш", "вот") fails e
+      and e.message == "Both words have been taught, so they can't be merged."
+    expect team.saved() == before
+
+    hotel.merge("полотенце", "полотенца")
+    expect team.counts() == [4, 2, 2, 0] and team.saved().phrases[..2] == before.phrases[..2]
+  })
+}
+
+fn give_meaning(hotel: TwoTowels, word: Word) {
+  change = Edit.of(word, Word { ..word, meaning: "towel" })
+  _ = hotel.team.admin.send(Server.vocabulary.correct(word.id, change))
+}
+
+fn reword_towels(hotel: TwoTowels, make_edit: fn(edit Wording)) {
+  was = seen_by(hotel.team.bo.client, hotel.towels).wording
+  var now = copy was
+  make_edit(edit now)
+  _ = hotel.team.bo.client.send(Server.phrases.reword(hotel.towels, Edit.of(was, now)))
+}
+
+type Event = correct_kept | correct_other | link_another | delete | move | reword | recount
+
+test "a merge is refused if either word, its phrases or its counts have changed" {
+  play(() => {
+    hotel = TwoTowels()
+    (team, shown) = (hotel.team, hotel.preview("полотенце", "полотенца"))
+    waiting = seen_by(team.bo.client, shown.phrases[1].id)
+    match each(Event.all) {
+      :correct_kept => give_meaning(hotel, shown.kept)
+      :correct_other => give_meaning(hotel, shown.other)
+      :link_another => _ = team.linked(hotel.spa, "Ещё полотенца")
+      :delete => team.bo.client.send(Server.phrases.delete(Seen.of(waiting)))
+      :move => team.bo.move(waiting.id, 4)
+      :reword => reword_towels(hotel, it => { it.russian = "Вам нужны полотенца?" })
+      :recount => _ = team.placed(hotel.spa, "Халат", 2)
+    }
+
+    before = team.saved()
+    expect team.tutor.send(confirm_call(shown)) fails e and e.code == "changed_elsewhere"
+    expect team.saved() == before
+    expect hotel.merge("полотенце", "полотенца") succeeds
+  })
+}
+
+test "a change that the tutor wasn't shown doesn't stop a merge, and isn't undone by it" {
+  play(() => {
+    hotel = TwoTowels()
+    shown = hotel.preview("полотенце", "полотенца")
+    _ = hotel.team.placed(hotel.spa, "Ещё полотенце", 4)
+    reword_towels(hotel, it => { it.note = "At the door" })
+    hotel.team.tutor.send(confirm_call(shown))
+    expect hotel.team.counts() == [4, 2, 2, 1]
+    expect seen_by(hotel.team.tutor, hotel.towels).wording.note == "At the door"
+  })
+}
