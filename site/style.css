@@ -174,6 +174,12 @@ dialog.confirm p { white-space: pre-line }
   .verdict { grid-column: 1 / -1 }
 }
 
+/* Merging two words */
+dialog.merge { width: 36rem; margin-top: 6vh; max-height: 88vh; overflow-wrap: anywhere }
+.merge .picker > input { width: 100%; margin-top: 0.25rem }
+.merge fieldset label { align-items: center }
+.merge fieldset input { margin-block: 0 }
+
 /* Signing in */
 .welcome { display: grid; justify-items: center; gap: 0.75rem; margin-block: 6vh 1.5rem; text-align: center }
 .welcome > * { margin: 0 }

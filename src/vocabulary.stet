@@ -14,7 +14,7 @@ export mutation correct(user: User, edit db: State, id: Text, change: Edit<Word>
   if db.words.find(it => it.spelling, russian.key(spelling)) is some((other_id, _))
       and other_id != id {
     fail calls.invalid(
-      "That word is already in the vocabulary. Link this one's phrases to it instead.",
+      "That word is already in the vocabulary. The two can be merged, with “Merge two words” on this screen.",
       field: "spelling",
     )
   }

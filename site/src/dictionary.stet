@@ -40,24 +40,32 @@ pub fn Dictionary.guess(self, form: Str) -> Text {
 // The words that this may be a form of, because they differ from it only in their endings.
 pub fn Dictionary.similar(self, form: Str) -> List<Word> {
   key = russian.key(form)
-  @matching((spelling, _) => share_a_stem(spelling, key))
+  @matching(max_suggestions, (spelling, _) => share_a_stem(spelling, key))
 }
 
 // The words whose spelling begins with what was typed, or whose meaning has it.
-pub fn Dictionary.search(self, typed: Str) -> List<Word> {
+pub fn Dictionary.search(self, typed: Str, limit: Int = max_suggestions) -> List<Word> {
   key = russian.key(typed)
   if key.is_empty() { return [] }
   @matching(
-    (spelling, word) => spelling.starts_with(key) or text_search.contains(word.meaning, typed)
+    limit,
+    (spelling, word) => spelling.starts_with(key) or text_search.contains(word.meaning, typed),
   )
+}
+
+// The same, but a word that's typed in full comes first, so that longer ones can't crowd it out.
+pub fn Dictionary.look_up(self, typed: Str, limit: Int) -> List<Word> {
+  found = @search(typed, limit)
+  exact = @find(typed) else return found
+  [exact] + found.filter(word => word != exact)
 }
 
 const max_suggestions = 6
 
-fn Dictionary.matching(self, is_match: fn(Text, Word) -> Bool) -> List<Word> {
+fn Dictionary.matching(self, limit: Int, is_match: fn(Text, Word) -> Bool) -> List<Word> {
   var found = List<Word>()
   for spelling, word in @by_spelling {
-    if found.size < max_suggestions and is_match(spelling, word) { found.push(word) }
+    if found.size < limit and is_match(spelling, word) { found.push(word) }
   }
 
   found

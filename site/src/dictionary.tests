@@ -15,3 +15,11 @@ test "a form is guessed from a link with the same е or ё, or else from one wit
   expect known.guess("все") == "все" and known.guess("всё") == "всё (целиком)"
   expect known.guess("зеленого") == "зелёный"
 }
+
+test "a word that's typed in full is found first, however many older ones begin with it" {
+  words = ["пока", "после", "пол", "по"].map(it => Word { id: it, spelling: it, meaning: "?" })
+  known = Dictionary(words, [])
+  expect known.look_up("По", 2).map(it => it.id) == ["по", "пока", "после"]
+  expect known.look_up("пол", 2).map(it => it.id) == ["пол"]
+  expect known.look_up("?", 9) == words and known.look_up(" ", 9).is_empty()
+}

@@ -10,6 +10,7 @@ import ../../src/course { Word }
 import ../../src/vocabulary
 import ./labels { FirstWeek, Introducers }
 import ./layout { Field, Shell }
+import ./merge_dialog { MergeDialog }
 import ./plan { Plan }
 
 data Row { id: Text, spelling: Text, sound: Text, meaning: Text, week: Int?, phrase_count: Int }
@@ -31,10 +32,14 @@ view WordsScreen() at "/words" in Shell {
   ]
   live table = data_table.table(@rows, row => row.id, @columns, default_sort: "week")
   var editing_id: Text? = none
+  var is_merging = false
 
   <title>"Words"</title>
   <header>
     <hgroup><h1>"Words"</h1><p>"Each word is new once, however many phrases have it."</p></hgroup>
+    if @sent.rights.is_tutor {
+      <button on.click={@is_merging = true}><Icon name={icons.merge}/>"Merge two words"</button>
+    }
   </header>
   <DataTable
     table={@table}
@@ -67,6 +72,9 @@ view WordsScreen() at "/words" in Shell {
       is_used={row.phrase_count > 0}
       on.close={@editing_id = none}
     />
+  }
+  if @is_merging {
+    <MergeDialog plan={@plan} on.close={@is_merging = false}/>
   }
 }
 
