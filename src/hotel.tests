@@ -62,16 +62,17 @@ pub fn Head.add(self, text: Str, meaning: Str = "Some meaning") -> Text {
   @client.send(Server.phrases.add(@department_id, Wording { russian: text, meaning }))
 }
 
-// Links each of a phrase's forms to the word that's spelled like it. A new word's meaning is its
-// sound.
+// Links each of a phrase's forms to the word that's spelled like it, unless `spellings` gives that
+// form another. A new word's meaning is its sound.
 pub fn link_call(
   phrase: Phrase,
   skips_first: Bool = false,
   agreed: [Overfill] = [],
+  spellings: Map<Text, Text> = Map(),
 ) -> ExportCall<Outcome> {
   text = phrase.wording.russian
   var choices = russian.forms(text)
-    .map(form => Choice { form, spelling: form, meaning: russian.in_turkish_letters(form) })
+    .map(form => Choice { form, spelling: spellings.get(form) else form, meaning: russian.in_turkish_letters(form) })
   if skips_first { choices[0].spelling = none }
   Server.linking.link(
     Seen.of(Subject { id: phrase.id, russian: text, links: phrase.links }),

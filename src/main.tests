@@ -4,9 +4,12 @@ import server/scenarios { TestClient, anonymous, checkpoint, kill, start }
 import ../share/syllabus { Overfill }
 import ./account { mailed_code, signed_in }
 import ./hotel { Hotel, link_call, move_call, seen_by }
+import ./merge_dialog { confirm, open_merge, shown_phrases, shown_weeks }
+import ./merging
 import ./moves
 import ./reset
 import ./rows { Settings }
+import ./two_towels { confirm_call }
 
 // Starts the server and runs a scene.
 pub fn play(scene: fn()) { play_from([], scene) }
@@ -106,6 +109,9 @@ pub const texts: [Str] = [
   "ваш ключ", "ваш номер", "номер готов", "вот ваш халат", "ключ", "вот счёт",
 ]
 
+const forms: [Str] = ["ваш", "ключ", "номер", "готов", "вот", "халат", "счёт"]
+
+pub type FormNumber = Int where 0 <= it <= 6
 pub type Position = Int where 0 <= it <= 5
 pub type ModelWeek = Int where 0 <= it <= 4  // 0 is the waiting list.
 pub type ModelLimit = Int where 1 <= it <= 4
@@ -114,19 +120,23 @@ pub type Step =
   | move(Position, ModelWeek)
   | move_anothers(Position, ModelWeek)
   | relink(Position)  // The tutor stops counting the phrase's first word, or counts it again.
+  | merge(kept: FormNumber, other: FormNumber)  // Each stands for the word that the form has now.
   | set_limit(ModelLimit)
   | teach
 
 pub data Model {
   weeks: List<Int> = [0, 0, 0, 0, 0, 0],
   uncounted: List<Int> = [0, 0, 0, 0, 0, 0],
+  spellings: Map<Text, Text> = Map.of(forms, form => (Text(form), Text(form))),  // each form's word
   limit: Int = 3,
   taught: Int = 0,
 }
 
 fn Model.words(self, at: Int) -> List<Text> {
-  texts[at].words().list()[@uncounted[at]..].map(word => Text(word))
+  Set.of(texts[at].words().list()[@uncounted[at]..].map(form => @word_for(form))).keys()
 }
+
+fn Model.word_for(self, form: Str) -> Text { @spellings.get(form) else panic("it isn't a form") }
 
 fn Model.known_by(self, week: Int) -> Set<Text> {
   var known = Set<Text>()
@@ -176,6 +186,13 @@ pub fn Model.apply(edit self, step: Step) -> Bool {
       if 1 <= @weeks[at] <= @taught or not texts[at].has(' ') { return false }
       @uncounted[at] = 1 - @uncounted[at]
     }
+    :merge(first, second) => {
+      (kept, other) = (@word_for(forms[first]), @word_for(forms[second]))
+      if kept == other or @known_by(@taught).has(other) { return false }
+      for form in forms {
+        if @word_for(form) == other { @spellings[form] = kept }
+      }
+    }
   }
 
   true
@@ -207,9 +224,26 @@ fn Model.offer(self, at: Int, week: Int) -> Text {
   parts.join(" ")
 }
 
-// `overfills` has the weeks that the model says the step would overfill.
-fn perform(team: Hotel, ids: [Text], step: Step, overfills: [Overfill]) {
+// The phrases that have a word.
+fn Model.texts_with(self, word: Str) -> List<Text> {
+  [0, 1, 2, 3, 4, 5].filter(at => @words(at).has(word)).map(at => Text(texts[at]))
+}
+
+// Each week whose count a change alters, with its counts before and after.
+fn Model.recounted_in(self, after: Model) -> List<(Int, Int, Int)> {
+  [1, 2, 3, 4].map(week => (week, @new_in(week), after.new_in(week))).filter(it => it.1 != it.2)
+}
+
+fn word_id(team: Hotel, spelling: Str) -> Text {
+  team.saved().words.first_where(it => it.spelling == spelling)?.id else panic("it has gone")
+}
+
+// `was` and `now` are the model before the step and after it.
+fn perform(team: Hotel, ids: [Text], step: Step, was: Model, now: Model) {
   heads = [team.ann, team.bo]
+  overfills = was.overfilled_in(now)
+    .map(week => Overfill { week, count_before: was.new_in(week), count_after: now.new_in(week) })
+
   match step {
     :teach => team.teach(team.saved().lessons.size + 1)
     :set_limit(limit) => team.set(Settings { limit, week_count: 4 })
@@ -218,11 +252,21 @@ fn perform(team: Hotel, ids: [Text], step: Step, overfills: [Overfill]) {
     :relink(at) => {
       phrase = seen_by(team.tutor, ids[at])
       counts_all = phrase.links.size == texts[at].words().list().size
-      outcome = team.tutor.send(link_call(phrase, skips_first: counts_all))
+      outcome =
+        team.tutor.send(link_call(phrase, skips_first: counts_all, spellings: was.spellings))
       expect outcome == if overfills.is_empty() { :saved } else { :unsaved(overfills) }
       if outcome is :saved { return }
-      expect team.tutor.send(link_call(phrase, skips_first: counts_all, agreed: overfills))
-        is :saved
+      expect team.tutor.send(
+        link_call(phrase, skips_first: counts_all, agreed: overfills, spellings: was.spellings)
+      ) is :saved
+    }
+    :merge(first, second) => {
+      (kept, other) = (was.word_for(forms[first]), was.word_for(forms[second]))
+      shown = team.tutor.send(Server.merging.preview(word_id(team, kept), word_id(team, other)))
+      expect shown.phrases.map(it => it.russian) == was.texts_with(other)
+      expect shown.tallies.map(it => (it.week, it.count_before, it.count_after))
+        == was.recounted_in(now)
+      team.tutor.send(confirm_call(shown))
     }
   }
 }
@@ -277,10 +321,7 @@ fn expect_page(team: Hotel, model: Model, opened: Position) {
 pub fn take_step(team: Hotel, ids: [Text], edit model: Model, step: Step) {
   was = copy model
   is_allowed = model.apply(step)
-  overfills = was.overfilled_in(model)
-    .map(week => Overfill { week, count_before: was.new_in(week), count_after: model.new_in(week) })
-
-  expect is_allowed != (perform(team, ids, step, overfills) fails _)
+  expect is_allowed != (perform(team, ids, step, was, model) fails _)
 }
 
 // Takes the steps on both the server and the model, after placing each phrase as `opening` says.
@@ -345,6 +386,33 @@ test "links overfill a week only once the tutor has agreed to just that, and oth
       tab.click("Course")
       expect tab.texts(css(".overview b")) == [1, 2, 3, 4].map(week => "{model.new_in(week)}")
     }
+  })
+}
+
+test "a merge's dialog shows just the phrases and the counts that it then changes" (
+  opening: [ModelWeek; 6],
+  earlier: [Step; 3],
+  first: FormNumber,
+  second: FormNumber,
+  opened: Position,
+) with scenarios, test_tabs {
+  set_time_limit(10m)
+  play(() => {
+    team = Hotel()
+    var model = follow(team, opening, earlier)
+    was = copy model
+    (kept, other) = (was.word_for(forms[first]), was.word_for(forms[second]))
+    if not model.apply(:merge(first, second)) { return }
+    tab = open_merge(team.tutor, kept, other)
+    weeks = was.recounted_in(model).map(((week, before, after)) => {
+      "Week {week} {before} → {after.with_noun("new word", "new words")}"
+    })
+
+    expect shown_phrases(tab) == was.texts_with(other)
+    expect shown_weeks(tab)
+      == if weeks.is_empty() { ["No week's count would change."] } else { weeks }
+    confirm(tab)
+    expect_page(team, model, opened)
   })
 }
 

@@ -1,9 +1,11 @@
 import calls { Edit }
-import server/scenarios
+import tasks
+import server/scenarios { kill, start }
 import ./account { joined }
-import ./hotel { seen_by }
+import ./hotel { agree_call, mark_call, move_call, seen_by, send_call }
 import ./main { play }
 import ./phrases
+import ./proposal_list
 import ./rows { Wording }
 import ./two_towels { TwoTowels, confirm_call }
 import ./vocabulary
@@ -161,5 +163,72 @@ test "a change that the tutor wasn't shown doesn't stop a merge, and isn't undon
     hotel.team.tutor.send(confirm_call(shown))
     expect hotel.team.counts() == [4, 2, 2, 1]
     expect seen_by(hotel.team.tutor, hotel.towels).wording.note == "At the door"
+  })
+}
+
+test "a merge leaves a proposal open, and ends an agreement only if its changes of words change" {
+  play(() => {
+    hotel = TwoTowels()
+    team = hotel.team
+    moves = [(hotel.towels[..], some(4)), (team.saved().phrases[5].id[..], some(4))]
+    _ = team.bo.client.send(send_call(team.saved(), moves))
+    hotel.merge("ключ", "вот")
+    expect team.bo.client.send(Server.proposal_list.awaited_count()) == 0
+
+    hotel.merge("полотенце", "полотенца")
+    [shown] = team.admin.send(Server.proposal_list.get()).open else panic("it's still open")
+    expect shown.words.map(it => it.spelling[..]) == ["вам", "нужны", "ваше"]
+    expect not team.ann.client.send(agree_call(shown)).is_made
+    expect team.bo.client.send(agree_call(shown)).is_made and team.counts() == [3, 0, 3, 2]
+  })
+}
+
+test "a merge in a course that an older build saved keeps both of все and всё linked" {
+  main.play_old_course(admin => {
+    saved = admin.send(Server.course.get())
+    ids = ["вот", "все"].map(spelling => saved.words.filter(it => it.spelling == spelling)[0].id)
+    admin.send(confirm_call(admin.send(Server.merging.preview(ids[0], ids[1]))))
+    links = admin.send(Server.course.get()).phrases.flat_map(it => it.links)
+    expect links.filter(it => it.word_id == ids[0]).map(it => it.form[..]) == ["вот", "все", "всё"]
+  })
+}
+
+// ## At the same time
+
+test "if a merge races with the opposite one, a move or a lesson, just one wins" {
+  play(() => {
+    hotel = TwoTowels()
+    team = hotel.team
+    call = confirm_call(hotel.preview("полотенца", "полотенце"))
+    (rival, rival_call, counts_if_rival_wins) = match each(0..3) {
+      0 => (team.admin, confirm_call(hotel.preview("полотенце", "полотенца")), [4, 2, 2, 0])
+      1 => (team.bo.client, move_call(team.saved(), hotel.towels, 4), [4, 0, 3, 2])
+      else => (team.admin, mark_call(team.saved(), 1), [4, 3, 2, 0])
+    }
+
+    replies = simulate(only: [], () => tasks.map_index(2, i => {
+      if i == 0 { team.tutor.post_call(call) } else { rival.post_call(rival_call) }
+    }))
+
+    expect replies.count(it => it.status() < 300) == 1
+    is_merged = replies[0].status() < 300
+    expect team.counts() == if is_merged { [4, 2, 2, 0] } else { counts_if_rival_wins }
+    expect team.saved().words.any(it => it.spelling == "полотенце") != is_merged
+  })
+}
+
+test "a merge is made whole or not at all, even if the server or its disk fails" {
+  set_time_limit(2m)
+  play(() => {
+    hotel = TwoTowels()
+    (team, call) = (hotel.team, confirm_call(hotel.preview("полотенце", "полотенца")))
+    (before, tutor) = (team.saved(), team.tutor.with_header("idempotency-key", "merge"))
+    _ = simulate(() => tutor.post_call(call))
+    found = team.saved()
+    tutor.send(call)
+    kill()
+    start([])
+    expect found == before or found == team.saved()
+    expect team.counts() == [4, 2, 2, 0] and team.saved().words.size == before.words.size - 1
   })
 }
