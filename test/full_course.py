@@ -125,6 +125,25 @@ def swap(server, admin_id, department_id):
     assert len(server.call("moves/recent")) == 8
 
 
+def merge_everywhere(server):
+    """Gathers a word that every phrase has, a merge at a time, and then merges that one away."""
+    ids = {it["spelling"]: it["id"] for it in server.call("course/get")["words"]}
+    kept_id = ids[word(0)]
+    for number in range(1, WEEKS * LIMIT // 7 + 1):
+        shown = server.call("merging/preview", kept_id=kept_id, other_id=ids[word(number)])
+        server.call("merging/confirm", seen=shown)
+    before = server.call("course/get")
+    shown = server.call("merging/preview", kept_id=ids[word(500)], other_id=kept_id)
+    assert len(shown["phrases"]) == WEEKS * LIMIT
+    assert shown["tallies"] == [{"week": 51, "count_before": LIMIT, "count_after": LIMIT - 1}]
+    server.call("merging/confirm", seen=shown)
+    after = server.call("course/get")
+    assert after["words"] == [it for it in before["words"] if it["id"] != kept_id]
+    for was, now in zip(before["phrases"], after["phrases"], strict=True):
+        links = [it | {"word_id": ids[word(500)]} if it["word_id"] == kept_id else it for it in was["links"]]
+        assert (now["links"], now["week"], now["wording"]) == (links, was["week"], was["wording"])
+
+
 with Server() as server:
     server.sign_in()
     department_id = server.call("departments/add", name="Front Office")
@@ -144,3 +163,4 @@ with Server() as server:
     assert len(saved["words"]) == WEEKS * LIMIT and saved["phrases"][-1]["week"] == WEEKS
     relink(server, saved["phrases"][LIMIT - 1])
     swap(server, admin_id, department_id)
+    merge_everywhere(server)
