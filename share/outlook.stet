@@ -1,5 +1,6 @@
 // What several moves would do together. It compares the course before them all with the course
 // after them all, so their order can't matter.
+import ./sets
 import ./syllabus { FirstWeeks, Overfill, Shift, are_the_shifts, count_in, new_in }
 
 // A week that would gain or lose a word. It may do both, and keep its count.
@@ -34,6 +35,27 @@ fn tallies(before: FirstWeeks, after: FirstWeeks, weeks: [Int]) -> List<Tally> {
     count_before: count_in(before, week),
     count_after: count_in(after, week),
   })
+}
+
+// Just the weeks whose count changes.
+pub fn changed_counts(before: FirstWeeks, after: FirstWeeks) -> List<Tally> {
+  claim every it: Tally {
+    result.has(it)
+      == (it.count_before == new_in(before, it.week).size()
+        and it.count_after == new_in(after, it.week).size()
+        and it.count_before != it.count_after)
+  }
+
+  weeks = weeks_of(all_shifts(before, after))
+  prove every week: Int {
+    weeks.has(week) or new_in(before, week).size() == new_in(after, week).size()
+  } by {
+    if not weeks.has(week) {
+      sets.compare_sizes(new_in(before, week), new_in(after, week))
+    }
+  }
+
+  tallies(before, after, weeks).filter(it => it.count_before != it.count_after)
 }
 
 pub fn Outlook.fits(self) -> Bool { @overfills.is_empty() }

@@ -71,8 +71,12 @@ pub fn link_call(
   spellings: Map<Text, Text> = Map(),
 ) -> ExportCall<Outcome> {
   text = phrase.wording.russian
-  var choices = russian.forms(text)
-    .map(form => Choice { form, spelling: spellings.get(form) else form, meaning: russian.in_turkish_letters(form) })
+  var choices = russian.forms(text).map(form => Choice {
+    form,
+    spelling: spellings.get(form) else form,
+    meaning: russian.in_turkish_letters(form),
+  })
+
   if skips_first { choices[0].spelling = none }
   Server.linking.link(
     Seen.of(Subject { id: phrase.id, russian: text, links: phrase.links }),

@@ -164,10 +164,13 @@ view RelinkedPhrases(plan: Plan, merge: Merge) {
         </div>
         <div class="row">
           // The preview and the course come in separate replies, so one may be the newer.
-          if plan.course.departments.first_where(it => it.id == phrase.department_id) is some(owner) {
+          if plan.course.departments.first_where(it => it.id == phrase.department_id)
+              is some(owner) {
             <DepartmentBadge department={owner}/>
           }
-          <b>if phrase.week is some(week) { "Week {week}" } else { "Waiting" }</b>
+          <b>
+            if phrase.week is some(week) { "Week {week}" } else { "Waiting" }
+          </b>
         </div>
       </li>
     }
