@@ -1,6 +1,6 @@
 # Ten New Words a Week
 
-A Russian phrase course that a hotel's departments build together. Heads enter the phrases their staff need and place them in weeks. The tutor links each phrase to its words, sets a weekly limit on new ones, and marks weeks as taught. The app shows what each week really introduces, which waiting phrases would come free, and which weeks a postponement or a change of links would overfill. To make room in a full week, a head or the tutor proposes several moves, which are made as one once each department has agreed. Staff get a sheet to print and flash cards for each week. NOTES.md has the rules, and the open questions.
+A Russian phrase course that a hotel's departments build together. Heads enter the phrases their staff need and place them in weeks. The tutor links each phrase to its words, merges a word that was entered twice, sets a weekly limit on new ones, and marks weeks as taught. The app shows what each week really introduces, which waiting phrases would come free, and which weeks a postponement or a change of links would overfill. To make room in a full week, a head or the tutor proposes several moves, which are made as one once each department has agreed. Staff get a sheet to print and flash cards for each week. NOTES.md has the rules, and the open questions.
 
 ## Starting it
 
@@ -11,7 +11,7 @@ Sign in at http://127.0.0.1:8081 and add the departments. Then, under People, in
 `stet prove` and `stet test --scripts` check it. The tests and `--watch` need Node 22.15 or later.
 
 ## What's proved
-The proofs cover calls that return, and trust Stet's store, its sign-in and its delivery of replies to the page. A word here is an entry in the vocabulary, and a phrase's words are those that the tutor linked it to. So a word that's entered under two spellings is new twice, and one that isn't linked is never counted.
+The proofs cover calls that return, and trust Stet's store, its sign-in and its delivery of replies to the page. A word here is an entry in the vocabulary, and a phrase's words are those that the tutor linked it to. So a word that's entered under two spellings is new twice until the tutor merges them, and one that isn't linked is never counted.
 
 Of the counting, in share/syllabus.stet and src/state.stet:
 - A word is new in the first week that uses it, once, and in no other week.
@@ -39,6 +39,12 @@ Of links, in src/linking.stet and src/rows.stet:
 - The weeks that new links would overfill are worked out from the saved phrases, and are just those that would go over the limit or further over it, with their counts before and after.
 - A phrase that an older build saved keeps its week and its words when it's upgraded. That each link goes to the right forms is only tested.
 
+Of merging two words, in src/merging.stet:
+- A merge that's confirmed takes the other word out of the vocabulary, and links each of its forms to the kept one. It changes no phrase's week, wording or department, no link to another word, and no other word. That a refused merge saves nothing is the store's doing, and is only tested.
+- After it, the kept word is first met as early as either was, and is new in one week at most. No other word's first week changes, and no week's count goes up.
+- It's made only if the tutor's page sent both words as they're saved, just the phrases that it relinks, with their departments and weeks, and just the weeks whose count it changes, with their counts before and after.
+- Any two different words can be merged, unless the one that would leave has been taught. That the whole call then succeeds is only tested.
+
 Of who is let through, in src/access.stet and src/moves.stet:
 - Until a phrase is taught, its department's heads pass the check to change it, and the tutor and the admins pass the check to link it. The page is sent the same answers.
 - Heads, the tutor and the admins pass the check to send a proposal. While it's open, its sender passes the check to withdraw it, and its departments' heads the check to answer it.
@@ -64,9 +70,9 @@ The counts and the effects that these compare are the proved ones.
 - The history of moves is only added to, in the name of the mover or of the head who agreed to the move, and only an admin sets someone else's name.
 
 ## What's only tested
-- That valid calls succeed. Random moves, relinkings, limits, lessons, proposals and answers are compared with a plain model.
+- That valid calls succeed. Random moves, relinkings, merges, limits, lessons, proposals and answers are compared with a plain model.
 - That each rule in src/rules.stet that runs refuses a bad change, and that a phrase can't leave its week unseen by being deleted or reworded.
-- What the screens draw, that a move is sent with the effects that were drawn, and that links are sent with the weeks that the tutor agreed to. The weeks' words, the waiting list, a move's dialog, the choice that it opens on and the tutor's warning are compared with the model, and the rest with answers that were worked out by hand.
+- What the screens draw, that a move is sent with the effects that were drawn, that links are sent with the weeks that the tutor agreed to, and that a merge is sent as it was drawn. The weeks' words, the waiting list, a move's dialog, the choice that it opens on, the tutor's warning and a merge's dialog are compared with the model, and the rest with answers that were worked out by hand.
 - The search for ways to make room, which is compared with trying every move. The draft that one opens is worked out afresh.
 - The list of proposals and the count on its link, which are compared with the model. That a proposal is sent or agreed to with the changes of words that were drawn.
 - The other figures: each department's totals, the words' colors, the words already met, how far a week is over its limit, and which phrases need a postponed word.
@@ -83,7 +89,7 @@ The spelling in Turkish letters goes letter by letter. It's a reading aid, and s
 ## Reading the code
 Start with share/syllabus.stet, and then src/rows.stet, src/rules.stet and src/access.stet. The other files in src/ export what the screens in site/src/ call, and src/hotel.tests has the scenes' cast.
 
-The page uses Stet's look, data tables, dialogs, menus, combobox, toasts and tooltips. It leaves out extra/sortable, since a week's phrases have no order, most aren't the viewer's to drag, and a move's effects should be read before it's made. It leaves out MultiSelect, since the tutor links each form in a phrase to one word, which takes a combobox for each, and each phrase in a proposal needs a row with its week.
+The page uses Stet's look, data tables, dialogs, menus, combobox, toasts and tooltips. It leaves out extra/sortable, since a week's phrases have no order, most aren't the viewer's to drag, and a move's effects should be read before it's made. It leaves out MultiSelect, since the tutor links each form in a phrase to one word, which takes a combobox for each, each phrase in a proposal needs a row with its week, and a merge takes just two words.
 
 ## Putting it online
 Stet's pages are experimental, and `stet doc KNOWN.pages` lists their known bugs.
