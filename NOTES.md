@@ -69,6 +69,7 @@ Each says what the app does until the owner decides otherwise.
 - A merge is refused, with the reason, if either word, the listed phrases or the listed counts have changed since they were shown. The tutor then sees what it would do now. A change to something that wasn't shown, such as a phrase's note, doesn't stop it.
 - Correcting a spelling to one that's in the vocabulary is refused, with a message that the two can be merged.
 - A merge leaves proposals open. Like any new links, it may change the words that one would move, and its departments are then asked again. That's so even if the kept word only takes the other's place.
+- After a merge, the tutor's form suggests the kept word for the forms that were relinked. The other's spelling isn't remembered, so it can be entered as a new word again.
 - A deck of flash cards that's already open keeps its cards until it's started again.
 
 ### Proposals
