@@ -11,59 +11,63 @@ Sign in at http://127.0.0.1:8081 and add the departments. Then, under People, in
 `stet prove` and `stet test --scripts` check it. The tests and `--watch` need Node 22.15 or later.
 
 ## What's proved
-The proofs cover calls that return, and trust Stet's store, its sign-in and its delivery of replies to the page. A word here is an entry in the vocabulary, and a phrase's words are those that the tutor linked it to. So a word that's entered under two spellings is new twice until the tutor merges them, and one that isn't linked is never counted.
+The proofs cover calls that return, and trust Stet's store, its sign-in and its delivery of replies to the page. That a refused call saves nothing is the store's doing, and is only tested.
+
+A word here is an entry in the vocabulary, and a phrase's words are those that the tutor linked it to. So a word that's entered under two spellings is new twice until the tutor merges them, and one that isn't linked is never counted. That a link goes to the word that the tutor chose is only tested. To overfill a week is to take it over the limit, or further over it.
 
 Of the counting, in share/syllabus.stet and src/state.stet:
 - A word is new in the first week that uses it, once, and in no other week.
 - The server's count for a week, and its test of whether a word has been taught, are right for the saved phrases and their links.
-- A phrase is found free from just those weeks by which all its words have been introduced, and placing it there changes no word's first week.
-- The effects that are worked out for a move have just the words whose first week changes, and just the weeks that it takes over the limit or further over it.
+- A phrase is free in just those weeks by which all its words have been introduced. Placing it in one changes no word's first week.
+- A move's effects list just the words whose first week changes, and just the weeks that it overfills.
 
-Of every mutation, in src/rules.stet. All but the third are also checked on every change:
+Of every change that's saved, in src/rules.stet. The server checks most of these as it runs, too:
 - Only a department's heads add, reword or delete its phrases. A phrase moves only when one of them moves it, or by a proposal that one of them has agreed to.
 - A taught week stays taught, no phrase enters or leaves it, even by a proposal, and its phrases and their words don't change.
 - Nothing alters which words a taught week introduced.
 - Only the tutor or an admin links words, edits the vocabulary, changes the settings or marks a week. Only an admin changes the departments and their heads.
-- A phrase's department, words and week never disappear, and it's never given one that doesn't exist.
-- A phrase loses its links when its words are found to have changed, no word is given a spelling in which a foreign letter was found, and no phrase is given Russian in which a separate ´ was found. Finding those is only tested.
+- A phrase never refers to a department, a word or a week that doesn't exist.
+- A phrase loses its links when its Russian words change. No word is given a foreign letter, and no phrase a separate ´. Spotting those changes, letters and signs is only tested.
 
-Of proposals, in src/proposal_rules.stet, proposals.stet, joint_moves.stet and lapsing.stet. The first three are also checked on every change:
-- When a proposal is made, all its moves are, and no week goes over the limit or further over it. Each phrase's department has an agreement from someone who still heads it, to just the words whose first week changes, between just those weeks.
+Of proposals, in src/proposal_rules.stet, proposals.stet, joint_moves.stet and lapsing.stet:
+- A proposal's moves are made all together, and overfill no week. They're made only if a present head of each phrase's department has agreed to just what they do: which words change their first week, from where and to where.
 - A proposal's moves and reason never change, and a closed one never changes at all.
 - Only a head, the tutor or an admin sends one, and in their own name. Only its sender withdraws it. A head agrees or declines only for their own department.
 - One is sent only with one to eight moves, each of a different linked, untaught phrase to another untaught week or the waiting list.
-- Sending and agreeing are refused while it doesn't fit. They save the changes of words that the page sent. They make the moves once every department's agreement counts, and until then change no phrase.
-- After each change, a proposal that was left open stays so just if its phrases are where they were, with the same Russian, and the weeks that it names are untaught and in the course. It keeps just the agreements of those who still head their department. The reason that it gives for closing is only tested.
+- Nobody can send or agree to one that would overfill a week. Its moves are made once every department's agreement counts, and until then it changes no phrase.
+- Any agreement that's saved is to the changes of words that the head's page sent. That sending or agreeing does save one is only tested.
+- The check on open proposals closes just those with a phrase that was moved, deleted or given other Russian, or with a week that was taught or removed. It drops just the agreements of those who no longer head their department. That it runs after every change, and gives the right reason for closing, is only tested.
 
 Of links, in src/linking.stet and src/rows.stet:
-- The weeks that new links would overfill are worked out from the saved phrases, and are just those that would go over the limit or further over it, with their counts before and after.
+- The warning about new links lists just the weeks that they would overfill, with their counts before and after.
 - A phrase that an older build saved keeps its week and its words when it's upgraded. That each link goes to the right forms is only tested.
 
 Of merging two words, in src/merging.stet:
-- A merge that's confirmed takes the other word out of the vocabulary, and links each of its forms to the kept one. It changes no phrase's week, wording or department, no link to another word, and no other word. That a refused merge saves nothing is the store's doing, and is only tested.
+- A merge keeps one word as it is, takes the other out of the vocabulary, and moves the other's links to the kept one. It changes no phrase's week, wording or department, no other link and no other word.
 - After it, the kept word is first met as early as either was, and is new in one week at most. No other word's first week changes, and no week's count goes up.
-- It's made only if the tutor's page sent both words as they're saved, just the phrases that it relinks, with their departments and weeks, and just the weeks whose count it changes, with their counts before and after.
+- The summary for the tutor to confirm has both words as they're saved. It lists just the phrases that are relinked, with their departments and weeks, and just the weeks whose count changes, with their counts before and after.
 - Any two different words can be merged, unless the one that would leave has been taught. That the whole call then succeeds is only tested.
 
-Of who is let through, in src/access.stet and src/moves.stet:
+Of who is let through, in src/access.stet and src/moves.stet. That the whole call then succeeds is only tested:
 - Until a phrase is taught, its department's heads pass the check to change it, and the tutor and the admins pass the check to link it. The page is sent the same answers.
 - Heads, the tutor and the admins pass the check to send a proposal. While it's open, its sender passes the check to withdraw it, and its departments' heads the check to answer it.
-- Every untaught week of the course is open, and a linked phrase that fits in one isn't refused for lack of room. That the whole call then succeeds is only tested.
+- Every untaught week of the course is open, and a linked phrase that fits in one isn't refused for lack of room.
 
-Of the figures that the page works out, in site/src/plan.stet, weeks.stet, preview.stet and drafting.stet. These proofs stop before the views that draw them:
+Of the figures that the page works out, in site/src/plan.stet, weeks.stet, preview.stet and drafting.stet. Drawing them, with the right spellings, meanings and departments, is only tested:
 - The server sends each saved phrase once, with its week and its words (src/course.stet).
 - A week lists just the words that are new in it, each once.
-- A linked phrase that's waiting is called free from the first untaught week by which all its words have been met. If the course has no such week left, it's free once one is added. One with words that no week teaches costs that many.
+- A linked phrase that's waiting is called free from the first untaught week by which all its words have been met. If the course has no such week left, it's free once one is added. If no week teaches some of its words, it needs that many new ones.
 - A move's dialog has every open week, with how many words the phrase would add to it. A phrase fits there by the same test as on the server.
-- Each of that dialog's choices, including Later, has just the weeks that it would take over the limit or further over it. A week that's found free overfills none.
+- Each of that dialog's choices, including Later, lists just the weeks that it would overfill. A choice that's called free overfills none.
 - A move's preview has just the weeks whose new words would change, with those words and the counts before and after, and just the words that no week would teach any more.
-- A draft has just the words whose first week its moves change together, just those weeks with their counts before and after, and just the weeks that it would overfill.
+- A draft proposal has just the words whose first week its moves would change, the weeks that those words would leave or join, with their counts before and after, and the weeks that it would overfill.
 
 ## What's checked on every call
-The counts and the effects that these compare are the proved ones.
+The counts, effects and summaries that these compare are the proved ones.
 - A move doesn't overfill the week that it goes to. A week that's over the limit isn't marked as taught, and one that is marked keeps the limit of that day.
 - A move has just the effects that the head's page sent with it.
 - Links are saved only if the tutor's page sent just the weeks that they overfill, with those counts.
+- A merge is made only if the tutor's page sent just its summary.
 - A week is marked with just the phrases, words and limit that the tutor's page sent.
 - A phrase is in a week only if it has been linked.
 - No two words in the vocabulary have spellings that were found to be the same.
@@ -71,16 +75,16 @@ The counts and the effects that these compare are the proved ones.
 
 ## What's only tested
 - That valid calls succeed. Random moves, relinkings, merges, limits, lessons, proposals and answers are compared with a plain model.
-- That each rule in src/rules.stet that runs refuses a bad change, and that a phrase can't leave its week unseen by being deleted or reworded.
+- That each of the server's checks in src/rules.stet refuses a bad change, and that a phrase can't leave its week unseen by being deleted or reworded.
 - What the screens draw, that a move is sent with the effects that were drawn, that links are sent with the weeks that the tutor agreed to, and that a merge is sent as it was drawn. The weeks' words, the waiting list, a move's dialog, the choice that it opens on, the tutor's warning and a merge's dialog are compared with the model, and the rest with answers that were worked out by hand.
 - The search for ways to make room, which is compared with trying every move. The draft that one opens is worked out afresh.
-- The list of proposals and the count on its link, which are compared with the model. That a proposal is sent or agreed to with the changes of words that were drawn.
+- The list of proposals and the count on its link, which are compared with the model. That a proposal is sent or agreed to with the moves and the changes of words that were drawn.
 - The other figures: each department's totals, the words' colors, the words already met, how far a week is over its limit, and which phrases need a postponed word.
-- Splitting Russian into words, telling when two spellings are one word or a phrase is a repeat, saving the links that the tutor chose, and refusing two meanings for one new word.
+- Splitting Russian into words, telling when two spellings are one word or a phrase is a repeat, saving the links that the tutor chose, and refusing a form that gives one new word two meanings.
 - That visitors see nothing, and only admins see email addresses. No table is private, since the rest is meant for everyone who is signed in.
 - Old screens, people acting at once, lost replies, crashes, a course that an older build saved (src/old_course/), and a course of 104 weeks and 1,040 phrases.
 
-Forms in one phrase that differ only in case or stress, such as за́мок and замо́к, share a row in the tutor's form. They're linked to one word, so the other goes uncounted.
+Forms in one phrase that differ only in case or stress, such as за́мок and замо́к, share a row in the tutor's form. They're linked to one word, so the other goes uncounted. Moving a stress mark doesn't count as changing a phrase's words either, so it keeps its links.
 
 A ` or a ' that's typed for stress isn't refused, as ´ is. It cuts its word in two, and the tutor sees both halves.
 
