@@ -158,6 +158,24 @@ test "postponing a phrase reveals the later weeks that would have to teach its w
   })
 }
 
+test "on a phone, the button that postpones a phrase comes after the weeks that it affects"
+    with test_tabs {
+  play(() => {
+    team = Hotel()
+    _ = team.placed(team.ann, "Вот ваш ключ, пожалуйста", 1)
+    _ = team.placed(team.bo, "Вот халат", 2)
+    _ = team.placed(team.bo, "Ваш ключ, пожалуйста", 3)
+    tab = team.ann.client.open_tab("/phrases/{team.saved().phrases[0].id}")
+    tab.resize(390, 664)
+    tab.click("Move or postpone")
+    tab.click(week_button("Week 4"))
+    expect tab.texts(css(".consequences .tally"))
+      == ["4 → 0 new words", "1 → 2 new words", "0 → 3 new words"]
+    effects = tab.bounding_box(css(".consequences"))
+    expect effects.y + effects.height <= tab.bounding_box("Postpone to week 4").y
+  })
+}
+
 test "a head is shown what each week would cost, and can't choose a full one" with test_tabs {
   play(() => {
     tab = Hotel.with_plan().ann.client.open_tab("/")
