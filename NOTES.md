@@ -25,7 +25,7 @@ Each says what the app does until the owner decides otherwise.
 8. No week is marked as taught while it has more new words than the limit.
 9. A phrase is in a week only once it has been linked to its words, so no week's count leaves a phrase out.
 10. Nothing that a phrase depends on disappears: its department, its words and its week.
-11. Nobody's move has an effect on other weeks that they weren't shown.
+11. Nobody's move has an effect on other weeks that they weren't shown. In any window, the button that makes a move comes after all its effects, and never covers one.
 12. Only an admin changes the departments and their heads.
 13. A week goes over the limit, or further over it, through a change of links only if the tutor was shown just that, and agreed.
 14. A course that an older build saved opens with the same links and counts, and a phrase with ё keeps its words when its form is saved untouched.

@@ -125,7 +125,6 @@ mark { padding: 0; border-radius: 0; background: none; color: var(--ink); font-w
 
 /* Moving a phrase */
 dialog.move { width: 42rem; margin-top: 6vh; max-height: 88vh }
-.move footer { position: sticky; bottom: -1.5rem; margin-bottom: -1.5rem; padding-bottom: 1rem; background: var(--popover) }
 .destinations { display: grid; grid-template-columns: repeat(auto-fill, minmax(5.75rem, 1fr)); gap: 0.4rem }
 .destinations button { display: grid; gap: 0; place-content: start center; padding: 0.45rem 0.25rem; border: 1px solid var(--border); border-radius: var(--radius); text-align: center }
 .destinations small { color: var(--muted-foreground) }

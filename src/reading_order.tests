@@ -11,8 +11,8 @@ with scenarios, test_tabs
 
 const windows: [(Int, Int)] = [(390, 664), (390, 844), (664, 320), (1280, 900)]
 
-// In each window, this scrolls `scroller` from top to bottom, where the button has to be in view. At
-// every stop, all of the effects have to be above the button.
+// In each window, this scrolls `scroller` from top to bottom, where the button has to be in view.
+// At every stop, all of the effects have to be above the button.
 fn expect_effects_first(tab: BrowserTab, scroller: Str, effects: Str, button: Str) {
   for (width, height) in windows {
     tab.resize(width, height)
