@@ -1,9 +1,7 @@
 # Notes
 
 ## Open questions
-Each says what the app does until the owner decides otherwise.
-
-- **May a merge take a taught word out of the vocabulary?** It may not, since that would change a taught week (rule 4). If one of the two has been taught, it has to be the one that's kept. If both have, they can't be merged.
+None.
 
 ## Who may see and do what
 | Who | May |
@@ -64,6 +62,7 @@ Each says what the app does until the owner decides otherwise.
 
 ### Merging
 - On Words, the tutor picks two different words, each by how its spelling begins or by its meaning, and chooses which to keep. Neither is chosen for them.
+- A merge may not take a taught word out of the vocabulary. If one of the two has been taught, it has to be the one that's kept. If both have, they can't be merged.
 - Before confirming, they're shown each phrase that's linked to the other word, with its department and week, and each week whose count would change, before and after, or else that none would. They're told that there's no undo.
 - The forms that were linked to the other word are then linked to the kept one, which has its own spelling and meaning, and the other leaves the vocabulary. A phrase that had both counts the word once.
 - A merge is refused, with the reason, if either word, the listed phrases or the listed counts have changed since they were shown. The tutor then sees what it would do now. A change to something that wasn't shown, such as a phrase's note, doesn't stop it.
