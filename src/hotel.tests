@@ -5,7 +5,7 @@ import ../share/outlook
 import ../share/russian
 import ../share/syllabus { Overfill, Placement }
 import ./account { signed_in }
-import ./course { Course, Phrase }
+import ./course { Course, Phrase, Word }
 import ./departments
 import ./linking { Choice, Outcome, Subject }
 import ./moves { Move }
@@ -36,6 +36,10 @@ pub fn new_head(admin: TestClient, name: Str, department: Str) -> Head {
 
 pub fn Hotel.saved(self) -> Course { @admin.send(Server.course.get()) }
 
+pub fn Hotel.word(self, spelling: Str) -> Word {
+  @saved().words.first_where(it => it.spelling == spelling) else panic("there's no such word")
+}
+
 // How many new words each week has.
 pub fn Hotel.counts(self) -> List<Int> {
   saved = @saved()
@@ -60,6 +64,11 @@ pub fn seen_by(client: TestClient, id: Str) -> Phrase {
 
 pub fn Head.add(self, text: Str, meaning: Str = "Some meaning") -> Text {
   @client.send(Server.phrases.add(@department_id, Wording { russian: text, meaning }))
+}
+
+pub fn Head.reword(self, id: Str, text: Str) {
+  wording = seen_by(@client, id).wording
+  _ = @client.send(Server.phrases.reword(id, Edit.of(wording, Wording { ..wording, russian: text })))
 }
 
 // Links each of a phrase's forms to the word that's spelled like it, unless `spellings` gives that

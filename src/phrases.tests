@@ -102,25 +102,19 @@ test "a phrase is refused as a repeat just if it says the same, whether it's add
   })
 }
 
-fn reword_to(head: Head, id: Str, text: Str) {
-  wording = seen_by(head.client, id).wording
-  change = Edit.of(wording, Wording { ..wording, russian: text })
-  _ = head.client.send(Server.phrases.reword(id, change))
-}
-
 test "changing ё to е changes a phrase's words, and adding a stress mark doesn't" {
   play(() => {
     team = Hotel()
     id = team.placed(team.ann, "Всё включено.", 1)
     links = seen_by(team.tutor, id).links
-    reword_to(team.ann, id, "Всё включено\u{301}!")
+    team.ann.reword(id, "Всё включено\u{301}!")
     expect seen_by(team.tutor, id).links == links and seen_by(team.tutor, id).week == 1
 
-    expect reword_to(team.ann, id, "Все включено.") fails e
+    expect team.ann.reword(id, "Все включено.") fails e
       and e.message == "Move this phrase out of week 1 before you change its words."
     team.ann.move(id, none)
     for text in ["Все включено.", "Всё включено."] {
-      reword_to(team.ann, id, text)
+      team.ann.reword(id, text)
       expect seen_by(team.tutor, id).links.is_empty()
       expect team.tutor.send(hotel.link_call(seen_by(team.tutor, id))) is :saved
     }
@@ -136,7 +130,7 @@ test "a stress that's typed as a separate sign is refused, and a real stress mar
     id = ann.add("Пожа\u{301}луйста")
     expect russian.forms(seen_by(ann.client, id).wording.russian).size == 1
     for text in ["Пожа\u{b4}луйста", "Пожалуйста\u{b4}"] {
-      expect reword_to(ann, id, text) fails e
+      expect ann.reword(id, text) fails e
         and e.field == "russian"
         and e.message.starts_with("Take out the \u{b4}")
     }

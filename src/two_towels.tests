@@ -27,9 +27,7 @@ pub fn TwoTowels.new() -> TwoTowels {
   TwoTowels { team, spa, towels }
 }
 
-pub fn TwoTowels.word(self, spelling: Str) -> Word {
-  @team.saved().words.first_where(it => it.spelling == spelling) else panic("there's no such word")
-}
+pub fn TwoTowels.word(self, spelling: Str) -> Word { @team.word(spelling) }
 
 pub fn TwoTowels.preview(self, kept: Str, other: Str) -> Merge {
   @team.tutor.send(Server.merging.preview(@word(kept).id, @word(other).id))

@@ -7,11 +7,6 @@ import ./phrases
 
 with scenarios
 
-fn find_word(team: Hotel, spelling: Str) -> Word {
-  team.saved().words.first_where(word => word.spelling == spelling)
-    else panic("there's no such word")
-}
-
 test "only the tutor changes a word, and not once it has been taught" {
   play(() => {
     team = Hotel.with_plan()
@@ -22,7 +17,7 @@ test "only the tutor changes a word, and not once it has been taught" {
     ]
 
     for (client, spelling, refusal) in attempts {
-      word = find_word(team, spelling)
+      word = team.word(spelling)
       change = Edit.of(word, Word { ..word, meaning: "Something else" })
       expect client.send(Server.vocabulary.correct(word.id, change)) fails e
         and e.message == refusal
@@ -36,7 +31,7 @@ test "an accented Latin letter can't put a word in the vocabulary twice" {
     team = Hotel()
     _ = team.linked(team.ann, "Ваш счёт, ваш номер")
     (your, refusal) =
-      (find_word(team, "ваш"), "That has a foreign letter or sign in it. Type it again in Russian.")
+      (team.word("ваш"), "That has a foreign letter or sign in it. Type it again in Russian.")
     for spelling in ["сч\u{eb}т", "н\u{f3}мер"] {
       expect team.linked(team.bo, spelling) fails e and e.message == refusal
       change = Edit.of(your, Word { ..your, spelling })
@@ -86,7 +81,7 @@ test "whatever character a new spelling has, it's a word that a Russian keyboard
 test "a word that a phrase uses can't be deleted" {
   play(() => {
     team = Hotel.with_plan()
-    expect team.tutor.send(Server.vocabulary.delete(Seen.of(find_word(team, "счёт")))) fails e
+    expect team.tutor.send(Server.vocabulary.delete(Seen.of(team.word("счёт")))) fails e
       and e.message == "A phrase is linked to that word, so it can't be deleted."
   })
 }
