@@ -80,10 +80,9 @@ pub fn link_call(
   spellings: Map<Text, Text> = Map(),
 ) -> ExportCall<Outcome> {
   text = phrase.wording.russian
-  var choices = russian.forms(text).map(form => Choice {
-    form,
-    spelling: spellings.get(form) else form,
-    meaning: russian.in_turkish_letters(form),
+  var choices = russian.forms(text).map(form => {
+    spelling = spellings.get(form) else form
+    Choice { form, spelling, meaning: russian.in_turkish_letters(spelling) }
   })
 
   if skips_first { choices[0].spelling = none }

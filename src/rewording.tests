@@ -70,3 +70,94 @@ test "дети begins as ребёнок after two rewordings and a restart, unti
     expect tab.is_visible("Meaning of дети") != is_merged
   })
 }
+
+// ## Against a plain model
+// Ann has the first phrase and Bo the second. Both begin with the first of these wordings.
+
+const wordings: [Str] = ["замок дети", "дети замок", "дети", "вот замок"]
+const pool: [Str] = ["один", "два", "три"]
+
+type Position = Int where 0 <= it <= 1
+type WordingNumber = Int where 0 <= it <= 3
+type WordNumber = Int where 0 <= it <= 2
+
+// `link` has a word for each of the phrase's forms.
+type Step =
+  | link(at: Position, words: [WordNumber; 2], skips_first: Bool)
+  | reword(at: Position, wording: WordingNumber)
+  | merge(kept: WordNumber, other: WordNumber)
+  | delete(WordNumber)
+
+// `linked` has each form's word now, and `last` the one that it was last linked to.
+data ModelPhrase { text: Text, linked: Map<Text, Text> = Map(), last: Map<Text, Text> = Map() }
+
+fn take_step(team: Hotel, ids: [Text], edit model: List<ModelPhrase>, step: Step) {
+  vocabulary_now = team.saved().words.map(it => Text(it.spelling))
+  match step {
+    :link(at, words, skips_first) => {
+      forms = model[at].text.words().list().map(form => Text(form))
+      if skips_first and forms.size == 1 { return }
+      model[at].linked = Map()
+      for row, form in forms {
+        if skips_first and row == 0 { continue }
+        model[at].linked[form] = pool[words[row]]
+        model[at].last[form] = pool[words[row]]
+      }
+
+      shown = seen_by(team.tutor, ids[at])
+      linking = link_call(shown, skips_first: skips_first, spellings: model[at].linked)
+      expect team.tutor.send(linking) is :saved
+    }
+    :reword(at, wording) => {
+      [team.ann, team.bo][at].reword(ids[at], wordings[wording])
+      if model[at].text != wordings[wording] { model[at].linked = Map() }
+      model[at].text = wordings[wording]
+    }
+    :merge(first, second) => {
+      (kept, other) = (pool[first], pool[second])
+      if kept == other or not vocabulary_now.has(kept) or not vocabulary_now.has(other) { return }
+      merge(team, kept, other)
+      for edit phrase in model {
+        for form in phrase.last.keys() {
+          if phrase.last.get(form) != other { continue }
+          phrase.last[form] = kept
+          if phrase.linked.has(form) { phrase.linked[form] = kept }
+        }
+      }
+    }
+    :delete(number) => {
+      word = pool[number]
+      if not vocabulary_now.has(word) or model.any(it => it.linked.values().has(word)) { return }
+      delete(team, word)
+      for edit phrase in model { phrase.last.retain((_, it) => it != word) }
+    }
+  }
+}
+
+test "whatever happens, an unlinked form begins with the word that it last had in that phrase" (
+  opening: [[WordNumber; 2]; 2],
+  steps: List<Step>,
+  final_wording: WordingNumber,
+) {
+  set_time_limit(5m)
+  play(() => {
+    team = Hotel()
+    ids = [team.ann, team.bo].map(head => head.add(wordings[0]))
+    var model = List.filled(2, ModelPhrase { text: wordings[0] })
+    first_links = [0, 1].map(at => Step.link(at, opening[at], false))
+    for step in first_links + steps + [Step.reword(0, final_wording)] {
+      take_step(team, ids, edit model, step)
+    }
+
+    tab = team.tutor.open_tab("/")
+    for at, phrase in model {
+      expect seen_by(team.tutor, ids[at]).links.size == phrase.linked.size
+      if phrase.linked.size > 0 { continue }
+      tab.visit("/phrases/{ids[at]}")
+      forms = phrase.text.words().list()
+      expect suggested(tab, forms) == forms.map(
+        form => Text(phrase.last.get(form) else model[1 - at].linked.get(form) else form)
+      )
+    }
+  })
+}
