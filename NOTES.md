@@ -45,7 +45,8 @@ None.
 - Before saving links that would overfill weeks, the tutor is shown each week's counts, and may go ahead or cancel. Cancelling keeps what they typed. If the weeks or counts have changed by then, they're asked again, even if no week would be overfilled any more.
 - A person heads at most one department, and a department may have several heads.
 - A phrase's forms that differ in е and ё get a row each in the tutor's form, and changing one letter into the other changes the phrase's words. It doesn't make it another phrase, when looking for a repeat.
-- The tutor's form suggests the word that a form was linked to before, or else the one for its spelling with the other of е and ё. So всё may begin as the word все, until the tutor retypes it with a hint.
+- In a reworded phrase, each form begins with the word that it was last linked to in that phrase, even if it was left out or uncounted in between. If that word has been merged away, it begins with the kept one, and if it has been deleted, as any other form would. These are only suggestions: the phrase stays unlinked until the tutor saves, and doesn't stop a word from being deleted.
+- Otherwise the tutor's form suggests the word that a form is linked to in another phrase, or else the one for its spelling with the other of е and ё. So всё may begin as the word все, until the tutor retypes it with a hint.
 - In the vocabulary, spellings that differ only in case, in stress marks or in ё and е are one word. To keep two such words apart, add a hint, as in "замок (дверной)".
 - A form that gives one new spelling two meanings is refused at the later row. The same meaning again, apart from spaces at its ends, or a blank one, makes one word.
 - Invisible characters in a pasted phrase, such as soft hyphens, are ignored, and a non-breaking hyphen counts as a plain one.

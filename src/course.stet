@@ -3,6 +3,7 @@
 import server/backend { User }
 import ./access { Rights }
 import ./departments { Department }
+import ./former_links
 import ./rows { Lesson, Link, Meaning, Settings, Spelling, Wording }
 import ./state { State }
 
@@ -12,6 +13,7 @@ pub data Course {
   departments: List<Department>,
   phrases: List<Phrase>,
   words: List<Word>,
+  former_links: Map<Text, List<Link>>,  // by phrase id
   rights: Rights,
 }
 
@@ -41,6 +43,7 @@ export query get(user: User, db: State) -> Course {
     departments: departments.all(db),
     phrases: db.phrases.all().to_list().map(((id, saved)) => shown_phrase(db, user, id, saved)),
     words: db.words.all().map(row => shown_word(row.key(), row.value())),
+    former_links: former_links.by_phrase(db.former_links),
     rights: access.rights(db, user),
   }
 }

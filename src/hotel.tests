@@ -68,7 +68,10 @@ pub fn Head.add(self, text: Str, meaning: Str = "Some meaning") -> Text {
 
 pub fn Head.reword(self, id: Str, text: Str) {
   wording = seen_by(@client, id).wording
-  _ = @client.send(Server.phrases.reword(id, Edit.of(wording, Wording { ..wording, russian: text })))
+  _ = @client.send(Server.phrases.reword(id, Edit.of(wording, Wording {
+    ..wording,
+    russian: text,
+  })))
 }
 
 // Links each of a phrase's forms to the word that's spelled like it, unless `spellings` gives that

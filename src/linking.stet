@@ -6,6 +6,7 @@ import ../share/russian
 import ../share/sets
 import ../share/syllabus { Overfill, new_in }
 import ./access
+import ./former_links
 import ./rows { Link, Meaning, Phrase, Spelling, Word }
 import ./state { State, first_weeks, introduced }
 import ./vocabulary
@@ -59,6 +60,7 @@ export mutation link(
   }
 
   if links.is_empty() { fail calls.invalid("Link at least one word.") }
+  former_links.note_change(edit db.former_links, id, saved.links, links)
   overfills = put_links(edit db, id, saved, links)
   if overfills == agreed { return :saved }
   tx.dry_run()  // This discards the links and the new words.

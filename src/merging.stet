@@ -6,6 +6,7 @@ import ../share/sets
 import ../share/syllabus { new_in }
 import ./access
 import ./course { Word }
+import ./former_links
 import ./rows { Link, Phrase }
 import ./state { Phrases, State, Words, first_weeks, introduced, is_met_by, is_new_in }
 
@@ -68,6 +69,7 @@ fn merge(edit db: State, kept_id: Str, other_id: Str) -> Merge {
 
   before = copy db.phrases
   db.words.remove(other_id)
+  former_links.follow_merge(edit db.former_links, kept_id, other_id)
   phrases = relink(edit db.phrases, db.words, kept_id, other_id)
   Merge { kept, other, phrases, tallies: changed_counts(before, db.phrases) }
 }
@@ -134,12 +136,18 @@ fn changed_counts(before: Phrases, after: Phrases) -> List<Tally> {
 
 // The other word has gone, its forms are the kept one's, and nothing else has changed.
 spec fn is_merged(before: State, after: State, kept_id: Text, other_id: Text) -> Bool {
-  identical(after, State { ..before, phrases: after.phrases, words: after.words })
+  identical(after, State {
+    ..before,
+    phrases: after.phrases,
+    words: after.words,
+    former_links: after.former_links,
+  })
     and kept_id != other_id
     and after.words.row(other_id) is none
     and after.words.differs_only_at(before.words, other_id)
     and are_relinked(before.phrases, after.phrases, kept_id, other_id)
     and changes_only_its_phrases(before.phrases, after.phrases, after.words, other_id)
+    and former_links.have_followed(before.former_links, after.former_links, kept_id, other_id)
 }
 
 // The store's rule that a phrase's words exist rests on this.

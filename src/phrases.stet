@@ -5,6 +5,7 @@ import ../share/russian
 import ./access
 import ./course
 import ./departments
+import ./former_links
 import ./rows { Phrase, Wording }
 import ./state { State }
 
@@ -46,6 +47,7 @@ export mutation reword(user: User, edit db: State, id: Text, change: Edit<Wordin
     )
   }
 
+  former_links.note_change(edit db.former_links, id, saved.links, [])
   db.phrases.put(id, Phrase { department_id: saved.department_id, wording })
   wording
 }
@@ -59,6 +61,7 @@ export mutation delete(user: User, edit db: State, seen: Seen<course.Phrase>) {
     fail calls.invalid("Move this phrase out of week {week} before you delete it.")
   }
 
+  former_links.forget_phrase(edit db.former_links, id)
   db.phrases.remove(id)
 }
 

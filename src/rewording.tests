@@ -6,6 +6,7 @@ import ./hotel { Hotel, link_call, seen_by }
 import ./main { play }
 import ./two_towels { confirm_call }
 import ./merging
+import ./phrases
 import ./vocabulary
 
 with scenarios, test_tabs
@@ -68,6 +69,22 @@ test "дети begins as ребёнок after two rewordings and a restart, unti
     tab.reload()
     expect suggested(tab, ["дети"]) == [if is_merged { "малыш" } else { "дети" }]
     expect tab.is_visible("Meaning of дети") != is_merged
+  })
+}
+
+test "what's remembered of a phrase goes once it's linked again, or deleted" {
+  play(() => {
+    team = Hotel()
+    id = team.linked(team.ann, "Замок сломан")
+    team.ann.reword(id, "Сломан замок")
+    expect team.saved().former_links.keys() == [id]
+    if each(true, false) {
+      link(team, id, "замок", lock)
+    } else {
+      team.ann.client.send(Server.phrases.delete(Seen.of(seen_by(team.ann.client, id))))
+    }
+
+    expect team.saved().former_links.size == 0
   })
 }
 

@@ -14,8 +14,19 @@ pub State is saved_state.Stored {
   }
 
   fn rules(before: State, after: State, edit tx: saved_state.Tx) {
-    State { names, departments, heads, phrases, words, history, proposals, settings, lessons } =
-      after
+    State {
+      names,
+      departments,
+      heads,
+      phrases,
+      words,
+      former_links,
+      history,
+      proposals,
+      settings,
+      lessons,
+    } = after
+
     (is_admin, is_tutor) = (tx.role >= Role.admin.rank, tx.role >= Role.tutor.rank)
     headed = before.heads.get(tx.user_id)
 
@@ -49,6 +60,13 @@ pub State is saved_state.Stored {
     kept_tutors_work =
       tx.keeps_rule("only the tutor does the tutor's work", is_tutor or leaves_tutors_work)
     proved require kept_tutors_work
+
+    were_links = former_links.all_changes(before.former_links, ((id, form), _, now) => {
+      word_id = now else return true
+      before.phrases.get(id) is some(was) and was.links.has(Link { form, word_id })
+    })
+
+    tx.guard_rule("only the tutor chooses the word that's suggested", is_tutor or were_links)
 
     // The mover of a proposal's phrase is the head who agreed for its department.
     is_honest = history.all_changes(before.history, (_, was, now) => {

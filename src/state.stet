@@ -12,12 +12,13 @@ import ../share/sets
 import ../share/syllabus { Placement, Shift }
 import ./roles { Role }
 import ./rows {
-  Agreement, Closing, Department, Ending, Lesson, PastMove, Phrase, Proposal, ProposedMove,
+  Agreement, Closing, Department, Ending, Lesson, Link, PastMove, Phrase, Proposal, ProposedMove,
   Settings, UserName, Word,
 }
 
 pub type Phrases = store.Table<Text, Phrase, store.InMemory, PhraseIndexes>
 pub type Words = store.Table<Text, Word, store.InMemory, WordIndexes>
+pub type FormerLinks = store.Table<(Text, Text), Text, store.InMemory, FormerLinkIndexes>
 pub type Proposals = store.Table<Text, Proposal, store.InMemory, ProposalIndexes>
 
 // The course is shared, so everyone who is signed in may see all of these rows.
@@ -28,6 +29,7 @@ pub type State {
   pub heads: store.Table<Text, Text> = store.Table(),  // each head's department, by user id
   pub phrases: Phrases = store.Table(),
   pub words: Words = store.Table(),
+  pub former_links: FormerLinks = store.Table(),  // a word's id, by phrase id and form
   pub history: store.Table<Text, PastMove> = store.Table(),
   pub proposals: Proposals = store.Table(),
   pub settings: Settings = Settings {},
@@ -70,6 +72,16 @@ pub data WordIndexes { spelling: store.Index<Text> }
 pub WordIndexes is store.Indexes<Text, Word> {
   // A word that was in the vocabulary twice would be new twice.
   fn add_keys(edit self, _id: Text, word: Word) { @spelling.add_unique(russian.key(word.spelling)) }
+}
+
+pub data FormerLinkIndexes { word: store.Index<Text> }
+
+pub FormerLinkIndexes is store.Indexes<(Text, Text), Text> {
+  fn add_keys(edit self, _key: (Text, Text), word_id: Text) {
+    claim every id: Text { @word.has(id) == ((old @word).has(id) or id == word_id) }
+
+    @word.add(word_id)
+  }
 }
 
 pub data ProposalIndexes { open: store.Index<Moment> }

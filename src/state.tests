@@ -1,6 +1,6 @@
 // These tests break each rule in rules.stet on purpose. The mutations never do, so nothing else
 // would notice if a rule were weakened or removed.
-import ./rows { Agreement, Closing, Link, ProposedMove, WeekNumber, Wording }
+import ./rows { Agreement, Closing, ProposedMove, WeekNumber, Wording }
 
 // Ann heads the spa, and Bo the bar. The limit is 2. Week 1 is taught, and week 2 is full.
 fn sample_state() -> State {
@@ -101,6 +101,12 @@ test "only the tutor does the tutor's work" {
   } else {
     expect broken is none
   }
+}
+
+test "only the tutor chooses the word that's suggested" {
+  (user, word) = (each("ann", "tutor", "admin"), each("чай", "сок"))
+  expect broken_rule(user, db => db.former_links.put(("free", "чай"), word))
+    == unless(user != "ann" or word == "чай", "only the tutor chooses the word that's suggested")
 }
 
 test "a taught week stays taught" {

@@ -4,6 +4,7 @@ import server/backend { User }
 import ../share/russian
 import ./access
 import ./course { Word }
+import ./former_links
 import ./rows
 import ./state { State }
 
@@ -30,6 +31,7 @@ export mutation delete(user: User, edit db: State, seen: Seen<Word>) {
     fail calls.invalid("A phrase is linked to that word, so it can't be deleted.")
   }
 
+  former_links.forget_word(edit db.former_links, id)
   db.words.remove(id)
 }
 

@@ -6,10 +6,11 @@ import ../../share/russian
 import ../../src/course { Word }
 import ../../src/rows { Link }
 
-// `by_form` goes by `russian.form_key`, and the others by `russian.key`.
+// `by_form` goes by `russian.form_key`, and the last two by `russian.key`.
 pub type Dictionary {
-  by_spelling: Map<Text, Word>,
+  by_id: Map<Text, Word>,
   by_form: Map<Text, Word>,
+  by_spelling: Map<Text, Word>,
   by_dotless_form: Map<Text, Word>,
 }
 
@@ -23,19 +24,26 @@ pub fn Dictionary.new(words: [Word], links: [Link]) -> Dictionary {
   var by_dotless_form = Map<Text, Word>()
   for form, word in by_form { by_dotless_form[russian.key(form)] = word }
   by_spelling = Map.of(words, word => (russian.key(word.spelling), word))
-  Dictionary { by_spelling, by_form, by_dotless_form }
+  Dictionary { by_id, by_form, by_spelling, by_dotless_form }
 }
 
 pub fn Dictionary.find(self, spelling: Str) -> Word? { @by_spelling.get(russian.key(spelling)) }
 
-// The word that this form was linked to before, or else the form itself. It's "" for a number or a
-// foreign name. A form that's only partly Russian is offered too, and can't be saved as it is, so
-// the tutor has to decide whether it counts.
-pub fn Dictionary.guess(self, form: Str) -> Text {
-  linked = @by_form.get(russian.form_key(form)) else @by_dotless_form.get(russian.key(form))
+// The word that this form was linked to before, or else the form itself. `own` has the links that
+// its phrase used to have, which come before any other phrase's. It's "" for a number or a foreign
+// name. A form that's only partly Russian is offered too, and can't be saved as it is, so the tutor
+// has to decide whether it counts.
+pub fn Dictionary.guess(self, form: Str, own: [Link] = []) -> Text {
+  (exact, dotless) = (russian.form_key(form), russian.key(form))
+  linked = @word_of(own.first_where(it => it.form == exact))
+    else @by_form.get(exact)
+    else @word_of(own.first_where(it => russian.key(it.form) == dotless))
+    else @by_dotless_form.get(dotless)
   if (linked else @find(form)) is some(word) { return word.spelling }
   if russian.has_cyrillic(form) { form } else { "" }
 }
+
+fn Dictionary.word_of(self, link: Link?) -> Word? { @by_id.get(try link?.word_id) }
 
 // The words that this may be a form of, because they differ from it only in their endings.
 pub fn Dictionary.similar(self, form: Str) -> List<Word> {

@@ -16,6 +16,15 @@ test "a form is guessed from a link with the same е or ё, or else from one wit
   expect known.guess("зеленого") == "зелёный"
 }
 
+test "a phrase's own former link comes before another's, unless only the other's has its е or ё" {
+  words = ["свой", "чужой"].map(it => Word { id: it, spelling: it, meaning: "?" })
+  known = Dictionary(words, [Link { form: "всё", word_id: "чужой" }])
+  (plain, dotted) =
+    ([Link { form: "все", word_id: "свой" }], [Link { form: "всё", word_id: "свой" }])
+  expect known.guess(each("всё", "всё\u{301}", "все"), own: dotted) == "свой"
+  expect known.guess("всё", own: plain) == "чужой"
+}
+
 test "a word that's typed in full is found first, however many older ones begin with it" {
   words = ["пока", "после", "пол", "по"].map(it => Word { id: it, spelling: it, meaning: "?" })
   known = Dictionary(words, [])

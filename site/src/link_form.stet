@@ -67,7 +67,10 @@ fn agrees_to(overfills: [Overfill], has_changed: Bool) -> Bool {
 
 // Once a phrase is linked, a form without a link is one that the tutor chose to leave out.
 fn initial_spelling(plan: Plan, known: Dictionary, phrase: Phrase, word_form: Str) -> Text {
-  if phrase.links.is_empty() { return known.guess(word_form) }
+  if phrase.links.is_empty() {
+    return known.guess(word_form, own: plan.course.former_links.get(phrase.id) else [])
+  }
+
   link = phrase.links.first_where(it => it.form == russian.form_key(word_form)) else return ""
   plan.word(link.word_id).spelling
 }
