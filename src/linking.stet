@@ -38,6 +38,12 @@ export mutation link(
     tx.saves_nothing() and listed != agreed and tells_all(listed, old db, db)
   }
 
+  // Each form that's counted is linked to a word with the meaning that the tutor gave it, if any.
+  claim if succeeds {
+    db.phrases.row(seen.value.id) is some(now)
+      and every choice in choices { is_as_meant(choice, now.links, db.words) }
+  }
+
   id = seen.value.id
   saved = access.phrase(db, user, id, :link)
   seen.check_unchanged(Subject { id, russian: saved.wording.russian, links: saved.links })
@@ -53,6 +59,8 @@ export mutation link(
       (old db).words.row(it) is none or db.words.row(it) == (old db).words.row(it)
     }
 
+    invariant every it in choices[..row] { is_as_meant(it, links, db.words) }
+
     spelling = choice.spelling else continue
     field = "choices[{row}]"
     word_id = find_or_add(edit db.words, edit added, tx.new_id(), spelling, choice.meaning, field)
@@ -65,6 +73,18 @@ export mutation link(
   if overfills == agreed { return :saved }
   tx.dry_run()  // This discards the links and the new words.
   :unsaved(overfills)
+}
+
+spec fn is_as_meant(choice: Choice, links: [Link], words: state.Words) -> Bool {
+  choice.spelling is none or any link in links {
+    link.form == russian.form_key(choice.form)
+      and words.row(link.word_id) is some(word)
+      and has_meaning(word, choice.meaning)
+  }
+}
+
+spec fn has_meaning(word: Word, given: Meaning?) -> Bool {
+  if given is some(meaning) { unicode.trim(word.meaning) == unicode.trim(meaning) } else { true }
 }
 
 spec fn tells_all(listed: [Overfill], before: State, after: State) -> Bool {
@@ -116,7 +136,10 @@ fn find_or_add(
   meaning: Meaning?,
   field: Str,
 ) -> Text {
-  claim if succeeds { words.row(result) is not none }
+  claim if succeeds {
+    words.row(result) is some(word) and has_meaning(word, meaning)
+  }
+
   claim every id: Text {
     (old words).row(id) is none or words.row(id) == (old words).row(id)
   }

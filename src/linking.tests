@@ -220,10 +220,11 @@ const meanings: [Str?] = ["castle", " castle ", "lock", none]
 
 data Entry { spelling: Int where 0 <= it <= 2, meaning: Int where 0 <= it <= 3 }
 
-// The first field that the form should be refused at.
-fn first_fault(entries: [Entry]) -> Text? {
+// The first field that the form should be refused at. `known` has the vocabulary.
+fn first_fault(known: [Entry], entries: [Entry]) -> Text? {
   for row, entry in entries {
-    earlier = entries[..row].first_where(it => (it.spelling == 2) == (entry.spelling == 2))
+    earlier =
+      (known + entries[..row]).first_where(it => (it.spelling == 2) == (entry.spelling == 2))
     meaning = meanings[entry.meaning]?.trim()
     if earlier is some(first) {
       if meaning is not none and meaning != meanings[first.meaning]?.trim() {
@@ -237,29 +238,38 @@ fn first_fault(entries: [Entry]) -> Text? {
   none
 }
 
+fn Entry.choice(self, form: Str) -> Choice {
+  Choice { form, spelling: spellings[@spelling], meaning: meanings[@meaning].map(it => Text(it)) }
+}
+
+// `rival` is a word that an admin adds first.
 test "every meaning that the tutor gives a new word is saved, or else nothing is" (
   entries: [Entry; 3],
+  rival: Entry?,
 ) {
   set_time_limit(2m)
   play(() => {
     team = Hotel()
     (text, forms) = ("Раз, два, три", ["раз", "два", "три"])
     seen = Seen.of(Subject { id: team.ann.add(text), russian: text, links: [] })
-    choices = List.filled_by(3, row => Choice {
-      form: forms[row],
-      spelling: spellings[entries[row].spelling],
-      meaning: meanings[entries[row].meaning].map(it => Text(it)),
-    })
+    choices = List.filled_by(3, row => entries[row].choice(forms[row]))
+    var known = List<Entry>()
+    if rival is some(entry) and meanings[entry.meaning] is not none {
+      other = Seen.of(Subject { id: team.bo.add("Да"), russian: "Да", links: [] })
+      expect team.admin.send(Server.linking.link(other, [entry.choice("да")])) is :saved
+      known.push(entry)
+    }
 
-    if first_fault(entries) is some(field) {
+    before = team.saved()
+    if first_fault(known, entries) is some(field) {
       expect team.tutor.send(Server.linking.link(seen, choices)) fails e and e.field == field
-      expect team.saved().words.is_empty() and team.saved().phrases[0].links.is_empty()
+      expect team.saved() == before
       return
     }
 
     expect team.tutor.send(Server.linking.link(seen, choices)) is :saved
     saved = team.saved()
-    expect saved.words.size == Set.of(entries.map(it => it.spelling == 2)).size
+    expect saved.words.size == Set.of((known + entries).map(it => it.spelling == 2)).size
     for row, link in saved.phrases[0].links {
       given = choices[row].meaning else continue
       expect saved.words.any(it => it.id == link.word_id and it.meaning.trim() == given.trim())
