@@ -32,6 +32,7 @@ None.
 17. An open proposal can't be edited, reserves no room, changes no count and blocks nothing. A closed one never reopens.
 18. A merge is made whole or not at all. After it, the two are one word, which is new in one week at most.
 19. A merge moves no phrase, changes no phrase's wording, and leaves the links to all other words as they were.
+20. Saving links never silently drops a meaning that the tutor typed.
 
 ## Other rules
 - A postponement may take another week over the limit, once the head has been shown that. The week is flagged, and can't be marked as taught until it fits. Lowering the limit may do the same, and needs no warning.
@@ -49,6 +50,8 @@ None.
 - Otherwise the tutor's form suggests the word that a form is linked to in another phrase, or else the one for its spelling with the other of е and ё. So всё may begin as the word все, until the tutor retypes it with a hint.
 - In the vocabulary, spellings that differ only in case, in stress marks or in ё and е are one word. To keep two such words apart, add a hint, as in "замок (дверной)".
 - A form that gives one new spelling two meanings is refused at the later row. The same meaning again, apart from spaces at its ends, or a blank one, makes one word.
+- If a word that the tutor saves as new is by then in the vocabulary with another meaning, nothing is saved, and its row says which meaning it has. That's so even if their screen already shows that word. They can add a hint, or save again to take the word as it is. Several such rows are refused one at a time. The same meaning, or a blank one, makes one word here too.
+- Once a meaning is typed in a row, its word stops following what other phrases' links suggest. If the tutor then chooses a word from the vocabulary, that word's own meaning stands.
 - Invisible characters in a pasted phrase, such as soft hyphens, are ignored, and a non-breaking hyphen counts as a plain one.
 - Disabling a head's account ends their headship. The phrases stay with the department.
 - A department can't have the same phrase twice. Two departments may each have it. A question mark or a sign such as € or % makes it another phrase, and other punctuation doesn't.

@@ -75,17 +75,19 @@ pub fn Head.reword(self, id: Str, text: Str) {
 }
 
 // Links each of a phrase's forms to the word that's spelled like it, unless `spellings` gives that
-// form another. A new word's meaning is its sound.
+// form another. A new word's meaning is its sound, and one that's among `known` is given none.
 pub fn link_call(
   phrase: Phrase,
   skips_first: Bool = false,
   agreed: [Overfill] = [],
   spellings: Map<Text, Text> = Map(),
+  known: [Word] = [],
 ) -> ExportCall<Outcome> {
   text = phrase.wording.russian
   var choices = russian.forms(text).map(form => {
     spelling = spellings.get(form) else form
-    Choice { form, spelling, meaning: russian.in_turkish_letters(spelling) }
+    is_known = known.any(word => russian.key(word.spelling) == russian.key(spelling))
+    Choice { form, spelling, meaning: if is_known { none } else { russian.in_turkish_letters(spelling) } }
   })
 
   if skips_first { choices[0].spelling = none }
@@ -99,7 +101,9 @@ pub fn link_call(
 // Has a head add a phrase and the tutor link it, and returns its id.
 pub fn Hotel.linked(self, head: Head, text: Str) -> Text {
   id = head.add(text)
-  outcome = @tutor.send(link_call(seen_by(@tutor, id)))
+  shown = @tutor.send(Server.course.get())
+  added = shown.phrases.first_where(it => it.id == id) else panic("there's no such phrase")
+  outcome = @tutor.send(link_call(added, known: shown.words))
   expect outcome is :saved
   id
 }

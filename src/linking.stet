@@ -2,6 +2,7 @@
 import calls { Seen }
 import unicode
 import server/backend { Tx, User }
+import ../share/refusals
 import ../share/russian
 import ../share/sets
 import ../share/syllabus { Overfill, new_in }
@@ -145,13 +146,8 @@ fn find_or_add(
   }
 
   if words.find(it => it.spelling, russian.key(spelling)) is some((id, word)) {
-    if added.has(id)
-        and meaning is some(second)
-        and unicode.trim(second) != unicode.trim(word.meaning) {
-      fail calls.invalid(
-        "A row above gives this word another meaning. To keep two words apart, add a hint in brackets.",
-        field: "{field}.spelling",
-      )
+    if meaning is some(second) and unicode.trim(second) != unicode.trim(word.meaning) {
+      fail other_meaning(word, added.has(id), "{field}.spelling")
     }
 
     return id
@@ -162,4 +158,15 @@ fn find_or_add(
   words.insert(new_id, Word { spelling, meaning: given })
   _ = added.add(new_id)
   new_id
+}
+
+fn other_meaning(word: Word, is_from_this_form: Bool, field: Str) -> calls.CallError {
+  advice = "To keep two words apart, add a hint in brackets."
+  if is_from_this_form {
+    return calls.invalid("A row above gives this word another meaning. {advice}", field: field)
+  }
+
+  news = "«{unicode.trim(word.spelling)}» is already in the vocabulary, as “{unicode.trim(word.meaning)}”."
+  calls.invalid("{news} {advice} Or save again, to take that word as it is.", field: field)
+    .with_code(refusals.other_meaning)
 }

@@ -1,6 +1,7 @@
 // Saving links never silently drops a meaning that the tutor typed, even if someone has just added
 // that word.
 import calls { Seen }
+import tasks
 import test_tabs { BrowserTab, css, in_row }
 import server/scenarios { wait }
 import ./hotel { Hotel, seen_by }
@@ -79,7 +80,7 @@ test "if it has been given the same meaning, the two are one word, and it's save
     tab = fill_in(team, "castle ")
     save_too_late(team, tab, each(true, false))
     expect vocabulary_of(team) == ["вот: here is", "замок: castle", "сломан: broken"]
-    expect tab.is_visible("Needs 1 new word")
+    expect tab.is_visible("Needs 1 new word") and not tab.has_text(css("body"), "You had typed")
   })
 }
 
@@ -95,5 +96,74 @@ test "a row keeps its new word, even once another phrase has linked its form to 
     tab.click("Save the links of Дети")
     expect vocabulary_of(team)[2..] == ["дети: children"]
     expect seen_by(team.tutor, first).word_ids == [team.word("дети").id]
+  })
+}
+
+test "each row is refused in its turn, even if it's the tutor's own last save that took its word" {
+  play(() => {
+    team = Hotel()
+    _ = (team.bo.add("Сломан замок"), team.ann.add("Замок сломан"))
+    tab = team.tutor.open_tab("/linking")
+    for (text, lock, broken) in [
+      ("Сломан замок", "castle", "ruined"), ("Замок сломан", "lock", "broken"),
+    ] {
+      tab.type(in_row(text, "Meaning of замок"), lock)
+      tab.type(in_row(text, "Meaning of сломан"), broken)
+    }
+
+    tab.click("Save the links of Сломан замок")
+    for meaning in ["castle", "ruined"] {
+      tab.click(save)
+      expect tab.has_text(css(".field-error"), meaning) and team.saved().phrases[1].links.is_empty()
+    }
+
+    tab.click(save)
+    expect vocabulary_of(team) == ["сломан: ruined", "замок: castle"]
+    expect team.saved().phrases[1].links.size == 2
+  })
+}
+
+test "a tutor who types a meaning and then chooses a word of the vocabulary isn't refused" {
+  play(() => {
+    team = Hotel()
+    _ = team.linked(team.bo, "Замки")
+    tab = fill_in(team, "lock")
+    if each(true, false) {
+      tab.click("A form of замки?")
+    } else {
+      tab.type("Word for замок", "замки")
+    }
+
+    expect not tab.is_visible("Meaning of замок")
+    tab.click(save)
+    expect vocabulary_of(team) == ["замки: zamki", "сломан: broken"]
+    expect not tab.has_text(css("body"), "You had typed")
+  })
+}
+
+test "a meaning that's typed comes back after a reload, and still isn't dropped" {
+  play(() => {
+    team = Hotel()
+    tab = fill_in(team, "lock")
+    tab.reload()
+    expect tab.value("Meaning of замок") == "lock" and tab.value("Meaning of сломан") == "broken"
+    save_too_late(team, tab, false)
+    expect tab.has_text(css(".field-error"), "castle")
+  })
+}
+
+test "of two people who add a word at once with different meanings, just one is refused" {
+  play(() => {
+    team = Hotel()
+    (linkers, meanings) = ([team.tutor, team.admin], ["lock", "castle"])
+    ids = [team.ann, team.bo].map(head => head.add("Замок"))
+    _ = simulate(only: [], () => tasks.map_index(2, i => {
+      seen = Seen.of(Subject { id: ids[i], russian: "Замок", links: [] })
+      choice = Choice { form: "замок", spelling: "замок", meaning: meanings[i] }
+      linkers[i].post_call(Server.linking.link(seen, [choice]))
+    }))
+
+    winners = [0, 1].filter(i => not seen_by(team.tutor, ids[i]).links.is_empty())
+    expect winners.size == 1 and vocabulary_of(team) == ["замок: {meanings[winners[0]]}"]
   })
 }

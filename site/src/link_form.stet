@@ -1,7 +1,8 @@
 // The form in which the tutor links a phrase, with a row for each of its words.
-import calls { Seen }
+import calls { CallError, Seen }
 import widgets/combobox
 import widgets/dialog
+import ../../share/refusals
 import ../../share/russian
 import ../../share/syllabus { Overfill }
 import ../../src/course { Phrase }
@@ -17,16 +18,39 @@ pub view LinkForm(plan: Plan, known: Dictionary, phrase: Phrase, on.save, childr
     links: phrase.links,
   })
 
-  <form class="link-form" on.submit={if await save_links(@decision.seen, form) { await on.save() }}>
+  live forms = russian.forms(phrase.wording.russian)
+
+  // A form is added each time that the server says its word already has another meaning.
+  var refused = List<Text>()
+
+  fn note_refusal(refusal: CallError) {
+    if refusal.code != refusals.other_meaning { return }
+    for row, word_form in @forms {
+      if refusal.field == "choices[{row}].spelling" { @refused.push(word_form) }
+    }
+  }
+
+  <form
+    class="link-form"
+    on.submit={
+      is_saved = await save_links(@decision.seen, form) catch refusal {
+        note_refusal(refusal)
+        fail refusal
+      }
+
+      if is_saved { await on.save() }
+    }
+  >
     <div class="choice captions" aria-hidden="true">
       <span>"In the phrase"</span><span>"Vocabulary word"</span><span>"Meaning"</span>
     </div>
-    for row, word_form in russian.forms(phrase.wording.russian) key word_form {
+    for row, word_form in @forms key word_form {
       <ChoiceRow
         known={known}
         field="choices[{row}]"
         word_form={word_form}
         initial={initial_spelling(plan, known, phrase, word_form)}
+        refusal_count={@refused.count(it => it == word_form)}
       />
     }
     <footer>
@@ -75,10 +99,22 @@ fn initial_spelling(plan: Plan, known: Dictionary, phrase: Phrase, word_form: St
   plan.word(link.word_id).spelling
 }
 
-view ChoiceRow(known: Dictionary, field: HtmlName, word_form: Str, initial: Text) {
+view ChoiceRow(known: Dictionary, field: HtmlName, word_form: Str, initial: Text, refusal_count: Int) {
   // Until the tutor types, the row follows what their other links have taught the dictionary.
   var typed: Text? = none
+  var meaning = ""
   live spelling = @typed else initial
+  live found = known.find(@spelling)
+
+  // If someone else adds the word that the tutor is entering as new, the row goes on sending its
+  // meaning until it's next refused. `new_since` is the count of refusals when they entered it.
+  var new_since: Int? = none
+  live insists = @new_since == refusal_count and not @meaning.is_blank()
+
+  fn choose(chosen: Text) {
+    @typed = chosen
+    @new_since = if known.find(chosen) is none { refusal_count } else { none }
+  }
 
   <div class="choice">
     <span lang="ru">{word_form}</span>
@@ -91,8 +127,8 @@ view ChoiceRow(known: Dictionary, field: HtmlName, word_form: Str, initial: Text
         text={@spelling}
         options={known.search(@spelling)}
         no_options=""
-        on.input={@typed = value}
-        on.pick={@typed = value.spelling}
+        on.input={choose(value)}
+        on.pick={choose(value.spelling)}
       >
         view row(word) {
           <span lang="ru">{word.spelling}</span> <small class="muted">" {word.meaning}"</small>
@@ -102,19 +138,28 @@ view ChoiceRow(known: Dictionary, field: HtmlName, word_form: Str, initial: Text
     <div class="verdict">
       if @spelling.is_blank() {
         <p class="muted">"Not counted"</p>
-      } else if known.find(@spelling) is some(word) {
-        <p>"{word.meaning} " <span class="badge success">"In the vocabulary"</span></p>
       } else {
-        <input
-          name="{field}.meaning"
-          aria-label="Meaning of {word_form}"
-          placeholder="What does this new word mean?"
-          autocomplete="off"
-        />
-        for word in known.similar(@spelling) {
-          <button type="button" class="link small" on.click={@typed = word.spelling}>
-            "A form of {word.spelling}?"
-          </button>
+        if @found is none or @insists {
+          <input
+            name="{field}.meaning"
+            aria-label="Meaning of {word_form}"
+            placeholder="What does this new word mean?"
+            autocomplete="off"
+            value={edit @meaning}
+            on.input={
+              @typed = @spelling
+              @new_since = refusal_count
+            }
+          />
+        }
+        if @found is some(word) {
+          <p>"{word.meaning} " <span class="badge success">"In the vocabulary"</span></p>
+        } else {
+          for word in known.similar(@spelling) {
+            <button type="button" class="link small" on.click={choose(word.spelling)}>
+              "A form of {word.spelling}?"
+            </button>
+          }
         }
       }
     </div>
