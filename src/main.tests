@@ -69,9 +69,11 @@ test "a move is made once, even if the server crashes or its disk fails" with sc
 
 const old_course = embed "old_course/"
 
+pub fn play_old_course(scene: fn(TestClient)) { play_as_admin(old_course, scene) }
+
 // A scene can't match a real password's hash, so the admin has to choose theirs again.
-pub fn play_old_course(scene: fn(TestClient)) {
-  play_from(old_course, () => {
+pub fn play_as_admin(data_files: [(Str, [u8])], scene: fn(TestClient)) {
+  play_from(data_files, () => {
     since = checkpoint()
     anonymous().send(Server.reset.send_link("admin@example.com"))
     anonymous().send(Server.reset.set_password(mailed_code("admin", since), "a-password"))

@@ -1,0 +1,2 @@
+
+800462381 8522 15 2 5601
