@@ -3,11 +3,68 @@ import calls { Edit }
 import test_tabs { css }
 import server/scenarios
 import ./course { Word }
-import ./main { play_as_admin }
+import ./hotel { Hotel, link_call, seen_by }
+import ./main { play, play_as_admin }
 import ./merge_dialog { confirm, counts, open_merge }
 import ./vocabulary
 
 with scenarios, test_tabs
+
+const refusal = "Begin and end a word with a letter or a digit. Only a hint's bracket may end one, as in «замок (дверной)»."
+
+// The vocabulary has ключ and халат, and the id is that of «Ключи», which is unlinked.
+fn with_keys() -> (Hotel, Text) {
+  team = Hotel()
+  _ = team.linked(team.bo, "Ключ, халат")
+  (team, team.ann.add("Ключи"))
+}
+
+fn link_keys(team: Hotel, id: Str, spelling: Str) {
+  spellings = Map.of(["ключи"], form => (Text(form), Text(spelling)))
+  linking = link_call(seen_by(team.tutor, id), spellings: spellings, known: team.saved().words)
+  _ = team.tutor.send(linking)
+}
+
+test "a spelling with a stray sign at either end is refused, whether it's added or corrected" {
+  play(() => {
+    (team, id) = with_keys()
+    (before, robe) = (team.saved(), team.word("халат"))
+    for spelling in ["ключ.", "ключ,", "ключ?", `"ключ"`, "-ключ", "ключ)", "халат."] {
+      expect link_keys(team, id, spelling) fails e
+        and (e.message, e.field) == (refusal, "choices[0].spelling")
+      change = Edit.of(robe, Word { ..robe, spelling })
+      expect team.tutor.send(Server.vocabulary.correct(robe.id, change)) fails e
+        and (e.message, e.field) == (refusal, "spelling")
+    }
+
+    expect team.saved() == before
+  })
+}
+
+test "a hint, an inner hyphen, a digit and a last stress mark are all accepted" {
+  play(() => {
+    (team, id) = with_keys()
+    for spelling in ["ключ (гаечный)", "по-русски", "5-й", "плачу\u{301}"] {
+      link_keys(team, id, spelling)
+      expect seen_by(team.tutor, id).word_ids == [team.word(spelling).id]
+    }
+  })
+}
+
+test "the tutor's form says why a full stop is refused, and ignores a space" {
+  play(() => {
+    (team, id) = with_keys()
+    tab = team.tutor.open_tab("/linking")
+    tab.type("Word for ключи", "ключ.")
+    tab.type("Meaning of ключи", "key")
+    tab.click("Save the links of Ключи")
+    expect tab.texts(css(".field-error")) == [refusal]
+    tab.type("Word for ключи", "ключ ")
+    tab.press("tab")
+    tab.click("Save the links of Ключи")
+    expect seen_by(team.tutor, id).word_ids == [team.word("ключ").id]
+  })
+}
 
 // A build that took any punctuation saved this, so don't make these files again. The admin heads
 // its one department, which has «Вот ключ» in week 1, and in week 2 «Ключи», linked to "ключ.".
