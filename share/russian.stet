@@ -126,6 +126,40 @@ pub fn is_typeable(spelling: Str) -> Bool {
   true
 }
 
+// Whether a spelling begins with a letter or a digit, and ends with one, stressed or not, or with a
+// hint. Spaces at its ends don't count, and nor does anything invisible.
+pub fn has_clean_ends(spelling: Str) -> Bool {
+  var letters = List<Char>()
+  for letter in unicode.trim_where(
+    spelling,
+    it => it.is_space() or unicode.is_default_ignorable(it),
+  ).chars {
+    if not unicode.is_default_ignorable(letter) { letters.push(letter) }
+  }
+
+  last = letters.last_where(it => not takes_no_space(it)) else return false
+  is_letter_or_digit(letters[0]) and (is_letter_or_digit(last) or ends_with_hint(letters))
+}
+
+fn is_letter_or_digit(letter: Char) -> Bool {
+  unicode.is_letter(letter) or unicode.is_digit(letter)
+}
+
+// A hint is whatever stands between a pair of round brackets.
+fn ends_with_hint(letters: [Char]) -> Bool {
+  if letters.last() != ')' { return false }
+  var depth = 0
+  for at, letter in reverse letters {
+    if letter == ')' { depth += 1 }
+    if letter == '(' { depth -= 1 }
+    if depth == 0 {
+      return letters[at..].any(it => it is not '(' | ')' and not it.is_space())
+    }
+  }
+
+  false
+}
+
 // A ´ that's typed to show stress stands between two letters, and so cuts the word in two.
 pub fn has_separate_stress(text: Str) -> Bool { text.contains("\u{b4}") }
 

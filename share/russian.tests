@@ -87,6 +87,20 @@ expect has_cyrillic("Пароль Wi-Fi") and not has_cyrillic("Günaydın")
 expect not is_typeable("cчёт") and is_typeable("счёт")
 expect not is_typeable(each("сч\u{eb}т", "н\u{f3}мер")) and is_typeable("но\u{301}мер (2)")
 
+expect has_clean_ends(
+  each("я", " ключ\u{a0}", "ключ\u{ad} ", "\u{200b}ключ", "т.е", "мои\u{306}", "2 ключа")
+)
+
+expect has_clean_ends(each("ключ(2)", "ключ (мн.) ", "ключ (гаечный (большой))", "ключ (а) (б)"))
+
+expect not has_clean_ends(
+  each("", " ", "\u{301}ключ", "ключ.\u{301}", "ключ \u{301}", "ключ. \u{ad}")
+)
+
+expect not has_clean_ends(
+  each("(ключ)", "ключ ()", "ключ ( )", "ключ (а))", "ключ (а) б)", "ключ (а).")
+)
+
 expect in_turkish_letters("Добрый день!") == "dobrıy den!"
 expect in_turkish_letters("Ещё чаю, пожалуйста") == "yeşçyo çayu, pojaluysta"
 expect in_turkish_letters("Приятного отъезда, 12") == "priyatnogo otyezda, 12"

@@ -147,6 +147,11 @@ pub State is saved_state.Stored {
     kept_russian = tx.keeps_rule("no word is given foreign letters", are_russian)
     proved require kept_russian
 
+    // Otherwise "ключ." would be new, though ключ had been taught.
+    are_clean = words.all_changes(before.words, (_, was, now) => not gains_stray_sign(was, now))
+    kept_clean = tx.keeps_rule("no word is given a stray sign at either end", are_clean)
+    proved require kept_clean
+
     // Otherwise a word would be counted as its two halves.
     are_whole = phrases.all_new_values(
       before.phrases,
@@ -206,6 +211,13 @@ fn has_stale_links(was: Phrase?, now: Phrase?) -> Bool {
     and not second.links.is_empty()
     and first.wording.russian != second.wording.russian
     and russian.phrase_key(first.wording.russian) != russian.phrase_key(second.wording.russian)
+}
+
+// A word that was saved with one may keep its spelling.
+fn gains_stray_sign(was: Word?, now: Word?) -> Bool {
+  second = now else return false
+  is_kept = was is some(first) and unicode.trim(first.spelling) == unicode.trim(second.spelling)
+  not is_kept and not russian.has_clean_ends(second.spelling)
 }
 
 spec fn teaches_the_same(before: Phrases, after: Phrases, last_week: Int) -> Bool {

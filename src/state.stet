@@ -3,6 +3,7 @@ part lapsing
 part proposal_rules
 part rules
 
+import unicode
 import server/members
 import server/saved_state
 import server/store

@@ -147,6 +147,18 @@ test "no word is given foreign letters" {
   })) == "no word is given foreign letters"
 }
 
+test "no word is given a stray sign at either end, but one that has it may keep it" {
+  rule = "no word is given a stray sign at either end"
+  stray = Word { spelling: "суп.", meaning: "soup" }
+  expect broken_rule("tutor", db => db.words.put(each("сок", "new"), stray)) == rule
+
+  var older = sample_state()
+  older.words.put("old", stray)
+  spelling = each("суп.", "суп", "суп,")
+  expect broken_from(older, "tutor", db => db.words.put("old", Word { spelling, meaning: "broth" }))
+    == unless(spelling != "суп,", rule)
+}
+
 test "no phrase is given a separate stress sign, but one that has it may keep it" {
   wording = Wording { russian: "Да\u{b4}", meaning: "Yes" }
   phrase = Phrase { department_id: "spa", wording }

@@ -78,6 +78,20 @@ test "whatever character a new spelling has, it's a word that a Russian keyboard
   }
 }
 
+test "whatever character is put at an end of a word, it's a letter or a digit, or it's that word" {
+  set_time_limit(3m)
+  letters = keyboard.cut('!').0.replace(" ", "")
+  for code in 0..=0x10ffff {
+    sign = Char.of(code) else continue
+    is_letter = letters.contains(russian.key("{sign}"))
+    for spelling in ["{sign}ключ", "ключ{sign}"] {
+      if check_letters(spelling, "spelling") succeeds {
+        expect is_letter or russian.key(spelling) == "ключ"
+      }
+    }
+  }
+}
+
 test "a word that a phrase uses can't be deleted" {
   play(() => {
     team = Hotel.with_plan()
