@@ -41,6 +41,7 @@ None.
 - Marking a week is final, so the tutor is asked to confirm. A slip in a taught phrase or word can't be corrected.
 - The count takes all staff to attend every week, so a word that any department's phrase has introduced is known to everyone.
 - A phrase's Russian has to have Cyrillic in it, and a vocabulary word can be given only Russian letters, stress marks, digits and a keyboard's punctuation. So a Latin ë or a Greek ό is refused. A word that already has one stays until the tutor corrects it.
+- A spelling that's added or corrected has to begin with a letter or a digit, and end with one, stressed or not, or with the bracket that closes a hint. A hint is in round brackets, and isn't blank. Spaces at a spelling's ends are ignored. A word that was saved otherwise stays, and can still be linked to, given another meaning, corrected or merged.
 - A phrase can't be given Russian that has a separate ´ (U+00B4) in it. One that was saved with it keeps it while only its meaning or note changes, and any change to its Russian has to take it out.
 - When two departments bring a word in the same week, both are credited with it, and the week counts it once, in the color of the older phrase.
 - Before saving links that would overfill weeks, the tutor is shown each week's counts, and may go ahead or cancel. Cancelling keeps what they typed. If the weeks or counts have changed by then, they're asked again, even if no week would be overfilled any more.

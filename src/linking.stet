@@ -154,6 +154,7 @@ fn find_or_add(
   }
 
   vocabulary.check_letters(spelling, "{field}.spelling")
+  vocabulary.check_ends(spelling, "{field}.spelling")
   given = meaning else fail calls.invalid("Say what this new word means.", field: "{field}.meaning")
   words.insert(new_id, Word { spelling, meaning: given })
   _ = added.add(new_id)

@@ -10,7 +10,7 @@ import ./vocabulary
 
 with scenarios, test_tabs
 
-const refusal = "Begin and end a word with a letter or a digit. Only a hint's bracket may end one, as in «замок (дверной)»."
+const refusal = "A word has to begin with a letter or a digit, and end with one or with a hint, as in «замок (дверной)»."
 
 // The vocabulary has ключ and халат, and the id is that of «Ключи», which is unlinked.
 fn with_keys() -> (Hotel, Text) {

@@ -85,7 +85,7 @@ test "whatever character is put at an end of a word, it's a letter or a digit, o
     sign = Char.of(code) else continue
     is_letter = letters.contains(russian.key("{sign}"))
     for spelling in ["{sign}ключ", "ключ{sign}"] {
-      if check_letters(spelling, "spelling") succeeds {
+      if russian.has_clean_ends(spelling) and russian.is_typeable(spelling) {
         expect is_letter or russian.key(spelling) == "ключ"
       }
     }
