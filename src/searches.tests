@@ -1,7 +1,7 @@
 // Every search ignores spaces at the ends of what's typed, and takes several in a row as one.
 import calls { Edit }
 import test_tabs { css }
-import server/scenarios
+import server/scenarios { wait }
 import ./course { Word }
 import ./hotel { Hotel }
 import ./main { play }
@@ -45,5 +45,47 @@ test "a new proposal finds a phrase with a space at either end, or two between i
     tab = hotel_with("havlu", "Номер готов").tutor.open_tab("/proposals/new")
     tab.type("Add a phrase to move", each("Housekeeping ", " Номер", "Номер  готов"))
     expect tab.texts(css(offered)) == ["Номер готов"]
+  })
+}
+
+// A gap of one space or more, as a keyboard or a paste might leave it.
+type Gap = one | two | no_break | mixed
+
+table spaces(gap: Gap?) -> Str {
+  none            => ""
+  some(:one)      => " "
+  some(:two)      => "  "
+  some(:no_break) => "\u{a0}"
+  some(:mixed)    => " \u{a0} "
+}
+
+// `saved` is between the words as they were entered, and the other three are in what's typed.
+test "every search finds the same, however its words are spaced" (
+  saved: Gap,
+  before: Gap?,
+  between: Gap,
+  after: Gap?,
+) {
+  set_time_limit(5m)
+  play(() => {
+    admin = hotel_with("el{spaces(saved)}havlusu", "Номер{spaces(saved)}готов").admin
+    (table_search, first_cells) = (css("input[type=search]"), "tbody [lang=ru]")
+    searches = [
+      ("/linking", Text("Word for уборка"), "el havlusu", offered, "полотенце"),
+      ("/words", Text("First word"), "el havlusu", offered, "полотенце"),
+      ("/proposals/new", Text("Add a phrase to move"), "номер готов", offered, "Номер"),
+      ("/words", table_search, "el havlusu", first_cells, "полотенце"),
+      ("/phrases", table_search, "номер готов", first_cells, "Номер"),
+      ("/people", table_search, "olga tutor", "tbody tr", "Olga"),
+    ]
+
+    for (address, box, words, results, expected) in searches {
+      tab = admin.open_tab(address)
+      if box == "First word" { tab.click("Merge two words") }
+      tab.type(box, "{spaces(before)}{words.replace(" ", spaces(between))}{spaces(after)}")
+      wait(1s)
+      expect tab.count(css(results)) == 1 and tab.has_text(css(results), expected)
+      tab.close()
+    }
   })
 }
