@@ -63,6 +63,7 @@ None.
 - A week isn't marked as taught if its phrases, their words or the limit have changed since the tutor's screen showed them.
 - A taught week keeps the limit that it was taught under. A week with no phrases can be marked too, as for a holiday.
 - Once every week is taught, a waiting phrase whose words have all been met is "Free once a week is added".
+- Every search ignores spaces at the ends of what's typed, and takes several in a row as one, both there and in what it searches.
 - Dates are only labels. A week whose date has passed stays open until the tutor marks it.
 
 ### Merging

@@ -1,14 +1,15 @@
 // Helps the tutor to find the vocabulary word that a form belongs to. It only suggests, and knows
 // no grammar, but learns from the links that have been made.
-import text_search
 import unicode
 import ../../share/russian
 import ../../src/course { Word }
 import ../../src/rows { Link }
+import ./search
 
 // `by_form` goes by `russian.form_key`, and the last two by `russian.key`.
 pub type Dictionary {
   by_id: Map<Text, Word>,
+  meanings: Map<Text, Text>,  // each word's as a `search.key`, by id
   by_form: Map<Text, Word>,
   by_spelling: Map<Text, Word>,
   by_dotless_form: Map<Text, Word>,
@@ -24,7 +25,8 @@ pub fn Dictionary.new(words: [Word], links: [Link]) -> Dictionary {
   var by_dotless_form = Map<Text, Word>()
   for form, word in by_form { by_dotless_form[russian.key(form)] = word }
   by_spelling = Map.of(words, word => (russian.key(word.spelling), word))
-  Dictionary { by_id, by_form, by_spelling, by_dotless_form }
+  meanings = Map.of(words, word => (word.id, search.key(word.meaning)))
+  Dictionary { by_id, meanings, by_form, by_spelling, by_dotless_form }
 }
 
 pub fn Dictionary.find(self, spelling: Str) -> Word? { @by_spelling.get(russian.key(spelling)) }
@@ -55,9 +57,11 @@ pub fn Dictionary.similar(self, form: Str) -> List<Word> {
 pub fn Dictionary.search(self, typed: Str, limit: Int = max_suggestions) -> List<Word> {
   key = russian.key(typed)
   if key.is_empty() { return [] }
+  wanted = search.key(typed)
   @matching(
     limit,
-    (spelling, word) => spelling.starts_with(key) or text_search.contains(word.meaning, typed),
+    (spelling, word) => spelling.starts_with(key)
+      or @meanings.get(word.id)?.contains(wanted) == true,
   )
 }
 

@@ -3,7 +3,6 @@ import calls
 import icons { Icon }
 import locale
 import router
-import text_search
 import widgets/combobox
 import widgets/toasts
 import ../../share/proposing { max_moves }
@@ -14,6 +13,7 @@ import ./labels { DepartmentBadge, PhraseLink }
 import ./layout { Shell }
 import ./plan { Plan, Step }
 import ./proposal_parts { JointEffects }
+import ./search
 
 view DraftScreen(edit moves: Text = "") at "/proposals/new" in Shell {
   live sent = await Server.course.get()
@@ -117,14 +117,12 @@ fn destination_label(phrase: Phrase, to: Int?) -> Text {
 // A phrase that's picked begins where it is, until its week is chosen.
 view PhrasePicker(plan: Plan, steps: [Step], on.pick: Step) {
   var typed = ""
+  live wanted = search.key(@typed)
   live options = plan.course.phrases.filter(phrase => {
     department = plan.department(phrase.department_id).name
     drafting.can_be_proposed(plan, phrase)
       and steps.all(it => it.phrase_id != phrase.id)
-      and text_search.contains(
-        "{phrase.wording.russian} {phrase.wording.meaning} {department}",
-        @typed,
-      )
+      and search.key("{phrase.wording.russian} {phrase.wording.meaning} {department}").contains(@wanted)
   })
 
   <combobox.Combobox
