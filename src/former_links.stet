@@ -12,7 +12,18 @@ pub fn note_change(edit former: FormerLinks, phrase_id: Text, was: [Link], now: 
 pub fn follow_merge(edit former: FormerLinks, kept_id: Str, other_id: Str) {
   claim have_followed(old former, former, kept_id, other_id)
 
-  for key in former.all_with_key(it => it.word, other_id).keys() { former.put(key, kept_id) }
+  found = former.all_with_key(it => it.word, other_id).keys()
+  for done, key in found {
+    invariant every it: (Text, Text) {
+      if found[..done].has(it) {
+        former.row(it) == kept_id
+      } else {
+        former.row(it) == (old former).row(it)
+      }
+    }
+
+    former.put(key, kept_id)
+  }
 }
 
 // Those that had the other word have the kept one, and the rest are as they were.

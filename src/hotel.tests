@@ -87,7 +87,11 @@ pub fn link_call(
   var choices = russian.forms(text).map(form => {
     spelling = spellings.get(form) else form
     is_known = known.any(word => russian.key(word.spelling) == russian.key(spelling))
-    Choice { form, spelling, meaning: if is_known { none } else { russian.in_turkish_letters(spelling) } }
+    Choice {
+      form,
+      spelling,
+      meaning: if is_known { none } else { russian.in_turkish_letters(spelling) },
+    }
   })
 
   if skips_first { choices[0].spelling = none }

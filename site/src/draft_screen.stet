@@ -122,7 +122,8 @@ view PhrasePicker(plan: Plan, steps: [Step], on.pick: Step) {
     department = plan.department(phrase.department_id).name
     drafting.can_be_proposed(plan, phrase)
       and steps.all(it => it.phrase_id != phrase.id)
-      and search.key("{phrase.wording.russian} {phrase.wording.meaning} {department}").contains(@wanted)
+      and search.key("{phrase.wording.russian} {phrase.wording.meaning} {department}")
+        .contains(@wanted)
   })
 
   <combobox.Combobox

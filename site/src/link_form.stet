@@ -99,7 +99,13 @@ fn initial_spelling(plan: Plan, known: Dictionary, phrase: Phrase, word_form: St
   plan.word(link.word_id).spelling
 }
 
-view ChoiceRow(known: Dictionary, field: HtmlName, word_form: Str, initial: Text, refusal_count: Int) {
+view ChoiceRow(
+  known: Dictionary,
+  field: HtmlName,
+  word_form: Str,
+  initial: Text,
+  refusal_count: Int,
+) {
   // Until the tutor types, the row follows what their other links have taught the dictionary.
   var typed: Text? = none
   var meaning = ""
