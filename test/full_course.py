@@ -144,6 +144,25 @@ def merge_everywhere(server):
         assert (now["links"], now["week"], now["wording"]) == (links, was["week"], was["wording"])
 
 
+def reword_longest(server, department_id):
+    """Rewords a phrase of 200 characters, whose 67 words are each remembered, even through a merge."""
+    forms = [first + second for first in "бвгдзкл" for second in "аеиоуыэюяй"][:67]
+    was = {"russian": " ".join(forms), "meaning": "Sounds", "note": ""}
+    phrase_id = server.call("phrases/add", department_id=department_id, wording=was)
+    choices = [{"form": form, "spelling": f"{form} ({'я' * 55})", "meaning": "m" * 200} for form in forms]
+    seen = {"id": phrase_id, "russian": was["russian"], "links": []}
+    assert server.call("linking/link", seen=seen, choices=choices) == "saved"
+    links = server.call("course/get")["phrases"][-1]["links"]
+    now = was | {"russian": " ".join(reversed(forms))}
+    server.call("phrases/reword", id=phrase_id, change={"was": was, "now": now})
+    shown = server.call("merging/preview", kept_id=links[0]["word_id"], other_id=links[1]["word_id"])
+    server.call("merging/confirm", seen=shown)
+    links[1]["word_id"] = links[0]["word_id"]
+    after = server.call("course/get")
+    assert after["phrases"][-1]["links"] == []
+    assert after["former_links"][phrase_id] == sorted(links, key=lambda it: it["form"])
+
+
 with Server() as server:
     server.sign_in()
     department_id = server.call("departments/add", name="Front Office")
@@ -164,3 +183,4 @@ with Server() as server:
     relink(server, saved["phrases"][LIMIT - 1])
     swap(server, admin_id, department_id)
     merge_everywhere(server)
+    reword_longest(server, department_id)
