@@ -129,11 +129,9 @@ pub fn is_typeable(spelling: Str) -> Bool {
 // Whether a spelling begins with a letter or a digit, and ends with one, stressed or not, or with a
 // hint. Spaces at its ends don't count, and nor does anything invisible.
 pub fn has_clean_ends(spelling: Str) -> Bool {
+  trimmed = unicode.trim_where(spelling, it => it.is_space() or unicode.is_default_ignorable(it))
   var letters = List<Char>()
-  for letter in unicode.trim_where(
-    spelling,
-    it => it.is_space() or unicode.is_default_ignorable(it),
-  ).chars {
+  for letter in trimmed.chars {
     if not unicode.is_default_ignorable(letter) { letters.push(letter) }
   }
 

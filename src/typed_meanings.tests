@@ -152,6 +152,18 @@ test "a meaning that's typed comes back after a reload, and still isn't dropped"
   })
 }
 
+test "a double click on Save isn't taken for saving again" {
+  play(() => {
+    team = Hotel()
+    tab = fill_in(team, "lock")
+    add_castle(team)
+    wait(15s)
+    tab.double_click(save)
+    wait(15s)
+    expect tab.has_text(css(".field-error"), "castle") and tab.is_visible("With the tutor")
+  })
+}
+
 test "of two people who add a word at once with different meanings, just one is refused" {
   play(() => {
     team = Hotel()
