@@ -8,7 +8,7 @@ A Russian phrase course that a hotel's departments build together. Heads enter t
 
 Sign in at http://127.0.0.1:8081 and add the departments. Then, under People, invite the tutor and the heads, and choose each head's department. With no mail settings, the invitations are printed in the terminal. To try it alone, make yourself a head, since an admin can already do what the tutor does. Admins can demote or disable each other.
 
-`stet prove` and `stet test --scripts` check it. The tests and `--watch` need Node 22.15 or later.
+`stet prove` and `stet test --scripts` check it. The tests and `--watch` need Node 22.15 or later, and the tests of layout need Chromium.
 
 ## What's proved
 The proofs cover calls that return, and trust Stet's store, its sign-in and its delivery of replies to the page. That a refused call saves nothing is the store's doing, and is only tested.
@@ -27,7 +27,7 @@ Of every change that's saved, in src/rules.stet. The server checks most of these
 - Nothing alters which words a taught week introduced.
 - Only the tutor or an admin links words, edits the vocabulary, changes the settings or marks a week. Only an admin changes the departments and their heads.
 - A phrase never refers to a department, a word or a week that doesn't exist.
-- A phrase loses its links when its Russian words change. No word is given a foreign letter, and no phrase a separate ´. Spotting those changes, letters and signs is only tested.
+- A phrase loses its links when its Russian words change. No word is given a foreign letter or a stray sign at either end, and no phrase a separate ´. Spotting those changes, letters and signs is only tested.
 
 Of proposals, in src/proposal_rules.stet, proposals.stet, joint_moves.stet and lapsing.stet:
 - A proposal's moves are made all together, and overfill no week. They're made only if a present head of each phrase's department has agreed to just what they do: which words change their first week, from where and to where.
@@ -40,10 +40,12 @@ Of proposals, in src/proposal_rules.stet, proposals.stet, joint_moves.stet and l
 
 Of links, in src/linking.stet and src/rows.stet:
 - The warning about new links lists just the weeks that they would overfill, with their counts before and after.
+- If links are saved, each counted form's word has any meaning that was sent for it, apart from spaces at its ends. That the page sends the meanings that the tutor typed is only tested.
 - A phrase that an older build saved keeps its week and its words when it's upgraded. That each link goes to the right forms is only tested.
 
 Of merging two words, in src/merging.stet:
 - A merge keeps one word as it is, takes the other out of the vocabulary, and moves the other's links to the kept one. It changes no phrase's week, wording or department, no other link and no other word.
+- A form that remembered the other word as its last link remembers the kept one, and the rest remember what they did.
 - After it, the kept word is first met as early as either was, and is new in one week at most. No other word's first week changes, and no week's count goes up.
 - The summary for the tutor to confirm has both words as they're saved. It lists just the phrases that are relinked, with their departments and weeks, and just the weeks whose count changes, with their counts before and after.
 - Any two different words can be merged, unless the one that would leave has been taught. That the whole call then succeeds is only tested.
@@ -70,6 +72,7 @@ The counts, effects and summaries that these compare are the proved ones.
 - A merge is made only if the tutor's page sent just its summary.
 - A week is marked with just the phrases, words and limit that the tutor's page sent.
 - A phrase is in a week only if it has been linked.
+- Unless the tutor or an admin makes the change, a form is only given a word to remember that it was linked to.
 - No two words in the vocabulary have spellings that were found to be the same.
 - The history of moves is only added to, in the name of the mover or of the head who agreed to the move, and only an admin sets someone else's name.
 
@@ -77,12 +80,14 @@ The counts, effects and summaries that these compare are the proved ones.
 - That valid calls succeed. Random moves, relinkings, merges, limits, lessons, proposals and answers are compared with a plain model.
 - That each of the server's checks in src/rules.stet refuses a bad change, and that a phrase can't leave its week unseen by being deleted or reworded.
 - What the screens draw, that a move is sent with the effects that were drawn, that links are sent with the weeks that the tutor agreed to, and that a merge is sent as it was drawn. The weeks' words, the waiting list, a move's dialog, the choice that it opens on, the tutor's warning and a merge's dialog are compared with the model, and the rest with answers that were worked out by hand.
+- That the buttons which make a move, send a proposal or agree to one come after all the effects, in four sizes of window. A move's is tried in courses of 8 to 104 weeks.
+- What a reworded phrase's form begins with, which is compared with a model, and that every search box ignores extra spaces.
 - The search for ways to make room, which is compared with trying every move. The draft that one opens is worked out afresh.
 - The list of proposals and the count on its link, which are compared with the model. That a proposal is sent or agreed to with the moves and the changes of words that were drawn.
 - The other figures: each department's totals, the words' colors, the words already met, how far a week is over its limit, and which phrases need a postponed word.
-- Splitting Russian into words, telling when two spellings are one word or a phrase is a repeat, saving the links that the tutor chose, and refusing a form that gives one new word two meanings.
+- Splitting Russian into words, telling when two spellings are one word or a phrase is a repeat, saving the links that the tutor chose, and what the tutor is told and can do when a new word already has another meaning.
 - That visitors see nothing, and only admins see email addresses. No table is private, since the rest is meant for everyone who is signed in.
-- Old screens, people acting at once, lost replies, crashes, a course that an older build saved (src/old_course/), and a course of 104 weeks and 1,040 phrases.
+- Old screens, people acting at once, lost replies, crashes, courses that older builds saved (src/old_course/ and src/stray_stop_course/), and a course of 104 weeks and 1,040 phrases.
 
 Forms in one phrase that differ only in case or stress, such as за́мок and замо́к, share a row in the tutor's form. They're linked to one word, so the other goes uncounted. Moving a stress mark doesn't count as changing a phrase's words either, so it keeps its links.
 
