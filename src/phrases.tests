@@ -116,7 +116,8 @@ test "changing ё to е changes a phrase's words, and adding a stress mark doesn
     for text in ["Все включено.", "Всё включено."] {
       team.ann.reword(id, text)
       expect seen_by(team.tutor, id).links.is_empty()
-      expect team.tutor.send(hotel.link_call(seen_by(team.tutor, id))) is :saved
+      linking = hotel.link_call(seen_by(team.tutor, id), known: team.saved().words)
+      expect team.tutor.send(linking) is :saved
     }
   })
 }
