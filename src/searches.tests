@@ -48,27 +48,15 @@ test "a new proposal finds a phrase with a space at either end, or two between i
   })
 }
 
-// A gap of one space or more, as a keyboard or a paste might leave it.
-type Gap = one | two | no_break | mixed
+// One space or more, as a keyboard or a paste might leave them.
+const gaps: [Str] = [" ", "  ", "\u{a0}", " \u{a0} "]
 
-table spaces(gap: Gap?) -> Str {
-  none            => ""
-  some(:one)      => " "
-  some(:two)      => "  "
-  some(:no_break) => "\u{a0}"
-  some(:mixed)    => " \u{a0} "
-}
-
-// `saved` is between the words as they were entered, and the other three are in what's typed.
-test "every search finds the same, however its words are spaced" (
-  saved: Gap,
-  before: Gap?,
-  between: Gap,
-  after: Gap?,
-) {
+// `saved` is between the words as they were entered. site/src/search.tests draws other mixtures.
+test "every search finds the same, however its words are spaced" {
   set_time_limit(5m)
   play(() => {
-    admin = hotel_with("el{spaces(saved)}havlusu", "Номер{spaces(saved)}готов").admin
+    saved = gaps[each(0..gaps.size)]
+    admin = hotel_with("el{saved}havlusu", "Номер{saved}готов").admin
     (table_search, first_cells) = (css("input[type=search]"), "tbody [lang=ru]")
     searches = [
       ("/linking", Text("Word for уборка"), "el havlusu", offered, "полотенце"),
@@ -82,9 +70,12 @@ test "every search finds the same, however its words are spaced" (
     for (address, box, words, results, expected) in searches {
       tab = admin.open_tab(address)
       if box == "First word" { tab.click("Merge two words") }
-      tab.type(box, "{spaces(before)}{words.replace(" ", spaces(between))}{spaces(after)}")
-      wait(1s)
-      expect tab.count(css(results)) == 1 and tab.has_text(css(results), expected)
+      for gap in gaps {
+        tab.type(box, "{gap}{words.replace(" ", gap)}{gap}")
+        wait(1s)
+        expect tab.count(css(results)) == 1 and tab.has_text(css(results), expected)
+      }
+
       tab.close()
     }
   })
