@@ -1,11 +1,13 @@
-// Proposals against a plain model, which adds them to the one in main.tests. Head 0 is Ann, and
+// Proposals against a plain model, which adds them to the one in model.tests. Head 0 is Ann, and
 // head 1 is Bo.
 import calls { ExportCall }
 import tasks
 import server/scenarios { TestClient, kill, start }
+import ./against_model { follow, take_step }
 import ./full_weeks { FullWeeks }
 import ./hotel { Hotel, agree_call, move_call, send_call }
-import ./main { Model, ModelLimit, ModelWeek, Position, Step, follow, play, take_step, texts }
+import ./main { play }
+import ./model { Model, ModelLimit, ModelWeek, Position, Step, texts }
 import ./moves
 import ./people
 import ./proposal_list

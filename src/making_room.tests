@@ -2,9 +2,11 @@
 import test_tabs { BrowserTab, css }
 import server/scenarios { becomes_true }
 import ./account { joined }
+import ./against_model { follow }
 import ./full_weeks { FullWeeks }
 import ./hotel { Hotel }
-import ./main { Model, ModelLimit, ModelWeek, Step, follow, play, texts }
+import ./main { play }
+import ./model { Model, ModelLimit, ModelWeek, Step, texts }
 import ./rows { Settings }
 
 with scenarios, test_tabs
@@ -117,7 +119,7 @@ test "a screen that has been overtaken says why it has nothing to offer" {
   })
 }
 
-// ## Against the model in main.tests
+// ## Against the model in model.tests
 
 // Tries every move of every phrase in the week. `wanted` has the move that it's to make room for.
 fn expected_ways(model: Model, wanted: Model, week: Int, viewer: Int) -> List<Text> {

@@ -4,6 +4,7 @@ import server/scenarios { kill, start }
 import ./account { joined }
 import ./hotel { agree_call, mark_call, move_call, seen_by, send_call }
 import ./main { play }
+import ./old_courses { play_old_course }
 import ./phrases
 import ./proposal_list
 import ./rows { Wording }
@@ -184,7 +185,7 @@ test "a merge leaves a proposal open, and ends an agreement only if its changes 
 }
 
 test "a merge in a course that an older build saved keeps both of все and всё linked" {
-  main.play_old_course(admin => {
+  play_old_course(admin => {
     saved = admin.send(Server.course.get())
     ids = ["вот", "все"].map(spelling => saved.words.filter(it => it.spelling == spelling)[0].id)
     admin.send(confirm_call(admin.send(Server.merging.preview(ids[0], ids[1]))))

@@ -2,7 +2,8 @@ import test_tabs { css }
 import server/scenarios
 import ./account { joined }
 import ./hotel { Head, Hotel, seen_by }
-import ./main { play, play_old_course }
+import ./main { play }
+import ./old_courses { play_old_course }
 import ./people
 import ./departments
 

@@ -6,7 +6,8 @@ import ./account { joined }
 import ./departments
 import ./full_weeks { FullWeeks }
 import ./hotel { Hotel, seen_by, send_call }
-import ./main { play, play_old_course }
+import ./main { play }
+import ./old_courses { play_old_course }
 import ./phrases
 import ./rows { Settings }
 import ./proposals

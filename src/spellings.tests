@@ -4,8 +4,9 @@ import test_tabs { css }
 import server/scenarios
 import ./course { Word }
 import ./hotel { Hotel, link_call, seen_by }
-import ./main { play, play_as_admin }
+import ./main { play }
 import ./merge_dialog { confirm, counts, open_merge }
+import ./old_courses { play_stray_stop_course }
 import ./vocabulary
 
 with scenarios, test_tabs
@@ -66,12 +67,8 @@ test "the tutor's form says why a full stop is refused, and ignores a space" {
   })
 }
 
-// A build that took any punctuation saved this, so don't make these files again. The admin heads
-// its one department, which has «Вот ключ» in week 1, and in week 2 «Ключи», linked to "ключ.".
-const stray_stop_course = embed "stray_stop_course/"
-
 test "a word that was saved with a full stop can be linked to, given another meaning and merged" {
-  play_as_admin(stray_stop_course, admin => {
+  play_stray_stop_course(admin => {
     (before, tab) = (admin.send(Server.course.get()), admin.open_tab("/"))
     expect counts(tab) == "2 1 0 0 0 0 0 0"
     tab.click("Ключи")
