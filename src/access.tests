@@ -5,12 +5,14 @@ import server/scenarios { TestClient, anonymous }
 import server/two_worlds
 import ./account { joined, signed_in }
 import ./course
-import ./hotel { Head, agree_call, link_call, mark_call, new_head, seen_by, send_call }
+import ./hotel {
+  Head, agree_call, correct_call, link_call, mark_call, merge_call, new_head, seen_by, send_call,
+}
 import ./main { play }
 import ./merging
 import ./people { invited }
 import ./phrases
-import ./rows { Settings, Wording }
+import ./rows { Settings }
 import ./teaching
 import ./vocabulary
 import ./proposal_list
@@ -84,12 +86,7 @@ fn do_everything(head: Head, others: Head, text: Str) {
   client = head.client
   (kept, deleted) = (head.add(text), head.add("Счёт"))
   for id in [kept, deleted] { expect client.send(link_call(seen_by(client, id))) is :saved }
-  wording = seen_by(client, kept).wording
-  _ = client.send(Server.phrases.reword(kept, Edit.of(wording, Wording {
-    ..wording,
-    note: "At the desk",
-  })))
-
+  head.reword(kept, it => { it.note = "At the desk" })
   client.send(Server.phrases.delete(Seen.of(seen_by(client, deleted))))
   head.move(kept, 5)
   theirs = others.add(text)
@@ -103,15 +100,11 @@ fn do_everything(head: Head, others: Head, text: Str) {
   spare = head.add("Чай, чаю")
   expect client.send(link_call(seen_by(client, spare))) is :saved
   ids = seen_by(client, spare).word_ids
-  client.send(Server.merging.confirm(Seen.of(client.send(Server.merging.preview(ids[0], ids[1])))))
+  client.send(merge_call(client.send(Server.merging.preview(ids[0], ids[1]))))
 
   shown = client.send(Server.course.get())
   word = shown.words.first_where(it => it.spelling == "счёт") else panic("linking adds words")
-  corrected = client.send(Server.vocabulary.correct(word.id, Edit.of(word, course.Word {
-    ..word,
-    meaning: "bill",
-  })))
-
+  corrected = client.send(correct_call(word, it => { it.meaning = "bill" }))
   client.send(Server.vocabulary.delete(Seen.of(corrected)))
   dated = Settings { starts_on: time.Date.of(2027, 3, 1) }
   _ = client.send(Server.teaching.change_settings(Edit.of(shown.settings, dated)))

@@ -2,17 +2,11 @@
 import test_tabs { BrowserTab, css }
 import server/scenarios
 import ../share/syllabus { Overfill }
-import ./hotel { Hotel, link_call, seen_by }
+import ./hotel { Hotel, link_call, merge_call, seen_by }
 import ./main { play }
 import ./merge_dialog { confirm, open_merge, shown_phrases, shown_weeks }
-import ./merging
 import ./model { FormNumber, Model, ModelLimit, ModelWeek, Position, Step, forms, texts }
 import ./rows { Settings }
-import ./two_towels { confirm_call }
-
-fn word_id(team: Hotel, spelling: Str) -> Text {
-  team.saved().words.first_where(it => it.spelling == spelling)?.id else panic("it has gone")
-}
 
 // `was` and `now` are the model before the step and after it.
 fn perform(team: Hotel, ids: [Text], step: Step, was: Model, now: Model) {
@@ -38,11 +32,11 @@ fn perform(team: Hotel, ids: [Text], step: Step, was: Model, now: Model) {
     }
     :merge(first, second) => {
       (kept, other) = (was.word_for(forms[first]), was.word_for(forms[second]))
-      shown = team.tutor.send(Server.merging.preview(word_id(team, kept), word_id(team, other)))
+      shown = team.preview_merge(kept, other)
       expect shown.phrases.map(it => it.russian) == was.texts_with(other)
       expect shown.tallies.map(it => (it.week, it.count_before, it.count_after))
         == was.recounted_in(now)
-      team.tutor.send(confirm_call(shown))
+      team.tutor.send(merge_call(shown))
     }
   }
 }

@@ -8,6 +8,7 @@ import ./account { signed_in }
 import ./course { Course, Phrase, Word }
 import ./departments
 import ./linking { Choice, Outcome, Subject }
+import ./merging { Merge }
 import ./moves { Move }
 import ./people { invited }
 import ./phrases
@@ -15,6 +16,7 @@ import ./proposal_list { OpenProposal }
 import ./proposals { Offer, Receipt, Terms }
 import ./rows { ProposedMove, Settings, Wording }
 import ./teaching { Sheet }
+import ./vocabulary
 
 pub data Head { client: TestClient, user_id: Text, department_id: Text }
 
@@ -66,12 +68,15 @@ pub fn Head.add(self, text: Str, meaning: Str = "Some meaning") -> Text {
   @client.send(Server.phrases.add(@department_id, Wording { russian: text, meaning }))
 }
 
-pub fn Head.reword(self, id: Str, text: Str) {
-  wording = seen_by(@client, id).wording
-  _ = @client.send(Server.phrases.reword(id, Edit.of(wording, Wording {
-    ..wording,
-    russian: text,
-  })))
+// The rewording that a page would send if it were showing this phrase.
+pub fn reword_call(shown: Phrase, make_edit: fn(edit Wording)) -> ExportCall<Wording> {
+  var reworded = copy shown.wording
+  make_edit(edit reworded)
+  Server.phrases.reword(shown.id, Edit.of(shown.wording, reworded))
+}
+
+pub fn Head.reword(self, id: Str, make_edit: fn(edit Wording)) {
+  _ = @client.send(reword_call(seen_by(@client, id), make_edit))
 }
 
 // Links each of a phrase's forms to the word that's spelled like it, unless `spellings` gives that
@@ -110,6 +115,24 @@ pub fn Hotel.linked(self, head: Head, text: Str) -> Text {
   outcome = @tutor.send(link_call(added, known: shown.words))
   expect outcome is :saved
   id
+}
+
+// The correction that a page would send if it were showing this word.
+pub fn correct_call(shown: Word, make_edit: fn(edit Word)) -> ExportCall<Word> {
+  var corrected = copy shown
+  make_edit(edit corrected)
+  Server.vocabulary.correct(shown.id, Edit.of(shown, corrected))
+}
+
+// What the tutor is shown before they merge the words with these spellings.
+pub fn Hotel.preview_merge(self, kept: Str, other: Str) -> Merge {
+  @tutor.send(Server.merging.preview(@word(kept).id, @word(other).id))
+}
+
+pub fn merge_call(shown: Merge) -> ExportCall<()> { Server.merging.confirm(Seen.of(shown)) }
+
+pub fn Hotel.merge(self, kept: Str, other: Str) {
+  @tutor.send(merge_call(@preview_merge(kept, other)))
 }
 
 // The move that a page would send if it were showing this course.

@@ -1,4 +1,3 @@
-import calls { Edit }
 import tasks
 import test_tabs { BrowserTab, css }
 import server/scenarios
@@ -6,7 +5,6 @@ import ./account { joined }
 import ./hotel { Hotel, link_call, seen_by }
 import ./main { play }
 import ./rows { Settings, Wording }
-import ./phrases
 
 with scenarios
 
@@ -79,8 +77,7 @@ test "changing a phrase's words sends it back to the tutor, whose old screen is 
     id = team.linked(team.ann, "Ваш ключ")
     stale = seen_by(team.tutor, id)
     for (text, link_count) in [("Ваш ключ!", 2), ("Ваш счёт", 0)] {
-      change = Edit.of(seen_by(team.tutor, id).wording, Wording { russian: text, meaning: "Yours" })
-      _ = team.ann.client.send(Server.phrases.reword(id, change))
+      team.ann.reword(id, it => { it = Wording { russian: text, meaning: "Yours" } })
       expect seen_by(team.tutor, id).links.size == link_count
     }
 

@@ -1,14 +1,12 @@
 // Merging on the Words screen. two_towels.tests has the course, in which a word's meaning is its
 // sound.
-import calls { Edit }
 import test_tabs { BrowserTab, css }
 import server/scenarios { TestClient }
 import ./account { joined }
-import ./course { Word }
+import ./hotel { correct_call }
 import ./main { play }
 import ./rows { Settings }
 import ./two_towels { TwoTowels }
-import ./vocabulary
 
 with scenarios, test_tabs
 
@@ -52,9 +50,9 @@ fn word_rows(tab: BrowserTab, start: Str) -> List<Text> {
 
 test "the tutor keeps полотенце, and the weeks, the waiting list and the suggestions follow" {
   play(() => {
-    hotel = TwoTowels()
-    expect status(hotel.team.tutor.open_tab("/"), "Вот полотенца") == "Free from week 2"
-    tab = open_merge(hotel.team.tutor, "полотенце", "полотенца")
+    TwoTowels { team, spa, .. } = TwoTowels()
+    expect status(team.tutor.open_tab("/"), "Вот полотенца") == "Free from week 2"
+    tab = open_merge(team.tutor, "полотенце", "полотенца")
     expect tab.texts(css("dialog .phrases li")) == [
       "Вам нужны полотенца Some meaning Housekeeping Week 2",
       "Вот полотенца Some meaning Housekeeping Waiting",
@@ -72,7 +70,7 @@ test "the tutor keeps полотенце, and the weeks, the waiting list and th
     tab.visit("/weeks/2/practice")
     expect tab.is_visible("3 cards to go")  // вам, нужны and the phrase
 
-    _ = hotel.spa.add("Ещё полотенца")
+    _ = spa.add("Ещё полотенца")
     tab.visit("/linking")
     expect tab.value("Word for полотенца") == "полотенце"
   })
@@ -124,16 +122,16 @@ fn confirm_unaware(tab: BrowserTab) {
 
 test "if a phrase moves while the merge is shown, it's refused, and the tutor sees it afresh" {
   play(() => {
-    hotel = TwoTowels()
-    tab = open_merge(hotel.team.tutor, "полотенце", "полотенца")
+    TwoTowels { team, towels, .. } = TwoTowels()
+    tab = open_merge(team.tutor, "полотенце", "полотенца")
     is_offline = each(false, true)
     if is_offline { tab.set_network(:offline) }
-    hotel.team.bo.move(hotel.towels, 4)
+    team.bo.move(towels, 4)
     scenarios.wait(5s)
-    before = hotel.team.saved()
-    expect hotel.team.counts() == [4, 0, 3, 2]
+    before = team.saved()
+    expect team.counts() == [4, 0, 3, 2]
     if is_offline { confirm_unaware(tab) } else { confirm(tab) }
-    expect tab.has_text(css("dialog .form-error"), "changed") and hotel.team.saved() == before
+    expect tab.has_text(css("dialog .form-error"), "changed") and team.saved() == before
     expect shown_weeks(tab) == ["Week 4 2 → 1 new word"]
     confirm(tab)
     expect counts(tab) == "4 0 3 1"
@@ -176,16 +174,16 @@ test "heads and staff aren't offered a merge, and nor is a word with itself" {
 
 test "an admin's open screen says why, once the tutor has merged the two the other way" {
   play(() => {
-    (hotel, is_offline) = (TwoTowels(), each(false, true))
-    tab = open_merge(hotel.team.admin, "полотенца", "полотенце")
+    (team, is_offline) = (TwoTowels().team, each(false, true))
+    tab = open_merge(team.admin, "полотенца", "полотенце")
     if is_offline { tab.set_network(:offline) }
-    hotel.merge("полотенце", "полотенца")
+    team.merge("полотенце", "полотенца")
     scenarios.wait(5s)
-    before = hotel.team.saved()
+    before = team.saved()
     if is_offline { confirm_unaware(tab) }
     expect tab.texts(css("dialog .alert"))
       == ["One of these words has since been merged or deleted."]
-    expect not can_confirm(tab) and hotel.team.saved() == before
+    expect not can_confirm(tab) and team.saved() == before
   })
 }
 
@@ -204,15 +202,17 @@ test "the dialog says that a taught word has to be kept, and merges once it is" 
 
 test "a word is found by its meaning, is shown as it's now saved, and is dropped by typing again" {
   play(() => {
-    hotel = TwoTowels()
-    tab = hotel.team.tutor.open_tab("/words")
+    team = TwoTowels().team
+    tab = team.tutor.open_tab("/words")
     pick(tab, "VODA", "klyu")
     expect tab.texts(css("dialog fieldset label")) == ["вода voda", "ключ klyuç"]
     tab.click("Keep вода")
 
-    word = hotel.word("вода")
-    change = Edit.of(word, Word { ..word, spelling: "воды", meaning: "water" })
-    _ = hotel.team.admin.send(Server.vocabulary.correct(word.id, change))
+    _ = team.admin.send(correct_call(team.word("вода"), it => {
+      it.spelling = "воды"
+      it.meaning = "water"
+    }))
+
     scenarios.wait(5s)
     expect tab.texts(css("dialog fieldset label")) == ["воды water", "ключ klyuç"]
 

@@ -1,15 +1,12 @@
-import calls { Edit }
 import tasks
 import server/scenarios { kill, start }
 import ./account { joined }
-import ./hotel { agree_call, mark_call, move_call, seen_by, send_call }
+import ./hotel { agree_call, correct_call, mark_call, merge_call, move_call, seen_by, send_call }
 import ./main { play }
 import ./old_courses { play_old_course }
 import ./phrases
 import ./proposal_list
-import ./rows { Wording }
-import ./two_towels { TwoTowels, confirm_call }
-import ./vocabulary
+import ./two_towels { TwoTowels }
 
 with scenarios
 
@@ -19,15 +16,15 @@ fn counts_in(shown: Merge) -> List<(Int, Int, Int)> {
 
 test "a preview changes nothing, and confirming it changes just the other word and its links" {
   play(() => {
-    hotel = TwoTowels()
-    before = hotel.team.saved()
-    shown = hotel.preview("полотенце", "полотенца")
+    team = TwoTowels().team
+    before = team.saved()
+    shown = team.preview_merge("полотенце", "полотенца")
     expect shown.phrases.map(it => (it.russian[..], it.week else 0))
       == [("Вам нужны полотенца", 2), ("Вот полотенца", 0)]
     expect counts_in(shown) == [(2, 3, 2)]
-    expect hotel.team.saved() == before and hotel.team.counts() == [4, 3, 2, 0]
+    expect team.saved() == before and team.counts() == [4, 3, 2, 0]
 
-    hotel.team.tutor.send(confirm_call(shown))
+    team.tutor.send(merge_call(shown))
     var expected = copy before
     expected.words.retain(it => it != shown.other)
     for (at, link) in [(2, 2), (4, 1)] {
@@ -35,148 +32,138 @@ test "a preview changes nothing, and confirming it changes just the other word a
       expected.phrases[at].word_ids[link] = shown.kept.id
     }
 
-    expect hotel.team.saved() == expected and hotel.team.counts() == [4, 2, 2, 0]
+    expect team.saved() == expected and team.counts() == [4, 2, 2, 0]
   })
 }
 
 test "a phrase that had both words keeps both forms, and counts the word once" {
   play(() => {
-    hotel = TwoTowels()
-    id = hotel.team.placed(hotel.spa, "Чай, чаю", 4)
-    expect counts_in(hotel.preview("чай", "чаю")) == [(4, 2, 1)]
-    hotel.merge("чай", "чаю")
-    (phrase, tea) = (seen_by(hotel.team.tutor, id), hotel.word("чай").id)
+    TwoTowels { team, spa, .. } = TwoTowels()
+    id = team.placed(spa, "Чай, чаю", 4)
+    expect counts_in(team.preview_merge("чай", "чаю")) == [(4, 2, 1)]
+    team.merge("чай", "чаю")
+    (phrase, tea) = (seen_by(team.tutor, id), team.word("чай").id)
     expect phrase.links == [Link { form: "чай", word_id: tea }, Link { form: "чаю", word_id: tea }]
-    expect phrase.word_ids == [tea] and hotel.team.counts() == [4, 3, 2, 1]
+    expect phrase.word_ids == [tea] and team.counts() == [4, 3, 2, 1]
   })
 }
 
 test "a word that no phrase has can be merged away, or be the one that's kept" {
   play(() => {
-    hotel = TwoTowels()
+    TwoTowels { team, spa, .. } = TwoTowels()
     for text in ["Воды", "Водой"] {
-      id = hotel.team.linked(hotel.spa, text)
-      hotel.spa.client.send(Server.phrases.delete(Seen.of(seen_by(hotel.spa.client, id))))
+      id = team.linked(spa, text)
+      spa.client.send(Server.phrases.delete(Seen.of(seen_by(spa.client, id))))
     }
 
-    expect hotel.preview("вода", "воды").phrases.is_empty()
-    hotel.merge("вода", "воды")
-    expect hotel.preview("водой", "вода").tallies.is_empty()
-    hotel.merge("водой", "вода")
-    expect hotel.team.saved().words.filter(it => it.spelling.starts_with("вод")).size == 1
-    expect hotel.team.counts() == [4, 3, 2, 0]
+    expect team.preview_merge("вода", "воды").phrases.is_empty()
+    team.merge("вода", "воды")
+    expect team.preview_merge("водой", "вода").tallies.is_empty()
+    team.merge("водой", "вода")
+    expect team.saved().words.filter(it => it.spelling.starts_with("вод")).size == 1
+    expect team.counts() == [4, 3, 2, 0]
   })
 }
 
 test "heads and staff can't merge, and nobody can merge a word with itself" {
   play(() => {
-    hotel = TwoTowels()
-    (before, shown) = (hotel.team.saved(), hotel.preview("полотенце", "полотенца"))
-    for client in [hotel.team.bo.client, joined("cy")] {
+    team = TwoTowels().team
+    (before, shown) = (team.saved(), team.preview_merge("полотенце", "полотенца"))
+    for client in [team.bo.client, joined("cy")] {
       refusal = "Only the tutor can merge words."
-      expect client.send(confirm_call(shown)) fails e and e.message == refusal
+      expect client.send(merge_call(shown)) fails e and e.message == refusal
       expect client.send(Server.merging.preview(shown.kept.id, shown.other.id)) fails e
         and e.message == refusal
     }
 
-    word = hotel.word("ключ")
-    call = confirm_call(Merge { ..hotel.preview("ваш", "ключ"), kept: word })
-    expect hotel.team.tutor.send(call) fails e
-      and e.message == "A word can't be merged with itself."
-    expect hotel.team.saved() == before
+    word = team.word("ключ")
+    call = merge_call(Merge { ..team.preview_merge("ваш", "ключ"), kept: word })
+    expect team.tutor.send(call) fails e and e.message == "A word can't be merged with itself."
+    expect team.saved() == before
   })
 }
 
 test "an admin's old screen can't make a merge again, or the other way round" {
   play(() => {
-    hotel = TwoTowels()
-    shown = [hotel.preview("полотенце", "полотенца"), hotel.preview("полотенца", "полотенце")]
-    hotel.merge("полотенце", "полотенца")
-    before = hotel.team.saved()
+    team = TwoTowels().team
+    shown = [
+      team.preview_merge("полотенце", "полотенца"),
+      team.preview_merge("полотенца", "полотенце"),
+    ]
+    team.merge("полотенце", "полотенца")
+    before = team.saved()
     for stale in shown {
-      expect hotel.team.admin.send(confirm_call(stale)) fails e
+      expect team.admin.send(merge_call(stale)) fails e
         and e.message == "One of these words has since been merged or deleted."
     }
 
-    expect hotel.team.saved() == before
+    expect team.saved() == before
   })
 }
 
 test "a taught word can be kept, but it can't leave" {
   play(() => {
-    hotel = TwoTowels()
-    (team, stale) = (hotel.team, hotel.preview("полотенца", "полотенце"))
+    team = TwoTowels().team
+    stale = team.preview_merge("полотенца", "полотенце")
     team.teach(1)
     before = team.saved()
-    expect team.tutor.send(confirm_call(stale)) fails e
+    expect team.tutor.send(merge_call(stale)) fails e
       and e.message == "«полотенце» has been taught, so it has to be the one that's kept."
-    expect hotel.merge("ваш", "вот") fails e
+    expect team.merge("ваш", "вот") fails e
       and e.message == "Both words have been taught, so they can't be merged."
     expect team.saved() == before
 
-    hotel.merge("полотенце", "полотенца")
+    team.merge("полотенце", "полотенца")
     expect team.counts() == [4, 2, 2, 0] and team.saved().phrases[..2] == before.phrases[..2]
   })
-}
-
-fn give_meaning(hotel: TwoTowels, word: Word) {
-  change = Edit.of(word, Word { ..word, meaning: "towel" })
-  _ = hotel.team.admin.send(Server.vocabulary.correct(word.id, change))
-}
-
-fn reword_towels(hotel: TwoTowels, make_edit: fn(edit Wording)) {
-  was = seen_by(hotel.team.bo.client, hotel.towels).wording
-  var now = copy was
-  make_edit(edit now)
-  _ = hotel.team.bo.client.send(Server.phrases.reword(hotel.towels, Edit.of(was, now)))
 }
 
 type Event = correct_kept | correct_other | link_another | delete | move | reword | recount
 
 test "a merge is refused if either word, its phrases or its counts have changed" {
   play(() => {
-    hotel = TwoTowels()
-    (team, shown) = (hotel.team, hotel.preview("полотенце", "полотенца"))
+    TwoTowels { team, spa, towels } = TwoTowels()
+    shown = team.preview_merge("полотенце", "полотенца")
     waiting = seen_by(team.bo.client, shown.phrases[1].id)
     match each(Event.all) {
-      :correct_kept => give_meaning(hotel, shown.kept)
-      :correct_other => give_meaning(hotel, shown.other)
-      :link_another => _ = team.linked(hotel.spa, "Ещё полотенца")
+      :correct_kept => _ = team.admin.send(correct_call(shown.kept, it => { it.meaning = "towel" }))
+      :correct_other =>
+        _ = team.admin.send(correct_call(shown.other, it => { it.meaning = "towel" }))
+      :link_another => _ = team.linked(spa, "Ещё полотенца")
       :delete => team.bo.client.send(Server.phrases.delete(Seen.of(waiting)))
       :move => team.bo.move(waiting.id, 4)
-      :reword => reword_towels(hotel, it => { it.russian = "Вам нужны полотенца?" })
-      :recount => _ = team.placed(hotel.spa, "Халат", 2)
+      :reword => team.bo.reword(towels, it => { it.russian = "Вам нужны полотенца?" })
+      :recount => _ = team.placed(spa, "Халат", 2)
     }
 
     before = team.saved()
-    expect team.tutor.send(confirm_call(shown)) fails e and e.code == "changed_elsewhere"
+    expect team.tutor.send(merge_call(shown)) fails e and e.code == "changed_elsewhere"
     expect team.saved() == before
-    expect hotel.merge("полотенце", "полотенца") succeeds
+    expect team.merge("полотенце", "полотенца") succeeds
   })
 }
 
 test "a change that the tutor wasn't shown doesn't stop a merge, and isn't undone by it" {
   play(() => {
-    hotel = TwoTowels()
-    shown = hotel.preview("полотенце", "полотенца")
-    _ = hotel.team.placed(hotel.spa, "Ещё полотенце", 4)
-    reword_towels(hotel, it => { it.note = "At the door" })
-    hotel.team.tutor.send(confirm_call(shown))
-    expect hotel.team.counts() == [4, 2, 2, 1]
-    expect seen_by(hotel.team.tutor, hotel.towels).wording.note == "At the door"
+    TwoTowels { team, spa, towels } = TwoTowels()
+    shown = team.preview_merge("полотенце", "полотенца")
+    _ = team.placed(spa, "Ещё полотенце", 4)
+    team.bo.reword(towels, it => { it.note = "At the door" })
+    team.tutor.send(merge_call(shown))
+    expect team.counts() == [4, 2, 2, 1]
+    expect seen_by(team.tutor, towels).wording.note == "At the door"
   })
 }
 
 test "a merge leaves a proposal open, and ends an agreement only if its changes of words change" {
   play(() => {
-    hotel = TwoTowels()
-    team = hotel.team
-    moves = [(hotel.towels[..], some(4)), (team.saved().phrases[5].id[..], some(4))]
+    TwoTowels { team, towels, .. } = TwoTowels()
+    moves = [(towels[..], some(4)), (team.saved().phrases[5].id[..], some(4))]
     _ = team.bo.client.send(send_call(team.saved(), moves))
-    hotel.merge("ключ", "вот")
+    team.merge("ключ", "вот")
     expect team.bo.client.send(Server.proposal_list.awaited_count()) == 0
 
-    hotel.merge("полотенце", "полотенца")
+    team.merge("полотенце", "полотенца")
     [shown] = team.admin.send(Server.proposal_list.get()).open else panic("it's still open")
     expect shown.words.map(it => it.spelling[..]) == ["вам", "нужны", "ваше"]
     expect not team.ann.client.send(agree_call(shown)).is_made
@@ -188,7 +175,7 @@ test "a merge in a course that an older build saved keeps both of все and в�
   play_old_course(admin => {
     saved = admin.send(Server.course.get())
     ids = ["вот", "все"].map(spelling => saved.words.filter(it => it.spelling == spelling)[0].id)
-    admin.send(confirm_call(admin.send(Server.merging.preview(ids[0], ids[1]))))
+    admin.send(merge_call(admin.send(Server.merging.preview(ids[0], ids[1]))))
     links = admin.send(Server.course.get()).phrases.flat_map(it => it.links)
     expect links.filter(it => it.word_id == ids[0]).map(it => it.form[..]) == ["вот", "все", "всё"]
   })
@@ -198,12 +185,11 @@ test "a merge in a course that an older build saved keeps both of все and в�
 
 test "if a merge races with the opposite one, a move or a lesson, just one wins" {
   play(() => {
-    hotel = TwoTowels()
-    team = hotel.team
-    call = confirm_call(hotel.preview("полотенца", "полотенце"))
+    TwoTowels { team, towels, .. } = TwoTowels()
+    call = merge_call(team.preview_merge("полотенца", "полотенце"))
     (rival, rival_call, counts_if_rival_wins) = match each(0..3) {
-      0 => (team.admin, confirm_call(hotel.preview("полотенце", "полотенца")), [4, 2, 2, 0])
-      1 => (team.bo.client, move_call(team.saved(), hotel.towels, 4), [4, 0, 3, 2])
+      0 => (team.admin, merge_call(team.preview_merge("полотенце", "полотенца")), [4, 2, 2, 0])
+      1 => (team.bo.client, move_call(team.saved(), towels, 4), [4, 0, 3, 2])
       else => (team.admin, mark_call(team.saved(), 1), [4, 3, 2, 0])
     }
 
@@ -221,8 +207,8 @@ test "if a merge races with the opposite one, a move or a lesson, just one wins"
 test "a merge is made whole or not at all, even if the server or its disk fails" {
   set_time_limit(2m)
   play(() => {
-    hotel = TwoTowels()
-    (team, call) = (hotel.team, confirm_call(hotel.preview("полотенце", "полотенца")))
+    team = TwoTowels().team
+    call = merge_call(team.preview_merge("полотенце", "полотенца"))
     (before, tutor) = (team.saved(), team.tutor.with_header("idempotency-key", "merge"))
     _ = simulate(() => tutor.post_call(call))
     found = team.saved()

@@ -1,4 +1,3 @@
-import calls { Edit }
 import tasks
 import test_tabs { BrowserTab, css }
 import server/scenarios { becomes_true, wait }
@@ -93,8 +92,7 @@ test "an old screen can't place a phrase that has become another, even if both a
     _ = team.placed(team.bo, "Вот ваш ключ", 1)
     (ann, id) = (team.ann.client, team.linked(team.ann, "Ваш ключ"))
     stale = move_call(team.saved(), id, 2)
-    change = Edit.of(seen_by(ann, id).wording, Wording { russian: "Вот ключ", meaning: "The key" })
-    _ = ann.send(Server.phrases.reword(id, change))
+    team.ann.reword(id, it => { it = Wording { russian: "Вот ключ", meaning: "The key" } })
     expect team.tutor.send(hotel.link_call(seen_by(team.tutor, id))) is :saved
     expect ann.send(stale) fails e and e.code == "changed_elsewhere"
   })
@@ -107,8 +105,8 @@ test "a phrase can't slip out of its week by being deleted or reworded" {
     phrase = seen_by(ann, team.placed(team.ann, "Ваш ключ", 2))
     expect ann.send(Server.phrases.delete(Seen.of(phrase))) fails e
       and e.message == "Move this phrase out of week 2 before you delete it."
-    change = Edit.of(phrase.wording, Wording { russian: "Ваш счёт", meaning: "Your bill" })
-    expect ann.send(Server.phrases.reword(phrase.id, change)) fails e
+    bill = Wording { russian: "Ваш счёт", meaning: "Your bill" }
+    expect team.ann.reword(phrase.id, it => { it = bill }) fails e
       and e.message == "Move this phrase out of week 2 before you change its words."
   })
 }

@@ -1,7 +1,7 @@
 import test_tabs { css }
 import server/scenarios
 import ./account { joined }
-import ./hotel { Head, Hotel, seen_by }
+import ./hotel { Head, Hotel, reword_call, seen_by }
 import ./main { play }
 import ./old_courses { play_old_course }
 import ./people
@@ -19,7 +19,7 @@ test "nobody but its heads adds, rewords or deletes a department's phrases" {
       expect not phrase.may_change
       expect other.send(Server.phrases.add(ann.department_id, wording)) fails e
         and e.message == "Only a department's heads can add its phrases."
-      expect other.send(Server.phrases.reword(id, Edit.of(phrase.wording, wording))) fails e
+      expect other.send(reword_call(phrase, it => { it = wording })) fails e
         and e.message == "Only a department's heads can change its phrases."
       expect other.send(Server.phrases.delete(Seen.of(phrase))) fails e and e.kind is :forbidden
     }
@@ -86,7 +86,7 @@ test "a phrase is refused as a repeat just if it says the same, whether it's add
     id = ann.add("С вас 10 ₺")
     for (other_number, other) in sayings {
       wording = Wording { russian: other, meaning: "Ten, please" }
-      rewording = Server.phrases.reword(id, Edit.of(seen_by(ann.client, id).wording, wording))
+      rewording = reword_call(seen_by(ann.client, id), it => { it = wording })
       if other_number == number {
         expect ann.add(other) fails e and e.message == "Your department already has that phrase."
         expect ann.client.send(rewording) fails e
@@ -94,10 +94,7 @@ test "a phrase is refused as a repeat just if it says the same, whether it's add
       } else {
         ann.client.send(Server.phrases.delete(Seen.of(seen_by(ann.client, ann.add(other)))))
         _ = ann.client.send(rewording)
-        _ = ann.client.send(Server.phrases.reword(id, Edit.of(wording, Wording {
-          ..wording,
-          russian: "С вас 10 ₺",
-        })))
+        ann.reword(id, it => { it.russian = "С вас 10 ₺" })
       }
     }
   })
@@ -108,14 +105,14 @@ test "changing ё to е changes a phrase's words, and adding a stress mark doesn
     team = Hotel()
     id = team.placed(team.ann, "Всё включено.", 1)
     links = seen_by(team.tutor, id).links
-    team.ann.reword(id, "Всё включено\u{301}!")
+    team.ann.reword(id, it => { it.russian = "Всё включено\u{301}!" })
     expect seen_by(team.tutor, id).links == links and seen_by(team.tutor, id).week == 1
 
-    expect team.ann.reword(id, "Все включено.") fails e
+    expect team.ann.reword(id, it => { it.russian = "Все включено." }) fails e
       and e.message == "Move this phrase out of week 1 before you change its words."
     team.ann.move(id, none)
     for text in ["Все включено.", "Всё включено."] {
-      team.ann.reword(id, text)
+      team.ann.reword(id, it => { it.russian = text })
       expect seen_by(team.tutor, id).links.is_empty()
       linking = hotel.link_call(seen_by(team.tutor, id), known: team.saved().words)
       expect team.tutor.send(linking) is :saved
@@ -132,7 +129,7 @@ test "a stress that's typed as a separate sign is refused, and a real stress mar
     id = ann.add("Пожа\u{301}луйста")
     expect russian.forms(seen_by(ann.client, id).wording.russian).size == 1
     for text in ["Пожа\u{b4}луйста", "Пожалуйста\u{b4}"] {
-      expect ann.reword(id, text) fails e
+      expect ann.reword(id, it => { it.russian = text }) fails e
         and e.field == "russian"
         and e.message.starts_with("Take out the \u{b4}")
     }

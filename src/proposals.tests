@@ -1,4 +1,3 @@
-import calls { Edit }
 import server/scenarios
 import ../share/russian
 import ./account { joined }
@@ -8,7 +7,7 @@ import ./phrases
 import ./linking { Choice, Subject }
 import ./main { play }
 import ./proposal_list { OpenProposal }
-import ./rows { Settings, Wording }
+import ./rows { Settings }
 import ./moves
 import ./people { invited }
 
@@ -309,12 +308,6 @@ test "a proposal's move names the later weeks that its own words fell to" {
 
 // ## Closing
 
-fn reword(head: Head, id: Str, russian: Str) {
-  change =
-    Edit.of(seen_by(head.client, id).wording, Wording { russian, meaning: "Another meaning" })
-  _ = head.client.send(Server.phrases.reword(id, change))
-}
-
 type Event = decline | withdraw | delete | move | change_words | add_a_mark | teach | shorten
 
 table ending_after(event: Event) -> Str {
@@ -338,8 +331,8 @@ test "a proposal blocks nothing, closes when it's overtaken or turned down, and 
       :withdraw => desk.client.send(Server.proposals.withdraw(id))
       :delete => desk.client.send(Server.phrases.delete(Seen.of(seen_by(desk.client, passport))))
       :move => spa.move(robe, 4)
-      :change_words => reword(desk, passport, "Ваша виза")
-      :add_a_mark => reword(spa, robe, "Вот халат!")
+      :change_words => desk.reword(passport, it => { it.russian = "Ваша виза" })
+      :add_a_mark => spa.reword(robe, it => { it.russian = "Вот халат!" })
       :teach => team.teach(1)
       :shorten => team.set(Settings { limit: 4, week_count: 2 })
     }
@@ -350,7 +343,10 @@ test "a proposal blocks nothing, closes when it's overtaken or turned down, and 
 
     team.set(Settings { limit: 4, week_count: 4 })
     if event is :move { spa.move(robe, 1) }
-    if event is :add_a_mark { reword(spa, robe, "Вот халат") }
+    if event is :add_a_mark {
+      spa.reword(robe, it => { it.russian = "Вот халат" })
+    }
+
     expect spa.client.send(Server.proposals.decline(id)) fails e
       and e.message == "That proposal has closed."
     expect desk.client.send(Server.proposals.withdraw(id)) fails e
@@ -380,7 +376,7 @@ test "a proposal stays open through new links, a new meaning, a move to nowhere 
     FullWeeks { team, spa, robe, .. } = course
     id = course.ask_spa()
     expect team.tutor.send(link_call(seen_by(team.tutor, robe), skips_first: true)) is :saved
-    reword(spa, robe, "Вот халат")
+    spa.reword(robe, it => { it.meaning = "Another meaning" })
     spa.move(robe, 1)
     team.set(Settings { limit: 1, week_count: 3 })
     expect course.ending(id) is none

@@ -4,8 +4,6 @@ import test_tabs { BrowserTab, css }
 import server/scenarios { kill, start }
 import ./hotel { Hotel, link_call, seen_by }
 import ./main { play }
-import ./two_towels { confirm_call }
-import ./merging
 import ./phrases
 import ./vocabulary
 
@@ -17,11 +15,6 @@ const lock = "замок (дверной)"
 fn link(team: Hotel, id: Str, form: Str, spelling: Str) {
   spellings = Map.of([form], it => (Text(it), Text(spelling)))
   expect team.tutor.send(link_call(seen_by(team.tutor, id), spellings: spellings)) is :saved
-}
-
-fn merge(team: Hotel, kept: Str, other: Str) {
-  shown = team.tutor.send(Server.merging.preview(team.word(kept).id, team.word(other).id))
-  team.tutor.send(confirm_call(shown))
 }
 
 fn delete(team: Hotel, spelling: Str) {
@@ -38,7 +31,7 @@ test "a reworded phrase is unlinked, but its form begins with its own word for �
     castle = team.linked(team.bo, "Это замок")
     id = team.ann.add("Замок сломан")
     link(team, id, "замок", lock)
-    team.ann.reword(id, "Ваш замок сломан")
+    team.ann.reword(id, it => { it.russian = "Ваш замок сломан" })
     expect team.ann.move(id, 1) fails e
       and e.message == "The tutor has to link this phrase before it can go in a week."
 
@@ -58,14 +51,17 @@ test "дети begins as ребёнок after two rewordings and a restart, unti
     id = team.ann.add("Где дети?")
     link(team, id, "дети", "ребёнок")
     _ = team.linked(team.bo, "Вот малыш")
-    for text in ["Где ваши дети?", "Где же ваши дети?"] { team.ann.reword(id, text) }
+    for text in ["Где ваши дети?", "Где же ваши дети?"] {
+      team.ann.reword(id, it => { it.russian = text })
+    }
+
     kill()
     start([])
     tab = team.tutor.open_tab(each("/linking", "/phrases/{id}"))
     expect suggested(tab, ["дети"]) == ["ребёнок"]
 
     is_merged = each(true, false)
-    if is_merged { merge(team, "малыш", "ребёнок") } else { delete(team, "ребёнок") }
+    if is_merged { team.merge("малыш", "ребёнок") } else { delete(team, "ребёнок") }
     tab.reload()
     expect suggested(tab, ["дети"]) == [if is_merged { "малыш" } else { "дети" }]
     expect tab.is_visible("Meaning of дети") != is_merged
@@ -76,7 +72,7 @@ test "what's remembered of a phrase goes once it's linked again, or deleted" {
   play(() => {
     team = Hotel()
     id = team.linked(team.ann, "Замок сломан")
-    team.ann.reword(id, "Сломан замок")
+    team.ann.reword(id, it => { it.russian = "Сломан замок" })
     expect team.saved().former_links.keys() == [id]
     if each(true, false) {
       link(team, id, "замок", lock)
@@ -126,14 +122,14 @@ fn take_step(team: Hotel, ids: [Text], edit model: List<ModelPhrase>, step: Step
       expect team.tutor.send(linking) is :saved
     }
     :reword(at, wording) => {
-      [team.ann, team.bo][at].reword(ids[at], wordings[wording])
+      [team.ann, team.bo][at].reword(ids[at], it => { it.russian = wordings[wording] })
       if model[at].text != wordings[wording] { model[at].linked = Map() }
       model[at].text = wordings[wording]
     }
     :merge(first, second) => {
       (kept, other) = (pool[first], pool[second])
       if kept == other or not vocabulary_now.has(kept) or not vocabulary_now.has(other) { return }
-      merge(team, kept, other)
+      team.merge(kept, other)
       for edit phrase in model {
         for form in phrase.last.keys() {
           if phrase.last.get(form) != other { continue }

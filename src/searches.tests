@@ -1,11 +1,8 @@
 // Every search ignores spaces at the ends of what's typed, and takes several in a row as one.
-import calls { Edit }
 import test_tabs { css }
 import server/scenarios { wait }
-import ./course { Word }
-import ./hotel { Hotel }
+import ./hotel { Hotel, correct_call }
 import ./main { play }
-import ./vocabulary
 
 with scenarios, test_tabs
 
@@ -15,12 +12,7 @@ fn hotel_with(meaning: Str, phrase: Str) -> Hotel {
   _ = team.placed(team.bo, phrase, 1)
   _ = team.linked(team.ann, "Вот полотенце")
   _ = team.ann.add("Уборка")
-  towel = team.word("полотенце")
-  _ = team.tutor.send(Server.vocabulary.correct(towel.id, Edit.of(towel, Word {
-    ..towel,
-    meaning,
-  })))
-
+  _ = team.tutor.send(correct_call(team.word("полотенце"), it => { it.meaning = meaning }))
   team
 }
 

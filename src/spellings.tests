@@ -1,13 +1,11 @@
 // How a spelling has to begin and end.
-import calls { Edit }
 import test_tabs { css }
 import server/scenarios
-import ./course { Word }
-import ./hotel { Hotel, link_call, seen_by }
+import ./course
+import ./hotel { Hotel, correct_call, link_call, seen_by }
 import ./main { play }
 import ./merge_dialog { confirm, counts, open_merge }
 import ./old_courses { play_stray_stop_course }
-import ./vocabulary
 
 with scenarios, test_tabs
 
@@ -33,8 +31,7 @@ test "a spelling with a stray sign at either end is refused, whether it's added 
     for spelling in ["ключ.", "ключ,", "ключ?", `"ключ"`, "-ключ", "ключ)", "халат."] {
       expect link_keys(team, id, spelling) fails e
         and (e.message, e.field) == (refusal, "choices[0].spelling")
-      change = Edit.of(robe, Word { ..robe, spelling })
-      expect team.tutor.send(Server.vocabulary.correct(robe.id, change)) fails e
+      expect team.tutor.send(correct_call(robe, it => { it.spelling = spelling })) fails e
         and (e.message, e.field) == (refusal, "spelling")
     }
 

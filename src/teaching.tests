@@ -2,11 +2,9 @@ import tasks
 import test_tabs { css }
 import server/scenarios { becomes_true }
 import ./account { joined }
-import ./hotel { Hotel, link_call, mark_call, move_call, seen_by }
+import ./hotel { Hotel, correct_call, link_call, mark_call, move_call, seen_by }
 import ./main { play }
 import ./phrases
-import ./rows { Wording }
-import ./vocabulary
 
 with scenarios
 
@@ -41,14 +39,13 @@ test "nothing enters, leaves or changes in a taught week" {
     (ann, id) = (team.ann.client, team.placed(team.ann, "Ваш ключ", 1))
     team.teach(1)
     phrase = seen_by(ann, id)
-    change = Edit.of(phrase.wording, Wording { ..phrase.wording, note: "At the desk" })
 
     refusal = "That phrase's week has been taught, so it can't be changed."
     for to in [some(2), none] {
       expect team.ann.move(id, to) fails e and e.message == refusal
     }
 
-    expect ann.send(Server.phrases.reword(id, change)) fails e and e.message == refusal
+    expect team.ann.reword(id, it => { it.note = "At the desk" }) fails e and e.message == refusal
     expect ann.send(Server.phrases.delete(Seen.of(phrase))) fails e and e.message == refusal
     expect team.tutor.send(link_call(phrase)) fails e and e.message == refusal
     expect team.placed(team.bo, "Ключ", 1) fails e
@@ -158,19 +155,12 @@ test "a phrase that arrives while the tutor is confirming isn't locked in unseen
   })
 }
 
-fn correct(team: Hotel, spelling: Str, make_edit: fn(edit course.Word)) {
-  word = team.saved().words.first_where(it => it.spelling == spelling) else panic("no such word")
-  var corrected = copy word
-  make_edit(edit corrected)
-  _ = team.admin.send(Server.vocabulary.correct(word.id, Edit.of(word, corrected)))
-}
-
 test "nor is a word that an admin changes meanwhile" with test_tabs {
   play(() => {
     team = Hotel.with_plan()
     tab = team.tutor.open_tab("/weeks/1")
     tab.click("Mark as taught")
-    correct(team, "ключ", word => { word.spelling = "клюв" })
+    _ = team.admin.send(correct_call(team.word("ключ"), it => { it.spelling = "клюв" }))
     expect becomes_true(15s, () => tab.has_text(css(".word-cards"), "клюв"))
     tab.click("Mark it")
     expect team.saved().lessons.is_empty() and tab.has_text(css("body"), "changed")
@@ -194,18 +184,15 @@ type Meanwhile =
 // Makes a change to one of the first two weeks, or to the whole course.
 fn happen(team: Hotel, meanwhile: Meanwhile, week: Int) {
   (id, word) = (team.saved().phrases[week].id, if week == 1 { "номер" } else { "халат" })
-  phrase = seen_by(team.bo.client, id)
   match meanwhile {
     :add_phrase => _ = team.placed(team.bo, "Вот номер", week)
     :postpone => team.bo.move(id, 3)
-    :add_note => {
-      change = Edit.of(phrase.wording, Wording { ..phrase.wording, note: "At the door" })
-      _ = team.bo.client.send(Server.phrases.reword(id, change))
-    }
+    :add_note => team.bo.reword(id, it => { it.note = "At the door" })
     :relink =>
       expect team.admin.send(link_call(seen_by(team.admin, id), skips_first: true)) is :saved
-    :respell => correct(team, word, it => { it.spelling = "другое" })
-    :redefine => correct(team, word, it => { it.meaning = "Something else" })
+    :respell => _ = team.admin.send(correct_call(team.word(word), it => { it.spelling = "другое" }))
+    :redefine =>
+      _ = team.admin.send(correct_call(team.word(word), it => { it.meaning = "Something else" }))
     :raise_limit => team.set(Settings { limit: 5, week_count: 4 })
     :add_weeks => team.set(Settings { limit: 4, week_count: 5 })
   }

@@ -1,6 +1,6 @@
 import test_tabs { css }
 import server/scenarios
-import ./hotel { Hotel }
+import ./hotel { Hotel, correct_call }
 import ./linking { Choice, Subject }
 import ./main { play }
 import ./phrases
@@ -18,8 +18,7 @@ test "only the tutor changes a word, and not once it has been taught" {
 
     for (client, spelling, refusal) in attempts {
       word = team.word(spelling)
-      change = Edit.of(word, Word { ..word, meaning: "Something else" })
-      expect client.send(Server.vocabulary.correct(word.id, change)) fails e
+      expect client.send(correct_call(word, it => { it.meaning = "Something else" })) fails e
         and e.message == refusal
       expect client.send(Server.vocabulary.delete(Seen.of(word))) fails e and e.message == refusal
     }
@@ -34,8 +33,7 @@ test "an accented Latin letter can't put a word in the vocabulary twice" {
       (team.word("ваш"), "That has a foreign letter or sign in it. Type it again in Russian.")
     for spelling in ["сч\u{eb}т", "н\u{f3}мер"] {
       expect team.linked(team.bo, spelling) fails e and e.message == refusal
-      change = Edit.of(your, Word { ..your, spelling })
-      expect team.tutor.send(Server.vocabulary.correct(your.id, change)) fails e
+      expect team.tutor.send(correct_call(your, it => { it.spelling = spelling })) fails e
         and e.message == refusal
     }
 
@@ -52,8 +50,7 @@ test "nor can a Greek letter, another language's Cyrillic or a dash" {
     for spelling in ["н\u{3cc}мер", "но\u{4cd}ер", "по\u{2011}русски", "по\u{2013}русски"] {
       linking = Server.linking.link(seen, [Choice { form: "да", spelling, meaning: "Again" }])
       expect team.tutor.send(linking) fails e and e.field == "choices[0].spelling"
-      change = Edit.of(words[0], Word { ..words[0], spelling })
-      expect team.tutor.send(Server.vocabulary.correct(words[0].id, change)) fails e
+      expect team.tutor.send(correct_call(words[0], it => { it.spelling = spelling })) fails e
         and e.field == "spelling"
     }
 
