@@ -4,9 +4,9 @@ import server/access_test { Customer }
 import server/scenarios { TestClient, anonymous }
 import server/two_worlds
 import ./account { joined, signed_in }
-import ./course
 import ./hotel {
-  Head, agree_call, correct_call, link_call, mark_call, merge_call, new_head, seen_by, send_call,
+  Head, agree_call, correct_call, course_for, link_call, mark_call, merge_call, new_head, seen_by,
+  send_call,
 }
 import ./main { play }
 import ./merging
@@ -39,7 +39,7 @@ test "only an admin can tell what someone's email address is" with scenarios {
       () => admin.post_call(Server.people.invite("Ann", "amy@example.com", :member)),
     )
 
-    do_everything(bo, cy, "Ваш ключ")
+    do_everything(bo, cy, "Ваш ключ", "Чай, чаю")
   })
 }
 
@@ -61,8 +61,15 @@ fn set_up_users(name: Str) -> Customer {
   (user, signed_out, admin) = (joined(name), joined("old-{name}"), signed_in("admin"))
   expect signed_out.post("/_calls/sign_out", "").status() == 204
   head = new_head(admin, "head-{name}", "Bar {name}")
-  own_phrase = if name == access_test.names[0] { "Ваш ключ" } else { "Вот номер" }
-  do_everything(head_and_tutor(admin, "tutor-{name}"), head, own_phrase)
+
+  // Both have to send the same requests, so neither's words are in the vocabulary already.
+  (text, two_forms) = if name == access_test.names[0] {
+    ("Ваш ключ", "Чай, чаю")
+  } else {
+    ("Вот номер", "Сок, соку")
+  }
+
+  do_everything(head_and_tutor(admin, "tutor-{name}"), head, text, two_forms)
   Customer {
     people: [user],
     staff: [admin],
@@ -82,27 +89,30 @@ fn head_and_tutor(admin: TestClient, name: Str) -> Head {
 }
 
 // Sends each call whose arguments have to agree with one another, which the tests can't make up.
-fn do_everything(head: Head, others: Head, text: Str) {
+fn do_everything(head: Head, others: Head, text: Str, two_forms: Str) {
   client = head.client
   (kept, deleted) = (head.add(text), head.add("Счёт"))
-  for id in [kept, deleted] { expect client.send(link_call(seen_by(client, id))) is :saved }
+  for id in [kept, deleted] {
+    expect client.send(link_call(course_for(client), id)) is :saved
+  }
+
   head.reword(kept, it => { it.note = "At the desk" })
   client.send(Server.phrases.delete(Seen.of(seen_by(client, deleted))))
   head.move(kept, 5)
   theirs = others.add(text)
-  expect client.send(link_call(seen_by(client, theirs))) is :saved
-  proposal = send_call(client.send(Server.course.get()), [(kept, 6), (theirs, 6)])
+  expect client.send(link_call(course_for(client), theirs)) is :saved
+  proposal = send_call(course_for(client), [(kept, 6), (theirs, 6)])
   client.send(Server.proposals.withdraw(client.send(proposal).proposal_id))
   client.send(Server.proposals.decline(client.send(proposal).proposal_id))
   _ = others.client.send(proposal)
   expect client.send(agree_call(client.send(Server.proposal_list.get()).open[0])).is_made
 
-  spare = head.add("Чай, чаю")
-  expect client.send(link_call(seen_by(client, spare))) is :saved
+  spare = head.add(two_forms)
+  expect client.send(link_call(course_for(client), spare)) is :saved
   ids = seen_by(client, spare).word_ids
   client.send(merge_call(client.send(Server.merging.preview(ids[0], ids[1]))))
 
-  shown = client.send(Server.course.get())
+  shown = course_for(client)
   word = shown.words.first_where(it => it.spelling == "счёт") else panic("linking adds words")
   corrected = client.send(correct_call(word, it => { it.meaning = "bill" }))
   client.send(Server.vocabulary.delete(Seen.of(corrected)))

@@ -2,7 +2,7 @@
 import test_tabs { BrowserTab, css }
 import server/scenarios
 import ../share/syllabus { Overfill }
-import ./hotel { Hotel, link_call, merge_call, seen_by }
+import ./hotel { Hotel, link_call, merge_call }
 import ./main { play }
 import ./merge_dialog { confirm, open_merge, shown_phrases, shown_weeks }
 import ./model { FormNumber, Model, ModelLimit, ModelWeek, Position, Step, forms, texts }
@@ -20,15 +20,13 @@ fn perform(team: Hotel, ids: [Text], step: Step, was: Model, now: Model) {
     :move(at, week) => heads[at % 2].move(ids[at], if week > 0 { week } else { none })
     :move_anothers(at, week) => heads[1 - at % 2].move(ids[at], if week > 0 { week } else { none })
     :relink(at) => {
-      phrase = seen_by(team.tutor, ids[at])
-      counts_all = phrase.links.size == texts[at].words().list().size
-      outcome =
-        team.tutor.send(link_call(phrase, skips_first: counts_all, spellings: was.spellings))
+      var typed = texts[at].words().list().map(form => (Text(form), was.word_for(form)))
+      if was.uncounted[at] == 0 { typed[0].1 = "" }
+      shown = team.saved()
+      outcome = team.tutor.send(link_call(shown, ids[at], typed))
       expect outcome == if overfills.is_empty() { :saved } else { :unsaved(overfills) }
       if outcome is :saved { return }
-      expect team.tutor.send(
-        link_call(phrase, skips_first: counts_all, agreed: overfills, spellings: was.spellings)
-      ) is :saved
+      expect team.tutor.send(link_call(shown, ids[at], typed, agreed: overfills)) is :saved
     }
     :merge(first, second) => {
       (kept, other) = (was.word_for(forms[first]), was.word_for(forms[second]))

@@ -36,7 +36,7 @@ pub fn new_head(admin: TestClient, name: Str, department: Str) -> Head {
   Head { client, user_id, department_id }
 }
 
-pub fn Hotel.saved(self) -> Course { @admin.send(Server.course.get()) }
+pub fn Hotel.saved(self) -> Course { course_for(@admin) }
 
 pub fn Hotel.word(self, spelling: Str) -> Word {
   @saved().words.first_where(it => it.spelling == spelling) else panic("there's no such word")
@@ -58,10 +58,14 @@ pub fn Hotel.counts(self) -> List<Int> {
   counts
 }
 
-// A phrase as this person's page has it now.
-pub fn seen_by(client: TestClient, id: Str) -> Phrase {
-  all = client.send(Server.course.get()).phrases
-  all.first_where(phrase => phrase.id == id) else panic("there's no such phrase")
+// The course as this person's page has it now.
+pub fn course_for(client: TestClient) -> Course { client.send(Server.course.get()) }
+
+// The same for one phrase.
+pub fn seen_by(client: TestClient, id: Str) -> Phrase { find_phrase(course_for(client), id) }
+
+fn find_phrase(shown: Course, id: Str) -> Phrase {
+  shown.phrases.first_where(it => it.id == id) else panic("there's no such phrase")
 }
 
 pub fn Head.add(self, text: Str, meaning: Str = "Some meaning") -> Text {
@@ -79,41 +83,43 @@ pub fn Head.reword(self, id: Str, make_edit: fn(edit Wording)) {
   _ = @client.send(reword_call(seen_by(@client, id), make_edit))
 }
 
-// Links each of a phrase's forms to the word that's spelled like it, unless `spellings` gives that
-// form another. A new word's meaning is its sound, and one that's among `known` is given none.
+// The links that a page would send if it were showing this course. Each form is linked to the word
+// that's spelled like it, unless `typed` pairs it with another spelling, or with "" to leave it
+// uncounted. A new word's meaning is its sound.
 pub fn link_call(
-  phrase: Phrase,
-  skips_first: Bool = false,
+  shown: Course,
+  id: Str,
+  typed: [(Text, Text)] = [],
   agreed: [Overfill] = [],
-  spellings: Map<Text, Text> = Map(),
-  known: [Word] = [],
 ) -> ExportCall<Outcome> {
-  text = phrase.wording.russian
-  var choices = russian.forms(text).map(form => {
-    spelling = spellings.get(form) else form
-    is_known = known.any(word => russian.key(word.spelling) == russian.key(spelling))
+  phrase = find_phrase(shown, id)
+  forms = russian.forms(phrase.wording.russian)
+  if typed.any(it => not forms.has(it.0)) { panic("the phrase has no such form") }
+  choices = forms.map(form => {
+    spelling = typed.first_where(it => it.0 == form)?.1 else form
+    if spelling.is_empty() { return Choice { form, spelling: none, meaning: none } }
+    is_new = shown.words.all(word => russian.key(word.spelling) != russian.key(spelling))
     Choice {
       form,
       spelling,
-      meaning: if is_known { none } else { russian.in_turkish_letters(spelling) },
+      meaning: if is_new { russian.in_turkish_letters(spelling) } else { none },
     }
   })
 
-  if skips_first { choices[0].spelling = none }
-  Server.linking.link(
-    Seen.of(Subject { id: phrase.id, russian: text, links: phrase.links }),
-    choices,
-    agreed,
-  )
+  subject = Subject { id, russian: phrase.wording.russian, links: phrase.links }
+  Server.linking.link(Seen.of(subject), choices, agreed)
+}
+
+// These links mustn't overfill a week.
+pub fn Hotel.link(self, id: Str, typed: [(Text, Text)] = []) {
+  outcome = @tutor.send(link_call(course_for(@tutor), id, typed))
+  expect outcome is :saved
 }
 
 // Has a head add a phrase and the tutor link it, and returns its id.
 pub fn Hotel.linked(self, head: Head, text: Str) -> Text {
   id = head.add(text)
-  shown = @tutor.send(Server.course.get())
-  added = shown.phrases.first_where(it => it.id == id) else panic("there's no such phrase")
-  outcome = @tutor.send(link_call(added, known: shown.words))
-  expect outcome is :saved
+  @link(id)
   id
 }
 
@@ -137,7 +143,7 @@ pub fn Hotel.merge(self, kept: Str, other: Str) {
 
 // The move that a page would send if it were showing this course.
 pub fn move_call(shown: Course, id: Str, to: Int?) -> ExportCall<()> {
-  moved = shown.phrases.first_where(phrase => phrase.id == id) else panic("there's no such phrase")
+  moved = find_phrase(shown, id)
   before = first_weeks(shown, phrase => phrase.week)
   after = first_weeks(shown, phrase => if phrase.id == id { to } else { phrase.week })
   effects = syllabus.effects(before, after, moved.word_ids, shown.settings.limit)
@@ -157,9 +163,7 @@ fn first_weeks(shown: Course, week_of: fn(Phrase) -> Int?) -> syllabus.FirstWeek
   }))
 }
 
-pub fn Head.move(self, id: Str, to: Int?) {
-  @client.send(move_call(@client.send(Server.course.get()), id, to))
-}
+pub fn Head.move(self, id: Str, to: Int?) { @client.send(move_call(course_for(@client), id, to)) }
 
 pub fn Hotel.placed(self, head: Head, text: Str, week: Int) -> Text {
   id = @linked(head, text)
@@ -171,7 +175,7 @@ pub fn Hotel.placed(self, head: Head, text: Str, week: Int) -> Text {
 // and where it would go.
 pub fn send_call(shown: Course, moves: [(Str, Int?)], reason: Str = "") -> ExportCall<Receipt> {
   proposed = moves.map(((id, to)) => {
-    moved = shown.phrases.first_where(it => it.id == id) else panic("there's no such phrase")
+    moved = find_phrase(shown, id)
     ProposedMove {
       phrase_id: id,
       department_id: moved.department_id,

@@ -2,7 +2,7 @@ import tasks
 import test_tabs { BrowserTab, css }
 import server/scenarios
 import ./account { joined }
-import ./hotel { Hotel, link_call, seen_by }
+import ./hotel { Hotel, course_for, link_call, seen_by }
 import ./main { play }
 import ./rows { Settings, Wording }
 
@@ -14,11 +14,13 @@ test "only the tutor, or an admin standing in, links a phrase" with test_tabs {
     id = ann.add("Ваш ключ")
     for other in [ann.client, joined("cy")] {
       expect other.open_tab("/linking").count(css("form")) == 0
-      expect other.send(link_call(seen_by(other, id))) fails e
+      expect other.send(link_call(course_for(other), id)) fails e
         and e.message == "Only the tutor can link a phrase to its words."
     }
 
-    for linker in [tutor, admin] { expect linker.send(link_call(seen_by(linker, id))) is :saved }
+    for linker in [tutor, admin] {
+      expect linker.send(link_call(course_for(linker), id)) is :saved
+    }
   })
 }
 
@@ -75,23 +77,24 @@ test "changing a phrase's words sends it back to the tutor, whose old screen is 
   play(() => {
     team = Hotel()
     id = team.linked(team.ann, "Ваш ключ")
-    stale = seen_by(team.tutor, id)
+    stale = link_call(team.saved(), id)
     for (text, link_count) in [("Ваш ключ!", 2), ("Ваш счёт", 0)] {
       team.ann.reword(id, it => { it = Wording { russian: text, meaning: "Yours" } })
       expect seen_by(team.tutor, id).links.size == link_count
     }
 
-    expect team.tutor.send(link_call(stale)) fails e and e.code == "changed_elsewhere"
+    expect team.tutor.send(stale) fails e and e.code == "changed_elsewhere"
   })
 }
 
 test "an admin's old screen can't undo the links that the tutor has made since" {
   play(() => {
     team = Hotel()
-    shown = seen_by(team.admin, team.ann.add("Ваш ключ"))
-    expect team.tutor.send(link_call(shown, skips_first: true)) is :saved
-    expect team.admin.send(link_call(shown)) fails e and e.code == "changed_elsewhere"
-    expect seen_by(team.admin, shown.id).links.size == 1
+    id = team.ann.add("Ваш ключ")
+    stale = link_call(team.saved(), id)
+    team.link(id, [("ваш", "")])
+    expect team.admin.send(stale) fails e and e.code == "changed_elsewhere"
+    expect seen_by(team.admin, id).links.size == 1
   })
 }
 
@@ -202,7 +205,7 @@ test "the tutor can leave out всё and count все" with test_tabs {
   play(() => {
     team = Hotel()
     id = team.ann.add("Всё, все")
-    expect team.tutor.send(link_call(seen_by(team.tutor, id), skips_first: true)) is :saved
+    team.link(id, [("всё", "")])
     tab = team.tutor.open_tab("/phrases/{id}")
     tab.click("Change the links")
     expect tab.value("Word for всё") == "" and tab.value("Word for все") == "все"
@@ -429,7 +432,7 @@ test "if the tutor goes ahead just as a head moves a phrase, one of them has to 
     id = team.placed(team.ann, "Вот один, два, три", 3)
     shown = team.saved()
     agreed = [Overfill { week: 3, count_before: 3, count_after: 4 }]
-    linking = link_call(shown.phrases[0], skips_first: true, agreed: agreed)
+    linking = link_call(shown, shown.phrases[0].id, [("вот", "")], agreed: agreed)
     moving = hotel.move_call(shown, id, 4)
     _ = simulate(only: [], () => tasks.map_index(2, i => {
       if i == 0 { team.tutor.post_call(linking) } else { team.ann.client.post_call(moving) }

@@ -93,7 +93,7 @@ test "an old screen can't place a phrase that has become another, even if both a
     (ann, id) = (team.ann.client, team.linked(team.ann, "Ваш ключ"))
     stale = move_call(team.saved(), id, 2)
     team.ann.reword(id, it => { it = Wording { russian: "Вот ключ", meaning: "The key" } })
-    expect team.tutor.send(hotel.link_call(seen_by(team.tutor, id))) is :saved
+    team.link(id)
     expect ann.send(stale) fails e and e.code == "changed_elsewhere"
   })
 }

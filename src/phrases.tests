@@ -114,8 +114,7 @@ test "changing ё to е changes a phrase's words, and adding a stress mark doesn
     for text in ["Все включено.", "Всё включено."] {
       team.ann.reword(id, it => { it.russian = text })
       expect seen_by(team.tutor, id).links.is_empty()
-      linking = hotel.link_call(seen_by(team.tutor, id), known: team.saved().words)
-      expect team.tutor.send(linking) is :saved
+      team.link(id)
     }
   })
 }

@@ -1,10 +1,8 @@
 import server/scenarios
-import ../share/russian
 import ./account { joined }
 import ./full_weeks { FullWeeks }
-import ./hotel { Head, agree_call, link_call, seen_by, send_call }
+import ./hotel { Head, agree_call, seen_by, send_call }
 import ./phrases
-import ./linking { Choice, Subject }
 import ./main { play }
 import ./proposal_list { OpenProposal }
 import ./rows { Settings }
@@ -184,24 +182,13 @@ test "an agreement outlasts a move that leaves the same words changing" {
   })
 }
 
-// The tutor links «Вот ваш ключ» again, with its last word or without.
-fn count_key(course: FullWeeks, is_counted: Bool) {
-  phrase = seen_by(course.team.tutor, course.room_key)
-  subject = Subject { id: phrase.id, russian: phrase.wording.russian, links: phrase.links }
-  var choices = russian.forms(phrase.wording.russian)
-    .map(form => Choice { form, spelling: form, meaning: none })
-
-  if not is_counted { choices[2].spelling = none }
-  expect course.team.tutor.send(Server.linking.link(Seen.of(subject), choices, [])) is :saved
-}
-
 test "a department is asked again once other words would change, and an old screen is refused" {
   play(() => {
     course = FullWeeks()
     id = course.propose_swap()
     expect not course.agree(course.desk, id)
     stale = agree_call(course.open(id))
-    count_key(course, false)
+    course.team.link(course.room_key, [("ключ", "")])
     expect course.awaited(id) == ["Front Office", "Restaurant"]
     expect course.restaurant.client.send(stale) fails e and e.code == "changed_elsewhere"
     expect not course.agree(course.restaurant, id) and course.places() == [1, 1, 2, 2, 0]
@@ -214,9 +201,9 @@ test "an agreement counts again if the words go back to those that it was given 
     course = FullWeeks()
     id = course.propose_swap()
     expect not course.agree(course.desk, id)
-    count_key(course, false)
+    course.team.link(course.room_key, [("ключ", "")])
     expect not course.agree(course.restaurant, id)
-    count_key(course, true)
+    course.team.link(course.room_key)
     expect course.awaited(id) == ["Restaurant"] and course.places() == [1, 1, 2, 2, 0]
     expect course.agree(course.restaurant, id)
   })
@@ -375,7 +362,7 @@ test "a proposal stays open through new links, a new meaning, a move to nowhere 
     course = FullWeeks()
     FullWeeks { team, spa, robe, .. } = course
     id = course.ask_spa()
-    expect team.tutor.send(link_call(seen_by(team.tutor, robe), skips_first: true)) is :saved
+    team.link(robe, [("вот", "")])
     spa.reword(robe, it => { it.meaning = "Another meaning" })
     spa.move(robe, 1)
     team.set(Settings { limit: 1, week_count: 3 })

@@ -2,7 +2,7 @@
 import calls { Seen }
 import test_tabs { BrowserTab, css }
 import server/scenarios { kill, start }
-import ./hotel { Hotel, link_call, seen_by }
+import ./hotel { Hotel, seen_by }
 import ./main { play }
 import ./phrases
 import ./vocabulary
@@ -10,12 +10,6 @@ import ./vocabulary
 with scenarios, test_tabs
 
 const lock = "замок (дверной)"
-
-// Links each form to the word that's spelled like it, apart from this one.
-fn link(team: Hotel, id: Str, form: Str, spelling: Str) {
-  spellings = Map.of([form], it => (Text(it), Text(spelling)))
-  expect team.tutor.send(link_call(seen_by(team.tutor, id), spellings: spellings)) is :saved
-}
 
 fn delete(team: Hotel, spelling: Str) {
   team.tutor.send(Server.vocabulary.delete(Seen.of(team.word(spelling))))
@@ -30,7 +24,7 @@ test "a reworded phrase is unlinked, but its form begins with its own word for �
     team = Hotel()
     castle = team.linked(team.bo, "Это замок")
     id = team.ann.add("Замок сломан")
-    link(team, id, "замок", lock)
+    team.link(id, [("замок", lock)])
     team.ann.reword(id, it => { it.russian = "Ваш замок сломан" })
     expect team.ann.move(id, 1) fails e
       and e.message == "The tutor has to link this phrase before it can go in a week."
@@ -49,7 +43,7 @@ test "дети begins as ребёнок after two rewordings and a restart, unti
   play(() => {
     team = Hotel()
     id = team.ann.add("Где дети?")
-    link(team, id, "дети", "ребёнок")
+    team.link(id, [("дети", "ребёнок")])
     _ = team.linked(team.bo, "Вот малыш")
     for text in ["Где ваши дети?", "Где же ваши дети?"] {
       team.ann.reword(id, it => { it.russian = text })
@@ -75,7 +69,7 @@ test "what's remembered of a phrase goes once it's linked again, or deleted" {
     team.ann.reword(id, it => { it.russian = "Сломан замок" })
     expect team.saved().former_links.keys() == [id]
     if each(true, false) {
-      link(team, id, "замок", lock)
+      team.link(id, [("замок", lock)])
     } else {
       team.ann.client.send(Server.phrases.delete(Seen.of(seen_by(team.ann.client, id))))
     }
@@ -117,9 +111,7 @@ fn take_step(team: Hotel, ids: [Text], edit model: List<ModelPhrase>, step: Step
         model[at].last[form] = pool[words[row]]
       }
 
-      shown = seen_by(team.tutor, ids[at])
-      linking = link_call(shown, skips_first: skips_first, spellings: model[at].linked)
-      expect team.tutor.send(linking) is :saved
+      team.link(ids[at], forms.map(form => (copy form, model[at].linked.get(form) else "")))
     }
     :reword(at, wording) => {
       [team.ann, team.bo][at].reword(ids[at], it => { it.russian = wordings[wording] })

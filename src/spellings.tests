@@ -2,7 +2,7 @@
 import test_tabs { css }
 import server/scenarios
 import ./course
-import ./hotel { Hotel, correct_call, link_call, seen_by }
+import ./hotel { Hotel, correct_call, seen_by }
 import ./main { play }
 import ./merge_dialog { confirm, counts, open_merge }
 import ./old_courses { play_stray_stop_course }
@@ -18,18 +18,12 @@ fn with_keys() -> (Hotel, Text) {
   (team, team.ann.add("Ключи"))
 }
 
-fn link_keys(team: Hotel, id: Str, spelling: Str) {
-  spellings = Map.of(["ключи"], form => (Text(form), Text(spelling)))
-  linking = link_call(seen_by(team.tutor, id), spellings: spellings, known: team.saved().words)
-  _ = team.tutor.send(linking)
-}
-
 test "a spelling with a stray sign at either end is refused, whether it's added or corrected" {
   play(() => {
     (team, id) = with_keys()
     (before, robe) = (team.saved(), team.word("халат"))
     for spelling in ["ключ.", "ключ,", "ключ?", `"ключ"`, "-ключ", "ключ)", "халат."] {
-      expect link_keys(team, id, spelling) fails e
+      expect team.link(id, [("ключи", spelling)]) fails e
         and (e.message, e.field) == (refusal, "choices[0].spelling")
       expect team.tutor.send(correct_call(robe, it => { it.spelling = spelling })) fails e
         and (e.message, e.field) == (refusal, "spelling")
@@ -43,7 +37,7 @@ test "a hint, an inner hyphen, a digit and a last stress mark are all accepted" 
   play(() => {
     (team, id) = with_keys()
     for spelling in ["ключ (гаечный)", "по-русски", "5-й", "плачу\u{301}"] {
-      link_keys(team, id, spelling)
+      team.link(id, [("ключи", spelling)])
       expect seen_by(team.tutor, id).word_ids == [team.word(spelling).id]
     }
   })

@@ -47,7 +47,7 @@ test "nothing enters, leaves or changes in a taught week" {
 
     expect team.ann.reword(id, it => { it.note = "At the desk" }) fails e and e.message == refusal
     expect ann.send(Server.phrases.delete(Seen.of(phrase))) fails e and e.message == refusal
-    expect team.tutor.send(link_call(phrase)) fails e and e.message == refusal
+    expect team.link(id) fails e and e.message == refusal
     expect team.placed(team.bo, "Ключ", 1) fails e
       and e.message == "Week 1 has been taught, so it can't be changed."
   })
@@ -183,13 +183,13 @@ type Meanwhile =
 
 // Makes a change to one of the first two weeks, or to the whole course.
 fn happen(team: Hotel, meanwhile: Meanwhile, week: Int) {
-  (id, word) = (team.saved().phrases[week].id, if week == 1 { "номер" } else { "халат" })
+  id = team.saved().phrases[week].id
+  (first_form, word) = if week == 1 { ("ваш", "номер") } else { ("вот", "халат") }
   match meanwhile {
     :add_phrase => _ = team.placed(team.bo, "Вот номер", week)
     :postpone => team.bo.move(id, 3)
     :add_note => team.bo.reword(id, it => { it.note = "At the door" })
-    :relink =>
-      expect team.admin.send(link_call(seen_by(team.admin, id), skips_first: true)) is :saved
+    :relink => expect team.admin.send(link_call(team.saved(), id, [(first_form, "")])) is :saved
     :respell => _ = team.admin.send(correct_call(team.word(word), it => { it.spelling = "другое" }))
     :redefine =>
       _ = team.admin.send(correct_call(team.word(word), it => { it.meaning = "Something else" }))

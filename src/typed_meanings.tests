@@ -4,7 +4,7 @@ import calls { Seen }
 import tasks
 import test_tabs { BrowserTab, css, in_row }
 import server/scenarios { wait }
-import ./hotel { Hotel, seen_by }
+import ./hotel { Hotel, link_call, seen_by }
 import ./linking { Choice, Subject }
 import ./main { play }
 
@@ -90,8 +90,7 @@ test "a row keeps its new word, even once another phrase has linked its form to 
     (first, second) = (team.ann.add("Дети"), team.bo.add("Где дети?"))
     tab = team.tutor.open_tab("/linking")
     tab.type(in_row("Дети", "Meaning of дети"), "children")
-    spellings = Map.of(["дети"], form => (Text(form), Text("ребёнок")))
-    _ = team.admin.send(hotel.link_call(seen_by(team.admin, second), spellings: spellings))
+    _ = team.admin.send(link_call(team.saved(), second, [("дети", "ребёнок")]))
     wait(15s)
     tab.click("Save the links of Дети")
     expect vocabulary_of(team)[2..] == ["дети: children"]
