@@ -2,7 +2,7 @@
 import test_tabs { BrowserTab, css }
 import server/scenarios
 import ../share/syllabus { Overfill }
-import ./hotel { Hotel, link_call, merge_call }
+import ./hotel { Hotel, charted, link_call, merge_call }
 import ./main { play }
 import ./merge_dialog { confirm, open_merge, shown_phrases, shown_weeks }
 import ./model { FormNumber, Model, ModelLimit, ModelWeek, Position, Step, forms, texts }
@@ -61,7 +61,7 @@ fn expect_offers(tab: BrowserTab, model: Model, at: Int) {
 // Reads the course as the head of phrase `opened` sees it, and then that phrase's dialog.
 fn expect_page(team: Hotel, model: Model, opened: Position) {
   tab = [team.ann, team.bo][opened % 2].client.open_tab("/")
-  expect tab.texts(css(".overview b")) == [1, 2, 3, 4].map(week => "{model.new_in(week)}")
+  expect charted(tab) == [1, 2, 3, 4].map(week => model.new_in(week))
   if model.taught > 0 { tab.click(css(".taught-weeks summary")) }
   for week in 1..=4 {
     expect tab.texts(css("#week-{week} .words li")).sorted() == model.new_words(week)
@@ -152,7 +152,7 @@ test "links overfill a week only once the tutor has agreed to just that, and oth
 
       expect tab.is_visible("Change the links")
       tab.click("Course")
-      expect tab.texts(css(".overview b")) == [1, 2, 3, 4].map(week => "{model.new_in(week)}")
+      expect charted(tab) == [1, 2, 3, 4].map(week => model.new_in(week))
     }
   })
 }

@@ -4,7 +4,7 @@ import test_tabs { css }
 import time
 import server/scenarios { becomes_true }
 import ./account { joined, signed_in }
-import ./hotel { Hotel }
+import ./hotel { Hotel, charted }
 import ./main { play }
 
 with scenarios
@@ -21,7 +21,7 @@ test "each week shows only the words that no earlier week has used" with test_ta
     expect tab.texts(css("#week-3 .phrases li")) == ["Ключ готов Some meaning Free Front Office"]
     expect tab.count(css(".week .status")) == 1
 
-    expect tab.texts(css(".overview b")) == ["4", "2", "0", "0"]
+    expect charted(tab) == [4, 2, 0, 0]
     expect tab.count(css(".overview .slot")) == 16
     expect tab.count(css(".overview .slot.color-1")) == 3
     expect tab.count(css(".overview .slot.color-2")) == 3

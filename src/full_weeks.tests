@@ -77,5 +77,3 @@ pub fn FullWeeks.awaited(self, id: Str) -> List<Text> {
 
 // Each phrase's week, oldest first, with 0 for the waiting list.
 pub fn FullWeeks.places(self) -> List<Int> { @team.saved().phrases.map(it => it.week else 0) }
-
-pub fn FullWeeks.counts(self) -> List<Int> { @team.counts() }

@@ -1,5 +1,10 @@
-// The people in the scenes, and shortcuts for what they do.
+// The people in the scenes, and one helper for each thing that they do.
+//
+// A method of Hotel or Head does that thing now, as the tutor or as that head. A function such as
+// `move_call` only builds the call, from what a page is showing. Use that to send it as someone
+// else, from a screen that has been overtaken, or in a race.
 import calls { Edit, ExportCall, Seen }
+import test_tabs { BrowserTab, css }
 import server/scenarios { TestClient }
 import ../share/outlook
 import ../share/russian
@@ -42,7 +47,7 @@ pub fn Hotel.word(self, spelling: Str) -> Word {
   @saved().words.first_where(it => it.spelling == spelling) else panic("there's no such word")
 }
 
-// How many new words each week has.
+// How many new words each week has, going by the phrases that the server has saved.
 pub fn Hotel.counts(self) -> List<Int> {
   saved = @saved()
   var known = Set<Text>(), counts = List<Int>()
@@ -56,6 +61,11 @@ pub fn Hotel.counts(self) -> List<Int> {
   }
 
   counts
+}
+
+// The count that a screen of the course shows over each week's column.
+pub fn charted(tab: BrowserTab) -> List<Int> {
+  tab.texts(css(".overview b")).map(text => text.to_int() else panic("it isn't a count"))
 }
 
 // The course as this person's page has it now.

@@ -2,7 +2,7 @@ import tasks
 import test_tabs { BrowserTab, css }
 import server/scenarios
 import ./account { joined }
-import ./hotel { Hotel, course_for, link_call, seen_by }
+import ./hotel { Hotel, charted, course_for, link_call, seen_by }
 import ./main { play }
 import ./rows { Settings, Wording }
 
@@ -166,7 +166,7 @@ test "relinking a placed phrase changes its week's count" with test_tabs {
     tab.click("Change the links")
     expect tab.value("Word for вот") == "" and tab.value("Word for ключ") == "ключ"
     tab.click("Course")
-    expect tab.texts(css(".overview b")) == ["3", "3", "0", "0"]
+    expect charted(tab) == [3, 3, 0, 0]
   })
 }
 
@@ -296,8 +296,6 @@ fn clear(team: Hotel, form: Str) -> BrowserTab {
   tab
 }
 
-fn counts(team: Hotel) -> List<Text> { team.admin.open_tab("/").texts(css(".overview b"))[..3] }
-
 const save = "Save the links of Вот ваш ключ"
 
 test "the tutor is shown the week that new links would overfill, and may cancel or go ahead"
@@ -312,13 +310,14 @@ test "the tutor is shown the week that new links would overfill, and may cancel 
     expect tab.has_text(css("dialog"), "Week 2 would go from 3 to 4 new words.")
 
     tab.click(css("dialog button", text: "Cancel"))
-    expect team.saved() == before and counts(team) == ["3", "3", "0"]
+    expect team.saved() == before and charted(team.admin.open_tab("/")) == [3, 3, 0, 0]
     expect tab.value("Word for ваш") == "" and tab.value("Word for ключ") == "ключик"
     expect tab.value("Meaning of ключ") == "little key"
 
     tab.click(save)
     tab.click("Save anyway")
-    expect counts(team) == ["2", "4", "0"] and tab.has_text(css("tbody"), "little key")
+    expect charted(team.admin.open_tab("/")) == [2, 4, 0, 0]
+      and tab.has_text(css("tbody"), "little key")
   })
 }
 
@@ -326,7 +325,7 @@ test "links that overfill nothing are saved at once" with test_tabs {
   play(() => {
     team = two_full_weeks()
     clear(team, "вот").click(save)
-    expect counts(team) == ["2", "3", "0"]
+    expect charted(team.admin.open_tab("/")) == [2, 3, 0, 0]
   })
 }
 
@@ -354,10 +353,11 @@ test "if the overfilled week changes while the tutor is asked, they're asked aga
     scenarios.wait(each(0s, 15s))  // The page may or may not have heard of that.
 
     tab.click("Save anyway")
-    expect counts(team) == ["3", "0", "3"] and not tab.has_text(css("dialog"), "Week 2")
+    expect charted(team.admin.open_tab("/")) == [3, 0, 3, 0]
+      and not tab.has_text(css("dialog"), "Week 2")
     expect tab.has_text(css("dialog"), "Week 3 would go from 3 to 4 new words.")
     tab.click("Save anyway")
-    expect counts(team) == ["2", "0", "4"]
+    expect charted(team.admin.open_tab("/")) == [2, 0, 4, 0]
   })
 }
 
@@ -373,9 +373,10 @@ test "and so they are if its count has changed, or it no longer overfills" with 
 
     team.set(Settings { limit: 5, week_count: 4 })
     tab.click("Save anyway")
-    expect counts(team) == ["3", "4", "0"] and tab.has_text(css("dialog"), "overfill no week")
+    expect charted(team.admin.open_tab("/")) == [3, 4, 0, 0]
+      and tab.has_text(css("dialog"), "overfill no week")
     tab.click("Save")
-    expect counts(team) == ["2", "5", "0"]
+    expect charted(team.admin.open_tab("/")) == [2, 5, 0, 0]
   })
 }
 
@@ -410,7 +411,7 @@ test "the tutor is asked once, and the links are saved, whatever the network doe
   play(() => {
     team = two_full_weeks()
     (tab, trouble) = (clear(team, "ваш"), each(0..3))
-    for (button, expected) in [(save, "3 3 0"), ("Save anyway", "2 4 0")] {
+    for (button, expected) in [(save, [3, 3, 0, 0]), ("Save anyway", [2, 4, 0, 0])] {
       tab.set_network(match trouble {
         0 => :lost_request(1)
         1 => :lost_reply(1)
@@ -419,7 +420,7 @@ test "the tutor is asked once, and the links are saved, whatever the network doe
 
       tab.click(button)
       scenarios.wait(45s)
-      expect counts(team).join(" ") == expected
+      expect charted(team.admin.open_tab("/")) == expected
     }
 
     expect tab.count(css("dialog")) == 0 and tab.is_visible("Change the links")

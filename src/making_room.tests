@@ -4,7 +4,7 @@ import server/scenarios { becomes_true }
 import ./account { joined }
 import ./against_model { follow }
 import ./full_weeks { FullWeeks }
-import ./hotel { Hotel }
+import ./hotel { Hotel, charted }
 import ./main { play }
 import ./model { Model, ModelLimit, ModelWeek, Step, texts }
 import ./rows { Settings }
@@ -35,8 +35,7 @@ test "a head is offered their own phrase first, and sending that makes both move
     tab.click("To week 3: Вот ваш ключ")
     tab.click("Send")
     tab.click("Course")
-    expect tab.texts(css(".overview b")) == ["4", "4", "1", "0"]
-      and course.places() == [1, 3, 2, 2, 1]
+    expect charted(tab) == [4, 4, 1, 0] and course.places() == [1, 3, 2, 2, 1]
   })
 }
 
@@ -60,8 +59,7 @@ test "the tutor mends an overfilled week, from the course or from the week's own
     ann.click("Move Вот ваш ключ")
     ann.click(css(".destinations button", showing: "Week 3"))
     ann.click("Postpone to week 3")
-    expect ann.texts(css(".overview b")) == ["2", "5", "1", "0"]
-      and ann.is_visible("Make room in week 2")
+    expect charted(ann) == [2, 5, 1, 0] and ann.is_visible("Make room in week 2")
 
     address = each("/", "/weeks/2")
     expect not joined("cy").open_tab(address).has_text(css("main"), "Make room")
@@ -72,7 +70,7 @@ test "the tutor mends an overfilled week, from the course or from the week's own
     tab.click("To week 1: Ещё кофе")
     tab.click("Send")
     expect course.agree(course.restaurant, course.listed().open[0].id)
-    expect course.counts() == [4, 3, 1, 0]
+    expect course.team.counts() == [4, 3, 1, 0]
   })
 }
 

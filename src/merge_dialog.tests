@@ -3,7 +3,7 @@
 import test_tabs { BrowserTab, css }
 import server/scenarios { TestClient }
 import ./account { joined }
-import ./hotel { correct_call }
+import ./hotel { charted, correct_call }
 import ./main { play }
 import ./rows { Settings }
 import ./two_towels { TwoTowels }
@@ -33,12 +33,6 @@ fn can_confirm(tab: BrowserTab) -> Bool { not tab.is_disabled(css("dialog button
 pub fn shown_phrases(tab: BrowserTab) -> List<Text> { tab.texts(css("dialog .phrases [lang=ru]")) }
 pub fn shown_weeks(tab: BrowserTab) -> List<Text> { tab.texts(css("dialog .consequences li")) }
 
-// Goes to the course, and reads each week's count.
-pub fn counts(tab: BrowserTab) -> Text {
-  tab.click("Course")
-  tab.texts(css(".overview b")).join(" ")
-}
-
 fn status(tab: BrowserTab, phrase: Str) -> Text {
   row = tab.texts(css(".waiting .phrase a")).find(phrase) else panic("it isn't waiting")
   tab.texts(css(".waiting .status"))[row]
@@ -66,7 +60,8 @@ test "the tutor keeps полотенце, and the weeks, the waiting list and th
     confirm(tab)
     expect tab.count(css("dialog")) == 0
     expect word_rows(tab, "полотенц") == ["полотенце polotentse polotentse Spa Week 1 4"]
-    expect counts(tab) == "4 2 2 0" and status(tab, "Вот полотенца") == "Free from week 1"
+    tab.click("Course")
+    expect charted(tab) == [4, 2, 2, 0] and status(tab, "Вот полотенца") == "Free from week 1"
     tab.visit("/weeks/2/practice")
     expect tab.is_visible("3 cards to go")  // вам, нужны and the phrase
 
@@ -86,7 +81,8 @@ test "the tutor keeps полотенца instead, which week 1 then teaches" {
     expect shown_phrases(tab) == ["Вот полотенце", "Ваш ключ, ваше полотенце"]
     expect shown_weeks(tab) == ["Week 2 3 → 2 new words"]
     confirm(tab)
-    expect counts(tab) == "4 2 2 0"
+    tab.click("Course")
+    expect charted(tab) == [4, 2, 2, 0]
     tab.visit("/weeks/1")
     expect tab.texts(css(".word-cards [lang=ru]")) == ["вот", "полотенца", "ваш", "ключ"]
     expect tab.texts(css(".sheet-phrases [lang=ru]")) == ["Вот ваш ключ", "Вот полотенце"]
@@ -107,7 +103,8 @@ test "an admin merges ваш and ваше, which changes no count and frees a ph
     expect shown_phrases(tab) == [phrase]
     expect shown_weeks(tab) == ["No week's count would change."]
     confirm(tab)
-    expect counts(tab) == "4 3 2 0" and status(tab, phrase) == "Free from week 1"
+    tab.click("Course")
+    expect charted(tab) == [4, 3, 2, 0] and status(tab, phrase) == "Free from week 1"
     tab.click(phrase)
     expect tab.texts(css("tbody [lang=ru]")) == ["ваш", "ключ", "полотенце"]
   })
@@ -134,7 +131,8 @@ test "if a phrase moves while the merge is shown, it's refused, and the tutor se
     expect tab.has_text(css("dialog .form-error"), "changed") and team.saved() == before
     expect shown_weeks(tab) == ["Week 4 2 → 1 new word"]
     confirm(tab)
-    expect counts(tab) == "4 0 3 1"
+    tab.click("Course")
+    expect charted(tab) == [4, 0, 3, 1]
   })
 }
 
@@ -155,7 +153,8 @@ test "a correction to a spelling that's taken points to a merge, which a low lim
     expect shown_weeks(tab) == ["Week 3 2 → 1 new word"]
     confirm(tab)
     expect word_rows(tab, "нужн") == ["нужна nujna nujna Housekeeping Week 2 2"]
-    expect counts(tab) == "4 3 1 0"
+    tab.click("Course")
+    expect charted(tab) == [4, 3, 1, 0]
   })
 }
 
@@ -196,7 +195,8 @@ test "the dialog says that a taught word has to be kept, and merges once it is" 
     expect not can_confirm(tab)
     tab.click("Keep полотенце")
     confirm(tab)
-    expect counts(tab) == "4 2 2 0"
+    tab.click("Course")
+    expect charted(tab) == [4, 2, 2, 0]
   })
 }
 
@@ -246,6 +246,8 @@ test "a merge is made, and the dialog closes, whatever the network does" {
 
     confirm(tab)
     scenarios.wait(45s)
-    expect tab.count(css("dialog")) == 0 and counts(tab) == "4 2 2 0"
+    expect tab.count(css("dialog")) == 0
+    tab.click("Course")
+    expect charted(tab) == [4, 2, 2, 0]
   })
 }

@@ -10,7 +10,7 @@ import ./two_towels { TwoTowels }
 
 with scenarios
 
-fn counts_in(shown: Merge) -> List<(Int, Int, Int)> {
+fn tallies_of(shown: Merge) -> List<(Int, Int, Int)> {
   shown.tallies.map(it => (it.week, it.count_before, it.count_after))
 }
 
@@ -21,7 +21,7 @@ test "a preview changes nothing, and confirming it changes just the other word a
     shown = team.preview_merge("полотенце", "полотенца")
     expect shown.phrases.map(it => (it.russian[..], it.week else 0))
       == [("Вам нужны полотенца", 2), ("Вот полотенца", 0)]
-    expect counts_in(shown) == [(2, 3, 2)]
+    expect tallies_of(shown) == [(2, 3, 2)]
     expect team.saved() == before and team.counts() == [4, 3, 2, 0]
 
     team.tutor.send(merge_call(shown))
@@ -40,7 +40,7 @@ test "a phrase that had both words keeps both forms, and counts the word once" {
   play(() => {
     TwoTowels { team, spa, .. } = TwoTowels()
     id = team.placed(spa, "Чай, чаю", 4)
-    expect counts_in(team.preview_merge("чай", "чаю")) == [(4, 2, 1)]
+    expect tallies_of(team.preview_merge("чай", "чаю")) == [(4, 2, 1)]
     team.merge("чай", "чаю")
     (phrase, tea) = (seen_by(team.tutor, id), team.word("чай").id)
     expect phrase.links == [Link { form: "чай", word_id: tea }, Link { form: "чаю", word_id: tea }]

@@ -2,7 +2,7 @@ import tasks
 import test_tabs { BrowserTab, css }
 import server/scenarios { becomes_true, wait }
 import ./account { joined }
-import ./hotel { Hotel, move_call, seen_by }
+import ./hotel { Hotel, charted, move_call, seen_by }
 import ./main { play }
 import ./phrases
 import ./rows { Settings, Wording }
@@ -146,7 +146,7 @@ test "postponing a phrase reveals the later weeks that would have to teach its w
     ]
 
     tab.click("Postpone to week 4")
-    expect tab.texts(css(".overview b")) == ["2", "3", "1", "0"] and tab.count(css("dialog")) == 0
+    expect charted(tab) == [2, 3, 1, 0] and tab.count(css("dialog")) == 0
     expect tab.texts(css(".free-phrases .status")) == ["Free from week 2", "Free from week 3"]
     expect tab.texts(css(".recent-moves p"))[..3] == [
       "Ann moved «Вот ваш ключ» from week 1 to week 4.",
@@ -190,7 +190,7 @@ test "a head is shown what each week would cost, and can't choose a full one" wi
       == ["Week 2 would teach 2 → 4 new words счёт спасибо"]
     expect tab.count(css("dialog .danger")) == 0
     tab.click("Place in week 2")
-    expect tab.texts(css(".overview b")) == ["4", "4", "0", "0"]
+    expect charted(tab) == [4, 4, 0, 0]
   })
 }
 
@@ -206,7 +206,7 @@ test "bringing a phrase forward takes its words from the later weeks" with test_
       "Week 4 would no longer teach 1 → 0 new words счёт",
     ]
     tab.click("Bring forward to week 2")
-    expect tab.texts(css(".overview b")) == ["4", "3", "0", "0"]
+    expect charted(tab) == [4, 3, 0, 0]
     expect tab.count(css(".recent-moves .warning")) == 0
   })
 }
@@ -262,7 +262,7 @@ test "a postponement that overfills another week warns of that, and isn't sugges
 
     tab.click(week_button("Week 3"))
     tab.click("Postpone to week 3")
-    expect tab.texts(css(".overview b")) == ["0", "4", "0", "0"]
+    expect charted(tab) == [0, 4, 0, 0]
   })
 }
 
@@ -304,7 +304,7 @@ test "if a move's effects change while a head is reading them, the first press i
     tab.click("Postpone until later")
     expect tab.has_text(css("dialog"), "changed") and tab.is_visible("Postpone until later")
     tab.click("Postpone until later")
-    expect tab.texts(css(".overview b")) == ["4", "1", "0", "1"]
+    expect charted(tab) == [4, 1, 0, 1]
   })
 }
 
@@ -332,6 +332,6 @@ test "a move goes through without a complaint, whatever the network does" with t
     tab.click("Postpone to week 2")
     wait(45s)
     expect tab.count(css("dialog")) == 0 and not tab.has_text(css("body"), "changed")
-    expect tab.texts(css(".overview b")) == ["2", "4", "0", "0"]
+    expect charted(tab) == [2, 4, 0, 0]
   })
 }

@@ -5,7 +5,7 @@ import server/scenarios { TestClient, becomes_true, wait }
 import ./account { joined }
 import ./departments
 import ./full_weeks { FullWeeks }
-import ./hotel { Hotel, seen_by, send_call }
+import ./hotel { Hotel, charted, seen_by, send_call }
 import ./main { play }
 import ./old_courses { play_old_course }
 import ./phrases
@@ -72,7 +72,7 @@ test "the link counts for the head who has still to agree, and their agreement m
     expect link_text(tab) == "Proposals" and tab.is_visible("Agreed, and the moves are made.")
     expect tab.texts(css(".ending")) == ["Its moves were made, as agreed by Ann, Sema."]
     tab.click("Course")
-    expect tab.texts(css(".overview b")) == ["4", "4", "1", "0"]
+    expect charted(tab) == [4, 4, 1, 0]
     expect tab.texts(css(".recent-moves p"))[..2]
       == ["Sema moved «Вот халат» from week 1 to week 3.", "Ann moved «Ваш паспорт» to week 1."]
     expect tab.count(css(".recent-moves small"), showing: "as part of a proposal") == 2
@@ -108,7 +108,7 @@ test "a proposal that has stopped fitting says where, until the limit is raised"
     course.team.set(Settings { limit: 5, week_count: 4 })
     expect becomes_true(15s, () => tab.is_enabled("Agree"))
     tab.click("Agree")
-    expect course.counts() == [4, 4, 5, 0]
+    expect course.team.counts() == [4, 4, 5, 0]
   })
 }
 
@@ -156,7 +156,7 @@ test "an agreement goes through once and without a complaint, whatever the netwo
     tab.set_network(each(:lost_request(1), :lost_reply(1), :repeat(5s)))
     tab.click("Agree")
     wait(45s)
-    expect not tab.has_text(css("body"), "has closed") and course.counts() == [4, 4, 1, 0]
+    expect not tab.has_text(css("body"), "has closed") and course.team.counts() == [4, 4, 1, 0]
   })
 }
 
@@ -170,7 +170,7 @@ test "a course that an older build saved keeps its recent moves, and takes a pro
       (shown.phrases[1].id, 3),
     ])).is_made
     tab.click("Course")
-    expect becomes_true(15s, () => tab.texts(css(".overview b"))[..3] == ["0", "3", "4"])
+    expect becomes_true(15s, () => charted(tab)[..3] == [0, 3, 4])
     expect admin.send(Server.moves.recent()).map(it => it.is_proposed) == [true, true, false, false]
   })
 }

@@ -25,7 +25,7 @@ test "a proposal is listed with what it would do, and nothing moves" {
   play(() => {
     course = FullWeeks()
     before = course.team.saved()
-    expect course.counts() == [4, 4, 0, 0]
+    expect course.team.counts() == [4, 4, 0, 0]
     (asked, swap) = (course.ask_spa(), course.propose_swap())
     expect course.team.saved() == before
     expect course.listed().open.map(it => it.id) == [swap, asked]
@@ -104,7 +104,7 @@ test "a proposal that takes any week over the limit can't be sent, though that m
     expect course.propose(course.desk.client, [(course.room_key, 3)]) fails e
       and e.message == "Week 2 would have 5 new words, and the limit is 4."
     course.desk.move(course.room_key, 3)
-    expect course.counts() == [2, 5, 1, 0]
+    expect course.team.counts() == [2, 5, 1, 0]
 
     // Week 2 may stay as far over as it is.
     expect refusal(course, [(course.passport, 4)]) == ""
@@ -146,7 +146,7 @@ test "a proposal of only the sender's phrases is made on sending" {
   play(() => {
     course = FullWeeks()
     id = course.propose(course.desk.client, [(course.passport, 1), (course.room_key, 3)])
-    expect course.counts() == [4, 4, 1, 0] and course.places() == [1, 3, 2, 2, 1]
+    expect course.team.counts() == [4, 4, 1, 0] and course.places() == [1, 3, 2, 2, 1]
     expect course.ending(id) == "Its moves were made, as agreed by Ann."
   })
 }
@@ -164,7 +164,7 @@ test "only a head of the department can agree, and the last agreement makes all 
     expect desk.client.send(call) fails e and e.message == "Your department has already agreed."
     expect course.places() == [1, 1, 2, 2, 0]
     expect course.agree(spa, id)
-    expect course.counts() == [4, 4, 1, 0] and course.places() == [3, 1, 2, 2, 1]
+    expect course.team.counts() == [4, 4, 1, 0] and course.places() == [3, 1, 2, 2, 1]
     expect movers(course)[..2] == ["Sema: Вот халат", "Ann: Ваш паспорт"]
     expect course.ending(id) == "Its moves were made, as agreed by Ann, Sema."
     expect spa.client.send(call) fails e and e.message == "That proposal has closed."
@@ -178,7 +178,7 @@ test "an agreement outlasts a move that leaves the same words changing" {
     expect not course.agree(course.desk, id) and course.places() == [1, 1, 2, 2, 0]
     course.desk.move(course.passport, 3)
     expect course.awaited(id) == ["Restaurant"]
-    expect course.agree(course.restaurant, id) and course.counts() == [4, 4, 1, 0]
+    expect course.agree(course.restaurant, id) and course.team.counts() == [4, 4, 1, 0]
   })
 }
 
@@ -192,7 +192,7 @@ test "a department is asked again once other words would change, and an old scre
     expect course.awaited(id) == ["Front Office", "Restaurant"]
     expect course.restaurant.client.send(stale) fails e and e.code == "changed_elsewhere"
     expect not course.agree(course.restaurant, id) and course.places() == [1, 1, 2, 2, 0]
-    expect course.agree(course.desk, id) and course.counts() == [4, 3, 0, 0]
+    expect course.agree(course.desk, id) and course.team.counts() == [4, 3, 0, 0]
   })
 }
 
@@ -254,7 +254,7 @@ test "a proposal reserves no room, and nobody can agree while it doesn't fit" {
       and e.message == "Week 3 would have 5 new words, and the limit is 4."
     expect course.awaited(id) == ["Spa"]
     course.team.set(Settings { limit: 5, week_count: 4 })
-    expect course.agree(course.spa, id) and course.counts() == [4, 4, 5, 0]
+    expect course.agree(course.spa, id) and course.team.counts() == [4, 4, 5, 0]
   })
 }
 

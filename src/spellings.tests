@@ -2,9 +2,9 @@
 import test_tabs { css }
 import server/scenarios
 import ./course
-import ./hotel { Hotel, correct_call, seen_by }
+import ./hotel { Hotel, charted, correct_call, seen_by }
 import ./main { play }
-import ./merge_dialog { confirm, counts, open_merge }
+import ./merge_dialog { confirm, open_merge }
 import ./old_courses { play_stray_stop_course }
 
 with scenarios, test_tabs
@@ -61,7 +61,7 @@ test "the tutor's form says why a full stop is refused, and ignores a space" {
 test "a word that was saved with a full stop can be linked to, given another meaning and merged" {
   play_stray_stop_course(admin => {
     (before, tab) = (admin.send(Server.course.get()), admin.open_tab("/"))
-    expect counts(tab) == "2 1 0 0 0 0 0 0"
+    expect charted(tab) == [2, 1, 0, 0, 0, 0, 0, 0]
     tab.click("Ключи")
     tab.click("Change the links")
     expect tab.value("Word for ключи") == "ключ."
@@ -77,6 +77,7 @@ test "a word that was saved with a full stop can be linked to, given another mea
 
     merging = open_merge(admin, "ключ", "ключ.")
     confirm(merging)
-    expect counts(merging) == "2 0 0 0 0 0 0 0"
+    merging.click("Course")
+    expect charted(merging) == [2, 0, 0, 0, 0, 0, 0, 0]
   })
 }
