@@ -48,7 +48,7 @@ test "a pasted word that has a soft hyphen or a non-breaking one is still that w
   })
 }
 
-test "such a word is marked where it's new" with test_tabs {
+test "a word that has a non-breaking hyphen is marked where it's new" with test_tabs {
   play(() => {
     team = Hotel()
     _ = team.placed(team.ann, "Говорите по\u{2011}русски", 1)
@@ -329,7 +329,8 @@ test "links that overfill nothing are saved at once" with test_tabs {
   })
 }
 
-test "the phrase's own week is shown too, if it would go further over the limit" with test_tabs {
+test "the tutor is warned if links would take the phrase's own week further over the limit"
+    with test_tabs {
   play(() => {
     team = two_full_weeks()
     team.set(Settings { limit: 1, week_count: 4 })
@@ -361,7 +362,8 @@ test "if the overfilled week changes while the tutor is asked, they're asked aga
   })
 }
 
-test "and so they are if its count has changed, or it no longer overfills" with test_tabs {
+test "the tutor is asked again if the overfilled week's count has changed, or it now fits"
+    with test_tabs {
   play(() => {
     team = two_full_weeks()
     tab = clear(team, "ваш")
@@ -380,7 +382,7 @@ test "and so they are if its count has changed, or it no longer overfills" with 
   })
 }
 
-test "the tutor is shown every such week, and going ahead can't undo an admin's links meanwhile"
+test "the tutor is shown every overfilled week, and going ahead can't undo an admin's links"
     with test_tabs {
   play(() => {
     team = two_full_weeks()

@@ -71,7 +71,7 @@ test "the tutor keeps полотенце, and the weeks, the waiting list and th
   })
 }
 
-test "the tutor keeps полотенца instead, which week 1 then teaches" {
+test "the tutor merges полотенце into полотенца, which week 1 then teaches" {
   play(() => {
     tab = TwoTowels().team.tutor.open_tab("/words")
     pick(tab, "полотенце", "полотенца")

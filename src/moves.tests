@@ -266,7 +266,8 @@ test "a postponement that overfills another week warns of that, and isn't sugges
   })
 }
 
-test "with a higher limit, the same postponement is free" with test_tabs {
+test "a postponement is free if the week that takes over its words has room for them"
+    with test_tabs {
   play(() => {
     tab = leaned_on(4)
     expect tab.texts(css(".destinations [aria-pressed=true]")) == ["Week 2 +2 words"]

@@ -137,7 +137,8 @@ test "a stress that's typed as a separate sign is refused, and a real stress mar
 
 // ## Through the page
 
-test "a phrase that was saved with that sign opens, and its meaning can be changed" with test_tabs {
+test "a phrase that was saved with a separate stress sign opens, and its meaning can be changed"
+    with test_tabs {
   play_old_course(admin => {
     tab = admin.open_tab("/")
     tab.click("Пожа\u{b4}луйста")

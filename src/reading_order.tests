@@ -51,7 +51,7 @@ test "a move's button comes after all its effects, in any window and any length 
   })
 }
 
-test "so do the buttons that send a proposal and agree to one" {
+test "the buttons that send a proposal and agree to one come after all its effects" {
   set_time_limit(2m)
   play(() => {
     course = FullWeeks()

@@ -155,7 +155,8 @@ test "a phrase that arrives while the tutor is confirming isn't locked in unseen
   })
 }
 
-test "nor is a word that an admin changes meanwhile" with test_tabs {
+test "a word that an admin changes while the tutor is confirming isn't locked in unseen"
+    with test_tabs {
   play(() => {
     team = Hotel.with_plan()
     tab = team.tutor.open_tab("/weeks/1")

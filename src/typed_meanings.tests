@@ -74,7 +74,7 @@ test "a new word that has just been given another meaning is refused, until the 
   })
 }
 
-test "if it has been given the same meaning, the two are one word, and it's saved at once" {
+test "a new word that has just been given the same meaning is that word, and is saved at once" {
   play(() => {
     team = Hotel()
     tab = fill_in(team, "castle ")

@@ -41,7 +41,7 @@ test "an accented Latin letter can't put a word in the vocabulary twice" {
   })
 }
 
-test "nor can a Greek letter, another language's Cyrillic or a dash" {
+test "a Greek letter, another language's Cyrillic or a dash can't put a word in the vocabulary twice" {
   play(() => {
     team = Hotel()
     _ = team.linked(team.ann, "Ваш номер по-русски")
