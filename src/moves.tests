@@ -2,7 +2,7 @@ import tasks
 import test_tabs { BrowserTab, css }
 import server/scenarios { becomes_true, wait }
 import ./account { joined }
-import ./hotel { Hotel, charted, move_call, seen_by }
+import ./hotel { Hotel, charted, move_call, new_head, seen_by }
 import ./main { play }
 import ./phrases
 import ./rows { Settings, Wording }
@@ -290,6 +290,33 @@ test "a button names up to three weeks that it would overfill, and counts any mo
     expect tab.texts(css(".destinations .warning")) == ["Overfills 4 weeks", "Overfills 4 weeks"]
     team.bo.move(team.saved().phrases[2].id, none)
     expect becomes_true(15s, () => tab.has_text(week_button("Later"), "Overfills weeks 2, 4, 5"))
+  })
+}
+
+test "a phrase can be postponed under a lowered limit, though that overfills two weeks"
+    with test_tabs {
+  play(() => {
+    team = Hotel()
+    team.set(Settings { limit: 2 })
+    _ = team.placed(team.ann, "Ваш ключ", 1)
+    _ = team.placed(new_head(team.admin, "Remzi", "Restaurant"), "Ключ, стол, кофе", 2)
+    _ = team.placed(new_head(team.admin, "Sema", "Spa"), "Ваш халат готов", 3)
+    team.set(Settings { limit: 1 })
+    tab = team.ann.client.open_tab("/")
+    tab.click("Move Ваш ключ")
+    expect tab.texts(css(".destinations button"))
+      == ["Week 1 It's here now", "Week 2 No room", "Week 3 No room"]
+        + [4, 5, 6, 7, 8].map(week => "Week {week} Overfills weeks 2, 3")
+        + ["Later Waiting list Overfills weeks 2, 3"]
+
+    tab.click(week_button("Week 4"))
+    expect tab.texts(css(".consequences > li > .row:first-child")) == [
+      "Week 1 would no longer teach 2 → 0 new words",
+      "Week 2 would have to teach 2 → 3 new words 2 over the limit",
+      "Week 3 would have to teach 2 → 3 new words 2 over the limit",
+    ]
+    tab.click("Postpone to week 4")
+    expect charted(tab)[..4] == [0, 3, 3, 0]
   })
 }
 

@@ -2,7 +2,7 @@
 import calls { Seen }
 import test_tabs { BrowserTab, css }
 import server/scenarios { kill, start }
-import ./hotel { Hotel, seen_by }
+import ./hotel { Hotel, correct_call, seen_by }
 import ./main { play }
 import ./phrases
 import ./vocabulary
@@ -59,6 +59,24 @@ test "дети begins as ребёнок after two rewordings and a restart, unti
     tab.reload()
     expect suggested(tab, ["дети"]) == [if is_merged { "малыш" } else { "дети" }]
     expect tab.is_visible("Meaning of дети") != is_merged
+  })
+}
+
+test "a reworded phrase's form begins with its word as that has since been corrected" {
+  play(() => {
+    team = Hotel()
+    id = team.ann.add("Где дети?")
+    tab = team.tutor.open_tab("/linking")
+    tab.type("Meaning of где", "where")
+    tab.type("Word for дети", "ребёнка")
+    tab.type("Meaning of дети", "child")
+    tab.click("Save the links of Где дети?")
+    team.ann.reword(id, it => { it.russian = "Где ваши дети?" })
+    _ = team.tutor.send(correct_call(team.word("ребёнка"), it => { it.spelling = "ребёнок" }))
+
+    tab.reload()
+    expect suggested(tab, ["дети"]) == ["ребёнок"]
+    expect tab.texts(css(".verdict"))[2] == "child In the vocabulary"
   })
 }
 

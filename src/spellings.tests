@@ -33,6 +33,18 @@ test "a spelling with a stray sign at either end is refused, whether it's added 
   })
 }
 
+test "a foreign letter is refused before a stray sign, and square brackets aren't a hint" {
+  play(() => {
+    (team, id) = with_keys()
+    foreign = "That has a foreign letter or sign in it. Type it again in Russian."
+    for (spelling, message) in [("сч\u{eb}т.", foreign), ("счёт [общий]", refusal)] {
+      expect team.link(id, [("ключи", spelling)]) fails e and e.message == message
+      correcting = correct_call(team.word("халат"), it => { it.spelling = spelling })
+      expect team.tutor.send(correcting) fails e and e.message == message
+    }
+  })
+}
+
 test "a hint, an inner hyphen, a digit and a last stress mark are all accepted" {
   play(() => {
     (team, id) = with_keys()

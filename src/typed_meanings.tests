@@ -7,6 +7,7 @@ import server/scenarios { wait }
 import ./hotel { Hotel, link_call, seen_by }
 import ./linking { Choice, Subject }
 import ./main { play }
+import ./rows { Meaning, Spelling }
 
 with scenarios, test_tabs
 
@@ -119,6 +120,57 @@ test "each row is refused in its turn, even if it's the tutor's own last save th
     tab.click(save)
     expect vocabulary_of(team) == ["сломан: ruined", "замок: castle"]
     expect team.saved().phrases[1].links.size == 2
+  })
+}
+
+// An admin adds a word, by linking a new phrase of Bo's that has just this form.
+fn add_word(team: Hotel, form: Str, spelling: Spelling, meaning: Meaning) {
+  seen = Seen.of(Subject { id: team.bo.add(form), russian: form, links: [] })
+  expect team.admin.send(Server.linking.link(seen, [Choice { form, spelling, meaning }])) is :saved
+  wait(15s)
+}
+
+fn error_at(tab: BrowserTab, form: Str) -> Text {
+  expect tab.count(css(".field-error")) == 1
+  tab.texts(css(".choice:has([type=hidden][value={form}]) .field-error")).join("")
+}
+
+test "a meaning outlasts another row's refusal, and a retyped word is refused afresh" {
+  play(() => {
+    team = Hotel()
+    id = team.ann.add("Сломан замок")
+    (tab, button) = (team.tutor.open_tab("/phrases/{id}"), "Save the links of Сломан замок")
+    tab.type("Meaning of замок", "lock")
+    add_word(team, "замок", "замок", "castle")
+    tab.click(button)
+    expect error_at(tab, "сломан") == "Say what this new word means."
+    tab.type("Meaning of сломан", "broken")
+    tab.click(button)
+    expect error_at(tab, "замок").contains("“castle”")
+    expect vocabulary_of(team) == ["замок: castle"] and seen_by(team.tutor, id).links.is_empty()
+
+    tab.type("Word for замок", "замок (дверной)")
+    tab.type("Meaning of замок", "lock")
+    add_word(team, "замки", "замок (дверной)", "latch")
+    tab.click(button)
+    expect error_at(tab, "замок").contains("“latch”")
+    tab.click(button)
+    expect tab.is_visible("Needs 2 new words")
+    expect vocabulary_of(team) == ["замок: castle", "замок (дверной): latch", "сломан: broken"]
+  })
+}
+
+test "a meaning that was refused is sent again for another new word, without being retyped" {
+  play(() => {
+    team = Hotel()
+    tab = fill_in(team, "lock")
+    save_too_late(team, tab, false)
+    tab.type("Word for замок", "замок (дверной)")
+    tab.press("tab")
+    expect tab.value("Meaning of замок") == "lock"
+    add_word(team, "замки", "замок (дверной)", "latch")
+    tab.click(save)
+    expect error_at(tab, "замок").contains("“latch”")
   })
 }
 
