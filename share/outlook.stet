@@ -1,12 +1,10 @@
 // What several moves would do together. It compares the course before them all with the course
 // after them all, so their order can't matter.
 import ./sets
-import ./syllabus { FirstWeeks, Overfill, Shift, are_the_shifts, count_in, new_in }
+import ./syllabus { FirstWeeks, Shift, Tally, are_the_shifts, count_in, new_in }
 
-// A week that would gain or lose a word. It may do both, and keep its count.
-pub data Tally { key week: Int, count_before: Int, count_after: Int }
-
-pub data Outlook { shifts: List<Shift>, tallies: List<Tally>, overfills: List<Overfill> }
+// `tallies` has each week that would gain or lose a word. One may do both, and keep its count.
+pub data Outlook { shifts: List<Shift>, tallies: List<Tally>, overfills: List<Tally> }
 
 pub fn Outlook.new(before: FirstWeeks, after: FirstWeeks, limit: Int) -> Outlook {
   claim result.describes(before, after, limit)
@@ -15,7 +13,7 @@ pub fn Outlook.new(before: FirstWeeks, after: FirstWeeks, limit: Int) -> Outlook
   overfills = syllabus.overfills(before, after, limit)
   prove every week: Int {
     (was, now) = (count_in(before, week), count_in(after, week))
-    overfills.has(Overfill { week, count_before: was, count_after: now }) == (now > max(limit, was))
+    overfills.has(Tally { week, count_before: was, count_after: now }) == (now > max(limit, was))
   }
 
   prove overfills.is_empty() or overfills.has(overfills[0])
@@ -98,7 +96,7 @@ pub spec fn Outlook.describes(self, before: FirstWeeks, after: FirstWeeks, limit
         and any shift in @shifts { shift.from == it.week or shift.to == it.week })
   }
 
-  has_the_overfills = every it: Overfill {
+  has_the_overfills = every it: Tally {
     @overfills.has(it)
       == (it.count_before == new_in(before, it.week).size()
         and it.count_after == new_in(after, it.week).size()

@@ -28,7 +28,7 @@ test "a week may stay over the limit, but not go further over it" {
 
   fuller = Outlook(before, firsts([("key", 2), ("your", 1), ("tea", 2), ("more", 2)]), each(1, 2))
   expect not fuller.fits()
-  expect fuller.overfills == [Overfill { week: 2, count_before: 2, count_after: 3 }]
+  expect fuller.overfills == [Tally { week: 2, count_before: 2, count_after: 3 }]
 }
 
 test "changes are the same in any order, but not between other weeks or with a word more" {

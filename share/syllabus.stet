@@ -117,15 +117,19 @@ pub fn other_weeks(shifted: [Shift], destination: Int?) -> List<Int> {
   weeks.sorted()
 }
 
-// A week that a move takes over the limit, or further over it.
-pub data Overflow { week: Int, word_count: Int }
+// How many new words a week has before a change, and after it.
+pub data Tally { key week: Int, count_before: Int, count_after: Int }
 
-// What someone agrees to when they move a phrase. It leaves out the totals of weeks that still fit,
-// so that two departments can plan at the same time.
-pub data Effects { shifts: List<Shift>, overflows: List<Overflow> }
+// How many it has after a move, whatever it had before.
+pub data CountAfter { week: Int, word_count: Int }
+
+// What someone agrees to when they move a phrase. `overflows` has the weeks that the move
+// overfills, which means taking them over the limit, or further over it. It leaves out every other
+// count, so that two departments can plan at the same time.
+pub data Effects { shifts: List<Shift>, overflows: List<CountAfter> }
 
 pub fn effects(before: FirstWeeks, after: FirstWeeks, words: [Text], limit: Int) -> Effects {
-  claim if is_one_move(before, after, words) { tells_all(result, before, after, limit) }
+  claim if is_one_move(before, after, words) { are_the_effects(result, before, after, limit) }
 
   shifted = shifts(before, after, words)
   gaining = Set.of(shifted.filter_map(shift => shift.to)).keys()
@@ -141,11 +145,11 @@ pub fn effects(before: FirstWeeks, after: FirstWeeks, words: [Text], limit: Int)
     a_week_grows_if_it_gains(before, after, words, week)
   }
 
-  Effects { shifts: shifted, overflows: overflows(after, gaining, limit) }
+  Effects { shifts: shifted, overflows: counts_over_limit(after, gaining, limit) }
 }
 
-fn overflows(firsts: FirstWeeks, weeks: [Int], limit: Int) -> List<Overflow> {
-  claim every over: Overflow {
+fn counts_over_limit(firsts: FirstWeeks, weeks: [Int], limit: Int) -> List<CountAfter> {
+  claim every over: CountAfter {
     result.has(over)
       == (weeks.has(over.week)
         and over.word_count == new_in(firsts, over.week).size()
@@ -153,14 +157,19 @@ fn overflows(firsts: FirstWeeks, weeks: [Int], limit: Int) -> List<Overflow> {
   }
 
   weeks
-    .map(week => Overflow { week, word_count: count_in(firsts, week) })
+    .map(week => CountAfter { week, word_count: count_in(firsts, week) })
     .filter(over => over.word_count > limit)
 }
 
 // The shifts are just the words whose first week changes, and the overflows are just the weeks that
 // end up over the limit and fuller than they were.
-pub spec fn tells_all(shown: Effects, before: FirstWeeks, after: FirstWeeks, limit: Int) -> Bool {
-  has_the_overflows = every over: Overflow {
+pub spec fn are_the_effects(
+  shown: Effects,
+  before: FirstWeeks,
+  after: FirstWeeks,
+  limit: Int,
+) -> Bool {
+  has_the_overflows = every over: CountAfter {
     shown.overflows.has(over)
       == (over.word_count == new_in(after, over.week).size()
         and over.word_count > max(limit, new_in(before, over.week).size()))
@@ -192,12 +201,10 @@ pub spec fn gains_a_word(before: FirstWeeks, after: FirstWeeks, week: Int) -> Bo
   any word: Text { after.get(word) == week and before.get(word) != week }
 }
 
-// A week that a change takes over the limit, or further over it, with its counts.
-pub data Overfill { week: Int, count_before: Int, count_after: Int }
-
-// Unlike `effects`, this suits any change. New links can give a week some words and take others.
-pub fn overfills(before: FirstWeeks, after: FirstWeeks, limit: Int) -> List<Overfill> {
-  claim every it: Overfill {
+// The weeks that a change overfills. Unlike `effects`, this suits any change, such as new links
+// that give a week some words and take others.
+pub fn overfills(before: FirstWeeks, after: FirstWeeks, limit: Int) -> List<Tally> {
+  claim every it: Tally {
     result.has(it)
       == (it.count_before == new_in(before, it.week).size()
         and it.count_after == new_in(after, it.week).size()
@@ -216,7 +223,7 @@ pub fn overfills(before: FirstWeeks, after: FirstWeeks, limit: Int) -> List<Over
   }
 
   gaining
-    .map(week => Overfill {
+    .map(week => Tally {
       week,
       count_before: count_in(before, week),
       count_after: count_in(after, week),

@@ -32,7 +32,7 @@ test "a week overflows only once it's past the limit" {
   before = first_weeks(placements)
   after = first_weeks(placements + [Placement { week: 2, words: ["room"] }])
   expect effects(before, after, ["room"], 3).overflows.is_empty()
-  expect effects(before, after, ["room"], 2).overflows == [Overflow { week: 2, word_count: 3 }]
+  expect effects(before, after, ["room"], 2).overflows == [CountAfter { week: 2, word_count: 3 }]
 }
 
 test "a postponement overflows the week that gains words, and not the full one that it leaves" {
@@ -42,7 +42,7 @@ test "a postponement overflows the week that gains words, and not the full one t
   ]
   before = first_weeks(staying + [Placement { week: 1, words: ["key"] }])
   expect effects(before, first_weeks(staying), ["key"], 1).overflows
-    == [Overflow { week: 3, word_count: 2 }]
+    == [CountAfter { week: 3, word_count: 2 }]
 }
 
 test "a week is overfilled if it ends up over the limit and fuller, and those come in order" {
@@ -54,7 +54,7 @@ test "a week is overfilled if it ends up over the limit and fuller, and those co
   ])
   expect overfills(before, after, 3).is_empty()
   expect overfills(before, after, 2) == [
-    Overfill { week: 2, count_before: 2, count_after: 3 },
-    Overfill { week: 4, count_before: 0, count_after: 3 },
+    Tally { week: 2, count_before: 2, count_after: 3 },
+    Tally { week: 4, count_before: 0, count_after: 3 },
   ]
 }

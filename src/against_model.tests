@@ -1,7 +1,7 @@
 // Takes random steps on both the server and the model in model.tests, and compares what follows.
 import test_tabs { BrowserTab, css }
 import server/scenarios
-import ../share/syllabus { Overfill }
+import ../share/syllabus { Tally }
 import ./hotel { Hotel, charted, link_call, merge_call }
 import ./main { play }
 import ./merge_dialog { confirm, open_merge, shown_phrases, shown_weeks }
@@ -12,7 +12,7 @@ import ./rows { Settings }
 fn perform(team: Hotel, ids: [Text], step: Step, was: Model, now: Model) {
   heads = [team.ann, team.bo]
   overfills = was.overfilled_in(now)
-    .map(week => Overfill { week, count_before: was.new_in(week), count_after: now.new_in(week) })
+    .map(week => Tally { week, count_before: was.new_in(week), count_after: now.new_in(week) })
 
   match step {
     :teach => team.teach(team.saved().lessons.size + 1)

@@ -8,7 +8,7 @@ import test_tabs { BrowserTab, css }
 import server/scenarios { TestClient }
 import ../share/outlook
 import ../share/russian
-import ../share/syllabus { Overfill, Placement }
+import ../share/syllabus { Placement, Tally }
 import ./account { signed_in }
 import ./course { Course, Phrase, Word }
 import ./departments
@@ -100,7 +100,7 @@ pub fn link_call(
   shown: Course,
   id: Str,
   typed: [(Text, Text)] = [],
-  agreed: [Overfill] = [],
+  agreed: [Tally] = [],
 ) -> ExportCall<Outcome> {
   phrase = find_phrase(shown, id)
   forms = russian.forms(phrase.wording.russian)

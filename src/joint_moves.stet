@@ -57,7 +57,7 @@ pub data Trial { phrases: Phrases, outlook: Outlook }
 pub fn try_out(db: State, firsts: FirstWeeks, moves: [ProposedMove]) -> Trial {
   proved require state.are_the_first_weeks(firsts, db.phrases)
   claim if name_each_once(moves) { are_made(db.phrases, result.phrases, moves) }
-  claim state.tells_all(result.outlook, db.phrases, result.phrases, db.settings.limit)
+  claim state.is_the_outlook(result.outlook, db.phrases, result.phrases, db.settings.limit)
 
   var tried = copy db.phrases
   apply(edit tried, moves)
@@ -119,8 +119,8 @@ pub proof fn the_trial_comes_true(
   limit: Int,
 ) {
   require are_made(before, trial.phrases, moves) and are_made(before, after, moves)
-  require state.tells_all(trial.outlook, before, trial.phrases, limit)
-  claim state.tells_all(trial.outlook, before, after, limit)
+  require state.is_the_outlook(trial.outlook, before, trial.phrases, limit)
+  claim state.is_the_outlook(trial.outlook, before, after, limit)
 
   prove every word: Text {
     every week: Int {

@@ -5,7 +5,7 @@ import server/backend { Tx, User }
 import ../share/refusals
 import ../share/russian
 import ../share/sets
-import ../share/syllabus { Overfill, new_in }
+import ../share/syllabus { Tally, new_in }
 import ./access
 import ./former_links
 import ./rows { Link, Meaning, Phrase, Spelling, Word }
@@ -21,7 +21,7 @@ pub data Subject { id: Text, russian: Text, links: List<Link> }
 pub data Choice { form: Text, spelling: Spelling?, meaning: Meaning? }
 
 // Links aren't saved until the tutor has agreed to just the weeks that they would overfill.
-pub type Outcome = saved | unsaved(overfills: List<Overfill>)
+pub type Outcome = saved | unsaved(overfills: List<Tally>)
 
 export mutation link(
   user: User,
@@ -29,14 +29,14 @@ export mutation link(
   edit tx: Tx,
   seen: Seen<Subject>,
   choices: List<Choice>,
-  agreed: List<Overfill> = [],
+  agreed: List<Tally> = [],
 ) -> Outcome {
   // Whatever is saved overfills just the weeks that were agreed to, by just that much.
-  claim if succeeds and not tx.saves_nothing() { tells_all(agreed, old db, db) }
+  claim if succeeds and not tx.saves_nothing() { are_the_overfills(agreed, old db, db) }
 
   // Otherwise the page is told what saving would do.
   claim if succeeds and result is :unsaved(listed) {
-    tx.saves_nothing() and listed != agreed and tells_all(listed, old db, db)
+    tx.saves_nothing() and listed != agreed and are_the_overfills(listed, old db, db)
   }
 
   // Each form that's counted is linked to a word with the meaning that the tutor gave it, if any.
@@ -88,8 +88,9 @@ spec fn has_meaning(word: Word, given: Meaning?) -> Bool {
   if given is some(meaning) { unicode.trim(word.meaning) == unicode.trim(meaning) } else { true }
 }
 
-spec fn tells_all(listed: [Overfill], before: State, after: State) -> Bool {
-  every it: Overfill {
+// Whether these are just the weeks that the change overfills, with their counts.
+spec fn are_the_overfills(listed: [Tally], before: State, after: State) -> Bool {
+  every it: Tally {
     listed.has(it)
       == (it.count_before == introduced(before.phrases, it.week).size()
         and it.count_after == introduced(after.phrases, it.week).size()
@@ -97,9 +98,9 @@ spec fn tells_all(listed: [Overfill], before: State, after: State) -> Bool {
   }
 }
 
-fn put_links(edit db: State, id: Str, saved: Phrase, links: List<Link>) -> List<Overfill> {
+fn put_links(edit db: State, id: Str, saved: Phrase, links: List<Link>) -> List<Tally> {
   proved require db.phrases.row(id) == saved
-  claim tells_all(result, old db, db)
+  claim are_the_overfills(result, old db, db)
 
   // Most linking is of waiting phrases, which no week counts.
   if saved.week is none {

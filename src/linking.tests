@@ -434,7 +434,7 @@ test "if the tutor goes ahead just as a head moves a phrase, one of them has to 
     team = two_full_weeks()
     id = team.placed(team.ann, "Вот один, два, три", 3)
     shown = team.saved()
-    agreed = [Overfill { week: 3, count_before: 3, count_after: 4 }]
+    agreed = [Tally { week: 3, count_before: 3, count_after: 4 }]
     linking = link_call(shown, shown.phrases[0].id, [("вот", "")], agreed: agreed)
     moving = hotel.move_call(shown, id, 4)
     _ = simulate(only: [], () => tasks.map_index(2, i => {

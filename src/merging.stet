@@ -1,9 +1,9 @@
 // The tutor merges two words, when one word has been entered twice.
 import calls { Seen }
 import server/backend { User }
-import ../share/outlook { Tally }
+import ../share/outlook
 import ../share/sets
-import ../share/syllabus { new_in }
+import ../share/syllabus { Tally, new_in }
 import ./access
 import ./course { Word }
 import ./former_links
@@ -31,7 +31,7 @@ export mutation confirm(user: User, edit db: State, seen: Seen<Merge>) {
     is_merged(old db, db, seen.value.kept.id, seen.value.other.id)
   }
 
-  claim if succeeds { tells_all(seen.value, old db, db) }
+  claim if succeeds { is_the_summary(seen.value, old db, db) }
 
   access.check_tutor(user, "merge words")
   made = merge(edit db, seen.value.kept.id, seen.value.other.id)
@@ -52,7 +52,7 @@ fn merge(edit db: State, kept_id: Str, other_id: Str) -> Merge {
       and not is_met_by((old db).phrases, other_id, (old db).lessons.size))
   claim if succeeds { result.kept.id == kept_id and result.other.id == other_id }
   claim if succeeds {
-    is_merged(old db, db, kept_id, other_id) and tells_all(result, old db, db)
+    is_merged(old db, db, kept_id, other_id) and is_the_summary(result, old db, db)
   }
 
   if kept_id == other_id { fail calls.invalid("A word can't be merged with itself.") }
@@ -188,7 +188,8 @@ spec fn is_relinked(was: Phrase, now: Phrase, kept_id: Text, other_id: Text) -> 
     }
 }
 
-spec fn tells_all(shown: Merge, before: State, after: State) -> Bool {
+// It has both words as they were saved, the phrases that are relinked and the counts that change.
+spec fn is_the_summary(shown: Merge, before: State, after: State) -> Bool {
   is_as_saved(shown.kept, before)
     and is_as_saved(shown.other, before)
     and lists_its_phrases(shown.phrases, before.phrases, shown.other.id)

@@ -20,7 +20,7 @@ export mutation make(user: User, edit db: State, edit tx: Tx, seen: Seen<Move>) 
 
   // It does nothing to any week that the head wasn't shown.
   claim if succeeds {
-    syllabus.tells_all(
+    syllabus.are_the_effects(
       seen.value.effects,
       state.first_weeks((old db).phrases),
       state.first_weeks(db.phrases),

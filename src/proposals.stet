@@ -94,7 +94,7 @@ const has_changed =
 fn save(edit db: State, edit tx: Tx, id: Str, proposal: Proposal, trial: Trial) -> Receipt {
   proved require joint_moves.are_possible(db, proposal.moves)
   proved require joint_moves.are_made(db.phrases, trial.phrases, proposal.moves)
-  proved require state.tells_all(trial.outlook, db.phrases, trial.phrases, db.settings.limit)
+  proved require state.is_the_outlook(trial.outlook, db.phrases, trial.phrases, db.settings.limit)
   proved require trial.outlook.fits()
   claim tx.user_id == (old tx).user_id and tx.role == (old tx).role
   claim identical(db, State {

@@ -46,7 +46,7 @@ pub State is saved_state.Stored {
     // A rule below sees to it that a proposal is made only with its heads' agreement.
     only_own = phrases.all_changes(before.phrases, (id, was, now) => {
       (belongs_to(was, headed) and belongs_to(now, headed))
-        or (is_tutor and is_relinked(was, now))
+        or (is_tutor and differ_only_in_links(was, now))
         or is_a_proposals_move(before, after, id)
     })
 
@@ -196,8 +196,7 @@ fn belongs_to(phrase: Phrase?, department_id: Text?) -> Bool {
   phrase is none or phrase?.department_id == department_id
 }
 
-// Whether nothing but the phrase's links has changed.
-fn is_relinked(was: Phrase?, now: Phrase?) -> Bool {
+fn differ_only_in_links(was: Phrase?, now: Phrase?) -> Bool {
   was is some(first)
     and now is some(second)
     and first.department_id == second.department_id

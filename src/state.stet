@@ -199,7 +199,7 @@ pub fn outlook_between(
   limit: Int,
 ) -> Outlook {
   proved require are_the_first_weeks(firsts, before)
-  claim tells_all(result, before, after, limit)
+  claim is_the_outlook(result, before, after, limit)
 
   moved = first_weeks(after)
   prove every week: Int {
@@ -305,7 +305,8 @@ pub spec fn overfills_no_week(before: Phrases, after: Phrases, limit: Int) -> Bo
   }
 }
 
-pub spec fn tells_all(shown: Outlook, before: Phrases, after: Phrases, limit: Int) -> Bool {
+// It has just the words whose first week changes, and fits just if no week is overfilled.
+pub spec fn is_the_outlook(shown: Outlook, before: Phrases, after: Phrases, limit: Int) -> Bool {
   are_the_changes(shown.shifts, before, after)
     and shown.fits() == overfills_no_week(before, after, limit)
 }

@@ -4,7 +4,7 @@ import widgets/combobox
 import widgets/dialog
 import ../../share/refusals
 import ../../share/russian
-import ../../share/syllabus { Overfill }
+import ../../share/syllabus { Tally }
 import ../../src/course { Phrase }
 import ../../src/linking { Choice, Subject }
 import ./dictionary { Dictionary }
@@ -64,7 +64,7 @@ pub view LinkForm(plan: Plan, known: Dictionary, phrase: Phrase, on.save, childr
 
 // Returns false if the tutor cancels, on seeing the weeks that the links would overfill.
 fn save_links(seen: Seen<Subject>, choices: List<Choice>) -> Bool {
-  var agreed = List<Overfill>()
+  var agreed = List<Tally>()
   loop {
     :unsaved(overfills) = await Server.linking.link(seen, choices, agreed) else return true
     if not await agrees_to(overfills, not agreed.is_empty()) { return false }
@@ -72,7 +72,7 @@ fn save_links(seen: Seen<Subject>, choices: List<Choice>) -> Bool {
   }
 }
 
-fn agrees_to(overfills: [Overfill], has_changed: Bool) -> Bool {
+fn agrees_to(overfills: [Tally], has_changed: Bool) -> Bool {
   news = if has_changed { "The course has just changed. " } else { "" }
   if overfills.is_empty() {
     return await dialog.confirm("{news}These links would now overfill no week.", accept: "Save")

@@ -82,7 +82,7 @@ fn overfilled_weeks(plan: Plan, phrase: Phrase, after: FirstWeeks) -> List<Int> 
   effects = syllabus.effects(plan.firsts, after, phrase.word_ids, plan.course.settings.limit)
   weeks = effects.overflows.map(over => over.week).sorted()
   prove every week: Int {
-    if effects.overflows.has(syllabus.Overflow { week, word_count: count_in(after, week) }) {
+    if effects.overflows.has(syllabus.CountAfter { week, word_count: count_in(after, week) }) {
       weeks.has(week)
     }
   }
@@ -109,7 +109,7 @@ pub fn Preview.new(plan: Plan, phrase: Phrase, to: Int?) -> Preview {
     and result.move.from == phrase.week
     and result.move.to == to
   claim if plan.has_once(phrase) {
-    syllabus.tells_all(result.move.effects, plan.firsts, moved, plan.course.settings.limit)
+    syllabus.are_the_effects(result.move.effects, plan.firsts, moved, plan.course.settings.limit)
   }
 
   // It reveals just the weeks whose new words would change, and is right about each.
