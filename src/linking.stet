@@ -5,7 +5,7 @@ import server/backend { Tx, User }
 import ../share/refusals
 import ../share/russian
 import ../share/sets
-import ../share/syllabus { Tally, new_in }
+import ../share/syllabus { Tally }
 import ./access
 import ./former_links
 import ./rows { Link, Meaning, Phrase, Spelling, Word }
@@ -117,14 +117,8 @@ fn put_links(edit db: State, id: Str, saved: Phrase, links: List<Link>) -> List<
   before = first_weeks(db.phrases)
   db.phrases.put(id, Phrase { ..saved, links })
   after = first_weeks(db.phrases)
-  prove every week: Int {
-    new_in(before, week).size() == introduced((old db).phrases, week).size()
-      and new_in(after, week).size() == introduced(db.phrases, week).size()
-  } by {
-    sets.compare_sizes(new_in(before, week), introduced((old db).phrases, week))
-    sets.compare_sizes(new_in(after, week), introduced(db.phrases, week))
-  }
-
+  proof state.the_counts_agree(before, (old db).phrases)
+  proof state.the_counts_agree(after, db.phrases)
   syllabus.overfills(before, after, db.settings.limit)
 }
 

@@ -2,8 +2,7 @@
 import calls { Seen }
 import server/backend { User }
 import ../share/outlook
-import ../share/sets
-import ../share/syllabus { Tally, new_in }
+import ../share/syllabus { Tally }
 import ./access
 import ./course { Word }
 import ./former_links
@@ -121,14 +120,8 @@ fn changed_counts(before: Phrases, after: Phrases) -> List<Tally> {
   claim are_the_changed_counts(result, before, after)
 
   (was, now) = (first_weeks(before), first_weeks(after))
-  prove every week: Int {
-    new_in(was, week).size() == introduced(before, week).size()
-      and new_in(now, week).size() == introduced(after, week).size()
-  } by {
-    sets.compare_sizes(new_in(was, week), introduced(before, week))
-    sets.compare_sizes(new_in(now, week), introduced(after, week))
-  }
-
+  proof state.the_counts_agree(was, before)
+  proof state.the_counts_agree(now, after)
   outlook.changed_counts(was, now)
 }
 

@@ -127,7 +127,7 @@ pub fn State.new_word_count(self, week: Int) -> Int {
   claim result == introduced(@phrases, week).size()
 
   firsts = first_weeks(@phrases)
-  proof sets.compare_sizes(syllabus.new_in(firsts, week), introduced(@phrases, week))
+  proof the_counts_agree(firsts, @phrases)
   syllabus.count_in(firsts, week)
 }
 
@@ -202,14 +202,8 @@ pub fn outlook_between(
   claim is_the_outlook(result, before, after, limit)
 
   moved = first_weeks(after)
-  prove every week: Int {
-    syllabus.new_in(firsts, week).size() == introduced(before, week).size()
-      and syllabus.new_in(moved, week).size() == introduced(after, week).size()
-  } by {
-    sets.compare_sizes(syllabus.new_in(firsts, week), introduced(before, week))
-    sets.compare_sizes(syllabus.new_in(moved, week), introduced(after, week))
-  }
-
+  proof the_counts_agree(firsts, before)
+  proof the_counts_agree(moved, after)
   prove every word: Text {
     every week: Int? {
       is_first_week(before, word, week) == (firsts.get(word) == week)
@@ -277,6 +271,20 @@ pub spec fn introduced(phrases: Phrases, week: Int) -> SpecSet<Text> {
 pub spec fn are_the_first_weeks(firsts: syllabus.FirstWeeks, phrases: Phrases) -> Bool {
   every word: Text {
     every week: Int { (firsts.get(word) == week) == is_new_in(phrases, word, week) }
+  }
+}
+
+// So a count that share/syllabus.stet works out is right for the saved phrases.
+pub proof fn the_counts_agree(firsts: syllabus.FirstWeeks, phrases: Phrases) {
+  require are_the_first_weeks(firsts, phrases)
+  claim every week: Int {
+    syllabus.new_in(firsts, week).size() == introduced(phrases, week).size()
+  }
+
+  prove every week: Int {
+    syllabus.new_in(firsts, week).size() == introduced(phrases, week).size()
+  } by {
+    sets.compare_sizes(syllabus.new_in(firsts, week), introduced(phrases, week))
   }
 }
 
