@@ -43,6 +43,7 @@ None.
 - The count takes all staff to attend every week. When two departments bring a word in the same week, both are credited with it, and it's drawn in the color of the older phrase.
 - A postponement may overfill another week, and so may lowering the limit, which needs no warning. Such a week is flagged.
 - In the move dialog, a choice that would overfill other weeks names them on its button, or counts them if there are over three, beside any words that it adds, and is never called free. "No room" comes first. A placed phrase's dialog opens on the first later week that has room and overfills nothing, or else with nothing chosen.
+- A move is refused for a week that's missing or taught before it's refused for having no links. A proposal's move is refused for having no links first.
 - The tutor is asked to confirm marking a week, which is refused if its phrases, their words or the limit have changed since their screen showed them.
 - A taught week keeps the limit that it was taught under. A week with no phrases can be marked too, as for a holiday.
 - Once every week is taught, a waiting phrase whose words have all been met is "Free once a week is added".

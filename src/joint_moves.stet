@@ -2,7 +2,7 @@
 // them.
 import calls
 import ../share/outlook { Outlook }
-import ../share/proposing { OpenWeeks, max_moves }
+import ../share/proposing { max_moves }
 import ../share/sets
 import ../share/syllabus { FirstWeeks, is_by }
 import ./rows { Phrase, ProposedMove }
@@ -36,8 +36,7 @@ fn one_as_saved(db: State, move: ProposedMove) -> ProposedMove {
 
   ProposedMove { phrase_id, to, .. } = move
   saved = db.phrases.get(phrase_id) else fail calls.not_found("That phrase has been deleted.")
-  open = OpenWeeks { taught: db.lessons.size, last: db.settings.week_count }
-  if proposing.fault(not saved.links.is_empty(), saved.week, to, open) is some(why) {
+  if proposing.fault(not saved.links.is_empty(), saved.week, to, db.calendar()) is some(why) {
     fail calls.invalid(why)
   }
 

@@ -2,6 +2,7 @@
 import calls { Seen }
 import server/backend { Tx, User }
 import ../share/proposing { max_moves }
+import ../share/refusals
 import ../share/syllabus { Effects }
 import ./access
 import ./account
@@ -89,14 +90,8 @@ fn open_week(db: State, week: Int) -> WeekNumber {
   claim succeeds == (db.lessons.size < week <= db.settings.week_count)
   claim if succeeds { result == week }
 
-  if week < 1 or week > db.settings.week_count {
-    fail calls.invalid("The course has no week {week}.")
-  }
-
-  if db.is_taught(week) {
-    fail calls.forbidden("Week {week} has been taught, so it can't be changed.")
-  }
-
+  if db.calendar().why_missing(week) is some(why) { fail calls.invalid(why) }
+  if db.calendar().why_taught(week) is some(why) { fail calls.forbidden(why) }
   week
 }
 
@@ -108,10 +103,7 @@ fn place(edit db: State, id: Str, saved: Phrase, week: WeekNumber) {
       and state.introduced(db.phrases, week).size()
         <= max(db.settings.limit, state.introduced((old db).phrases, week).size()))
 
-  if saved.links.is_empty() {
-    fail calls.invalid("The tutor has to link this phrase before it can go in a week.")
-  }
-
+  if saved.links.is_empty() { fail calls.invalid(refusals.unlinked_phrase) }
   count_before = db.new_word_count(week)
   db.phrases.put(id, Phrase { ..saved, week })
   (count, limit) = (db.new_word_count(week), db.settings.limit)

@@ -7,6 +7,7 @@ import unicode
 import server/members
 import server/saved_state
 import server/store
+import ../share/calendar { Calendar }
 import ../share/outlook { Outlook }
 import ../share/russian
 import ../share/sets
@@ -103,6 +104,10 @@ pub const store_options: saved_state.Options = saved_state.Options {
     // So that an admin who leaves can be removed by another.
     top_role: Role.admin.rank,
   },
+}
+
+pub fn State.calendar(self) -> Calendar {
+  Calendar { week_count: @settings.week_count, taught_count: @lessons.size }
 }
 
 // `week` is none for a phrase that's waiting.

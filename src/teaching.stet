@@ -40,10 +40,7 @@ fn sheet(db: State, user: User, week: Int) -> Sheet {
 export mutation mark_taught(user: User, edit db: State, edit tx: Tx, seen: Seen<Sheet>) {
   access.check_tutor(user, "mark a week as taught")
   (week, next) = (seen.value.week, db.lessons.size + 1)
-  if week < 1 or week > db.settings.week_count {
-    fail calls.invalid("The course has no week {week}.")
-  }
-
+  if db.calendar().why_missing(week) is some(why) { fail calls.invalid(why) }
   if week < next {
     fail calls.invalid("Week {week} has already been marked as taught.")
   }

@@ -1,6 +1,6 @@
 // A proposal before it's sent. Its moves are kept in the address, so that a link can open one.
 import ../../share/outlook { Outlook }
-import ../../share/proposing { OpenWeeks }
+import ../../share/proposing
 import ../../src/course { Phrase }
 import ../../src/proposals { Offer }
 import ../../src/rows { ProposedMove }
@@ -35,8 +35,7 @@ pub fn can_be_proposed(plan: Plan, phrase: Phrase) -> Bool {
 // Returns why a proposal can't have this move, or none if it can.
 pub fn fault(plan: Plan, step: Step) -> Text? {
   phrase = plan.phrase(step.phrase_id) else return "That phrase has been deleted."
-  open = OpenWeeks { taught: plan.course.lessons.size, last: plan.course.settings.week_count }
-  proposing.fault(not phrase.links.is_empty(), phrase.week, step.to, open)
+  proposing.fault(not phrase.links.is_empty(), phrase.week, step.to, plan.calendar())
 }
 
 // What a draft shows, and what's sent for it.

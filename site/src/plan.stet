@@ -1,4 +1,5 @@
 // The course as the server sent it, and what the screens work out from that.
+import ../../share/calendar { Calendar }
 import ../../share/syllabus { FirstWeeks, Placement, is_by, is_known_by }
 import ../../src/course { Course, Phrase, Word }
 import ../../src/departments { Department }
@@ -99,6 +100,10 @@ pub fn Plan.department(self, id: Str) -> Department {
 
 pub fn Plan.dictionary(self) -> Dictionary {
   Dictionary(@course.words, @course.phrases.flat_map(phrase => phrase.links))
+}
+
+pub fn Plan.calendar(self) -> Calendar {
+  Calendar { week_count: @course.settings.week_count, taught_count: @course.lessons.size }
 }
 
 // The first week that hasn't been taught.

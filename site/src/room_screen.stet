@@ -29,14 +29,7 @@ view RoomScreen(number: Int, for_phrase: Text? = none) at "/weeks/{number}/room"
 // Returns why there's no room to be made, as on a screen that has been open for a while.
 fn obstacle(plan: Plan, number: Int, wanted: [Step]) -> Text? {
   if not plan.course.rights.may_propose { return "Only a head or the tutor can send a proposal." }
-  if number < 1 or number > plan.course.settings.week_count {
-    return "The course has no week {number}."
-  }
-
-  if plan.is_taught(number) {
-    return "Week {number} has been taught, so it can't be changed."
-  }
-
+  if plan.calendar().why_closed(number) is some(why) { return why }
   step = try wanted.first()
   if plan.phrase(step.phrase_id)?.week == number { return "That phrase is now in week {number}." }
   drafting.fault(plan, step)

@@ -16,7 +16,10 @@ view WeekScreen(number: Int) at "/weeks/{number}" in Shell {
   live plan = Plan(@sent)
 
   <title>"Week {number}"</title>
-  if 1 <= number <= @sent.settings.week_count {
+  if @plan.calendar().why_missing(number) is some(why) {
+    <h1>{why}</h1>
+    <a href="/">"Go to the course"</a>
+  } else {
     week = Week(@plan, number)
     <WeekHeader plan={@plan} week={week}/>
     <NewWords week={week}/>
@@ -26,9 +29,6 @@ view WeekScreen(number: Int) at "/weeks/{number}" in Shell {
         <MetWords plan={@plan} week={week}/><FreeHere plan={@plan} week={week}/>
       </aside>
     </div>
-  } else {
-    <h1>"The course has no week {number}."</h1>
-    <a href="/">"Go to the course"</a>
   }
 }
 
