@@ -174,6 +174,18 @@ test "a meaning that was refused is sent again for another new word, without bei
   })
 }
 
+test "one row's refusal doesn't drop another's meaning, even if the rows then change places" {
+  play(() => {
+    team = Hotel()
+    tab = fill_in(team, "lock")
+    save_too_late(team, tab, false)
+    add_word(team, "сломан", "сломан", "ruined")
+    team.ann.reword(team.saved().phrases[1].id, it => { it.russian = "Сломан замок" })
+    wait(15s)
+    expect tab.value("Meaning of сломан") == "broken" and not tab.is_visible("Meaning of замок")
+  })
+}
+
 test "a tutor who types a meaning and then chooses a word of the vocabulary isn't refused" {
   play(() => {
     team = Hotel()

@@ -20,19 +20,20 @@ pub view LinkForm(plan: Plan, known: Dictionary, phrase: Phrase, on.save, childr
 
   live forms = russian.forms(phrase.wording.russian)
 
-  // A form is added each time that the server says its word already has another meaning.
-  var refused = List<Text>()
+  // The form whose word has another meaning, if the last save was refused for that.
+  var refused_form: Text? = none
 
   fn note_refusal(refusal: CallError) {
     if refusal.code != refusals.other_meaning { return }
     for row, word_form in @forms {
-      if refusal.field == "choices[{row}].spelling" { @refused.push(word_form) }
+      if refusal.field == "choices[{row}].spelling" { @refused_form = word_form }
     }
   }
 
   <form
     class="link-form"
     on.submit={
+      @refused_form = none
       is_saved = await save_links(@decision.seen, form) catch refusal {
         note_refusal(refusal)
         fail refusal
@@ -50,7 +51,7 @@ pub view LinkForm(plan: Plan, known: Dictionary, phrase: Phrase, on.save, childr
         field="choices[{row}]"
         word_form={word_form}
         initial={initial_spelling(plan, known, phrase, word_form)}
-        refusal_count={@refused.count(it => it == word_form)}
+        is_told={@refused_form == word_form}
       />
     }
     <footer>
@@ -99,12 +100,13 @@ fn initial_spelling(plan: Plan, known: Dictionary, phrase: Phrase, word_form: St
   plan.word(link.word_id).spelling
 }
 
+// `is_told` is whether the last save told the tutor that this row's word has another meaning.
 view ChoiceRow(
   known: Dictionary,
   field: HtmlName,
   word_form: Str,
   initial: Text,
-  refusal_count: Int,
+  is_told: Bool,
 ) {
   // Until the tutor types, the row follows what their other links have taught the dictionary.
   var typed: Text? = none
@@ -112,14 +114,21 @@ view ChoiceRow(
   live spelling = @typed else initial
   live found = known.find(@spelling)
 
-  // If someone else adds the word that the tutor is entering as new, the row goes on sending its
-  // meaning until it's next refused. `new_since` is the count of refusals when they entered it.
-  var new_since: Int? = none
-  live insists = @new_since == refusal_count and not @meaning.is_blank()
+  // A typed meaning is sent until the tutor has been told of the other one, even if someone has
+  // added that word meanwhile. This is the row's own var, since typing only comes back after a
+  // reload if its handler changes no list or record (`stet doc WEB.typing`).
+  var is_meant_as_new = false
+  live sends_meaning = @found is none or (@is_meant_as_new and not @meaning.is_blank())
+
+  task stop_sending_meaning {
+    run while is_told
+
+    @is_meant_as_new = false
+  }
 
   fn choose(chosen: Text) {
     @typed = chosen
-    @new_since = if known.find(chosen) is none { refusal_count } else { none }
+    @is_meant_as_new = known.find(chosen) is none
   }
 
   <div class="choice">
@@ -145,7 +154,7 @@ view ChoiceRow(
       if @spelling.is_blank() {
         <p class="muted">"Not counted"</p>
       } else {
-        if @found is none or @insists {
+        if @sends_meaning {
           <input
             name="{field}.meaning"
             aria-label="Meaning of {word_form}"
@@ -154,7 +163,7 @@ view ChoiceRow(
             value={edit @meaning}
             on.input={
               @typed = @spelling
-              @new_since = refusal_count
+              @is_meant_as_new = true
             }
           />
         }
