@@ -3,14 +3,14 @@ import time
 import server/access_test { Customer }
 import server/scenarios { TestClient, anonymous }
 import server/two_worlds
-import ./account { joined, signed_in }
+import ./account { signed_in }
 import ./hotel {
   Head, agree_call, correct_call, course_for, link_call, mark_call, merge_call, new_head, seen_by,
   send_call,
 }
 import ./main { play }
 import ./merging
-import ./people { invited }
+import ./people { invited, invited_member }
 import ./phrases
 import ./rows { Settings }
 import ./teaching
@@ -58,7 +58,8 @@ const not_for_heads = "/_calls/linking/* /_calls/merging/* /_calls/teaching/* /_
 
 // This is called for each of two users, on one server.
 fn set_up_users(name: Str) -> Customer {
-  (user, signed_out, admin) = (joined(name), joined("old-{name}"), signed_in("admin"))
+  (user, signed_out, admin) =
+    (invited_member(name), invited_member("old-{name}"), signed_in("admin"))
   expect signed_out.post("/_calls/sign_out", "").status() == 204
   head = new_head(admin, "head-{name}", "Bar {name}")
 

@@ -1,9 +1,9 @@
 // Which reason is given when a week can't be used, and which comes first if there are several.
 import test_tabs { css }
 import server/scenarios
-import ./account { joined }
 import ./hotel { Hotel, send_call }
 import ./main { play }
+import ./people { invited_member }
 
 with scenarios
 
@@ -55,7 +55,7 @@ test "a move to a taught week is forbidden, a proposal of it is invalid, and wee
 test "a screen says that the course has no such week, unless it first turns the viewer away"
     with test_tabs {
   play(() => {
-    (head, staff) = (after_first_lesson().ann.client, joined("cy"))
+    (head, staff) = (after_first_lesson().ann.client, invited_member("cy"))
     screens = [
       (head, "/weeks/0", "The course has no week 0."),
       (head, "/weeks/9/room", "The course has no week 9."),

@@ -3,9 +3,10 @@
 import test_tabs { css }
 import time
 import server/scenarios { becomes_true }
-import ./account { joined, signed_in }
+import ./account { signed_in }
 import ./hotel { Hotel, charted }
 import ./main { play }
+import ./people { invited_member }
 
 with scenarios
 
@@ -151,7 +152,7 @@ test "the list of phrases says where each has got to, and can be filtered by tha
 test "staff practice a week's new words and phrases, and a missed card comes back" with test_tabs {
   play(() => {
     _ = Hotel.with_plan()
-    tab = joined("cy").open_tab("/weeks/2")
+    tab = invited_member("cy").open_tab("/weeks/2")
     tab.click("Practice")
     for turn, text in ["халат", "готов", "Вот ваш халат", "Номер готов", "халат"] {
       expect not tab.is_visible(text)

@@ -1,9 +1,9 @@
 import test_tabs { css, role }
 import server/scenarios
-import ./account { joined, signed_in }
+import ./account { signed_in }
 import ./hotel { Hotel }
 import ./main { play }
-import ./people { invited }
+import ./people { invited, invited_member }
 
 with scenarios
 
@@ -24,7 +24,7 @@ test "an admin adds departments, each with its own name and color" with test_tab
 
 test "nobody else can add a department" with test_tabs {
   play(() => {
-    ann = joined("ann")
+    ann = invited_member("ann")
     expect not ann.open_tab("/departments").is_visible("Add department")
     expect ann.send(Server.departments.add("Spa")) fails e and e.kind is :forbidden
   })
@@ -35,7 +35,7 @@ test "a department shows its heads until they step down or leave" with test_tabs
     admin = signed_in("admin")
     _ = admin.send(Server.departments.add("Spa"))
     _ = admin.send(Server.departments.add("Bar"))
-    for name in ["ann", "bo"] { _ = joined(name) }
+    for name in ["ann", "bo"] { _ = invited_member(name) }
     (people, cards) = (admin.open_tab("/people"), admin.open_tab("/departments"))
     for name in ["ann", "bo"] {
       people.click("Department that {name} heads")

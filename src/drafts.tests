@@ -2,10 +2,10 @@
 import calls { Seen }
 import test_tabs { BrowserTab, css }
 import server/scenarios { TestClient, becomes_true, wait }
-import ./account { joined }
 import ./full_weeks { FullWeeks }
 import ./hotel { seen_by }
 import ./main { play }
+import ./people { invited_member }
 import ./phrases
 import ./rows { Settings }
 
@@ -153,7 +153,7 @@ test "a draft says which of its moves have been overtaken, and can be sent once 
 
 test "a member of staff isn't offered a draft" {
   play(() => {
-    tab = joined("cy").open_tab("/proposals")
+    tab = invited_member("cy").open_tab("/proposals")
     expect not tab.is_visible("New proposal")
     tab.visit("/proposals/new")
     expect tab.is_visible("Only a head or the tutor can send a proposal.")

@@ -1,9 +1,9 @@
 import tasks
 import test_tabs { BrowserTab, css }
 import server/scenarios
-import ./account { joined }
 import ./hotel { Hotel, charted, course_for, link_call, seen_by }
 import ./main { play }
+import ./people { invited_member }
 import ./rows { Settings, Wording }
 
 with scenarios
@@ -12,7 +12,7 @@ test "only the tutor, or an admin standing in, links a phrase" with test_tabs {
   play(() => {
     Hotel { admin, tutor, ann, .. } = Hotel()
     id = ann.add("Ваш ключ")
-    for other in [ann.client, joined("cy")] {
+    for other in [ann.client, invited_member("cy")] {
       expect other.open_tab("/linking").count(css("form")) == 0
       expect other.send(link_call(course_for(other), id)) fails e
         and e.message == "Only the tutor can link a phrase to its words."

@@ -1,12 +1,12 @@
 // Making room through the page. The answers were worked out by hand from full_weeks.tests.
 import test_tabs { BrowserTab, css }
 import server/scenarios { becomes_true }
-import ./account { joined }
 import ./against_model { follow }
 import ./full_weeks { FullWeeks }
 import ./hotel { Hotel, charted }
 import ./main { play }
 import ./model { Model, ModelLimit, ModelWeek, Step, texts }
+import ./people { invited_member }
 import ./rows { Settings }
 
 with scenarios, test_tabs
@@ -62,7 +62,7 @@ test "the tutor mends an overfilled week, from the course or from the week's own
     expect charted(ann) == [2, 5, 1, 0] and ann.is_visible("Make room in week 2")
 
     address = each("/", "/weeks/2")
-    expect not joined("cy").open_tab(address).has_text(css("main"), "Make room")
+    expect not invited_member("cy").open_tab(address).has_text(css("main"), "Make room")
     tab = course.team.tutor.open_tab(address)
     tab.click("Make room in week 2")
     expect tab.is_visible("It has 5 new words, and the limit is 4.")

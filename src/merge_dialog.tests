@@ -2,9 +2,9 @@
 // sound.
 import test_tabs { BrowserTab, css }
 import server/scenarios { TestClient }
-import ./account { joined }
 import ./hotel { charted, correct_call }
 import ./main { play }
+import ./people { invited_member }
 import ./rows { Settings }
 import ./two_towels { TwoTowels }
 
@@ -161,7 +161,7 @@ test "a correction to a spelling that's taken points to a merge, which a low lim
 test "heads and staff aren't offered a merge, and nor is a word with itself" {
   play(() => {
     team = TwoTowels().team
-    for client in [team.bo.client, joined("cy")] {
+    for client in [team.bo.client, invited_member("cy")] {
       expect not client.open_tab("/words").is_visible("Merge two words")
     }
 

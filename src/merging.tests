@@ -1,9 +1,9 @@
 import tasks
 import server/scenarios { kill, start }
-import ./account { joined }
 import ./hotel { agree_call, correct_call, mark_call, merge_call, move_call, seen_by, send_call }
 import ./main { play }
 import ./old_courses { play_old_course }
+import ./people { invited_member }
 import ./phrases
 import ./proposal_list
 import ./two_towels { TwoTowels }
@@ -69,7 +69,7 @@ test "heads and staff can't merge, and nobody can merge a word with itself" {
   play(() => {
     team = TwoTowels().team
     (before, shown) = (team.saved(), team.preview_merge("полотенце", "полотенца"))
-    for client in [team.bo.client, joined("cy")] {
+    for client in [team.bo.client, invited_member("cy")] {
       refusal = "Only the tutor can merge words."
       expect client.send(merge_call(shown)) fails e and e.message == refusal
       expect client.send(Server.merging.preview(shown.kept.id, shown.other.id)) fails e

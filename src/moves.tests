@@ -1,9 +1,9 @@
 import tasks
 import test_tabs { BrowserTab, css }
 import server/scenarios { becomes_true, wait }
-import ./account { joined }
 import ./hotel { Hotel, charted, move_call, new_head, seen_by }
 import ./main { play }
+import ./people { invited_member }
 import ./phrases
 import ./rows { Settings, Wording }
 
@@ -15,7 +15,7 @@ test "only its own department's heads move a phrase" {
   play(() => {
     team = Hotel()
     id = team.placed(team.ann, "Ваш ключ", 1)
-    for other in [team.bo.client, team.tutor, team.admin, joined("cy")] {
+    for other in [team.bo.client, team.tutor, team.admin, invited_member("cy")] {
       for to in [some(2), none] {
         expect other.send(move_call(team.saved(), id, to)) fails e
           and e.message == "Only a department's heads can change its phrases."

@@ -14,6 +14,9 @@ pub fn invited(name: Str, given: Role = :member) -> (TestClient, Text) {
   (signed_in(name), id_of(admin, name))
 }
 
+// The same, for a member of staff whose id isn't needed.
+pub fn invited_member(name: Str) -> TestClient { invited(name).0 }
+
 fn id_of(staff: TestClient, name: Str) -> Text {
   everyone = staff.send(Server.people.list())
   copy (everyone.first_where(it => it.email == "{name.lower_ascii()}@example.com")

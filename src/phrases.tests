@@ -1,10 +1,9 @@
 import test_tabs { css }
 import server/scenarios
-import ./account { joined }
 import ./hotel { Head, Hotel, reword_call, seen_by }
 import ./main { play }
 import ./old_courses { play_old_course }
-import ./people
+import ./people { invited_member }
 import ./departments
 
 with scenarios
@@ -14,7 +13,7 @@ test "nobody but its heads adds, rewords or deletes a department's phrases" {
     Hotel { admin, tutor, ann, bo } = Hotel()
     id = ann.add("Ваш ключ")
     wording = Wording { russian: "Ваш счёт", meaning: "Your bill" }
-    for other in [bo.client, tutor, admin, joined("cy")] {
+    for other in [bo.client, tutor, admin, invited_member("cy")] {
       phrase = seen_by(other, id)
       expect not phrase.may_change
       expect other.send(Server.phrases.add(ann.department_id, wording)) fails e
@@ -173,7 +172,7 @@ test "a head adds phrases one after another, and everyone sees them" with test_t
     expect tab.value("In Russian") == "Privet"
 
     _ = bo.add("Уборка", "Cleaning")
-    staff = joined("cy").open_tab("/phrases")
+    staff = invited_member("cy").open_tab("/phrases")
     expect not staff.is_visible("Add a phrase")
     expect staff.texts(css("tbody tr")) == [
       "Уборка Cleaning Housekeeping With the tutor",

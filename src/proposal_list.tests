@@ -2,12 +2,12 @@
 import calls { Seen }
 import test_tabs { BrowserTab, css }
 import server/scenarios { TestClient, becomes_true, wait }
-import ./account { joined }
 import ./departments
 import ./full_weeks { FullWeeks }
 import ./hotel { Hotel, charted, seen_by, send_call }
 import ./main { play }
 import ./old_courses { play_old_course }
+import ./people { invited_member }
 import ./phrases
 import ./rows { Settings }
 import ./proposals
@@ -24,7 +24,7 @@ fn buttons(client: TestClient) -> List<Text> {
 test "anyone who is signed in reads what a proposal would do, and who has still to agree" {
   play(() => {
     course = FullWeeks()
-    tab = joined("cy").open_tab("/")
+    tab = invited_member("cy").open_tab("/")
     tab.click("Proposals")
     expect tab.is_visible("No proposal is open.") and not tab.is_visible("Closed")
     _ = course.ask_spa()

@@ -1,5 +1,4 @@
 import server/scenarios
-import ./account { joined }
 import ./full_weeks { FullWeeks }
 import ./hotel { Head, agree_call, seen_by, send_call }
 import ./phrases
@@ -7,7 +6,7 @@ import ./main { play }
 import ./proposal_list { OpenProposal }
 import ./rows { Settings }
 import ./moves
-import ./people { invited }
+import ./people { invited, invited_member }
 
 with scenarios
 
@@ -48,7 +47,7 @@ test "any head, the tutor or an admin may propose another department's moves, an
       expect course.awaited(course.propose(sender, [(course.robe, none)])) == ["Spa"]
     }
 
-    expect course.propose(joined("cy"), [(course.robe, none)]) fails e
+    expect course.propose(invited_member("cy"), [(course.robe, none)]) fails e
       and e.message == "Only a head or the tutor can send a proposal."
   })
 }
@@ -157,7 +156,7 @@ test "only a head of the department can agree, and the last agreement makes all 
     FullWeeks { team, desk, spa, restaurant, .. } = course
     id = course.ask_spa()
     call = agree_call(course.open(id))
-    for other in [team.tutor, team.admin, joined("cy"), restaurant.client] {
+    for other in [team.tutor, team.admin, invited_member("cy"), restaurant.client] {
       expect other.send(call) fails e and e.kind is :forbidden
     }
 
@@ -374,7 +373,7 @@ test "only its sender withdraws a proposal, and only its departments' heads decl
   play(() => {
     course = FullWeeks()
     FullWeeks { team, desk, spa, restaurant, .. } = course
-    (id, staff) = (course.ask_spa(), joined("cy"))
+    (id, staff) = (course.ask_spa(), invited_member("cy"))
     for other in [restaurant.client, team.tutor, team.admin, staff] {
       expect other.send(Server.proposals.decline(id)) fails e and e.kind is :forbidden
     }

@@ -1,9 +1,9 @@
 import tasks
 import test_tabs { css }
 import server/scenarios { becomes_true }
-import ./account { joined }
 import ./hotel { Hotel, correct_call, link_call, mark_call, move_call, seen_by }
 import ./main { play }
+import ./people { invited_member }
 import ./phrases
 
 with scenarios
@@ -12,7 +12,7 @@ test "only the tutor sets the limit, and marks a week as taught" {
   play(() => {
     team = Hotel()
     change = Edit.of(Settings {}, Settings { limit: 50 })
-    for other in [team.ann.client, joined("cy")] {
+    for other in [team.ann.client, invited_member("cy")] {
       expect other.send(Server.teaching.change_settings(change)) fails e
         and e.message == "Only the tutor can change the course's settings."
       expect other.send(mark_call(team.saved(), 1)) fails e

@@ -101,13 +101,7 @@ fn initial_spelling(plan: Plan, known: Dictionary, phrase: Phrase, word_form: St
 }
 
 // `is_told` is whether the last save told the tutor that this row's word has another meaning.
-view ChoiceRow(
-  known: Dictionary,
-  field: HtmlName,
-  word_form: Str,
-  initial: Text,
-  is_told: Bool,
-) {
+view ChoiceRow(known: Dictionary, field: HtmlName, word_form: Str, initial: Text, is_told: Bool) {
   // Until the tutor types, the row follows what their other links have taught the dictionary.
   var typed: Text? = none
   var meaning = ""
