@@ -1,16 +1,8 @@
 # Notes
+README.md says who does what, and has the known limits.
 
 ## Open questions
 None.
-
-## Who may see and do what
-| Who | May |
-|-|-|
-| A visitor | Sign in, or ask for a new password. Nobody joins without an invitation |
-| A member of staff | Read the whole course and the proposals, print a week and practice it |
-| A department head | Also add, reword, place, postpone and delete their department's phrases, send proposals, and agree to or decline those that would move its phrases |
-| The tutor | Also link phrases to words, correct the vocabulary, merge two words, set the limit and the calendar, mark weeks as taught, and send proposals |
-| An admin | Do what the tutor does, invite people, give roles, add departments and name their heads. Only admins see email addresses |
 
 ## Rules that always hold
 1. A word is new only in the first week that uses it, however many phrases contain it.
@@ -33,7 +25,7 @@ None.
 ## Other rules
 
 ### Departments
-- A person heads at most one department, and a department may have several heads. Disabling a head's account ends their headship.
+- A person heads at most one department, and a department may have several heads.
 - A phrase is its department's, and not its author's, so a deputy or a successor can move it. The tutor and the admins can't move it or agree for it, unless they head that department too.
 - Renaming a department renames it in taught weeks too.
 
@@ -66,15 +58,14 @@ None.
 
 ### Merging
 - On Words, the tutor picks two different words, each by how its spelling begins or by its meaning, and chooses which to keep. Neither is chosen for them. Correcting a spelling to one that's in the vocabulary is refused, with a message that the two can be merged.
-- If one of the two has been taught, it has to be the one that's kept. If both have, they can't be merged.
 - Before confirming, the tutor is shown each phrase that's linked to the other word, with its department and week, and each week whose count would change, before and after, or else that none would. They're told that there's no undo. If either word or anything else that was shown has changed, and only then, the merge is refused with the reason, and shown afresh.
-- The other word's forms are then linked to the kept one, which has its own spelling and meaning, and is suggested for them. The other leaves the vocabulary, and its spelling isn't remembered.
+- The other word's forms are then linked to the kept one, which has its own spelling and meaning, and is suggested for them. The other leaves the vocabulary.
 
 ### Proposals
-- A proposal has one to eight moves, and may have a reason of up to 300 characters. Each move takes a different linked phrase, of any department, to another week or to the waiting list.
+- A proposal may have a reason of up to 300 characters. Each of its moves takes a different linked phrase, of any department, to another week or to the waiting list.
 - A draft shows each word whose first week its moves change together, and those weeks' counts before and after. Sending or agreeing from a screen that shows other changes of words is refused.
 - Nobody can send or agree to a proposal while it would overfill a week. One that has stopped fitting says where, and stays open.
-- Any one of a department's heads can agree for it, and a second can't while the first's agreement counts. Sending counts for the sender's department. The last agreement makes the moves.
+- Any one of a department's heads can agree for it, and a second can't while the first's agreement counts. Sending counts for the sender's department.
 - An agreement counts only while the same words would change between the same weeks as that head was shown, whatever the weeks' counts and the limit are. New links can change those words, and so can a merge, even if the kept word only takes the other's place. The department is then asked again. If the changes go back, the agreement counts again, unless the department has agreed to others since. It ends for good if that head stops heading the department.
 - Its sender may withdraw it, whatever their role is by then. A head of any of its departments may decline it, even after agreeing.
 - It closes by itself only when one of its phrases is moved, even by another proposal, or is deleted, or has its Russian changed, if only in case or punctuation, or when a week that it names, to or from, is taught or removed.

@@ -1,107 +1,98 @@
 # Ten New Words a Week
 
-A Russian phrase course that a hotel's departments build together. Heads enter the phrases their staff need and place them in weeks. The tutor links each phrase to its words, merges a word that was entered twice, sets a weekly limit on new ones, and marks weeks as taught. The app shows what each week really introduces, which waiting phrases would come free, and which weeks a postponement or a change of links would overfill. To make room in a full week, a head or the tutor proposes several moves, which are made as one once each department has agreed. Staff get a sheet to print and flash cards for each week. NOTES.md has the rules, and the open questions.
+This web app lets a hotel's departments build one Russian phrase course together. Each week may bring only so many new words, and a word counts as new just once, whichever department's phrase brings it. The app shows what each week really introduces, which waiting phrases would come free, and which later weeks would have to teach a phrase's words if it were postponed.
 
-## Starting it
+## Who does what
+- **Staff** read the course and the proposals, print a week's sheet, and practice it with flash cards.
+- **A department head** adds, rewords, places, postpones and deletes their department's phrases. To make room in a full week, they can propose several moves of any department's phrases. Those are made as one, once a head of each of those departments has agreed.
+- **The tutor** links each phrase to its vocabulary words, corrects words, and merges one that was entered twice. The tutor also sets the weekly limit and the calendar, marks weeks as taught, and can send proposals.
+- **An admin** invites people, gives them roles, adds departments and names their heads. An admin can also do all that the tutor does, and can demote or disable another admin. Only admins see email addresses.
+
+Nobody joins without an invitation, and a visitor can only sign in or ask for a new password. NOTES.md has the rules in full.
+
+## Trying it
+You need Stet and Node 22.15 or later. Run this in the project's folder. It saves the course in data/, and starts with an empty one if that folder isn't there.
 
     ADMIN_EMAIL=you@example.com ADMIN_PASSWORD=choose-a-password stet run --watch
 
-Sign in at http://127.0.0.1:8081 and add the departments. Then, under People, invite the tutor and the heads, and choose each head's department. With no mail settings, the invitations are printed in the terminal. To try it alone, make yourself a head, since an admin can already do what the tutor does. Admins can demote or disable each other.
+Open http://127.0.0.1:8081, and sign in with that address and password. You're the admin, so you can play every part yourself.
 
-`stet prove` and `stet test --scripts` check it. The tests and `--watch` need Node 22.15 or later, and the tests of layout need Chromium.
+1. Under **Departments**, add `Housekeeping` and then `Front Office`.
+2. Under **People**, set your own "Head of" to Housekeeping.
+3. Under **Course**, press "Add a phrase". Type `Вот ваш халат` and `Here is your robe`, press Add, and then Close.
+4. Under **To link**, give its three words the meanings `here is`, `your` and `robe`, and press "Save links".
+5. Under **Course**, the phrase is waiting, and says "Needs 3 new words". Press Place, choose week 2, and press "Place in week 2". The chart's first three weeks now have **0, 3 and 0** new words.
+6. Under **People**, make yourself the head of the Front Office instead. Add `Вот ваш ключ`, meaning `Here is your key`, and link it. Only ключ needs a meaning, which is `key`, and the phrase then says "Needs 1 new word".
+7. Place it in week 1. The weeks now have **3, 1 and 0** new words, since staff meet вот and ваш in week 1.
+8. Add `Ваш халат`, meaning `Your robe`, and save its links as they are. Under **Course**, it's listed in "These come free", as **"Free from week 2"**.
+9. Press Move beside «Вот ваш ключ», and choose week 3. The dialog says **"Week 2 would have to teach"** вот and ваш, for Housekeeping's phrase, and shows "1 → 3 new words".
+10. Press "Postpone to week 3". The weeks now have **0, 3 and 1** new words.
 
-## What's proved
-The proofs cover calls that return, and trust Stet's store, its sign-in and its delivery of replies to the page. That a refused call saves nothing is the store's doing, and is only tested.
+For real use, invite the tutor and the heads under People, and choose each head's department there. With no mail settings, the invitations are printed in the terminal.
 
-A word here is an entry in the vocabulary, and a phrase's words are those that the tutor linked it to. So a word that's entered under two spellings is new twice until the tutor merges them, and one that isn't linked is never counted. That a link goes to the word that the tutor chose is only tested. To overfill a week is to take it over the limit, or further over it.
+## What's proved and what's only tested
+`stet prove` checks the proofs, and `stet test --scripts` runs the tests, some of which need Chromium.
 
-Of the counting, in share/syllabus.stet and src/state.stet:
-- A word is new in the first week that uses it, once, and in no other week.
-- The server's count for a week, and its test of whether a word has been taught, are right for the saved phrases and their links.
-- A phrase is free in just those weeks by which all its words have been introduced. Placing it in one changes no word's first week.
-- A move's effects list just the words whose first week changes, and just the weeks that it overfills.
+A *proved* rule holds for every input. A rule that's *checked on every call* is one that the server tests as it runs, and refuses the call if it's broken. A *tested* one has only been tried on examples and on random input. To *overfill* a week is to take it over the limit, or further over it.
 
-Of every change that's saved, in src/rules.stet. The server checks most of these as it runs, too:
-- Only a department's heads add, reword or delete its phrases. A phrase moves only when one of them moves it, or by a proposal that one of them has agreed to.
-- A taught week stays taught, no phrase enters or leaves it, even by a proposal, and its phrases and their words don't change.
-- Nothing alters which words a taught week introduced.
-- Only the tutor or an admin links words, edits the vocabulary, changes the settings or marks a week. Only an admin changes the departments and their heads.
-- A phrase never refers to a department, a word or a week that doesn't exist.
-- A phrase loses its links when its Russian words change. No word is given a foreign letter or a stray sign at either end, and no phrase a separate ´. Spotting those changes, letters and signs is only tested.
+The proofs cover calls that return, and trust Stet's store, its sign-in and its delivery of replies to the page. They stop at the figures that the page works out, so drawing those is only tested. It's also only tested that a valid call succeeds from start to end, and that a refused one saves nothing.
 
-Of proposals, in src/proposal_rules.stet, proposals.stet, joint_moves.stet and lapsing.stet:
-- A proposal's moves are made all together, and overfill no week. They're made only if a present head of each phrase's department has agreed to just what they do: which words change their first week, from where and to where.
-- A proposal's moves and reason never change, and a closed one never changes at all.
-- Only a head, the tutor or an admin sends one, and in their own name. Only its sender withdraws it. A head agrees or declines only for their own department.
-- One is sent only with one to eight moves, each of a different linked, untaught phrase to another untaught week or the waiting list.
-- Nobody can send or agree to one that would overfill a week. Its moves are made once every department's agreement counts, and until then it changes no phrase.
-- Any agreement that's saved is to the changes of words that the head's page sent. That sending or agreeing does save one is only tested.
-- The check on open proposals closes just those with a phrase that was moved, deleted or given other Russian, or with a week that was taught or removed. It drops just the agreements of those who no longer head their department. That it runs after every change, and gives the right reason for closing, is only tested.
+### The brief's three rules
+1. **A word is new only in the first week that uses it, however many phrases contain it.** This is proved of the server's counts, and of the words that the page lists for each week. A word here is a vocabulary entry that the tutor has linked a phrase to. So one that's entered under two spellings is new twice until they're merged, and one that's left unlinked is never counted. Splitting Russian into words, telling when two spellings are one word, and linking a form to the word that the tutor chose are only tested.
+2. **Department heads move only their own phrases.** It's proved of every saved change that a phrase moves only when one of its department's heads moves it, or by a proposal that one of them has agreed to. It's also proved that only they add, reword or delete its phrases, and that they pass the check to do so until a phrase is taught.
+3. **A week that has been marked as taught can't be changed.** It's proved of every saved change that the week stays taught, that no phrase enters or leaves it, and that its phrases, their words and the words that it introduced stay the same.
 
-Of links, in src/linking.stet and src/rows.stet:
-- The warning about new links lists just the weeks that they would overfill, with their counts before and after.
-- If links are saved, each counted form's word has any meaning that was sent for it, apart from spaces at its ends. That the page sends the meanings that the tutor typed is only tested.
-- A phrase that an older build saved keeps its week and its words when it's upgraded. That each link goes to the right forms is only tested.
+### The other rules
+**Free phrases and moves.**
+- It's proved that a linked phrase that's waiting is called free from the first untaught week by which all its words have been met, and that placing it there changes no word's first week. If no week teaches some of its words, it's said to need just that many.
+- It's proved that a move's dialog offers every untaught week, with the number of words that the phrase would add. Its preview has just the weeks and the words that would change, with the right counts. Each choice lists just the weeks that it would overfill, and one that's called free overfills none.
+- It's proved that the dialog and the server agree on whether a phrase fits, and that a linked phrase that fits isn't refused for lack of room.
+- It's checked on every call that a move has just the effects that the head's page sent, that its phrase is linked, and that it doesn't overfill the week that it goes to.
+- It's only tested that the page sends the effects that it drew, that a button which makes a move comes after them, and that a phrase can't leave its week by being deleted or reworded.
 
-Of merging two words, in src/merging.stet:
-- A merge keeps one word as it is, takes the other out of the vocabulary, and moves the other's links to the kept one. It changes no phrase's week, wording or department, no other link and no other word.
-- A form that remembered the other word as its last link remembers the kept one, and the rest remember what they did.
-- After it, the kept word is first met as early as either was, and is new in one week at most. No other word's first week changes, and no week's count goes up.
-- The summary for the tutor to confirm has both words as they're saved. It lists just the phrases that are relinked, with their departments and weeks, and just the weeks whose count changes, with their counts before and after.
-- Any two different words can be merged, unless the one that would leave has been taught. That the whole call then succeeds is only tested.
+**Links and words.**
+- It's proved that the warning about new links lists just the weeks that they would overfill, with their counts, and that saved links have any meanings that were sent for them.
+- It's proved that a phrase loses its links when its Russian words change, that no word is given a foreign letter or a stray sign at either end, and that no phrase is given a separate ´. Spotting those changes, letters and signs is only tested.
+- It's checked on every call that links overfill just the weeks that the tutor's page agreed to, and that no two words have spellings that were found to be the same.
+- It's only tested that the page sends the meanings that the tutor typed, what they're told when a word already has another meaning, and which words their form suggests.
 
-Of who is let through, in src/access.stet and src/moves.stet. That the whole call then succeeds is only tested:
-- Until a phrase is taught, its department's heads pass the check to change it, and the tutor and the admins pass the check to link it. The page is sent the same answers.
-- Heads, the tutor and the admins pass the check to send a proposal. While it's open, its sender passes the check to withdraw it, and its departments' heads the check to answer it.
-- Every untaught week of the course is open, and a linked phrase that fits in one isn't refused for lack of room.
+**Merging.**
+- It's proved that a merge keeps one word, removes the other, and moves the other's links and suggestions to the kept one. It changes nothing else. The kept word is then met as early as either was, and no week's count goes up.
+- It's proved that the summary has both words as they're saved, just the phrases that are relinked and just the weeks whose count changes. Any two different words can be merged, unless the one that would leave has been taught.
+- It's checked on every call that the tutor's page sent just that summary.
 
-Of the figures that the page works out, in site/src/plan.stet, weeks.stet, preview.stet and drafting.stet. Drawing them, with the right spellings, meanings and departments, is only tested:
-- The server sends each saved phrase once, with its week and its words (src/course.stet).
-- A week lists just the words that are new in it, each once.
-- A linked phrase that's waiting is called free from the first untaught week by which all its words have been met. If the course has no such week left, it's free once one is added. If no week teaches some of its words, it needs that many new ones.
-- A move's dialog has every open week, with how many words the phrase would add to it. A phrase fits there by the same test as on the server.
-- Each of that dialog's choices, including Later, lists just the weeks that it would overfill. A choice that's called free overfills none.
-- A move's preview has just the weeks whose new words would change, with those words and the counts before and after, and just the words that no week would teach any more.
-- A draft proposal has just the words whose first week its moves would change, the weeks that those words would leave or join, with their counts before and after, and the weeks that it would overfill.
+**Proposals.**
+- It's proved that a proposal's moves are made all together, and overfill no week. They're made once a present head of each phrase's department has agreed to just the changes of words that they make, and no sooner. A draft has just those changes, with the right counts.
+- It's proved that a proposal has one to eight possible moves, that its moves and reason never change, and that a closed one never changes at all. Only a head, the tutor or an admin sends one, and nobody sends, withdraws or answers one for someone else. Any agreement that's saved is to the changes that the head's page sent.
+- It's proved that the check on open proposals closes just those that a change has overtaken, and drops just the agreements of former heads. That it runs after every change, and gives the right reason, is only tested.
+- The search for ways to make room, the list of proposals, and that sending or agreeing does save an agreement, are only tested.
 
-## What's checked on every call
-The counts, effects and summaries that these compare are the proved ones.
-- A move doesn't overfill the week that it goes to. A week that's over the limit isn't marked as taught, and one that is marked keeps the limit of that day.
-- A move has just the effects that the head's page sent with it.
-- Links are saved only if the tutor's page sent just the weeks that they overfill, with those counts.
-- A merge is made only if the tutor's page sent just its summary.
-- A week is marked with just the phrases, words and limit that the tutor's page sent.
-- A phrase is in a week only if it has been linked.
-- Unless the tutor or an admin makes the change, a form is only given a word to remember that it was linked to.
-- No two words in the vocabulary have spellings that were found to be the same.
-- The history of moves is only added to, in the name of the mover or of the head who agreed to the move, and only an admin sets someone else's name.
+**People and saved courses.**
+- It's proved that only the tutor or an admin links words, edits the vocabulary, changes the settings or marks a week, and that only an admin changes the departments and their heads. Those who may link a phrase, or send, answer or withdraw a proposal, are proved to pass the check to do so.
+- It's proved that a phrase never refers to a department, a word or a week that doesn't exist, and that one which an older build saved keeps its week and its words. That its links go to the right forms is only tested.
+- It's checked on every call that a week is marked only within the limit, and with just the phrases, words and limit that the tutor's page sent. So are the rules that the history of moves is only added to, in the right person's name, that only an admin sets someone else's name, and that only the tutor chooses a suggested word.
+- It's only tested that visitors see nothing, and that only admins see email addresses. No table is private, since the rest is meant for everyone who is signed in.
 
-## What's only tested
-- That valid calls succeed. Random moves, relinkings, merges, limits, lessons, proposals and answers are compared with a plain model.
-- That each of the server's checks in src/rules.stet refuses a bad change, and that a phrase can't leave its week unseen by being deleted or reworded.
-- What the screens draw, that a move is sent with the effects that were drawn, that links are sent with the weeks that the tutor agreed to, and that a merge is sent as it was drawn. The weeks' words, the waiting list, a move's dialog, the choice that it opens on, the tutor's warning and a merge's dialog are compared with the model, and the rest with answers that were worked out by hand.
-- That the buttons which make a move, send a proposal or agree to one come after all the effects, in four sizes of window. A move's is tried in courses of 8 to 104 weeks.
-- What a reworded phrase's form begins with, which is compared with a model, and that every search box ignores extra spaces.
-- The search for ways to make room, which is compared with trying every move. The draft that one opens is worked out afresh.
-- The list of proposals and the count on its link, which are compared with the model. That a proposal is sent or agreed to with the moves and the changes of words that were drawn.
-- The other figures: each department's totals, the words' colors, the words already met, how far a week is over its limit, and which phrases need a postponed word.
-- Splitting Russian into words, telling when two spellings are one word or a phrase is a repeat, saving the links that the tutor chose, and what the tutor is told and can do when a new word already has another meaning.
-- That visitors see nothing, and only admins see email addresses. No table is private, since the rest is meant for everyone who is signed in.
-- Old screens, people acting at once, lost replies, crashes, courses that older builds saved (src/old_course/ and src/stray_stop_course/), and a course of 104 weeks and 1,040 phrases.
+Whatever isn't named here is at most tested, such as the departments' totals, the searches and telling that a phrase is a repeat. The tests compare random moves, links, merges, lessons and proposals with a plain model. They also try old screens, people acting at once, lost replies, crashes, courses that older builds saved, and a course of 104 weeks and 1,040 phrases.
 
-Forms in one phrase that differ only in case or stress, such as за́мок and замо́к, share a row in the tutor's form. They're linked to one word, so the other goes uncounted. Moving a stress mark doesn't count as changing a phrase's words either, so it keeps its links.
-
-A ` or a ' that's typed for stress isn't refused, as ´ is. It cuts its word in two, and the tutor sees both halves.
-
-The spelling in Turkish letters goes letter by letter. It's a reading aid, and shows stress only where the Russian has a stress mark.
+## Known limits
+- **A slip in a taught week is final.** Two taught words can't be merged, and a taught misspelling has to be the one that's kept.
+- **A merge isn't followed everywhere.** The spelling that left can be entered again as a new word, and an open deck of flash cards keeps its old cards.
+- **Stress never makes another word or phrase.** За́мок and замо́к share a row in the tutor's form, so one goes uncounted. A phrase keeps its links when its stress moves, and «Я пла́чу» is refused as a repeat of «Я плачу́».
+- **Some typing is misread.** A ', ’ or \` that's typed for stress cuts its word in two. A lone Latin letter that looks Russian, such as c, begins as "Not counted", and lets a phrase be added twice.
+- **Numbers are handled badly.** «-5 градусов» is refused as a repeat of «5 градусов», while «12-14» and «12–14» are taken for different words. A phrase has to leave its week before a time or a price in it can be corrected.
+- **The Turkish letters go letter by letter,** so его becomes "yego", though it's said with a v. A stressed ы looks like a stressed и, and an и or е with a grave stress mark stays Cyrillic.
+- **Three actions give no warning.** Disabling a head ends their headship and their agreements, which Enable doesn't bring back. Shortening the course closes the proposals that name the removed weeks. Inviting someone again resets their role to the one in the form, which begins on Staff.
+- **An open screen can mislead.** A move's dialog says that nothing would change for a week that has just been removed, though the move is refused. A draft's row that's left on "Choose a week…" becomes a move if someone moves its phrase.
+- **Large courses are slow or hard to read.** Each save under To link takes about 3 seconds with 300 phrases waiting, and the first screen takes about 8 with 10,400 words. At a limit of 100, its chart is almost blank.
 
 ## Reading the code
-Start with share/syllabus.stet, and then src/rows.stet, src/rules.stet and src/access.stet. The other files in src/ export what the screens in site/src/ call, and src/hotel.tests has the scenes' cast.
+The server is in src/, the page in site/src/, and what both use in share/. Start with share/syllabus.stet, which counts the words. Then read src/rows.stet for what's saved, src/rules.stet for what every change must obey, and src/access.stet for who may do what. Most other files in src/ export what the screens call. src/hotel.tests has the tests' people and helpers, and src/first_course.tests follows the example above.
 
 The page uses Stet's look, data tables, dialogs, menus, combobox, toasts and tooltips. It leaves out extra/sortable, since a week's phrases have no order, most aren't the viewer's to drag, and a move's effects should be read before it's made. It leaves out MultiSelect, since the tutor links each form in a phrase to one word, which takes a combobox for each, each phrase in a proposal needs a row with its week, and a merge takes just two words.
 
 ## Putting it online
-Stet's pages are experimental, and `stet doc KNOWN.pages` lists their known bugs.
+Stet's pages are experimental.
 
 For a hosting service, run `stet release --verify --target x86_64-linux-gnu` and then `stet deploy docker`, which adds a Dockerfile and out/backup. Ship everything in out/, and give it these settings. `stet doc DEPLOY BACKUPS` has the rest. Back up before an upgrade, since an older build may not open what a newer one has saved.
 - HOST=0.0.0.0 serves other machines, and PORT is 8080 by default. HOSTS lists the names that people call it by, separated by commas, such as notes.example.com or a router's nas.lan or nas.fritz.box. The server refuses any other, apart from an address or a local name such as localhost.
